@@ -1,0 +1,46 @@
+// The bearing models that the circle works on, and what the leader has set for each.
+import calls { Edit }
+import unicode
+import server/backend { Staff, User }
+import ../share/fit { Recipe }
+import ./access
+import ./state { Model, State }
+
+pub type ModelName = state.ModelName
+
+pub data Settings { name: ModelName, recipe: Recipe, is_archived: Bool = false }
+pub data ListedModel { key id: Int, settings: Settings }
+
+pub fn Settings.new(model: Model) -> Settings {
+  Settings { name: model.name, recipe: model.recipe, is_archived: model.is_archived }
+}
+
+export query list(_: User, db: State) -> List<ListedModel> {
+  db.models.all().map(row => ListedModel { id: row.key(), settings: Settings(row.value()) })
+}
+
+export query settings(_: User, db: State, id: Int) -> Settings { Settings(access.model(db, id)) }
+
+// Returns the new model's id.
+export mutation add(_: Staff, edit db: State, settings: Settings) -> Int {
+  id = db.models.size() + 1
+  save(edit db, id, settings)
+  id
+}
+
+export mutation change(_: Staff, edit db: State, id: Int, change: Edit<Settings>) -> Settings {
+  changed = change.over(Settings(access.model(db, id)))
+  save(edit db, id, changed)
+  changed
+}
+
+fn save(edit db: State, id: Int, settings: Settings) {
+  Settings { name, recipe, is_archived } = settings
+  for row in db.models.all() {
+    if row.key() != id and unicode.name_key(row.value().name) == unicode.name_key(name) {
+      fail calls.invalid("There's already a model with that name.", field: "name")
+    }
+  }
+
+  db.models.put(id, Model { name, recipe, is_archived })
+}

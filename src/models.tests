@@ -1,0 +1,72 @@
+import test_tabs { css }
+import server/scenarios { TestClient, anonymous }
+import ./account { joined }
+import ./main { play }
+import ./people { invited }
+
+// Most scenes use this model, which accepts 5 to 20 µm and takes 8 balls.
+pub const usual = Settings { name: "6204", recipe: Recipe { tightest: 5, loosest: 20, balls: 8 } }
+
+// Returns Lea, the leader, once she has added the usual model as number 1.
+pub fn leader_with_model() -> TestClient {
+  (lea, _) = invited("lea", :leader)
+  expect lea.send(Server.models.add(usual)) == 1
+  lea
+}
+
+pub fn set_recipe(leader: TestClient, recipe: Recipe) {
+  was = leader.send(Server.models.settings(1))
+  _ = leader.send(Server.models.change(1, Edit.of(was, Settings { ..was, recipe })))
+}
+
+test "a leader adds a model, and is told about a range that's backward" with scenarios, test_tabs {
+  play(() => {
+    (lea, _) = invited("lea", :leader)
+    tab = lea.open_tab("/")
+    tab.click("Add a model")
+    tab.type("Model name", "6204")
+    tab.type("Tightest (µm)", "25")
+    tab.type("Loosest (µm)", "20")
+    tab.type("Balls per bearing", "8")
+    tab.click("Add model")
+    expect tab.has_text(css("form"), "The tightest fit can't be looser than the loosest.")
+    tab.type("Tightest (µm)", "5")
+    tab.click("Add model")
+    expect lea.send(Server.models.settings(1)) == usual
+  })
+}
+
+test "two models can't have one name" with scenarios {
+  play(() => {
+    lea = leader_with_model()
+    expect lea.send(Server.models.add(Settings { ..usual, name: " 6204 " })) fails e
+      and e.message == "There's already a model with that name."
+  })
+}
+
+test "a member reads the settings but can't change them" with scenarios, test_tabs {
+  play(() => {
+    (_, ann) = (leader_with_model(), joined("ann"))
+    expect ann.send(Server.models.settings(1)) == usual
+    expect anonymous().send(Server.models.settings(1)) fails e and e.kind is :signed_out
+
+    renamed = Settings { ..usual, name: "6205" }
+    expect ann.send(Server.models.add(renamed)) fails e and e.kind is :forbidden
+    expect ann.send(Server.models.change(1, Edit.of(usual, renamed))) fails e
+      and e.kind is :forbidden
+    expect not ann.open_tab("/").is_visible("Add a model")
+    expect not ann.open_tab("/models/1/settings").is_visible("Save settings")
+  })
+}
+
+test "a leader's save doesn't undo one that they haven't seen" with scenarios, test_tabs {
+  play(() => {
+    lea = leader_with_model()
+    tab = lea.open_tab("/models/1/settings")
+    tab.type("Loosest (µm)", "18.5")
+    tab.click("Save settings")
+    stale = Edit.of(usual, Settings { ..usual, name: "6205" })
+    expect lea.send(Server.models.change(1, stale)) fails e and e.code == "changed_elsewhere"
+    expect lea.send(Server.models.settings(1)).recipe.loosest == 18.5
+  })
+}
