@@ -1,4 +1,5 @@
 // What makes a good bearing. The server and the page both measure by this.
+import time
 
 // Both count in tenths of a micron, so no sum is ever rounded.
 pub type Millimeters = Decimal(4)
@@ -11,3 +12,30 @@ pub type BallCount = Int where 1 <= it <= 999, "Enter a number of balls from 1 t
 // What the leader sets for a model. Both ends of the range are acceptable.
 pub data Recipe { tightest: Limit, loosest: Limit, balls: BallCount }
   where tightest <= loosest, "The tightest fit can't be looser than the loosest."
+
+pub table Part | title: Str   | noun: Str    | plural: Str   | code: Str {
+  outer        | "Outer ring" | "outer ring" | "outer rings" | "OR"
+  inner        | "Inner ring" | "inner ring" | "inner rings" | "IR"
+  ball         | "Ball"       | "ball"       | "balls"       | "B"
+}
+
+// A ring's track diameter, or a ball's width.
+pub type PartSize = Millimeters where 0 < it <= 9_999, "Enter a size above 0, up to 9,999 mm."
+
+// A number of pieces that someone has counted, or of bearings that they've assembled.
+pub type Quantity = Int where 1 <= it <= 10_000_000, "Enter a whole number from 1 to 10,000,000."
+
+// Pieces of one part and one size. `since` is the day that the oldest of them was left over.
+pub data Bin {
+  key number: Int,
+  part: Part,
+  size: PartSize,
+  count: Size,
+  since: time.Date,
+  place: Text = "",
+}
+
+// What's written on a bin, such as OR-12. No two bins have the same number.
+pub fn bin_label(part: Part, number: Int) -> Text { "{part.code}-{number}" }
+
+pub fn Bin.label(self) -> Text { bin_label(@part, @number) }

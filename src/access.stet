@@ -3,11 +3,22 @@
 // here.
 import calls
 import server/backend { User }
+import ../share/fit { Bin }
 import ./roles { Role }
-import ./state { Model, State }
+import ./rows { Model, SavedBin }
+import ./state { State }
 
 pub fn is_leader(user: User) -> Bool { user.role >= Role.leader.rank() }
 
 pub fn model(db: State, id: Int) -> Model {
   db.models.get(id) else fail calls.not_found("There's no such bearing model.")
+}
+
+pub fn bin(db: State, number: Int) -> SavedBin {
+  db.bins.get(number) else fail calls.not_found("There's no such bin.")
+}
+
+// All of a model's bins, including the empty ones.
+pub fn bins_of(db: State, model_id: Int) -> List<Bin> {
+  db.bins.all_with_key(it => it.model, model_id).map(row => row.value().shown(row.key()))
 }

@@ -4,9 +4,10 @@ import unicode
 import server/backend { Staff, User }
 import ../share/fit { Recipe }
 import ./access
-import ./state { Model, State }
+import ./rows { Model }
+import ./state { State }
 
-pub type ModelName = state.ModelName
+pub type ModelName = rows.ModelName
 
 pub data Settings { name: ModelName, recipe: Recipe, is_archived: Bool = false }
 pub data ListedModel { key id: Int, settings: Settings }

@@ -3,24 +3,18 @@
 import server/members
 import server/saved_state
 import server/store
-import ../share/fit { Recipe }
 import ./roles { Role }
-
-// A form shows the message that follows each `where`.
-pub type UserName = Text
-  where not it.is_blank() and it.char_count() <= 100, "Enter a name of up to 100 characters."
-
-pub type ModelName = Text
-  where not it.is_blank() and it.char_count() <= 60, "Enter a name of up to 60 characters."
-
-// A kind of bearing, such as a 6204. Rings and balls only combine within one model.
-pub data Model { name: ModelName, recipe: Recipe, is_archived: Bool = false }
+import ./rows { BinIndexes, Entry, Model, SavedBin, UserName }
 
 // The whole circle may see all of these rows.
 pub type State {
   // By user id. Show these to others, and not email addresses.
   pub names: store.Table<Text, UserName> = store.Table(),
   pub models: store.Table<Int, Model> = store.Table(),  // numbered from 1
+  pub bins: store.Table<Int, SavedBin, store.InMemory, BinIndexes> = store.Table(),  // likewise
+
+  // By bin, and then by an id that sorts in the order of time.
+  pub history: store.Table<(Int, Text), Entry> = store.Table(),
 }
 
 pub State is store.Tables
@@ -44,7 +38,7 @@ pub State is saved_state.Stored {
   // This runs after every change. If a rule is broken, nothing is saved.
   fn rules(before: State, after: State, edit tx: saved_state.Tx) {
     // A new table won't compile until it's listed here.
-    State { names, models } = after
+    State { names, models, bins, history } = after
     is_leader = tx.role >= Role.leader.rank()
 
     only_own_name = names.all_changes(before.names, (member_id, _, _) => member_id == tx.user_id)
@@ -55,5 +49,34 @@ pub State is saved_state.Stored {
     kept_leader_sets_models =
       tx.keeps_rule("only a leader sets a model, and none is removed", leader_sets_models)
     proved require kept_leader_sets_models
+
+    bins_stay = bins.all_changes(before.bins, (_, old_bin, new_bin) => {
+      was = old_bin else return true
+      new_bin is some(bin) and bin.model_id == was.model_id and bin.part == was.part
+    })
+
+    kept_bins_stay = tx.keeps_rule("a bin keeps its model and its part", bins_stay)
+    proved require kept_bins_stay
+
+    history_grows = history.all_changes(before.history, (_, old_entry, new_entry) => {
+      old_entry is none and new_entry is some(entry) and entry.stamp.user_id == tx.user_id
+    })
+
+    kept_history_grows = tx.keeps_rule("history is only added to, in one's own name", history_grows)
+    proved require kept_history_grows
+  }
+
+  // A new release also tests this on all the rows that it starts with.
+  fn invariants(before: State, after: State, edit checks: saved_state.Checks) {
+    counts_add_up = after.history.totals_match(
+      before.history,
+      key: entry => entry.bin,
+      amount: entry => entry.change,
+      totals: after.bins,
+      totals_before: before.bins,
+      total: bin => bin.count,
+    )
+    kept_counts_add_up = checks.keeps_rule("a bin's count is the sum of its history", counts_add_up)
+    proved require kept_counts_add_up
   }
 }

@@ -1,0 +1,137 @@
+// Counting rings and balls into bins, and correcting them.
+import calls { Edit, Seen }
+import time
+import server/backend { Tx, User }
+import ../share/fit { Bin, Part, PartSize, Quantity }
+import ./access
+import ./account
+import ./rows { SavedBin }
+import ./state { State }
+import ./stock
+
+pub type Place = rows.Place
+pub type Event = rows.Event
+pub type Recount = Int where 0 <= it <= 10_000_000, "Enter a whole number from 0 to 10,000,000."
+
+pub data NewBin { part: Part, size: PartSize, count: Quantity, since: time.Date, place: Place = "" }
+
+// What can be corrected about a bin, apart from its count.
+pub data Details { size: PartSize, since: time.Date, place: Place }
+
+// `revision` changes whenever pieces go in or out, even if the count comes back to what it was.
+pub data Tally { number: Int, revision: Int }
+
+// `held` is the count after the change.
+pub data HistoryLine { key id: Text, at: Moment, who: Text, event: Event, change: Int, held: Int }
+
+pub data BinSheet {
+  model_id: Int,
+  model_name: Text,
+  bin: Bin,
+  details: Details,
+  tally: Tally,
+  history: List<HistoryLine>,  // newest first
+}
+
+export query list(_: User, db: State, model_id: Int) -> List<Bin> { access.bins_of(db, model_id) }
+
+export query sheet(_: User, db: State, number: Int) -> BinSheet {
+  saved = access.bin(db, number)
+  BinSheet {
+    model_id: saved.model_id,
+    model_name: access.model(db, saved.model_id).name,
+    bin: saved.shown(number),
+    details: details_of(saved),
+    tally: tally_of(db, number),
+    history: history_of(db, number),
+  }
+}
+
+fn details_of(bin: SavedBin) -> Details {
+  Details { size: bin.size, since: bin.since, place: bin.place }
+}
+
+fn tally_of(db: State, number: Int) -> Tally {
+  Tally { number, revision: db.history.count_under(number) }
+}
+
+fn history_of(db: State, number: Int) -> List<HistoryLine> {
+  var lines = List<HistoryLine>(), held = 0
+  for row in db.history.all().under(number) {
+    rows.Entry { event, change, stamp, .. } = row.value()
+    held += change
+    who = account.name_of(db, stamp.user_id)
+    lines.push(HistoryLine { id: row.key().1, at: stamp.at, who, event, change, held })
+  }
+
+  lines.reversed()
+}
+
+// Returns the new bin, whose label the member then writes on it.
+export mutation add(_: User, edit db: State, edit tx: Tx, model_id: Int, new: NewBin) -> Bin {
+  number = open(edit db, edit tx, model_id, new)
+  access.bin(db, number).shown(number)
+}
+
+// Returns the new bin's number.
+pub fn open(edit db: State, edit tx: Tx, model_id: Int, new: NewBin) -> Int {
+  _ = access.model(db, model_id)
+  NewBin { part, size, count, since, place } = new
+  check_not_future(since, tx.now)
+  number = db.bins.size() + 1
+  db.bins.insert(number, SavedBin { model_id, part, size, count: 0, since, place })
+  stock.move_pieces(edit db, edit tx, number, :counted, count)
+  number
+}
+
+// This adds to whatever is there by now, so two people can fill one bin at once.
+export mutation top_up(
+  _: User,
+  edit db: State,
+  edit tx: Tx,
+  number: Int,
+  count: Quantity,
+  since: time.Date,
+) {
+  var bin = access.bin(db, number)
+  check_not_future(since, tx.now)
+  if bin.count == 0 or since < bin.since { bin.since = since }
+  db.bins.put(number, bin)
+  stock.move_pieces(edit db, edit tx, number, :counted, count)
+}
+
+// A recount replaces the count, so it's refused if pieces have gone in or out meanwhile.
+export mutation recount(_: User, edit db: State, edit tx: Tx, seen: Seen<Tally>, count: Recount) {
+  number = seen.value.number
+  bin = access.bin(db, number)
+  seen.check_unchanged(
+    tally_of(db, number),
+    message: "Someone changed this bin while you were counting. Check your count, and save again.",
+  )
+  stock.move_pieces(edit db, edit tx, number, :recounted, count - bin.count)
+}
+
+export mutation correct(
+  _: User,
+  edit db: State,
+  edit tx: Tx,
+  number: Int,
+  change: Edit<Details>,
+) -> Details {
+  saved = access.bin(db, number)
+  Details { size, since, place } = change.over(details_of(saved))
+  check_not_future(since, tx.now)
+  db.bins.put(number, SavedBin { ..saved, size, since, place })
+  if size != saved.size {
+    stock.move_pieces(edit db, edit tx, number, :remeasured(saved.size), 0)
+  }
+
+  Details { size, since, place }
+}
+
+// The server doesn't know the plant's time zone, so it allows for the one that's furthest ahead.
+fn check_not_future(since: time.Date, now: Moment) {
+  if since > time.date(now + 14h) {
+    fail calls.invalid("That day hasn't come yet.", field: "since")
+  }
+}

@@ -1,0 +1,105 @@
+import tasks
+import server/scenarios { TestClient, anonymous, kill, start }
+import ./account { joined }
+import ./main { play }
+import ./models { leader_with_model }
+
+// Scenes start on 2027-03-01.
+pub fn day(text: Str) -> time.Date { time.Date.parse(text) else panic("that isn't a date") }
+
+// Counts a new bin of model 1, and returns its number.
+pub fn count_in(
+  member: TestClient,
+  part: Part,
+  size: PartSize,
+  count: Quantity,
+  since: Str = "2027-02-01",
+) -> Int {
+  member.send(Server.bins.add(1, NewBin { part, size, count, since: day(since) })).number
+}
+
+// The counts of model 1's bins, in the order that they were added.
+pub fn counts(member: TestClient) -> List<Int> {
+  member.send(Server.bins.list(1)).map(bin => Int(bin.count))
+}
+
+pub fn recount_to(member: TestClient, number: Int, count: Recount) {
+  member.send(Server.bins.recount(Seen.of(member.send(Server.bins.sheet(number)).tally), count))
+}
+
+test "a bin's history says who changed it, and adds up to its count" with scenarios {
+  play(() => {
+    (lea, ann) = (leader_with_model(), joined("ann"))
+    number = count_in(ann, :outer, 42, 30)
+    lea.send(Server.bins.top_up(number, 12, day("2027-03-01")))
+    recount_to(ann, number, 40)
+    kill()
+    start([])
+    found = lea.send(Server.bins.sheet(number))
+    expect found.bin.count == 40
+    expect found.history.map(line => "{line.who} {line.change} {line.held}")
+      == ["ann -2 40", "lea 12 42", "ann 30 30"]
+  })
+}
+
+test "a bin is as old as its oldest pieces, and starts afresh once it's empty" with scenarios {
+  play(() => {
+    lea = leader_with_model()
+    number = count_in(lea, :outer, 42, 30, since: "2027-02-01")
+    lea.send(Server.bins.top_up(number, 1, day("2027-02-20")))
+    expect lea.send(Server.bins.sheet(number)).bin.since == day("2027-02-01")
+    lea.send(Server.bins.top_up(number, 1, day("2027-01-10")))
+    expect lea.send(Server.bins.sheet(number)).bin.since == day("2027-01-10")
+    recount_to(lea, number, 0)
+    lea.send(Server.bins.top_up(number, 1, day("2027-03-01")))
+    expect lea.send(Server.bins.sheet(number)).bin.since == day("2027-03-01")
+  })
+}
+
+test "no bin is dated in the future" with scenarios {
+  play(() => {
+    (lea, tomorrow) = (leader_with_model(), day("2027-03-02"))
+    number = count_in(lea, :ball, 8, 30)
+    was = lea.send(Server.bins.sheet(number)).details
+    why = "That day hasn't come yet."
+    expect count_in(lea, :ball, 8, 30, since: "2027-03-02") fails e and e.message == why
+    expect lea.send(Server.bins.top_up(number, 1, tomorrow)) fails e and e.message == why
+    expect lea.send(Server.bins.correct(number, Edit.of(was, Details {
+      ..was,
+      since: tomorrow,
+    }))) fails e and e.message == why
+  })
+}
+
+test "a late recount is refused, even if the count has come back to what it was" with scenarios {
+  play(() => {
+    (lea, ann) = (leader_with_model(), joined("ann"))
+    number = count_in(ann, :outer, 42, 30)
+    seen = Seen.of(ann.send(Server.bins.sheet(number)).tally)
+    recount_to(lea, number, 25)
+    lea.send(Server.bins.top_up(number, 5, day("2027-03-01")))
+    expect ann.send(Server.bins.recount(seen, 29)) fails e
+      and e.message.contains("while you were counting")
+    expect counts(ann) == [30]
+  })
+}
+
+test "pieces that several people add at once are all counted" with scenarios {
+  play(() => {
+    members = [leader_with_model(), joined("ann"), joined("bo")]
+    number = count_in(members[0], :inner, 26, 100)
+    _ = tasks.map_index(3, i => {
+      members[i].post_call(Server.bins.top_up(number, i + 1, day("2027-03-01")))
+    })
+
+    expect counts(members[0]) == [106]
+  })
+}
+
+test "a visitor can't count, and a bin needs a model" with scenarios {
+  play(() => {
+    expect count_in(joined("ann"), :outer, 42, 30) fails e and e.kind is :not_found
+    _ = leader_with_model()
+    expect count_in(anonymous(), :outer, 42, 30) fails e and e.kind is :signed_out
+  })
+}

@@ -1,0 +1,44 @@
+// The rows that the server saves.
+import time
+import server/store
+import ../share/fit { Bin, Part, PartSize, Recipe }
+
+// A form shows the message that follows each `where`.
+pub type UserName = Text
+  where not it.is_blank() and it.char_count() <= 100, "Enter a name of up to 100 characters."
+
+pub type ModelName = Text
+  where not it.is_blank() and it.char_count() <= 60, "Enter a name of up to 60 characters."
+
+pub type Place = Text where it.char_count() <= 40, "Keep the place to 40 characters."
+
+// A kind of bearing, such as a 6204. Rings and balls only combine within one model.
+pub data Model { name: ModelName, recipe: Recipe, is_archived: Bool = false }
+
+// Who did something, and when.
+pub data Stamp { user_id: Text, at: Moment }
+
+pub data SavedBin {
+  model_id: Int,
+  part: Part,
+  size: PartSize,
+  count: Size,
+  since: time.Date,
+  place: Place,
+}
+
+pub fn SavedBin.shown(self, number: Int) -> Bin {
+  Bin { number, part: @part, size: @size, count: @count, since: @since, place: @place }
+}
+
+pub data BinIndexes { model: store.Index<Int> }
+
+pub BinIndexes is store.Indexes<Int, SavedBin> {
+  fn add_keys(edit self, _number: Int, bin: SavedBin) { @model.add(bin.model_id) }
+}
+
+// What happened to a bin. `remeasured` has the size that it had before.
+pub type Event = counted | recounted | remeasured(PartSize)
+
+// One line of a bin's history. `change` is what it added to the count, and may be negative.
+pub data Entry { bin: Int, event: Event, change: Int, stamp: Stamp }
