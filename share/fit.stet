@@ -39,3 +39,33 @@ pub data Bin {
 pub fn bin_label(part: Part, number: Int) -> Text { "{part.code}-{number}" }
 
 pub fn Bin.label(self) -> Text { bin_label(@part, @number) }
+
+// The three bins that a bearing is made from.
+pub data Combination { outer: Bin, inner: Bin, ball: Bin }
+
+pub fn looseness(outer: Millimeters, inner: Millimeters, ball: Millimeters) -> Microns {
+  Microns.units((outer - inner - ball * 2).units)
+}
+
+pub fn Combination.looseness(self) -> Microns { looseness(@outer.size, @inner.size, @ball.size) }
+
+pub fn Recipe.accepts(self, gap: Microns) -> Bool { @tightest <= gap <= @loosest }
+
+// How many bearings can be made from this many of each part.
+pub fn Recipe.most_bearings(self, outers: Size, inners: Size, balls: Size) -> Size {
+  min(min(outers, inners), balls / @balls)
+}
+
+// How many pieces of a part go into one bearing.
+pub fn Recipe.needs(self, part: Part) -> Int {
+  if part is :ball { @balls } else { 1 }
+}
+
+// The brief's rule, written apart from the code above so that claims can check that code.
+pub spec fn is_in_range(recipe: Recipe, outer: PartSize, inner: PartSize, ball: PartSize) -> Bool {
+  gap = outer.units - inner.units - ball.units - ball.units
+  recipe.tightest.units <= gap and gap <= recipe.loosest.units
+}
+
+expect looseness(42.012, 26.121, 7.9385) == 14
+expect looseness(42, 26.002, 8) == -2

@@ -25,3 +25,22 @@
 .sign-in-again > .row { order: -1 }
 .sign-in-again::backdrop { background: var(--background) }
 fieldset[name=code] { display: contents }
+.beside-fields { margin-top: 1.65rem }
+.count-form [role=status]:empty { display: none }
+
+.back { display: inline-flex; align-items: center; gap: .35rem; width: fit-content; text-decoration: none }
+
+.model-header { align-items: end; border-bottom: 1px solid var(--border) }
+.model-header hgroup { padding-bottom: .75rem }
+.model-header .badge { margin-inline-start: .75rem; vertical-align: middle }
+.sections { display: flex; gap: .25rem }
+.sections a { padding: .7rem .9rem; margin-bottom: -1px; border-bottom: 2px solid transparent; color: var(--muted-foreground); font-weight: 550; text-decoration: none }
+.sections a:hover { color: var(--foreground) }
+.sections a[aria-current] { border-color: var(--primary-text); color: var(--primary-text) }
+
+.part-outer { --part: var(--outer) }
+.part-inner { --part: var(--inner) }
+.part-ball { --part: var(--ball) }
+.tag { display: inline-block; padding: .05em .45em; border-radius: .35em; background: color-mix(in srgb, var(--part) 12%, transparent); color: var(--part); font-weight: 650; text-decoration: none; white-space: nowrap }
+a.tag:hover { text-decoration: underline }
+.bin-summary { display: grid; gap: .1rem; font-variant-numeric: tabular-nums }

@@ -1,4 +1,5 @@
 import tasks
+import test_tabs { BrowserTab, css, role }
 import server/scenarios { TestClient, anonymous, kill, start }
 import ./account { joined }
 import ./main { play }
@@ -101,5 +102,76 @@ test "a visitor can't count, and a bin needs a model" with scenarios {
     expect count_in(joined("ann"), :outer, 42, 30) fails e and e.kind is :not_found
     _ = leader_with_model()
     expect count_in(anonymous(), :outer, 42, 30) fails e and e.kind is :signed_out
+  })
+}
+
+// ## Through the page
+
+// The text of the cells in one column of the screen's table, counting from 1.
+pub fn column(tab: BrowserTab, position: Int) -> List<Text> {
+  tab.texts(css("tbody td:nth-child({position})"))
+}
+
+test "a member counts one tray after another, and is told what to write on each"
+    with scenarios, test_tabs {
+  play(() => {
+    _ = leader_with_model()
+    tab = joined("ann").open_tab("/models/1/bins")
+    expect tab.is_visible("No bin has anything in it. Count one above.")
+    tab.type("Kind of part", "inner")
+    tab.type(role(:field, "Left over since"), "2027-01-15")
+    tab.type("Place (optional)", "Rack A")
+    for (size, count) in [("26.004", "1200"), ("25.9985", "7")] {
+      tab.type("Track size (mm)", size)
+      tab.type("How many", count)
+      tab.click("Add bin")
+    }
+
+    expect tab.is_visible("Write IR-2 on the bin of 25.9985 mm inner rings.")
+    expect tab.value("How many") == "" and tab.is_focused("Track size (mm)")
+    expect column(tab, 1) == ["IR-2", "IR-1"] and column(tab, 3) == ["25.9985", "26.004"]
+    expect column(tab, 4) == ["7", "1,200"]
+    expect column(tab, 5) == ["Jan 15, 2027", "Jan 15, 2027"]
+    expect column(tab, 6) == ["Rack A", "Rack A"]
+  })
+}
+
+test "a mistake in a new bin is explained" with scenarios, test_tabs {
+  play(() => {
+    lea = leader_with_model()
+    tab = lea.open_tab("/models/1/bins")
+    tab.type("Track size (mm)", "0")
+    tab.type("How many", "0")
+    tab.click("Add bin")
+    expect tab.is_visible("Enter a size above 0, up to 9,999 mm.")
+    expect tab.is_visible("Enter a whole number from 1 to 10,000,000.")
+    expect counts(lea).is_empty()
+  })
+}
+
+test "a member tops up, corrects and empties a bin" with scenarios, test_tabs {
+  play(() => {
+    lea = leader_with_model()
+    tab = joined("ann").open_tab("/bins/{count_in(lea, :outer, 42, 30)}")
+    tab.click("Add pieces")
+    tab.type("How many more", "5")
+    tab.click("Add to the bin")
+    tab.click("Correct details")
+    tab.type("Size (mm)", "42.002")
+    tab.click("Save details")
+    expect tab.texts(css(".stats dd")) == ["35", "42.002 mm", "Feb 1, 2027"]
+
+    tab.click("Recount")
+    tab.type("How many are there", "0")
+    tab.click("Save count")
+    expect column(tab, 1)
+      == ["Recounted", "Size corrected from 42.000 mm", "Counted in", "Counted in"]
+    expect column(tab, 2) == ["ann", "ann", "ann", "lea"]
+    expect column(tab, 4) == ["-35", "0", "+5", "+30"] and column(tab, 5) == ["0", "35", "35", "30"]
+
+    tab.click("Bins of 6204")
+    expect not tab.is_visible("OR-1")
+    tab.click("Show empty bins")
+    expect tab.is_visible("OR-1")
   })
 }

@@ -3,6 +3,8 @@ import calls { CallError }
 import site
 import ./layout { Lobby }
 import ./account_screen
+import ./bin_screen
+import ./bins_screen
 import ./home_screen
 import ./model_screens
 import ./people_screen

@@ -4,6 +4,7 @@ import router
 import widgets/toasts
 import ../../src/models { Settings }
 import ./layout { Field, Shell }
+import ./model_frame { ModelFrame }
 import ../../src/account
 
 view NewModelScreen() at "/new-model" in Shell {
@@ -20,7 +21,7 @@ view NewModelScreen() at "/new-model" in Shell {
     key={1}
     on.submit={
       id = await Server.models.add(form)
-      router.push("/models/{id}/settings")
+      router.push("/models/{id}/bins")
     }
   >
     <SettingsFields settings={edit @draft}/>
@@ -31,7 +32,7 @@ view NewModelScreen() at "/new-model" in Shell {
   </form>
 }
 
-view SettingsScreen(id: Int) at "/models/{id}/settings" in Shell {
+view SettingsScreen(id: Int) at "/models/{id}/settings" in ModelFrame {
   live settings = await Server.models.settings(id)
   live is_leader = await Server.account.is_leader()
 

@@ -1,0 +1,88 @@
+// One bin: what it holds, and everything that has happened to it.
+import fields
+import icons { Icon }
+import locale
+import extra/data_table
+import ../../share/wording { mm }
+import ../../src/bins { Event, HistoryLine }
+import ./bin_dialogs { CorrectDialog, RecountDialog, TopUpDialog }
+import ./layout { Shell }
+import ./parts { Stat }
+
+type Task = top_up | recount | correct
+
+view BinScreen(number: Int) at "/bins/{number}" in Shell {
+  live sheet = await Server.bins.sheet(number)
+  live bin = @sheet.bin
+  var open: Task? = none
+
+  <title>"Bin {@bin.label()}"</title>
+  <a class="back" href="/models/{@sheet.model_id}/bins">
+    <Icon name={icons.arrow_left}/>"Bins of {@sheet.model_name}"
+  </a>
+  <header>
+    <h1><span class="tag part-{@bin.part.name}">{@bin.label()}</span>" {@bin.part.title}s"</h1>
+    <div class="row">
+      <button on.click={@open = :correct}>"Correct details"</button>
+      <button on.click={@open = :recount}>"Recount"</button>
+      <button class="primary" on.click={@open = :top_up}>"Add pieces"</button>
+    </div>
+  </header>
+  <dl class="stats">
+    <Stat label="Holds" figure={@bin.count.with_commas()}/>
+    <Stat label="Size" figure="{mm(@bin.size)} mm"/>
+    <Stat label="Left over since" figure={locale.date(@bin.since)}/>
+    if not @bin.place.is_blank() { <Stat label="Place" figure={@bin.place}/> }
+  </dl>
+  <section>
+    <h2>"History"</h2>
+    <HistoryTable lines={@sheet.history}/>
+  </section>
+  match @open {
+    some(:top_up) => <TopUpDialog bin={@bin} on.close={@open = none}/>
+    some(:recount) => <RecountDialog sheet={@sheet} on.close={@open = none}/>
+    some(:correct) => <CorrectDialog sheet={@sheet} on.close={@open = none}/>
+    none => {}
+  }
+}
+
+fn describe(event: Event) -> Text {
+  match event {
+    :counted => "Counted in"
+    :recounted => "Recounted"
+    :remeasured(was) => "Size corrected from {mm(was)} mm"
+  }
+}
+
+data HistoryRow { id: Text, what: Text, who: Text, at: Moment, change: Int, held: Int }
+
+HistoryRow is fields.Fields
+
+view HistoryTable(lines: List<HistoryLine>) {
+  live rows = lines.map(line => {
+    HistoryLine { id, at, who, event, change, held } = line
+    HistoryRow { id, what: describe(event), who, at, change, held }
+  })
+
+  live columns = [
+    data_table.column("what", "What", sortable: false),
+    data_table.column("who", "Who", sortable: false),
+    data_table.column("at", "When", sortable: false),
+    data_table.column("change", "Change", sortable: false),
+    data_table.column("held", "Then held", sortable: false),
+  ]
+  live table = data_table.table(@rows, row => row.id, @columns)
+
+  <data_table.Table table={@table} label="History">
+    view cell(row, field) {
+      match field {
+        "change" if row.change > 0 => "+{row.change.with_commas()}"
+        "change" => "{row.change.with_commas()}"
+        "at" => "{locale.date_time(row.at)}"
+        "held" => "{row.held.with_commas()}"
+        else => "{@table.cell_text(row, field)}"
+      }
+    }
+  </data_table.Table>
+  if @table.page_count > 1 { <data_table.Footer table={@table}/> }
+}
