@@ -3,6 +3,8 @@
 // The oldest bin of rings, whether outer or inner, takes the oldest partner that fits, with the
 // oldest balls that fit them both. It goes on to younger ones until it's empty or nothing fits, and
 // then the next oldest has its turn.
+part planner_proof
+
 import ../share/fit { Bin, Combination, Recipe, is_in_range }
 
 pub data Line { bins: Combination, bearings: Size }
@@ -39,17 +41,30 @@ pub fn make(recipe: Recipe, stock: [Bin]) -> Plan {
   }
 
   // No bin is used while an older one that would fit in its place has pieces to spare.
-  claim every line in result.lines {
-    every bin in stock { not result.passes_over(line.bins, bin) }
-  }
+  claim every bin in stock { result.is_fair_to(bin) }
 
   rings = oldest_first(stock.filter(bin => bin.part is not :ball))
   balls = oldest_first(stock.filter(bin => bin.part is :ball))
   var plan = Plan { recipe }
-  for ring in rings {
-    for partner in rings {
+  for i, ring in rings {
+    invariant plan.has_tried(rings, balls, i, 0, 0) and every bin in stock { plan.is_fair_to(bin) }
+
+    for j, partner in rings {
+      invariant plan.has_tried(rings, balls, i, j, 0)
+        and every bin in stock { plan.is_fair_to(bin) }
+
       if partner.part == ring.part or plan.spare(ring) == 0 or plan.spare(partner) == 0 { continue }
-      for ball in balls { plan.add_most(combine(ring, partner, ball)) }
+      for k, ball in balls {
+        invariant plan.has_tried(rings, balls, i, j, k)
+          and every bin in stock { plan.is_fair_to(bin) }
+
+        bins = combine(ring, partner, ball)
+        prove every bin in stock { not (plan.can_make(bins) and plan.passes_over(bins, bin)) } by {
+          older_was_tried(plan, rings, balls, i, j, k, bin)
+        }
+
+        plan.add_most(bins)
+      }
     }
   }
 
@@ -57,7 +72,11 @@ pub fn make(recipe: Recipe, stock: [Bin]) -> Plan {
 }
 
 // Of two bins from the same day, the one that was counted first is older.
-fn oldest_first(bins: [Bin]) -> List<Bin> { bins.sorted_by(bin => (bin.since, bin.number)) }
+fn oldest_first(bins: [Bin]) -> List<Bin> {
+  claim is_oldest_first(result) and is_permutation(result, bins)
+
+  bins.sorted_by(bin => (bin.since, bin.number))
+}
 
 pub fn combine(ring: Bin, partner: Bin, ball: Bin) -> Combination {
   if ring.part is :outer {
@@ -70,6 +89,18 @@ pub fn combine(ring: Bin, partner: Bin, ball: Bin) -> Combination {
 // Plans as many bearings as these bins have left, if they fit.
 fn Plan.add_most(edit self, bins: Combination) {
   proved require has_one_of_each(bins)
+  claim @recipe == old @recipe and not @can_make(bins)
+  claim every other: Combination {
+    if @can_make(other) { (old self).can_make(other) }
+  }
+
+  claim every line in @lines { line.bins == bins or (old @lines).has(line) }
+  claim every bin: Bin {
+    was = old self
+    if was.is_fair_to(bin) and not (was.can_make(bins) and was.passes_over(bins, bin)) {
+      @is_fair_to(bin)
+    }
+  }
 
   if not @recipe.accepts(bins.looseness()) { return }
   (outers, inners, balls) = (@spare(bins.outer), @spare(bins.inner), @spare(bins.ball))
@@ -79,50 +110,4 @@ fn Plan.add_most(edit self, bins: Combination) {
   @left[bins.inner] = inners - bearings
   @left[bins.ball] = balls - bearings * @recipe.balls
   @lines.push(Line { bins, bearings })
-}
-
-// ## What the claims mean
-
-spec fn has_one_of_each(bins: Combination) -> Bool {
-  bins.outer.part is :outer and bins.inner.part is :inner and bins.ball.part is :ball
-}
-
-spec fn is_good(recipe: Recipe, bins: Combination) -> Bool {
-  has_one_of_each(bins) and is_in_range(recipe, bins.outer.size, bins.inner.size, bins.ball.size)
-}
-
-// How many pieces the lines take from one bin.
-spec fn drawn(recipe: Recipe, lines: [Line], bin: Bin) -> Int {
-  lines.sum(line => {
-    if line.bins.outer == bin or line.bins.inner == bin {
-      line.bearings
-    } else if line.bins.ball == bin {
-      line.bearings * recipe.balls
-    } else {
-      0
-    }
-  })
-}
-
-spec fn Plan.has_enough(self, bin: Bin) -> Bool {
-  @spare(bin) >= (if bin.part is :ball { @recipe.balls } else { 1 })
-}
-
-spec fn Plan.can_make(self, bins: Combination) -> Bool {
-  is_good(@recipe, bins)
-    and @has_enough(bins.outer)
-    and @has_enough(bins.inner)
-    and @has_enough(bins.ball)
-}
-
-// Whether `other` is older than its like in `bins`, would fit in its place, and has enough to
-// spare.
-spec fn Plan.passes_over(self, bins: Combination, other: Bin) -> Bool {
-  @has_enough(other) and match other.part {
-    :outer =>
-      other.since < bins.outer.since and is_good(@recipe, Combination { ..bins, outer: other })
-    :inner =>
-      other.since < bins.inner.since and is_good(@recipe, Combination { ..bins, inner: other })
-    :ball => other.since < bins.ball.since and is_good(@recipe, Combination { ..bins, ball: other })
-  }
 }

@@ -12,6 +12,7 @@ pub view TopUpDialog(bin: Bin, on.close) {
   var first_shown = today()
 
   <Dialog aria-label="Add to {bin.label()}" on.close={on.close()}>
+    // allow(unchecked-edit): It adds to the bin, and only suggests today's date.
     <form
       on.submit={
         await Server.bins.top_up(bin.number, form)
