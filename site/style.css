@@ -7,6 +7,7 @@
   --outer: light-dark(#2563b0, #7db2f2);
   --inner: light-dark(#0b7d6e, #4fcdb9);
   --ball: light-dark(#a55f06, #f0b25a);
+  --in-range: light-dark(#8fd3a4, #2f7d4b);
 }
 
 .logo { width: 1.75rem; height: 1.75rem; flex: none }
@@ -44,3 +45,11 @@ fieldset[name=code] { display: contents }
 .tag { display: inline-block; padding: .05em .45em; border-radius: .35em; background: color-mix(in srgb, var(--part) 12%, transparent); color: var(--part); font-weight: 650; text-decoration: none; white-space: nowrap }
 a.tag:hover { text-decoration: underline }
 .bin-summary { display: grid; gap: .1rem; font-variant-numeric: tabular-nums }
+
+.gauge { display: inline-flex; align-items: center; gap: .6rem; font-variant-numeric: tabular-nums; white-space: nowrap }
+.gauge-track { position: relative; width: 6rem; height: .5rem; border-radius: .25rem; background: linear-gradient(to right, var(--border) 20%, var(--in-range) 20% 80%, var(--border) 80%); print-color-adjust: exact }
+.gauge-needle { position: absolute; inset-block: -.25rem; width: 3px; translate: -50%; border-radius: 2px; background: currentColor }
+.gauge.outside { color: var(--destructive) }
+
+.unpaired > li { display: grid; grid-template-columns: 1fr auto; gap: .25rem 1rem; align-items: start; break-inside: avoid }
+.unpaired p { grid-column: 1 / -1; font-size: .9em }

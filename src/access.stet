@@ -22,3 +22,8 @@ pub fn bin(db: State, number: Int) -> SavedBin {
 pub fn bins_of(db: State, model_id: Int) -> List<Bin> {
   db.bins.all_with_key(it => it.model, model_id).map(row => row.value().shown(row.key()))
 }
+
+// A model's bins that have something in them.
+pub fn stock_of(db: State, model_id: Int) -> List<Bin> {
+  bins_of(db, model_id).filter(bin => bin.count > 0)
+}

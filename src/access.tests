@@ -14,6 +14,7 @@ test "each route keeps users apart" with scenarios {
     :shared("/_calls/reset/*"),
     :shared("/_calls/bins/*"),
     :shared("/_calls/models/*"),
+    :shared("/_calls/plans/*"),
   ])
 }
 

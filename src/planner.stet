@@ -72,13 +72,13 @@ pub fn make(recipe: Recipe, stock: [Bin]) -> Plan {
 }
 
 // Of two bins from the same day, the one that was counted first is older.
-fn oldest_first(bins: [Bin]) -> List<Bin> {
+pub fn oldest_first(bins: [Bin]) -> List<Bin> {
   claim is_oldest_first(result) and is_permutation(result, bins)
 
   bins.sorted_by(bin => (bin.since, bin.number))
 }
 
-pub fn combine(ring: Bin, partner: Bin, ball: Bin) -> Combination {
+fn combine(ring: Bin, partner: Bin, ball: Bin) -> Combination {
   if ring.part is :outer {
     Combination { outer: ring, inner: partner, ball }
   } else {

@@ -8,6 +8,7 @@ import ./bins_screen
 import ./home_screen
 import ./model_screens
 import ./people_screen
+import ./plan_screen
 import ./reset_screens
 import ./sign_in { SignInForm }
 

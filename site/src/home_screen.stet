@@ -16,7 +16,7 @@ view HomeScreen() at "/" in Shell {
   </header>
   <ul class="list">
     for model in @models {
-      <li><a href="/models/{model.id}/bins">{model.settings.name}</a></li>
+      <li><a href="/models/{model.id}">{model.settings.name}</a></li>
     }
   </ul>
 }

@@ -23,6 +23,9 @@ pub view ModelFrame(id: Int, children: view()) at "/models/{id}" in Shell {
       </p>
     </hgroup>
     <nav class="sections" aria-label="This model">
+      <a href="/models/{id}" aria-current={if @section == "" { "page" }}>
+        "Plan"
+      </a>
       <a href="/models/{id}/bins" aria-current={if @section == "bins" { "page" }}>
         "Bins"
       </a>

@@ -1,0 +1,107 @@
+// A model's plan: what to assemble, and which rings have no partner.
+import fields
+import extra/data_table
+import ../../share/fit { Recipe }
+import ../../src/plans { Line, PlanSheet }
+import ./gauge { Gauge }
+import ./model_frame { ModelFrame }
+import ./parts { BinSummary, Stat }
+import ./unpaired_list { UnpairedList }
+
+view PlanScreen(id: Int) at "/models/{id}" in ModelFrame {
+  live plan = await Server.plans.sheet(id)
+
+  if @plan.stock.is_empty() {
+    <div class="empty">
+      <p>"There's nothing to pair. Count the leftover rings and the stocked balls into bins."</p>
+      <a class="button primary" href="/models/{id}/bins">"Count a bin"</a>
+    </div>
+  } else {
+    <Totals plan={@plan}/>
+    <section class="plan-lines">
+      <header>
+        <hgroup>
+          <h2>"What to assemble"</h2>
+          <p>
+            "The oldest rings come first. You can work on any line without changing the others."
+          </p>
+        </hgroup>
+      </header>
+      <LineTable recipe={@plan.recipe} lines={@plan.lines}/>
+    </section>
+    <div class="columns">
+      <section>
+        <h2>"Rings with no partner"</h2>
+        <UnpairedList unpaired={@plan.unpaired}/>
+      </section>
+    </div>
+  }
+}
+
+view Totals(plan: PlanSheet) {
+  live outers = plan.unpaired.filter(it => it.bin.part is :outer).sum(it => it.rings)
+  live inners = plan.unpaired.filter(it => it.bin.part is :inner).sum(it => it.rings)
+  live balls = plan.stock.filter(bin => bin.part is :ball).sum(bin => Int(bin.count))
+
+  <dl class="stats">
+    <Stat
+      label="Bearings to rescue"
+      figure={plan.bearings.with_commas()}
+      note="from {plan.lines.size.with_noun("combination", "combinations")}"
+    />
+    <Stat
+      label="Rings with no partner"
+      figure={(@outers + @inners).with_commas()}
+      note="{@outers.with_commas()} outer, {@inners.with_commas()} inner"
+    />
+    <Stat
+      label="Balls needed"
+      figure={(plan.bearings * plan.recipe.balls).with_commas()}
+      note="of {@balls.with_commas()} in stock"
+    />
+  </dl>
+}
+
+data LineRow { id: Text, line: Line }
+
+LineRow is fields.Fields
+
+fn id_of(line: Line) -> Text {
+  "{line.bins.outer.label()}, {line.bins.inner.label()} and {line.bins.ball.label()}"
+}
+
+view LineTable(recipe: Recipe, lines: List<Line>) {
+  live rows = lines.map(line => LineRow { id: id_of(line), line })
+  live columns = [
+    data_table.column("outer", "Outer rings", has_data: false),
+    data_table.column("inner", "Inner rings", has_data: false),
+    data_table.column("ball", "Balls", has_data: false),
+    data_table.column("looseness", "Looseness", has_data: false),
+    data_table.column("bearings", "Bearings", numeric: true, has_data: false),
+  ]
+  var query = data_table.Query { page_size: 100 }
+  live table = data_table.table(@rows, row => row.id, @columns, @query, on.query: @query = value)
+
+  <data_table.Table
+    table={@table}
+    label="What to assemble"
+    empty="Nothing in the bins makes a good bearing yet."
+  >
+    view cell(row, field) {
+      Line { bins, bearings } = row.line
+      match field {
+        "outer" => <BinSummary bin={bins.outer}/>
+        "inner" => <BinSummary bin={bins.inner}/>
+        "ball" => <BinSummary bin={bins.ball}/>
+        "looseness" => <Gauge recipe={recipe} looseness={bins.looseness()}/>
+        else => {
+          <div class="bin-summary">
+            <strong>{bearings.with_commas()}</strong>
+            <small class="muted">{(bearings * recipe.balls).with_noun("ball", "balls")}</small>
+          </div>
+        }
+      }
+    }
+  </data_table.Table>
+  if @table.page_count > 1 { <data_table.Footer table={@table}/> }
+}

@@ -1,0 +1,72 @@
+import test_tabs { css }
+import server/scenarios { TestClient, becomes_true }
+import ./account { joined }
+import ./bins { column, count_in }
+import ./main { play }
+import ./models { leader_with_model, set_recipe }
+
+// Returns the leader, once she has counted these bins. Worked by hand, the plan is:
+// - 12 from OR-2, the oldest, with IR-3 and B-4, at 20 µm.
+// - 18 from OR-1 with the rest of IR-3 and B-4, at 10 µm.
+// - 3 from OR-5 with IR-6 and B-7, at 14 µm, which leaves 6 of those balls.
+// IR-8 fits nothing.
+pub fn stocked_shelf() -> TestClient {
+  lea = leader_with_model()
+  _ = count_in(lea, :outer, 42, 25, since: "2027-02-10")
+  _ = count_in(lea, :outer, 42.01, 12, since: "2027-01-05")
+  _ = count_in(lea, :inner, 25.99, 30)
+  _ = count_in(lea, :ball, 8, 1_000)
+  _ = count_in(lea, :outer, 42.1, 9, since: "2027-02-15")
+  _ = count_in(lea, :inner, 26.066, 4, since: "2027-02-16")
+  _ = count_in(lea, :ball, 8.01, 30)
+  _ = count_in(lea, :inner, 25.9, 2, since: "2027-02-20")
+  lea
+}
+
+test "the plan shows what to assemble, oldest first" with scenarios, test_tabs {
+  play(() => {
+    _ = stocked_shelf()
+    tab = joined("ann").open_tab("/models/1")
+    expect tab.texts(css(".stats dd"))
+      == ["33", "from 3 combinations", "16", "13 outer, 3 inner", "264", "of 1,030 in stock"]
+    expect tab.texts(css("tbody .tag"))
+      == ["OR-2", "IR-3", "B-4", "OR-1", "IR-3", "B-4", "OR-5", "IR-6", "B-7"]
+    expect column(tab, 4) == ["20 µm", "10 µm", "14 µm"]
+    expect tab.texts(css("tbody strong")) == ["12", "18", "3"]
+    expect tab.texts(css("td:nth-child(5) small")) == ["96 balls", "144 balls", "24 balls"]
+  })
+}
+
+test "each ring with no partner is listed with what it's waiting for" with scenarios, test_tabs {
+  play(() => {
+    tab = stocked_shelf().open_tab("/models/1")
+    expect tab.texts(css(".unpaired .tag")) == ["OR-1", "OR-5", "IR-6", "IR-8"]
+    expect tab.texts(css(".unpaired strong")) == ["7 of 25", "6 of 9", "1 of 4", "2 of 2"]
+    expect tab.texts(css(".unpaired p")) == [
+      "The plan uses every inner ring that fits. One of 25.980 to 25.995 mm would do, with B-4.",
+      "An inner ring fits, but the 8.010 mm balls run out.",
+      "An outer ring fits, but the 8.010 mm balls run out.",
+      "No outer ring fits with the balls in stock. One of 41.905 to 41.920 mm would do, with B-4.",
+    ]
+  })
+}
+
+test "an open plan follows the leader's range" with scenarios, test_tabs {
+  play(() => {
+    lea = stocked_shelf()
+    tab = joined("ann").open_tab("/models/1")
+    set_recipe(lea, Recipe { tightest: 5, loosest: 19.9, balls: 10 })
+    expect becomes_true(15s, () => tab.texts(css("tbody strong")) == ["25", "3"])
+    expect tab.is_visible("Looseness 5 to 19.9 µm · 10 balls per bearing")
+  })
+}
+
+test "a plan has only its own model's bins, and says when there are none"
+    with scenarios, test_tabs {
+  play(() => {
+    lea = stocked_shelf()
+    id = lea.send(Server.models.add(models.Settings { ..models.usual, name: "6205" }))
+    expect lea.open_tab("/models/{id}").has_text(css("main"), "There's nothing to pair.")
+    expect lea.open_tab("/models/9").is_visible("There's no such bearing model.")
+  })
+}
