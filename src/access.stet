@@ -3,7 +3,7 @@
 // here.
 import calls
 import server/backend { User }
-import ../share/fit { Bin }
+import ../share/fit { Bin, Part }
 import ./roles { Role }
 import ./rows { Model, SavedBin }
 import ./state { State }
@@ -26,4 +26,14 @@ pub fn bins_of(db: State, model_id: Int) -> List<Bin> {
 // A model's bins that have something in them.
 pub fn stock_of(db: State, model_id: Int) -> List<Bin> {
   bins_of(db, model_id).filter(bin => bin.count > 0)
+}
+
+// Anyone can call an export with any number, whatever the page offers them.
+pub fn bin_to_draw_on(db: State, model_id: Int, part: Part, number: Int) -> Bin {
+  saved = bin(db, number)
+  if saved.model_id != model_id or saved.part != part {
+    fail calls.invalid("Bin {number} doesn't hold this model's {part.plural}.")
+  }
+
+  saved.shown(number)
 }

@@ -1,7 +1,7 @@
 // The rows that the server saves.
 import time
 import server/store
-import ../share/fit { Bin, Part, PartSize, Recipe }
+import ../share/fit { Bin, Part, PartSize, Quantity, Recipe }
 
 // A form shows the message that follows each `where`.
 pub type UserName = Text
@@ -11,6 +11,7 @@ pub type ModelName = Text
   where not it.is_blank() and it.char_count() <= 60, "Enter a name of up to 60 characters."
 
 pub type Place = Text where it.char_count() <= 40, "Keep the place to 40 characters."
+pub type Note = Text where it.char_count() <= 200, "Keep the note to 200 characters."
 
 // A kind of bearing, such as a 6204. Rings and balls only combine within one model.
 pub data Model { name: ModelName, recipe: Recipe, is_archived: Bool = false }
@@ -37,8 +38,31 @@ pub BinIndexes is store.Indexes<Int, SavedBin> {
   fn add_keys(edit self, _number: Int, bin: SavedBin) { @model.add(bin.model_id) }
 }
 
-// What happened to a bin. `remeasured` has the size that it had before.
-pub type Event = counted | recounted | remeasured(PartSize)
+// What happened to a bin.
+pub type Event = counted | recounted | remeasured(old_size: PartSize) | used(batch: Int)
 
 // One line of a bin's history. `change` is what it added to the count, and may be negative.
 pub data Entry { bin: Int, event: Event, change: Int, stamp: Stamp }
+
+// A bin that a batch drew on, with its size at the time.
+pub data Draw { bin: Int, size: PartSize }
+
+// A batch keeps the sizes and the recipe that it was made to, since those can be changed later.
+pub data Batch {
+  model_id: Int,
+  outer: Draw,
+  inner: Draw,
+  ball: Draw,
+  recipe: Recipe,
+  bearings: Quantity,
+  note: Note,
+  recorded: Stamp,
+} where recipe.accepts(fit.looseness(outer.size, inner.size, ball.size))
+
+pub fn Batch.balls(self) -> Int { @bearings * @recipe.balls }
+
+pub data BatchIndexes { model: store.Index<Int> }
+
+pub BatchIndexes is store.Indexes<Int, Batch> {
+  fn add_keys(edit self, _number: Int, batch: Batch) { @model.add(batch.model_id) }
+}

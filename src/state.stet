@@ -3,14 +3,16 @@
 import server/members
 import server/saved_state
 import server/store
+import ./batch_rules
 import ./roles { Role }
-import ./rows { BinIndexes, Entry, Model, SavedBin, UserName }
+import ./rows { Batch, BatchIndexes, BinIndexes, Entry, Model, SavedBin, UserName }
 
 // The whole circle may see all of these rows.
 pub type State {
   // By user id. Show these to others, and not email addresses.
   pub names: store.Table<Text, UserName> = store.Table(),
   pub models: store.Table<Int, Model> = store.Table(),  // numbered from 1
+  pub batches: store.Table<Int, Batch, store.InMemory, BatchIndexes> = store.Table(),  // likewise
   pub bins: store.Table<Int, SavedBin, store.InMemory, BinIndexes> = store.Table(),  // likewise
 
   // By bin, and then by an id that sorts in the order of time.
@@ -38,7 +40,7 @@ pub State is saved_state.Stored {
   // This runs after every change. If a rule is broken, nothing is saved.
   fn rules(before: State, after: State, edit tx: saved_state.Tx) {
     // A new table won't compile until it's listed here.
-    State { names, models, bins, history } = after
+    State { names, models, batches, bins, history } = after
     is_leader = tx.role >= Role.leader.rank()
 
     only_own_name = names.all_changes(before.names, (member_id, _, _) => member_id == tx.user_id)
@@ -64,6 +66,37 @@ pub State is saved_state.Stored {
 
     kept_history_grows = tx.keeps_rule("history is only added to, in one's own name", history_grows)
     proved require kept_history_grows
+
+    // Only one number comes next, so two batches can't pass by taking their parts once.
+    batches_are_sound = batches.all_changes(before.batches, (number, old_batch, new_batch) => {
+      batch = new_batch else return false
+      old_batch is none
+        and number == before.batches.size() + 1
+        and batch.recorded.user_id == tx.user_id
+        and batch_rules.follows_recipe(before, batch)
+        and batch_rules.takes_its_parts(before, after, batch)
+    })
+
+    kept_batches_are_sound = tx.keeps_rule(
+      "a batch is in range, in one's own name, and takes its rings and balls together",
+      batches_are_sound,
+    )
+    proved require kept_batches_are_sound
+
+    uses_have_batches = history.all_new_values(
+      before.history,
+      entry => entry.event,
+      event => {
+        if event is :used(number) {
+          batches.has(number) and not before.batches.has(number)
+        } else {
+          true
+        }
+      },
+    )
+    kept_uses_have_batches =
+      tx.keeps_rule("pieces are only used by a batch that's recorded", uses_have_batches)
+    proved require kept_uses_have_batches
   }
 
   // A new release also tests this on all the rows that it starts with.

@@ -2,17 +2,20 @@
 // rule were weakened or removed.
 import time
 import ../share/fit { Part, PartSize, Recipe }
-import ./rows { Event, Stamp }
+import ./rows { Draw, Event, Stamp }
 
 const model = Model { name: "6204", recipe: Recipe { tightest: 5, loosest: 20, balls: 8 } }
 
-// Bins 1, 2 and 3 hold 100 each of outer rings, inner rings and balls, which fit at 10 µm.
+// Bins 1, 2 and 3 hold 100 each of outer rings, inner rings and balls, which fit at 10 µm. Bin 4
+// is another model's.
 fn sample_state() -> State {
   var sample = State {}
   sample.models.insert(1, model)
   add_bin(edit sample, :outer, 42)
   add_bin(edit sample, :inner, 25.99)
   add_bin(edit sample, :ball, 8)
+  sample.models.insert(2, Model { ..model, name: "6304" })
+  add_bin(edit sample, :ball, 8, model_id: 2)
   sample
 }
 
@@ -83,4 +86,48 @@ test "a bin's count is the sum of its history" {
   expect broken_by("lea", db => {
     _ = db.bins.update(1, bin => { bin.count = 99 })
   }).contains("the sum of its history")
+}
+
+// Ann's batch of two bearings, from bins 1, 2 and 3.
+const batch = Batch {
+  model_id: 1,
+  outer: Draw { bin: 1, size: 42 },
+  inner: Draw { bin: 2, size: 25.99 },
+  ball: Draw { bin: 3, size: 8 },
+  recipe: model.recipe,
+  bearings: 2,
+  note: "",
+  recorded: stamp_of("ann"),
+}
+
+fn force_batch(edit db: State, user_id: Str, made: Batch, taken: [Int] = [2, 2, 16]) {
+  number = db.batches.size() + 1
+  db.batches.insert(number, made)
+  for i, draw in [made.outer, made.inner, made.ball] {
+    force_entry(edit db, user_id, draw.bin, :used(number), -taken[i])
+  }
+}
+
+test "a batch takes its rings and balls together" {
+  expect broken_by("ann", db => force_batch(edit db, "ann", batch)) == ""
+  taken = each([0, 2, 16], [2, 0, 16], [2, 2, 0], [2, 2, 2], [3, 2, 16])
+  expect broken_by("ann", db => force_batch(edit db, "ann", batch, taken)).contains("together")
+  expect broken_by("ann", db => {
+    force_batch(edit db, "ann", batch)
+    db.batches.insert(db.batches.size() + 1, batch)
+  }).contains("together")
+}
+
+test "a batch has its model's recipe and bins, and its recorder's name" {
+  forged = each(
+    Batch { ..batch, recipe: Recipe { ..model.recipe, loosest: 99 } },
+    Batch { ..batch, inner: Draw { bin: 2, size: 25.991 } },
+    Batch { ..batch, ball: Draw { bin: 4, size: 8 } },
+    Batch { ..batch, recorded: stamp_of("bo") },
+  )
+  expect broken_by("ann", db => force_batch(edit db, "ann", forged)).contains("a batch is in range")
+}
+
+test "pieces are only used by a batch that's recorded" {
+  expect broken_by("ann", db => force_entry(edit db, "ann", 1, :used(9), -2)).contains("only used")
 }

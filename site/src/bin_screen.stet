@@ -51,6 +51,7 @@ fn describe(event: Event) -> Text {
     :counted => "Counted in"
     :recounted => "Recounted"
     :remeasured(was) => "Size corrected from {mm(was)} mm"
+    :used(batch) => "Used in batch {batch}"
   }
 }
 

@@ -1,0 +1,32 @@
+// What State.rules asks of a change to a batch. The mutations don't call these, so that a slip in
+// one of them is caught here.
+import ../share/fit { Part }
+import ./rows { Batch, Draw }
+import ./state { State }
+
+// Whether a new batch has its model's recipe, and one bin of each part from that model, at the
+// sizes that they have now. The Batch's own `where` then says that it's in range.
+pub fn follows_recipe(db: State, batch: Batch) -> Bool {
+  db.models.get(batch.model_id)?.recipe == batch.recipe
+    and is_from(db, batch.model_id, :outer, batch.outer)
+    and is_from(db, batch.model_id, :inner, batch.inner)
+    and is_from(db, batch.model_id, :ball, batch.ball)
+}
+
+fn is_from(db: State, model_id: Int, part: Part, draw: Draw) -> Bool {
+  db.bins.get(draw.bin) is some(bin)
+    and bin.model_id == model_id
+    and bin.part == part
+    and bin.size == draw.size
+}
+
+pub fn takes_its_parts(before: State, after: State, batch: Batch) -> Bool {
+  moved(before, after, batch.outer) == some(-batch.bearings)
+    and moved(before, after, batch.inner) == some(-batch.bearings)
+    and moved(before, after, batch.ball) == some(-batch.bearings * batch.recipe.balls)
+}
+
+// How much a change has added to a bin.
+fn moved(before: State, after: State, draw: Draw) -> Int? {
+  Int((try after.bins.get(draw.bin)).count) - (try before.bins.get(draw.bin)).count
+}

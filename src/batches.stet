@@ -1,0 +1,84 @@
+// Recording the batches that members assemble.
+import calls { Seen }
+import server/backend { Tx, User }
+import ../share/fit { Bin, Combination, Part, Quantity, Recipe }
+import ../share/wording
+import ./access
+import ./rows { Batch, Draw }
+import ./state { State }
+import ./stock
+
+pub type Note = rows.Note
+
+// The numbers of the three bins, and how many bearings were made from them.
+pub data Assembly { outer: Int, inner: Int, ball: Int, bearings: Quantity, note: Note = "" }
+
+// Any combination that's in range is accepted, since the plan may have moved on while the member
+// was at the bench. `seen` is the recipe that they worked to. Returns the batch's number.
+export mutation record(
+  _: User,
+  edit db: State,
+  edit tx: Tx,
+  model_id: Int,
+  seen: Seen<Recipe>,
+  assembly: Assembly,
+) -> Int {
+  recipe = access.model(db, model_id).recipe
+  seen.check_unchanged(
+    recipe,
+    message: "The leader has changed the looseness or the balls per bearing. Check them, and record again.",
+  )
+  bins = Combination {
+    outer: access.bin_to_draw_on(db, model_id, :outer, assembly.outer),
+    inner: access.bin_to_draw_on(db, model_id, :inner, assembly.inner),
+    ball: access.bin_to_draw_on(db, model_id, :ball, assembly.ball),
+  }
+
+  check_can_make(recipe, bins, assembly.bearings)
+
+  number = db.batches.size() + 1
+  batch = Batch {
+    model_id,
+    outer: draw_on(bins.outer),
+    inner: draw_on(bins.inner),
+    ball: draw_on(bins.ball),
+    recipe,
+    bearings: assembly.bearings,
+    note: assembly.note,
+    recorded: stock.stamp(tx),
+  }
+
+  stock.move_pieces(edit db, edit tx, batch.outer.bin, :used(number), -batch.bearings)
+  stock.move_pieces(edit db, edit tx, batch.inner.bin, :used(number), -batch.bearings)
+  stock.move_pieces(edit db, edit tx, batch.ball.bin, :used(number), -batch.balls())
+  db.batches.insert(number, batch)
+  number
+}
+
+fn draw_on(bin: Bin) -> Draw { Draw { bin: bin.number, size: bin.size } }
+
+fn check_can_make(recipe: Recipe, bins: Combination, bearings: Quantity) {
+  // The rules would all hold if every batch were refused, so this says exactly when one is.
+  claim succeeds
+    == (fit.is_in_range(recipe, bins.outer.size, bins.inner.size, bins.ball.size)
+      and bearings <= bins.outer.count
+      and bearings <= bins.inner.count
+      and bearings * recipe.balls <= bins.ball.count)
+
+  if not recipe.accepts(bins.looseness()) {
+    fail calls.invalid(
+      "Those bins give a looseness of {wording.microns(bins.looseness())} µm, and it has to be {wording.range(recipe)}."
+    )
+  }
+
+  check_holds(bins.outer, bearings)
+  check_holds(bins.inner, bearings)
+  check_holds(bins.ball, bearings * recipe.balls)
+}
+
+fn check_holds(bin: Bin, needed: Int) {
+  if bin.count >= needed { return }
+  fail calls.invalid(
+    "This needs {needed.with_noun(bin.part.noun, bin.part.plural)}, but {bin.label()} now holds {bin.count.with_commas()}. Nothing was taken."
+  )
+}

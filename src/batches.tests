@@ -1,0 +1,89 @@
+import calls { ExportCall }
+import tasks
+import server/scenarios { anonymous }
+import ./account { joined }
+import ./bins { counts }
+import ./main { play }
+import ./models { Settings, set_recipe, usual }
+import ./plans { stocked_shelf }
+
+// What the bins of `stocked_shelf` hold.
+pub const untouched: List<Int> = [25, 12, 30, 1_000, 9, 4, 30, 2]
+
+pub fn assemble(outer: Int, inner: Int, ball: Int, bearings: Quantity) -> ExportCall<Int> {
+  Server.batches.record(1, Seen.of(usual.recipe), Assembly { outer, inner, ball, bearings })
+}
+
+test "a batch takes its rings and balls, even if it isn't the plan's" with scenarios {
+  play(() => {
+    (_, ann) = (stocked_shelf(), joined("ann"))
+    expect ann.send(assemble(1, 3, 4, 25)) == 1
+    expect counts(ann) == [0, 12, 5, 800, 9, 4, 30, 2]
+  })
+}
+
+test "a batch that's short of any one part takes nothing" with scenarios {
+  play(() => {
+    lea = stocked_shelf()
+    expect lea.send(assemble(2, 3, 4, 13)) fails e
+      and e.message == "This needs 13 outer rings, but OR-2 now holds 12. Nothing was taken."
+    expect lea.send(assemble(5, 6, 7, 5)) fails e and e.message.contains("IR-6 now holds 4")
+    expect lea.send(assemble(5, 6, 7, 4)) fails e
+      and e.message == "This needs 32 balls, but B-7 now holds 30. Nothing was taken."
+    expect counts(lea) == untouched
+  })
+}
+
+test "a batch is refused if it's out of range, or from the wrong bins" with scenarios {
+  play(() => {
+    lea = stocked_shelf()
+    expect lea.send(assemble(1, 3, 7, 1)) fails e
+      and e.message == "Those bins give a looseness of -10 µm, and it has to be 5 to 20 µm."
+    expect lea.send(assemble(1, 1, 4, 1)) fails e
+      and e.message == "Bin 1 doesn't hold this model's inner rings."
+    expect lea.send(assemble(1, 3, 99, 1)) fails e and e.kind is :not_found
+    expect anonymous().send(assemble(1, 3, 4, 1)) fails e and e.kind is :signed_out
+
+    other = lea.send(Server.models.add(Settings { ..usual, name: "6205" }))
+    assembly = Assembly { outer: 1, inner: 3, ball: 4, bearings: 1 }
+    expect lea.send(Server.batches.record(other, Seen.of(usual.recipe), assembly)) fails e
+      and e.message == "Bin 1 doesn't hold this model's outer rings."
+    expect counts(lea) == untouched
+  })
+}
+
+test "a batch doesn't take a number of balls that its member never saw" with scenarios {
+  play(() => {
+    (lea, ann) = (stocked_shelf(), joined("ann"))
+    set_recipe(lea, Recipe { ..usual.recipe, balls: 9 })
+    expect ann.send(assemble(1, 3, 4, 1)) fails e and e.message.contains("The leader has changed")
+    expect counts(ann) == untouched
+  })
+}
+
+test "four members race for one bin of 30, with 12 each, and two succeed" with scenarios {
+  play(() => {
+    lea = stocked_shelf()
+    members = ["ann", "bo", "cy", "di"].map(name => joined(name))
+    simulate(only: [], () => {
+      replies = tasks.map_index(4, i => members[i].post_call(assemble(1 + i % 2, 3, 4, 12)))
+      winners = [0, 1, 2, 3].filter(i => replies[i].status() == 200)
+      from_first = winners.count(i => i % 2 == 0)
+      expect winners.size == 2
+      expect counts(lea)[..4] == [25 - 12 * from_first, 12 * from_first - 12, 6, 808]
+    })
+  })
+}
+
+test "a batch is saved whole and once, even if the server crashes or its disk fails"
+    with scenarios {
+  play(() => {
+    lea = stocked_shelf()
+    same_call = lea.with_header("idempotency-key", "first-batch")
+    recorded: List<Int> = [20, 12, 25, 960, 9, 4, 30, 2]
+    _ = simulate(() => same_call.post_call(assemble(1, 3, 4, 5)))
+    expect counts(lea) == untouched or counts(lea) == recorded
+    expect same_call.send(assemble(1, 3, 4, 5)) == 1
+    expect counts(lea) == recorded
+  })
+}
