@@ -1,6 +1,7 @@
 import calls { ExportCall }
 import tasks
-import server/scenarios { anonymous }
+import test_tabs { css }
+import server/scenarios { anonymous, becomes_true, wait }
 import ./account { joined }
 import ./bins { counts }
 import ./main { play }
@@ -85,5 +86,87 @@ test "a batch is saved whole and once, even if the server crashes or its disk fa
     expect counts(lea) == untouched or counts(lea) == recorded
     expect same_call.send(assemble(1, 3, 4, 5)) == 1
     expect counts(lea) == recorded
+  })
+}
+
+// ## Through the page
+
+test "a member records part of a line, and the plan shows the rest" with scenarios, test_tabs {
+  play(() => {
+    lea = stocked_shelf()
+    tab = joined("ann").open_tab("/models/1")
+    tab.click("Record OR-1, IR-3 and B-4")
+    expect tab.value("Bearings assembled") == "18"
+    expect tab.is_visible("In range, with enough for 25 bearings.")
+    tab.type("Bearings assembled", "10")
+    expect tab.is_visible("This takes 10 rings from each bin of rings, and 80 balls.")
+    tab.click("Record batch")
+    expect tab.is_visible("Batch 1 is recorded.")
+    expect tab.texts(css("tbody strong")) == ["12", "8", "3"]
+    expect counts(lea) == [15, 12, 20, 920, 9, 4, 30, 2]
+  })
+}
+
+test "a member tries other bins, and sees whether they fit" with scenarios, test_tabs {
+  play(() => {
+    lea = stocked_shelf()
+    tab = lea.open_tab("/models/1")
+    tab.click("Record another combination")
+    tab.type("Ball bin", "7")
+    expect tab.texts(css(".verdict > *")) == ["-10 µm", "Too tight. It has to be 5 to 20 µm."]
+    tab.type("Outer ring bin", "5")
+    expect tab.texts(css(".verdict > *")) == ["90 µm", "Too loose. It has to be 5 to 20 µm."]
+    tab.type("Bearings assembled", "2")
+    tab.click("Record batch")
+    expect tab.has_text(css("dialog"), "Those bins give a looseness of 90 µm")
+
+    tab.type("Inner ring bin", "6")
+    expect tab.texts(css(".verdict > *")) == ["14 µm", "In range, with enough for 3 bearings."]
+    tab.click("Record batch")
+    expect counts(lea) == [25, 12, 30, 1_000, 7, 2, 14, 2]
+  })
+}
+
+test "of two members on one line, the second keeps their bins and is told that one is empty"
+    with scenarios, test_tabs {
+  play(() => {
+    lea = stocked_shelf()
+    (ann, bo) = (joined("ann").open_tab("/models/1"), joined("bo").open_tab("/models/1"))
+    for tab in [ann, bo] { tab.click("Record OR-2, IR-3 and B-4") }
+    bo.set_network(:late_request(2s))
+    bo.click("Record batch")
+    ann.click("Record batch")
+    expect becomes_true(15s, () => bo.has_text(css("dialog"), "but OR-2 now holds 0"))
+    expect becomes_true(15s, () => bo.has_text(css("dialog"), "isn't enough for one bearing"))
+    expect bo.value("Outer ring bin") == "2"
+    expect counts(lea) == [25, 0, 18, 904, 9, 4, 30, 2]
+  })
+}
+
+test "a batch is recorded once, whatever the network does" with scenarios, test_tabs {
+  play(() => {
+    lea = stocked_shelf()
+    tab = lea.open_tab("/models/1")
+    tab.click("Record OR-1, IR-3 and B-4")
+    tab.type("Bearings assembled", "5")
+    tab.set_network(each(:lost_request(1), :lost_reply(1), :repeat(5s)))
+    tab.click("Record batch")
+    wait(45s)
+    expect counts(lea) == [20, 12, 25, 960, 9, 4, 30, 2]
+    expect not tab.is_visible("Record batch")
+  })
+}
+
+test "a member is stopped once if the recipe changes under their form" with scenarios, test_tabs {
+  play(() => {
+    lea = stocked_shelf()
+    tab = joined("ann").open_tab("/models/1")
+    tab.click("Record OR-2, IR-3 and B-4")
+    set_recipe(lea, Recipe { ..usual.recipe, balls: 10 })
+    expect becomes_true(15s, () => tab.has_text(css("dialog"), "and 120 balls"))
+    tab.click("Record batch")
+    expect counts(lea) == untouched
+    tab.click("Record batch")
+    expect counts(lea)[3] == 880
   })
 }

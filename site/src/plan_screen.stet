@@ -1,15 +1,18 @@
 // A model's plan: what to assemble, and which rings have no partner.
 import fields
+import icons { Icon }
 import extra/data_table
-import ../../share/fit { Recipe }
+import ../../share/fit { Combination, Recipe }
 import ../../src/plans { Line, PlanSheet }
 import ./gauge { Gauge }
 import ./model_frame { ModelFrame }
 import ./parts { BinSummary, Stat }
+import ./record_dialog { RecordDialog }
 import ./unpaired_list { UnpairedList }
 
 view PlanScreen(id: Int) at "/models/{id}" in ModelFrame {
   live plan = await Server.plans.sheet(id)
+  var recording: Line? = none
 
   if @plan.stock.is_empty() {
     <div class="empty">
@@ -26,8 +29,16 @@ view PlanScreen(id: Int) at "/models/{id}" in ModelFrame {
             "The oldest rings come first. You can work on any line without changing the others."
           </p>
         </hgroup>
+        <div class="row screen-only">
+          <button class="ghost wide-only" on.click={Window.print()}>
+            <Icon name={icons.printer}/>"Print"
+          </button>
+          if any_line(@plan) is some(line) {
+            <button on.click={@recording = line}>"Record another combination"</button>
+          }
+        </div>
       </header>
-      <LineTable recipe={@plan.recipe} lines={@plan.lines}/>
+      <LineTable recipe={@plan.recipe} lines={@plan.lines} on.record={@recording = value}/>
     </section>
     <div class="columns">
       <section>
@@ -36,6 +47,20 @@ view PlanScreen(id: Int) at "/models/{id}" in ModelFrame {
       </section>
     </div>
   }
+  if @recording is some(line) {
+    <RecordDialog model_id={id} plan={@plan} start={line} on.close={@recording = none}/>
+  }
+}
+
+// Somewhere to start choosing from, if there's a bin of each part.
+fn any_line(plan: PlanSheet) -> Line? {
+  bins = Combination {
+    outer: try plan.stock.first_where(bin => bin.part is :outer),
+    inner: try plan.stock.first_where(bin => bin.part is :inner),
+    ball: try plan.stock.first_where(bin => bin.part is :ball),
+  }
+
+  Line { bins, bearings: 0 }
 }
 
 view Totals(plan: PlanSheet) {
@@ -70,7 +95,7 @@ fn id_of(line: Line) -> Text {
   "{line.bins.outer.label()}, {line.bins.inner.label()} and {line.bins.ball.label()}"
 }
 
-view LineTable(recipe: Recipe, lines: List<Line>) {
+view LineTable(recipe: Recipe, lines: List<Line>, on.record: Line) {
   live rows = lines.map(line => LineRow { id: id_of(line), line })
   live columns = [
     data_table.column("outer", "Outer rings", has_data: false),
@@ -78,6 +103,7 @@ view LineTable(recipe: Recipe, lines: List<Line>) {
     data_table.column("ball", "Balls", has_data: false),
     data_table.column("looseness", "Looseness", has_data: false),
     data_table.column("bearings", "Bearings", numeric: true, has_data: false),
+    data_table.actions_column("Record", width: 110),
   ]
   var query = data_table.Query { page_size: 100 }
   live table = data_table.table(@rows, row => row.id, @columns, @query, on.query: @query = value)
@@ -94,6 +120,11 @@ view LineTable(recipe: Recipe, lines: List<Line>) {
         "inner" => <BinSummary bin={bins.inner}/>
         "ball" => <BinSummary bin={bins.ball}/>
         "looseness" => <Gauge recipe={recipe} looseness={bins.looseness()}/>
+        "actions" => {
+          <button class="screen-only" aria-label="Record {row.id}" on.click={on.record(row.line)}>
+            "Record"
+          </button>
+        }
         else => {
           <div class="bin-summary">
             <strong>{bearings.with_commas()}</strong>

@@ -1,0 +1,102 @@
+// Where a member records a batch. It opens on a line of the plan, but any bins can be chosen.
+import calls
+import widgets/dialog { Dialog }
+import widgets/toasts
+import ../../share/fit { Bin, Combination, Quantity }
+import ../../share/wording { mm }
+import ../../src/batches
+import ../../src/plans { Line, PlanSheet }
+import ./bin_dialogs { Buttons }
+import ./gauge { Gauge }
+import ./layout { Field }
+
+// The bins stay as they were chosen while the plan moves on, since they're on the member's bench.
+pub view RecordDialog(model_id: Int, plan: PlanSheet, start: Line, on.close) {
+  var chosen = start.bins
+  var bearings: Quantity? = Quantity.of(start.bearings)
+  live decision = calls.deciding_on(plan.recipe)
+  live bins = Combination {
+    outer: latest(plan.stock, @chosen.outer),
+    inner: latest(plan.stock, @chosen.inner),
+    ball: latest(plan.stock, @chosen.ball),
+  }
+
+  <Dialog aria-label="Record a batch" class="record" on.close={on.close()}>
+    <form
+      on.submit={
+        number = await Server.batches.record(model_id, @decision.seen, form)
+        toasts.show("Batch {number} is recorded.", kind: :success)
+        await on.close()
+      }
+    >
+      <h2>"Record a batch"</h2>
+      <BinSelect stock={plan.stock} bin={@bins.outer} on.choose={@chosen.outer = value}/>
+      <BinSelect stock={plan.stock} bin={@bins.inner} on.choose={@chosen.inner = value}/>
+      <BinSelect stock={plan.stock} bin={@bins.ball} on.choose={@chosen.ball = value}/>
+      <Verdict recipe={plan.recipe} bins={@bins}/>
+      <div class="field-row">
+        <Field
+          label="Bearings assembled"
+          name="bearings"
+          value={edit @bearings}
+          inputmode="numeric"
+          required
+          autofocus
+        />
+        <Field label="Note (optional)" name="note" placeholder="Lot or work order"/>
+      </div>
+      if @bearings is some(count) {
+        <p class="muted takes">
+          "This takes {count.with_noun("ring", "rings")} from each bin of rings, and {(count * plan.recipe.balls).with_noun("ball", "balls")}."
+        </p>
+      }
+      <Buttons accept="Record batch" on.cancel={on.close()}/>
+    </form>
+  </Dialog>
+}
+
+// A bin that's no longer in stock has been emptied.
+fn latest(stock: [Bin], bin: Bin) -> Bin {
+  stock.first_where(it => it.number == bin.number) else Bin { ..bin, count: 0 }
+}
+
+view BinSelect(stock: List<Bin>, bin: Bin, on.choose: Bin) {
+  live choices = (
+    stock.filter(it => it.part == bin.part and it.number != bin.number) + [bin]
+  ).sorted_by(it => (it.size, it.number))
+
+  <label>
+    "{bin.part.title} bin"
+    <select
+      name={bin.part.name}
+      value={bin.number}
+      on.change={
+        if @choices.first_where(it => it.number == value) is some(found) { on.choose(found) }
+      }
+    >
+      for choice in @choices {
+        <option value={choice.number}>
+          "{choice.label()} · {mm(choice.size)} mm · holds {choice.count.with_commas()}"
+        </option>
+      }
+    </select>
+  </label>
+}
+
+view Verdict(recipe: fit.Recipe, bins: Combination) {
+  live looseness = bins.looseness()
+  live most = recipe.most_bearings(bins.outer.count, bins.inner.count, bins.ball.count)
+
+  <div class="verdict" role="status">
+    <Gauge recipe={recipe} looseness={@looseness}/>
+    if not recipe.accepts(@looseness) {
+      <p class="danger">
+        "Too {if @looseness < recipe.tightest { "tight" } else { "loose" }}. It has to be {wording.range(recipe)}."
+      </p>
+    } else if @most == 0 {
+      <p class="danger">"In range, but there isn't enough for one bearing."</p>
+    } else {
+      <p>"In range, with enough for {@most.with_noun("bearing", "bearings")}."</p>
+    }
+  </div>
+}
