@@ -44,7 +44,7 @@ fieldset[name=code] { display: contents }
 .part-ball { --part: var(--ball) }
 .tag { display: inline-block; padding: .05em .45em; border-radius: .35em; background: color-mix(in srgb, var(--part) 12%, transparent); color: var(--part); font-weight: 650; text-decoration: none; white-space: nowrap }
 a.tag:hover { text-decoration: underline }
-.bin-summary { display: grid; gap: .1rem; font-variant-numeric: tabular-nums }
+.two-lines { display: grid; gap: .1rem; font-variant-numeric: tabular-nums }
 
 .gauge { display: inline-flex; align-items: center; gap: .6rem; font-variant-numeric: tabular-nums; white-space: nowrap }
 .gauge-track { position: relative; width: 6rem; height: .5rem; border-radius: .25rem; background: linear-gradient(to right, var(--border) 20%, var(--in-range) 20% 80%, var(--border) 80%); print-color-adjust: exact }
@@ -58,3 +58,6 @@ dialog.record { width: 32rem }
 .verdict { display: flex; flex-wrap: wrap; align-items: center; gap: .25rem 1rem; padding: .75rem 1rem; border-radius: var(--radius); background: var(--muted) }
 
 @media print { .screen-only, .sections { display: none } }
+
+.tags { display: inline-flex; gap: .3rem }
+.batch-search { max-width: 22rem }

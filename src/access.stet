@@ -5,7 +5,7 @@ import calls
 import server/backend { User }
 import ../share/fit { Bin, Part }
 import ./roles { Role }
-import ./rows { Model, SavedBin }
+import ./rows { Batch, Model, SavedBin }
 import ./state { State }
 
 pub fn is_leader(user: User) -> Bool { user.role >= Role.leader.rank() }
@@ -36,4 +36,9 @@ pub fn bin_to_draw_on(db: State, model_id: Int, part: Part, number: Int) -> Bin 
   }
 
   saved.shown(number)
+}
+
+// A model's batches with their numbers, oldest first.
+pub fn batches_of(db: State, model_id: Int) -> List<(Int, Batch)> {
+  db.batches.all_with_key(it => it.model, model_id).map(row => (row.key(), row.value()))
 }

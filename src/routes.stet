@@ -3,6 +3,7 @@ import server/backend
 import server/http
 import ./account
 import ./account_mail
+import ./batch_log
 import ./batches
 import ./bins
 import ./models
@@ -21,6 +22,7 @@ pub fn config() -> http.Config {
 // A file's add_routes serves its queries and mutations.
 pub fn add(edit router: backend.Router) {
   account.add_routes(edit router)
+  batch_log.add_routes(edit router)
   batches.add_routes(edit router)
   bins.add_routes(edit router)
   models.add_routes(edit router)

@@ -3,6 +3,7 @@ import calls { CallError }
 import site
 import ./layout { Lobby }
 import ./account_screen
+import ./batches_screen
 import ./bin_screen
 import ./bins_screen
 import ./home_screen

@@ -29,6 +29,9 @@ pub view ModelFrame(id: Int, children: view()) at "/models/{id}" in Shell {
       <a href="/models/{id}/bins" aria-current={if @section == "bins" { "page" }}>
         "Bins"
       </a>
+      <a href="/models/{id}/batches" aria-current={if @section == "batches" { "page" }}>
+        "Batches"
+      </a>
       if @is_leader {
         <a href="/models/{id}/settings" aria-current={if @section == "settings" { "page" }}>
           "Settings"

@@ -17,7 +17,7 @@ pub view BinTag(part: Part, number: Int) {
 
 // All that someone needs to fetch a bin from the shelf.
 pub view BinSummary(bin: Bin) {
-  <div class="bin-summary">
+  <div class="two-lines">
     <span><BinTag part={bin.part} number={bin.number}/>" {mm(bin.size)} mm"</span>
     <small class="muted">
       "Since {locale.date(bin.since)}"

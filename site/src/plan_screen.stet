@@ -126,7 +126,7 @@ view LineTable(recipe: Recipe, lines: List<Line>, on.record: Line) {
           </button>
         }
         else => {
-          <div class="bin-summary">
+          <div class="two-lines">
             <strong>{bearings.with_commas()}</strong>
             <small class="muted">{(bearings * recipe.balls).with_noun("ball", "balls")}</small>
           </div>

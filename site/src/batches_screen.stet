@@ -1,0 +1,71 @@
+// The batches that have been assembled for a model.
+import fields
+import locale
+import extra/data_table { Query }
+import ../../src/batch_log { ListedBatch }
+import ./gauge { Gauge }
+import ./model_frame { ModelFrame }
+import ./parts { BinTag }
+
+data BatchRow { batch: ListedBatch }
+
+BatchRow is fields.Fields
+
+view BatchesScreen(
+  id: Int,
+  edit search: Text = "",
+  edit page: Int = 1,
+  edit page_size: Int = 25,
+) at "/models/{id}/batches" in ModelFrame {
+  live query = Query { search: @search, page: @page, page_size: @page_size }
+  live found =
+    await Server.batch_log.list(id, Query { search: @search, page: @page, page_size: @page_size })
+  live columns = [
+    data_table.column("batch", "Batch", cell_class: "wrap", has_data: false),
+    data_table.column("bins", "From", has_data: false),
+    data_table.column("looseness", "Looseness", has_data: false),
+    data_table.column("who", "Recorded by", has_data: false),
+    data_table.column("bearings", "Bearings", numeric: true, has_data: false),
+  ]
+  live table = data_table.table(
+    @found.rows.map(batch => BatchRow { batch }),
+    row => "{row.batch.number}",
+    @columns,
+    @query,
+    server_total: @found.total,
+    is_loading: @found.query != @query,
+    on.query: (@search, @page, @page_size) = (value.search, value.page, value.page_size),
+  )
+
+  <data_table.Search table={@table} label="Search by person, bin or note" class="batch-search"/>
+  <data_table.Table table={@table} label="Batches" empty="No batch has been recorded yet.">
+    view cell(row, field) { <BatchCell batch={row.batch} field={field}/> }
+  </data_table.Table>
+  <data_table.Footer table={@table}/>
+}
+
+view BatchCell(batch: ListedBatch, field: Str) {
+  match field {
+    "batch" => {
+      <div class="two-lines">
+        <strong>"Batch {batch.number}"</strong>
+        if not batch.note.is_blank() { <small class="muted">{batch.note}</small> }
+      </div>
+    }
+    "bins" => {
+      <span class="tags">
+        <BinTag part={:outer} number={batch.outer}/>
+        <BinTag part={:inner} number={batch.inner}/>
+        <BinTag part={:ball} number={batch.ball}/>
+      </span>
+    }
+    "looseness" => <Gauge recipe={batch.recipe} looseness={batch.looseness}/>
+    "who" => {
+      <div class="two-lines">
+        <span>{batch.who}</span>
+        <small class="muted">{locale.date_time(batch.at)}</small>
+      </div>
+    }
+    else => "{batch.bearings.with_commas()}"
+  }
+}

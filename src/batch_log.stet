@@ -1,0 +1,55 @@
+// The batches that have been recorded, as the page lists them.
+import text_search
+import extra/data_table { Query, ServerPage }
+import server/backend { User }
+import ../share/fit { Microns, Recipe, bin_label }
+import ./access
+import ./account
+import ./rows { Batch }
+import ./state { State }
+
+pub data ListedBatch {
+  key number: Int,
+  outer: Int,
+  inner: Int,
+  ball: Int,
+  looseness: Microns,
+  recipe: Recipe,
+  bearings: Int,
+  note: Text,
+  who: Text,
+  at: Moment,
+}
+
+// Gives the newest first.
+export query list(_: User, db: State, model_id: Int, query: Query) -> ServerPage<ListedBatch> {
+  words = query.search_words()
+  found = access.batches_of(db, model_id)
+    .map(((number, batch)) => listed(db, number, batch))
+    .filter(batch => words.all(word => text_search.contains(searched_text(batch), word)))
+  query.page_of(found.reversed())
+}
+
+fn listed(db: State, number: Int, batch: Batch) -> ListedBatch {
+  ListedBatch {
+    number,
+    outer: batch.outer.bin,
+    inner: batch.inner.bin,
+    ball: batch.ball.bin,
+    looseness: fit.looseness(batch.outer.size, batch.inner.size, batch.ball.size),
+    recipe: batch.recipe,
+    bearings: batch.bearings,
+    note: batch.note,
+    who: account.name_of(db, batch.recorded.user_id),
+    at: batch.recorded.at,
+  }
+}
+
+fn searched_text(batch: ListedBatch) -> Text {
+  bins = [
+    bin_label(:outer, batch.outer),
+    bin_label(:inner, batch.inner),
+    bin_label(:ball, batch.ball),
+  ]
+  "Batch {batch.number} {bins.join(" ")} {batch.who} {batch.note}"
+}
