@@ -2,7 +2,7 @@
 // rows. An export that only a leader may call takes `Staff`, and every other test of the user is
 // here.
 import calls
-import server/backend { User }
+import server/backend { Tx, User }
 import ../share/fit { Bin, Part }
 import ./roles { Role }
 import ./rows { Batch, Model, SavedBin }
@@ -41,4 +41,18 @@ pub fn bin_to_draw_on(db: State, model_id: Int, part: Part, number: Int) -> Bin 
 // A model's batches with their numbers, oldest first.
 pub fn batches_of(db: State, model_id: Int) -> List<(Int, Batch)> {
   db.batches.all_with_key(it => it.model, model_id).map(row => (row.key(), row.value()))
+}
+
+// Returns why this person may not undo the batch, or none if they may. The list asks this too, so
+// the page offers only what the server would allow.
+pub fn undo_refusal(user_id: Str, rank: Int, batch: Batch) -> Str? {
+  if batch.undone is not none { return "That batch has already been undone." }
+  if batch.recorded.user_id == user_id or rank >= Role.leader.rank() { return none }
+  "Only a leader can undo someone else's batch."
+}
+
+pub fn batch_to_undo(db: State, tx: Tx, number: Int) -> Batch {
+  batch = db.batches.get(number) else fail calls.not_found("There's no such batch.")
+  if undo_refusal(tx.user_id, tx.role, batch) is some(reason) { fail calls.forbidden(reason) }
+  batch
 }

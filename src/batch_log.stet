@@ -19,18 +19,20 @@ pub data ListedBatch {
   note: Text,
   who: Text,
   at: Moment,
+  undone_by: Text?,
+  may_undo: Bool,
 }
 
 // Gives the newest first.
-export query list(_: User, db: State, model_id: Int, query: Query) -> ServerPage<ListedBatch> {
+export query list(user: User, db: State, model_id: Int, query: Query) -> ServerPage<ListedBatch> {
   words = query.search_words()
   found = access.batches_of(db, model_id)
-    .map(((number, batch)) => listed(db, number, batch))
+    .map(((number, batch)) => listed(db, user, number, batch))
     .filter(batch => words.all(word => text_search.contains(searched_text(batch), word)))
   query.page_of(found.reversed())
 }
 
-fn listed(db: State, number: Int, batch: Batch) -> ListedBatch {
+fn listed(db: State, user: User, number: Int, batch: Batch) -> ListedBatch {
   ListedBatch {
     number,
     outer: batch.outer.bin,
@@ -42,6 +44,8 @@ fn listed(db: State, number: Int, batch: Batch) -> ListedBatch {
     note: batch.note,
     who: account.name_of(db, batch.recorded.user_id),
     at: batch.recorded.at,
+    undone_by: batch.undone.map(stamp => account.name_of(db, stamp.user_id)),
+    may_undo: access.undo_refusal(user.id, user.role, batch) is none,
   }
 }
 

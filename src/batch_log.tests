@@ -51,3 +51,21 @@ test "the second page starts where the first one ends" with scenarios, test_tabs
     expect tab.texts(css("tbody strong")) == ["Batch 2", "Batch 1"]
   })
 }
+
+test "a member undoes their own batch, and isn't offered anyone else's" with scenarios, test_tabs {
+  play(() => {
+    (lea, ann) = (stocked_shelf(), joined("ann"))
+    _ = (lea.send(assemble(2, 3, 4, 12)), ann.send(assemble(1, 3, 4, 5)))
+    tab = ann.open_tab("/models/1/batches")
+    expect not tab.is_visible("Undo batch 1")
+    expect lea.open_tab("/models/1/batches").is_visible("Undo batch 2")
+    tab.click("Undo batch 2")
+    tab.click("Undo batch")
+    expect tab.is_visible("Undone by ann") and tab.texts(css("del")) == ["5"]
+    expect not tab.is_visible("Undo batch 2")
+
+    tab.visit("/bins/4")
+    expect column(tab, 1) == ["Batch 2 undone", "Used in batch 2", "Used in batch 1", "Counted in"]
+    expect column(tab, 5) == ["904", "864", "904", "1,000"]
+  })
+}

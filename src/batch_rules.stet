@@ -26,6 +26,19 @@ pub fn takes_its_parts(before: State, after: State, batch: Batch) -> Bool {
     and moved(before, after, batch.ball) == some(-batch.bearings * batch.recipe.balls)
 }
 
+pub fn gives_its_parts_back(before: State, after: State, number: Int, batch: Batch) -> Bool {
+  is_given_back(before, after, number, batch.outer, batch.bearings)
+    and is_given_back(before, after, number, batch.inner, batch.bearings)
+    and is_given_back(before, after, number, batch.ball, batch.bearings * batch.recipe.balls)
+}
+
+// A bin that has been recounted or remeasured since the batch gets nothing back.
+fn is_given_back(before: State, after: State, number: Int, draw: Draw, pieces: Int) -> Bool {
+  bin = before.bins.get(draw.bin) else return false
+  is_as_it_was = bin.recounted_after < number and bin.size == draw.size
+  moved(before, after, draw) == some(if is_as_it_was { pieces } else { 0 })
+}
+
 // How much a change has added to a bin.
 fn moved(before: State, after: State, draw: Draw) -> Int? {
   Int((try after.bins.get(draw.bin)).count) - (try before.bins.get(draw.bin)).count

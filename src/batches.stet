@@ -1,4 +1,4 @@
-// Recording the batches that members assemble.
+// Recording the batches that members assemble, and undoing one that was recorded by mistake.
 import calls { Seen }
 import server/backend { Tx, User }
 import ../share/fit { Bin, Combination, Part, Quantity, Recipe }
@@ -81,4 +81,30 @@ fn check_holds(bin: Bin, needed: Int) {
   fail calls.invalid(
     "This needs {needed.with_noun(bin.part.noun, bin.part.plural)}, but {bin.label()} now holds {bin.count.with_commas()}. Nothing was taken."
   )
+}
+
+// Returns the labels of the bins whose counts stayed as they were.
+export mutation undo(_: User, edit db: State, edit tx: Tx, number: Int) -> List<Text> {
+  batch = access.batch_to_undo(db, tx, number)
+  db.batches.put(number, Batch { ..batch, undone: stock.stamp(tx) })
+  outer = give_back(edit db, edit tx, number, batch.outer, batch.bearings)
+  inner = give_back(edit db, edit tx, number, batch.inner, batch.bearings)
+  ball = give_back(edit db, edit tx, number, batch.ball, batch.balls())
+  [outer, inner, ball].filter_map(label => label)
+}
+
+// A later recount has already found the pieces, and adding them again would have the plan count on
+// some that aren't there. Nor do they belong in a bin that now has another size. In those cases
+// this returns the bin's label.
+fn give_back(edit db: State, edit tx: Tx, number: Int, draw: Draw, pieces: Int) -> Text? {
+  bin = access.bin(db, draw.bin)
+  count_stays = bin.recounted_after >= number or bin.size != draw.size
+  stock.move_pieces(
+    edit db,
+    edit tx,
+    draw.bin,
+    :undone(number),
+    if count_stays { 0 } else { pieces },
+  )
+  if count_stays { fit.bin_label(bin.part, draw.bin) } else { none }
 }

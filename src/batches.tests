@@ -1,9 +1,9 @@
-import calls { ExportCall }
+import calls { Edit, ExportCall }
 import tasks
 import test_tabs { css }
 import server/scenarios { anonymous, becomes_true, wait }
 import ./account { joined }
-import ./bins { counts }
+import ./bins { Details, counts, recount_to }
 import ./main { play }
 import ./models { Settings, set_recipe, usual }
 import ./plans { stocked_shelf }
@@ -86,6 +86,44 @@ test "a batch is saved whole and once, even if the server crashes or its disk fa
     expect counts(lea) == untouched or counts(lea) == recorded
     expect same_call.send(assemble(1, 3, 4, 5)) == 1
     expect counts(lea) == recorded
+  })
+}
+
+// ## Undoing
+
+test "a batch is undone by its recorder or a leader, and only once" with scenarios {
+  play(() => {
+    (lea, ann, bo) = (stocked_shelf(), joined("ann"), joined("bo"))
+    undoing = Server.batches.undo(ann.send(assemble(1, 3, 4, 5)))
+    expect bo.send(undoing) fails e and e.message == "Only a leader can undo someone else's batch."
+    allowed = [ann, copy lea]
+    replies = tasks.map_index(2, i => allowed[i].post_call(undoing))
+    expect replies.count(reply => reply.status() == 200) == 1
+    expect lea.send(undoing) fails e and e.message == "That batch has already been undone."
+    expect counts(lea) == untouched
+  })
+}
+
+test "an undo doesn't add pieces that a later recount has already found" with scenarios {
+  play(() => {
+    lea = stocked_shelf()
+    _ = lea.send(assemble(5, 6, 7, 1))
+    recount_to(lea, 3, 30)
+    number = lea.send(assemble(1, 3, 4, 5))
+    recount_to(lea, 1, 25)
+    expect lea.send(Server.batches.undo(number)) == ["OR-1"]
+    expect counts(lea)[..4] == untouched[..4]
+  })
+}
+
+test "an undo doesn't put pieces in a bin that now has another size" with scenarios {
+  play(() => {
+    lea = stocked_shelf()
+    number = lea.send(assemble(2, 3, 4, 12))
+    was = lea.send(Server.bins.sheet(2)).details
+    _ = lea.send(Server.bins.correct(2, Edit.of(was, Details { ..was, size: 42.05 })))
+    expect lea.send(Server.batches.undo(number)) == ["OR-2"]
+    expect counts(lea)[..4] == [25, 0, 30, 1_000]
   })
 }
 

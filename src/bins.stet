@@ -108,6 +108,7 @@ export mutation recount(_: User, edit db: State, edit tx: Tx, seen: Seen<Tally>,
     tally_of(db, number),
     message: "Someone changed this bin while you were counting. Check your count, and save again.",
   )
+  db.bins.put(number, SavedBin { ..bin, recounted_after: db.batches.size() })
   stock.move_pieces(edit db, edit tx, number, :recounted, count - bin.count)
 }
 

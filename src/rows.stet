@@ -26,6 +26,7 @@ pub data SavedBin {
   count: Size,
   since: time.Date,
   place: Place,
+  recounted_after: Int = 0,  // the newest batch's number, when this was last recounted
 }
 
 pub fn SavedBin.shown(self, number: Int) -> Bin {
@@ -39,7 +40,12 @@ pub BinIndexes is store.Indexes<Int, SavedBin> {
 }
 
 // What happened to a bin.
-pub type Event = counted | recounted | remeasured(old_size: PartSize) | used(batch: Int)
+pub type Event =
+  | counted
+  | recounted
+  | remeasured(old_size: PartSize)
+  | used(batch: Int)
+  | undone(batch: Int)
 
 // One line of a bin's history. `change` is what it added to the count, and may be negative.
 pub data Entry { bin: Int, event: Event, change: Int, stamp: Stamp }
@@ -57,7 +63,10 @@ pub data Batch {
   bearings: Quantity,
   note: Note,
   recorded: Stamp,
-} where recipe.accepts(fit.looseness(outer.size, inner.size, ball.size))
+  undone: Stamp? = none,
+}
+  where recipe.accepts(fit.looseness(outer.size, inner.size, ball.size)),
+    outer.bin != inner.bin and outer.bin != ball.bin and inner.bin != ball.bin
 
 pub fn Batch.balls(self) -> Int { @bearings * @recipe.balls }
 

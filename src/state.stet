@@ -5,7 +5,7 @@ import server/saved_state
 import server/store
 import ./batch_rules
 import ./roles { Role }
-import ./rows { Batch, BatchIndexes, BinIndexes, Entry, Model, SavedBin, UserName }
+import ./rows { Batch, BatchIndexes, BinIndexes, Entry, Model, SavedBin, Stamp, UserName }
 
 // The whole circle may see all of these rows.
 pub type State {
@@ -69,10 +69,11 @@ pub State is saved_state.Stored {
 
     // Only one number comes next, so two batches can't pass by taking their parts once.
     batches_are_sound = batches.all_changes(before.batches, (number, old_batch, new_batch) => {
-      batch = new_batch else return false
-      old_batch is none
+      if old_batch is not none { return true }
+      new_batch is some(batch)
         and number == before.batches.size() + 1
         and batch.recorded.user_id == tx.user_id
+        and batch.undone is none
         and batch_rules.follows_recipe(before, batch)
         and batch_rules.takes_its_parts(before, after, batch)
     })
@@ -82,6 +83,20 @@ pub State is saved_state.Stored {
       batches_are_sound,
     )
     proved require kept_batches_are_sound
+
+    only_undone = batches.all_changes(before.batches, (number, old_batch, new_batch) => {
+      was = old_batch else return true
+      was.undone is none
+        and (is_leader or was.recorded.user_id == tx.user_id)
+        and new_batch == Batch { ..was, undone: Stamp { user_id: tx.user_id, at: tx.now } }
+        and batch_rules.gives_its_parts_back(before, after, number, was)
+    })
+
+    kept_only_undone = tx.keeps_rule(
+      "a batch only changes by being undone, once, by its recorder or a leader",
+      only_undone,
+    )
+    proved require kept_only_undone
 
     uses_have_batches = history.all_new_values(
       before.history,

@@ -7,7 +7,7 @@ import ./rows { Draw, Event, Stamp }
 const model = Model { name: "6204", recipe: Recipe { tightest: 5, loosest: 20, balls: 8 } }
 
 // Bins 1, 2 and 3 hold 100 each of outer rings, inner rings and balls, which fit at 10 µm. Bin 4
-// is another model's.
+// is another model's. Ann has then recorded batch 1.
 fn sample_state() -> State {
   var sample = State {}
   sample.models.insert(1, model)
@@ -16,6 +16,7 @@ fn sample_state() -> State {
   add_bin(edit sample, :ball, 8)
   sample.models.insert(2, Model { ..model, name: "6304" })
   add_bin(edit sample, :ball, 8, model_id: 2)
+  force_batch(edit sample, "ann", batch)
   sample
 }
 
@@ -84,7 +85,7 @@ test "history is only added to, in one's own name" {
 
 test "a bin's count is the sum of its history" {
   expect broken_by("lea", db => {
-    _ = db.bins.update(1, bin => { bin.count = 99 })
+    _ = db.bins.update(1, bin => { bin.count += 1 })
   }).contains("the sum of its history")
 }
 
@@ -130,4 +131,19 @@ test "a batch has its model's recipe and bins, and its recorder's name" {
 
 test "pieces are only used by a batch that's recorded" {
   expect broken_by("ann", db => force_entry(edit db, "ann", 1, :used(9), -2)).contains("only used")
+}
+
+fn force_undo(edit db: State, user_id: Str, given: [Int] = [2, 2, 16]) {
+  db.batches.put(1, Batch { ..batch, undone: stamp_of(user_id) })
+  for i, pieces in given { force_entry(edit db, user_id, i + 1, :undone(1), pieces) }
+}
+
+test "a batch only changes by being undone, by its recorder or a leader" {
+  allowed = each("ann", "lea")
+  expect broken_by(allowed, db => force_undo(edit db, allowed)) == ""
+  rule = "only changes by being undone"
+  expect broken_by("bo", db => force_undo(edit db, "bo")).contains(rule)
+  expect broken_by("ann", db => force_undo(edit db, "ann", [2, 2, 0])).contains(rule)
+  expect broken_by("lea", db => db.batches.put(1, Batch { ..batch, bearings: 1 })).contains(rule)
+  expect broken_by("lea", db => db.batches.remove(1)).contains(rule)
 }

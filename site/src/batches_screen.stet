@@ -2,7 +2,10 @@
 import fields
 import locale
 import extra/data_table { Query }
+import widgets/dialog
+import widgets/toasts
 import ../../src/batch_log { ListedBatch }
+import ../../src/batches
 import ./gauge { Gauge }
 import ./model_frame { ModelFrame }
 import ./parts { BinTag }
@@ -26,6 +29,7 @@ view BatchesScreen(
     data_table.column("looseness", "Looseness", has_data: false),
     data_table.column("who", "Recorded by", has_data: false),
     data_table.column("bearings", "Bearings", numeric: true, has_data: false),
+    data_table.actions_column("Undo", width: 96),
   ]
   live table = data_table.table(
     @found.rows.map(batch => BatchRow { batch }),
@@ -49,6 +53,9 @@ view BatchCell(batch: ListedBatch, field: Str) {
     "batch" => {
       <div class="two-lines">
         <strong>"Batch {batch.number}"</strong>
+        if batch.undone_by is some(name) {
+          <small class="undone warning">"Undone by {name}"</small>
+        }
         if not batch.note.is_blank() { <small class="muted">{batch.note}</small> }
       </div>
     }
@@ -66,6 +73,37 @@ view BatchCell(batch: ListedBatch, field: Str) {
         <small class="muted">{locale.date_time(batch.at)}</small>
       </div>
     }
+    "actions" => {
+      if batch.may_undo { <UndoButton batch={batch}/> }
+    }
+    _ if batch.undone_by is not none => <del>{batch.bearings.with_commas()}</del>
     else => "{batch.bearings.with_commas()}"
   }
+}
+
+view UndoButton(batch: ListedBatch) {
+  fn undo() {
+    number = batch.number
+    is_sure = await dialog.confirm(
+      "Undo batch {number}?",
+      detail: "This is for a batch that was recorded by mistake. The rings and balls for {batch.bearings.with_noun("bearing", "bearings")} go back to their bins.",
+      accept: "Undo batch",
+      is_destructive: true,
+    )
+    if not is_sure { return }
+    unchanged = await Server.batches.undo(number)
+    if unchanged.is_empty() {
+      toasts.show("Batch {number} is undone.", kind: :success)
+    } else {
+      toasts.show(
+        "Batch {number} is undone. Nothing was added to {locale.list(unchanged)}, because of a later recount or a new size.",
+        kind: :warning,
+        duration: 0s,
+      )
+    }
+  }
+
+  <button class="ghost" aria-label="Undo batch {batch.number}" on.click={await undo()}>
+    "Undo"
+  </button>
 }

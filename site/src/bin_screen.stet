@@ -52,6 +52,7 @@ fn describe(event: Event) -> Text {
     :recounted => "Recounted"
     :remeasured(was) => "Size corrected from {mm(was)} mm"
     :used(batch) => "Used in batch {batch}"
+    :undone(batch) => "Batch {batch} undone"
   }
 }
 
