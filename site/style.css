@@ -61,3 +61,16 @@ dialog.record { width: 32rem }
 
 .tags { display: inline-flex; gap: .3rem }
 .batch-search { max-width: 22rem }
+
+.first-steps .logo { width: 4rem; height: 4rem }
+.model-cards { display: grid; grid-template-columns: repeat(auto-fill, minmax(min(19rem, 100%), 1fr)); gap: 1rem }
+.model-card { display: grid; gap: .75rem; align-content: space-between; color: inherit; text-decoration: none; overflow-wrap: anywhere }
+.model-card:hover { border-color: var(--primary) }
+.model-card .figure strong { font-size: 2.25rem; line-height: 1; color: var(--primary-text) }
+.card-notes { display: flex; flex-wrap: wrap; justify-content: space-between; gap: 0 1rem; font-size: .9em }
+.share { height: .5rem; border-radius: .25rem; background: var(--border); overflow: hidden }
+.share > span { display: block; height: 100%; background: var(--outer) }
+
+.weeks { display: grid; grid-auto-flow: column; grid-auto-columns: minmax(0, 1fr); align-items: end; gap: 2%; padding: 0; list-style: none }
+.weeks li { display: grid; justify-items: center; gap: .3rem; margin: 0; white-space: nowrap }
+.weeks .bar { width: min(100%, 4.5rem); min-height: 2px; border-radius: .25rem .25rem 0 0; background: var(--outer); print-color-adjust: exact }

@@ -16,6 +16,7 @@ test "each route keeps users apart" with scenarios {
     :shared("/_calls/batches/*"),
     :shared("/_calls/bins/*"),
     :shared("/_calls/models/*"),
+    :shared("/_calls/overview/*"),
     :shared("/_calls/plans/*"),
   ])
 }

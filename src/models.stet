@@ -10,14 +10,9 @@ import ./state { State }
 pub type ModelName = rows.ModelName
 
 pub data Settings { name: ModelName, recipe: Recipe, is_archived: Bool = false }
-pub data ListedModel { key id: Int, settings: Settings }
 
-pub fn Settings.new(model: Model) -> Settings {
+fn Settings.new(model: Model) -> Settings {
   Settings { name: model.name, recipe: model.recipe, is_archived: model.is_archived }
-}
-
-export query list(_: User, db: State) -> List<ListedModel> {
-  db.models.all().map(row => ListedModel { id: row.key(), settings: Settings(row.value()) })
 }
 
 export query settings(_: User, db: State, id: Int) -> Settings { Settings(access.model(db, id)) }

@@ -7,6 +7,7 @@ import ./batch_log
 import ./batches
 import ./bins
 import ./models
+import ./overview
 import ./people
 import ./plans
 import ./reset
@@ -26,6 +27,7 @@ pub fn add(edit router: backend.Router) {
   batches.add_routes(edit router)
   bins.add_routes(edit router)
   models.add_routes(edit router)
+  overview.add_routes(edit router)
   people.add_routes(edit router)
   plans.add_routes(edit router)
   reset.add_routes(edit router)

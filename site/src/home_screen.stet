@@ -1,22 +1,100 @@
-// The first screen lists the bearing models.
+// The first screen: what the circle can rescue, model by model, and what it has rescued so far.
 import icons { Icon }
-import ./layout { Shell }
-import ../../src/models
+import locale
+import ../../share/wording
 import ../../src/account
+import ../../src/overview { ModelCard, Overview, Week }
+import ./layout { Logo, Shell }
+import ./parts { Stat }
 
 view HomeScreen() at "/" in Shell {
-  live models = await Server.models.list()
+  live figures = await Server.overview.figures()
   live is_leader = await Server.account.is_leader()
 
   <header>
-    <h1>"Bearings to rescue"</h1>
+    <hgroup>
+      <h1>"Bearings to rescue"</h1>
+      <p>"Leftover rings and stocked balls, paired oldest first."</p>
+    </hgroup>
     if @is_leader {
       <a class="button" href="/new-model"><Icon name={icons.plus}/>"Add a model"</a>
     }
   </header>
-  <ul class="list">
-    for model in @models {
-      <li><a href="/models/{model.id}">{model.settings.name}</a></li>
+  if @figures.models.is_empty() and @figures.archived.is_empty() {
+    <FirstSteps is_leader={@is_leader}/>
+  } else {
+    <Figures figures={@figures}/>
+  }
+}
+
+view FirstSteps(is_leader: Bool) {
+  <div class="empty first-steps">
+    <Logo/>
+    <h2>"There are no bearing models yet"</h2>
+    if is_leader {
+      <p>"Add one with its acceptable looseness, and the circle can start counting its rings."</p>
+    } else {
+      <p>"Once your leader has added one, you can count its leftover rings here."</p>
     }
-  </ul>
+  </div>
+}
+
+view Figures(figures: Overview) {
+  <dl class="stats">
+    <Stat label="Bearings to rescue" figure={figures.models.sum(it => it.to_rescue).with_commas()}/>
+    <Stat
+      label="Rings with no partner"
+      figure={figures.models.sum(it => it.unpaired).with_commas()}
+    />
+    <Stat label="Bearings rescued so far" figure={figures.rescued.with_commas()}/>
+  </dl>
+  <div class="model-cards">
+    for model in figures.models { <Card model={model}/> }
+  </div>
+  <section>
+    <h2>"Bearings rescued each week"</h2>
+    <WeekChart weeks={figures.weeks}/>
+  </section>
+  if not figures.archived.is_empty() {
+    <section>
+      <h2>"Archived models"</h2>
+      <ul class="list">
+        for model in figures.archived { <li><a href="/models/{model.id}">{model.name}</a></li> }
+      </ul>
+    </section>
+  }
+}
+
+view Card(model: ModelCard) {
+  live paired = 2 * model.to_rescue
+  live rings = @paired + model.unpaired
+
+  <a class="card model-card" href="/models/{model.id}" aria-label={model.name}>
+    <hgroup>
+      <h2>{model.name}</h2>
+      <p>"{wording.range(model.recipe)} · {model.recipe.balls.with_noun("ball", "balls")}"</p>
+    </hgroup>
+    <p class="figure"><strong>{model.to_rescue.with_commas()}</strong>" to rescue"</p>
+    <div class="share" aria-hidden="true">
+      <span style.width="{100 * @paired / max(@rings, 1)}%"></span>
+    </div>
+    <p class="muted card-notes">
+      <span>"{@paired.with_commas()} of {@rings.with_noun("ring", "rings")} paired"</span>
+      <span>"{model.rescued.with_commas()} rescued"</span>
+    </p>
+  </a>
+}
+
+view WeekChart(weeks: List<Week>) {
+  live best = max(1, weeks.map(week => week.rescued).max() else 0)
+
+  <ol class="weeks">
+    for week in weeks {
+      <li>
+        <strong class.muted={week.rescued == 0}>{week.rescued.with_commas()}</strong>
+        <span class="bar" style.height="{120 * week.rescued / @best}px"></span>
+        <small class="muted">{locale.date(week.monday, :month_and_day)}</small>
+      </li>
+    }
+  </ol>
 }

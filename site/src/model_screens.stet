@@ -59,7 +59,7 @@ view SettingsForm(id: Int, settings: Settings) {
     <p class="muted">"A change applies to the plan at once. Recorded batches stay as they were."</p>
     <label>
       <input type="checkbox" checked={edit @draft.is_archived}/>
-      "Archive this model, to leave it out of the overview"
+      "Archive this model, to take its plan off the overview"
     </label>
     <footer><button class="primary">"Save settings"</button></footer>
   </form>
