@@ -17,8 +17,12 @@ fn Settings.new(model: Model) -> Settings {
 
 export query settings(_: User, db: State, id: Int) -> Settings { Settings(access.model(db, id)) }
 
-// Returns the new model's id.
 export mutation add(_: Staff, edit db: State, settings: Settings) -> Int {
+  insert(edit db, settings)
+}
+
+// Returns the new model's id.
+pub fn insert(edit db: State, settings: Settings) -> Int {
   id = db.models.size() + 1
   save(edit db, id, settings)
   id

@@ -1,11 +1,13 @@
 // The first screen: what the circle can rescue, model by model, and what it has rescued so far.
 import icons { Icon }
 import locale
+import router
 import ../../share/wording
 import ../../src/account
 import ../../src/overview { ModelCard, Overview, Week }
 import ./layout { Logo, Shell }
 import ./parts { Stat }
+import ../../src/sample
 
 view HomeScreen() at "/" in Shell {
   live figures = await Server.overview.figures()
@@ -33,6 +35,14 @@ view FirstSteps(is_leader: Bool) {
     <h2>"There are no bearing models yet"</h2>
     if is_leader {
       <p>"Add one with its acceptable looseness, and the circle can start counting its rings."</p>
+      <button
+        on.click={
+          id = await Server.sample.load()
+          router.push("/models/{id}")
+        }
+      >
+        "Load an example"
+      </button>
     } else {
       <p>"Once your leader has added one, you can count its leftover rings here."</p>
     }
