@@ -27,6 +27,7 @@
 .sign-in-again::backdrop { background: var(--background) }
 fieldset[name=code] { display: contents }
 .beside-fields { margin-top: 1.65rem }
+.count-form { max-width: none }
 .count-form [role=status]:empty { display: none }
 
 .back { display: inline-flex; align-items: center; gap: .35rem; width: fit-content; text-decoration: none }
@@ -34,6 +35,7 @@ fieldset[name=code] { display: contents }
 .model-header { align-items: end; border-bottom: 1px solid var(--border) }
 .model-header hgroup { padding-bottom: .75rem }
 .model-header .badge { margin-inline-start: .75rem; vertical-align: middle }
+.model-header + .stats > div { border-top: 0; padding-top: 0 }
 .sections { display: flex; gap: .25rem }
 .sections a { padding: .7rem .9rem; margin-bottom: -1px; border-bottom: 2px solid transparent; color: var(--muted-foreground); font-weight: 550; text-decoration: none }
 .sections a:hover { color: var(--foreground) }
@@ -57,10 +59,10 @@ a.tag:hover { text-decoration: underline }
 dialog.record { width: 32rem }
 .verdict { display: flex; flex-wrap: wrap; align-items: center; gap: .25rem 1rem; padding: .75rem 1rem; border-radius: var(--radius); background: var(--muted) }
 
-@media print { .screen-only, .sections { display: none } }
+@media print { .screen-only, .model-header + .stats > div { border-top: 0; padding-top: 0 }
+.sections { display: none } }
 
 .tags { display: inline-flex; gap: .3rem }
-.batch-search { max-width: 22rem }
 
 .first-steps .logo { width: 4rem; height: 4rem }
 .model-cards { display: grid; grid-template-columns: repeat(auto-fill, minmax(min(19rem, 100%), 1fr)); gap: 1rem }

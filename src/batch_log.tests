@@ -22,7 +22,7 @@ test "the batches are listed newest first, and can be searched" with scenarios, 
     expect column(tab, 3) == ["14 µm", "20 µm"] and column(tab, 5) == ["3", "12"]
     expect tab.texts(css("td:nth-child(4) .two-lines span")) == ["ann", "lea"]
 
-    tab.type("Search by person, bin or note", each("ann", "IR-6", "lot 88"))
+    tab.type("Person, bin or note", each("ann", "IR-6", "lot 88"))
     wait(2s)
     expect tab.texts(css("tbody strong")) == ["Batch 2"]
   })

@@ -1,7 +1,7 @@
 // The page. Each screen is a view with an address. They are in the files that are imported here.
 import calls { CallError }
 import site
-import ./layout { Lobby }
+import ./layout { Layout, LobbyFrame }
 import ./account_screen
 import ./batches_screen
 import ./bin_screen
@@ -18,12 +18,16 @@ const config = site.Config {}
 
 // This takes a screen's place if there's no such address, or if a query that the screen awaits is
 // refused.
-view ErrorPage(error: CallError) at else in Lobby {
-  // If a session has just ended, the layout is already offering a sign-in.
-  if error.kind is :signed_out and not Server.session_ended {
-    <SignInForm/>
-  } else {
-    <h1>{error.message}</h1>
-    <a href="/">"Go to the overview"</a>
-  }
+view ErrorPage(error: CallError) at else in Layout {
+  <LobbyFrame>
+    // If a session has just ended, the layout is already offering a sign-in.
+    if error.kind is :signed_out and not Server.session_ended {
+      <SignInForm/>
+    } else {
+      <div class="card stack">
+        <h1>{error.message}</h1>
+        <a href="/">"Go to the overview"</a>
+      </div>
+    }
+  </LobbyFrame>
 }

@@ -41,7 +41,7 @@ view BatchesScreen(
     on.query: (@search, @page, @page_size) = (value.search, value.page, value.page_size),
   )
 
-  <data_table.Search table={@table} label="Search by person, bin or note" class="batch-search"/>
+  <data_table.Search table={@table} label="Person, bin or note"/>
   <data_table.Table table={@table} label="Batches" empty="No batch has been recorded yet.">
     view cell(row, field) { <BatchCell batch={row.batch} field={field}/> }
   </data_table.Table>

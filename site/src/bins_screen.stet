@@ -14,7 +14,13 @@ view BinsScreen(id: Int, edit show_empty: Bool = false) at "/models/{id}/bins" i
   live all_bins = await Server.bins.list(id)
 
   <NewBinForm model_id={id}/>
-  <BinTable bins={@all_bins} show_empty={edit @show_empty}/>
+  <section>
+    <hgroup>
+      <h2>"On the shelf"</h2>
+      <p>"Open a bin to add to it, recount it or see its history."</p>
+    </hgroup>
+    <BinTable bins={@all_bins} show_empty={edit @show_empty}/>
+  </section>
 }
 
 // People count one tray after another, so the part, the day and the place stay filled in.
@@ -83,7 +89,7 @@ view BinTable(bins: List<Bin>, edit show_empty: Bool) {
   <DataTable table={@table} label="Bins" empty="No bin has anything in it. Count one above.">
     view cell(row, field) {
       match field {
-        "label" => <BinTag part={row.bin.part} number={row.bin.number}/>
+        "label" => <BinTag part={row.bin.part} number={row.bin.number} class="row-link"/>
         "bin.size" => "{mm(row.bin.size)}"
         "bin.count" => "{row.bin.count.with_commas()}"
         "bin.since" => "{locale.date(row.bin.since)}"

@@ -15,7 +15,7 @@ view HomeScreen() at "/" in Shell {
 
   <header>
     <hgroup>
-      <h1>"Bearings to rescue"</h1>
+      <h1>"Overview"</h1>
       <p>"Leftover rings and stocked balls, paired oldest first."</p>
     </hgroup>
     if @is_leader {
@@ -58,9 +58,13 @@ view Figures(figures: Overview) {
     />
     <Stat label="Bearings rescued so far" figure={figures.rescued.with_commas()}/>
   </dl>
-  <div class="model-cards">
-    for model in figures.models { <Card model={model}/> }
-  </div>
+  <section>
+    <h2>"Models"</h2>
+    if figures.models.is_empty() { <p class="empty">"Every model has been archived."</p> }
+    <div class="model-cards">
+      for model in figures.models { <Card model={model}/> }
+    </div>
+  </section>
   <section>
     <h2>"Bearings rescued each week"</h2>
     <WeekChart weeks={figures.weeks}/>

@@ -52,11 +52,10 @@ view SettingsForm(id: Int, settings: Settings) {
     key={id}
     on.submit={
       await Server.models.change(id, form)
-      toasts.show("The settings are saved.", kind: :success)
+      toasts.show("The settings are saved, and the plan follows them.", kind: :success)
     }
   >
     <SettingsFields settings={edit @draft}/>
-    <p class="muted">"A change applies to the plan at once. Recorded batches stay as they were."</p>
     <label>
       <input type="checkbox" checked={edit @draft.is_archived}/>
       "Archive this model, to take its plan off the overview"

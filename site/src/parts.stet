@@ -11,8 +11,8 @@ pub fn today() -> time.Date {
 }
 
 // A bin's label, in its part's color, which leads to its own screen.
-pub view BinTag(part: Part, number: Int) {
-  <a class="tag part-{part.name}" href="/bins/{number}">{fit.bin_label(part, number)}</a>
+pub view BinTag(part: Part, number: Int, ...a) {
+  <a class="tag part-{part.name}" href="/bins/{number}" ...>{fit.bin_label(part, number)}</a>
 }
 
 // All that someone needs to fetch a bin from the shelf.
