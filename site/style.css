@@ -53,6 +53,8 @@ a.tag:hover { text-decoration: underline }
 .gauge-needle { position: absolute; inset-block: -.25rem; width: 3px; translate: -50%; border-radius: 2px; background: currentColor }
 .gauge.outside { color: var(--destructive) }
 
+.advice { display: grid; grid-template-columns: auto 1fr; gap: .6rem; padding: .75rem 1rem; border-radius: var(--radius); background: color-mix(in srgb, var(--ball) 12%, transparent) }
+.advice svg { margin-top: .15rem; color: var(--ball) }
 .unpaired > li { display: grid; grid-template-columns: 1fr auto; gap: .25rem 1rem; align-items: start; break-inside: avoid }
 .unpaired p { grid-column: 1 / -1; font-size: .9em }
 

@@ -2,10 +2,12 @@
 import server/backend { User }
 import ../share/fit { Bin, Recipe }
 import ./access
+import ./ball_advice
 import ./leftovers
 import ./planner
 import ./state { State }
 
+pub type Advice = ball_advice.Advice
 pub type Line = planner.Line
 pub type Unpaired = leftovers.Unpaired
 
@@ -15,6 +17,7 @@ pub data PlanSheet {
   lines: List<Line>,
   bearings: Int,
   unpaired: List<Unpaired>,
+  advice: Advice?,
 }
 
 export query sheet(_: User, db: State, model_id: Int) -> PlanSheet {
@@ -27,5 +30,6 @@ export query sheet(_: User, db: State, model_id: Int) -> PlanSheet {
     lines: plan.lines,
     bearings: plan.bearings(),
     unpaired: leftovers.unpaired(plan, stock),
+    advice: ball_advice.best_order(plan, access.bins_of(db, model_id)),
   }
 }

@@ -48,6 +48,9 @@ test "each ring with no partner is listed with what it's waiting for" with scena
       "An outer ring fits, but the 8.010 mm balls run out.",
       "No outer ring fits with the balls in stock. One of 41.905 to 41.920 mm would do, with B-4.",
     ]
+    expect tab.is_visible(
+      "After this plan, 8 balls of 8.010 mm would rescue 1 more bearing from these rings."
+    )
   })
 }
 

@@ -8,7 +8,7 @@ import ./gauge { Gauge }
 import ./model_frame { ModelFrame }
 import ./parts { BinSummary, Stat }
 import ./record_dialog { RecordDialog }
-import ./unpaired_list { UnpairedList }
+import ./unpaired_list { BallAdvice, UnpairedList }
 
 view PlanScreen(id: Int) at "/models/{id}" in ModelFrame {
   live plan = await Server.plans.sheet(id)
@@ -43,6 +43,7 @@ view PlanScreen(id: Int) at "/models/{id}" in ModelFrame {
     <div class="columns">
       <section>
         <h2>"Rings with no partner"</h2>
+        if @plan.advice is some(advice) { <BallAdvice advice={advice}/> }
         <UnpairedList unpaired={@plan.unpaired}/>
       </section>
     </div>

@@ -1,6 +1,7 @@
 // The rings that the plan leaves over, with what each of them is waiting for.
+import icons { Icon }
 import ../../share/wording { mm }
-import ../../src/plans { Unpaired }
+import ../../src/plans { Advice, Unpaired }
 import ./parts { BinSummary }
 
 pub view UnpairedList(unpaired: List<Unpaired>) {
@@ -14,6 +15,17 @@ pub view UnpairedList(unpaired: List<Unpaired>) {
       </li>
     }
   </ul>
+}
+
+pub view BallAdvice(advice: Advice) {
+  <div class="advice">
+    <Icon name={icons.lightbulb}/>
+    <p>
+      "After this plan, "
+      <strong>"{advice.balls.with_noun("ball", "balls")} of {mm(advice.size)} mm"</strong>
+      " would rescue {advice.bearings.with_noun("more bearing", "more bearings")} from these rings."
+    </p>
+  </div>
 }
 
 fn explain(item: Unpaired) -> Text {
