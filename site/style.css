@@ -78,3 +78,12 @@ dialog.record { width: 32rem }
 .weeks { display: grid; grid-auto-flow: column; grid-auto-columns: minmax(0, 1fr); align-items: end; gap: 2%; padding: 0; list-style: none }
 .weeks li { display: grid; justify-items: center; gap: .3rem; margin: 0; white-space: nowrap }
 .weeks .bar { width: min(100%, 4.5rem); min-height: 2px; border-radius: .25rem .25rem 0 0; background: var(--outer); print-color-adjust: exact }
+
+.pairing-map { width: 100%; max-width: 36rem; overflow: visible; font-size: 12px; break-inside: avoid }
+.pairing-map .band { opacity: .3; stroke: var(--background); stroke-width: .5 }
+.pairing-map .band:hover { opacity: .65 }
+.pairing-map .whole { fill: none; stroke: var(--part) }
+.pairing-map .paired { fill: var(--part) }
+.pairing-map .part-outer { text-anchor: end }
+.pairing-map .name { fill: var(--part); font-weight: 650 }
+.pairing-map .tally { fill: var(--muted-foreground); font-size: 11px }

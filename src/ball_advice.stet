@@ -19,7 +19,8 @@ pub fn best_order(plan: Plan, bins: [Bin]) -> Advice? {
 
   var best: Advice? = none
   for size in grades(known, usual.size) {
-    bearings = planner.make(plan.recipe, rings + [Bin { ..usual, size, count: plenty }]).bearings()
+    trial = copy rings + [Bin { ..usual, size, count: plenty }]
+    bearings = planner.make(plan.recipe, trial).bearings()
     if bearings > (best?.bearings else 0) {
       best = Advice { size, balls: bearings * plan.recipe.balls, bearings }
     }

@@ -54,6 +54,22 @@ test "each ring with no partner is listed with what it's waiting for" with scena
   })
 }
 
+test "the drawing has each bin of rings in order of size, and a band for each pair"
+    with scenarios, test_tabs {
+  play(() => {
+    tab = stocked_shelf().open_tab("/models/1")
+    expect tab.texts(css(".pairing-map .name")) == [
+      "OR-1 · 42.000", "OR-2 · 42.010", "OR-5 · 42.100", "IR-8 · 25.900", "IR-3 · 25.990",
+      "IR-6 · 26.066",
+    ]
+    expect tab.texts(css(".pairing-map .tally")) == [
+      "18 of 25 paired", "12 of 12 paired", "3 of 9 paired", "0 of 2 paired", "30 of 30 paired",
+      "3 of 4 paired",
+    ]
+    expect tab.count(css(".band")) == 3
+  })
+}
+
 test "an open plan follows the leader's range" with scenarios, test_tabs {
   play(() => {
     lea = stocked_shelf()

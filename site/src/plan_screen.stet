@@ -6,6 +6,7 @@ import ../../share/fit { Combination, Recipe }
 import ../../src/plans { Line, PlanSheet }
 import ./gauge { Gauge }
 import ./model_frame { ModelFrame }
+import ./pairing_map { PairingMap }
 import ./parts { BinSummary, Stat }
 import ./record_dialog { RecordDialog }
 import ./unpaired_list { BallAdvice, UnpairedList }
@@ -46,6 +47,15 @@ view PlanScreen(id: Int) at "/models/{id}" in ModelFrame {
         if @plan.advice is some(advice) { <BallAdvice advice={advice}/> }
         <UnpairedList unpaired={@plan.unpaired}/>
       </section>
+      if not @plan.lines.is_empty() {
+        <section>
+          <hgroup>
+            <h2>"How the rings pair up"</h2>
+            <p>"Each band is as thick as its bearings. The hollow part of a bin has no partner."</p>
+          </hgroup>
+          <PairingMap stock={@plan.stock} lines={@plan.lines}/>
+        </section>
+      }
     </div>
   }
   if @recording is some(line) {
