@@ -1,0 +1,117 @@
+#!/usr/bin/env python3
+"""Runs the built server with 1,040 bins in one model, and checks its plan by separate arithmetic.
+
+Eight clients then race to record each of the first lines, and only what the bins hold may be taken.
+"""
+import collections
+import concurrent.futures
+import http.client
+import json
+import os
+import random
+import subprocess
+import time
+import uuid
+from decimal import Decimal
+
+PORT = int(os.environ["PORT"])
+RECIPE = {"tightest": 8, "loosest": 16, "balls": 8}
+PARTS = ("outer", "inner", "ball")
+headers = {"content-type": "application/json", "origin": os.environ["URL"]}
+
+
+def post(name, **arguments):
+    connection = http.client.HTTPConnection("127.0.0.1", PORT, timeout=30)
+    sent = {**headers, "idempotency-key": str(uuid.uuid4())}
+    connection.request("POST", f"/_calls/{name}", json.dumps(arguments), sent)
+    reply = connection.getresponse()
+    if cookie := reply.getheader("set-cookie"):
+        headers["cookie"] = cookie.split(";")[0]
+    return reply.status, json.loads(reply.read() or "null", parse_float=Decimal)
+
+
+def call(name, **arguments):
+    status, body = post(name, **arguments)
+    assert status == 200, (name, status, body)
+    return body
+
+
+def sign_in():
+    for _ in range(100):
+        try:
+            return call("account/sign_in", email="admin@example.com", password="a-password")
+        except ConnectionError:
+            time.sleep(0.1)
+    raise SystemExit("the server didn't start")
+
+
+def fill_shelf():
+    draw = random.Random(1)
+    call("models/add", settings={"name": "6204", "recipe": RECIPE, "is_archived": False})
+    shelves = [  # Sizes are in microns.
+        ("outer", 500, 41440, 150, 90),
+        ("inner", 500, 25550, 150, 90),
+        ("ball", 40, 7938, 6, 5000),
+    ]
+    for part, bins, middle, spread, most in shelves:
+        for _ in range(bins):
+            call("bins/add", model_id=1, new={
+                "part": part,
+                "size": (middle + draw.randint(-spread, spread)) / 1000,
+                "count": draw.randint(1, most),
+                "since": f"2020-{draw.randint(1, 12):02}-{draw.randint(1, 28):02}",
+                "place": "Rack A1",
+            })
+
+
+def counts():
+    return {bin["number"]: bin["count"] for bin in call("bins/list", model_id=1)}
+
+
+def pieces(line):
+    return {
+        line["bins"][part]["number"]: line["bearings"] * (RECIPE["balls"] if part == "ball" else 1)
+        for part in PARTS
+    }
+
+
+def check_plan(lines):
+    drawn, held = collections.Counter(), counts()
+    for line in lines:
+        outer, inner, ball = (Decimal(line["bins"][part]["size"]) for part in PARTS)
+        assert RECIPE["tightest"] <= (outer - inner - 2 * ball) * 1000 <= RECIPE["loosest"], line
+        drawn.update(pieces(line))
+    assert len(lines) > 100 and all(drawn[number] <= held[number] for number in drawn)
+
+
+def race_for(line, pool):
+    expected = counts()
+    assembly = {part: line["bins"][part]["number"] for part in PARTS}
+    assembly.update(bearings=line["bearings"], note="")
+    replies = list(pool.map(
+        lambda _: post("batches/record", model_id=1, seen=RECIPE, assembly=assembly), range(8)))
+    winners = min(8, *(expected[number] // needed for number, needed in pieces(line).items()))
+    refusals = [body for status, body in replies if status != 200]
+    assert len(refusals) == 8 - winners, replies
+    assert all("Nothing was taken." in str(body) for body in refusals), refusals
+    for number, needed in pieces(line).items():
+        expected[number] -= winners * needed
+    assert counts() == expected
+
+
+settings = {"ADMIN_EMAIL": "admin@example.com", "ADMIN_PASSWORD": "a-password"}
+with open("server.log", "w") as log:
+    server = subprocess.Popen([os.environ["PROGRAM"]], env={**os.environ, **settings}, stderr=log)
+try:
+    sign_in()
+    fill_shelf()
+    started = time.monotonic()
+    lines = call("plans/sheet", model_id=1)["lines"]
+    print(f"{len(lines)} lines were planned in {time.monotonic() - started:.2f} s")
+    check_plan(lines)
+    with concurrent.futures.ThreadPoolExecutor(8) as pool:
+        for line in lines[:10]:
+            race_for(line, pool)
+finally:
+    server.terminate()
+    server.wait()
