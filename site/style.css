@@ -14,6 +14,7 @@
 .lobby { max-width: 28rem; padding-top: 9vh }
 .lobby > hgroup { display: grid; justify-items: center; gap: .5rem; text-align: center }
 .lobby .logo { width: 5rem; height: 5rem }
+.lobby h1 { font-size: 1.25rem }
 .lobby-title { font-size: 1.5rem; font-weight: 650; color: var(--foreground) }
 
 .form-card { max-width: 36rem }
@@ -26,7 +27,7 @@
 .sign-in-again > .row { order: -1 }
 .sign-in-again::backdrop { background: var(--background) }
 fieldset[name=code] { display: contents }
-.beside-fields { margin-top: 1.65rem }
+.beside-fields { margin-top: 1.6rem }
 .count-form { max-width: none }
 .count-form [role=status]:empty { display: none }
 
@@ -66,7 +67,7 @@ dialog.record { width: 32rem }
 
 .tags { display: inline-flex; gap: .3rem }
 
-.first-steps .logo { width: 4rem; height: 4rem }
+.first-steps .logo { width: 4rem; height: 4rem; margin-bottom: .75rem }
 .model-cards { display: grid; grid-template-columns: repeat(auto-fill, minmax(min(19rem, 100%), 1fr)); gap: 1rem }
 .model-card { display: grid; gap: .75rem; align-content: space-between; color: inherit; text-decoration: none; overflow-wrap: anywhere }
 .model-card:hover { border-color: var(--primary) }
@@ -77,6 +78,7 @@ dialog.record { width: 32rem }
 
 .weeks { display: grid; grid-auto-flow: column; grid-auto-columns: minmax(0, 1fr); align-items: end; gap: 2%; padding: 0; list-style: none }
 .weeks li { display: grid; justify-items: center; gap: .3rem; margin: 0; white-space: nowrap }
+@media (max-width: 30rem) { .weeks small { width: min-content; white-space: normal; text-align: center } }
 .weeks .bar { width: min(100%, 4.5rem); min-height: 2px; border-radius: .25rem .25rem 0 0; background: var(--outer); print-color-adjust: exact }
 
 .pairing-map { width: 100%; max-width: 36rem; overflow: visible; font-size: 12px; break-inside: avoid }

@@ -3,7 +3,7 @@ import test_tabs { css }
 import server/scenarios { wait }
 import ./account { joined }
 import ./batches { Assembly, assemble }
-import ./bins { Details, column }
+import ./bins { Details, column, recount_to }
 import ./main { play }
 import ./models { usual }
 import ./plans { stocked_shelf }
@@ -49,6 +49,18 @@ test "the second page starts where the first one ends" with scenarios, test_tabs
     expect tab.texts(css("tbody strong")).last() == "Batch 3"
     tab.click("Next page")
     expect tab.texts(css("tbody strong")) == ["Batch 2", "Batch 1"]
+  })
+}
+
+test "an undo says which bin got nothing back" with scenarios, test_tabs {
+  play(() => {
+    lea = stocked_shelf()
+    _ = lea.send(assemble(1, 3, 4, 5))
+    recount_to(lea, 3, 30)
+    tab = lea.open_tab("/models/1/batches")
+    tab.click("Undo batch 1")
+    tab.click("Undo batch")
+    expect tab.has_text(css("body"), "Nothing was added to IR-3")
   })
 }
 

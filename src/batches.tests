@@ -145,6 +145,17 @@ test "a member records part of a line, and the plan shows the rest" with scenari
   })
 }
 
+test "a canceled form's number isn't carried to another line" with scenarios, test_tabs {
+  play(() => {
+    tab = stocked_shelf().open_tab("/models/1")
+    tab.click("Record OR-1, IR-3 and B-4")
+    tab.type("Bearings assembled", "10")
+    tab.click("Cancel")
+    tab.click("Record OR-5, IR-6 and B-7")
+    expect tab.value("Bearings assembled") == "3" and tab.value("Ball bin") == "7"
+  })
+}
+
 test "a member tries other bins, and sees whether they fit" with scenarios, test_tabs {
   play(() => {
     lea = stocked_shelf()

@@ -1,6 +1,6 @@
 import tasks
 import test_tabs { BrowserTab, css, role }
-import server/scenarios { TestClient, anonymous, kill, start }
+import server/scenarios { TestClient, anonymous, becomes_true, kill, start }
 import ./account { joined }
 import ./main { play }
 import ./models { leader_with_model }
@@ -146,6 +146,23 @@ test "a mistake in a new bin is explained" with scenarios, test_tabs {
     expect tab.is_visible("Enter a size above 0, up to 9,999 mm.")
     expect tab.is_visible("Enter a whole number from 1 to 10,000,000.")
     expect counts(lea).is_empty()
+  })
+}
+
+test "a recount is stopped once if the bin changes while its form is open"
+    with scenarios, test_tabs {
+  play(() => {
+    lea = leader_with_model()
+    tab = joined("ann").open_tab("/bins/{count_in(lea, :outer, 42, 30)}")
+    tab.click("Recount")
+    tab.type("How many are there", "28")
+    lea.send(Server.bins.top_up(1, 5, day("2027-03-01")))
+    expect becomes_true(15s, () => tab.has_text(css("dialog"), "The records say 35."))
+    tab.click("Save count")
+    expect counts(lea) == [35] and tab.has_text(css("dialog"), "has changed")
+    tab.type("How many are there", "33")
+    tab.click("Save count")
+    expect counts(lea) == [33]
   })
 }
 

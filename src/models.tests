@@ -1,4 +1,4 @@
-import test_tabs { css }
+import test_tabs { css, open_tab }
 import server/scenarios { TestClient, anonymous }
 import ./account { joined }
 import ./main { play }
@@ -33,6 +33,15 @@ test "a leader adds a model, and is told about a range that's backward" with sce
     tab.type("Tightest (µm)", "5")
     tab.click("Add model")
     expect lea.send(Server.models.settings(1)) == usual
+  })
+}
+
+test "a visitor gets the sign-in form, wherever they go" with scenarios, test_tabs {
+  play(() => {
+    _ = leader_with_model()
+    tab = open_tab(each("/", "/models/1", "/models/1/bins", "/bins/1"))
+    expect tab.is_visible("Sign in") and not tab.screen().contains("6204")
+    expect tab.is_visible("Rings That Fit Together")
   })
 }
 

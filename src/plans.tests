@@ -31,6 +31,8 @@ test "the plan shows what to assemble, oldest first" with scenarios, test_tabs {
       == ["33", "from 3 combinations", "16", "13 outer, 3 inner", "264", "of 1,030 in stock"]
     expect tab.texts(css("tbody .tag"))
       == ["OR-2", "IR-3", "B-4", "OR-1", "IR-3", "B-4", "OR-5", "IR-6", "B-7"]
+    expect tab.texts(css("tbody tr:first-child .two-lines > span"))
+      == ["OR-2 42.010 mm", "IR-3 25.990 mm", "B-4 8.000 mm"]
     expect column(tab, 4) == ["20 µm", "10 µm", "14 µm"]
     expect tab.texts(css("tbody strong")) == ["12", "18", "3"]
     expect tab.texts(css("td:nth-child(5) small")) == ["96 balls", "144 balls", "24 balls"]

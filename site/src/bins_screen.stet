@@ -78,7 +78,7 @@ view BinTable(bins: List<Bin>, edit show_empty: Bool) {
     .map(bin => BinRow { label: bin.label(), part_title: bin.part.title, bin })
   live columns = [
     data_table.column("label", "Bin"),
-    data_table.column("part_title", "Part", filter: true),
+    data_table.column("part_title", "Part", filter: true, cell_class: "card-top"),
     data_table.column("bin.size", "Size (mm)"),
     data_table.column("bin.count", "Holds"),
     data_table.column("bin.since", "Left over since"),

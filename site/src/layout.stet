@@ -47,7 +47,7 @@ pub view Shell(children: view()) in Layout {
       <a class="brand" href="/"><Logo/>"Rings That Fit"</a>
       <nav>
         <a href="/" aria-current={if @section is not "people" | "account" { "page" }}>
-          <Icon name={icons.circle_dot}/>"Bearings"
+          <Icon name={icons.circle_dot}/>"Overview"
         </a>
         if @is_leader {
           <a href="/people" aria-current={if @section == "people" { "page" }}>
