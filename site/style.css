@@ -47,13 +47,16 @@ fieldset[name=code] { display: contents }
 .part-ball { --part: var(--ball) }
 .tag { display: inline-block; padding: .05em .45em; border-radius: .35em; background: color-mix(in srgb, var(--part) 12%, transparent); color: var(--part); font-weight: 650; text-decoration: none; white-space: nowrap }
 a.tag:hover { text-decoration: underline }
+.two-lines > span { white-space: nowrap }
 .two-lines { display: grid; gap: .1rem; font-variant-numeric: tabular-nums }
 
 .gauge { display: inline-flex; align-items: center; gap: .6rem; font-variant-numeric: tabular-nums; white-space: nowrap }
 .gauge-track { position: relative; width: 6rem; height: .5rem; border-radius: .25rem; background: linear-gradient(to right, var(--border) 20%, var(--in-range) 20% 80%, var(--border) 80%); print-color-adjust: exact }
 .gauge-needle { position: absolute; inset-block: -.25rem; width: 3px; translate: -50%; border-radius: 2px; background: currentColor }
+@media (max-width: 60rem) { td .gauge-track { width: 3rem } }
 .gauge.outside { color: var(--destructive) }
 
+.leftovers { --column-width: 24rem }
 .advice { display: grid; grid-template-columns: auto 1fr; gap: .6rem; padding: .75rem 1rem; border-radius: var(--radius); background: color-mix(in srgb, var(--ball) 12%, transparent) }
 .advice svg { margin-top: .15rem; color: var(--ball) }
 .unpaired > li { display: grid; grid-template-columns: 1fr auto; gap: .25rem 1rem; align-items: start; break-inside: avoid }
@@ -62,8 +65,7 @@ a.tag:hover { text-decoration: underline }
 dialog.record { width: 32rem }
 .verdict { display: flex; flex-wrap: wrap; align-items: center; gap: .25rem 1rem; padding: .75rem 1rem; border-radius: var(--radius); background: var(--muted) }
 
-@media print { .screen-only, .model-header + .stats > div { border-top: 0; padding-top: 0 }
-.sections { display: none } }
+@media print { .screen-only, .sections { display: none } }
 
 .tags { display: inline-flex; gap: .3rem }
 

@@ -27,7 +27,7 @@ view BatchesScreen(
     data_table.column("batch", "Batch", cell_class: "wrap", has_data: false),
     data_table.column("bins", "From", has_data: false),
     data_table.column("looseness", "Looseness", has_data: false),
-    data_table.column("who", "Recorded by", has_data: false),
+    data_table.column("who", "Recorded by", cell_class: "wrap", has_data: false),
     data_table.column("bearings", "Bearings", numeric: true, has_data: false),
     data_table.actions_column("Undo", width: 96),
   ]

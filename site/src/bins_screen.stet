@@ -82,7 +82,7 @@ view BinTable(bins: List<Bin>, edit show_empty: Bool) {
     data_table.column("bin.size", "Size (mm)"),
     data_table.column("bin.count", "Holds"),
     data_table.column("bin.since", "Left over since"),
-    data_table.column("bin.place", "Place"),
+    data_table.column("bin.place", "Place", cell_class: "wrap"),
   ]
   live table = data_table.table(@rows, row => row.label, @columns)
 

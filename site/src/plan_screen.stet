@@ -41,7 +41,7 @@ view PlanScreen(id: Int) at "/models/{id}" in ModelFrame {
       </header>
       <LineTable recipe={@plan.recipe} lines={@plan.lines} on.record={@recording = value}/>
     </section>
-    <div class="columns">
+    <div class="columns leftovers">
       <section>
         <h2>"Rings with no partner"</h2>
         if @plan.advice is some(advice) { <BallAdvice advice={advice}/> }
@@ -109,12 +109,12 @@ fn id_of(line: Line) -> Text {
 view LineTable(recipe: Recipe, lines: List<Line>, on.record: Line) {
   live rows = lines.map(line => LineRow { id: id_of(line), line })
   live columns = [
-    data_table.column("outer", "Outer rings", has_data: false),
-    data_table.column("inner", "Inner rings", has_data: false),
-    data_table.column("ball", "Balls", has_data: false),
+    data_table.column("outer", "Outer rings", cell_class: "wrap", has_data: false),
+    data_table.column("inner", "Inner rings", cell_class: "wrap", has_data: false),
+    data_table.column("ball", "Balls", cell_class: "wrap", has_data: false),
     data_table.column("looseness", "Looseness", has_data: false),
     data_table.column("bearings", "Bearings", numeric: true, has_data: false),
-    data_table.actions_column("Record", width: 110),
+    data_table.actions_column("Record", width: 96),
   ]
   var query = data_table.Query { page_size: 100 }
   live table = data_table.table(@rows, row => row.id, @columns, @query, on.query: @query = value)
