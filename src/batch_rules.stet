@@ -4,9 +4,17 @@ import ../share/fit { Part }
 import ./rows { Batch, Draw }
 import ./state { State }
 
+// Only one number comes next, so two batches in one change can't pass by taking their parts once.
+pub fn is_sound(before: State, after: State, number: Int, batch: Batch) -> Bool {
+  number == before.batches.size() + 1
+    and batch.undone is none
+    and follows_recipe(before, batch)
+    and takes_its_parts(before, after, batch)
+}
+
 // Whether a new batch has its model's recipe, and one bin of each part from that model, at the
 // sizes that they have now. The Batch's own `where` then says that it's in range.
-pub fn follows_recipe(db: State, batch: Batch) -> Bool {
+fn follows_recipe(db: State, batch: Batch) -> Bool {
   db.models.get(batch.model_id)?.recipe == batch.recipe
     and is_from(db, batch.model_id, :outer, batch.outer)
     and is_from(db, batch.model_id, :inner, batch.inner)
@@ -20,7 +28,7 @@ fn is_from(db: State, model_id: Int, part: Part, draw: Draw) -> Bool {
     and bin.size == draw.size
 }
 
-pub fn takes_its_parts(before: State, after: State, batch: Batch) -> Bool {
+fn takes_its_parts(before: State, after: State, batch: Batch) -> Bool {
   moved(before, after, batch.outer) == some(-batch.bearings)
     and moved(before, after, batch.inner) == some(-batch.bearings)
     and moved(before, after, batch.ball) == some(-batch.bearings * batch.recipe.balls)

@@ -99,12 +99,7 @@ export mutation undo(_: User, edit db: State, edit tx: Tx, number: Int) -> List<
 fn give_back(edit db: State, edit tx: Tx, number: Int, draw: Draw, pieces: Int) -> Text? {
   bin = access.bin(db, draw.bin)
   count_stays = bin.recounted_after >= number or bin.size != draw.size
-  stock.move_pieces(
-    edit db,
-    edit tx,
-    draw.bin,
-    :undone(number),
-    if count_stays { 0 } else { pieces },
-  )
+  returned = if count_stays { 0 } else { pieces }
+  stock.move_pieces(edit db, edit tx, draw.bin, :undone(number), returned)
   if count_stays { fit.bin_label(bin.part, draw.bin) } else { none }
 }

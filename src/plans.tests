@@ -72,6 +72,17 @@ test "the drawing has each bin of rings in order of size, and a band for each pa
   })
 }
 
+test "a ring that no size of partner could fit is called out" with scenarios, test_tabs {
+  play(() => {
+    lea = leader_with_model()
+    _ = (count_in(lea, :outer, 4.2, 5), count_in(lea, :ball, 8, 80))
+    tab = lea.open_tab("/models/1")
+    expect tab.is_visible("Nothing in the bins makes a good bearing yet.")
+    expect tab.is_visible("No inner ring fits with the balls in stock. Check this bin's size.")
+    expect not tab.is_visible("Record another combination")
+  })
+}
+
 test "an open plan follows the leader's range" with scenarios, test_tabs {
   play(() => {
     lea = stocked_shelf()

@@ -67,15 +67,11 @@ pub State is saved_state.Stored {
     kept_history_grows = tx.keeps_rule("history is only added to, in one's own name", history_grows)
     proved require kept_history_grows
 
-    // Only one number comes next, so two batches can't pass by taking their parts once.
     batches_are_sound = batches.all_changes(before.batches, (number, old_batch, new_batch) => {
       if old_batch is not none { return true }
       new_batch is some(batch)
-        and number == before.batches.size() + 1
         and batch.recorded.user_id == tx.user_id
-        and batch.undone is none
-        and batch_rules.follows_recipe(before, batch)
-        and batch_rules.takes_its_parts(before, after, batch)
+        and batch_rules.is_sound(before, after, number, batch)
     })
 
     kept_batches_are_sound = tx.keeps_rule(
@@ -98,17 +94,11 @@ pub State is saved_state.Stored {
     )
     proved require kept_only_undone
 
-    uses_have_batches = history.all_new_values(
-      before.history,
-      entry => entry.event,
-      event => {
-        if event is :used(number) {
-          batches.has(number) and not before.batches.has(number)
-        } else {
-          true
-        }
-      },
-    )
+    uses_have_batches = history.all_changes(before.history, (_, _, entry) => {
+      some(:used(number)) = entry?.event else return true
+      batches.has(number) and not before.batches.has(number)
+    })
+
     kept_uses_have_batches =
       tx.keeps_rule("pieces are only used by a batch that's recorded", uses_have_batches)
     proved require kept_uses_have_batches

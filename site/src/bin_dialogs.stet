@@ -6,7 +6,7 @@ import ../../share/fit { Bin }
 import ../../share/wording { mm }
 import ../../src/bins { BinSheet }
 import ./layout { Field }
-import ./parts { today }
+import ./parts { Buttons, today }
 
 pub view TopUpDialog(bin: Bin, on.close) {
   var first_shown = today()
@@ -67,11 +67,4 @@ pub view CorrectDialog(sheet: BinSheet, on.close) {
       <Buttons accept="Save details" on.cancel={on.close()}/>
     </form>
   </Dialog>
-}
-
-pub view Buttons(accept: Str, on.cancel) {
-  <footer>
-    <button type="button" on.click={on.cancel()}>"Cancel"</button>
-    <button class="primary">{accept}</button>
-  </footer>
 }

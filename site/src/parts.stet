@@ -33,3 +33,11 @@ pub view Stat(label: Str, figure: Str, note: Str = "") {
     if not note.is_empty() { <dd>{note}</dd> }
   </div>
 }
+
+// The foot of a dialog's form.
+pub view Buttons(accept: Str, on.cancel) {
+  <footer>
+    <button type="button" on.click={on.cancel()}>"Cancel"</button>
+    <button class="primary">{accept}</button>
+  </footer>
+}

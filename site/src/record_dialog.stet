@@ -6,9 +6,9 @@ import ../../share/fit { Bin, Combination, Quantity }
 import ../../share/wording { mm }
 import ../../src/batches
 import ../../src/plans { Line, PlanSheet }
-import ./bin_dialogs { Buttons }
 import ./gauge { Gauge }
 import ./layout { Field }
+import ./parts { Buttons }
 
 // The bins stay as they were chosen while the plan moves on, since they're on the member's bench.
 pub view RecordDialog(model_id: Int, plan: PlanSheet, start: Line, on.close) {
