@@ -96,14 +96,17 @@ test "the plan is what someone would get by making one bearing at a time" (trays
 }
 
 // Otherwise one member's batch would change the line that another is working on.
-test "assembling any line leaves the others as they were" (trays: List<Tray>) {
+test "assembling any line, or part of one, leaves the others as they were" (trays: List<Tray>) {
   stock = stock_of(trays)
   lines = summary(make(recipe, stock))
-  for done in lines {
-    var shelf = copy stock
-    shelf[done.0 - 1].count -= done.3
-    shelf[done.1 - 1].count -= done.3
-    shelf[done.2 - 1].count -= done.3 * 8
-    expect summary(make(recipe, shelf)) == lines.filter(line => line != done)
+  for i, (outer, inner, ball, bearings) in lines {
+    for made in 1..=bearings {
+      var shelf = copy stock, expected = copy lines
+      shelf[outer - 1].count -= made
+      shelf[inner - 1].count -= made
+      shelf[ball - 1].count -= made * 8
+      expected[i].3 -= made
+      expect summary(make(recipe, shelf)) == expected.filter(line => line.3 > 0)
+    }
   }
 }
