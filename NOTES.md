@@ -24,3 +24,17 @@ The records:
 - A recorded batch is never rewritten or removed. It can be undone, once.
 - A bin's count is the sum of its history, which is never rewritten.
 - Nobody counts, records or undoes in someone else's name.
+
+## Other rules
+- Sizes are in millimeters to four places, and looseness is in microns to one. Both ends of the range are acceptable, and neither can be below zero.
+- The oldest bin of rings, outer or inner, takes the oldest partner that fits, and then the oldest balls. Of two bins from one day, the one that was counted first is older.
+- One bearing's balls all come from one bin.
+- A bin is as old as the oldest pieces that were counted into it since it was last empty. No bin is dated later than today, in the time zone that's furthest ahead.
+- Bins and models are never removed. A bin that was added by mistake is recounted to zero, and empty bins are hidden unless someone asks for them.
+- A recount is refused if the bin has changed since its member saw it. A batch is refused if the looseness or the balls per bearing have.
+- A batch keeps the sizes and the settings that it was made to.
+- An undo gives nothing back to a bin that has been recounted since, or now has another size, and says so.
+- The advice on balls tries each size that the model has stocked, and each whole micron up to 10 either side of the middle one.
+- An archived model is listed apart, and its plan is left out of the overview's totals. It still works, and its batches still count as rescued, as the example's do until they're undone.
+- The overview's weeks run from Monday, in UTC.
+- No two models have the same name, whatever the case or the spacing.
