@@ -1,4 +1,4 @@
-import test_tabs { css }
+import test_tabs { BrowserTab, css }
 import server/scenarios { TestClient, becomes_true }
 import ./account { joined }
 import ./bins { column, count_in }
@@ -69,6 +69,26 @@ test "the drawing has each bin of rings in order of size, and a band for each pa
       "3 of 4 paired",
     ]
     expect tab.count(css(".band")) == 3
+  })
+}
+
+fn height_of(tab: BrowserTab, selector: Str) -> F64 {
+  (tab.attribute(css(selector), "height") else "").to_float() else panic("it has a height")
+}
+
+test "the drawings are to scale" with scenarios, test_tabs {
+  play(() => {
+    tab = stocked_shelf().open_tab("/models/1")
+
+    // The range runs from 20% to 80% of a gauge, and these lines are at 20, 10 and 14 µm.
+    for (row, percent) in [(1, 80), (2, 40), (3, 56)] {
+      style = tab.attribute(css("tr:nth-child({row}) .gauge-needle"), "style") else ""
+      expect style.contains("{percent}%")
+    }
+
+    // The 46 outer rings are 340 high in all, and 18 of the first bin's 25 are paired.
+    expect height_of(tab, "g:first-of-type .whole").round() == 185.0
+    expect height_of(tab, "g:first-of-type .paired").round() == 133.0
   })
 }
 
