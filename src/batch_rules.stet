@@ -1,11 +1,23 @@
 // What State.rules asks of a change to a batch. The mutations don't call these, so that a slip in
 // one of them is caught here.
+import server/saved_state { Tx }
 import ../share/fit { Part }
-import ./rows { Batch, Draw }
+import ./rows { Batch, Draw, Event, Stamp }
 import ./state { State }
 
+// ## Recording
+
+pub fn new_ones_are_sound(before: State, after: State, tx: Tx) -> Bool {
+  after.batches.all_changes(before.batches, (number, old_batch, new_batch) => {
+    if old_batch is not none { return true }
+    new_batch is some(batch)
+      and batch.recorded == Stamp { user_id: tx.user_id, at: tx.now }
+      and is_sound(before, after, number, batch)
+  })
+}
+
 // Only one number comes next, so two batches in one change can't pass by taking their parts once.
-pub fn is_sound(before: State, after: State, number: Int, batch: Batch) -> Bool {
+fn is_sound(before: State, after: State, number: Int, batch: Batch) -> Bool {
   number == before.batches.size() + 1
     and batch.undone is none
     and follows_recipe(before, batch)
@@ -29,12 +41,29 @@ fn is_from(db: State, model_id: Int, part: Part, draw: Draw) -> Bool {
 }
 
 fn takes_its_parts(before: State, after: State, batch: Batch) -> Bool {
-  moved(before, after, batch.outer) == some(-batch.bearings)
-    and moved(before, after, batch.inner) == some(-batch.bearings)
-    and moved(before, after, batch.ball) == some(-batch.bearings * batch.recipe.balls)
+  moved(before, after, batch.outer.bin) == some(-batch.bearings)
+    and moved(before, after, batch.inner.bin) == some(-batch.bearings)
+    and moved(before, after, batch.ball.bin) == some(-batch.bearings * batch.recipe.balls)
 }
 
-pub fn gives_its_parts_back(before: State, after: State, number: Int, batch: Batch) -> Bool {
+// How much a change has added to a bin.
+fn moved(before: State, after: State, bin: Int) -> Int? {
+  Int((try after.bins.get(bin)).count) - (try before.bins.get(bin)).count
+}
+
+// ## Undoing
+
+pub fn old_ones_are_only_undone(before: State, after: State, tx: Tx, is_leader: Bool) -> Bool {
+  after.batches.all_changes(before.batches, (number, old_batch, new_batch) => {
+    was = old_batch else return true
+    was.undone is none
+      and (is_leader or was.recorded.user_id == tx.user_id)
+      and new_batch == Batch { ..was, undone: Stamp { user_id: tx.user_id, at: tx.now } }
+      and gives_its_parts_back(before, after, number, was)
+  })
+}
+
+fn gives_its_parts_back(before: State, after: State, number: Int, batch: Batch) -> Bool {
   is_given_back(before, after, number, batch.outer, batch.bearings)
     and is_given_back(before, after, number, batch.inner, batch.bearings)
     and is_given_back(before, after, number, batch.ball, batch.bearings * batch.recipe.balls)
@@ -44,10 +73,49 @@ pub fn gives_its_parts_back(before: State, after: State, number: Int, batch: Bat
 fn is_given_back(before: State, after: State, number: Int, draw: Draw, pieces: Int) -> Bool {
   bin = before.bins.get(draw.bin) else return false
   is_as_it_was = bin.recounted_after < number and bin.size == draw.size
-  moved(before, after, draw) == some(if is_as_it_was { pieces } else { 0 })
+  moved(before, after, draw.bin) == some(if is_as_it_was { pieces } else { 0 })
 }
 
-// How much a change has added to a bin.
-fn moved(before: State, after: State, draw: Draw) -> Int? {
-  Int((try after.bins.get(draw.bin)).count) - (try before.bins.get(draw.bin)).count
+// ## The other bins, and the history
+
+// Whether recording or undoing a batch changes only its three bins' counts, and writes only its own
+// lines. Each of those has to say how much its bin's count moved.
+pub fn touch_nothing_else(before: State, after: State) -> Bool {
+  after.batches.all_changes(before.batches, (number, old_batch, new_batch) => {
+    batch = new_batch else return false
+    event: Event = if old_batch is none { :used(number) } else { :undone(number) }
+    changes_only_its_counts(before, after, batch) and writes_only(before, after, batch, event)
+  })
+}
+
+fn changes_only_its_counts(before: State, after: State, batch: Batch) -> Bool {
+  after.bins.all_changes(before.bins, (number, old_bin, new_bin) => {
+    (some(was), some(bin)) = (old_bin, new_bin) else return false
+    draws_on(batch, number) and bin == rows.SavedBin { ..was, count: bin.count }
+  })
+}
+
+fn writes_only(before: State, after: State, batch: Batch, event: Event) -> Bool {
+  after.history.all_changes(before.history, (_, _, line) => {
+    line is some(entry)
+      and entry.event == event
+      and draws_on(batch, entry.bin)
+      and moved(before, after, entry.bin) == entry.change
+  })
+}
+
+fn draws_on(batch: Batch, bin: Int) -> Bool {
+  bin == batch.outer.bin or bin == batch.inner.bin or bin == batch.ball.bin
+}
+
+// Whether each new line that names a batch comes with the change to that batch.
+pub fn lines_have_batches(before: State, after: State) -> Bool {
+  after.history.all_changes(before.history, (_, _, entry) => match entry?.event {
+    some(:used(number)) => after.batches.has(number) and not before.batches.has(number)
+    some(:undone(number)) => before.batches.get(number) is some(was)
+      and after.batches.get(number) is some(batch)
+      and was.undone is none
+      and batch.undone is not none
+    else => true
+  })
 }

@@ -40,7 +40,7 @@ pub State is saved_state.Stored {
   // This runs after every change. If a rule is broken, nothing is saved.
   fn rules(before: State, after: State, edit tx: saved_state.Tx) {
     // A new table won't compile until it's listed here.
-    State { names, models, batches, bins, history } = after
+    State { names, models, batches: _, bins, history } = after
     is_leader = tx.role >= Role.leader.rank()
 
     only_own_name = names.all_changes(before.names, (member_id, _, _) => member_id == tx.user_id)
@@ -67,41 +67,29 @@ pub State is saved_state.Stored {
     kept_history_grows = tx.keeps_rule("history is only added to, in one's own name", history_grows)
     proved require kept_history_grows
 
-    batches_are_sound = batches.all_changes(before.batches, (number, old_batch, new_batch) => {
-      if old_batch is not none { return true }
-      new_batch is some(batch)
-        and batch.recorded.user_id == tx.user_id
-        and batch_rules.is_sound(before, after, number, batch)
-    })
-
     kept_batches_are_sound = tx.keeps_rule(
       "a batch is in range, in one's own name, and takes its rings and balls together",
-      batches_are_sound,
+      batch_rules.new_ones_are_sound(before, after, tx),
     )
     proved require kept_batches_are_sound
 
-    only_undone = batches.all_changes(before.batches, (number, old_batch, new_batch) => {
-      was = old_batch else return true
-      was.undone is none
-        and (is_leader or was.recorded.user_id == tx.user_id)
-        and new_batch == Batch { ..was, undone: Stamp { user_id: tx.user_id, at: tx.now } }
-        and batch_rules.gives_its_parts_back(before, after, number, was)
-    })
-
     kept_only_undone = tx.keeps_rule(
       "a batch only changes by being undone, once, by its recorder or a leader",
-      only_undone,
+      batch_rules.old_ones_are_only_undone(before, after, tx, is_leader),
     )
     proved require kept_only_undone
 
-    uses_have_batches = history.all_changes(before.history, (_, _, entry) => {
-      some(:used(number)) = entry?.event else return true
-      batches.has(number) and not before.batches.has(number)
-    })
+    kept_nothing_else = tx.keeps_rule(
+      "a batch changes its three bins' counts, and nothing else",
+      batch_rules.touch_nothing_else(before, after),
+    )
+    proved require kept_nothing_else
 
-    kept_uses_have_batches =
-      tx.keeps_rule("pieces are only used by a batch that's recorded", uses_have_batches)
-    proved require kept_uses_have_batches
+    kept_lines_have_batches = tx.keeps_rule(
+      "pieces are only used by a batch that's recorded, and only given back by undoing it",
+      batch_rules.lines_have_batches(before, after),
+    )
+    proved require kept_lines_have_batches
   }
 
   // A new release also tests this on all the rows that it starts with.

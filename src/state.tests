@@ -37,7 +37,10 @@ fn force_entry(edit db: State, user_id: Str, bin: Int, event: Event, change: Int
 
 // Returns the name of the first rule that the edit breaks, or "". Lea is the leader.
 fn broken_by(user_id: Str, make_edit: fn(edit State)) -> Text {
-  before = sample_state()
+  broken_from(sample_state(), user_id, make_edit)
+}
+
+fn broken_from(before: State, user_id: Str, make_edit: fn(edit State)) -> Text {
   role: Role = if user_id == "lea" { :leader } else { :member }
   var after = copy before, tx = saved_state.fake_tx(user_id, Moment.epoch(), role.rank())
   make_edit(edit after)
@@ -125,12 +128,16 @@ test "a batch has its model's recipe and bins, and its recorder's name" {
     Batch { ..batch, inner: Draw { bin: 2, size: 25.991 } },
     Batch { ..batch, ball: Draw { bin: 4, size: 8 } },
     Batch { ..batch, recorded: stamp_of("bo") },
+    Batch { ..batch, recorded: Stamp { user_id: "ann", at: Moment.epoch() + 1h } },
+    Batch { ..batch, undone: stamp_of("ann") },
   )
   expect broken_by("ann", db => force_batch(edit db, "ann", forged)).contains("a batch is in range")
 }
 
 test "pieces are only used by a batch that's recorded" {
-  expect broken_by("ann", db => force_entry(edit db, "ann", 1, :used(9), -2)).contains("only used")
+  number = each(1, 9)
+  expect broken_by("ann", db => force_entry(edit db, "ann", 1, :used(number), -2))
+    .contains("only used")
 }
 
 fn force_undo(edit db: State, user_id: Str, given: [Int] = [2, 2, 16]) {
@@ -146,4 +153,64 @@ test "a batch only changes by being undone, by its recorder or a leader" {
   expect broken_by("ann", db => force_undo(edit db, "ann", [2, 2, 0])).contains(rule)
   expect broken_by("lea", db => db.batches.put(1, Batch { ..batch, bearings: 1 })).contains(rule)
   expect broken_by("lea", db => db.batches.remove(1)).contains(rule)
+}
+
+test "a batch takes nothing from a fourth bin, and changes nothing else about one" {
+  event = each(Event.used(2), :recounted)
+  expect broken_by("ann", db => {
+    force_batch(edit db, "ann", batch)
+    force_entry(edit db, "ann", 4, event, -50)
+  }).contains("and nothing else")
+
+  expect broken_by("ann", db => {
+    force_batch(edit db, "ann", batch)
+    _ = db.bins.update(4, bin => { bin.place = "A" })
+  }).contains("and nothing else")
+}
+
+test "an undo gives nothing to a fourth bin" {
+  event = each(Event.undone(1), :counted)
+  expect broken_by("ann", db => {
+    force_undo(edit db, "ann")
+    force_entry(edit db, "ann", 4, event, 50)
+  }).contains("and nothing else")
+}
+
+// In these, each bin's count comes out right.
+test "a batch or an undo can't hide other lines among its own" {
+  (event, pieces) = each((Event.counted, 2), (:used(2), 2), (:used(2), 0))
+  expect broken_by("ann", db => {
+    force_batch(edit db, "ann", batch, [2 + pieces, 2, 16])
+    force_entry(edit db, "ann", 1, event, pieces)
+  }).contains("and nothing else")
+
+  expect broken_by("ann", db => {
+    force_undo(edit db, "ann", [0, 2, 16])
+    force_entry(edit db, "ann", 1, :counted, 2)
+  }).contains("and nothing else")
+}
+
+test "pieces are only given back when their batch is undone" {
+  (number, pieces) = (each(1, 9), each(0, 2, 50))
+  expect broken_by("ann", db => force_entry(edit db, "ann", 1, :undone(number), pieces))
+    .contains("only given back")
+}
+
+test "a batch is undone just once, and gives its pieces back just once" {
+  var undone = sample_state()
+  force_undo(edit undone, "ann")
+  expect broken_from(undone, "lea", db => force_undo(edit db, "lea")).contains("undone, once")
+  expect broken_from(undone, "ann", db => force_undo(edit db, "ann")).contains("only given back")
+}
+
+test "an undo gives nothing to a bin that has been recounted or remeasured, and all to the rest" {
+  var changed = sample_state()
+  is_recounted = each(true, false)
+  _ = changed.bins.update(1, bin => {
+    if is_recounted { bin.recounted_after = 1 } else { bin.size = 42.001 }
+  })
+
+  expect broken_from(changed, "ann", db => force_undo(edit db, "ann", [0, 2, 16])) == ""
+  given = each([2, 2, 16], [0, 0, 16])
+  expect broken_from(changed, "ann", db => force_undo(edit db, "ann", given)).contains("undone")
 }
