@@ -4,8 +4,9 @@ import server/members
 import server/saved_state
 import server/store
 import ./batch_rules
+import ./bin_rules
 import ./roles { Role }
-import ./rows { Batch, BatchIndexes, BinIndexes, Entry, Model, SavedBin, Stamp, UserName }
+import ./rows { Batch, BatchIndexes, BinIndexes, Entry, Model, SavedBin, UserName }
 
 // The whole circle may see all of these rows.
 pub type State {
@@ -40,7 +41,7 @@ pub State is saved_state.Stored {
   // This runs after every change. If a rule is broken, nothing is saved.
   fn rules(before: State, after: State, edit tx: saved_state.Tx) {
     // A new table won't compile until it's listed here.
-    State { names, models, batches: _, bins, history } = after
+    State { names, models, batches: _, bins: _, history: _ } = after
     is_leader = tx.role >= Role.leader.rank()
 
     only_own_name = names.all_changes(before.names, (member_id, _, _) => member_id == tx.user_id)
@@ -52,20 +53,39 @@ pub State is saved_state.Stored {
       tx.keeps_rule("only a leader sets a model, and none is removed", leader_sets_models)
     proved require kept_leader_sets_models
 
-    bins_stay = bins.all_changes(before.bins, (_, old_bin, new_bin) => {
-      was = old_bin else return true
-      new_bin is some(bin) and bin.model_id == was.model_id and bin.part == was.part
-    })
-
-    kept_bins_stay = tx.keeps_rule("a bin keeps its model and its part", bins_stay)
+    kept_bins_stay = tx.keeps_rule(
+      "a bin keeps its model and its part",
+      bin_rules.keep_model_and_part(before, after),
+    )
     proved require kept_bins_stay
 
-    history_grows = history.all_changes(before.history, (_, old_entry, new_entry) => {
-      old_entry is none and new_entry is some(entry) and entry.stamp.user_id == tx.user_id
-    })
+    kept_dates = tx.keeps_rule(
+      "no bin is dated later than today",
+      bin_rules.are_not_from_the_future(before, after, tx),
+    )
+    proved require kept_dates
 
-    kept_history_grows = tx.keeps_rule("history is only added to, in one's own name", history_grows)
+    kept_history_grows = tx.keeps_rule(
+      "history is only added to, in one's own name",
+      bin_rules.history_only_grows(before, after, tx),
+    )
     proved require kept_history_grows
+
+    kept_lines_are_true =
+      tx.keeps_rule("a line of history does what it says", bin_rules.lines_are_true(before, after))
+    proved require kept_lines_are_true
+
+    kept_marks = tx.keeps_rule(
+      "only a recount marks a bin as recounted",
+      bin_rules.are_marked_only_by_recounts(before, after),
+    )
+    proved require kept_marks
+
+    kept_sizes = tx.keeps_rule(
+      "a bin's size only changes with a line in its history",
+      bin_rules.are_resized_only_with_a_line(before, after),
+    )
+    proved require kept_sizes
 
     kept_batches_are_sound = tx.keeps_rule(
       "a batch is in range, in one's own name, and takes its rings and balls together",

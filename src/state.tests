@@ -86,6 +86,96 @@ test "history is only added to, in one's own name" {
   }).contains(rule)
 }
 
+test "a line is filed under its own bin, at the time of its change" {
+  (bin, at) = each((2, Moment.epoch()), (1, Moment.epoch() + 1h))
+  expect broken_by("ann", db => {
+    stamp = Stamp { user_id: "ann", at }
+    db.history.insert((bin, "new"), Entry { bin: 1, event: :counted, change: 5, stamp })
+    _ = db.bins.update(1, saved => { saved.count += 5 })
+  }).contains("history is only added to")
+}
+
+test "a new bin belongs to a model" {
+  expect broken_by("ann", db => add_bin(edit db, :ball, 8, model_id: 2)) == ""
+  expect broken_by("ann", db => add_bin(edit db, :ball, 8, model_id: 3)).contains("its model")
+}
+
+test "no bin is dated later than today" {
+  expect broken_by("ann", db => {
+    _ = db.bins.update(1, bin => { bin.since = time.date(Moment.epoch() + 24h) })
+  }).contains("later than today")
+}
+
+test "pieces that are counted in add to a bin that exists" {
+  (bin, change) = each((1, -50), (1, 0), (9, 5))
+  expect broken_by("ann", db => force_entry(edit db, "ann", bin, :counted, change))
+    .contains("does what it says")
+}
+
+fn set_mark(edit db: State, number: Int, mark: Int) {
+  _ = db.bins.update(number, bin => { bin.recounted_after = mark })
+}
+
+fn force_recount(edit db: State, number: Int, change: Int, mark: Int) {
+  set_mark(edit db, number, mark)
+  force_entry(edit db, "ann", number, :recounted, change)
+}
+
+test "a recount marks its bin with the newest batch" {
+  change = each(-50, 0, 7)
+  expect broken_by("ann", db => force_recount(edit db, 1, change, mark: 1)) == ""
+  mark = each(0, 2)
+  expect broken_by("ann", db => force_recount(edit db, 1, change, mark))
+    .contains("does what it says")
+}
+
+test "only a recount of that bin marks it, and nothing takes the mark off" {
+  rule = "only a recount marks"
+  expect broken_by("lea", db => set_mark(edit db, 1, 1)).contains(rule)
+  expect broken_by("ann", db => {
+    set_mark(edit db, 1, 1)
+    force_entry(edit db, "ann", 1, :counted, 5)
+    force_recount(edit db, 2, 0, mark: 1)
+  }).contains(rule)
+
+  expect broken_by("ann", db => {
+    add_bin(edit db, :ball, 8)
+    set_mark(edit db, 5, 9)
+  }).contains(rule)
+
+  var recounted = sample_state()
+  force_recount(edit recounted, 1, 0, mark: 1)
+  expect broken_from(recounted, "lea", db => set_mark(edit db, 1, 0)).contains(rule)
+}
+
+fn set_size(edit db: State, number: Int, size: PartSize) {
+  _ = db.bins.update(number, bin => { bin.size = size })
+}
+
+test "a bin's size only changes with a line in its own history" {
+  expect broken_by("ann", db => {
+    set_size(edit db, 3, 8.001)
+    force_entry(edit db, "ann", 3, :remeasured(8), 0)
+  }) == ""
+
+  rule = "size only changes with a line"
+  expect broken_by("lea", db => set_size(edit db, 3, 8.001)).contains(rule)
+  expect broken_by("ann", db => {
+    for number in [3, 4] { set_size(edit db, number, 8.001) }
+    force_entry(edit db, "ann", 3, :counted, 5)
+    force_entry(edit db, "ann", 4, :remeasured(8), 0)
+  }).contains(rule)
+}
+
+test "a line that corrects a size has the old one, and moves no pieces" {
+  (size, old_size, change): (PartSize, PartSize, Int) =
+    each((8.001, 7.9, 0), (8.001, 8, -5), (8, 8, 0))
+  expect broken_by("ann", db => {
+    set_size(edit db, 3, size)
+    force_entry(edit db, "ann", 3, :remeasured(old_size), change)
+  }).contains("does what it says")
+}
+
 test "a bin's count is the sum of its history" {
   expect broken_by("lea", db => {
     _ = db.bins.update(1, bin => { bin.count += 1 })
@@ -156,10 +246,14 @@ test "a batch only changes by being undone, by its recorder or a leader" {
 }
 
 test "a batch takes nothing from a fourth bin, and changes nothing else about one" {
-  event = each(Event.used(2), :recounted)
   expect broken_by("ann", db => {
     force_batch(edit db, "ann", batch)
-    force_entry(edit db, "ann", 4, event, -50)
+    force_entry(edit db, "ann", 4, :used(2), -50)
+  }).contains("and nothing else")
+
+  expect broken_by("ann", db => {
+    force_batch(edit db, "ann", batch)
+    force_recount(edit db, 4, -50, mark: 2)
   }).contains("and nothing else")
 
   expect broken_by("ann", db => {

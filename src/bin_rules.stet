@@ -1,0 +1,69 @@
+// What State.rules asks of a change to a bin or to its history. The mutations don't call these, so
+// that a slip in one of them is caught here.
+import time
+import server/saved_state { Tx }
+import ./rows { Event, Stamp }
+import ./state { State }
+
+// A new bin belongs to a model that exists, and stays there.
+pub fn keep_model_and_part(before: State, after: State) -> Bool {
+  after.bins.all_changes(before.bins, (_, old_bin, new_bin) => {
+    bin = new_bin else return false
+    was = old_bin else return after.models.has(bin.model_id)
+    bin.model_id == was.model_id and bin.part == was.part
+  })
+}
+
+// No time zone is more than 14 hours ahead of UTC.
+pub fn are_not_from_the_future(before: State, after: State, tx: Tx) -> Bool {
+  latest = time.date(tx.now + 14h)
+  after.bins.all_new_values(before.bins, bin => bin.since, since => since <= latest)
+}
+
+// A bin's screen finds its history by the key, and its count is added up by the line's own `bin`.
+pub fn history_only_grows(before: State, after: State, tx: Tx) -> Bool {
+  after.history.all_changes(before.history, (key, old_entry, new_entry) => {
+    old_entry is none
+      and new_entry is some(entry)
+      and entry.bin == key.0
+      and entry.stamp == Stamp { user_id: tx.user_id, at: tx.now }
+  })
+}
+
+// Whether each new line did what it says. batch_rules.stet has those that name a batch.
+pub fn lines_are_true(before: State, after: State) -> Bool {
+  after.history.all_changes(before.history, (_, _, line) => {
+    entry = line else return true
+    bin = after.bins.get(entry.bin) else return false
+    match entry.event {
+      :counted => entry.change > 0
+      :recounted => bin.recounted_after == after.batches.size()
+      :remeasured(old_size) =>
+        entry.change == 0 and before.bins.get(entry.bin)?.size == old_size and bin.size != old_size
+      :used(_) | :undone(_) => true
+    }
+  })
+}
+
+// This and the next keep honest the two facts that decide what an undo gives back.
+pub fn are_marked_only_by_recounts(before: State, after: State) -> Bool {
+  after.bins.all_changes(before.bins, (number, old_bin, new_bin) => {
+    bin = new_bin else return true
+    bin.recounted_after == (old_bin?.recounted_after else 0)
+      or has_new_line(before, after, number, :recounted)
+  })
+}
+
+pub fn are_resized_only_with_a_line(before: State, after: State) -> Bool {
+  after.bins.all_changes(before.bins, (number, old_bin, new_bin) => {
+    (some(was), some(bin)) = (old_bin, new_bin) else return true
+    bin.size == was.size or has_new_line(before, after, number, :remeasured(was.size))
+  })
+}
+
+fn has_new_line(before: State, after: State, bin: Int, event: Event) -> Bool {
+  after.history.total_change(
+    before.history,
+    entry => Int(entry.bin == bin and entry.event == event),
+  ) > 0
+}
