@@ -20,6 +20,8 @@ pub type Plan {
   claim every bin: Bin {
     drawn(@recipe, @lines, bin) + (@left.get(bin) else bin.count) == bin.count
   }
+  // Each line takes all that its three bins could still give.
+  claim every n, line in @lines { not could_follow(@recipe, @lines[..n + 1], line.bins) }
 
 // What the bin would hold once the whole plan was assembled.
 pub fn Plan.spare(self, bin: Bin) -> Size { @left.get(bin) else bin.count }
@@ -43,27 +45,36 @@ pub fn make(recipe: Recipe, stock: [Bin]) -> Plan {
   // No bin is used while an older one that would fit in its place has pieces to spare.
   claim every bin in stock { result.is_fair_to(bin) }
 
+  // No line takes anything while a combination with a better right could still be made.
+  claim is_in_order(recipe, stock, result.lines)
+
   rings = oldest_first(stock.filter(bin => bin.part is not :ball))
   balls = oldest_first(stock.filter(bin => bin.part is :ball))
   var plan = Plan { recipe }
   for i, ring in rings {
     invariant plan.has_tried(rings, balls, i, 0, 0) and every bin in stock { plan.is_fair_to(bin) }
+    invariant is_in_order(recipe, stock, plan.lines)
 
     for j, partner in rings {
       invariant plan.has_tried(rings, balls, i, j, 0)
         and every bin in stock { plan.is_fair_to(bin) }
+      invariant is_in_order(recipe, stock, plan.lines)
 
       if partner.part == ring.part or plan.spare(ring) == 0 or plan.spare(partner) == 0 { continue }
       for k, ball in balls {
         invariant plan.has_tried(rings, balls, i, j, k)
           and every bin in stock { plan.is_fair_to(bin) }
+        invariant is_in_order(recipe, stock, plan.lines)
 
         bins = combine(ring, partner, ball)
         prove every bin in stock { not (plan.can_make(bins) and plan.passes_over(bins, bin)) } by {
           older_was_tried(plan, rings, balls, i, j, k, bin)
         }
 
+        proof better_were_tried(plan, stock, rings, balls, i, j, k)
+        spec earlier = plan.lines
         plan.add_most(bins)
+        proof stays_in_order(recipe, stock, earlier, plan.lines, bins)
       }
     }
   }
@@ -95,6 +106,7 @@ fn Plan.add_most(edit self, bins: Combination) {
   }
 
   claim every line in @lines { line.bins == bins or (old @lines).has(line) }
+  claim @lines == old @lines or ((old self).can_make(bins) and adds_line(old @lines, @lines, bins))
   claim every bin: Bin {
     was = old self
     if was.is_fair_to(bin) and not (was.can_make(bins) and was.passes_over(bins, bin)) {

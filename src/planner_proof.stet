@@ -49,6 +49,53 @@ spec fn Plan.is_fair_to(self, bin: Bin) -> Bool {
   every line in @lines { not @passes_over(line.bins, bin) }
 }
 
+// Of two bins from one day, the one that was counted first is older.
+spec fn is_older(a: Bin, b: Bin) -> Bool {
+  a.since < b.since or (a.since == b.since and a.number < b.number)
+}
+
+// Whether `a` has the better right to any bin that it shares with `b`. The oldest ring decides,
+// then its partner, and then the balls.
+spec fn goes_before(a: Combination, b: Combination) -> Bool {
+  (is_older(a.outer, b.outer) and is_older(a.outer, b.inner))
+    or (is_older(a.inner, b.outer) and is_older(a.inner, b.inner))
+    or (a.outer == b.outer and is_older(a.inner, b.inner))
+    or (a.inner == b.inner and is_older(a.outer, b.outer))
+    or (a.outer == b.outer and a.inner == b.inner and is_older(a.ball, b.ball))
+}
+
+// Whether these bins would make a good bearing from what the lines leave in them.
+spec fn could_follow(recipe: Recipe, lines: [Line], bins: Combination) -> Bool {
+  is_good(recipe, bins)
+    and drawn(recipe, lines, bins.outer) + 1 <= bins.outer.count
+    and drawn(recipe, lines, bins.inner) + 1 <= bins.inner.count
+    and drawn(recipe, lines, bins.ball) + recipe.balls <= bins.ball.count
+}
+
+spec fn is_from(stock: [Bin], bins: Combination) -> Bool {
+  stock.has(bins.outer) and stock.has(bins.inner) and stock.has(bins.ball)
+}
+
+spec fn is_next(recipe: Recipe, stock: [Bin], earlier: [Line], bins: Combination) -> Bool {
+  opaque
+  every other: Combination {
+    not (is_from(stock, other)
+      and goes_before(other, bins)
+      and could_follow(recipe, earlier, other))
+  }
+}
+
+spec fn is_in_order(recipe: Recipe, stock: [Bin], lines: [Line]) -> Bool {
+  opaque
+  every n, line in lines { is_next(recipe, stock, lines[..n], line.bins) }
+}
+
+spec fn adds_line(earlier: [Line], lines: [Line], bins: Combination) -> Bool {
+  lines.size == earlier.size + 1
+    and lines[..earlier.size] == earlier
+    and lines[earlier.size].bins == bins
+}
+
 // Whether every choice that comes before ring i, partner j and ball k can make no more.
 spec fn Plan.has_tried(self, rings: [Bin], balls: [Bin], i: Int, j: Int, k: Int) -> Bool {
   every a in 0..rings.size {
@@ -64,7 +111,7 @@ spec fn Plan.has_tried(self, rings: [Bin], balls: [Bin], i: Int, j: Int, k: Int)
 
 spec fn is_oldest_first(bins: [Bin]) -> Bool {
   every a in 0..bins.size {
-    every b in a..bins.size { bins[a].since <= bins[b].since }
+    every b in a..bins.size { not is_older(bins[b], bins[a]) }
   }
 }
 
@@ -77,4 +124,39 @@ proof fn older_was_tried(plan: Plan, rings: [Bin], balls: [Bin], i: Int, j: Int,
 
   spec bins = combine(rings[i], rings[j], balls[k])
   claim not (plan.can_make(bins) and plan.passes_over(bins, bin))
+}
+
+// So has every combination with a better right.
+proof fn better_were_tried(
+  plan: Plan,
+  stock: [Bin],
+  rings: [Bin],
+  balls: [Bin],
+  i: Int,
+  j: Int,
+  k: Int,
+) {
+  require 0 <= i < rings.size and 0 <= j < rings.size and 0 <= k < balls.size
+  require is_oldest_first(rings) and is_oldest_first(balls)
+  require every bin in stock {
+    if bin.part is :ball { balls.has(bin) } else { rings.has(bin) }
+  }
+
+  require plan.has_tried(rings, balls, i, j, k)
+
+  spec bins = combine(rings[i], rings[j], balls[k])
+  claim if plan.can_make(bins) { is_next(plan.recipe, stock, plan.lines, bins) }
+}
+
+proof fn stays_in_order(
+  recipe: Recipe,
+  stock: [Bin],
+  earlier: [Line],
+  lines: [Line],
+  bins: Combination,
+) {
+  require is_in_order(recipe, stock, earlier)
+  require lines == earlier
+    or (is_next(recipe, stock, earlier, bins) and adds_line(earlier, lines, bins))
+  claim is_in_order(recipe, stock, lines)
 }
