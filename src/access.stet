@@ -20,12 +20,39 @@ pub fn bin(db: State, number: Int) -> SavedBin {
 
 // All of a model's bins, including the empty ones.
 pub fn bins_of(db: State, model_id: Int) -> List<Bin> {
-  db.bins.all_with_key(it => it.model, model_id).map(row => row.value().shown(row.key()))
+  claim lists_bins(db, model_id, result, 0)
+
+  found = db.bins.all_with_key(it => it.model, model_id).to_list()
+  found.map(((number, saved)) => saved.shown(number))
 }
 
 // A model's bins that have something in them.
 pub fn stock_of(db: State, model_id: Int) -> List<Bin> {
+  claim lists_bins(db, model_id, result, 1)
+
   bins_of(db, model_id).filter(bin => bin.count > 0)
+}
+
+// Whether these are just the model's bins that hold so many pieces or more, once each and as saved.
+pub spec fn lists_bins(db: State, model_id: Int, bins: [Bin], at_least: Int) -> Bool {
+  bins.all_distinct(bin => bin.number)
+    and (every bin in bins { is_as_saved(db, model_id, bin) and bin.count >= at_least })
+    and every number: Int {
+      if db.bins.row(number) is some(saved)
+          and saved.model_id == model_id
+          and saved.count >= at_least {
+        any bin in bins { bin.number == number }
+      }
+    }
+}
+
+pub spec fn is_as_saved(db: State, model_id: Int, bin: Bin) -> Bool {
+  db.bins.row(bin.number) is some(saved)
+    and saved.model_id == model_id
+    and saved.part == bin.part
+    and saved.size == bin.size
+    and saved.count == bin.count
+    and saved.since == bin.since
 }
 
 // Anyone can call an export with any number, whatever the page offers them.

@@ -47,6 +47,7 @@ pub fn make(recipe: Recipe, stock: [Bin]) -> Plan {
 
   // No line takes anything while a combination with a better right could still be made.
   claim is_in_order(recipe, stock, result.lines)
+  claim is_plan_for(recipe, stock, result.lines)
 
   rings = oldest_first(stock.filter(bin => bin.part is not :ball))
   balls = oldest_first(stock.filter(bin => bin.part is :ball))

@@ -1,16 +1,16 @@
-// What the planner's claims mean, and the lemma that their proof needs. None of this runs.
+// What the planner's claims mean, and the lemmas that their proof needs. None of this runs.
 part of planner
 
 spec fn has_one_of_each(bins: Combination) -> Bool {
   bins.outer.part is :outer and bins.inner.part is :inner and bins.ball.part is :ball
 }
 
-spec fn is_good(recipe: Recipe, bins: Combination) -> Bool {
+pub spec fn is_good(recipe: Recipe, bins: Combination) -> Bool {
   has_one_of_each(bins) and is_in_range(recipe, bins.outer.size, bins.inner.size, bins.ball.size)
 }
 
 // How many pieces the lines take from one bin.
-spec fn drawn(recipe: Recipe, lines: [Line], bin: Bin) -> Int {
+pub spec fn drawn(recipe: Recipe, lines: [Line], bin: Bin) -> Int {
   lines.sum(line => {
     if line.bins.outer == bin or line.bins.inner == bin {
       line.bearings
@@ -72,7 +72,7 @@ spec fn could_follow(recipe: Recipe, lines: [Line], bins: Combination) -> Bool {
     and drawn(recipe, lines, bins.ball) + recipe.balls <= bins.ball.count
 }
 
-spec fn is_from(stock: [Bin], bins: Combination) -> Bool {
+pub spec fn is_from(stock: [Bin], bins: Combination) -> Bool {
   stock.has(bins.outer) and stock.has(bins.inner) and stock.has(bins.ball)
 }
 
@@ -88,6 +88,19 @@ spec fn is_next(recipe: Recipe, stock: [Bin], earlier: [Line], bins: Combination
 spec fn is_in_order(recipe: Recipe, stock: [Bin], lines: [Line]) -> Bool {
   opaque
   every n, line in lines { is_next(recipe, stock, lines[..n], line.bins) }
+}
+
+// Whether these lines are the oldest-first plan for the stock. This needs only what a page is sent.
+pub spec fn is_plan_for(recipe: Recipe, stock: [Bin], lines: [Line]) -> Bool {
+  (every line in lines {
+    line.bearings > 0 and is_good(recipe, line.bins) and is_from(stock, line.bins)
+  })
+    and (every bin in stock { drawn(recipe, lines, bin) <= bin.count })
+    and is_in_order(recipe, stock, lines)
+    and (every n, line in lines { not could_follow(recipe, lines[..n + 1], line.bins) })
+    and every bins: Combination {
+      not (is_from(stock, bins) and could_follow(recipe, lines, bins))
+    }
 }
 
 spec fn adds_line(earlier: [Line], lines: [Line], bins: Combination) -> Bool {

@@ -1,4 +1,6 @@
 // A model's plan. It's worked out afresh from the bins each time, so it's never out of date.
+part plans_proof
+
 import server/backend { User }
 import ../share/fit { Bin, Recipe }
 import ./access
@@ -21,9 +23,36 @@ pub data PlanSheet {
 }
 
 export query sheet(_: User, db: State, model_id: Int) -> PlanSheet {
+  claim succeeds == (db.models.row(model_id) is not none)
+
+  // It's the plan for the model's saved settings, and for each of its bins that isn't empty.
+  claim if succeeds {
+    db.models.row(model_id)?.recipe == result.recipe
+      and access.lists_bins(db, model_id, result.stock, 1)
+      and planner.is_plan_for(result.recipe, result.stock, result.lines)
+      and result.bearings == result.lines.sum(line => Int(line.bearings))
+  }
+
+  // A member who goes by the bins' labels makes no bad bearing, and finds no bin short.
+  claim if succeeds {
+    every line in result.lines { fits_as_saved(db, model_id, line) }
+  }
+
+  claim if succeeds {
+    every number: Int {
+      asked_of(result.recipe, result.lines, number) <= (db.bins.row(number)?.count else 0)
+    }
+  }
+
   recipe = access.model(db, model_id).recipe
   stock = access.stock_of(db, model_id)
   plan = planner.make(recipe, stock)
+  prove every number: Int {
+    asked_of(recipe, plan.lines, number) <= (db.bins.row(number)?.count else 0)
+  } by {
+    asks_no_more_than_is_saved(db, model_id, recipe, stock, plan.lines, number)
+  }
+
   PlanSheet {
     recipe,
     stock,
