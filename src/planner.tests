@@ -94,6 +94,18 @@ pub fn stock_of(recipe: Recipe, trays: [Tray]) -> List<Bin> {
   stock
 }
 
+// What the bins hold once every line has been assembled.
+pub fn after_assembling(plan: Plan, stock: [Bin]) -> List<Bin> {
+  var shelf: List<Bin> = stock
+  for (outer, inner, ball, bearings) in summary(plan) {
+    shelf[outer - 1].count -= bearings
+    shelf[inner - 1].count -= bearings
+    shelf[ball - 1].count -= bearings * plan.recipe.balls
+  }
+
+  shelf
+}
+
 // Looks through every combination for the one with the oldest ring, then partner, then balls.
 fn oldest_that_fits(recipe: Recipe, stock: [Bin]) -> (Int, Int, Int)? {
   var found = List<Combination>()

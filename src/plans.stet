@@ -44,6 +44,11 @@ export query sheet(_: User, db: State, model_id: Int) -> PlanSheet {
     }
   }
 
+  // Rings are scrapped on the strength of this list.
+  claim if succeeds {
+    leftovers.tells_the_truth(result.recipe, result.stock, result.lines, result.unpaired)
+  }
+
   recipe = access.model(db, model_id).recipe
   stock = access.stock_of(db, model_id)
   plan = planner.make(recipe, stock)
