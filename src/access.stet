@@ -53,6 +53,7 @@ pub spec fn is_as_saved(db: State, model_id: Int, bin: Bin) -> Bool {
     and saved.size == bin.size
     and saved.count == bin.count
     and saved.since == bin.since
+    and saved.place == bin.place
 }
 
 // Anyone can call an export with any number, whatever the page offers them.

@@ -129,22 +129,36 @@ fn oldest_that_fits(recipe: Recipe, stock: [Bin]) -> (Int, Int, Int)? {
 
 fn rank(bin: Bin) -> (time.Date, Int) { (bin.since, bin.number) }
 
+// The slow version of the planner, which gives each bearing's bins in turn.
+pub fn one_at_a_time(recipe: Recipe, stock: [Bin]) -> List<(Int, Int, Int)> {
+  var shelf: List<Bin> = stock, made = List<(Int, Int, Int)>()
+  while oldest_that_fits(recipe, shelf) is some((outer, inner, ball)) {
+    made.push((outer, inner, ball))
+    for edit bin in shelf {
+      if bin.number == outer or bin.number == inner { bin.count -= 1 }
+      if bin.number == ball { bin.count -= recipe.balls }
+    }
+  }
+
+  made
+}
+
+pub fn each_bearing(lines: [Line]) -> List<(Int, Int, Int)> {
+  lines.flat_map(line => {
+    List.filled(
+      line.bearings,
+      (line.bins.outer.number, line.bins.inner.number, line.bins.ball.number),
+    )
+  })
+}
+
 test "the plan is what someone would get by making one bearing at a time" (
   dials: Dials,
   trays: List<Tray>,
 ) {
   recipe = each(usual, dials.recipe())
-  var shelf = stock_of(recipe, trays)
-  for (outer, inner, ball, bearings) in summary(make(recipe, shelf.reversed())) {
-    for _ in 0..bearings {
-      expect oldest_that_fits(recipe, shelf) == (outer, inner, ball)
-      shelf[outer - 1].count -= 1
-      shelf[inner - 1].count -= 1
-      shelf[ball - 1].count -= recipe.balls
-    }
-  }
-
-  expect oldest_that_fits(recipe, shelf) is none
+  stock = stock_of(recipe, trays)
+  expect each_bearing(make(recipe, stock.reversed()).lines) == one_at_a_time(recipe, stock)
 }
 
 // Otherwise one member's batch would change the line that another is working on.

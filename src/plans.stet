@@ -49,6 +49,11 @@ export query sheet(_: User, db: State, model_id: Int) -> PlanSheet {
     leftovers.tells_the_truth(result.recipe, result.stock, result.lines, result.unpaired)
   }
 
+  // And balls are ordered on the strength of this.
+  claim if succeeds and result.advice is some(advice) {
+    ball_advice.keeps_its_promise(result.recipe, result.stock, result.lines, advice)
+  }
+
   recipe = access.model(db, model_id).recipe
   stock = access.stock_of(db, model_id)
   plan = planner.make(recipe, stock)
