@@ -4,6 +4,7 @@ import server/backend { Tx, User }
 import ../share/fit { Bin, Combination, Part, Quantity, Recipe }
 import ../share/wording
 import ./access
+import ./roles { Role }
 import ./rows { Batch, Draw }
 import ./state { State }
 import ./stock
@@ -23,6 +24,14 @@ export mutation record(
   seen: Seen<Recipe>,
   assembly: Assembly,
 ) -> Int {
+  // The rules would hold if every batch were refused, or if some other batch were saved.
+  claim succeeds
+    == (old db.models.row(model_id)?.recipe == seen.value
+      and can_be_made(old db, model_id, assembly))
+  claim if succeeds {
+    db.batches.row(result) is some(batch) and is_as_asked(batch, model_id, assembly)
+  }
+
   recipe = access.model(db, model_id).recipe
   seen.check_unchanged(
     recipe,
@@ -55,10 +64,32 @@ export mutation record(
   number
 }
 
+// Whether the model's saved bins fit, and hold enough.
+spec fn can_be_made(db: State, model_id: Int, assembly: Assembly) -> Bool {
+  db.models.row(model_id) is some(model)
+    and db.bins.row(assembly.outer) is some(outer)
+    and db.bins.row(assembly.inner) is some(inner)
+    and db.bins.row(assembly.ball) is some(ball)
+    and (outer.model_id, inner.model_id, ball.model_id) == (model_id, model_id, model_id)
+    and outer.part is :outer
+    and inner.part is :inner
+    and ball.part is :ball
+    and fit.is_in_range(model.recipe, outer.size, inner.size, ball.size)
+    and assembly.bearings <= outer.count
+    and assembly.bearings <= inner.count
+    and assembly.bearings * model.recipe.balls <= ball.count
+}
+
+spec fn is_as_asked(batch: Batch, model_id: Int, assembly: Assembly) -> Bool {
+  batch.model_id == model_id
+    and (batch.outer.bin, batch.inner.bin, batch.ball.bin)
+      == (assembly.outer, assembly.inner, assembly.ball)
+    and batch.bearings == assembly.bearings
+}
+
 fn draw_on(bin: Bin) -> Draw { Draw { bin: bin.number, size: bin.size } }
 
 fn check_can_make(recipe: Recipe, bins: Combination, bearings: Quantity) {
-  // The rules would all hold if every batch were refused, so this says exactly when one is.
   claim succeeds
     == (fit.is_in_range(recipe, bins.outer.size, bins.inner.size, bins.ball.size)
       and bearings <= bins.outer.count
@@ -85,12 +116,27 @@ fn check_holds(bin: Bin, needed: Int) {
 
 // Returns the labels of the bins whose counts stayed as they were.
 export mutation undo(_: User, edit db: State, edit tx: Tx, number: Int) -> List<Text> {
+  claim succeeds == may_be_undone(old db, old tx.user_id, old tx.role, number)
+  claim if succeeds {
+    db.batches.row(number) is some(batch) and batch.undone is not none
+  }
+
   batch = access.batch_to_undo(db, tx, number)
   db.batches.put(number, Batch { ..batch, undone: stock.stamp(tx) })
   outer = give_back(edit db, edit tx, number, batch.outer, batch.bearings)
   inner = give_back(edit db, edit tx, number, batch.inner, batch.bearings)
   ball = give_back(edit db, edit tx, number, batch.ball, batch.balls())
   [outer, inner, ball].filter_map(label => label)
+}
+
+// A batch's bins are always there, since none is ever removed.
+spec fn may_be_undone(db: State, user_id: Str, rank: Int, number: Int) -> Bool {
+  db.batches.row(number) is some(batch)
+    and batch.undone is none
+    and (batch.recorded.user_id == user_id or rank >= Role.leader.rank())
+    and db.bins.row(batch.outer.bin) is not none
+    and db.bins.row(batch.inner.bin) is not none
+    and db.bins.row(batch.ball.bin) is not none
 }
 
 // A later recount has already found the pieces, and adding them again would have the plan count on

@@ -75,6 +75,13 @@ export mutation add(_: User, edit db: State, edit tx: Tx, model_id: Int, new: Ne
 
 // Returns the new bin's number.
 pub fn open(edit db: State, edit tx: Tx, model_id: Int, new: NewBin) -> Int {
+  claim if succeeds {
+    db.bins.row(result) is some(bin)
+      and bin.model_id == model_id
+      and (bin.part, bin.size, bin.since) == (new.part, new.size, new.since)
+      and bin.count == new.count
+  }
+
   _ = access.model(db, model_id)
   NewBin { part, size, count, since, place } = new
   check_not_future(since, tx.now)
@@ -93,6 +100,8 @@ export mutation top_up(
   count: Quantity,
   since: time.Date,
 ) {
+  claim if succeeds { count_of(db, number) == count_of(old db, number) + count }
+
   var bin = access.bin(db, number)
   check_not_future(since, tx.now)
   if bin.count == 0 or since < bin.since { bin.since = since }
@@ -102,6 +111,8 @@ export mutation top_up(
 
 // A recount replaces the count, so it's refused if pieces have gone in or out meanwhile.
 export mutation recount(_: User, edit db: State, edit tx: Tx, seen: Seen<Tally>, count: Recount) {
+  claim if succeeds { count_of(db, seen.value.number) == count }
+
   number = seen.value.number
   bin = access.bin(db, number)
   seen.check_unchanged(
@@ -136,3 +147,5 @@ fn check_not_future(since: time.Date, now: Moment) {
     fail calls.invalid("That day hasn't come yet.", field: "since")
   }
 }
+
+spec fn count_of(db: State, number: Int) -> Int { db.bins.row(number)?.count else 0 }
