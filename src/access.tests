@@ -1,9 +1,12 @@
 import server/access_test { Customer }
-import server/scenarios { anonymous }
+import server/scenarios { Reply, TestClient, anonymous, checkpoint }
 import server/two_worlds
-import ./account { joined, signed_in }
+import ./account { joined, mailed_code, signed_in }
+import ./batches { assemble }
 import ./main { play }
 import ./people { invited }
+import ./plans { stocked_shelf }
+import ./reset
 
 // This fails if a user can see or change what's another's, or use what's only for leaders. It
 // finds each export by itself. The circle shares its models, bins and batches, so those are listed.
@@ -36,6 +39,52 @@ test "only a leader can tell what a member's email address is" with scenarios {
   })
 }
 
+// The histories and the list of batches say who did what, so this member is in both.
+test "a member's work doesn't give away their email address" with scenarios {
+  set_time_limit(5m)
+
+  // Everyone in a scene has the same password, so Bo could sign in as Ann. The test above tries
+  // that route with an address whose password he doesn't have.
+  two_worlds.run(
+    play,
+    worlds => {
+      (lea, (bo, _)) = (stocked_shelf(), invited("bo"))
+      _ = worlds.secretly_either(
+        owner: lea,
+        outsiders: [bo],
+        () => work_as_ann(lea, mailbox: "ann"),
+        () => work_as_ann(lea, mailbox: "amy"),
+      )
+    },
+    except: ["POST /_calls/account/sign_in"],
+  )
+}
+
+fn work_as_ann(leader: TestClient, mailbox: Str) -> Reply {
+  since = checkpoint()
+  leader.send(Server.people.invite("Ann", "{mailbox}@example.com", :member))
+  anonymous().send(Server.reset.set_password(mailed_code(mailbox, since), "a-password"))
+  ann = signed_in(mailbox)
+  ann.post_call(Server.batches.undo(ann.send(assemble(1, 3, 4, 5))))
+}
+
+test "a visitor can't tell what the circle has counted or made" with scenarios {
+  set_time_limit(5m)
+  two_worlds.run(play, worlds => {
+    lea = stocked_shelf()
+    _ = worlds.secretly(
+      owner: lea,
+      outsiders: [anonymous()],
+      () => lea.post_call(assemble(1, 3, 4, 5)),
+    )
+  })
+}
+
+// This is refused even if a later export says `by anyone`, and is in a file that's `:shared`.
+const only_for_members = """
+  /_calls/* except /_calls/account/join /_calls/account/sign_in /_calls/reset/* /_calls/sign_out
+  """
+
 // List what a lower role may use after `except`, so that a route that's added later is refused too.
 const only_for_admins = """
   /_calls/people/* except /_calls/people/list /_calls/people/invite /_calls/people/withdraw
@@ -55,7 +104,11 @@ fn set_up_users(name: Str) -> Customer {
     staff_only: [
       "/_calls/people/*", "/_calls/models/add", "/_calls/models/change", "/_calls/sample/*",
     ],
-    refused: [(signed_out, "/_calls/account/my_name"), (clerk, only_for_admins)],
+    refused: [
+      (signed_out, only_for_members),
+      (anonymous(), only_for_members),
+      (clerk, only_for_admins),
+    ],
     leavers: [(leaver, admin.new_call(Server.people.set_disabled(leaver_id, true)))],
   }
 }
