@@ -1,0 +1,196 @@
+// Runs generated days of work on both the server and a plain ledger, which follows NOTES.md and
+// calls none of the server's code.
+import calls { Edit, Seen }
+import time
+import server/scenarios { TestClient, kill, start }
+import ../share/fit { Bin, Millimeters, Part, PartSize, Recipe }
+import ./account { joined }
+import ./batches { Assembly }
+import ./bins { Details, NewBin, day, recount_to }
+import ./main { play }
+import ./models { Settings, leader_with_model, usual }
+import ./planner { Dials, Few, each_bearing, one_at_a_time }
+
+// A `pick` chooses among whatever bins or batches there are by then.
+type Action =
+  | add_bin(is_second_model: Bool, part: Part, step: Few, count: Few, age: Few)
+  | top_up(pick: Few, count: Few, age: Few)
+  | recount(pick: Few, count: Few)
+  | correct(pick: Few, step: Few, age: Few)
+  | record(is_leader: Bool, outer: Few, inner: Few, ball: Few, bearings: Few)
+  | undo(is_leader: Bool, pick: Few)
+  | set_recipe(dials: Dials)
+  | crash
+
+type Actions = List<Action> where it.size <= 20
+
+data LedgerBin { model_id: Int, bin: Bin }
+
+// A recount crosses its bin off `owed`, which has each bin as it was, and the pieces that it gave.
+data LedgerBatch {
+  bearings: Int,
+  is_leaders: Bool,
+  is_undone: Bool = false,
+  owed: List<(Bin, Int)>,
+}
+
+type Ledger {
+  recipes: List<Recipe> = [usual.recipe, Recipe { tightest: 0, loosest: 15, balls: 3 }],
+  bins: List<LedgerBin> = [],
+  batches: List<LedgerBatch> = [],  // all of model 1
+}
+
+fn Ledger.bins_of(self, model_id: Int) -> List<Bin> {
+  @bins.filter(it => it.model_id == model_id).map(it => it.bin)
+}
+
+// A step of 0 for each part gives a looseness of 10 µm.
+fn size_of(part: Part, step: Few) -> PartSize {
+  Millimeters.units(match part {
+    :outer => 420_000 + step % 3 * 50
+    :inner => 259_900 + step % 3 * 50
+    :ball => 80_000 + step % 3 * 25
+  })
+}
+
+fn days_ago(age: Few) -> time.Date { day("2027-02-{28 - age}") }
+
+fn pieces_of(part: Part, count: Few) -> Int {
+  if part is :ball { count * 11 } else { count }
+}
+
+fn Ledger.add_bin(edit self, member: TestClient, model_id: Int, new: NewBin) {
+  NewBin { part, size, count, since, .. } = new
+  bin = Bin { number: @bins.size + 1, part, size, count, since }
+  expect member.send(Server.bins.add(model_id, new)) == bin
+  @bins.push(LedgerBin { model_id, bin })
+}
+
+// The bins are of the right parts, but may be the other model's.
+fn Ledger.record(edit self, member: TestClient, is_leaders: Bool, picks: [Few], bearings: Int) {
+  chosen = Part.all.map(part => {
+    like = @bins.filter(it => it.bin.part == part)
+    copy like[picks[Int(part)] % like.size]
+  })
+
+  (outer, inner, ball, recipe) = (chosen[0].bin, chosen[1].bin, chosen[2].bin, @recipes[0])
+  owed: List<(Bin, Int)> = [(outer, bearings), (inner, bearings), (ball, bearings * recipe.balls)]
+  gap = outer.size.units - inner.size.units - 2 * ball.size.units
+  is_good = chosen.all(it => it.model_id == 1)
+    and recipe.tightest.units <= gap <= recipe.loosest.units
+    and owed.all(((bin, pieces)) => pieces <= bin.count)
+
+  assembly = Assembly { outer: outer.number, inner: inner.number, ball: ball.number, bearings }
+  call = Server.batches.record(1, Seen.of(recipe), assembly)
+  if not is_good {
+    expect member.send(call) fails e and e.kind is :invalid
+    return
+  }
+
+  expect member.send(call) == @batches.size + 1
+  for (bin, pieces) in owed { @bins[bin.number - 1].bin.count -= pieces }
+  @batches.push(LedgerBatch { bearings, is_leaders, owed })
+}
+
+fn Ledger.undo(edit self, member: TestClient, is_leader: Bool, number: Int) {
+  edit batch = @batches[number - 1]
+  if batch.is_undone or (batch.is_leaders and not is_leader) {
+    expect member.send(Server.batches.undo(number)) fails e and e.kind is :forbidden
+    return
+  }
+
+  batch.is_undone = true
+  returned = batch.owed.filter(((was, _)) => @bins[was.number - 1].bin.size == was.size)
+  for (was, pieces) in returned { @bins[was.number - 1].bin.count += pieces }
+  expect member.send(Server.batches.undo(number)).size == 3 - returned.size
+}
+
+fn Ledger.act(edit self, lea: TestClient, ann: TestClient, action: Action) {
+  match action {
+    :add_bin(is_second_model, part, step, count, age) => {
+      new = NewBin {
+        part,
+        size: size_of(part, step),
+        count: pieces_of(part, count) + 1,
+        since: days_ago(age),
+      }
+
+      @add_bin(ann, if is_second_model { 2 } else { 1 }, new)
+    }
+    :top_up(pick, count, age) => {
+      edit bin = @bins[pick % @bins.size].bin
+      more = pieces_of(bin.part, count) + 1
+      ann.send(Server.bins.top_up(bin.number, more, days_ago(age)))
+      bin.since = if bin.count == 0 { days_ago(age) } else { min(bin.since, days_ago(age)) }
+      bin.count += more
+    }
+    :recount(pick, count) => {
+      edit bin = @bins[pick % @bins.size].bin
+      bin.count = pieces_of(bin.part, count)
+      recount_to(ann, bin.number, bin.count)
+      for edit batch in @batches { batch.owed.retain(((was, _)) => was.number != bin.number) }
+    }
+    :correct(pick, step, age) => {
+      edit bin = @bins[pick % @bins.size].bin
+      was = Details { size: bin.size, since: bin.since, place: "" }
+      details = Details { ..was, size: size_of(bin.part, step), since: days_ago(age) }
+      _ = ann.send(Server.bins.correct(bin.number, Edit.of(was, details)))
+      bin = Bin { ..bin, size: details.size, since: details.since }
+    }
+    :record(is_leader, outer, inner, ball, bearings) =>
+      @record(if is_leader { lea } else { ann }, is_leader, [outer, inner, ball], bearings + 1)
+    :undo(is_leader, pick) =>
+      @undo(if is_leader { lea } else { ann }, is_leader, pick % @batches.size + 1)
+    :set_recipe(dials) => {
+      @recipes[0] = dials.recipe()
+      models.set_recipe(lea, dials.recipe())
+    }
+    :crash => {
+      kill()
+      start([])
+    }
+  }
+}
+
+fn Ledger.compare(self, member: TestClient) {
+  cards = member.send(Server.overview.figures()).models
+  for i, recipe in @recipes {
+    (shelf, sheet) = (@bins_of(i + 1), member.send(Server.plans.sheet(i + 1)))
+    expect member.send(Server.bins.list(i + 1)) == shelf
+
+    made = one_at_a_time(recipe, shelf)
+    left_over =
+      shelf.filter(bin => bin.part is not :ball).sum(bin => Int(bin.count)) - 2 * made.size
+    expect each_bearing(sheet.lines) == made and sheet.bearings == made.size
+    expect sheet.unpaired.sum(item => item.rings) == left_over
+    expect (cards[i].to_rescue, cards[i].unpaired) == (made.size, left_over)
+  }
+
+  rescued = @batches.filter(batch => not batch.is_undone).sum(batch => batch.bearings)
+  expect cards.map(card => card.rescued) == [rescued, 0]
+}
+
+test "the server agrees with a plain ledger" (actions: Actions) with scenarios {
+  set_time_limit(2m)
+  play(() => {
+    (lea, ann) = (leader_with_model(), joined("ann"))
+    var ledger = Ledger {}
+    _ = lea.send(Server.models.add(Settings { name: "6205", recipe: ledger.recipes[1] }))
+
+    // So that even a short list has bins that fit, and a batch to undo.
+    for part in Part.all {
+      new = NewBin { part, size: size_of(part, 0), count: pieces_of(part, 6), since: days_ago(3) }
+      ledger.add_bin(ann, 1, new)
+    }
+
+    ledger.record(ann, false, [0, 0, 0], 1)
+    for action in actions {
+      ledger.act(lea, ann, action)
+      ledger.compare(ann)
+    }
+
+    for LedgerBin { bin, .. } in ledger.bins {
+      expect ann.send(Server.bins.sheet(bin.number)).history[0].held == bin.count
+    }
+  })
+}
