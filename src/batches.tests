@@ -116,6 +116,29 @@ test "an undo doesn't add pieces that a later recount has already found" with sc
   })
 }
 
+test "an undo that races a recount never adds its pieces to those that were counted"
+    with scenarios {
+  play(() => {
+    (lea, ann) = (stocked_shelf(), joined("ann"))
+    number = lea.send(assemble(1, 3, 4, 5))
+    seen = Seen.of(ann.send(Server.bins.sheet(1)).tally)
+    simulate(only: [], () => {
+      replies = tasks.map_index(2, i => {
+        if i == 0 {
+          lea.post_call(Server.batches.undo(number))
+        } else {
+          ann.post_call(Server.bins.recount(seen, 24))
+        }
+      })
+
+      is_recounted = replies[1].status() == 200
+      expect is_recounted or replies[1].contains("while you were counting")
+      expect replies[0].status() == 200 and replies[0].contains("OR-1") == is_recounted
+      expect counts(lea)[..4] == [if is_recounted { 24 } else { 25 }, 12, 30, 1_000]
+    })
+  })
+}
+
 test "an undo doesn't put pieces in a bin that now has another size" with scenarios {
   play(() => {
     lea = stocked_shelf()
