@@ -36,11 +36,18 @@ export mutation change(_: Staff, edit db: State, id: Int, change: Edit<Settings>
 
 fn save(edit db: State, id: Int, settings: Settings) {
   Settings { name, recipe, is_archived } = settings
-  for row in db.models.all() {
-    if row.key() != id and unicode.name_key(row.value().name) == unicode.name_key(name) {
-      fail calls.invalid("There's already a model with that name.", field: "name")
+
+  // An earlier release let some names clash, and those models' other settings can still be changed.
+  if db.models.get(id)?.name != name {
+    for row in db.models.all() {
+      if row.key() != id and name_key(row.value().name) == name_key(name) {
+        fail calls.invalid("There's already a model with that name.", field: "name")
+      }
     }
   }
 
   db.models.put(id, Model { name, recipe, is_archived })
 }
+
+// unicode.name_key only ignores the spaces at either end.
+fn name_key(name: Str) -> Text { unicode.name_key(unicode.words(name).join("")) }

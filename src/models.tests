@@ -53,6 +53,28 @@ test "two models can't have one name" with scenarios {
   })
 }
 
+test "nor can one be renamed to another's, in any case or spacing" with scenarios {
+  play(() => {
+    lea = leader_with_model()
+    _ = lea.send(Server.models.add(Settings { ..usual, name: "Öl 6205" }))
+    renamed = Settings { ..usual, name: each("öL 6205", "Öl  6205 ", "Öl6205", "Öl\u{a0}6205") }
+    expect lea.send(Server.models.change(1, Edit.of(usual, renamed))) fails e
+      and e.message == "There's already a model with that name."
+  })
+}
+
+test "a model whose name already clashes can still be given another range" {
+  var db = State {}
+  for id, name in ["6204 ZZ", "6204ZZ"] {
+    db.models.insert(id + 1, Model { name, recipe: usual.recipe })
+  }
+
+  expect save(edit db, 2, Settings {
+    name: "6204ZZ",
+    recipe: Recipe { ..usual.recipe, loosest: 15 },
+  }) succeeds
+}
+
 test "a member reads the settings but can't change them" with scenarios, test_tabs {
   play(() => {
     (_, ann) = (leader_with_model(), joined("ann"))
