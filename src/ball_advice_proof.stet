@@ -96,7 +96,6 @@ proof fn shows_no_use(
     and (rings.is_empty() or ball.count >= recipe.balls)
   claim is_no_use(recipe, bins, planned, ball.size)
 
-  prove more.size == 0
   prove every outer in rings {
     every inner in rings {
       planner.is_from(rings + [ball], fit.Combination { outer, inner, ball })

@@ -38,9 +38,6 @@ proof fn asks_no_more_than_is_saved(
   claim asked_of(recipe, lines, number) <= (db.bins.row(number)?.count else 0)
 
   if stock.first_where(it => it.number == number) is some(bin) {
-    prove every other in stock { (other.number == number) == (other == bin) }
     prove asked_of(recipe, lines, number) == planner.drawn(recipe, lines, bin)
-  } else {
-    prove asked_of(recipe, lines, number) == 0
   }
 }
