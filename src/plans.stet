@@ -54,6 +54,15 @@ export query sheet(_: User, db: State, model_id: Int) -> PlanSheet {
     ball_advice.keeps_its_promise(result.recipe, result.stock, result.lines, advice)
   }
 
+  // With no advice, more balls would rescue nothing, even of a size whose bin is now empty.
+  claim if succeeds and result.advice is none {
+    every number: Int {
+      if db.bins.row(number) is some(bin) and bin.model_id == model_id and bin.part is :ball {
+        ball_advice.is_no_use(result.recipe, result.stock, result.lines, bin.size)
+      }
+    }
+  }
+
   recipe = access.model(db, model_id).recipe
   stock = access.stock_of(db, model_id)
   plan = planner.make(recipe, stock)

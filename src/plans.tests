@@ -1,7 +1,7 @@
 import test_tabs { BrowserTab, css }
 import server/scenarios { TestClient, becomes_true }
 import ./account { joined }
-import ./bins { column, count_in }
+import ./bins { column, count_in, recount_to }
 import ./main { play }
 import ./models { leader_with_model, set_recipe }
 
@@ -100,6 +100,22 @@ test "a ring that no size of partner could fit is called out" with scenarios, te
     expect tab.is_visible("Nothing in the bins makes a good bearing yet.")
     expect tab.is_visible("No inner ring fits with the balls in stock. Check this bin's size.")
     expect not tab.is_visible("Record another combination")
+  })
+}
+
+test "balls that have run out are advised again" with scenarios, test_tabs {
+  play(() => {
+    lea = leader_with_model()
+    _ = (count_in(lea, :outer, 42, 5), count_in(lea, :inner, 25.99, 3))
+    recount_to(lea, count_in(lea, :ball, 8, 80), 0)
+    tab = lea.open_tab("/models/1")
+    expect tab.texts(css(".unpaired p")) == [
+      "No inner ring fits with the balls in stock.",
+      "No outer ring fits with the balls in stock.",
+    ]
+    expect tab.is_visible(
+      "After this plan, 24 balls of 8.000 mm would rescue 3 more bearings from these rings."
+    )
   })
 }
 
