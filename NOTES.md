@@ -4,6 +4,7 @@
 - **Should age win over the total?** The brief says to pair the bins oldest first, so the plan does, even where other pairs would rescue more. A member may record any other combination that's in range.
 - **How wide is a bin?** The brief gives a bin one measured size, so every piece in it is taken to be exactly that size. A leader who wants to allow for the gauge's error has to narrow the range.
 - **Can two models share a bin of balls?** Here a bin belongs to one model, so that two plans can't both count on the same balls.
+- **Should a mistaken bin of balls sway the advice?** An empty bin still shows which sizes a model takes, so one that was mistyped and then recounted to zero can move the middle size, and hide a grade that would help. Correcting its size mends that.
 
 ## Rules that always hold
 Who may do what:
@@ -16,25 +17,27 @@ The plan:
 - Every combination in the plan is within the acceptable range.
 - The plan never uses more than a bin holds.
 - The plan never uses a bin while an older one that would fit in its place has pieces to spare.
-- No ring is said to have no partner if one more bearing could be made from what the plan leaves over.
+- No ring is said to have no partner if one more bearing could be made from what the plan leaves over, and the reason that's given for it is true.
+- The advised balls would make the bearings that are promised, from the rings that the plan leaves over.
 
 The records:
 - A batch takes its outer rings, inner rings and balls together or not at all, even when two members draw on one bin. No bin goes below zero.
+- Recording or undoing a batch changes its three bins' counts, and nothing else about any bin.
 - No batch is recorded outside its model's range, or from another model's bins.
 - A recorded batch is never rewritten or removed. It can be undone, once.
-- A bin's count is the sum of its history, which is never rewritten.
+- A bin's count is the sum of its history, which is never rewritten. Each line does what it says, and every recount and change of size has one.
 - Nobody counts, records or undoes in someone else's name.
 
 ## Other rules
 - Sizes are in millimeters to four places, and looseness is in microns to one. Both ends of the range are acceptable, and neither can be below zero.
 - The oldest bin of rings, outer or inner, takes the oldest partner that fits, and then the oldest balls. Of two bins from one day, the one that was counted first is older.
 - One bearing's balls all come from one bin.
-- A bin is as old as the oldest pieces that were counted into it since it was last empty. No bin is dated later than today, in the time zone that's furthest ahead.
+- A bin is as old as the oldest pieces that were counted into it since it was last empty. A recount or an undo leaves its date alone. No bin is dated later than today, in the time zone that's furthest ahead.
 - Bins and models are never removed. A bin that was added by mistake is recounted to zero, and empty bins are hidden unless someone asks for them.
 - A recount is refused if the bin has changed since its member saw it. A batch is refused if the looseness or the balls per bearing have.
 - A batch keeps the sizes and the settings that it was made to.
 - An undo gives nothing back to a bin that has been recounted since, or now has another size, and says so.
-- The advice on balls tries each size that the model has stocked, and each whole micron up to 10 either side of the middle one.
+- The advice on balls tries each size that the model has stocked, and each whole micron up to 10 either side of its middle bin of balls, by size. Of two middle bins, that's the larger. A tie goes to a stocked size, and then to the nearest. It counts on the plan being assembled first, since new balls can change the plan.
 - An archived model is listed apart, and its plan is left out of the overview's totals. It still works, and its batches still count as rescued, as the example's do until they're undone.
 - The overview's weeks run from Monday, in UTC.
-- No two models have the same name, whatever the case or the spacing.
+- No model can be given another's name, whatever the case or the spacing, so 6204 ZZ and 6204zz are one name.

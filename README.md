@@ -9,31 +9,49 @@ Open http://127.0.0.1:8081, sign in, and add a model or press "Load an example".
 An admin can do all that a leader can, and can demote or disable any other admin. [NOTES.md](NOTES.md) has the rules, and the questions that the brief left open.
 
 ## What's proved
-`stet prove` shows these of the planner, for any bins and any settings:
+`stet prove` shows these of the plan that the server sends, for any saved bins and any settings:
+- It's made from the model's saved settings, and from each of its bins that isn't empty, once and as it's saved.
 - Every combination is within the acceptable range, and the plan never uses more than a bin holds.
+- The oldest ring that can be rescued comes first, with its oldest partner and then the oldest balls, and each line takes all that it can. That decides who gets scarce balls. Of two bins from one day, the one that was counted first is older.
 - Not one more bearing could be made from what the plan leaves over. Other pairs might rescue more in all.
-- No bin is used while one from an earlier day would fit in its place and has enough to spare.
+- Each bin with rings left over is listed once, with how many, and with the one kind of reason that's true of it. The sizes that are suggested for a partner are just those that fit with the balls that are named, and the plan leaves enough of those for a bearing.
+- The advised balls are just enough for the bearings that are promised, and those can be made from the leftover rings. If there's no advice, no size of ball that the model has a bin for would rescue any. That the advised grade is the best is only tested.
 
 It shows these of every change that the server can save, and they're checked again as each is saved:
-- A new batch takes exactly its outer rings, inner rings and balls from three of its model's bins, in the same change.
-- A batch is never removed, and only changes by being undone, once, by its recorder or a leader. That gives its pieces back, apart from those of a bin that's marked as recounted since, or now has another size. Marking it is only tested.
+- A new batch takes exactly its outer rings, inner rings and balls from three of its model's bins, in the same change. That change does nothing else to any bin.
+- A batch is never removed, and only changes by being undone, once, by its recorder or a leader. That gives its pieces back, apart from those of a bin that's marked as recounted since, or now has another size, and it does nothing else to any bin.
+- Every recount marks its bin, and nothing else does. A bin's size only changes with a line in its history.
 - A bin's count is the sum of its history. That's only ever added to, in one's own name.
+- A line of history only uses pieces or gives them back as its batch is recorded or undone. One that counts pieces in adds some, and one that corrects a size moves none.
+- A bin keeps its model and its part, and is never given a date in the future.
 - Only a leader or an admin adds or changes a model.
 
-The check that a batch goes through is proved to accept it exactly when it's in range and its bins hold enough. Besides that, a saved batch's range, and that no count is below zero, are checked on every call. The sizes that are suggested for a missing partner are proved to be just those that fit with the balls that are named.
+Refusing everything would keep those rules, so these are proved too:
+- A batch is accepted exactly when its member saw the current settings, and its bins are the model's, are in range and hold enough. It's saved with the bins and the number of bearings that were asked for.
+- An undo is accepted from the batch's recorder or a leader, unless it has been undone already.
+- A new bin, a top-up and a recount leave the count that was asked for. When they're accepted is only tested.
+
+The proofs say nothing of a call that panics or runs out of time, which saves nothing. They take it on trust that Stet's store finds the rows that it's asked for, and saves each change whole, one at a time. The rules are about this release's changes, so of rows that another release saved, only the bins' sums are checked.
+
+## What's checked on every call
+- No count is below zero, and no batch is out of range, whichever code saves it.
+- Only a leader or an admin can set someone else's name.
 
 ## What's only tested
-- Finding a model's bins for the planner, and all that the page shows: its totals, its drawings, why a ring has no partner, and the advice on balls.
-- The plan's exact order, against a slow version that makes one bearing at a time, and that assembling one line leaves the others alone.
-- Members racing for one bin, screens that are out of date, lost replies, crashes and failing disks. The proofs take it on trust that Stet's store saves each change whole, one at a time.
-- That visitors see nothing, and that members can't see email addresses. The circle shares every other row, so no table is private.
+- All that the page does with a plan: its words, its totals and its drawings. So are the overview's figures and the list of batches.
+- That no other grade within reach would rescue more than the advised one, and which wins a tie. Also the order of the rings with no partner, and which bin of balls is named beside them.
+- That assembling one line leaves the others alone.
+- A bin's age as it's topped up, correcting its details, refusing a late recount, and that models' names differ. src/routes.tests runs generated work on the server and on a plain ledger, and compares their bins, plans and figures.
+- Members racing for one bin, screens that are out of date, lost replies, crashes and failing disks.
+- That visitors see and change nothing, that nobody joins without an invitation, who may invite, disable and give roles, and that members can't see email addresses. The circle shares every other row, so no table is private.
 - A shelf of 1,040 bins on the built server, which plans it in about a quarter of a second.
 
 `stet test --thorough --scripts` runs them all.
 
 ## Finding your way
 - share/fit.stet says what a good bearing is, and src/planner.stet pairs the bins.
-- src/rows.stet and src/state.stet have the saved data and its rules, and src/access.stet says who may do what. Run `stet accept` after changing a saved type.
+- A file whose name ends in _proof.stet says what the claims in the file beside it mean.
+- src/rows.stet and src/state.stet have the saved data and its rules, which src/bin_rules.stet and src/batch_rules.stet spell out. src/access.stet says who may do what. Run `stet accept` after changing a saved type.
 - The files that src/routes.stet lists export what the screens in site/src/ call. Each one's scenes are in the .tests file beside it.
 
 The page uses Stet's look, data tables, dialogs, toasts and icons. It leaves widgets/tabs, since a model's sections are links with addresses of their own, and widgets/range_slider, since limits are typed to a tenth of a micron. It leaves widgets/combobox for plain selects, which suit a phone at the bench, and usually open on the right bins. The rings with no partner are a list and not a table, since each has a sentence of advice.
