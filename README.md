@@ -38,7 +38,7 @@ The proofs say nothing of a call that panics or runs out of time, which saves no
 - Only a leader or an admin can set someone else's name.
 
 ## What's only tested
-- All that the page does with a plan: its words, its totals and its drawings. So are the overview's figures and the list of batches.
+- All that the page does with a plan: its words, its totals and its drawings. Also the overview's figures and the list of batches.
 - That no other grade within reach would rescue more than the advised one, and which wins a tie. Also the order of the rings with no partner, and which bin of balls is named beside them.
 - That assembling one line leaves the others alone.
 - A bin's age as it's topped up, correcting its details, refusing a late recount, and that models' names differ. src/routes.tests runs generated work on the server and on a plain ledger, and compares their bins, plans and figures.
