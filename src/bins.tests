@@ -1,6 +1,6 @@
 import tasks
 import test_tabs { BrowserTab, css, role }
-import server/scenarios { TestClient, anonymous, becomes_true, kill, start }
+import server/scenarios { TestClient, anonymous, becomes_true, kill, start, wait }
 import ./account { joined }
 import ./main { play }
 import ./models { leader_with_model }
@@ -163,6 +163,20 @@ test "a recount is stopped once if the bin changes while its form is open"
     tab.type("How many are there", "33")
     tab.click("Save count")
     expect counts(lea) == [33]
+  })
+}
+
+test "a recount is stopped if the bin changed while its member was counting, with no form open"
+    with scenarios, test_tabs {
+  play(() => {
+    lea = leader_with_model()
+    tab = joined("ann").open_tab("/bins/{count_in(lea, :outer, 42, 30)}")
+    recount_to(lea, 1, 20)
+    wait(5s)
+    tab.click("Recount")
+    tab.type("How many are there", "28")
+    tab.click("Save count")
+    expect counts(lea) == [20] and tab.has_text(css("dialog"), "has changed")
   })
 }
 
