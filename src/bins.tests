@@ -28,6 +28,11 @@ pub fn recount_to(member: TestClient, number: Int, count: Recount) {
   member.send(Server.bins.recount(Seen.of(member.send(Server.bins.sheet(number)).tally), count))
 }
 
+pub fn resize(member: TestClient, number: Int, size: PartSize) {
+  was = member.send(Server.bins.sheet(number)).details
+  _ = member.send(Server.bins.correct(number, Edit.of(was, Details { ..was, size })))
+}
+
 test "a bin's history says who changed it, and adds up to its count" with scenarios {
   play(() => {
     (lea, ann) = (leader_with_model(), joined("ann"))

@@ -1,15 +1,17 @@
-// Runs generated days of work on both the server and a plain ledger, which follows NOTES.md and
-// calls none of the server's code.
+// Tests that cut across the routes. The first runs generated days of work on both the server and a
+// plain ledger, which follows NOTES.md and calls none of the server's code.
 import calls { Edit, Seen }
+import test_tabs { css }
 import time
-import server/scenarios { TestClient, kill, start }
+import server/scenarios { TestClient, kill, start, wait }
 import ../share/fit { Bin, Millimeters, Part, PartSize, Recipe }
 import ./account { joined }
-import ./batches { Assembly }
-import ./bins { Details, NewBin, day, recount_to }
+import ./batches { Assembly, assemble }
+import ./bins { Details, NewBin, counts, day, recount_to, resize }
 import ./main { play }
-import ./models { Settings, leader_with_model, usual }
+import ./models { Settings, leader_with_model, set_recipe, usual }
 import ./planner { Dials, Few, each_bearing, one_at_a_time }
+import ./plans { stocked_shelf }
 
 // A `pick` chooses among whatever bins or batches there are by then.
 type Action =
@@ -143,7 +145,7 @@ fn Ledger.act(edit self, lea: TestClient, ann: TestClient, action: Action) {
       @undo(if is_leader { lea } else { ann }, is_leader, pick % @batches.size + 1)
     :set_recipe(dials) => {
       @recipes[0] = dials.recipe()
-      models.set_recipe(lea, dials.recipe())
+      set_recipe(lea, dials.recipe())
     }
     :crash => {
       kill()
@@ -192,5 +194,62 @@ test "the server agrees with a plain ledger" (actions: Actions) with scenarios {
     for LedgerBin { bin, .. } in ledger.bins {
       expect ann.send(Server.bins.sheet(bin.number)).history[0].held == bin.count
     }
+  })
+}
+
+// ## Screens that change under a member
+// Members read a screen, work at the bench, and only then open a form.
+
+table Form | path: Str   | opener: Str                 | field: Str           | saver: Str {
+  recount  | "/bins/1"   | "Recount"                   | "How many are there" | "Save count"
+  batch    | "/models/1" | "Record OR-1, IR-3 and B-4" | "Bearings assembled" | "Record batch"
+}
+
+type Interruption = pieces_added | pieces_used | new_size | new_range | more_balls
+type Timing = before_the_form | in_the_form | after_the_press
+
+table depends_on(form: Form, change: Interruption) -> Bool {
+  :recount | :pieces_added or :pieces_used or :new_size => true
+  :batch   | :new_range or :more_balls => true
+  _        | _                         => false
+}
+
+fn interrupt(lea: TestClient, change: Interruption) {
+  match change {
+    :pieces_added => lea.send(Server.bins.top_up(1, 5, day("2027-03-01")))
+    :pieces_used => _ = lea.send(assemble(1, 3, 4, 2))
+    :new_size => resize(lea, 1, 42.001)
+    :new_range => set_recipe(lea, Recipe { ..usual.recipe, loosest: 25 })
+    :more_balls => set_recipe(lea, Recipe { ..usual.recipe, balls: 9 })
+  }
+}
+
+test "a save is stopped once, just if what it depends on has changed since its screen opened"
+    with scenarios, test_tabs {
+  set_time_limit(3m)
+  play(() => {
+    lea = stocked_shelf()
+    form = each(Form.all)
+    tab = joined("ann").open_tab(form.path)
+    (change, timing) = (each(Interruption.all), each(Timing.all))
+    if timing is :before_the_form { interrupt(lea, change) }
+    wait(3s)
+    tab.click(form.opener)
+    tab.type(form.field, "3")
+    if timing is :in_the_form { interrupt(lea, change) }
+    wait(3s)
+    tab.set_network(:late_request(2s))
+    tab.click(form.saver)
+    if timing is :after_the_press { interrupt(lea, change) }
+    before = counts(lea)
+    wait(10s)
+    tab.set_network(:ok)
+
+    if depends_on(form, change) {
+      expect counts(lea) == before and tab.has_text(css("dialog"), "changed")
+      tab.click(form.saver)
+    }
+
+    expect counts(lea) != before and not tab.is_visible(form.saver)
   })
 }
