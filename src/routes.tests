@@ -238,10 +238,14 @@ test "a save is stopped once, just if what it depends on has changed since its s
     tab.type(form.field, "3")
     if timing is :in_the_form { interrupt(lea, change) }
     wait(3s)
-    tab.set_network(:late_request(2s))
-    tab.click(form.saver)
-    if timing is :after_the_press { interrupt(lea, change) }
+    if timing is :after_the_press {
+      tab.set_network(:late_request(2s))
+      tab.click(form.saver)
+      interrupt(lea, change)
+    }
+
     before = counts(lea)
+    if timing is not :after_the_press { tab.click(form.saver) }
     wait(10s)
     tab.set_network(:ok)
 

@@ -1,10 +1,10 @@
 // The three ways to change a bin by hand.
-import calls
+import calls { Seen }
 import editing { Draft }
 import widgets/dialog { Dialog }
 import ../../share/fit { Bin }
 import ../../share/wording { mm }
-import ../../src/bins { BinSheet }
+import ../../src/bins { BinSheet, Tally }
 import ./layout { Field }
 import ./parts { Buttons, today }
 
@@ -28,13 +28,11 @@ pub view TopUpDialog(bin: Bin, on.close) {
   </Dialog>
 }
 
-pub view RecountDialog(sheet: BinSheet, on.close) {
-  live decision = calls.deciding_on(sheet.tally)
-
+pub view RecountDialog(sheet: BinSheet, seen: Seen<Tally>, on.close) {
   <Dialog aria-label="Recount {sheet.bin.label()}" on.close={on.close()}>
     <form
       on.submit={
-        await Server.bins.recount(@decision.seen, form)
+        await Server.bins.recount(seen, form)
         await on.close()
       }
     >

@@ -1,4 +1,5 @@
 // One bin: what it holds, and everything that has happened to it.
+import calls
 import fields
 import icons { Icon }
 import locale
@@ -15,6 +16,9 @@ view BinScreen(number: Int) at "/bins/{number}" in Shell {
   live sheet = await Server.bins.sheet(number)
   live bin = @sheet.bin
   var open: Task? = none
+
+  // People count before they open a form, so this has to notice a change from before then too.
+  live recounting = calls.deciding_on(@sheet.tally)
 
   <title>"Bin {@bin.label()}"</title>
   <a class="back" href="/models/{@sheet.model_id}/bins">
@@ -40,7 +44,7 @@ view BinScreen(number: Int) at "/bins/{number}" in Shell {
   </section>
   match @open {
     some(:top_up) => <TopUpDialog bin={@bin} on.close={@open = none}/>
-    some(:recount) => <RecountDialog sheet={@sheet} on.close={@open = none}/>
+    some(:recount) => <RecountDialog sheet={@sheet} seen={@recounting.seen} on.close={@open = none}/>
     some(:correct) => <CorrectDialog sheet={@sheet} on.close={@open = none}/>
     none => {}
   }

@@ -1,4 +1,5 @@
 // A model's plan: what to assemble, and which rings have no partner.
+import calls
 import fields
 import icons { Icon }
 import extra/data_table
@@ -14,6 +15,9 @@ import ./unpaired_list { BallAdvice, UnpairedList }
 view PlanScreen(id: Int) at "/models/{id}" in ModelFrame {
   live plan = await Server.plans.sheet(id)
   var recording: Line? = none
+
+  // People assemble before they open the form, so this has to notice a change from before then too.
+  live decision = calls.deciding_on(@plan.recipe)
 
   if @plan.stock.is_empty() {
     <div class="empty">
@@ -59,7 +63,7 @@ view PlanScreen(id: Int) at "/models/{id}" in ModelFrame {
     </div>
   }
   if @recording is some(line) {
-    <RecordDialog model_id={id} plan={@plan} start={line} on.close={@recording = none}/>
+    <RecordDialog model_id={id} plan={@plan} seen={@decision.seen} start={line} on.close={@recording = none}/>
   }
 }
 

@@ -1,8 +1,8 @@
 // Where a member records a batch. It opens on a line of the plan, but any bins can be chosen.
-import calls
+import calls { Seen }
 import widgets/dialog { Dialog }
 import widgets/toasts
-import ../../share/fit { Bin, Combination, Quantity }
+import ../../share/fit { Bin, Combination, Quantity, Recipe }
 import ../../share/wording { mm }
 import ../../src/batches
 import ../../src/plans { Line, PlanSheet }
@@ -11,10 +11,9 @@ import ./layout { Field }
 import ./parts { Buttons }
 
 // The bins stay as they were chosen while the plan moves on, since they're on the member's bench.
-pub view RecordDialog(model_id: Int, plan: PlanSheet, start: Line, on.close) {
+pub view RecordDialog(model_id: Int, plan: PlanSheet, seen: Seen<Recipe>, start: Line, on.close) {
   var chosen = start.bins
   var bearings: Quantity? = Quantity.of(start.bearings)
-  live decision = calls.deciding_on(plan.recipe)
   live bins = Combination {
     outer: latest(plan.stock, @chosen.outer),
     inner: latest(plan.stock, @chosen.inner),
@@ -24,7 +23,7 @@ pub view RecordDialog(model_id: Int, plan: PlanSheet, start: Line, on.close) {
   <Dialog aria-label="Record a batch" class="record" on.close={on.close()}>
     <form
       on.submit={
-        number = await Server.batches.record(model_id, @decision.seen, form)
+        number = await Server.batches.record(model_id, seen, form)
         toasts.show("Batch {number} is recorded.", kind: :success)
         await on.close()
       }
@@ -83,7 +82,7 @@ view BinSelect(stock: List<Bin>, bin: Bin, on.choose: Bin) {
   </label>
 }
 
-view Verdict(recipe: fit.Recipe, bins: Combination) {
+view Verdict(recipe: Recipe, bins: Combination) {
   live looseness = bins.looseness()
   live most = recipe.most_bearings(bins.outer.count, bins.inner.count, bins.ball.count)
 
