@@ -185,6 +185,20 @@ test "a recount is stopped if the bin changed while its member was counting, wit
   })
 }
 
+test "rings aren't added to a bin that has just been given another size" with scenarios, test_tabs {
+  play(() => {
+    lea = leader_with_model()
+    tab = joined("ann").open_tab("/bins/{count_in(lea, :outer, 42, 30)}")
+    tab.click("Add pieces")
+    tab.type("How many more", "5")
+    tab.set_network(:late_request(2s))
+    tab.click("Add to the bin")
+    resize(lea, 1, 42.1)
+    wait(5s)
+    expect counts(lea) == [30] and tab.has_text(css("dialog"), "changed this bin's size")
+  })
+}
+
 test "a member tops up, corrects and empties a bin" with scenarios, test_tabs {
   play(() => {
     lea = leader_with_model()
