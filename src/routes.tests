@@ -201,6 +201,7 @@ test "the server agrees with a plain ledger" (actions: Actions) with scenarios {
 // Members read a screen, work at the bench, and only then open a form.
 
 table Form | path: Str   | opener: Str                 | field: Str           | saver: Str {
+  top_up   | "/bins/1"   | "Add pieces"                | "How many more"      | "Add to the bin"
   recount  | "/bins/1"   | "Recount"                   | "How many are there" | "Save count"
   batch    | "/models/1" | "Record OR-1, IR-3 and B-4" | "Bearings assembled" | "Record batch"
 }
@@ -209,6 +210,7 @@ type Interruption = pieces_added | pieces_used | new_size | new_range | more_bal
 type Timing = before_the_form | in_the_form | after_the_press
 
 table depends_on(form: Form, change: Interruption) -> Bool {
+  :top_up  | :new_size                 => true
   :recount | :pieces_added or :pieces_used or :new_size => true
   :batch   | :new_range or :more_balls => true
   _        | _                         => false
