@@ -25,6 +25,7 @@ The records:
 - Recording or undoing a batch changes its three bins' counts, and nothing else about any bin.
 - No batch is recorded outside its model's range, or from another model's bins.
 - A recorded batch is never rewritten or removed. It can be undone, once.
+- Pieces are only added to a bin at the size that their member saw.
 - A bin's count is the sum of its history, which is never rewritten. Each line does what it says, and every recount and change of size has one.
 - Nobody counts, records or undoes in someone else's name.
 
@@ -34,7 +35,7 @@ The records:
 - One bearing's balls all come from one bin.
 - A bin is as old as the oldest pieces that were counted into it since it was last empty. A recount or an undo leaves its date alone. No bin is dated later than today, in the time zone that's furthest ahead.
 - Bins and models are never removed. A bin that was added by mistake is recounted to zero, and empty bins are hidden unless someone asks for them.
-- A recount is stopped once if the bin's pieces or size have changed since its member opened the bin's screen. So is a batch, if the acceptable looseness or the balls per bearing have changed since they opened the plan.
+- A recount is stopped once if the bin's pieces or size have changed since its member opened the bin's screen, and a top-up if its size has. So is a batch, if the acceptable looseness or the balls per bearing have changed since they opened the plan.
 - A batch keeps the sizes and the settings that it was made to.
 - An undo gives nothing back to a bin that has been recounted since, or now has another size, and says so.
 - The advice on balls tries each size that the model has stocked, and each whole micron up to 10 either side of its middle bin of balls, by size. Of two middle bins, that's the larger. A tie goes to a stocked size, and then to the nearest. It counts on the plan being assembled first, since new balls can change the plan.

@@ -29,7 +29,7 @@ It shows these of every change that the server can save, and they're checked aga
 Refusing everything would keep those rules, so these are proved too:
 - A batch is accepted exactly when its member saw the current settings, and its bins are the model's, are in range and hold enough. It's saved with the bins and the number of bearings that were asked for.
 - An undo is accepted from the batch's recorder or a leader, unless it has been undone already.
-- A new bin, a top-up and a recount leave the count that was asked for. When they're accepted is only tested.
+- A new bin, a top-up and a recount leave the count that was asked for, and a top-up only goes into a bin of the size that its member saw. When they're accepted is only tested.
 
 The proofs say nothing of a call that panics or runs out of time, which saves nothing. They take it on trust that Stet's store finds the rows that it's asked for, and saves each change whole, one at a time. The rules are about this release's changes, so of rows that another release saved, only the bins' sums are checked.
 

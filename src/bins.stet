@@ -21,6 +21,9 @@ pub data Details { size: PartSize, since: time.Date, place: Place }
 // `revision` changes whenever pieces go in or out, even if the count comes back to what it was.
 pub data Tally { number: Int, revision: Int }
 
+// The size that a member measures pieces against, before adding them to a bin.
+pub data Marking { number: Int, size: PartSize }
+
 // `held` is the count after the change.
 pub data HistoryLine { key id: Text, at: Moment, who: Text, event: Event, change: Int, held: Int }
 
@@ -96,13 +99,23 @@ export mutation top_up(
   _: User,
   edit db: State,
   edit tx: Tx,
-  number: Int,
+  seen: Seen<Marking>,
   count: Quantity,
   since: time.Date,
 ) {
-  claim if succeeds { count_of(db, number) == count_of(old db, number) + count }
+  claim if succeeds {
+    count_of(db, seen.value.number) == count_of(old db, seen.value.number) + count
+  }
 
+  // Pieces that went on record at some other size would be planned into bad bearings.
+  claim if succeeds { db.bins.row(seen.value.number)?.size == seen.value.size }
+
+  number = seen.value.number
   var bin = access.bin(db, number)
+  seen.check_unchanged(
+    Marking { number, size: bin.size },
+    message: "Someone has changed this bin's size. Check that yours match, and add them again.",
+  )
   check_not_future(since, tx.now)
   if bin.count == 0 or since < bin.since { bin.since = since }
   db.bins.put(number, bin)

@@ -1,3 +1,4 @@
+import calls { ExportCall }
 import tasks
 import test_tabs { BrowserTab, css, role }
 import server/scenarios { TestClient, anonymous, becomes_true, kill, start, wait }
@@ -28,6 +29,10 @@ pub fn recount_to(member: TestClient, number: Int, count: Recount) {
   member.send(Server.bins.recount(Seen.of(member.send(Server.bins.sheet(number)).tally), count))
 }
 
+pub fn add_to(number: Int, size: PartSize, count: Quantity, since: time.Date) -> ExportCall<()> {
+  Server.bins.top_up(Seen.of(Marking { number, size }), count, since)
+}
+
 pub fn resize(member: TestClient, number: Int, size: PartSize) {
   was = member.send(Server.bins.sheet(number)).details
   _ = member.send(Server.bins.correct(number, Edit.of(was, Details { ..was, size })))
@@ -37,7 +42,7 @@ test "a bin's history says who changed it, and adds up to its count" with scenar
   play(() => {
     (lea, ann) = (leader_with_model(), joined("ann"))
     number = count_in(ann, :outer, 42, 30)
-    lea.send(Server.bins.top_up(number, 12, day("2027-03-01")))
+    lea.send(add_to(number, 42, 12, day("2027-03-01")))
     recount_to(ann, number, 40)
     kill()
     start([])
@@ -52,12 +57,12 @@ test "a bin is as old as its oldest pieces, and starts afresh once it's empty" w
   play(() => {
     lea = leader_with_model()
     number = count_in(lea, :outer, 42, 30, since: "2027-02-01")
-    lea.send(Server.bins.top_up(number, 1, day("2027-02-20")))
+    lea.send(add_to(number, 42, 1, day("2027-02-20")))
     expect lea.send(Server.bins.sheet(number)).bin.since == day("2027-02-01")
-    lea.send(Server.bins.top_up(number, 1, day("2027-01-10")))
+    lea.send(add_to(number, 42, 1, day("2027-01-10")))
     expect lea.send(Server.bins.sheet(number)).bin.since == day("2027-01-10")
     recount_to(lea, number, 0)
-    lea.send(Server.bins.top_up(number, 1, day("2027-03-01")))
+    lea.send(add_to(number, 42, 1, day("2027-03-01")))
     expect lea.send(Server.bins.sheet(number)).bin.since == day("2027-03-01")
   })
 }
@@ -69,7 +74,7 @@ test "no bin is dated in the future" with scenarios {
     was = lea.send(Server.bins.sheet(number)).details
     why = "That day hasn't come yet."
     expect count_in(lea, :ball, 8, 30, since: "2027-03-02") fails e and e.message == why
-    expect lea.send(Server.bins.top_up(number, 1, tomorrow)) fails e and e.message == why
+    expect lea.send(add_to(number, 8, 1, tomorrow)) fails e and e.message == why
     expect lea.send(Server.bins.correct(number, Edit.of(was, Details {
       ..was,
       since: tomorrow,
@@ -83,7 +88,7 @@ test "a late recount is refused, even if the count has come back to what it was"
     number = count_in(ann, :outer, 42, 30)
     seen = Seen.of(ann.send(Server.bins.sheet(number)).tally)
     recount_to(lea, number, 25)
-    lea.send(Server.bins.top_up(number, 5, day("2027-03-01")))
+    lea.send(add_to(number, 42, 5, day("2027-03-01")))
     expect ann.send(Server.bins.recount(seen, 29)) fails e
       and e.message.contains("while you were counting")
     expect counts(ann) == [30]
@@ -95,7 +100,7 @@ test "pieces that several people add at once are all counted" with scenarios {
     members = [leader_with_model(), joined("ann"), joined("bo")]
     number = count_in(members[0], :inner, 26, 100)
     _ = tasks.map_index(3, i => {
-      members[i].post_call(Server.bins.top_up(number, i + 1, day("2027-03-01")))
+      members[i].post_call(add_to(number, 26, i + 1, day("2027-03-01")))
     })
 
     expect counts(members[0]) == [106]
@@ -161,7 +166,7 @@ test "a recount is stopped once if the bin changes while its form is open"
     tab = joined("ann").open_tab("/bins/{count_in(lea, :outer, 42, 30)}")
     tab.click("Recount")
     tab.type("How many are there", "28")
-    lea.send(Server.bins.top_up(1, 5, day("2027-03-01")))
+    lea.send(add_to(1, 42, 5, day("2027-03-01")))
     expect becomes_true(15s, () => tab.has_text(css("dialog"), "The records say 35."))
     tab.click("Save count")
     expect counts(lea) == [35] and tab.has_text(css("dialog"), "has changed")
@@ -196,6 +201,20 @@ test "rings aren't added to a bin that has just been given another size" with sc
     resize(lea, 1, 42.1)
     wait(5s)
     expect counts(lea) == [30] and tab.has_text(css("dialog"), "changed this bin's size")
+  })
+}
+
+test "a member isn't stopped by a size that they corrected themselves" with scenarios, test_tabs {
+  play(() => {
+    lea = leader_with_model()
+    tab = lea.open_tab("/bins/{count_in(lea, :outer, 42, 30)}")
+    tab.click("Correct details")
+    tab.type("Size (mm)", "42.002")
+    tab.click("Save details")
+    tab.click("Add pieces")
+    tab.type("How many more", "5")
+    tab.click("Add to the bin")
+    expect counts(lea) == [35]
   })
 }
 

@@ -7,7 +7,7 @@ import server/scenarios { TestClient, kill, start, wait }
 import ../share/fit { Bin, Millimeters, Part, PartSize, Recipe }
 import ./account { joined }
 import ./batches { Assembly, assemble }
-import ./bins { Details, NewBin, counts, day, recount_to, resize }
+import ./bins { Details, NewBin, add_to, counts, day, recount_to, resize }
 import ./main { play }
 import ./models { Settings, leader_with_model, set_recipe, usual }
 import ./planner { Dials, Few, each_bearing, one_at_a_time }
@@ -122,7 +122,7 @@ fn Ledger.act(edit self, lea: TestClient, ann: TestClient, action: Action) {
     :top_up(pick, count, age) => {
       edit bin = @bins[pick % @bins.size].bin
       more = pieces_of(bin.part, count) + 1
-      ann.send(Server.bins.top_up(bin.number, more, days_ago(age)))
+      ann.send(add_to(bin.number, bin.size, more, days_ago(age)))
       bin.since = if bin.count == 0 { days_ago(age) } else { min(bin.since, days_ago(age)) }
       bin.count += more
     }
@@ -218,7 +218,7 @@ table depends_on(form: Form, change: Interruption) -> Bool {
 
 fn interrupt(lea: TestClient, change: Interruption) {
   match change {
-    :pieces_added => lea.send(Server.bins.top_up(1, 5, day("2027-03-01")))
+    :pieces_added => lea.send(add_to(1, 42, 5, day("2027-03-01")))
     :pieces_used => _ = lea.send(assemble(1, 3, 4, 2))
     :new_size => resize(lea, 1, 42.001)
     :new_range => set_recipe(lea, Recipe { ..usual.recipe, loosest: 25 })

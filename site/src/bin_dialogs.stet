@@ -4,18 +4,18 @@ import editing { Draft }
 import widgets/dialog { Dialog }
 import ../../share/fit { Bin }
 import ../../share/wording { mm }
-import ../../src/bins { BinSheet, Tally }
+import ../../src/bins { BinSheet, Marking, Tally }
 import ./layout { Field }
 import ./parts { Buttons, today }
 
-pub view TopUpDialog(bin: Bin, on.close) {
+pub view TopUpDialog(bin: Bin, seen: Seen<Marking>, on.close) {
   var first_shown = today()
 
   <Dialog aria-label="Add to {bin.label()}" on.close={on.close()}>
     // allow(unchecked-edit): It adds to the bin, and only suggests today's date.
     <form
       on.submit={
-        await Server.bins.top_up(bin.number, form)
+        await Server.bins.top_up(seen, form)
         await on.close()
       }
     >

@@ -5,7 +5,7 @@ import icons { Icon }
 import locale
 import extra/data_table
 import ../../share/wording { mm }
-import ../../src/bins { Event, HistoryLine }
+import ../../src/bins { Event, HistoryLine, Marking }
 import ./bin_dialogs { CorrectDialog, RecountDialog, TopUpDialog }
 import ./layout { Shell }
 import ./parts { Stat }
@@ -17,7 +17,8 @@ view BinScreen(number: Int) at "/bins/{number}" in Shell {
   live bin = @sheet.bin
   var open: Task? = none
 
-  // People count before they open a form, so this has to notice a change from before then too.
+  // People count before they open a form, so these have to notice a change from before then too.
+  live adding = calls.deciding_on(Marking { number, size: @bin.size })
   live recounting = calls.deciding_on(@sheet.tally)
 
   <title>"Bin {@bin.label()}"</title>
@@ -43,7 +44,7 @@ view BinScreen(number: Int) at "/bins/{number}" in Shell {
     <HistoryTable lines={@sheet.history}/>
   </section>
   match @open {
-    some(:top_up) => <TopUpDialog bin={@bin} on.close={@open = none}/>
+    some(:top_up) => <TopUpDialog bin={@bin} seen={@adding.seen} on.close={@open = none}/>
     some(:recount) => <RecountDialog sheet={@sheet} seen={@recounting.seen} on.close={@open = none}/>
     some(:correct) => <CorrectDialog sheet={@sheet} on.close={@open = none}/>
     none => {}
