@@ -42,6 +42,13 @@ test "a new grade is advised over a stocked one only if it rescues more" {
   expect advice_for(bins) == Advice { size, balls: bearings * 8, bearings }
 }
 
+test "of stocked sizes that rescue as many, the nearest to the middle one is advised" {
+  // These rings fit with any ball from 7.996 to 8.0035.
+  rings = [bin_of(1, :outer, 42.012, 5), bin_of(2, :inner, 26, 5)]
+  balls = [bin_of(3, :ball, 7.997, 0), bin_of(4, :ball, 8, 0), bin_of(5, :ball, 8.003, 0)]
+  expect advice_for(rings[..] + balls) == Advice { size: 8, balls: 40, bearings: 5 }
+}
+
 test "no grade is advised that isn't above zero" {
   bins = [bin_of(1, :outer, 26.004, 9), bin_of(2, :inner, 26, 7), bin_of(3, :ball, 0.001, 8)]
   expect advice_for(bins) is none
