@@ -59,7 +59,7 @@ fn rescued_by(recipe: Recipe, shelf: [Bin], size: PartSize, balls: Size) -> Int 
   one_at_a_time(recipe, shelf + [bin_of(shelf.size + 1, :ball, size, balls)]).size
 }
 
-test "the advised balls rescue just what's promised, and no other grade would rescue more" (
+test "the advised balls rescue just what's promised, and are the best grade" (
   dials: Dials,
   trays: List<Tray>,
 ) {
@@ -80,4 +80,11 @@ test "the advised balls rescue just what's promised, and no other grade would re
 
   most = tried.map(size => rescued_by(recipe, left, size, 1_000_000)).max()
   expect (advice?.bearings else 0) == (most else 0)
+
+  // A tie goes to a stocked size, then to the nearest, and then to the smaller.
+  if advice is some(Advice { size, bearings, .. }) {
+    middle = stocked[stocked.size / 2]
+    tied = tried.filter(it => rescued_by(recipe, left, it, 1_000_000) == bearings)
+    expect tied.min_by(it => (not stocked.has(it), (it - middle).units.abs(), it)) == size
+  }
 }
