@@ -38,7 +38,7 @@ The records:
 - A recount is stopped once if the bin's pieces or size have changed since its member opened the bin's screen, and a top-up if its size has. So is a batch, if the acceptable looseness or the balls per bearing have changed since they opened the plan.
 - A batch keeps the sizes and the settings that it was made to.
 - An undo gives nothing back to a bin that has been recounted since, or now has another size, and says so.
-- The advice on balls tries each size that the model has stocked, and each whole micron up to 10 either side of its middle bin of balls, by size. Of two middle bins, that's the larger. A tie goes to a stocked size, and then to the nearest. It counts on the plan being assembled first, since new balls can change the plan.
+- The advice on balls tries each size that the model has stocked, and each whole micron up to 10 either side of its middle bin of balls, by size. Of two middle bins, that's the larger. A tie goes to a stocked size, then to the nearest to that middle bin's, and then to the smaller. It counts on the plan being assembled first, since new balls can change the plan.
 - An archived model is listed apart, and its plan is left out of the overview's totals. It still works, and its batches still count as rescued, as the example's do until they're undone.
 - The overview's weeks run from Monday, in UTC.
 - No model can be given another's name, whatever the case or the spacing, so 6204 ZZ and 6204zz are one name.

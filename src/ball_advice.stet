@@ -72,7 +72,8 @@ fn rings_left(plan: Plan, bins: [Bin]) -> List<Bin> {
 fn grades(known: [Bin], usual: PartSize) -> Set<PartSize> {
   claim every bin in known { result.has(bin.size) }
 
-  var sizes = Set.of(known.map(bin => bin.size))
+  nearest_first = known.sorted_by(bin => (bin.size - usual).units.abs())
+  var sizes = Set.of(nearest_first.map(bin => bin.size))
   for microns in 1..=reach {
     for step in [-microns, microns] {
       if PartSize.of(usual + Millimeters.units(10 * step)) is some(size) { _ = sizes.add(size) }
