@@ -63,6 +63,19 @@ test "nor can one be renamed to another's, in any case or spacing" with scenario
   })
 }
 
+test "nor do characters that can't be seen make a new name" with scenarios {
+  play(() => {
+    lea = leader_with_model()
+    pasted = Settings {
+      ..usual,
+      name: each("62\u{200b}04", "6204\u{2060}", "\u{200e}6204", "62\u{ad}04"),
+    }
+
+    expect lea.send(Server.models.add(pasted)) fails e
+      and e.message == "There's already a model with that name."
+  })
+}
+
 test "a model whose name already clashes can still be given another range" {
   var db = State {}
   for id, name in ["6204 ZZ", "6204ZZ"] {
