@@ -41,4 +41,4 @@ The records:
 - The advice on balls tries each size that the model has stocked, and each whole micron up to 10 either side of its middle bin of balls, by size. Of two middle bins, that's the larger. A tie goes to a stocked size, then to the nearest to that middle bin's, and then to the smaller. It counts on the plan being assembled first, since new balls can change the plan.
 - An archived model is listed apart, and its plan is left out of the overview's totals. It still works, and its batches still count as rescued, as the example's do until they're undone.
 - The overview's weeks run from Monday, in UTC.
-- No model can be given another's name, whatever the case or the spacing, so 6204 ZZ and 6204zz are one name.
+- No model can be given another's name, whatever the case, the spacing or any characters that can't be seen, so 6204 ZZ and 6204zz are one name.

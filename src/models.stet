@@ -49,5 +49,12 @@ fn save(edit db: State, id: Int, settings: Settings) {
   db.models.put(id, Model { name, recipe, is_archived })
 }
 
-// unicode.name_key only ignores the spaces at either end.
-fn name_key(name: Str) -> Text { unicode.name_key(unicode.words(name).join("")) }
+// unicode.name_key only ignores the spaces at either end, and keeps what can't be seen.
+fn name_key(name: Str) -> Text {
+  var visible = ""
+  for char in name.chars {
+    if not char.is_space() and not unicode.is_default_ignorable(char) { visible.push_char(char) }
+  }
+
+  unicode.name_key(visible)
+}
