@@ -45,7 +45,11 @@ view BinScreen(number: Int) at "/bins/{number}" in Shell {
   </section>
   match @open {
     some(:top_up) => <TopUpDialog bin={@bin} seen={@adding.seen} on.close={@open = none}/>
-    some(:recount) => <RecountDialog sheet={@sheet} seen={@recounting.seen} on.close={@open = none}/>
+    some(:recount) => <RecountDialog
+      sheet={@sheet}
+      seen={@recounting.seen}
+      on.close={@open = none}
+    />
     some(:correct) => <CorrectDialog sheet={@sheet} on.close={@open = none}/>
     none => {}
   }

@@ -63,7 +63,13 @@ view PlanScreen(id: Int) at "/models/{id}" in ModelFrame {
     </div>
   }
   if @recording is some(line) {
-    <RecordDialog model_id={id} plan={@plan} seen={@decision.seen} start={line} on.close={@recording = none}/>
+    <RecordDialog
+      model_id={id}
+      plan={@plan}
+      seen={@decision.seen}
+      start={line}
+      on.close={@recording = none}
+    />
   }
 }
 
