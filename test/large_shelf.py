@@ -2,6 +2,7 @@
 """Runs the built server with 1,040 bins in one model, and checks its plan by separate arithmetic.
 
 Eight clients then race to record each of the first lines, and only what the bins hold may be taken.
+Last, a shelf of 4,200 bins has to be planned well within the server's limit of 30 seconds.
 """
 import collections
 import concurrent.futures
@@ -45,27 +46,40 @@ def sign_in():
     raise SystemExit("the server didn't start")
 
 
-def fill_shelf():
+# Each part has a number of bins, a middle size and a spread in microns, and the most in a bin.
+USUAL = [(500, 41440, 150, 90), (500, 25550, 150, 90), (40, 7938, 6, 5000)]
+HUGE = {
+    "scarce balls": [(2000, 41440, 150, 90), (2000, 25550, 150, 90), (200, 7938, 6, 500)],
+}
+
+
+def fill_shelf(name, shelves, per_micron):
     draw = random.Random(1)
-    call("models/add", settings={"name": "6204", "recipe": RECIPE, "is_archived": False})
-    shelves = [  # Sizes are in microns.
-        ("outer", 500, 41440, 150, 90),
-        ("inner", 500, 25550, 150, 90),
-        ("ball", 40, 7938, 6, 5000),
-    ]
-    for part, bins, middle, spread, most in shelves:
+    model_id = call("models/add", settings={"name": name, "recipe": RECIPE, "is_archived": False})
+    for part, (bins, middle, spread, most) in zip(PARTS, shelves):
         for _ in range(bins):
-            call("bins/add", model_id=1, new={
+            offset = draw.randint(-spread * per_micron, spread * per_micron)
+            call("bins/add", model_id=model_id, new={
                 "part": part,
-                "size": (middle + draw.randint(-spread, spread)) / 1000,
+                "size": (middle * per_micron + offset) / (1000 * per_micron),
                 "count": draw.randint(1, most),
                 "since": f"2020-{draw.randint(1, 12):02}-{draw.randint(1, 28):02}",
                 "place": "Rack A1",
             })
+    return model_id
 
 
-def counts():
-    return {bin["number"]: bin["count"] for bin in call("bins/list", model_id=1)}
+def in_time(label, name, **arguments):
+    started = time.monotonic()
+    body = call(name, **arguments)
+    seconds = time.monotonic() - started
+    print(f"{label}: {name} took {seconds:.2f} s")
+    assert seconds < 15, (label, name, seconds)
+    return body
+
+
+def counts(model_id=1):
+    return {bin["number"]: bin["count"] for bin in call("bins/list", model_id=model_id)}
 
 
 def pieces(line):
@@ -75,13 +89,13 @@ def pieces(line):
     }
 
 
-def check_plan(lines):
-    drawn, held = collections.Counter(), counts()
+def check_plan(model_id, lines):
+    drawn, held = collections.Counter(), counts(model_id)
     for line in lines:
         outer, inner, ball = (Decimal(line["bins"][part]["size"]) for part in PARTS)
         assert RECIPE["tightest"] <= (outer - inner - 2 * ball) * 1000 <= RECIPE["loosest"], line
         drawn.update(pieces(line))
-    assert len(lines) > 100 and all(drawn[number] <= held[number] for number in drawn)
+    assert all(drawn[number] <= held[number] for number in drawn)
 
 
 def race_for(line, pool):
@@ -104,14 +118,16 @@ with open("server.log", "w") as log:
     server = subprocess.Popen([os.environ["PROGRAM"]], env={**os.environ, **settings}, stderr=log)
 try:
     sign_in()
-    fill_shelf()
-    started = time.monotonic()
-    lines = call("plans/sheet", model_id=1)["lines"]
-    print(f"{len(lines)} lines were planned in {time.monotonic() - started:.2f} s")
-    check_plan(lines)
+    fill_shelf("6204", USUAL, per_micron=1)
+    lines = in_time("usual", "plans/sheet", model_id=1)["lines"]
+    assert len(lines) > 100
+    check_plan(1, lines)
     with concurrent.futures.ThreadPoolExecutor(8) as pool:
         for line in lines[:10]:
             race_for(line, pool)
+    for name, shelves in HUGE.items():
+        model_id = fill_shelf(name, shelves, per_micron=10)
+        check_plan(model_id, in_time(name, "plans/sheet", model_id=model_id)["lines"])
 finally:
     server.terminate()
     server.wait()
