@@ -2,7 +2,7 @@
 """Runs the built server with 1,040 bins in one model, and checks its plan by separate arithmetic.
 
 Eight clients then race to record each of the first lines, and only what the bins hold may be taken.
-Last, a shelf of 4,200 bins has to be planned well within the server's limit of 30 seconds.
+Last, each kind of shelf of 4,200 bins has to be planned well within the server's limit of 30 seconds.
 """
 import collections
 import concurrent.futures
@@ -48,7 +48,11 @@ def sign_in():
 
 # Each part has a number of bins, a middle size and a spread in microns, and the most in a bin.
 USUAL = [(500, 41440, 150, 90), (500, 25550, 150, 90), (40, 7938, 6, 5000)]
-HUGE = {
+HUGE = {  # One for each way that the search for a partner can go.
+    "nothing fits": [(2000, 42440, 150, 90), (2000, 25550, 150, 90), (200, 7938, 3, 500)],
+    "everything fits": [(2000, 41438, 1, 90), (2000, 25550, 1, 90), (200, 7938, 1, 50000)],
+    "scarce partners": [(3600, 41438, 1, 90), (400, 25550, 1, 90), (200, 7938, 1, 50000)],
+    "too few balls in any bin": [(1500, 41440, 150, 90), (1500, 25550, 150, 90), (1200, 7938, 6, 7)],
     "scarce balls": [(2000, 41440, 150, 90), (2000, 25550, 150, 90), (200, 7938, 6, 500)],
 }
 
@@ -128,6 +132,7 @@ try:
     for name, shelves in HUGE.items():
         model_id = fill_shelf(name, shelves, per_micron=10)
         check_plan(model_id, in_time(name, "plans/sheet", model_id=model_id)["lines"])
+    in_time("all of them", "overview/figures")
 finally:
     server.terminate()
     server.wait()
