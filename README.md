@@ -44,7 +44,7 @@ The proofs say nothing of a call that panics or runs out of time, which saves no
 - A bin's age as it's topped up, correcting its details, refusing a late recount, and that models' names differ. src/routes.tests runs generated work on the server and on a plain ledger, and compares their bins, plans and figures.
 - Members racing for one bin, screens that are out of date, lost replies, crashes and failing disks.
 - That visitors see and change nothing, that nobody joins without an invitation, who may invite, disable and give roles, and that members can't see email addresses. The circle shares every other row, so no table is private.
-- A shelf of 1,040 bins on the built server, which plans it in about a quarter of a second.
+- Speed, on the built server. It plans a model of 1,040 bins in about 0.03 s, and the hardest shelves of 4,200 in about 2 s. The time grows with the square of the bins of rings, and with the sizes of ball that the advice tries.
 
 `stet test --thorough --scripts` runs them all.
 

@@ -2,6 +2,7 @@
 part leftovers_proof
 
 import ../share/fit { Bin, Combination, Millimeters, Recipe }
+import ./ball_sizes { BallSizes }
 import ./planner { Line, Plan }
 
 pub type Reason =
@@ -21,6 +22,7 @@ pub fn unpaired(plan: Plan, stock: [Bin]) -> List<Unpaired> {
 
   rings = planner.oldest_first(stock.filter(bin => bin.part is not :ball))
   balls = stock.filter(bin => bin.part is :ball)
+  sizes = BallSizes(balls)
   plentiful =
     balls.filter(bin => plan.spare(bin) >= plan.recipe.balls).max_by(bin => plan.spare(bin))
   left_over = rings.filter(bin => plan.spare(bin) > 0)
@@ -30,7 +32,7 @@ pub fn unpaired(plan: Plan, stock: [Bin]) -> List<Unpaired> {
   list = left_over.map(bin => Unpaired {
     bin,
     rings: plan.spare(bin),
-    reason: reason_for(plan, bin, rings, balls),
+    reason: reason_for(plan, bin, rings, balls, sizes),
     wanted: plentiful.map(ball => wanted_by(plan.recipe, bin, ball)),
   })
 
@@ -52,23 +54,21 @@ pub fn unpaired(plan: Plan, stock: [Bin]) -> List<Unpaired> {
   list
 }
 
-fn reason_for(plan: Plan, ring: Bin, rings: [Bin], balls: [Bin]) -> Reason {
+fn reason_for(plan: Plan, ring: Bin, rings: [Bin], balls: [Bin], sizes: BallSizes) -> Reason {
   proved require ring.part is not :ball and (every bin in rings { bin.part is not :ball })
-  proved require every bin in balls { bin.part is :ball }
+  proved require (every bin in balls { bin.part is :ball }) and sizes.are_of(balls)
   claim was_found(plan, ring, rings, balls, result)
 
   var reason = Reason.nothing_fits
   for partner in rings {
     if partner.part == ring.part { continue }
-    (outer, inner) = if ring.part is :outer {
-      (ring.size, partner.size)
-    } else {
-      (partner.size, ring.size)
+    (outer, inner) = planner.track_sizes(ring, partner)
+    if not sizes.any_fit(plan.recipe, outer, inner) { continue }
+    if plan.spare(partner) > 0 {
+      ball = balls.first_where(it => plan.recipe.accepts(fit.looseness(outer, inner, it.size)))
+      return :short_of_balls(ball else panic("one of them fits"))
     }
 
-    ball = balls.first_where(it => plan.recipe.accepts(fit.looseness(outer, inner, it.size)))
-      else continue
-    if plan.spare(partner) > 0 { return :short_of_balls(ball) }
     reason = :partners_used
   }
 

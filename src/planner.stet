@@ -5,7 +5,8 @@
 // then the next oldest has its turn.
 part planner_proof
 
-import ../share/fit { Bin, Combination, Recipe, is_in_range }
+import ../share/fit { Bin, Combination, PartSize, Recipe, is_in_range }
+import ./ball_sizes { BallSizes }
 
 pub data Line { bins: Combination, bearings: Size }
 
@@ -52,16 +53,25 @@ pub fn make(recipe: Recipe, stock: [Bin]) -> Plan {
   rings = oldest_first(stock.filter(bin => bin.part is not :ball))
   balls = oldest_first(stock.filter(bin => bin.part is :ball))
   var plan = Plan { recipe }
+  var usable = plan.usable(balls)
   for i, ring in rings {
     invariant plan.has_tried(rings, balls, i, 0, 0) and every bin in stock { plan.is_fair_to(bin) }
-    invariant is_in_order(recipe, stock, plan.lines)
+    invariant is_in_order(recipe, stock, plan.lines) and plan.can_only_use(usable, balls)
 
-    for j, partner in rings {
+    proof older_had_their_turn(plan, rings, balls, i)
+
+    // The older rings have had their turn.
+    for j in i + 1..rings.size {
       invariant plan.has_tried(rings, balls, i, j, 0)
         and every bin in stock { plan.is_fair_to(bin) }
-      invariant is_in_order(recipe, stock, plan.lines)
+      invariant is_in_order(recipe, stock, plan.lines) and plan.can_only_use(usable, balls)
 
-      if partner.part == ring.part or plan.spare(ring) == 0 or plan.spare(partner) == 0 { continue }
+      partner = rings[j]
+      if partner.part == ring.part { continue }
+      (outer, inner) = track_sizes(ring, partner)
+      if not usable.any_fit(recipe, outer, inner) { continue }
+      if plan.spare(ring) == 0 { break }
+      if plan.spare(partner) == 0 { continue }
       for k, ball in balls {
         invariant plan.has_tried(rings, balls, i, j, k)
           and every bin in stock { plan.is_fair_to(bin) }
@@ -77,6 +87,8 @@ pub fn make(recipe: Recipe, stock: [Bin]) -> Plan {
         plan.add_most(bins)
         proof stays_in_order(recipe, stock, earlier, plan.lines, bins)
       }
+
+      usable = plan.usable(balls)
     }
   }
 
@@ -96,6 +108,18 @@ fn combine(ring: Bin, partner: Bin, ball: Bin) -> Combination {
   } else {
     Combination { outer: partner, inner: ring, ball }
   }
+}
+
+// Gives the outer ring's size, and then the inner one's.
+pub fn track_sizes(ring: Bin, partner: Bin) -> (PartSize, PartSize) {
+  if ring.part is :outer { (ring.size, partner.size) } else { (partner.size, ring.size) }
+}
+
+// The sizes of the balls that still have enough for a bearing.
+fn Plan.usable(self, balls: [Bin]) -> BallSizes {
+  claim @can_only_use(result, balls)
+
+  BallSizes(balls.filter(ball => @spare(ball) >= @recipe.balls))
 }
 
 // Plans as many bearings as these bins have left, if they fit.

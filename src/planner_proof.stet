@@ -122,6 +122,22 @@ spec fn Plan.has_tried(self, rings: [Bin], balls: [Bin], i: Int, j: Int, k: Int)
   }
 }
 
+// Whether `usable` has the size of each bin of balls that still has enough for a bearing.
+spec fn Plan.can_only_use(self, usable: BallSizes, balls: [Bin]) -> Bool {
+  every ball in balls { @spare(ball) < @recipe.balls or usable.sizes.has(ball.size) }
+}
+
+// A pair is the same whichever of its rings comes first.
+proof fn older_had_their_turn(plan: Plan, rings: [Bin], balls: [Bin], i: Int) {
+  require 0 <= i < rings.size and plan.has_tried(rings, balls, i, 0, 0)
+  require every ring in rings { ring.part is not :ball }
+  claim plan.has_tried(rings, balls, i, i + 1, 0)
+
+  prove every b in 0..i {
+    every c in 0..balls.size { not plan.can_make(combine(rings[b], rings[i], balls[c])) }
+  }
+}
+
 spec fn is_oldest_first(bins: [Bin]) -> Bool {
   every a in 0..bins.size {
     every b in a..bins.size { not is_older(bins[b], bins[a]) }
