@@ -29,6 +29,7 @@ It shows these of every change that the server can save, and they're checked aga
 Refusing everything would keep those rules, so these are proved too:
 - A batch is accepted exactly when its member saw the current settings, and its bins are the model's, are in range and hold enough. It's saved with the bins and the number of bearings that were asked for.
 - An undo is accepted from the batch's recorder or a leader, unless it has been undone already.
+- A new bin gets a number that no other has, and its member is told that number.
 - A new bin, a top-up and a recount leave the count that was asked for, and a top-up only goes into a bin of the size that its member saw. When they're accepted is only tested.
 
 The proofs say nothing of a call that panics or runs out of time, which saves nothing. They take it on trust that Stet's store finds the rows that it's asked for, and saves each change whole, one at a time. The rules are about this release's changes, so of rows that another release saved, only the bins' sums are checked.
@@ -42,7 +43,8 @@ The proofs say nothing of a call that panics or runs out of time, which saves no
 - That no other grade within reach would rescue more than the advised one, and which wins a tie. Also the order of the rings with no partner, and which bin of balls is named beside them.
 - That assembling one line leaves the others alone.
 - A bin's age as it's topped up, correcting its details, refusing a late recount, and that models' names differ. src/routes.tests runs generated work on the server and on a plain ledger, and compares their bins, plans and figures.
-- Members racing for one bin, screens that are out of date, lost replies, crashes and failing disks.
+- That the page tells the server what its member really saw, so that a change while they were at the bench stops their top-up, recount or batch.
+- Members racing for one bin, lost replies, crashes and failing disks.
 - That visitors see and change nothing, that nobody joins without an invitation, who may invite, disable and give roles, and that members can't see email addresses. The circle shares every other row, so no table is private.
 - Speed, on the built server. It plans a model of 1,040 bins in about 0.03 s, and the hardest shelves of 4,200 in about 2 s. The time grows with the square of the bins of rings, and with the sizes of ball that the advice tries.
 

@@ -72,6 +72,13 @@ fn history_of(db: State, number: Int) -> List<HistoryLine> {
 
 // Returns the new bin, whose label the member then writes on it.
 export mutation add(_: User, edit db: State, edit tx: Tx, model_id: Int, new: NewBin) -> Bin {
+  claim if succeeds {
+    access.is_as_saved(db, model_id, result)
+      and (result.part, result.size, result.since) == (new.part, new.size, new.since)
+      and result.count == new.count
+      and old db.bins.row(result.number) is none
+  }
+
   number = open(edit db, edit tx, model_id, new)
   access.bin(db, number).shown(number)
 }
