@@ -4,7 +4,13 @@
 - **Should age win over the total?** The brief says to pair the bins oldest first, so the plan does, even where other pairs would rescue more. A member may record any other combination that's in range.
 - **How wide is a bin?** The brief gives a bin one measured size, so every piece in it is taken to be exactly that size. A leader who wants to allow for the gauge's error has to narrow the range.
 - **Can two models share a bin of balls?** Here a bin belongs to one model, so that two plans can't both count on the same balls.
-- **Should a mistaken bin of balls sway the advice?** An empty bin still shows which sizes a model takes, so one that was mistyped and then recounted to zero can move the middle size, and hide a grade that would help. Correcting its size mends that.
+- **Should a mistaken bin of balls sway the advice?** An empty bin still shows which sizes a model takes, so one that was mistyped and then recounted to zero can move the middle size, and hide a grade that would help. With one bin of 8 mm balls, an emptied one of 80 mm takes away the advice to order 8.005. Correcting its size mends that. The leader could set each model's usual ball instead.
+- **Should an undo give a bin its age back?** If a mistaken batch empties a January bin, and one ring is added in March before the undo, then all of its rings count as March's, and younger bins go first. Correcting its date mends that. A batch could keep its bins' dates instead, and an undo restore them.
+- **Should a batch's number of bearings be correctable?** Now it's undone and recorded again. If one of its bins was recounted in between, the undo gives that bin nothing, and the new batch takes from it again, so it's short until the next recount. The undo names the bin, but doesn't say to recount it. A bin whose size was corrected is left short too.
+- **Should correcting a size flag the batches that were made from that bin?** They keep the looseness that they were recorded with, and still count as rescued, even if the corrected size shows that they were out of range. The bin's history lists them, but nobody is warned.
+- **Should a change of a bin's date be in its history?** Any member can change it, which moves the bin in the plan, and nothing shows who did.
+- **Should a search for a bin's batches match only that bin?** It matches parts of words, so OR-1 also finds OR-12's.
+- **What's the plant's time zone?** The overview's weeks are in UTC, so east of Greenwich a batch from early on Monday counts in the week before. A setting could give the zone.
 
 ## Rules that always hold
 Who may do what:
