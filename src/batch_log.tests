@@ -1,12 +1,13 @@
 import calls { Edit, Seen }
-import test_tabs { css }
-import server/scenarios { wait }
+import test_tabs { BrowserTab, css }
+import server/scenarios { TestClient, wait }
 import ./account { joined }
 import ./batches { Assembly, assemble }
-import ./bins { Details, column, recount_to }
+import ./bins { Details, column, counts, recount_to, resize, three_bins }
 import ./main { play }
-import ./models { usual }
+import ./models { set_recipe, usual }
 import ./plans { stocked_shelf }
+import ./overview
 
 test "the batches are listed newest first, and can be searched" with scenarios, test_tabs {
   play(() => {
@@ -79,5 +80,69 @@ test "a member undoes their own batch, and isn't offered anyone else's" with sce
     tab.visit("/bins/4")
     expect column(tab, 1) == ["Batch 2 undone", "Used in batch 2", "Used in batch 1", "Counted in"]
     expect column(tab, 5) == ["904", "864", "904", "1,000"]
+  })
+}
+
+// ## Batches that a corrected size puts out of range
+
+// The overview's figures for the model, in all and for this week.
+fn rescued(member: TestClient) -> List<Int> {
+  figures = member.send(Server.overview.figures())
+  [figures.models[0].rescued, figures.rescued, figures.weeks[7].rescued]
+}
+
+fn save_size(tab: BrowserTab, size: Str) {
+  tab.click("Correct details")
+  tab.type("Size (mm)", size)
+  tab.click("Save details")
+}
+
+fn warnings(tab: BrowserTab) -> List<Text> { tab.texts(css("[data-kind=warning]")) }
+
+test "a batch isn't rescued while a corrected size has it outside its own range"
+    with scenarios, test_tabs {
+  play(() => {
+    lea = three_bins()
+    _ = lea.send(assemble(1, 2, 3, 10))
+    tab = joined("ann").open_tab("/bins/1")
+    save_size(tab, "42.020")
+    expect rescued(lea) == [0, 0, 0] and counts(lea) == [20, 20, 720]
+    wait(10m)
+    expect warnings(tab) == [
+      "With OR-1 at 42.020 mm, batch 1 is out of range. That's 10 bearings, left out of what has been rescued.",
+    ]
+    tab.click("Dismiss")
+    tab.visit("/models/1/batches")
+    expect tab.is_visible("Out of range")
+    expect tab.texts(css(".looseness > *")) == ["30 µm now", "10 µm recorded"]
+
+    tab.visit("/bins/1")
+    save_size(tab, "42.010")
+    expect warnings(tab).is_empty()
+    if each(false, true) { set_recipe(lea, Recipe { ..usual.recipe, loosest: 15 }) }
+    tab.visit("/models/1/batches")
+    expect not tab.is_visible("Out of range") and column(tab, 3) == ["10 µm"]
+    expect rescued(lea) == [10, 10, 10]
+  })
+}
+
+test "a batch is judged by all three of its bins, until it's undone" with scenarios, test_tabs {
+  play(() => {
+    lea = three_bins()
+    _ = lea.send(assemble(1, 2, 3, 10))
+    resize(lea, 1, 42.02)
+    resize(lea, 2, 26.01)
+    tab = lea.open_tab("/models/1/batches")
+    expect not tab.is_visible("Out of range") and rescued(lea) == [10, 10, 10]
+
+    resize(lea, 3, 8.003)
+    wait(5s)
+    expect tab.is_visible("Out of range") and rescued(lea) == [0, 0, 0]
+    expect tab.texts(css(".looseness > *")) == ["4 µm now", "10 µm recorded"]
+
+    tab.click("Undo batch 1")
+    tab.click("Undo batch")
+    expect tab.is_visible("Undone by lea") and not tab.is_visible("Out of range")
+    expect rescued(lea) == [0, 0, 0]
   })
 }

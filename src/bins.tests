@@ -20,6 +20,15 @@ pub fn count_in(
   member.send(Server.bins.add(1, NewBin { part, size, count, since: day(since) })).number
 }
 
+// Returns the leader, once she has counted OR-1, IR-2 and B-3, which fit at 10 µm.
+pub fn three_bins(outers: Quantity = 30, inners: Quantity = 30) -> TestClient {
+  (lea, since) = (leader_with_model(), "2026-01-05")
+  _ = count_in(lea, :outer, 42, outers, since: since)
+  _ = count_in(lea, :inner, 25.99, inners, since: since)
+  _ = count_in(lea, :ball, 8, 800, since: since)
+  lea
+}
+
 // The counts of model 1's bins, in the order that they were added.
 pub fn counts(member: TestClient) -> List<Int> {
   member.send(Server.bins.list(1)).map(bin => Int(bin.count))
