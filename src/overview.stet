@@ -30,6 +30,13 @@ pub data Overview {
 const weeks_shown = 8
 
 export query figures(_: User, db: State, now: Now) -> Overview {
+  // Each figure counts just the good bearings, of every batch that it covers.
+  claim if succeeds {
+    result.rescued == db.batches.entries().sum(((_, batch)) => good_bearings(db, batch))
+      and (every card in result.models { card.rescued == good_for_model(db, card.id) })
+      and (every week in result.weeks { week.rescued == good_in_week(db, week.monday) })
+  }
+
   batches = db.batches.all().values()
   var overview = Overview { rescued: rescued_by(batches), weeks: by_week(batches, time.date(now)) }
   for row in db.models.all() {
@@ -67,4 +74,25 @@ fn by_week(batches: [Batch], today: time.Date) -> List<Week> {
     made = batches.filter(batch => time.date(batch.recorded.at).monday() == monday)
     Week { monday, rescued: rescued_by(made) }
   })
+}
+
+// ## What the claims mean
+
+spec fn good_bearings(db: State, batch: Batch) -> Int {
+  if batch.undone is none and fits_as_measured_now(db, batch) { batch.bearings } else { 0 }
+}
+
+spec fn fits_as_measured_now(db: State, batch: Batch) -> Bool {
+  db.bins.row(batch.outer.bin) is some(outer)
+    and db.bins.row(batch.inner.bin) is some(inner)
+    and db.bins.row(batch.ball.bin) is some(ball)
+    and fit.is_in_range(batch.recipe, outer.size, inner.size, ball.size)
+}
+
+spec fn good_for_model(db: State, id: Int) -> Int {
+  db.batches.entries().sum(((_, batch)) => if batch.model_id == id { good_bearings(db, batch) } else { 0 })
+}
+
+spec fn good_in_week(db: State, monday: time.Date) -> Int {
+  db.batches.entries().sum(((_, batch)) => if time.date(batch.recorded.at).monday() == monday { good_bearings(db, batch) } else { 0 })
 }

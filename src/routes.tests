@@ -30,6 +30,8 @@ data LedgerBin { model_id: Int, bin: Bin }
 
 // A recount crosses its bin off `owed`, which has each bin as it was, and the pieces that it gave.
 data LedgerBatch {
+  bins: List<Int>,
+  recipe: Recipe,
   bearings: Int,
   is_leaders: Bool,
   is_undone: Bool = false,
@@ -91,7 +93,8 @@ fn Ledger.record(edit self, member: TestClient, is_leaders: Bool, picks: [Few], 
 
   expect member.send(call) == @batches.size + 1
   for (bin, pieces) in owed { @bins[bin.number - 1].bin.count -= pieces }
-  @batches.push(LedgerBatch { bearings, is_leaders, owed })
+  bins = chosen.map(it => it.bin.number)
+  @batches.push(LedgerBatch { bins, recipe, bearings, is_leaders, owed })
 }
 
 fn Ledger.undo(edit self, member: TestClient, is_leader: Bool, number: Int) {
@@ -154,8 +157,14 @@ fn Ledger.act(edit self, lea: TestClient, ann: TestClient, action: Action) {
   }
 }
 
+fn Ledger.fits_now(self, batch: LedgerBatch) -> Bool {
+  sizes = batch.bins.map(number => @bins[number - 1].bin.size.units)
+  batch.recipe.tightest.units <= sizes[0] - sizes[1] - 2 * sizes[2] <= batch.recipe.loosest.units
+}
+
 fn Ledger.compare(self, member: TestClient) {
-  cards = member.send(Server.overview.figures()).models
+  figures = member.send(Server.overview.figures())
+  cards = figures.models
   for i, recipe in @recipes {
     (shelf, sheet) = (@bins_of(i + 1), member.send(Server.plans.sheet(i + 1)))
     expect member.send(Server.bins.list(i + 1)) == shelf
@@ -168,8 +177,10 @@ fn Ledger.compare(self, member: TestClient) {
     expect (cards[i].to_rescue, cards[i].unpaired) == (made.size, left_over)
   }
 
-  rescued = @batches.filter(batch => not batch.is_undone).sum(batch => batch.bearings)
+  rescued =
+    @batches.filter(batch => not batch.is_undone and @fits_now(batch)).sum(batch => batch.bearings)
   expect cards.map(card => card.rescued) == [rescued, 0]
+  expect figures.rescued == rescued and figures.weeks.sum(week => week.rescued) == rescued
 }
 
 test "the server agrees with a plain ledger" (actions: Actions) with scenarios {
