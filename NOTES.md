@@ -1,16 +1,11 @@
 # Notes
 
 ## Open questions
-- **Should age win over the total?** The brief says to pair the bins oldest first, so the plan does, even where other pairs would rescue more. A member may record any other combination that's in range.
-- **How wide is a bin?** The brief gives a bin one measured size, so every piece in it is taken to be exactly that size. A leader who wants to allow for the gauge's error has to narrow the range.
-- **Can two models share a bin of balls?** Here a bin belongs to one model, so that two plans can't both count on the same balls.
 - **Should a mistaken bin of balls sway the advice?** An empty bin still shows which sizes a model takes, so one that was mistyped and then recounted to zero can move the middle size, and hide a grade that would help. With one bin of 8 mm balls, an emptied one of 80 mm takes away the advice to order 8.005. Correcting its size mends that. The leader could set each model's usual ball instead.
 - **Should an undo give a bin its age back?** If a mistaken batch empties a January bin, and one ring is added in March before the undo, then all of its rings count as March's, and younger bins go first. Correcting its date mends that. A batch could keep its bins' dates instead, and an undo restore them.
 - **Should a batch's number of bearings be correctable?** Now it's undone and recorded again. If one of its bins was recounted in between, the undo gives that bin nothing, and the new batch takes from it again, so it's short until the next recount. The undo names the bin, but doesn't say to recount it. A bin whose size was corrected is left short too.
-- **Should correcting a size flag the batches that were made from that bin?** They keep the looseness that they were recorded with, and still count as rescued, even if the corrected size shows that they were out of range. The bin's history lists them, but nobody is warned.
 - **Should a change of a bin's date be in its history?** Any member can change it, which moves the bin in the plan, and nothing shows who did.
 - **Should a search for a bin's batches match only that bin?** It matches parts of words, so OR-1 also finds OR-12's.
-- **What's the plant's time zone?** The overview's weeks are in UTC, so east of Greenwich a batch from early on Monday counts in the week before. A setting could give the zone.
 
 ## Rules that always hold
 Who may do what:
@@ -30,6 +25,7 @@ The records:
 - A batch takes its outer rings, inner rings and balls together or not at all, even when two members draw on one bin. No bin goes below zero.
 - Recording or undoing a batch changes its three bins' counts, and nothing else about any bin.
 - No batch is recorded outside its model's range, or from another model's bins.
+- No bearing counts as rescued while its bins' present sizes put it outside the range that it was made to.
 - A recorded batch is never rewritten or removed. It can be undone, once.
 - Pieces are only added to a bin at the size that their member saw.
 - A bin's count is the sum of its history, which is never rewritten. Each line does what it says, and every recount and change of size has one.
@@ -38,11 +34,14 @@ The records:
 ## Other rules
 - Sizes are in millimeters to four places, and looseness is in microns to one. Both ends of the range are acceptable, and neither can be below zero.
 - The oldest bin of rings, outer or inner, takes the oldest partner that fits, and then the oldest balls. Of two bins from one day, the one that was counted first is older.
-- One bearing's balls all come from one bin.
+- Age wins over the total, even where other pairs would rescue more. A member may record any other combination that's in range.
+- Every piece in a bin is taken to be exactly its size, so a leader who wants to allow for the gauge's error has to narrow the range.
+- A bin belongs to one model, and one bearing's balls all come from one bin.
 - A bin is as old as the oldest pieces that were counted into it since it was last empty. A recount or an undo leaves its date alone. No bin is dated later than today, in the time zone that's furthest ahead.
 - Bins and models are never removed. A bin that was added by mistake is recounted to zero, and empty bins are hidden unless someone asks for them.
 - A recount is stopped once if the bin's pieces or size have changed since its member opened the bin's screen, and a top-up if its size has. So is a batch, if the acceptable looseness or the balls per bearing have changed since they opened the plan.
-- A batch keeps the sizes and the settings that it was made to.
+- A batch keeps the sizes and the settings that it was made to. Unless it's undone, it's out of range whenever its three bins' present sizes give a looseness outside that range. The list then marks it, and shows its recorded and its present looseness. No pieces move.
+- Whoever saves a new size is told which of that bin's batches are now out of range, if any, and how many bearings that is. The message stays until it's dismissed.
 - An undo gives nothing back to a bin that has been recounted since, or now has another size, and says so.
 - The advice on balls tries each size that the model has stocked, and each whole micron up to 10 either side of its middle bin of balls, by size. Of two middle bins, that's the larger. A tie goes to a stocked size, then to the nearest to that middle bin's, and then to the smaller. It counts on the plan being assembled first, since new balls can change the plan.
 - An archived model is listed apart, and its plan is left out of the overview's totals. It still works, and its batches still count as rescued, as the example's do until they're undone.

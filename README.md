@@ -6,6 +6,8 @@ A web app for a bearing plant's improvement circle. Members count leftover rings
 
 Open http://127.0.0.1:8081, sign in, and add a model or press "Load an example". Invite the circle under People. With no mail settings, each invitation's link is printed in the terminal. The server also starts with no settings at all, but nobody can sign in until it has had an admin. `stet run --watch` and the tests need Node 22.15 or later.
 
+A change of a bin's size always means that the bin was mismeasured, and pieces of another size get a new bin. So the batches that were made from it are checked again. Any that are now out of range are marked, and don't count as rescued unless later corrections bring them back.
+
 An admin can do all that a leader can, and can demote or disable any other admin. [NOTES.md](NOTES.md) has the rules, and the questions that the brief left open.
 
 ## What's proved
@@ -16,6 +18,10 @@ An admin can do all that a leader can, and can demote or disable any other admin
 - Not one more bearing could be made from what the plan leaves over. Other pairs might rescue more in all.
 - Each bin with rings left over is listed once, with how many, and with the one kind of reason that's true of it. The sizes that are suggested for a partner are just those that fit with the balls that are named, and the plan leaves enough of those for a bearing.
 - The advised balls are just enough for the bearings that are promised, and those can be made from the leftover rings. If there's no advice, no size of ball that the model has a bin for would rescue any. That the advised grade is the best is only tested.
+
+It shows these of the batches that have been made:
+- Each figure of rescued bearings, in all, for a model and for a week, counts just the batches that aren't undone, and that their bins' present sizes put within the range that they were made to.
+- When the page asks which of a bin's batches are out of range, it gets just those, and the sum of their bearings.
 
 It shows these of every change that the server can save, and they're checked again as each is saved:
 - A new batch takes exactly its outer rings, inner rings and balls from three of its model's bins, in the same change. That change does nothing else to any bin.
@@ -39,7 +45,7 @@ The proofs say nothing of a call that panics or runs out of time, which saves no
 - Only a leader or an admin can set someone else's name.
 
 ## What's only tested
-- All that the page does with a plan: its words, its totals and its drawings. Also the overview's figures and the list of batches.
+- All that the page does with a plan: its words, its totals and its drawings. Also the overview's other figures, which weeks it shows, the list of batches with its marks, and the warning after a new size.
 - That no other grade within reach would rescue more than the advised one, and which wins a tie. Also the order of the rings with no partner, and which bin of balls is named beside them.
 - That assembling one line leaves the others alone.
 - A bin's age as it's topped up, correcting its details, refusing a late recount, and that models' names differ. src/routes.tests runs generated work on the server and on a plain ledger, and compares their bins, plans and figures.
@@ -52,6 +58,7 @@ The proofs say nothing of a call that panics or runs out of time, which saves no
 
 ## Finding your way
 - share/fit.stet says what a good bearing is, and src/planner.stet pairs the bins.
+- src/batch_range.stet says whether a recorded batch is still in range.
 - A file whose name ends in _proof.stet says what the claims in the file beside it mean.
 - src/rows.stet and src/state.stet have the saved data and its rules, which src/bin_rules.stet and src/batch_rules.stet spell out. src/access.stet says who may do what. Run `stet accept` after changing a saved type.
 - The files that src/routes.stet lists export what the screens in site/src/ call. Each one's scenes are in the .tests file beside it.

@@ -68,6 +68,10 @@ dialog.record { width: 32rem }
 @media print { .screen-only, .sections { display: none } }
 
 .tags { display: inline-flex; gap: .3rem }
+.looseness > span { display: flex; align-items: center; gap: .3em }
+
+/* A warning may name hundreds of batches. */
+.toast > :not(button) { max-height: 30vh; overflow-y: auto }
 
 .first-steps .logo { width: 4rem; height: 4rem; margin-bottom: .75rem }
 .model-cards { display: grid; grid-template-columns: repeat(auto-fill, minmax(min(19rem, 100%), 1fr)); gap: 1rem }

@@ -16,6 +16,7 @@ test "each route keeps users apart" with scenarios {
     :shared("/_calls/account/join"),
     :shared("/_calls/reset/*"),
     :shared("/_calls/batch_log/*"),
+    :shared("/_calls/batch_range/*"),
     :shared("/_calls/batches/*"),
     :shared("/_calls/bins/*"),
     :shared("/_calls/models/*"),

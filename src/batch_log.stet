@@ -5,6 +5,7 @@ import server/backend { User }
 import ../share/fit { Microns, Recipe, bin_label }
 import ./access
 import ./account
+import ./batch_range
 import ./rows { Batch }
 import ./state { State }
 
@@ -13,7 +14,8 @@ pub data ListedBatch {
   outer: Int,
   inner: Int,
   ball: Int,
-  looseness: Microns,
+  looseness: Microns,         // as it was recorded
+  out_of_range_at: Microns?,  // as it is now, if that puts it out of range
   recipe: Recipe,
   bearings: Int,
   note: Text,
@@ -39,6 +41,7 @@ fn listed(db: State, user: User, number: Int, batch: Batch) -> ListedBatch {
     inner: batch.inner.bin,
     ball: batch.ball.bin,
     looseness: fit.looseness(batch.outer.size, batch.inner.size, batch.ball.size),
+    out_of_range_at: batch_range.out_of_range_at(db, batch),
     recipe: batch.recipe,
     bearings: batch.bearings,
     note: batch.note,

@@ -1,4 +1,5 @@
 import calls { Edit, Seen }
+import test_server
 import test_tabs { BrowserTab, css }
 import server/scenarios { TestClient, wait }
 import ./account { joined }
@@ -97,7 +98,10 @@ fn save_size(tab: BrowserTab, size: Str) {
   tab.click("Save details")
 }
 
-fn warnings(tab: BrowserTab) -> List<Text> { tab.texts(css("[data-kind=warning]")) }
+// The text of each warning, without its button.
+fn warnings(tab: BrowserTab) -> List<Text> {
+  tab.texts(css("[data-kind=warning]")).map(text => text.replace(" ×", ""))
+}
 
 test "a batch isn't rescued while a corrected size has it outside its own range"
     with scenarios, test_tabs {
@@ -107,10 +111,10 @@ test "a batch isn't rescued while a corrected size has it outside its own range"
     tab = joined("ann").open_tab("/bins/1")
     save_size(tab, "42.020")
     expect rescued(lea) == [0, 0, 0] and counts(lea) == [20, 20, 720]
+    tab.click("Bins of 6204")
     wait(10m)
-    expect warnings(tab) == [
-      "With OR-1 at 42.020 mm, batch 1 is out of range. That's 10 bearings, left out of what has been rescued.",
-    ]
+    expect warnings(tab)
+      == ["OR-1 at 42.020 mm leaves 10 bearings out of range, and not counted as rescued: batch 1."]
     tab.click("Dismiss")
     tab.visit("/models/1/batches")
     expect tab.is_visible("Out of range")
@@ -144,5 +148,71 @@ test "a batch is judged by all three of its bins, until it's undone" with scenar
     tab.click("Undo batch")
     expect tab.is_visible("Undone by lea") and not tab.is_visible("Out of range")
     expect rescued(lea) == [0, 0, 0]
+  })
+}
+
+test "the warning has just this bin's bad batches, each judged by its own range"
+    with scenarios, test_tabs {
+  play(() => {
+    lea = stocked_shelf()
+    _ = (
+      lea.send(assemble(1, 3, 4, 1)),
+      lea.send(assemble(2, 3, 4, 2)),
+      lea.send(assemble(2, 3, 4, 4)),
+    )
+    _ = (
+      lea.send(assemble(5, 6, 7, 3)),
+      lea.send(Server.batches.undo(lea.send(assemble(2, 3, 4, 5)))),
+    )
+    resize(lea, 5, 43)
+    wide = Recipe { ..usual.recipe, loosest: 40 }
+    set_recipe(lea, wide)
+    _ = lea.send(Server.batches.record(1, Seen.of(wide), Assembly {
+      outer: 2,
+      inner: 3,
+      ball: 4,
+      bearings: 1,
+    }))
+
+    // OR-1's batch goes to 10.1 µm, and OR-2's to 20.1.
+    tab = lea.open_tab("/bins/3")
+    save_size(tab, "25.9899")
+    expect warnings(tab) == [
+      "IR-3 at 25.9899 mm leaves 6 bearings out of range, and not counted as rescued: batches 2 and 3.",
+    ]
+    expect rescued(lea) == [2, 2, 2]
+
+    tab.click("Dismiss")
+    tab.click("Correct details")
+    expect tab.has_text(css("dialog"), "Pieces of another size get a new bin.")
+    tab.type("Place (optional)", "Rack B")
+    tab.click("Save details")
+    expect tab.is_visible("Rack B") and warnings(tab).is_empty()
+  })
+}
+
+test "whoever saves a size is warned, whatever the network does" with scenarios, test_tabs {
+  play(() => {
+    lea = three_bins()
+    _ = lea.send(assemble(1, 2, 3, 10))
+    tab = lea.open_tab("/bins/1")
+    tab.set_network(each(:lost_request(1), :lost_reply(1), :late_request(5s)))
+    save_size(tab, "42.020")
+    if each(false, true) { tab.press("escape") }
+    wait(45s)
+    expect warnings(tab).size == 1 and warnings(tab)[0].ends_with("batch 1.")
+  })
+}
+
+test "a member is told if their size was saved but its batches couldn't be checked"
+    with scenarios, test_tabs {
+  play(() => {
+    lea = three_bins()
+    _ = lea.send(assemble(1, 2, 3, 10))
+    tab = lea.open_tab("/bins/1")
+    tab.set_network(:lost_request(test_server.every_time), only: "/_calls/batch_range/")
+    save_size(tab, "42.020")
+    wait(2m)
+    expect warnings(tab).size == 1 and warnings(tab)[0].contains("couldn't be checked")
   })
 }

@@ -3,6 +3,7 @@ import time
 import server/backend { Now, User }
 import ../share/fit { Recipe }
 import ./access
+import ./batch_range
 import ./planner
 import ./rows { Batch, Model }
 import ./state { State }
@@ -37,21 +38,23 @@ export query figures(_: User, db: State, now: Now) -> Overview {
       and (every week in result.weeks { week.rescued == good_in_week(db, week.monday) })
   }
 
-  batches = db.batches.all().values()
-  var overview = Overview { rescued: rescued_by(batches), weeks: by_week(batches, time.date(now)) }
+  good = db.batches.all().values().filter(batch => is_rescued(db, batch))
+  var overview = Overview { rescued: bearings_in(good), weeks: by_week(good, time.date(now)) }
   for row in db.models.all() {
+    invariant every card in overview.models { card.rescued == good_for_model(db, card.id) }
+
     (id, model) = (row.key(), row.value())
     if model.is_archived {
       overview.archived.push(ArchivedModel { id, name: model.name })
     } else {
-      overview.models.push(card_for(db, id, model))
+      overview.models.push(card_for(db, id, model, good))
     }
   }
 
   overview
 }
 
-fn card_for(db: State, id: Int, model: Model) -> ModelCard {
+fn card_for(db: State, id: Int, model: Model, good: [Batch]) -> ModelCard {
   stock = access.stock_of(db, id)
   plan = planner.make(model.recipe, stock)
   ModelCard {
@@ -60,39 +63,51 @@ fn card_for(db: State, id: Int, model: Model) -> ModelCard {
     recipe: model.recipe,
     to_rescue: plan.bearings(),
     unpaired: stock.filter(bin => bin.part is not :ball).sum(bin => Int(plan.spare(bin))),
-    rescued: rescued_by(access.batches_of(db, id).map(((_, batch)) => batch)),
+    rescued: bearings_in(good.filter(batch => batch.model_id == id)),
   }
 }
 
-fn rescued_by(batches: [Batch]) -> Int {
-  batches.sum(batch => if batch.undone is none { Int(batch.bearings) } else { 0 })
+fn is_rescued(db: State, batch: Batch) -> Bool {
+  batch.undone is none and batch_range.out_of_range_at(db, batch) is none
 }
 
+fn bearings_in(batches: [Batch]) -> Int { batches.sum(batch => Int(batch.bearings)) }
+
 fn by_week(batches: [Batch], today: time.Date) -> List<Week> {
+  claim every week in result {
+    week.rescued == batches.sum(batch => if time.date(batch.recorded.at).monday() == week.monday {
+      Int(batch.bearings)
+    } else {
+      0
+    })
+  }
+
   List.filled_by(weeks_shown, i => {
     monday = today.monday().plus_days(7 * (i + 1 - weeks_shown)) else panic("that's a recent date")
     made = batches.filter(batch => time.date(batch.recorded.at).monday() == monday)
-    Week { monday, rescued: rescued_by(made) }
+    Week { monday, rescued: bearings_in(made) }
   })
 }
 
 // ## What the claims mean
 
 spec fn good_bearings(db: State, batch: Batch) -> Int {
-  if batch.undone is none and fits_as_measured_now(db, batch) { batch.bearings } else { 0 }
-}
-
-spec fn fits_as_measured_now(db: State, batch: Batch) -> Bool {
-  db.bins.row(batch.outer.bin) is some(outer)
-    and db.bins.row(batch.inner.bin) is some(inner)
-    and db.bins.row(batch.ball.bin) is some(ball)
-    and fit.is_in_range(batch.recipe, outer.size, inner.size, ball.size)
+  if batch.undone is none and batch_range.fits_as_measured_now(db, batch) {
+    batch.bearings
+  } else {
+    0
+  }
 }
 
 spec fn good_for_model(db: State, id: Int) -> Int {
-  db.batches.entries().sum(((_, batch)) => if batch.model_id == id { good_bearings(db, batch) } else { 0 })
+  db.batches.entries()
+    .sum(((_, batch)) => if batch.model_id == id { good_bearings(db, batch) } else { 0 })
 }
 
 spec fn good_in_week(db: State, monday: time.Date) -> Int {
-  db.batches.entries().sum(((_, batch)) => if time.date(batch.recorded.at).monday() == monday { good_bearings(db, batch) } else { 0 })
+  db.batches.entries().sum(((_, batch)) => if time.date(batch.recorded.at).monday() == monday {
+    good_bearings(db, batch)
+  } else {
+    0
+  })
 }

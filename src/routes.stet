@@ -4,6 +4,7 @@ import server/http
 import ./account
 import ./account_mail
 import ./batch_log
+import ./batch_range
 import ./batches
 import ./bins
 import ./models
@@ -25,6 +26,7 @@ pub fn config() -> http.Config {
 pub fn add(edit router: backend.Router) {
   account.add_routes(edit router)
   batch_log.add_routes(edit router)
+  batch_range.add_routes(edit router)
   batches.add_routes(edit router)
   bins.add_routes(edit router)
   models.add_routes(edit router)

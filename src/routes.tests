@@ -3,6 +3,7 @@
 import calls { Edit, Seen }
 import test_tabs { css }
 import time
+import extra/data_table { Query }
 import server/scenarios { TestClient, kill, start, wait }
 import ../share/fit { Bin, Millimeters, Part, PartSize, Recipe }
 import ./account { joined }
@@ -181,6 +182,10 @@ fn Ledger.compare(self, member: TestClient) {
     @batches.filter(batch => not batch.is_undone and @fits_now(batch)).sum(batch => batch.bearings)
   expect cards.map(card => card.rescued) == [rescued, 0]
   expect figures.rescued == rescued and figures.weeks.sum(week => week.rescued) == rescued
+
+  listed = member.send(Server.batch_log.list(1, Query {})).rows.reversed()
+  expect listed.map(row => row.out_of_range_at is not none)
+    == @batches.map(batch => not batch.is_undone and not @fits_now(batch))
 }
 
 test "the server agrees with a plain ledger" (actions: Actions) with scenarios {

@@ -70,8 +70,13 @@ pub data Batch {
 
 pub fn Batch.balls(self) -> Int { @bearings * @recipe.balls }
 
-pub data BatchIndexes { model: store.Index<Int> }
+pub data BatchIndexes { model: store.Index<Int>, bin: store.Index<Int> }
 
 pub BatchIndexes is store.Indexes<Int, Batch> {
-  fn add_keys(edit self, _number: Int, batch: Batch) { @model.add(batch.model_id) }
+  fn add_keys(edit self, _number: Int, batch: Batch) {
+    @model.add(batch.model_id)
+    @bin.add(batch.outer.bin)
+    @bin.add(batch.inner.bin)
+    @bin.add(batch.ball.bin)
+  }
 }

@@ -4,6 +4,7 @@ import locale
 import extra/data_table { Query }
 import widgets/dialog
 import widgets/toasts
+import ../../share/wording { microns }
 import ../../src/batch_log { ListedBatch }
 import ../../src/batches
 import ./gauge { Gauge }
@@ -56,6 +57,7 @@ view BatchCell(batch: ListedBatch, field: Str) {
         if batch.undone_by is some(name) {
           <small class="undone warning">"Undone by {name}"</small>
         }
+        if batch.out_of_range_at is not none { <small class="danger">"Out of range"</small> }
         if not batch.note.is_blank() { <small class="muted">{batch.note}</small> }
       </div>
     }
@@ -66,7 +68,16 @@ view BatchCell(batch: ListedBatch, field: Str) {
         <BinTag part={:ball} number={batch.ball}/>
       </span>
     }
-    "looseness" => <Gauge recipe={batch.recipe} looseness={batch.looseness}/>
+    "looseness" => {
+      if batch.out_of_range_at is some(present) {
+        <div class="two-lines looseness">
+          <span class="danger"><Gauge recipe={batch.recipe} looseness={present}/>" now"</span>
+          <small class="muted">"{microns(batch.looseness)} µm recorded"</small>
+        </div>
+      } else {
+        <Gauge recipe={batch.recipe} looseness={batch.looseness}/>
+      }
+    }
     "who" => {
       <div class="two-lines">
         <span>{batch.who}</span>

@@ -1,9 +1,12 @@
 // The three ways to change a bin by hand.
 import calls { Seen }
 import editing { Draft }
+import locale
 import widgets/dialog { Dialog }
+import widgets/toasts
 import ../../share/fit { Bin }
 import ../../share/wording { mm }
+import ../../src/batch_range
 import ../../src/bins { BinSheet, Marking, Tally }
 import ./layout { Field }
 import ./parts { Buttons, today }
@@ -54,11 +57,16 @@ pub view CorrectDialog(sheet: BinSheet, on.close) {
       edits={edit @draft}
       key={sheet.bin.number}
       on.submit={
-        await Server.bins.correct(sheet.bin.number, form)
+        (bin, is_new_size) = (sheet.bin, @draft.size.value() != sheet.bin.size)
+        await Server.bins.correct(bin.number, form)
+        if is_new_size { await warn_of_bad_batches(bin) }
         await on.close()
       }
     >
       <h2>"Correct {sheet.bin.label()}"</h2>
+      <p class="muted">
+        "A change of size always means that this bin was mismeasured, so its batches are checked again. Pieces of another size get a new bin."
+      </p>
       <Field label="Size (mm)" value={edit @draft.size} inputmode="decimal" required/>
       <Field label="Left over since" type="date" value={edit @draft.since} required/>
       <Field label="Place (optional)" value={edit @draft.place}/>
@@ -66,3 +74,22 @@ pub view CorrectDialog(sheet: BinSheet, on.close) {
     </form>
   </Dialog>
 }
+
+// The size has been saved by now, so a lost answer mustn't pass for good news.
+fn warn_of_bad_batches(bin: Bin) {
+  found = await Server.batch_range.of_bin(bin.number) catch _ {
+    warn(
+      "{bin.label()}'s size is saved, but its batches couldn't be checked. Look under Batches for any that are out of range."
+    )
+    return
+  }
+
+  if found.batches.is_empty() { return }
+  numbers = locale.list(found.batches.map(number => "{number}"))
+  noun = if found.batches.size == 1 { "batch" } else { "batches" }
+  warn(
+    "{bin.label()} at {mm(found.size)} mm leaves {found.bearings.with_noun("bearing", "bearings")} out of range, and not counted as rescued: {noun} {numbers}."
+  )
+}
+
+fn warn(message: Str) { toasts.show(message, kind: :warning, duration: 0s) }
