@@ -47,6 +47,11 @@ pub fn resize(member: TestClient, number: Int, size: PartSize) {
   _ = member.send(Server.bins.correct(number, Edit.of(was, Details { ..was, size })))
 }
 
+pub fn redate(member: TestClient, number: Int, since: Str) {
+  was = member.send(Server.bins.sheet(number)).details
+  _ = member.send(Server.bins.correct(number, Edit.of(was, Details { ..was, since: day(since) })))
+}
+
 test "a bin's history says who changed it, and adds up to its count" with scenarios {
   play(() => {
     (lea, ann) = (leader_with_model(), joined("ann"))
@@ -251,5 +256,28 @@ test "a member tops up, corrects and empties a bin" with scenarios, test_tabs {
     expect not tab.is_visible("OR-1")
     tab.click("Show empty bins")
     expect tab.is_visible("OR-1")
+  })
+}
+
+test "a corrected date has a line in the history, even beside a corrected size"
+    with scenarios, test_tabs {
+  play(() => {
+    _ = three_bins()
+    tab = joined("ann").open_tab("/bins/1")
+    wait(1h)
+    tab.click("Correct details")
+    tab.type("Size (mm)", "42.002")
+    tab.type(role(:field, "Left over since"), "2025-11-01")
+    tab.click("Save details")
+    tab.click("Correct details")
+    tab.type("Place (optional)", "Rack B")
+    tab.click("Save details")
+    expect column(tab, 1) == [
+      "Date corrected from Jan 5, 2026 to Nov 1, 2025",
+      "Size corrected from 42.000 mm",
+      "Counted in",
+    ]
+    expect column(tab, 2) == ["ann", "ann", "lea"] and column(tab, 3)[0].contains("10:00")
+    expect column(tab, 4) == ["0", "0", "+30"] and column(tab, 5) == ["30", "30", "30"]
   })
 }
