@@ -8,7 +8,7 @@ import server/scenarios { TestClient, kill, start, wait }
 import ../share/fit { Bin, Millimeters, Part, PartSize, Recipe }
 import ./account { joined }
 import ./batches { Assembly, assemble }
-import ./bins { Details, NewBin, add_to, counts, day, recount_to, resize }
+import ./bins { Details, NewBin, add_to, counts, day, recount_to, redate, resize }
 import ./main { play }
 import ./models { Settings, leader_with_model, set_recipe, usual }
 import ./planner { Dials, Few, each_bearing, one_at_a_time }
@@ -222,7 +222,7 @@ table Form | path: Str   | opener: Str                 | field: Str           | 
   batch    | "/models/1" | "Record OR-1, IR-3 and B-4" | "Bearings assembled" | "Record batch"
 }
 
-type Interruption = pieces_added | pieces_used | new_size | new_range | more_balls
+type Interruption = pieces_added | pieces_used | new_size | new_date | new_range | more_balls
 type Timing = before_the_form | in_the_form | after_the_press
 
 table depends_on(form: Form, change: Interruption) -> Bool {
@@ -237,6 +237,7 @@ fn interrupt(lea: TestClient, change: Interruption) {
     :pieces_added => lea.send(add_to(1, 42, 5, day("2027-03-01")))
     :pieces_used => _ = lea.send(assemble(1, 3, 4, 2))
     :new_size => resize(lea, 1, 42.001)
+    :new_date => redate(lea, 1, "2027-02-09")
     :new_range => set_recipe(lea, Recipe { ..usual.recipe, loosest: 25 })
     :more_balls => set_recipe(lea, Recipe { ..usual.recipe, balls: 9 })
   }

@@ -46,6 +46,7 @@ pub type Event =
   | remeasured(old_size: PartSize)
   | used(batch: Int)
   | undone(batch: Int)
+  | redated(old_since: time.Date, new_since: time.Date)
 
 // One line of a bin's history. `change` is what it added to the count, and may be negative.
 pub data Entry { bin: Int, event: Event, change: Int, stamp: Stamp }

@@ -87,6 +87,12 @@ pub State is saved_state.Stored {
     )
     proved require kept_sizes
 
+    kept_ages = tx.keeps_rule(
+      "a bin's date only changes with a line in its history",
+      bin_rules.are_redated_only_with_a_line(before, after),
+    )
+    proved require kept_ages
+
     kept_batches_are_sound = tx.keeps_rule(
       "a batch is in range, in one's own name, and takes its rings and balls together",
       batch_rules.new_ones_are_sound(before, after, tx),

@@ -176,6 +176,54 @@ test "a line that corrects a size has the old one, and moves no pieces" {
   }).contains("does what it says")
 }
 
+// The sample's bins are dated 0 days ago.
+fn days_ago(days: Int) -> time.Date {
+  time.date(Moment.epoch()).plus_days(-days) else panic("that's a date")
+}
+
+fn set_date(edit db: State, number: Int, age: Int) {
+  _ = db.bins.update(number, bin => { bin.since = days_ago(age) })
+}
+
+fn force_redate(edit db: State, number: Int, age: Int) {
+  was = db.bins.get(number) else panic("there's such a bin")
+  set_date(edit db, number, age)
+  force_entry(edit db, "ann", number, :redated(was.since, days_ago(age)), 0)
+}
+
+test "a bin's date only changes with a line in its own history" {
+  expect broken_by("ann", db => force_redate(edit db, 1, 9)) == ""
+  rule = "date only changes with a line"
+  expect broken_by("lea", db => set_date(edit db, 1, 9)).contains(rule)
+  expect broken_by("ann", db => {
+    set_date(edit db, 1, 9)
+    force_recount(edit db, 1, 5, mark: 1)
+    force_redate(edit db, 2, 9)
+    force_entry(edit db, "ann", 3, :counted, 5)
+  }).contains(rule)
+}
+
+test "a top-up only makes a bin younger if it was empty" {
+  (held, age, is_allowed) = each((98, 9, true), (0, 1, true), (1, 1, false))
+  var older = sample_state()
+  set_date(edit older, 1, 5)
+  force_recount(edit older, 1, held - 98, mark: 1)
+  broken = broken_from(older, "ann", db => {
+    set_date(edit db, 1, age)
+    force_entry(edit db, "ann", 1, :counted, 5)
+  })
+
+  expect if is_allowed { broken == "" } else { broken.contains("date only changes with a line") }
+}
+
+test "a line that corrects a date has the old one and the new, and moves no pieces" {
+  (age, old_age, new_age, change) = each((9, 1, 9, 0), (9, 0, 8, 0), (9, 0, 9, -5), (0, 0, 0, 0))
+  expect broken_by("ann", db => {
+    set_date(edit db, 1, age)
+    force_entry(edit db, "ann", 1, :redated(days_ago(old_age), days_ago(new_age)), change)
+  }).contains("does what it says")
+}
+
 test "a bin's count is the sum of its history" {
   expect broken_by("lea", db => {
     _ = db.bins.update(1, bin => { bin.count += 1 })

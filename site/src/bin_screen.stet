@@ -60,6 +60,7 @@ fn describe(event: Event) -> Text {
     :counted => "Counted in"
     :recounted => "Recounted"
     :remeasured(was) => "Size corrected from {mm(was)} mm"
+    :redated(was, now) => "Date corrected from {locale.date(was)} to {locale.date(now)}"
     :used(batch) => "Used in batch {batch}"
     :undone(batch) => "Batch {batch} undone"
   }
