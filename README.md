@@ -26,9 +26,9 @@ It shows these of the batches that have been made:
 It shows these of every change that the server can save, and they're checked again as each is saved:
 - A new batch takes exactly its outer rings, inner rings and balls from three of its model's bins, in the same change. That change does nothing else to any bin.
 - A batch is never removed, and only changes by being undone, once, by its recorder or a leader. That gives its pieces back, apart from those of a bin that's marked as recounted since, or now has another size, and it does nothing else to any bin.
-- Every recount marks its bin, and nothing else does. A bin's size only changes with a line in its history.
+- Every recount marks its bin, and nothing else does. A bin's size only changes with a line in its history, and its date only by a top-up, or with a line that has the old and new dates.
 - A bin's count is the sum of its history. That's only ever added to, in one's own name.
-- A line of history only uses pieces or gives them back as its batch is recorded or undone. One that counts pieces in adds some, and one that corrects a size moves none.
+- A line of history only uses pieces or gives them back as its batch is recorded or undone. One that counts pieces in adds some, and one that corrects a size or a date moves none.
 - A bin keeps its model and its part, and is never given a date in the future.
 - Only a leader or an admin adds or changes a model.
 
@@ -36,7 +36,7 @@ Refusing everything would keep those rules, so these are proved too:
 - A batch is accepted exactly when its member saw the current settings, and its bins are the model's, are in range and hold enough. It's saved with the bins and the number of bearings that were asked for.
 - An undo is accepted from the batch's recorder or a leader, unless it has been undone already.
 - A new bin gets a number that no other has, and its member is told that number.
-- A new bin, a top-up and a recount leave the count that was asked for, and a top-up only goes into a bin of the size that its member saw. When they're accepted is only tested.
+- A new bin, a top-up and a recount leave the count that was asked for, and a top-up only goes into a bin of the size that its member saw. It gives an empty bin the new pieces' date, and any other the earlier of the two. When they're accepted is only tested.
 
 The proofs say nothing of a call that panics or runs out of time, which saves nothing. They take it on trust that Stet's store finds the rows that it's asked for, and saves each change whole, one at a time. The rules are about this release's changes, so of rows that another release saved, only the bins' sums are checked.
 
@@ -48,7 +48,7 @@ The proofs say nothing of a call that panics or runs out of time, which saves no
 - All that the page does with a plan: its words, its totals and its drawings. Also the overview's other figures, which weeks it shows, the list of batches with its marks, and the warning after a new size.
 - That no other grade within reach would rescue more than the advised one, and which wins a tie. Also the order of the rings with no partner, and which bin of balls is named beside them.
 - That assembling one line leaves the others alone.
-- A bin's age as it's topped up, correcting its details, refusing a late recount, and that models' names differ. src/routes.tests runs generated work on the server and on a plain ledger, and compares their bins, plans and figures.
+- That a correction saves the details that were asked for, refusing a late recount, and that models' names differ. src/routes.tests runs generated work on the server and on a plain ledger, and compares their bins, plans and figures.
 - That the page tells the server what its member really saw, so that a change while they were at the bench stops their top-up, recount or batch.
 - Members racing for one bin, lost replies, crashes and failing disks.
 - That visitors see and change nothing, that nobody joins without an invitation, who may invite, disable and give roles, and that members can't see email addresses. The circle shares every other row, so no table is private.

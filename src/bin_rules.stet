@@ -40,8 +40,10 @@ pub fn lines_are_true(before: State, after: State) -> Bool {
       :recounted => bin.recounted_after == after.batches.size()
       :remeasured(old_size) =>
         entry.change == 0 and before.bins.get(entry.bin)?.size == old_size and bin.size != old_size
-      :redated(old_since, new_since) =>
-        entry.change == 0 and before.bins.get(entry.bin)?.since == old_since and bin.since == new_since and new_since != old_since
+      :redated(old_since, new_since) => entry.change == 0
+        and before.bins.get(entry.bin)?.since == old_since
+        and bin.since == new_since
+        and new_since != old_since
       :used(_) | :undone(_) => true
     }
   })
@@ -69,7 +71,8 @@ pub fn are_redated_only_with_a_line(before: State, after: State) -> Bool {
     (some(was), some(bin)) = (old_bin, new_bin) else return true
     bin.since == was.since
       or has_new_line(before, after, number, :redated(was.since, bin.since))
-      or (has_new_line(before, after, number, :counted) and (was.count == 0 or bin.since < was.since))
+      or (has_new_line(before, after, number, :counted)
+        and (was.count == 0 or bin.since < was.since))
   })
 }
 

@@ -54,8 +54,10 @@ fn details_of(bin: SavedBin) -> Details {
   Details { size: bin.size, since: bin.since, place: bin.place }
 }
 
+// A corrected date is left out, since it makes no difference to someone who is counting.
 fn tally_of(db: State, number: Int) -> Tally {
-  Tally { number, revision: db.history.count_under(number) }
+  lines = db.history.all().under(number).values()
+  Tally { number, revision: lines.count(entry => entry.event is not :redated(_, _)) }
 }
 
 fn history_of(db: State, number: Int) -> List<HistoryLine> {
@@ -117,6 +119,12 @@ export mutation top_up(
   // Pieces that went on record at some other size would be planned into bad bearings.
   claim if succeeds { db.bins.row(seen.value.number)?.size == seen.value.size }
 
+  // A bin is as old as its oldest pieces.
+  claim if succeeds and old db.bins.row(seen.value.number) is some(was) {
+    db.bins.row(seen.value.number)?.since
+      == (if was.count > 0 and was.since < since { was.since } else { since })
+  }
+
   number = seen.value.number
   var bin = access.bin(db, number)
   seen.check_unchanged(
@@ -156,6 +164,10 @@ export mutation correct(
   db.bins.put(number, SavedBin { ..saved, size, since, place })
   if size != saved.size {
     stock.move_pieces(edit db, edit tx, number, :remeasured(saved.size), 0)
+  }
+
+  if since != saved.since {
+    stock.move_pieces(edit db, edit tx, number, :redated(saved.since, since), 0)
   }
 
   Details { size, since, place }
