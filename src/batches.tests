@@ -1,9 +1,9 @@
 import calls { Edit, ExportCall }
 import tasks
 import test_tabs { css }
-import server/scenarios { anonymous, becomes_true, wait }
+import server/scenarios { TestClient, anonymous, becomes_true, wait }
 import ./account { joined }
-import ./bins { Details, counts, recount_to }
+import ./bins { Details, add_to, count_in, counts, day, recount_to, redate, resize, three_bins }
 import ./main { play }
 import ./models { Settings, set_recipe, usual }
 import ./plans { stocked_shelf }
@@ -147,6 +147,71 @@ test "an undo doesn't put pieces in a bin that now has another size" with scenar
     _ = lea.send(Server.bins.correct(2, Edit.of(was, Details { ..was, size: 42.05 })))
     expect lea.send(Server.batches.undo(number)) == ["OR-2"]
     expect counts(lea)[..4] == [25, 0, 30, 1_000]
+  })
+}
+
+// What OR-1 holds, and since when.
+fn first_bin(member: TestClient) -> Text {
+  bin = member.send(Server.bins.sheet(1)).bin
+  "{bin.count} since {bin.since}"
+}
+
+fn planned(member: TestClient) -> List<Text> {
+  member.send(Server.plans.sheet(1)).lines.map(line => {
+    Combination { outer, inner, ball } = line.bins
+    "{line.bearings} from {outer.label()} {inner.label()} {ball.label()}"
+  })
+}
+
+// Batch 1 has emptied OR-1 of January's rings, and two of December's have been added. OR-4 is
+// June's.
+fn refilled_shelf() -> TestClient {
+  lea = three_bins(10, 10)
+  _ = count_in(lea, :outer, 42.001, 10, since: "2026-06-01")
+  _ = lea.send(assemble(1, 2, 3, 10))
+  lea.send(add_to(1, 42, 2, day("2026-12-01")))
+  lea
+}
+
+test "an undo gives rings their age back" with scenarios {
+  play(() => {
+    lea = refilled_shelf()
+    _ = lea.send(Server.batches.undo(1))
+    expect first_bin(lea) == "12 since 2026-01-05" and planned(lea) == ["10 from OR-1 IR-2 B-3"]
+  })
+}
+
+test "an undo leaves a date that has been corrected since the batch" with scenarios {
+  play(() => {
+    lea = refilled_shelf()
+    redate(joined("ann"), 1, "2026-11-01")
+    line = lea.send(Server.bins.sheet(1)).history[0]
+    expect line.event == :redated(day("2026-12-01"), day("2026-11-01"))
+    expect (line.who, line.change, line.held) == ("ann", 0, 2)
+    _ = lea.send(Server.batches.undo(1))
+    expect first_bin(lea) == "12 since 2026-11-01" and planned(lea) == ["10 from OR-4 IR-2 B-3"]
+  })
+}
+
+test "an empty bin takes the undone pieces' date, and any other takes the earlier" with scenarios {
+  play(() => {
+    lea = three_bins(outers: 10)
+    redate(lea, 1, "2026-06-01")
+    _ = lea.send(assemble(1, 2, 3, 10))
+    lea.send(add_to(1, 42, 2, day("2026-02-01")))
+    _ = lea.send(assemble(1, 2, 3, 2))
+    _ = lea.send(Server.batches.undo(1))
+    expect first_bin(lea) == "10 since 2026-06-01"
+    _ = lea.send(Server.batches.undo(2))
+    expect first_bin(lea) == "12 since 2026-02-01"
+  })
+}
+
+test "an undo leaves the date of a bin that gets nothing back" with scenarios {
+  play(() => {
+    lea = refilled_shelf()
+    if each(true, false) { recount_to(lea, 1, 2) } else { resize(lea, 1, 42.001) }
+    expect lea.send(Server.batches.undo(1)) == ["OR-1"] and first_bin(lea) == "2 since 2026-12-01"
   })
 }
 
