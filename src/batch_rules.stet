@@ -1,8 +1,10 @@
 // What State.rules asks of a change to a batch. The mutations don't call these, so that a slip in
 // one of them is caught here.
+import time
 import server/saved_state { Tx }
 import ../share/fit { Part }
-import ./rows { Batch, Draw, Event, Stamp }
+import ./bin_rules
+import ./rows { Batch, Draw, Event, SavedBin, Stamp }
 import ./state { State }
 
 // ## Recording
@@ -25,7 +27,7 @@ fn is_sound(before: State, after: State, number: Int, batch: Batch) -> Bool {
 }
 
 // Whether a new batch has its model's recipe, and one bin of each part from that model, at the
-// sizes that they have now. The Batch's own `where` then says that it's in range.
+// sizes and dates that they have now. The Batch's own `where` then says that it's in range.
 fn follows_recipe(db: State, batch: Batch) -> Bool {
   db.models.get(batch.model_id)?.recipe == batch.recipe
     and is_from(db, batch.model_id, :outer, batch.outer)
@@ -38,6 +40,7 @@ fn is_from(db: State, model_id: Int, part: Part, draw: Draw) -> Bool {
     and bin.model_id == model_id
     and bin.part == part
     and bin.size == draw.size
+    and draw.since == bin.since
 }
 
 fn takes_its_parts(before: State, after: State, batch: Batch) -> Bool {
@@ -59,39 +62,56 @@ pub fn old_ones_are_only_undone(before: State, after: State, tx: Tx, is_leader: 
     was.undone is none
       and (is_leader or was.recorded.user_id == tx.user_id)
       and new_batch == Batch { ..was, undone: Stamp { user_id: tx.user_id, at: tx.now } }
-      and gives_its_parts_back(before, after, number, was)
+      and gives_its_parts_back(before, after, tx, number, was)
   })
 }
 
-fn gives_its_parts_back(before: State, after: State, number: Int, batch: Batch) -> Bool {
-  is_given_back(before, after, number, batch.outer, batch.bearings)
-    and is_given_back(before, after, number, batch.inner, batch.bearings)
-    and is_given_back(before, after, number, batch.ball, batch.bearings * batch.recipe.balls)
+fn gives_its_parts_back(before: State, after: State, tx: Tx, number: Int, batch: Batch) -> Bool {
+  is_given_back(before, after, tx, number, batch.outer, batch.bearings)
+    and is_given_back(before, after, tx, number, batch.inner, batch.bearings)
+    and is_given_back(before, after, tx, number, batch.ball, batch.bearings * batch.recipe.balls)
 }
 
 // A bin that has been recounted or remeasured since the batch gets nothing back.
-fn is_given_back(before: State, after: State, number: Int, draw: Draw, pieces: Int) -> Bool {
+fn is_given_back(
+  before: State,
+  after: State,
+  tx: Tx,
+  number: Int,
+  draw: Draw,
+  pieces: Int,
+) -> Bool {
   bin = before.bins.get(draw.bin) else return false
   is_as_it_was = bin.recounted_after < number and bin.size == draw.size
   moved(before, after, draw.bin) == some(if is_as_it_was { pieces } else { 0 })
+    and after.bins.get(draw.bin)?.since
+      == (if is_as_it_was { date_with(bin, tx, number, draw) } else { bin.since })
+}
+
+// The date of a bin's oldest pieces, once it has these back. Someone's correction outranks theirs.
+fn date_with(bin: SavedBin, tx: Tx, number: Int, draw: Draw) -> time.Date {
+  theirs = draw.since else return bin.since
+  if bin.redated_after >= number or theirs > bin_rules.latest_date(tx) { return bin.since }
+  if bin.count == 0 { theirs } else { min(theirs, bin.since) }
 }
 
 // ## The other bins, and the history
 
-// Whether recording or undoing a batch changes only its three bins' counts, and writes only its own
-// lines. Each of those has to say how much its bin's count moved.
+// Whether a batch changes only its three bins' counts, and an undo only their counts and dates.
+// Each may write only its own lines, which have to say how much their bins' counts moved.
 pub fn touch_nothing_else(before: State, after: State) -> Bool {
   after.batches.all_changes(before.batches, (number, old_batch, new_batch) => {
     batch = new_batch else return false
     event: Event = if old_batch is none { :used(number) } else { :undone(number) }
-    changes_only_its_counts(before, after, batch) and writes_only(before, after, batch, event)
+    changes_only_its_bins(before, after, batch) and writes_only(before, after, batch, event)
   })
 }
 
-fn changes_only_its_counts(before: State, after: State, batch: Batch) -> Bool {
+fn changes_only_its_bins(before: State, after: State, batch: Batch) -> Bool {
   after.bins.all_changes(before.bins, (number, old_bin, new_bin) => {
     (some(was), some(bin)) = (old_bin, new_bin) else return false
-    draws_on(batch, number) and bin == rows.SavedBin { ..was, count: bin.count }
+    since = if batch.undone is none { was.since } else { bin.since }
+    draws_on(batch, number) and bin == SavedBin { ..was, count: bin.count, since }
   })
 }
 

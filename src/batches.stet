@@ -87,7 +87,7 @@ spec fn is_as_asked(batch: Batch, model_id: Int, assembly: Assembly) -> Bool {
     and batch.bearings == assembly.bearings
 }
 
-fn draw_on(bin: Bin) -> Draw { Draw { bin: bin.number, size: bin.size } }
+fn draw_on(bin: Bin) -> Draw { Draw { bin: bin.number, size: bin.size, since: bin.since } }
 
 fn check_can_make(recipe: Recipe, bins: Combination, bearings: Quantity) {
   claim succeeds

@@ -15,8 +15,10 @@ pub fn keep_model_and_part(before: State, after: State) -> Bool {
 }
 
 // No time zone is more than 14 hours ahead of UTC.
+pub fn latest_date(tx: Tx) -> time.Date { time.date(tx.now + 14h) }
+
 pub fn are_not_from_the_future(before: State, after: State, tx: Tx) -> Bool {
-  latest = time.date(tx.now + 14h)
+  latest = latest_date(tx)
   after.bins.all_new_values(before.bins, bin => bin.since, since => since <= latest)
 }
 
@@ -44,17 +46,27 @@ pub fn lines_are_true(before: State, after: State) -> Bool {
         and before.bins.get(entry.bin)?.since == old_since
         and bin.since == new_since
         and new_since != old_since
+        and bin.redated_after == after.batches.size()
       :used(_) | :undone(_) => true
     }
   })
 }
 
-// This and the next keep honest the two facts that decide what an undo gives back.
+// This and the next two keep honest the facts that decide what an undo gives back.
 pub fn are_marked_only_by_recounts(before: State, after: State) -> Bool {
   after.bins.all_changes(before.bins, (number, old_bin, new_bin) => {
     bin = new_bin else return true
     bin.recounted_after == (old_bin?.recounted_after else 0)
       or has_new_line(before, after, number, :recounted)
+  })
+}
+
+pub fn are_marked_only_by_new_dates(before: State, after: State) -> Bool {
+  after.bins.all_changes(before.bins, (number, old_bin, new_bin) => {
+    bin = new_bin else return true
+    was = old_bin else return bin.redated_after == 0
+    bin.redated_after == was.redated_after
+      or has_new_line(before, after, number, :redated(was.since, bin.since))
   })
 }
 
@@ -65,12 +77,14 @@ pub fn are_resized_only_with_a_line(before: State, after: State) -> Bool {
   })
 }
 
-// A bin's date decides its place in the plan. A top-up only makes it later if the bin was empty.
+// A bin's date decides its place in the plan. A top-up only makes it later if the bin was empty,
+// and batch_rules.stet says which date an undo leaves.
 pub fn are_redated_only_with_a_line(before: State, after: State) -> Bool {
   after.bins.all_changes(before.bins, (number, old_bin, new_bin) => {
     (some(was), some(bin)) = (old_bin, new_bin) else return true
     bin.since == was.since
       or has_new_line(before, after, number, :redated(was.since, bin.since))
+      or has_new_undo(before, after, number)
       or (has_new_line(before, after, number, :counted)
         and (was.count == 0 or bin.since < was.since))
   })
@@ -80,5 +94,12 @@ fn has_new_line(before: State, after: State, bin: Int, event: Event) -> Bool {
   after.history.total_change(
     before.history,
     entry => Int(entry.bin == bin and entry.event == event),
+  ) > 0
+}
+
+fn has_new_undo(before: State, after: State, bin: Int) -> Bool {
+  after.history.total_change(
+    before.history,
+    entry => Int(entry.bin == bin and entry.event is :undone(_)),
   ) > 0
 }

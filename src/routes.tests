@@ -30,6 +30,7 @@ type Actions = List<Action> where it.size <= 20
 data LedgerBin { model_id: Int, bin: Bin }
 
 // A recount crosses its bin off `owed`, which has each bin as it was, and the pieces that it gave.
+// `redated` has the bins whose dates have been corrected since.
 data LedgerBatch {
   bins: List<Int>,
   recipe: Recipe,
@@ -37,6 +38,7 @@ data LedgerBatch {
   is_leaders: Bool,
   is_undone: Bool = false,
   owed: List<(Bin, Int)>,
+  redated: List<Int> = [],
 }
 
 type Ledger {
@@ -107,7 +109,15 @@ fn Ledger.undo(edit self, member: TestClient, is_leader: Bool, number: Int) {
 
   batch.is_undone = true
   returned = batch.owed.filter(((was, _)) => @bins[was.number - 1].bin.size == was.size)
-  for (was, pieces) in returned { @bins[was.number - 1].bin.count += pieces }
+  for (was, pieces) in returned {
+    edit bin = @bins[was.number - 1].bin
+    if not batch.redated.has(bin.number) {
+      bin.since = if bin.count == 0 { was.since } else { min(bin.since, was.since) }
+    }
+
+    bin.count += pieces
+  }
+
   expect member.send(Server.batches.undo(number)).size == 3 - returned.size
 }
 
@@ -141,6 +151,10 @@ fn Ledger.act(edit self, lea: TestClient, ann: TestClient, action: Action) {
       was = Details { size: bin.size, since: bin.since, place: "" }
       details = Details { ..was, size: size_of(bin.part, step), since: days_ago(age) }
       _ = ann.send(Server.bins.correct(bin.number, Edit.of(was, details)))
+      if details.since != was.since {
+        for edit batch in @batches { batch.redated.push(bin.number) }
+      }
+
       bin = Bin { ..bin, size: details.size, since: details.since }
     }
     :record(is_leader, outer, inner, ball, bearings) =>
@@ -188,8 +202,7 @@ fn Ledger.compare(self, member: TestClient) {
     == @batches.map(batch => not batch.is_undone and not @fits_now(batch))
 }
 
-test "the server agrees with a plain ledger" (actions: Actions) with scenarios {
-  set_time_limit(2m)
+fn play_on_both(actions: [Action]) {
   play(() => {
     (lea, ann) = (leader_with_model(), joined("ann"))
     var ledger = Ledger {}
@@ -211,6 +224,35 @@ test "the server agrees with a plain ledger" (actions: Actions) with scenarios {
       expect ann.send(Server.bins.sheet(bin.number)).history[0].held == bin.count
     }
   })
+}
+
+test "the server agrees with a plain ledger" (actions: Actions) with scenarios {
+  set_time_limit(2m)
+  play_on_both(actions)
+}
+
+// The work above seldom empties a bin, refills it and then undoes a batch, so this all goes to
+// OR-1.
+type Chore = use_one | refill(age: Few) | redate(age: Few) | recount(count: Few) | undo(pick: Few)
+type Chores = List<Chore> where it.size <= 12
+
+test "the server agrees with the ledger on a bin that keeps running out" (chores: Chores)
+    with scenarios {
+  set_time_limit(2m)
+
+  // This empties OR-1, and leaves its partners enough for some more.
+  var actions: List<Action> = [:record(false, 0, 0, 0, 4), :top_up(1, 6, 3), :top_up(2, 6, 3)]
+  for chore in chores {
+    actions.push(match chore {
+      :use_one => :record(false, 0, 0, 0, 0)
+      :refill(age) => :top_up(0, 0, age)
+      :redate(age) => :correct(0, 0, age)
+      :recount(count) => :recount(0, count % 2)
+      :undo(pick) => :undo(true, pick)
+    })
+  }
+
+  play_on_both(actions + [:undo(true, 0), :undo(true, 1)])
 }
 
 // ## Screens that change under a member

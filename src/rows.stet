@@ -27,6 +27,7 @@ pub data SavedBin {
   since: time.Date,
   place: Place,
   recounted_after: Int = 0,  // the newest batch's number, when this was last recounted
+  redated_after: Int = 0,    // likewise, when its date was last corrected
 }
 
 pub fn SavedBin.shown(self, number: Int) -> Bin {
@@ -51,8 +52,9 @@ pub type Event =
 // One line of a bin's history. `change` is what it added to the count, and may be negative.
 pub data Entry { bin: Int, event: Event, change: Int, stamp: Stamp }
 
-// A bin that a batch drew on, with its size at the time.
-pub data Draw { bin: Int, size: PartSize }
+// A bin that a batch drew on, with its size and its date at the time. The first release kept no
+// date.
+pub data Draw { bin: Int, size: PartSize, since: time.Date? = none }
 
 // A batch keeps the sizes and the recipe that it was made to, since those can be changed later.
 pub data Batch {

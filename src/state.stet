@@ -81,6 +81,12 @@ pub State is saved_state.Stored {
     )
     proved require kept_marks
 
+    kept_date_marks = tx.keeps_rule(
+      "only a corrected date marks a bin as redated",
+      bin_rules.are_marked_only_by_new_dates(before, after),
+    )
+    proved require kept_date_marks
+
     kept_sizes = tx.keeps_rule(
       "a bin's size only changes with a line in its history",
       bin_rules.are_resized_only_with_a_line(before, after),
@@ -106,7 +112,7 @@ pub State is saved_state.Stored {
     proved require kept_only_undone
 
     kept_nothing_else = tx.keeps_rule(
-      "a batch changes its three bins' counts, and nothing else",
+      "a batch changes its three bins' counts, its undo their dates too, and nothing else",
       batch_rules.touch_nothing_else(before, after),
     )
     proved require kept_nothing_else

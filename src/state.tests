@@ -185,9 +185,14 @@ fn set_date(edit db: State, number: Int, age: Int) {
   _ = db.bins.update(number, bin => { bin.since = days_ago(age) })
 }
 
+fn set_date_mark(edit db: State, number: Int, mark: Int) {
+  _ = db.bins.update(number, bin => { bin.redated_after = mark })
+}
+
 fn force_redate(edit db: State, number: Int, age: Int) {
   was = db.bins.get(number) else panic("there's such a bin")
   set_date(edit db, number, age)
+  set_date_mark(edit db, number, db.batches.size())
   force_entry(edit db, "ann", number, :redated(was.since, days_ago(age)), 0)
 }
 
@@ -220,8 +225,24 @@ test "a line that corrects a date has the old one and the new, and moves no piec
   (age, old_age, new_age, change) = each((9, 1, 9, 0), (9, 0, 8, 0), (9, 0, 9, -5), (0, 0, 0, 0))
   expect broken_by("ann", db => {
     set_date(edit db, 1, age)
+    set_date_mark(edit db, 1, 1)
     force_entry(edit db, "ann", 1, :redated(days_ago(old_age), days_ago(new_age)), change)
   }).contains("does what it says")
+}
+
+test "a corrected date marks its bin with the newest batch, and nothing else marks it" {
+  mark = each(0, 2)
+  expect broken_by("ann", db => {
+    force_redate(edit db, 1, 9)
+    set_date_mark(edit db, 1, mark)
+  }).contains("does what it says")
+
+  marked = each(1, 5)
+  expect broken_by("ann", db => {
+    add_bin(edit db, :ball, 8)
+    force_redate(edit db, 2, 9)
+    set_date_mark(edit db, marked, 1)
+  }).contains("only a corrected date marks")
 }
 
 test "a bin's count is the sum of its history" {
@@ -233,9 +254,9 @@ test "a bin's count is the sum of its history" {
 // Ann's batch of two bearings, from bins 1, 2 and 3.
 const batch = Batch {
   model_id: 1,
-  outer: Draw { bin: 1, size: 42 },
-  inner: Draw { bin: 2, size: 25.99 },
-  ball: Draw { bin: 3, size: 8 },
+  outer: Draw { bin: 1, size: 42, since: days_ago(0) },
+  inner: Draw { bin: 2, size: 25.99, since: days_ago(0) },
+  ball: Draw { bin: 3, size: 8, since: days_ago(0) },
   recipe: model.recipe,
   bearings: 2,
   note: "",
@@ -263,8 +284,10 @@ test "a batch takes its rings and balls together" {
 test "a batch has its model's recipe and bins, and its recorder's name" {
   forged = each(
     Batch { ..batch, recipe: Recipe { ..model.recipe, loosest: 99 } },
-    Batch { ..batch, inner: Draw { bin: 2, size: 25.991 } },
-    Batch { ..batch, ball: Draw { bin: 4, size: 8 } },
+    Batch { ..batch, inner: Draw { ..batch.inner, size: 25.991 } },
+    Batch { ..batch, outer: Draw { ..batch.outer, since: days_ago(1) } },
+    Batch { ..batch, outer: Draw { ..batch.outer, since: none } },
+    Batch { ..batch, ball: Draw { ..batch.ball, bin: 4 } },
     Batch { ..batch, recorded: stamp_of("bo") },
     Batch { ..batch, recorded: Stamp { user_id: "ann", at: Moment.epoch() + 1h } },
     Batch { ..batch, undone: stamp_of("ann") },
@@ -279,7 +302,7 @@ test "pieces are only used by a batch that's recorded" {
 }
 
 fn force_undo(edit db: State, user_id: Str, given: [Int] = [2, 2, 16]) {
-  db.batches.put(1, Batch { ..batch, undone: stamp_of(user_id) })
+  _ = db.batches.update(1, saved => { saved.undone = stamp_of(user_id) })
   for i, pieces in given { force_entry(edit db, user_id, i + 1, :undone(1), pieces) }
 }
 
@@ -355,4 +378,54 @@ test "an undo gives nothing to a bin that has been recounted or remeasured, and 
   expect broken_from(changed, "ann", db => force_undo(edit db, "ann", [0, 2, 16])) == ""
   given = each([2, 2, 16], [0, 0, 16])
   expect broken_from(changed, "ann", db => force_undo(edit db, "ann", given)).contains("undone")
+}
+
+// What has happened to bin 1 since the batch took its rings, which were 5 days old.
+type Since = nothing | emptied | recounted | redated | upgraded | clock_set_back
+
+// The bin is now `age` days old.
+table age_after_undo(since: Since, age: Int) -> Int {
+  :nothing             | 9 => 9
+  :nothing or :emptied | _ => 5
+  _                    | _ => age
+}
+
+test "an undo leaves its bin with just the one date that's right" {
+  (since, age, tried) = (each(Since.all), each(1, 9), each(0, 1, 5, 9))
+  var before = sample_state()
+  theirs: time.Date? = match since {
+    :upgraded => none
+    :clock_set_back => days_ago(-3)
+    else => days_ago(5)
+  }
+
+  before.batches.put(1, Batch { ..batch, outer: Draw { ..batch.outer, since: theirs } })
+  set_date(edit before, 1, age)
+  if since is :emptied | :clock_set_back { force_entry(edit before, "ann", 1, :used(1), -98) }
+  if since is :recounted { set_mark(edit before, 1, 1) }
+  if since is :redated { set_date_mark(edit before, 1, 1) }
+  broken = broken_from(before, "ann", db => {
+    force_undo(edit db, "ann", [if since is :recounted { 0 } else { 2 }, 2, 16])
+    set_date(edit db, 1, tried)
+  })
+
+  expect if tried == age_after_undo(since, age) {
+    broken == ""
+  } else {
+    broken.contains("being undone")
+  }
+}
+
+test "recording a batch changes no date, and undoing it no other bin's" {
+  number = each(1, 4)
+  expect broken_by("ann", db => {
+    force_batch(edit db, "ann", batch)
+    set_date(edit db, number, 9)
+  }).contains("date only changes with a line")
+
+  expect broken_by("ann", db => {
+    force_undo(edit db, "ann")
+    set_date(edit db, 4, 9)
+    force_entry(edit db, "ann", 4, :undone(1), 0)
+  }).contains("and nothing else")
 }
