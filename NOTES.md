@@ -2,7 +2,6 @@
 
 ## Open questions
 - **Should a mistaken bin of balls sway the advice?** An empty bin still shows which sizes a model takes, so one that was mistyped and then recounted to zero can move the middle size, and hide a grade that would help. With one bin of 8 mm balls, an emptied one of 80 mm takes away the advice to order 8.005. Correcting its size mends that. The leader could set each model's usual ball instead.
-- **Should an undo give a bin its age back?** If a mistaken batch empties a January bin, and one ring is added in March before the undo, then all of its rings count as March's, and younger bins go first. Correcting its date mends that. A batch could keep its bins' dates instead, and an undo restore them.
 - **Should a batch's number of bearings be correctable?** Now it's undone and recorded again. If one of its bins was recounted in between, the undo gives that bin nothing, and the new batch takes from it again, so it's short until the next recount. The undo names the bin, but doesn't say to recount it. A bin whose size was corrected is left short too.
 - **Should a search for a bin's batches match only that bin?** It matches parts of words, so OR-1 also finds OR-12's.
 
@@ -22,13 +21,13 @@ The plan:
 
 The records:
 - A batch takes its outer rings, inner rings and balls together or not at all, even when two members draw on one bin. No bin goes below zero.
-- Recording or undoing a batch changes its three bins' counts, and nothing else about any bin.
+- Recording or undoing a batch changes its three bins' counts, and nothing else about any bin. The one exception is that the pieces an undo gives back bring their date.
 - No batch is recorded outside its model's range, or from another model's bins.
 - No bearing counts as rescued while its bins' present sizes put it outside the range that it was made to.
 - A recorded batch is never rewritten or removed. It can be undone, once.
 - Pieces are only added to a bin at the size that their member saw.
 - A bin's count is the sum of its history, which is never rewritten. Each line does what it says, and every recount and change of size has one.
-- A bin's date changes only by a top-up, or with a line in its history.
+- A bin's date changes only by a top-up, by an undo, or with a line in its history.
 - Nobody counts, records or undoes in someone else's name.
 
 ## Other rules
@@ -37,7 +36,8 @@ The records:
 - Age wins over the total, even where other pairs would rescue more. A member may record any other combination that's in range.
 - Every piece in a bin is taken to be exactly its size, so a leader who wants to allow for the gauge's error has to narrow the range.
 - A bin belongs to one model, and one bearing's balls all come from one bin.
-- A bin is as old as the oldest pieces that were counted into it since it was last empty. A recount or an undo leaves its date alone. No bin is dated later than today, in the time zone that's furthest ahead.
+- A bin is as old as the oldest pieces that were counted into it since it was last empty. A recount leaves its date alone. No bin is dated later than today, in the time zone that's furthest ahead.
+- Pieces that an undo gives back come with the date that their bin had when the batch was recorded. As with a top-up, an empty bin takes that date, and any other takes the earlier of the two. The date stays if the bin gets nothing back, if someone has corrected its date since the batch, or if the batch is from before batches kept dates. It also stays if the server's clock has been set back to before the pieces' date.
 - The line for a corrected date has who, when, and the old and new dates. It moves no pieces, and doesn't stop anyone's recount.
 - Bins and models are never removed. A bin that was added by mistake is recounted to zero, and empty bins are hidden unless someone asks for them.
 - A recount is stopped once if the bin's pieces or size have changed since its member opened the bin's screen, and a top-up if its size has. So is a batch, if the acceptable looseness or the balls per bearing have changed since they opened the plan.

@@ -25,8 +25,8 @@ It shows these of the batches that have been made:
 
 It shows these of every change that the server can save, and they're checked again as each is saved:
 - A new batch takes exactly its outer rings, inner rings and balls from three of its model's bins, in the same change. That change does nothing else to any bin.
-- A batch is never removed, and only changes by being undone, once, by its recorder or a leader. That gives its pieces back, apart from those of a bin that's marked as recounted since, or now has another size, and it does nothing else to any bin.
-- Every recount marks its bin, and nothing else does. A bin's size only changes with a line in its history, and its date only by a top-up, or with a line that has the old and new dates.
+- A batch is never removed, and only changes by being undone, once, by its recorder or a leader. That gives its pieces back, apart from those of a bin that's marked as recounted since, or now has another size. They come with the date that their bin had when the batch was recorded, on the terms in NOTES.md, and the undo does nothing else to any bin.
+- Every recount and every corrected date marks its bin, each in its own way, and nothing else does. A bin's size only changes with a line in its history, and its date only by a top-up, by an undo, or with a line that has the old and new dates.
 - A bin's count is the sum of its history. That's only ever added to, in one's own name.
 - A line of history only uses pieces or gives them back as its batch is recorded or undone. One that counts pieces in adds some, and one that corrects a size or a date moves none.
 - A bin keeps its model and its part, and is never given a date in the future.

@@ -146,6 +146,16 @@ fn give_back(edit db: State, edit tx: Tx, number: Int, draw: Draw, pieces: Int) 
   bin = access.bin(db, draw.bin)
   count_stays = bin.recounted_after >= number or bin.size != draw.size
   returned = if count_stays { 0 } else { pieces }
+
+  // The pieces bring their date, unless someone has corrected the bin's since. Theirs is only in
+  // the future if the server's clock has been set back.
+  if draw.since is some(since)
+      and not count_stays
+      and bin.redated_after < number
+      and not stock.is_future(since, tx.now) {
+    stock.take_date(edit db, draw.bin, since)
+  }
+
   stock.move_pieces(edit db, edit tx, draw.bin, :undone(number), returned)
   if count_stays { fit.bin_label(bin.part, draw.bin) } else { none }
 }

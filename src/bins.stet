@@ -126,14 +126,13 @@ export mutation top_up(
   }
 
   number = seen.value.number
-  var bin = access.bin(db, number)
+  bin = access.bin(db, number)
   seen.check_unchanged(
     Marking { number, size: bin.size },
     message: "Someone has changed this bin's size. Check that yours match, and add them again.",
   )
   check_not_future(since, tx.now)
-  if bin.count == 0 or since < bin.since { bin.since = since }
-  db.bins.put(number, bin)
+  stock.take_date(edit db, number, since)
   stock.move_pieces(edit db, edit tx, number, :counted, count)
 }
 
@@ -174,9 +173,8 @@ export mutation correct(
   Details { size, since, place }
 }
 
-// The server doesn't know the plant's time zone, so it allows for the one that's furthest ahead.
 fn check_not_future(since: time.Date, now: Moment) {
-  if since > time.date(now + 14h) {
+  if stock.is_future(since, now) {
     fail calls.invalid("That day hasn't come yet.", field: "since")
   }
 }

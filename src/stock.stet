@@ -1,4 +1,5 @@
 // The one way to change what a bin holds, which also writes its history.
+import time
 import server/saved_state { Tx }
 import ./access
 import ./rows { Entry, Event, Stamp }
@@ -13,3 +14,13 @@ pub fn move_pieces(edit db: State, edit tx: Tx, number: Int, event: Event, chang
   db.bins.put(number, bin)
   db.history.insert((number, tx.new_id()), Entry { bin: number, event, change, stamp: stamp(tx) })
 }
+
+// A bin is as old as its oldest pieces, so call this before adding some from that day.
+pub fn take_date(edit db: State, number: Int, since: time.Date) {
+  var bin = access.bin(db, number)
+  if bin.count == 0 or since < bin.since { bin.since = since }
+  db.bins.put(number, bin)
+}
+
+// The server doesn't know the plant's time zone, so it allows for the one that's furthest ahead.
+pub fn is_future(day: time.Date, now: Moment) -> Bool { day > time.date(now + 14h) }
