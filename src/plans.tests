@@ -1,6 +1,7 @@
 import test_tabs { BrowserTab, css }
 import server/scenarios { TestClient, becomes_true }
 import ./account { joined }
+import ./batches { assemble }
 import ./bins { column, count_in, recount_to }
 import ./main { play }
 import ./models { leader_with_model, set_recipe }
@@ -116,6 +117,29 @@ test "balls that have run out are advised again" with scenarios, test_tabs {
     expect tab.is_visible(
       "After this plan, 24 balls of 8.000 mm would rescue 3 more bearings from these rings."
     )
+  })
+}
+
+test "a mistyped bin of balls doesn't hide the advice, once it's recounted to zero" with scenarios {
+  play(() => {
+    lea = leader_with_model()
+    _ = (
+      count_in(lea, :outer, 42, 10),
+      count_in(lea, :inner, 25.975, 10),
+      count_in(lea, :ball, 8, 8),
+    )
+    recount_to(lea, count_in(lea, :ball, 80, 800), 0)
+    expect lea.send(Server.plans.sheet(1)).advice == Advice { size: 8.003, balls: 80, bearings: 10 }
+
+    // B-3 is now empty too, but a batch has drawn on it.
+    _ = lea.send(assemble(1, count_in(lea, :inner, 25.99, 1), 3, 1))
+    expect lea.send(Server.plans.sheet(1)).advice == Advice { size: 8.003, balls: 72, bearings: 9 }
+
+    // And that still counts once it's undone.
+    recount_to(lea, 3, 0)
+    recount_to(lea, 5, 0)
+    _ = lea.send(Server.batches.undo(1))
+    expect lea.send(Server.plans.sheet(1)).advice == Advice { size: 8.003, balls: 80, bearings: 10 }
   })
 }
 
