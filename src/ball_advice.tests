@@ -1,4 +1,4 @@
-import ../share/fit { Recipe }
+import ../share/fit { Part, Recipe }
 import ./planner { Dials, Tray, after_assembling, bin_of, one_at_a_time, stock_of }
 
 fn advice_for(bins: [Bin]) -> Advice? {
@@ -87,4 +87,19 @@ test "the advised balls rescue just what's promised, and are the best grade" (
     tied = tried.filter(it => rescued_by(recipe, left, it, 1_000_000) == bearings)
     expect tied.min_by(it => (not stocked.has(it), (it - middle).units.abs(), it)) == size
   }
+}
+
+// Their sizes are still tried, so the advice may move to one of those.
+test "no emptied mistakes make the advice worse" (trays: List<Tray>, mistyped: List<PartSize>) {
+  // These rings need balls of 8.003 to 8.010, so that there's usually something to advise.
+  var bins = stock_of(planner.usual, trays)
+  for (part, size) in [(Part.outer, PartSize(42)), (:inner, 25.975), (:ball, 8)] {
+    bins.push(bin_of(bins.size + 1, part, size, 8))
+  }
+
+  without = advice_for(bins)
+  for size in mistyped { bins.push(bin_of(bins.size + 1, :ball, size, 0)) }
+  advice = advice_for(bins)
+  expect (advice?.bearings else 0) >= (without?.bearings else 0)
+  expect advice == without or (advice is some(other) and mistyped.has(other.size))
 }
