@@ -1,7 +1,6 @@
 # Notes
 
 ## Open questions
-- **Should a mistaken bin of balls sway the advice?** An empty bin still shows which sizes a model takes, so one that was mistyped and then recounted to zero can move the middle size, and hide a grade that would help. With one bin of 8 mm balls, an emptied one of 80 mm takes away the advice to order 8.005. Correcting its size mends that. The leader could set each model's usual ball instead.
 - **Should a batch's number of bearings be correctable?** Now it's undone and recorded again. If one of its bins was recounted in between, the undo gives that bin nothing, and the new batch takes from it again, so it's short until the next recount. The undo names the bin, but doesn't say to recount it. A bin whose size was corrected is left short too.
 - **Should a search for a bin's batches match only that bin?** It matches parts of words, so OR-1 also finds OR-12's.
 
@@ -44,7 +43,7 @@ The records:
 - A batch keeps the sizes and the settings that it was made to. Unless it's undone, it's out of range whenever its three bins' present sizes give a looseness outside that range. The list then marks it, and shows its recorded and its present looseness. No pieces move.
 - Whoever saves a new size is told which of that bin's batches are now out of range, if any, and how many bearings that is. The message stays until it's dismissed.
 - An undo gives nothing back to a bin that has been recounted since, or now has another size, and says so.
-- The advice on balls tries each size that the model has stocked, and each whole micron up to 10 either side of its middle bin of balls, by size. Of two middle bins, that's the larger. A tie goes to a stocked size, then to the nearest to that middle bin's, and then to the smaller. It counts on the plan being assembled first, since new balls can change the plan.
+- The advice on balls tries each size that the model has stocked, and each whole micron up to 10 either side of its middle bin of balls, by size. That's chosen from the bins that hold balls or that any batch, undone or not, has drawn on, and from them all only if there are none. Of two middle bins, it's the larger. A tie goes to a stocked size, then to the nearest to that middle bin's, and then to the smaller. It counts on the plan being assembled first, since new balls can change the plan.
 - An archived model is listed apart, and its plan is left out of the overview's totals. It still works, and its batches still count as rescued, as the example's do until they're undone.
 - The overview's weeks run from Monday, in UTC.
 - No model can be given another's name, whatever the case, the spacing or any characters that can't be seen, so 6204 ZZ and 6204zz are one name.

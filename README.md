@@ -46,7 +46,7 @@ The proofs say nothing of a call that panics or runs out of time, which saves no
 
 ## What's only tested
 - All that the page does with a plan: its words, its totals and its drawings. Also the overview's other figures, which weeks it shows, the list of batches with its marks, and the warning after a new size.
-- That no other grade within reach would rescue more than the advised one, and which wins a tie. Also the order of the rings with no partner, and which bin of balls is named beside them.
+- Which bin of balls the advice takes for the middle one, that no other grade within reach would rescue more than the advised one, and which wins a tie. Also the order of the rings with no partner, and which bin of balls is named beside them.
 - That assembling one line leaves the others alone.
 - That a correction saves the details that were asked for, refusing a late recount, and that models' names differ. src/routes.tests runs generated work on the server and on a plain ledger, and compares their bins, plans and figures.
 - That the page tells the server what its member really saw, so that a change while they were at the bench stops their top-up, recount or batch.

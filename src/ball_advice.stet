@@ -11,7 +11,8 @@ pub data Advice { size: PartSize, balls: Int, bearings: Int }
 const reach = 10
 
 // `bins` is all of the model's, since an emptied bin of balls still shows what sizes it takes.
-pub fn best_order(plan: Plan, bins: [Bin]) -> Advice? {
+// `drawn_on` has the numbers of those that any batch has drawn on.
+pub fn best_order(plan: Plan, bins: [Bin], drawn_on: Set<Int>) -> Advice? {
   // Nobody orders balls for bearings that can't be made.
   claim if result is some(advice) { keeps_its_promise(plan.recipe, bins, plan.lines, advice) }
 
@@ -23,7 +24,7 @@ pub fn best_order(plan: Plan, bins: [Bin]) -> Advice? {
   }
 
   known = bins.filter(bin => bin.part is :ball).sorted_by(bin => bin.size)
-  usual = try known.get(known.size / 2)
+  usual = try middle_bin(known, drawn_on)
   rings = rings_left(plan, bins)
   plenty = rings.sum(bin => Int(bin.count)) * plan.recipe.balls
   prove rings.is_empty() or plenty >= plan.recipe.balls
@@ -57,6 +58,12 @@ pub fn best_order(plan: Plan, bins: [Bin]) -> Advice? {
 
   prove best is not none or every size in sizes { is_no_use(plan.recipe, bins, plan.lines, size) }
   best
+}
+
+// `balls` is in order of size. An empty bin that no batch has drawn on may have been mistyped.
+fn middle_bin(balls: [Bin], drawn_on: Set<Int>) -> Bin? {
+  real = balls.filter(bin => bin.count > 0 or drawn_on.has(bin.number))
+  if real.is_empty() { balls.get(balls.size / 2) } else { real.get(real.size / 2) }
 }
 
 // The bins of rings as they'd be once the plan was assembled, apart from the empty ones.

@@ -1,8 +1,8 @@
 import ../share/fit { Part, Recipe }
-import ./planner { Dials, Tray, after_assembling, bin_of, one_at_a_time, stock_of }
+import ./planner { Dials, Few, Tray, after_assembling, bin_of, one_at_a_time, stock_of }
 
 fn advice_for(bins: [Bin]) -> Advice? {
-  best_order(planner.make(Recipe { tightest: 5, loosest: 20, balls: 8 }, bins), bins)
+  best_order(planner.make(Recipe { tightest: 5, loosest: 20, balls: 8 }, bins), bins, Set())
 }
 
 test "the nearest grade that rescues the most is advised" {
@@ -62,19 +62,25 @@ fn rescued_by(recipe: Recipe, shelf: [Bin], size: PartSize, balls: Size) -> Int 
 test "the advised balls rescue just what's promised, and are the best grade" (
   dials: Dials,
   trays: List<Tray>,
+  drawn_on: List<Few>,
 ) {
   recipe = each(planner.usual, dials.recipe())
   bins = stock_of(recipe, trays)
   plan = planner.make(recipe, bins.filter(bin => bin.count > 0))
-  (advice, left) = (best_order(plan, bins), after_assembling(plan, bins))
+  drawn = Set.of(drawn_on.map(few => few + 1))
+  (advice, left) = (best_order(plan, bins, drawn), after_assembling(plan, bins))
   if advice is some(Advice { size, balls, bearings }) {
     expect rescued_by(recipe, left, size, balls) == bearings
     expect rescued_by(recipe, left, size, balls - 1) == bearings - 1
   }
 
-  stocked = bins.filter(bin => bin.part is :ball).map(bin => bin.size).sorted()
+  ball_bins = bins.filter(bin => bin.part is :ball)
+  stocked = ball_bins.map(bin => bin.size).sorted()
+  var trusted =
+    ball_bins.filter(bin => bin.count > 0 or drawn.has(bin.number)).map(bin => bin.size).sorted()
+  if trusted.is_empty() { trusted = stocked }
   var tried = copy stocked
-  if stocked.get(stocked.size / 2) is some(middle) {
+  if trusted.get(trusted.size / 2) is some(middle) {
     for microns in -10..=10 { tried.push(middle + Millimeters.units(10 * microns)) }
   }
 
@@ -83,7 +89,7 @@ test "the advised balls rescue just what's promised, and are the best grade" (
 
   // A tie goes to a stocked size, then to the nearest, and then to the smaller.
   if advice is some(Advice { size, bearings, .. }) {
-    middle = stocked[stocked.size / 2]
+    middle = trusted[trusted.size / 2]
     tied = tried.filter(it => rescued_by(recipe, left, it, 1_000_000) == bearings)
     expect tied.min_by(it => (not stocked.has(it), (it - middle).units.abs(), it)) == size
   }

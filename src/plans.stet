@@ -72,12 +72,13 @@ export query sheet(_: User, db: State, model_id: Int) -> PlanSheet {
     asks_no_more_than_is_saved(db, model_id, recipe, stock, plan.lines, number)
   }
 
+  bins = access.bins_of(db, model_id)
   PlanSheet {
     recipe,
     stock,
     lines: plan.lines,
     bearings: plan.bearings(),
     unpaired: leftovers.unpaired(plan, stock),
-    advice: ball_advice.best_order(plan, access.bins_of(db, model_id)),
+    advice: ball_advice.best_order(plan, bins, access.drawn_on(db, bins)),
   }
 }
