@@ -66,6 +66,25 @@ test "an undo says which bin got nothing back" with scenarios, test_tabs {
   })
 }
 
+test "the question before an undo names the bin that gets nothing back, and says to recount it"
+    with scenarios, test_tabs {
+  play(() => {
+    lea = three_bins(25, 25)
+    _ = lea.send(assemble(1, 2, 3, 10))
+    recount_to(lea, 1, 17)
+    tab = lea.open_tab("/models/1/batches")
+    tab.click("Undo batch 1")
+    expect tab.texts(css("dialog p")) == [
+      "This is for a batch that was recorded by mistake. Nothing will be added to OR-1, because of a later recount or a new size. Recount it after recording any replacement batch. The rest of the pieces for 10 bearings go back.",
+    ]
+    tab.click("Undo batch")
+    expect counts(lea) == [17, 25, 800]
+    expect warnings(tab) == [
+      "Batch 1 is undone. Nothing was added to OR-1, because of a later recount or a new size. Recount it after recording any replacement batch.",
+    ]
+  })
+}
+
 test "a member undoes their own batch, and isn't offered anyone else's" with scenarios, test_tabs {
   play(() => {
     (lea, ann) = (stocked_shelf(), joined("ann"))
