@@ -4,7 +4,7 @@ import test_tabs { BrowserTab, css }
 import server/scenarios { TestClient, wait }
 import ./account { joined }
 import ./batches { Assembly, assemble }
-import ./bins { Details, column, counts, recount_to, resize, three_bins }
+import ./bins { Details, column, counts, recount_to, redate, resize, three_bins }
 import ./main { play }
 import ./models { set_recipe, usual }
 import ./plans { stocked_shelf }
@@ -82,6 +82,38 @@ test "the question before an undo names the bin that gets nothing back, and says
     expect warnings(tab) == [
       "Batch 1 is undone. Nothing was added to OR-1, because of a later recount or a new size. Recount it after recording any replacement batch.",
     ]
+  })
+}
+
+// The screen is open from before the bins change.
+test "an undo's question and message name just the bins whose counts then stay as they were"
+    with scenarios, test_tabs {
+  set_time_limit(2m)
+  play(() => {
+    lea = three_bins()
+    _ = lea.send(assemble(1, 2, 3, 10))
+    tab = lea.open_tab("/models/1/batches")
+    shelf = lea.send(Server.bins.list(1))
+    for bin in shelf {
+      match each(0..3) {
+        0 => redate(lea, bin.number, "2026-02-01")
+        1 => recount_to(lea, bin.number, 17)
+        else => resize(lea, bin.number, bin.size + 0.001)
+      }
+    }
+
+    before = counts(lea)
+    tab.click("Undo batch 1")
+    question = tab.texts(css("dialog p"))[0]
+    tab.click("Undo batch")
+    after = counts(lea)
+    stays = [0, 1, 2].map(i => after[i] == before[i])
+    for text in [question, tab.texts(css(".toast"))[0]] {
+      expect shelf.map(bin => text.contains(bin.label())) == stays
+      expect text.contains("after recording any replacement") == stays.has(true)
+    }
+
+    expect question.contains("go back") == stays.has(false)
   })
 }
 
