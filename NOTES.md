@@ -1,7 +1,6 @@
 # Notes
 
 ## Open questions
-- **Should a batch's number of bearings be correctable?** Now it's undone and recorded again. If one of its bins was recounted in between, the undo gives that bin nothing, and the new batch takes from it again, so it's short until the next recount. The undo names the bin, but doesn't say to recount it. A bin whose size was corrected is left short too.
 - **Should a search for a bin's batches match only that bin?** It matches parts of words, so OR-1 also finds OR-12's.
 
 ## Rules that always hold
@@ -42,7 +41,7 @@ The records:
 - A recount is stopped once if the bin's pieces or size have changed since its member opened the bin's screen, and a top-up if its size has. So is a batch, if the acceptable looseness or the balls per bearing have changed since they opened the plan.
 - A batch keeps the sizes and the settings that it was made to. Unless it's undone, it's out of range whenever its three bins' present sizes give a looseness outside that range. The list then marks it, and shows its recorded and its present looseness. No pieces move.
 - Whoever saves a new size is told which of that bin's batches are now out of range, if any, and how many bearings that is. The message stays until it's dismissed.
-- An undo gives nothing back to a bin that has been recounted since, or now has another size, and says so.
+- An undo gives nothing back to a bin that has been recounted since, or now has another size. The question before it names each such bin, as they stand when Undo is pressed, and says to recount it after recording any replacement. The message afterwards says the same of each bin that got nothing.
 - The advice on balls tries each size that the model has stocked, and each whole micron up to 10 either side of its middle bin of balls, by size. That's chosen from the bins that hold balls or that any batch, undone or not, has drawn on, and from them all only if there are none. Of two middle bins, it's the larger. A tie goes to a stocked size, then to the nearest to that middle bin's, and then to the smaller. It counts on the plan being assembled first, since new balls can change the plan.
 - An archived model is listed apart, and its plan is left out of the overview's totals. It still works, and its batches still count as rescued, as the example's do until they're undone.
 - The overview's weeks run from Monday, in UTC.

@@ -8,6 +8,8 @@ Open http://127.0.0.1:8081, sign in, and add a model or press "Load an example".
 
 A change of a bin's size always means that the bin was mismeasured, and pieces of another size get a new bin. So the batches that were made from it are checked again. Any that are now out of range are marked, and don't count as rescued unless later corrections bring them back.
 
+A mistaken batch is undone, and then recorded again. The app can't know that one batch replaces another. A bin that was recounted or given another size in between gets nothing back, but the replacement still takes from it, so its count is left short. Recount it after recording the replacement. The undo names each such bin.
+
 An admin can do all that a leader can, and can demote or disable any other admin. [NOTES.md](NOTES.md) has the rules, and the questions that the brief left open.
 
 ## What's proved
@@ -45,7 +47,7 @@ The proofs say nothing of a call that panics or runs out of time, which saves no
 - Only a leader or an admin can set someone else's name.
 
 ## What's only tested
-- All that the page does with a plan: its words, its totals and its drawings. Also the overview's other figures, which weeks it shows, the list of batches with its marks, and the warning after a new size.
+- All that the page does with a plan: its words, its totals and its drawings. Also the overview's other figures, which weeks it shows, the list of batches with its marks, the warning after a new size, and which bins an undo names.
 - Which bin of balls the advice takes for the middle one, that no other grade within reach would rescue more than the advised one, and which wins a tie. Also the order of the rings with no partner, and which bin of balls is named beside them.
 - That assembling one line leaves the others alone.
 - That a correction saves the details that were asked for, refusing a late recount, and that models' names differ. src/routes.tests runs generated work on the server and on a plain ledger, and compares their bins, plans and figures.

@@ -18,6 +18,10 @@ pub fn bin(db: State, number: Int) -> SavedBin {
   db.bins.get(number) else fail calls.not_found("There's no such bin.")
 }
 
+pub fn batch(db: State, number: Int) -> Batch {
+  db.batches.get(number) else fail calls.not_found("There's no such batch.")
+}
+
 // All of a model's bins, including the empty ones.
 pub fn bins_of(db: State, model_id: Int) -> List<Bin> {
   claim lists_bins(db, model_id, result, 0)
@@ -86,7 +90,7 @@ pub fn undo_refusal(user_id: Str, rank: Int, batch: Batch) -> Str? {
 }
 
 pub fn batch_to_undo(db: State, tx: Tx, number: Int) -> Batch {
-  batch = db.batches.get(number) else fail calls.not_found("There's no such batch.")
-  if undo_refusal(tx.user_id, tx.role, batch) is some(reason) { fail calls.forbidden(reason) }
-  batch
+  saved = batch(db, number)
+  if undo_refusal(tx.user_id, tx.role, saved) is some(reason) { fail calls.forbidden(reason) }
+  saved
 }

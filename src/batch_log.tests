@@ -117,6 +117,19 @@ test "an undo's question and message name just the bins whose counts then stay a
   })
 }
 
+test "the message after an undo names a bin that was recounted while the question was open"
+    with scenarios, test_tabs {
+  play(() => {
+    lea = three_bins()
+    _ = lea.send(assemble(1, 2, 3, 10))
+    tab = lea.open_tab("/models/1/batches")
+    tab.click("Undo batch 1")
+    recount_to(joined("ann"), 2, 22)
+    tab.click("Undo batch")
+    expect counts(lea) == [30, 22, 800] and warnings(tab)[0].contains("Nothing was added to IR-2,")
+  })
+}
+
 test "a member undoes their own batch, and isn't offered anyone else's" with scenarios, test_tabs {
   play(() => {
     (lea, ann) = (stocked_shelf(), joined("ann"))

@@ -5,7 +5,7 @@ import ../share/fit { Bin, Combination, Part, Quantity, Recipe }
 import ../share/wording
 import ./access
 import ./roles { Role }
-import ./rows { Batch, Draw }
+import ./rows { Batch, Draw, SavedBin }
 import ./state { State }
 import ./stock
 
@@ -114,6 +114,11 @@ fn check_holds(bin: Bin, needed: Int) {
   )
 }
 
+// The labels of the bins that would get nothing back, for the question before an undo.
+export query left_out_of_undo(_: User, db: State, number: Int) -> List<Text> {
+  left_out(db, number, access.batch(db, number))
+}
+
 // Returns the labels of the bins whose counts stayed as they were.
 export mutation undo(_: User, edit db: State, edit tx: Tx, number: Int) -> List<Text> {
   claim succeeds == may_be_undone(old db, old tx.user_id, old tx.role, number)
@@ -122,11 +127,12 @@ export mutation undo(_: User, edit db: State, edit tx: Tx, number: Int) -> List<
   }
 
   batch = access.batch_to_undo(db, tx, number)
+  labels = left_out(db, number, batch)
   db.batches.put(number, Batch { ..batch, undone: stock.stamp(tx) })
-  outer = give_back(edit db, edit tx, number, batch.outer, batch.bearings)
-  inner = give_back(edit db, edit tx, number, batch.inner, batch.bearings)
-  ball = give_back(edit db, edit tx, number, batch.ball, batch.balls())
-  [outer, inner, ball].filter_map(label => label)
+  give_back(edit db, edit tx, number, batch.outer, batch.bearings)
+  give_back(edit db, edit tx, number, batch.inner, batch.bearings)
+  give_back(edit db, edit tx, number, batch.ball, batch.balls())
+  labels
 }
 
 // A batch's bins are always there, since none is ever removed.
@@ -140,22 +146,41 @@ spec fn may_be_undone(db: State, user_id: Str, rank: Int, number: Int) -> Bool {
 }
 
 // A later recount has already found the pieces, and adding them again would have the plan count on
-// some that aren't there. Nor do they belong in a bin that now has another size. In those cases
-// this returns the bin's label.
-fn give_back(edit db: State, edit tx: Tx, number: Int, draw: Draw, pieces: Int) -> Text? {
+// some that aren't there. Nor do they belong in a bin that now has another size.
+fn gets_nothing(bin: SavedBin, number: Int, draw: Draw) -> Bool {
+  bin.recounted_after >= number or bin.size != draw.size
+}
+
+fn left_out(db: State, number: Int, batch: Batch) -> List<Text> {
+  labels = [
+    label_if_left_out(db, number, batch.outer),
+    label_if_left_out(db, number, batch.inner),
+    label_if_left_out(db, number, batch.ball),
+  ]
+  labels.filter_map(label => label)
+}
+
+fn label_if_left_out(db: State, number: Int, draw: Draw) -> Text? {
   bin = access.bin(db, draw.bin)
-  count_stays = bin.recounted_after >= number or bin.size != draw.size
-  returned = if count_stays { 0 } else { pieces }
+  if gets_nothing(bin, number, draw) { fit.bin_label(bin.part, draw.bin) } else { none }
+}
+
+fn give_back(edit db: State, edit tx: Tx, number: Int, draw: Draw, pieces: Int) {
+  claim succeeds == (old db.bins.row(draw.bin) is not none)
+
+  bin = access.bin(db, draw.bin)
+  if gets_nothing(bin, number, draw) {
+    stock.move_pieces(edit db, edit tx, draw.bin, :undone(number), 0)
+    return
+  }
 
   // The pieces bring their date, unless someone has corrected the bin's since. Theirs is only in
   // the future if the server's clock has been set back.
   if draw.since is some(since)
-      and not count_stays
       and bin.redated_after < number
       and not stock.is_future(since, tx.now) {
     stock.take_date(edit db, draw.bin, since)
   }
 
-  stock.move_pieces(edit db, edit tx, draw.bin, :undone(number), returned)
-  if count_stays { fit.bin_label(bin.part, draw.bin) } else { none }
+  stock.move_pieces(edit db, edit tx, draw.bin, :undone(number), pieces)
 }

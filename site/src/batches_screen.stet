@@ -94,10 +94,11 @@ view BatchCell(batch: ListedBatch, field: Str) {
 
 view UndoButton(batch: ListedBatch) {
   fn undo() {
-    number = batch.number
+    (number, bearings) = (batch.number, batch.bearings)
+    left_out = await Server.batches.left_out_of_undo(number)
     is_sure = await dialog.confirm(
       "Undo batch {number}?",
-      detail: "This is for a batch that was recorded by mistake. The rings and balls for {batch.bearings.with_noun("bearing", "bearings")} go back to their bins.",
+      detail: "This is for a batch that was recorded by mistake. {what_goes_back(bearings, left_out)}",
       accept: "Undo batch",
       is_destructive: true,
     )
@@ -107,7 +108,7 @@ view UndoButton(batch: ListedBatch) {
       toasts.show("Batch {number} is undone.", kind: :success)
     } else {
       toasts.show(
-        "Batch {number} is undone. Nothing was added to {locale.list(unchanged)}, because of a later recount or a new size.",
+        "Batch {number} is undone. Nothing was added to {bins_to_recount(unchanged)}",
         kind: :warning,
         duration: 0s,
       )
@@ -117,4 +118,20 @@ view UndoButton(batch: ListedBatch) {
   <button class="ghost" aria-label="Undo batch {batch.number}" on.click={await undo()}>
     "Undo"
   </button>
+}
+
+fn what_goes_back(bearings: Int, left_out: [Text]) -> Text {
+  made = bearings.with_noun("bearing", "bearings")
+  if left_out.is_empty() {
+    return "The rings and balls for {made} go back to their bins."
+  }
+
+  warning = "Nothing will be added to {bins_to_recount(left_out)}"
+  if left_out.size == 3 { warning } else { "{warning} The rest of the pieces for {made} go back." }
+}
+
+// A replacement takes its pieces from these bins again, which leaves their counts short.
+fn bins_to_recount(labels: [Text]) -> Text {
+  them = if labels.size == 1 { "it" } else { "them" }
+  "{locale.list(labels)}, because of a later recount or a new size. Recount {them} after recording any replacement batch."
 }
