@@ -4,7 +4,7 @@ import test_tabs { BrowserTab, css }
 import server/scenarios { TestClient, wait }
 import ./account { joined }
 import ./batches { Assembly, assemble }
-import ./bins { Details, column, counts, recount_to, redate, resize, three_bins }
+import ./bins { Details, column, count_in, counts, recount_to, redate, resize, three_bins }
 import ./main { play }
 import ./models { set_recipe, usual }
 import ./plans { stocked_shelf }
@@ -27,6 +27,29 @@ test "the batches are listed newest first, and can be searched" with scenarios, 
     tab.type("Person, bin or note", each("ann", "IR-6", "lot 88"))
     wait(2s)
     expect tab.texts(css("tbody strong")) == ["Batch 2"]
+  })
+}
+
+// The numbers of the batches that a search finds.
+fn found_by(member: TestClient, search: Str) -> List<Int> {
+  member.send(Server.batch_log.list(1, Query { search })).rows.map(row => row.number)
+}
+
+test "a search for OR-1 doesn't find OR-12's batches, unless a note has it" with scenarios {
+  play(() => {
+    lea = three_bins()
+    for _ in 4..=12 { _ = count_in(lea, :outer, 42, 5) }
+    _ = (lea.send(assemble(1, 2, 3, 1)), lea.send(assemble(12, 2, 3, 1)))
+    expect found_by(lea, "OR-1") == [1] and found_by(lea, "or-1") == [1]
+    expect found_by(lea, "OR-12") == [2]
+
+    // Part of a label, and any part of a name or a note, still matches.
+    noted = Assembly { outer: 4, inner: 2, ball: 3, bearings: 1, note: "Was in OR-11" }
+    _ = lea.send(Server.batches.record(1, Seen.of(usual.recipe), noted))
+    _ = joined("bob-30").send(assemble(5, 2, 3, 1))
+    expect found_by(lea, "OR-1") == [3, 1] and found_by(lea, "was OR-1") == [3]
+    expect found_by(lea, "B-30") == [4] and found_by(lea, "r-1") == [3, 2, 1]
+    expect found_by(lea, "OR-") == [4, 3, 2, 1]
   })
 }
 
