@@ -6,7 +6,7 @@ import ./account { joined }
 import ./batches { Assembly, assemble }
 import ./bins { Details, column, count_in, counts, recount_to, redate, resize, three_bins }
 import ./main { play }
-import ./models { set_recipe, usual }
+import ./models { leader_with_model, set_recipe, usual }
 import ./plans { stocked_shelf }
 import ./overview
 
@@ -50,6 +50,31 @@ test "a search for OR-1 doesn't find OR-12's batches, unless a note has it" with
     expect found_by(lea, "OR-1") == [3, 1] and found_by(lea, "was OR-1") == [3]
     expect found_by(lea, "B-30") == [4] and found_by(lea, "r-1") == [3, 2, 1]
     expect found_by(lea, "OR-") == [4, 3, 2, 1]
+  })
+}
+
+test "every label finds just the batches that drew on it, even if no bin has it" with scenarios {
+  play(() => {
+    lea = leader_with_model()
+    var drawn = List<List<Text>>()
+    for _ in 0..12 {
+      (outer, inner, ball) =
+        (count_in(lea, :outer, 42, 1), count_in(lea, :inner, 25.99, 1), count_in(lea, :ball, 8, 8))
+      _ = lea.send(assemble(outer, inner, ball, 1))
+      drawn.push(["OR-{outer}", "IR-{inner}", "B-{ball}"])
+    }
+
+    code = each("OR", "IR", "B")
+    for number in 1..=37 {
+      label = "{code}-{number}"
+      expected: List<Int> = if drawn.find_where(labels => labels.has(label)) is some(i) {
+        [i + 1]
+      } else {
+        []
+      }
+
+      expect found_by(lea, label) == expected and found_by(lea, label.lower_ascii()) == expected
+    }
   })
 }
 
