@@ -1,7 +1,7 @@
 # Notes
 
 ## Open questions
-- **Should a search for a bin's batches match only that bin?** It matches parts of words, so OR-1 also finds OR-12's.
+- **Should an undo give pieces back to a bin whose size has been corrected?** A change of size always means that the bin was mismeasured, so the batch's pieces are really that size too. The bin still gets nothing back, and is short until it's recounted, as the undo says to do.
 
 ## Rules that always hold
 Who may do what:
@@ -42,6 +42,7 @@ The records:
 - A batch keeps the sizes and the settings that it was made to. Unless it's undone, it's out of range whenever its three bins' present sizes give a looseness outside that range. The list then marks it, and shows its recorded and its present looseness. No pieces move.
 - Whoever saves a new size is told which of that bin's batches are now out of range, if any, and how many bearings that is. The message stays until it's dismissed.
 - An undo gives nothing back to a bin that has been recounted since, or now has another size. The question before it names each such bin, as they stand when Undo is pressed, and says to recount it after recording any replacement. The message afterwards says the same of each bin that got nothing.
+- A search of the batches matches parts of words. But among a batch's bins, a word that's written as a whole label, in either case, matches only that bin, even if there's no such bin.
 - The advice on balls tries each size that the model has stocked, and each whole micron up to 10 either side of its middle bin of balls, by size. That's chosen from the bins that hold balls or that any batch, undone or not, has drawn on, and from them all only if there are none. Of two middle bins, it's the larger. A tie goes to a stocked size, then to the nearest to that middle bin's, and then to the smaller. It counts on the plan being assembled first, since new balls can change the plan.
 - An archived model is listed apart, and its plan is left out of the overview's totals. It still works, and its batches still count as rescued, as the example's do until they're undone.
 - The overview's weeks run from Monday, in UTC.

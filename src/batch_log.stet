@@ -2,7 +2,7 @@
 import text_search
 import extra/data_table { Query, ServerPage }
 import server/backend { User }
-import ../share/fit { Microns, Recipe, bin_label }
+import ../share/fit { Microns, Part, Recipe, bin_label }
 import ./access
 import ./account
 import ./batch_range
@@ -30,7 +30,7 @@ export query list(user: User, db: State, model_id: Int, query: Query) -> ServerP
   words = query.search_words()
   found = access.batches_of(db, model_id)
     .map(((number, batch)) => listed(db, user, number, batch))
-    .filter(batch => words.all(word => text_search.contains(searched_text(batch), word)))
+    .filter(batch => words.all(word => has_word(batch, word)))
   query.page_of(found.reversed())
 }
 
@@ -52,11 +52,23 @@ fn listed(db: State, user: User, number: Int, batch: Batch) -> ListedBatch {
   }
 }
 
-fn searched_text(batch: ListedBatch) -> Text {
+// A whole label only matches that bin, so OR-1 doesn't find OR-12.
+fn has_word(batch: ListedBatch, word: Str) -> Bool {
   bins = [
     bin_label(:outer, batch.outer),
     bin_label(:inner, batch.inner),
     bin_label(:ball, batch.ball),
   ]
-  "Batch {batch.number} {bins.join(" ")} {batch.who} {batch.note}"
+  is_in_bins = if is_label(word) {
+    bins.any(label => label.equals_no_case_ascii(word))
+  } else {
+    text_search.contains(bins.join(" "), word)
+  }
+
+  is_in_bins or text_search.contains("Batch {batch.number} {batch.who} {batch.note}", word)
+}
+
+fn is_label(word: Str) -> Bool {
+  number = word.cut('-').1?.to_int() else return false
+  Part.all.any(part => bin_label(part, number).equals_no_case_ascii(word))
 }
