@@ -215,6 +215,29 @@ test "an undo leaves the date of a bin that gets nothing back" with scenarios {
   })
 }
 
+test "a correction that races an undo is either kept or refused" with scenarios {
+  play(() => {
+    (lea, ann) = (refilled_shelf(), joined("ann"))
+    was = ann.send(Server.bins.sheet(1)).details
+    change = Edit.of(was, Details { ..was, since: day("2026-11-01") })
+    simulate(only: [], () => {
+      replies = tasks.map_index(2, i => {
+        if i == 0 {
+          lea.post_call(Server.batches.undo(1))
+        } else {
+          ann.post_call(Server.bins.correct(1, change))
+        }
+      })
+
+      is_corrected = replies[1].status() == 200
+      expect replies[0].status() == 200
+        and (is_corrected or replies[1].contains("changed_elsewhere"))
+      expect first_bin(lea)
+        == (if is_corrected { "12 since 2026-11-01" } else { "12 since 2026-01-05" })
+    })
+  })
+}
+
 // ## Through the page
 
 test "a member records part of a line, and the plan shows the rest" with scenarios, test_tabs {
