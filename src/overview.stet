@@ -40,6 +40,8 @@ export query figures(_: User, db: State, now: Now) -> Overview {
 
   good = db.batches.all().values().filter(batch => is_rescued(db, batch))
   var overview = Overview { rescued: bearings_in(good), weeks: by_week(good, time.date(now)) }
+  rescued = by_model(good)
+  prove every id: Int { (rescued.get(id) else 0) == good_for_model(db, id) }
   for row in db.models.all() {
     invariant every card in overview.models { card.rescued == good_for_model(db, card.id) }
 
@@ -47,14 +49,14 @@ export query figures(_: User, db: State, now: Now) -> Overview {
     if model.is_archived {
       overview.archived.push(ArchivedModel { id, name: model.name })
     } else {
-      overview.models.push(card_for(db, id, model, good))
+      overview.models.push(card_for(db, id, model, rescued.get(id) else 0))
     }
   }
 
   overview
 }
 
-fn card_for(db: State, id: Int, model: Model, good: [Batch]) -> ModelCard {
+fn card_for(db: State, id: Int, model: Model, rescued: Int) -> ModelCard {
   stock = access.stock_of(db, id)
   plan = planner.make(model.recipe, stock)
   ModelCard {
@@ -63,7 +65,7 @@ fn card_for(db: State, id: Int, model: Model, good: [Batch]) -> ModelCard {
     recipe: model.recipe,
     to_rescue: plan.bearings(),
     unpaired: stock.filter(bin => bin.part is not :ball).sum(bin => Int(plan.spare(bin))),
-    rescued: bearings_in(good.filter(batch => batch.model_id == id)),
+    rescued,
   }
 }
 
@@ -72,6 +74,17 @@ fn is_rescued(db: State, batch: Batch) -> Bool {
 }
 
 fn bearings_in(batches: [Batch]) -> Int { batches.sum(batch => Int(batch.bearings)) }
+
+fn by_model(batches: [Batch]) -> Map<Int, Int> {
+  claim every id: Int {
+    (result.get(id) else 0)
+      == batches.sum(it => if it.model_id == id { Int(it.bearings) } else { 0 })
+  }
+
+  var totals = Map<Int, Int>()
+  for batch in batches { totals.get_or_insert(batch.model_id, 0) += batch.bearings }
+  totals
+}
 
 fn by_week(batches: [Batch], today: time.Date) -> List<Week> {
   claim every week in result {
