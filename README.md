@@ -8,7 +8,7 @@ Open http://127.0.0.1:8081, sign in, and add a model or press "Load an example".
 
 A change of a bin's size always means that the bin was mismeasured, and pieces of another size get a new bin. So the batches that were made from it are checked again. Any that are now out of range are marked, and don't count as rescued unless later corrections bring them back.
 
-A mistaken batch is undone, and then recorded again. The app can't know that one batch replaces another. A bin that was recounted or given another size in between gets nothing back, but the replacement still takes from it, so its count is left short. Recount it after recording the replacement. The undo names each such bin.
+A mistaken batch is undone, and then recorded again. The app can't know that one batch replaces another. A bin that was recounted or given another size after the mistaken batch gets nothing back, but the replacement still takes from it, so its count is left short. Recount it after recording the replacement. The undo names each such bin.
 
 An admin can do all that a leader can, and can demote or disable any other admin. [NOTES.md](NOTES.md) has the rules, and the questions that the brief left open.
 
@@ -38,19 +38,20 @@ Refusing everything would keep those rules, so these are proved too:
 - A batch is accepted exactly when its member saw the current settings, and its bins are the model's, are in range and hold enough. It's saved with the bins and the number of bearings that were asked for.
 - An undo is accepted from the batch's recorder or a leader, unless it has been undone already.
 - A new bin gets a number that no other has, and its member is told that number.
-- A new bin, a top-up and a recount leave the count that was asked for, and a top-up only goes into a bin of the size that its member saw. It gives an empty bin the new pieces' date, and any other the earlier of the two. When they're accepted is only tested.
+- A new bin, a top-up and a recount leave the count that was asked for, and a top-up only goes into a bin of the size that its member saw. When they're accepted is only tested.
+- A top-up gives an empty bin the new pieces' date, and any other the earlier of the two.
 
-The proofs say nothing of a call that panics or runs out of time, which saves nothing. They take it on trust that Stet's store finds the rows that it's asked for, and saves each change whole, one at a time. The rules are about this release's changes, so of rows that another release saved, only the bins' sums are checked.
+The proofs say nothing of a call that panics or runs out of time, which saves nothing. They take it on trust that Stet's store finds the rows that it's asked for, and saves each change whole, one at a time. The rules are about this release's changes, so of rows that another release saved, only the bins' sums are checked. Batches from the first release kept no dates, so undoing one changes none.
 
 ## What's checked on every call
 - No count is below zero, and no batch is out of range, whichever code saves it.
 - Only a leader or an admin can set someone else's name.
 
 ## What's only tested
-- All that the page does with a plan: its words, its totals and its drawings. Also the overview's other figures, which weeks it shows, the list of batches with its marks, the warning after a new size, and which bins an undo names.
+- All that the page does with a plan: its words, its totals and its drawings. Also the overview's other figures, which weeks it shows, the list of batches with its marks and its search, the warning after a new size, and which bins an undo names.
 - Which bin of balls the advice takes for the middle one, that no other grade within reach would rescue more than the advised one, and which wins a tie. Also the order of the rings with no partner, and which bin of balls is named beside them.
 - That assembling one line leaves the others alone.
-- That a correction saves the details that were asked for, refusing a late recount, and that models' names differ. src/routes.tests runs generated work on the server and on a plain ledger, and compares their bins, plans and figures.
+- That a correction saves the details that were asked for, that a late recount is refused but not for a corrected date, and that models' names differ. src/routes.tests runs generated work on the server and on a plain ledger, and compares their bins, plans and figures.
 - That the page tells the server what its member really saw, so that a change while they were at the bench stops their top-up, recount or batch.
 - Members racing for one bin, lost replies, crashes and failing disks.
 - That visitors see and change nothing, that nobody joins without an invitation, who may invite, disable and give roles, and that members can't see email addresses. The circle shares every other row, so no table is private.
