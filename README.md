@@ -8,7 +8,7 @@ Open http://127.0.0.1:8081, sign in, and add a model or press "Load an example".
 
 A change of a bin's size always means that the bin was mismeasured, and pieces of another size get a new bin. So the batches that were made from it are checked again. Any that are now out of range are marked, and don't count as rescued unless later corrections bring them back.
 
-A mistaken batch is undone, and then recorded again. The app can't know that one batch replaces another. A bin that was recounted or given another size after the mistaken batch gets nothing back, but the replacement still takes from it, so its count is left short. Recount it after recording the replacement. The undo names each such bin.
+A mistaken batch is undone, and then recorded again. The app can't know that one batch replaces another. A bin that was recounted after the mistaken batch gets nothing back, but the replacement still takes from it, so its count is left short. Recount it after recording the replacement. The undo names each such bin.
 
 An admin can do all that a leader can, and can demote or disable any other admin. [NOTES.md](NOTES.md) has the rules, and the questions that the brief left open.
 
@@ -27,7 +27,7 @@ It shows these of the batches that have been made:
 
 It shows these of every change that the server can save, and they're checked again as each is saved:
 - A new batch takes exactly its outer rings, inner rings and balls from three of its model's bins, in the same change. That change does nothing else to any bin.
-- A batch is never removed, and only changes by being undone, once, by its recorder or a leader. That gives its pieces back, apart from those of a bin that's marked as recounted since, or now has another size. They come with the date that their bin had when the batch was recorded, on the terms in NOTES.md, and the undo does nothing else to any bin.
+- A batch is never removed, and only changes by being undone, once, by its recorder or a leader. That gives its pieces back, apart from those of a bin that's marked as recounted since. They come with the date that their bin had when the batch was recorded, on the terms in NOTES.md, and the undo does nothing else to any bin.
 - Every recount and every corrected date marks its bin, each in its own way, and nothing else does. A bin's size only changes with a line in its history, and its date only by a top-up, by an undo, or with a line that has the old and new dates.
 - A bin's count is the sum of its history. That's only ever added to, in one's own name.
 - A line of history only uses pieces or gives them back as its batch is recorded or undone. One that counts pieces in adds some, and one that corrects a size or a date moves none.

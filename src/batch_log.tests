@@ -123,13 +123,29 @@ test "the question before an undo names the bin that gets nothing back, and says
     tab = lea.open_tab("/models/1/batches")
     tab.click("Undo batch 1")
     expect tab.texts(css("dialog p")) == [
-      "This is for a batch that was recorded by mistake. Nothing will be added to OR-1, because of a later recount or a new size. Recount it after recording any replacement batch. The rest of the pieces for 10 bearings go back.",
+      "This is for a batch that was recorded by mistake. Nothing will be added to OR-1, because of a later recount. Recount it after recording any replacement batch. The rest of the pieces for 10 bearings go back.",
     ]
     tab.click("Undo batch")
     expect counts(lea) == [17, 25, 800]
     expect warnings(tab) == [
-      "Batch 1 is undone. Nothing was added to OR-1, because of a later recount or a new size. Recount it after recording any replacement batch.",
+      "Batch 1 is undone. Nothing was added to OR-1, because of a later recount. Recount it after recording any replacement batch.",
     ]
+  })
+}
+
+test "the question before an undo doesn't name a bin whose size was corrected"
+    with scenarios, test_tabs {
+  play(() => {
+    (_, ann) = (three_bins(), joined("ann"))
+    _ = ann.send(assemble(1, 2, 3, 10))
+    resize(ann, 1, 42.02)
+    tab = ann.open_tab("/models/1/batches")
+    tab.click("Undo batch 1")
+    expect tab.texts(css("dialog p")) == [
+      "This is for a batch that was recorded by mistake. The rings and balls for 10 bearings go back to their bins.",
+    ]
+    tab.click("Undo batch")
+    expect counts(ann) == [30, 30, 800] and warnings(tab).is_empty()
   })
 }
 

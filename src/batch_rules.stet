@@ -72,7 +72,7 @@ fn gives_its_parts_back(before: State, after: State, tx: Tx, number: Int, batch:
     and is_given_back(before, after, tx, number, batch.ball, batch.bearings * batch.recipe.balls)
 }
 
-// A bin that has been recounted or remeasured since the batch gets nothing back.
+// A bin that has been recounted since the batch gets nothing back.
 fn is_given_back(
   before: State,
   after: State,
@@ -82,10 +82,10 @@ fn is_given_back(
   pieces: Int,
 ) -> Bool {
   bin = before.bins.get(draw.bin) else return false
-  is_as_it_was = bin.recounted_after < number and bin.size == draw.size
-  moved(before, after, draw.bin) == some(if is_as_it_was { pieces } else { 0 })
+  is_owed = bin.recounted_after < number
+  moved(before, after, draw.bin) == some(if is_owed { pieces } else { 0 })
     and after.bins.get(draw.bin)?.since
-      == (if is_as_it_was { date_with(bin, tx, number, draw) } else { bin.since })
+      == (if is_owed { date_with(bin, tx, number, draw) } else { bin.since })
 }
 
 // The date of a bin's oldest pieces, once it has these back. Someone's correction outranks theirs.

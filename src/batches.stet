@@ -146,10 +146,8 @@ spec fn may_be_undone(db: State, user_id: Str, rank: Int, number: Int) -> Bool {
 }
 
 // A later recount has already found the pieces, and adding them again would have the plan count on
-// some that aren't there. Nor do they belong in a bin that now has another size.
-fn gets_nothing(bin: SavedBin, number: Int, draw: Draw) -> Bool {
-  bin.recounted_after >= number or bin.size != draw.size
-}
+// some that aren't there.
+fn gets_nothing(bin: SavedBin, number: Int) -> Bool { bin.recounted_after >= number }
 
 fn left_out(db: State, number: Int, batch: Batch) -> List<Text> {
   labels = [
@@ -162,14 +160,14 @@ fn left_out(db: State, number: Int, batch: Batch) -> List<Text> {
 
 fn label_if_left_out(db: State, number: Int, draw: Draw) -> Text? {
   bin = access.bin(db, draw.bin)
-  if gets_nothing(bin, number, draw) { fit.bin_label(bin.part, draw.bin) } else { none }
+  if gets_nothing(bin, number) { fit.bin_label(bin.part, draw.bin) } else { none }
 }
 
 fn give_back(edit db: State, edit tx: Tx, number: Int, draw: Draw, pieces: Int) {
   claim succeeds == (old db.bins.row(draw.bin) is not none)
 
   bin = access.bin(db, draw.bin)
-  if gets_nothing(bin, number, draw) {
+  if gets_nothing(bin, number) {
     stock.move_pieces(edit db, edit tx, draw.bin, :undone(number), 0)
     return
   }

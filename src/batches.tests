@@ -139,14 +139,14 @@ test "an undo that races a recount never adds its pieces to those that were coun
   })
 }
 
-test "an undo doesn't put pieces in a bin that now has another size" with scenarios {
+test "an undo gives pieces back to a bin whose size has been corrected" with scenarios {
   play(() => {
     lea = stocked_shelf()
     number = lea.send(assemble(2, 3, 4, 12))
     was = lea.send(Server.bins.sheet(2)).details
     _ = lea.send(Server.bins.correct(2, Edit.of(was, Details { ..was, size: 42.05 })))
-    expect lea.send(Server.batches.undo(number)) == ["OR-2"]
-    expect counts(lea)[..4] == [25, 0, 30, 1_000]
+    expect lea.send(Server.batches.undo(number)) == []
+    expect counts(lea) == untouched
   })
 }
 
@@ -176,6 +176,7 @@ fn refilled_shelf() -> TestClient {
 test "an undo gives rings their age back" with scenarios {
   play(() => {
     lea = refilled_shelf()
+    if each(false, true) { resize(lea, 1, 42.001) }
     _ = lea.send(Server.batches.undo(1))
     expect first_bin(lea) == "12 since 2026-01-05" and planned(lea) == ["10 from OR-1 IR-2 B-3"]
   })
@@ -210,7 +211,7 @@ test "an empty bin takes the undone pieces' date, and any other takes the earlie
 test "an undo leaves the date of a bin that gets nothing back" with scenarios {
   play(() => {
     lea = refilled_shelf()
-    if each(true, false) { recount_to(lea, 1, 2) } else { resize(lea, 1, 42.001) }
+    recount_to(lea, 1, 2)
     expect lea.send(Server.batches.undo(1)) == ["OR-1"] and first_bin(lea) == "2 since 2026-12-01"
   })
 }

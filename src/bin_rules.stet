@@ -52,7 +52,7 @@ pub fn lines_are_true(before: State, after: State) -> Bool {
   })
 }
 
-// This and the next two keep honest the facts that decide what an undo gives back.
+// This and the next keep honest the facts that decide what an undo gives back.
 pub fn are_marked_only_by_recounts(before: State, after: State) -> Bool {
   after.bins.all_changes(before.bins, (number, old_bin, new_bin) => {
     bin = new_bin else return true

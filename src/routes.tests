@@ -108,8 +108,7 @@ fn Ledger.undo(edit self, member: TestClient, is_leader: Bool, number: Int) {
   }
 
   batch.is_undone = true
-  returned = batch.owed.filter(((was, _)) => @bins[was.number - 1].bin.size == was.size)
-  for (was, pieces) in returned {
+  for (was, pieces) in batch.owed {
     edit bin = @bins[was.number - 1].bin
     if not batch.redated.has(bin.number) {
       bin.since = if bin.count == 0 { was.since } else { min(bin.since, was.since) }
@@ -118,7 +117,7 @@ fn Ledger.undo(edit self, member: TestClient, is_leader: Bool, number: Int) {
     bin.count += pieces
   }
 
-  expect member.send(Server.batches.undo(number)).size == 3 - returned.size
+  expect member.send(Server.batches.undo(number)).size == 3 - batch.owed.size
 }
 
 fn Ledger.act(edit self, lea: TestClient, ann: TestClient, action: Action) {

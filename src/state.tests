@@ -368,13 +368,10 @@ test "a batch is undone just once, and gives its pieces back just once" {
   expect broken_from(undone, "ann", db => force_undo(edit db, "ann")).contains("only given back")
 }
 
-test "an undo gives nothing to a bin that has been recounted or remeasured, and all to the rest" {
+test "an undo gives nothing to a bin that has been recounted, and all to the rest, at any size" {
   var changed = sample_state()
-  is_recounted = each(true, false)
-  _ = changed.bins.update(1, bin => {
-    if is_recounted { bin.recounted_after = 1 } else { bin.size = 42.001 }
-  })
-
+  set_mark(edit changed, 1, 1)
+  if each(false, true) { set_size(edit changed, 2, 25.991) }
   expect broken_from(changed, "ann", db => force_undo(edit db, "ann", [0, 2, 16])) == ""
   given = each([2, 2, 16], [0, 0, 16])
   expect broken_from(changed, "ann", db => force_undo(edit db, "ann", given)).contains("undone")

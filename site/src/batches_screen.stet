@@ -133,5 +133,5 @@ fn what_goes_back(bearings: Int, left_out: [Text]) -> Text {
 // A replacement takes its pieces from these bins again, which leaves their counts short.
 fn bins_to_recount(labels: [Text]) -> Text {
   them = if labels.size == 1 { "it" } else { "them" }
-  "{locale.list(labels)}, because of a later recount or a new size. Recount {them} after recording any replacement batch."
+  "{locale.list(labels)}, because of a later recount. Recount {them} after recording any replacement batch."
 }
