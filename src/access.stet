@@ -75,10 +75,12 @@ pub fn batches_of(db: State, model_id: Int) -> List<(Int, Batch)> {
   db.batches.all_with_key(it => it.model, model_id).map(row => (row.key(), row.value()))
 }
 
-// The numbers of those bins that any batch has drawn on, even one that has been undone.
+// The numbers of those bins that any job or batch has drawn on, even a finished or an undone one.
 pub fn drawn_on(db: State, bins: [Bin]) -> Set<Int> {
   numbers = bins.map(bin => bin.number)
-  Set.of(numbers.filter(number => db.batches.count_by(it => it.bin, number) > 0))
+  Set.of(numbers.filter(number => {
+    db.batches.count_by(it => it.bin, number) > 0 or db.jobs.count_by(it => it.bin, number) > 0
+  }))
 }
 
 // Returns why this person may not undo the batch, or none if they may. The list asks this too, so

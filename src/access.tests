@@ -9,7 +9,7 @@ import ./plans { stocked_shelf }
 import ./reset
 
 // This fails if a user can see or change what's another's, or use what's only for leaders. It
-// finds each export by itself. The circle shares its models, bins and batches, so those are listed.
+// finds each export by itself. The circle shares its models, bins and work, so those are listed.
 test "each route keeps users apart" with scenarios {
   set_time_limit(5m)
   access_test.run(play, set_up_users, [
@@ -19,6 +19,7 @@ test "each route keeps users apart" with scenarios {
     :shared("/_calls/batch_range/*"),
     :shared("/_calls/batches/*"),
     :shared("/_calls/bins/*"),
+    :shared("/_calls/jobs/*"),
     :shared("/_calls/models/*"),
     :shared("/_calls/overview/*"),
     :shared("/_calls/plans/*"),

@@ -11,7 +11,7 @@ pub data Advice { size: PartSize, balls: Int, bearings: Int }
 const reach = 10
 
 // `bins` is all of the model's, since an emptied bin of balls still shows what sizes it takes.
-// `drawn_on` has the numbers of those that any batch has drawn on.
+// `drawn_on` has the numbers of those that any job or batch has drawn on.
 pub fn best_order(plan: Plan, bins: [Bin], drawn_on: Set<Int>) -> Advice? {
   // Nobody orders balls for bearings that can't be made.
   claim if result is some(advice) { keeps_its_promise(plan.recipe, bins, plan.lines, advice) }
@@ -60,7 +60,7 @@ pub fn best_order(plan: Plan, bins: [Bin], drawn_on: Set<Int>) -> Advice? {
   best
 }
 
-// `balls` is in order of size. An empty bin that no batch has drawn on may have been mistyped.
+// `balls` is in order of size. An empty bin that nothing has drawn on may have been mistyped.
 fn middle_bin(balls: [Bin], drawn_on: Set<Int>) -> Bin? {
   real = balls.filter(bin => bin.count > 0 or drawn_on.has(bin.number))
   if real.is_empty() { balls.get(balls.size / 2) } else { real.get(real.size / 2) }

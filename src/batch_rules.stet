@@ -35,7 +35,7 @@ fn follows_recipe(db: State, batch: Batch) -> Bool {
     and is_from(db, batch.model_id, :ball, batch.ball)
 }
 
-fn is_from(db: State, model_id: Int, part: Part, draw: Draw) -> Bool {
+pub fn is_from(db: State, model_id: Int, part: Part, draw: Draw) -> Bool {
   db.bins.get(draw.bin) is some(bin)
     and bin.model_id == model_id
     and bin.part == part
@@ -50,7 +50,7 @@ fn takes_its_parts(before: State, after: State, batch: Batch) -> Bool {
 }
 
 // How much a change has added to a bin.
-fn moved(before: State, after: State, bin: Int) -> Int? {
+pub fn moved(before: State, after: State, bin: Int) -> Int? {
   Int((try after.bins.get(bin)).count) - (try before.bins.get(bin)).count
 }
 
@@ -98,35 +98,48 @@ fn date_with(bin: SavedBin, tx: Tx, number: Int, draw: Draw) -> time.Date {
 // ## The other bins, and the history
 
 // Whether a batch changes only its three bins' counts, and an undo only their counts and dates.
-// Each may write only its own lines, which have to say how much their bins' counts moved.
 pub fn touch_nothing_else(before: State, after: State) -> Bool {
   after.batches.all_changes(before.batches, (number, old_batch, new_batch) => {
     batch = new_batch else return false
     event: Event = if old_batch is none { :used(number) } else { :undone(number) }
-    changes_only_its_bins(before, after, batch) and writes_only(before, after, batch, event)
+    bins = (batch.outer.bin, batch.inner.bin, batch.ball.bin)
+    touches_only(before, after, bins, event, may_redate: batch.undone is not none)
   })
 }
 
-fn changes_only_its_bins(before: State, after: State, batch: Batch) -> Bool {
+// The numbers of a batch's or a job's bins.
+type Bins = (Int, Int, Int)
+
+// Whether only these bins' counts change, and perhaps their dates. Each new line has to be of this
+// event, and say how much its bin's count moved.
+pub fn touches_only(
+  before: State,
+  after: State,
+  bins: Bins,
+  event: Event,
+  may_redate: Bool,
+) -> Bool {
+  changes_only(before, after, bins, may_redate) and writes_only(before, after, bins, event)
+}
+
+fn changes_only(before: State, after: State, bins: Bins, may_redate: Bool) -> Bool {
   after.bins.all_changes(before.bins, (number, old_bin, new_bin) => {
     (some(was), some(bin)) = (old_bin, new_bin) else return false
-    since = if batch.undone is none { was.since } else { bin.since }
-    draws_on(batch, number) and bin == SavedBin { ..was, count: bin.count, since }
+    since = if may_redate { bin.since } else { was.since }
+    is_among(bins, number) and bin == SavedBin { ..was, count: bin.count, since }
   })
 }
 
-fn writes_only(before: State, after: State, batch: Batch, event: Event) -> Bool {
+fn writes_only(before: State, after: State, bins: Bins, event: Event) -> Bool {
   after.history.all_changes(before.history, (_, _, line) => {
     line is some(entry)
       and entry.event == event
-      and draws_on(batch, entry.bin)
+      and is_among(bins, entry.bin)
       and moved(before, after, entry.bin) == entry.change
   })
 }
 
-fn draws_on(batch: Batch, bin: Int) -> Bool {
-  bin == batch.outer.bin or bin == batch.inner.bin or bin == batch.ball.bin
-}
+fn is_among(bins: Bins, bin: Int) -> Bool { bin == bins.0 or bin == bins.1 or bin == bins.2 }
 
 // Whether each new line that names a batch comes with the change to that batch.
 pub fn lines_have_batches(before: State, after: State) -> Bool {

@@ -37,20 +37,14 @@ export mutation record(
     recipe,
     message: "The leader has changed the looseness or the balls per bearing. Check them, and record again.",
   )
-  bins = Combination {
-    outer: access.bin_to_draw_on(db, model_id, :outer, assembly.outer),
-    inner: access.bin_to_draw_on(db, model_id, :inner, assembly.inner),
-    ball: access.bin_to_draw_on(db, model_id, :ball, assembly.ball),
-  }
-
-  check_can_make(recipe, bins, assembly.bearings)
+  (outer, inner, ball) = draws_for(db, model_id, recipe, assembly)
 
   number = db.batches.size() + 1
   batch = Batch {
     model_id,
-    outer: draw_on(bins.outer),
-    inner: draw_on(bins.inner),
-    ball: draw_on(bins.ball),
+    outer,
+    inner,
+    ball,
     recipe,
     bearings: assembly.bearings,
     note: assembly.note,
@@ -65,7 +59,7 @@ export mutation record(
 }
 
 // Whether the model's saved bins fit, and hold enough.
-spec fn can_be_made(db: State, model_id: Int, assembly: Assembly) -> Bool {
+pub spec fn can_be_made(db: State, model_id: Int, assembly: Assembly) -> Bool {
   db.models.row(model_id) is some(model)
     and db.bins.row(assembly.outer) is some(outer)
     and db.bins.row(assembly.inner) is some(inner)
@@ -85,6 +79,23 @@ spec fn is_as_asked(batch: Batch, model_id: Int, assembly: Assembly) -> Bool {
     and (batch.outer.bin, batch.inner.bin, batch.ball.bin)
       == (assembly.outer, assembly.inner, assembly.ball)
     and batch.bearings == assembly.bearings
+}
+
+// Returns the outer, inner and ball bins as they are now, if the bearings can be made from them.
+pub fn draws_for(
+  db: State,
+  model_id: Int,
+  recipe: Recipe,
+  assembly: Assembly,
+) -> (Draw, Draw, Draw) {
+  bins = Combination {
+    outer: access.bin_to_draw_on(db, model_id, :outer, assembly.outer),
+    inner: access.bin_to_draw_on(db, model_id, :inner, assembly.inner),
+    ball: access.bin_to_draw_on(db, model_id, :ball, assembly.ball),
+  }
+
+  check_can_make(recipe, bins, assembly.bearings)
+  (draw_on(bins.outer), draw_on(bins.inner), draw_on(bins.ball))
 }
 
 fn draw_on(bin: Bin) -> Draw { Draw { bin: bin.number, size: bin.size, since: bin.since } }

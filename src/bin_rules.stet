@@ -32,7 +32,8 @@ pub fn history_only_grows(before: State, after: State, tx: Tx) -> Bool {
   })
 }
 
-// Whether each new line did what it says. batch_rules.stet has those that name a batch.
+// Whether each new line did what it says. Those that name a batch or a job are in batch_rules.stet
+// and job_rules.stet.
 pub fn lines_are_true(before: State, after: State) -> Bool {
   after.history.all_changes(before.history, (_, _, line) => {
     entry = line else return true
@@ -47,7 +48,7 @@ pub fn lines_are_true(before: State, after: State) -> Bool {
         and bin.since == new_since
         and new_since != old_since
         and bin.redated_after == after.batches.size()
-      :used(_) | :undone(_) => true
+      :used(_) | :undone(_) | :taken(_) => true
     }
   })
 }

@@ -3,6 +3,7 @@ import server/scenarios { TestClient, becomes_true }
 import ./account { joined }
 import ./batches { assemble }
 import ./bins { column, count_in, recount_to }
+import ./jobs { to_bench }
 import ./main { play }
 import ./models { leader_with_model, set_recipe }
 
@@ -140,6 +141,20 @@ test "a mistyped bin of balls doesn't hide the advice, once it's recounted to ze
     recount_to(lea, 5, 0)
     _ = lea.send(Server.batches.undo(1))
     expect lea.send(Server.plans.sheet(1)).advice == Advice { size: 8.003, balls: 80, bearings: 10 }
+  })
+}
+
+test "for the advice on balls, a job counts as drawing on its bins" with scenarios {
+  play(() => {
+    lea = leader_with_model()
+    _ = (
+      count_in(lea, :outer, 42, 10),
+      count_in(lea, :inner, 25.975, 10),
+      count_in(lea, :ball, 8, 8),
+    )
+    recount_to(lea, count_in(lea, :ball, 80, 800), 0)
+    _ = lea.send(to_bench(1, outer: 1, inner: count_in(lea, :inner, 25.99, 1), ball: 3))
+    expect lea.send(Server.plans.sheet(1)).advice == Advice { size: 8.003, balls: 72, bearings: 9 }
   })
 }
 

@@ -7,6 +7,7 @@ import ./batch_log
 import ./batch_range
 import ./batches
 import ./bins
+import ./jobs
 import ./models
 import ./overview
 import ./people
@@ -29,6 +30,7 @@ pub fn add(edit router: backend.Router) {
   batch_range.add_routes(edit router)
   batches.add_routes(edit router)
   bins.add_routes(edit router)
+  jobs.add_routes(edit router)
   models.add_routes(edit router)
   overview.add_routes(edit router)
   people.add_routes(edit router)

@@ -48,12 +48,13 @@ pub type Event =
   | used(batch: Int)
   | undone(batch: Int)
   | redated(old_since: time.Date, new_since: time.Date)
+  | taken(job: Int)
 
 // One line of a bin's history. `change` is what it added to the count, and may be negative.
 pub data Entry { bin: Int, event: Event, change: Int, stamp: Stamp }
 
-// A bin that a batch drew on, with its size and its date at the time. The first release kept no
-// date.
+// A bin that a job or a batch drew on, with its size and its date at the time. The first release
+// kept no date.
 pub data Draw { bin: Int, size: PartSize, since: time.Date? = none }
 
 // A batch keeps the sizes and the recipe that it was made to, since those can be changed later.
@@ -81,5 +82,30 @@ pub BatchIndexes is store.Indexes<Int, Batch> {
     @bin.add(batch.outer.bin)
     @bin.add(batch.inner.bin)
     @bin.add(batch.ball.bin)
+  }
+}
+
+// Work that a member has taken to the bench, with the sizes and the recipe as they were then.
+pub data Job {
+  model_id: Int,
+  outer: Draw,
+  inner: Draw,
+  ball: Draw,
+  recipe: Recipe,
+  bearings: Quantity,
+  taken: Stamp,
+}
+  where recipe.accepts(fit.looseness(outer.size, inner.size, ball.size)),
+    outer.bin != inner.bin and outer.bin != ball.bin and inner.bin != ball.bin
+
+pub fn Job.balls(self) -> Int { @bearings * @recipe.balls }
+
+pub data JobIndexes { bin: store.Index<Int> }
+
+pub JobIndexes is store.Indexes<Int, Job> {
+  fn add_keys(edit self, _number: Int, job: Job) {
+    @bin.add(job.outer.bin)
+    @bin.add(job.inner.bin)
+    @bin.add(job.ball.bin)
   }
 }

@@ -5,8 +5,9 @@ import server/saved_state
 import server/store
 import ./batch_rules
 import ./bin_rules
+import ./job_rules
 import ./roles { Role }
-import ./rows { Batch, BatchIndexes, BinIndexes, Entry, Model, SavedBin, UserName }
+import ./rows { Batch, BatchIndexes, BinIndexes, Entry, Job, JobIndexes, Model, SavedBin, UserName }
 
 // The whole circle may see all of these rows.
 pub type State {
@@ -15,6 +16,7 @@ pub type State {
   pub models: store.Table<Int, Model> = store.Table(),  // numbered from 1
   pub batches: store.Table<Int, Batch, store.InMemory, BatchIndexes> = store.Table(),  // likewise
   pub bins: store.Table<Int, SavedBin, store.InMemory, BinIndexes> = store.Table(),  // likewise
+  pub jobs: store.Table<Int, Job, store.InMemory, JobIndexes> = store.Table(),  // likewise
 
   // By bin, and then by an id that sorts in the order of time.
   pub history: store.Table<(Int, Text), Entry> = store.Table(),
@@ -41,7 +43,7 @@ pub State is saved_state.Stored {
   // This runs after every change. If a rule is broken, nothing is saved.
   fn rules(before: State, after: State, edit tx: saved_state.Tx) {
     // A new table won't compile until it's listed here.
-    State { names, models, batches: _, bins: _, history: _ } = after
+    State { names, models, batches: _, bins: _, jobs: _, history: _ } = after
     is_leader = tx.role >= Role.leader.rank()
 
     only_own_name = names.all_changes(before.names, (member_id, _, _) => member_id == tx.user_id)
@@ -122,6 +124,24 @@ pub State is saved_state.Stored {
       batch_rules.lines_have_batches(before, after),
     )
     proved require kept_lines_have_batches
+
+    kept_jobs_are_sound = tx.keeps_rule(
+      "a job is in range, in one's own name, and takes its rings and balls together",
+      job_rules.new_ones_are_sound(before, after, tx),
+    )
+    proved require kept_jobs_are_sound
+
+    kept_jobs_touch_nothing_else = tx.keeps_rule(
+      "a job changes its three bins' counts, and nothing else",
+      job_rules.touch_nothing_else(before, after),
+    )
+    proved require kept_jobs_touch_nothing_else
+
+    kept_lines_have_jobs = tx.keeps_rule(
+      "pieces only go to the bench with a new job",
+      job_rules.lines_have_jobs(before, after),
+    )
+    proved require kept_lines_have_jobs
   }
 
   // A new release also tests this on all the rows that it starts with.

@@ -426,3 +426,72 @@ test "recording a batch changes no date, and undoing it no other bin's" {
     force_entry(edit db, "ann", 4, :undone(1), 0)
   }).contains("and nothing else")
 }
+
+// ## Jobs
+
+// Ann's job of five bearings, from bins 1, 2 and 3.
+const job = Job {
+  model_id: 1,
+  outer: batch.outer,
+  inner: batch.inner,
+  ball: batch.ball,
+  recipe: model.recipe,
+  bearings: 5,
+  taken: stamp_of("ann"),
+}
+
+fn force_job(edit db: State, made: Job, taken: [Int] = [5, 5, 40]) {
+  number = db.jobs.size() + 1
+  db.jobs.insert(number, made)
+  for i, draw in [made.outer, made.inner, made.ball] {
+    force_entry(edit db, "ann", draw.bin, :taken(number), -taken[i])
+  }
+}
+
+test "a job takes its rings and balls together" {
+  expect broken_by("ann", db => force_job(edit db, job)) == ""
+  taken = each([0, 5, 40], [5, 0, 40], [5, 5, 0], [5, 5, 5], [6, 5, 40])
+  expect broken_by("ann", db => force_job(edit db, job, taken)).contains("a job is in range")
+  expect broken_by("ann", db => {
+    force_job(edit db, job)
+    db.jobs.insert(2, job)
+  }).contains("a job is in range")
+}
+
+test "a job has its model's recipe and bins, and its taker's name" {
+  forged = each(
+    Job { ..job, recipe: Recipe { ..model.recipe, loosest: 99 } },
+    Job { ..job, inner: Draw { ..job.inner, size: 25.991 } },
+    Job { ..job, outer: Draw { ..job.outer, since: days_ago(1) } },
+    Job { ..job, ball: Draw { ..job.ball, bin: 4 } },
+    Job { ..job, taken: stamp_of("bo") },
+  )
+  expect broken_by("ann", db => force_job(edit db, forged)).contains("a job is in range")
+}
+
+test "a job takes nothing from a fourth bin, and changes nothing else about its own" {
+  expect broken_by("ann", db => {
+    force_job(edit db, job)
+    force_entry(edit db, "ann", 4, :taken(1), -50)
+  }).contains("a job changes its three bins")
+
+  expect broken_by("ann", db => {
+    force_job(edit db, job)
+    force_redate(edit db, 1, 9)
+  }).contains("a job changes its three bins")
+}
+
+test "a job and a batch can't both claim the same pieces" {
+  expect broken_by("ann", db => {
+    force_batch(edit db, "ann", Batch { ..batch, bearings: 5 }, [5, 5, 40])
+    db.jobs.insert(1, job)
+  }).contains("a job changes its three bins")
+}
+
+test "pieces only go to the bench with a new job" {
+  var before = sample_state()
+  force_job(edit before, job)
+  number = each(1, 9)
+  expect broken_from(before, "ann", db => force_entry(edit db, "ann", 1, :taken(number), -2))
+    .contains("only go to the bench")
+}

@@ -63,6 +63,7 @@ fn describe(event: Event) -> Text {
     :redated(was, now) => "Date corrected from {locale.date(was)} to {locale.date(now)}"
     :used(batch) => "Used in batch {batch}"
     :undone(batch) => "Batch {batch} undone"
+    :taken(job) => "Taken for job {job}"
   }
 }
 
