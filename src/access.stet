@@ -5,7 +5,7 @@ import calls
 import server/backend { Tx, User }
 import ../share/fit { Bin, Part }
 import ./roles { Role }
-import ./rows { Batch, Model, SavedBin }
+import ./rows { Batch, Job, Model, SavedBin }
 import ./state { State }
 
 pub fn is_leader(user: User) -> Bool { user.role >= Role.leader.rank() }
@@ -20,6 +20,10 @@ pub fn bin(db: State, number: Int) -> SavedBin {
 
 pub fn batch(db: State, number: Int) -> Batch {
   db.batches.get(number) else fail calls.not_found("There's no such batch.")
+}
+
+pub fn job(db: State, number: Int) -> Job {
+  db.jobs.get(number) else fail calls.not_found("There's no such job.")
 }
 
 // All of a model's bins, including the empty ones.
@@ -94,5 +98,18 @@ pub fn undo_refusal(user_id: Str, rank: Int, batch: Batch) -> Str? {
 pub fn batch_to_undo(db: State, tx: Tx, number: Int) -> Batch {
   saved = batch(db, number)
   if undo_refusal(tx.user_id, tx.role, saved) is some(reason) { fail calls.forbidden(reason) }
+  saved
+}
+
+// Returns why this person may not finish the job, or none if they may.
+pub fn finish_refusal(user_id: Str, rank: Int, job: Job) -> Str? {
+  if job.finished is not none { return "That job has already been finished." }
+  if job.taken.user_id == user_id or rank >= Role.leader.rank() { return none }
+  "Only a leader can finish someone else's job."
+}
+
+pub fn job_to_finish(db: State, tx: Tx, number: Int) -> Job {
+  saved = job(db, number)
+  if finish_refusal(tx.user_id, tx.role, saved) is some(reason) { fail calls.forbidden(reason) }
   saved
 }

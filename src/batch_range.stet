@@ -7,10 +7,11 @@ import ./rows { Batch, Draw }
 import ./state { State }
 
 // Returns the looseness that the bins' present sizes give, if that puts the batch out of range.
+// Scrap alone never is.
 pub fn out_of_range_at(db: State, batch: Batch) -> Microns? {
   claim (result is not none) == is_out_of_range(db, batch)
 
-  if batch.undone is not none { return none }
+  if batch.undone is not none or batch.bearings == 0 { return none }
   present =
     fit.looseness(size_now(db, batch.outer), size_now(db, batch.inner), size_now(db, batch.ball))
   if batch.recipe.accepts(present) { none } else { present }
@@ -60,7 +61,7 @@ export query of_bin(_: User, db: State, number: Int) -> OutOfRange {
 // ## What the claims mean
 
 spec fn is_out_of_range(db: State, batch: Batch) -> Bool {
-  batch.undone is none and not fits_as_measured_now(db, batch)
+  batch.undone is none and batch.bearings > 0 and not fits_as_measured_now(db, batch)
 }
 
 pub spec fn fits_as_measured_now(db: State, batch: Batch) -> Bool {

@@ -20,10 +20,22 @@ pub fn new_ones_are_sound(before: State, after: State, tx: Tx) -> Bool {
 
 // Only one number comes next, so two batches in one change can't pass by taking their parts once.
 fn is_sound(before: State, after: State, number: Int, batch: Batch) -> Bool {
-  number == before.batches.size() + 1
-    and batch.undone is none
-    and follows_recipe(before, batch)
-    and takes_its_parts(before, after, batch)
+  number == before.batches.size() + 1 and batch.undone is none and match batch.job {
+    some(job) => comes_with_its_finish(before, after, number, job)
+    none => batch.bearings > 0
+      and batch.scrap.is_empty()
+      and follows_recipe(before, batch)
+      and takes_its_parts(before, after, batch)
+  }
+}
+
+// job_rules.stet then says what the batch has to be, and what happens to the bins.
+fn comes_with_its_finish(before: State, after: State, number: Int, job: Int) -> Bool {
+  before.jobs.get(job) is some(was)
+    and was.finished is none
+    and after.jobs.get(job) is some(now)
+    and now.finished is some(finish)
+    and finish.batch == number
 }
 
 // Whether a new batch has its model's recipe, and one bin of each part from that model, at the
@@ -85,22 +97,28 @@ fn is_given_back(
   is_owed = bin.recounted_after < number
   moved(before, after, draw.bin) == some(if is_owed { pieces } else { 0 })
     and after.bins.get(draw.bin)?.since
-      == (if is_owed { date_with(bin, tx, number, draw) } else { bin.since })
+      == (if is_owed {
+        date_with(bin, tx, draw, is_corrected: bin.redated_after >= number)
+      } else {
+        bin.since
+      })
 }
 
 // The date of a bin's oldest pieces, once it has these back. Someone's correction outranks theirs.
-fn date_with(bin: SavedBin, tx: Tx, number: Int, draw: Draw) -> time.Date {
+pub fn date_with(bin: SavedBin, tx: Tx, draw: Draw, is_corrected: Bool) -> time.Date {
   theirs = draw.since else return bin.since
-  if bin.redated_after >= number or theirs > bin_rules.latest_date(tx) { return bin.since }
+  if is_corrected or theirs > bin_rules.latest_date(tx) { return bin.since }
   if bin.count == 0 { theirs } else { min(theirs, bin.since) }
 }
 
 // ## The other bins, and the history
 
-// Whether a batch changes only its three bins' counts, and an undo only their counts and dates.
+// Whether a batch changes only its three bins' counts, and an undo only their counts and dates. A
+// job's new batch is held to the same by its finish.
 pub fn touch_nothing_else(before: State, after: State) -> Bool {
   after.batches.all_changes(before.batches, (number, old_batch, new_batch) => {
     batch = new_batch else return false
+    if old_batch is none and batch.job is not none { return true }
     event: Event = if old_batch is none { :used(number) } else { :undone(number) }
     bins = (batch.outer.bin, batch.inner.bin, batch.ball.bin)
     touches_only(before, after, bins, event, may_redate: batch.undone is not none)
@@ -144,7 +162,9 @@ fn is_among(bins: Bins, bin: Int) -> Bool { bin == bins.0 or bin == bins.1 or bi
 // Whether each new line that names a batch comes with the change to that batch.
 pub fn lines_have_batches(before: State, after: State) -> Bool {
   after.history.all_changes(before.history, (_, _, entry) => match entry?.event {
-    some(:used(number)) => after.batches.has(number) and not before.batches.has(number)
+    some(:used(number)) => after.batches.get(number) is some(batch)
+      and batch.job is none
+      and not before.batches.has(number)
     some(:undone(number)) => before.batches.get(number) is some(was)
       and after.batches.get(number) is some(batch)
       and was.undone is none

@@ -183,13 +183,6 @@ fn give_back(edit db: State, edit tx: Tx, number: Int, draw: Draw, pieces: Int) 
     return
   }
 
-  // The pieces bring their date, unless someone has corrected the bin's since. Theirs is only in
-  // the future if the server's clock has been set back.
-  if draw.since is some(since)
-      and bin.redated_after < number
-      and not stock.is_future(since, tx.now) {
-    stock.take_date(edit db, draw.bin, since)
-  }
-
-  stock.move_pieces(edit db, edit tx, draw.bin, :undone(number), pieces)
+  is_redated = bin.redated_after >= number
+  stock.put_back(edit db, edit tx, draw, :undone(number), pieces, is_redated)
 }

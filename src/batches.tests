@@ -151,7 +151,7 @@ test "an undo gives pieces back to a bin whose size has been corrected" with sce
 }
 
 // What OR-1 holds, and since when.
-fn first_bin(member: TestClient) -> Text {
+pub fn first_bin(member: TestClient) -> Text {
   bin = member.send(Server.bins.sheet(1)).bin
   "{bin.count} since {bin.since}"
 }

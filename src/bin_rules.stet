@@ -48,12 +48,13 @@ pub fn lines_are_true(before: State, after: State) -> Bool {
         and bin.since == new_since
         and new_since != old_since
         and bin.redated_after == after.batches.size()
-      :used(_) | :undone(_) | :taken(_) => true
+        and bin.redated_after_job == after.jobs.size()
+      :used(_) | :undone(_) | :taken(_) | :returned(_) => true
     }
   })
 }
 
-// This and the next keep honest the facts that decide what an undo gives back.
+// This and the next keep honest the facts that decide what a finish or an undo gives back.
 pub fn are_marked_only_by_recounts(before: State, after: State) -> Bool {
   after.bins.all_changes(before.bins, (number, old_bin, new_bin) => {
     bin = new_bin else return true
@@ -65,8 +66,8 @@ pub fn are_marked_only_by_recounts(before: State, after: State) -> Bool {
 pub fn are_marked_only_by_new_dates(before: State, after: State) -> Bool {
   after.bins.all_changes(before.bins, (number, old_bin, new_bin) => {
     bin = new_bin else return true
-    was = old_bin else return bin.redated_after == 0
-    bin.redated_after == was.redated_after
+    was = old_bin else return bin.redated_after == 0 and bin.redated_after_job == 0
+    (bin.redated_after == was.redated_after and bin.redated_after_job == was.redated_after_job)
       or has_new_line(before, after, number, :redated(was.since, bin.since))
   })
 }
@@ -79,13 +80,13 @@ pub fn are_resized_only_with_a_line(before: State, after: State) -> Bool {
 }
 
 // A bin's date decides its place in the plan. A top-up only makes it later if the bin was empty,
-// and batch_rules.stet says which date an undo leaves.
+// and batch_rules.stet says which date is left by pieces that come back.
 pub fn are_redated_only_with_a_line(before: State, after: State) -> Bool {
   after.bins.all_changes(before.bins, (number, old_bin, new_bin) => {
     (some(was), some(bin)) = (old_bin, new_bin) else return true
     bin.since == was.since
       or has_new_line(before, after, number, :redated(was.since, bin.since))
-      or has_new_undo(before, after, number)
+      or has_new_return(before, after, number)
       or (has_new_line(before, after, number, :counted)
         and (was.count == 0 or bin.since < was.since))
   })
@@ -98,9 +99,9 @@ fn has_new_line(before: State, after: State, bin: Int, event: Event) -> Bool {
   ) > 0
 }
 
-fn has_new_undo(before: State, after: State, bin: Int) -> Bool {
+fn has_new_return(before: State, after: State, bin: Int) -> Bool {
   after.history.total_change(
     before.history,
-    entry => Int(entry.bin == bin and entry.event is :undone(_)),
+    entry => Int(entry.bin == bin and entry.event is :undone(_) | :returned(_)),
   ) > 0
 }

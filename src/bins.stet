@@ -160,8 +160,13 @@ export mutation correct(
   saved = access.bin(db, number)
   Details { size, since, place } = change.over(details_of(saved))
   check_not_future(since, tx.now)
-  redated_after = if since == saved.since { saved.redated_after } else { db.batches.size() }
-  db.bins.put(number, SavedBin { ..saved, size, since, place, redated_after })
+  (redated_after, redated_after_job) = if since == saved.since {
+    (saved.redated_after, saved.redated_after_job)
+  } else {
+    (db.batches.size(), db.jobs.size())
+  }
+
+  db.bins.put(number, SavedBin { ..saved, size, since, place, redated_after, redated_after_job })
   if size != saved.size {
     stock.move_pieces(edit db, edit tx, number, :remeasured(saved.size), 0)
   }

@@ -1,12 +1,19 @@
 // Taking work to the bench, and recording how it turned out.
 import calls { Seen }
 import server/backend { Tx, User }
-import ../share/fit { Quantity, Recipe }
+import ../share/fit { Part, Quantity, Recipe }
+import ../share/pieces { Amount, Pieces }
 import ./access
 import ./batches { Assembly }
-import ./rows { Job }
+import ./bench
+import ./rows { Batch, Draw, Finish, Job }
 import ./state { State }
 import ./stock
+
+pub type GoodBearings = rows.GoodBearings
+pub type Note = rows.Note
+
+// ## Taking
 
 // The numbers of the three bins, and how many bearings are to be made from them.
 pub data Work { outer: Int, inner: Int, ball: Int, bearings: Quantity }
@@ -59,4 +66,88 @@ export mutation take_to_bench(
   stock.move_pieces(edit db, edit tx, job.ball.bin, :taken(number), -job.balls())
   db.jobs.insert(number, job)
   number
+}
+
+// ## Finishing
+
+pub data Outcome { good: GoodBearings, scrap: Pieces, note: Note = "" }
+
+// Returns the batch's number, or none if nothing was good and nothing was scrapped.
+export mutation finish(
+  _: User,
+  edit db: State,
+  edit tx: Tx,
+  number: Int,
+  outcome: Outcome,
+) -> Int? {
+  job = access.job_to_finish(db, tx, number)
+  if outcome.good > 0 and bench.why_stopped(db, job) is some(reason) {
+    fail calls.invalid(
+      "Job {number} is stopped, so it can only be finished with no good bearings. {reason}"
+    )
+  }
+
+  back = what_goes_back(job, outcome)
+  batch = record_outcome(edit db, tx, number, job, outcome)
+  db.jobs.put(number, Job {
+    ..job,
+    finished: Finish { stamp: stock.stamp(tx), batch, note: outcome.note },
+  })
+
+  give_back(edit db, edit tx, number, job.outer, back.outer)
+  give_back(edit db, edit tx, number, job.inner, back.inner)
+  give_back(edit db, edit tx, number, job.ball, back.ball)
+  batch
+}
+
+fn what_goes_back(job: Job, outcome: Outcome) -> Pieces {
+  unmade = Amount.of(job.bearings - outcome.good) else fail calls.invalid(
+    "This job took the pieces for only {job.bearings.with_noun("bearing", "bearings")}.",
+    field: "good",
+  )
+
+  left = pieces.in_bearings(unmade, job.recipe.balls)
+  Pieces {
+    outer: less_scrap(:outer, left.outer, outcome.scrap.outer),
+    inner: less_scrap(:inner, left.inner, outcome.scrap.inner),
+    ball: less_scrap(:ball, left.ball, outcome.scrap.ball),
+  }
+}
+
+fn less_scrap(part: Part, left: Amount, scrapped: Amount) -> Amount {
+  Amount.of(left - scrapped) else fail calls.invalid(
+    "The good bearings leave only {left.with_noun(part.noun, part.plural)}.",
+    field: "scrap.{part.name}",
+  )
+}
+
+// The job already has its pieces, so this takes none.
+fn record_outcome(edit db: State, tx: Tx, number: Int, job: Job, outcome: Outcome) -> Int? {
+  if outcome.good == 0 and outcome.scrap.is_empty() { return none }
+  batch = Batch {
+    model_id: job.model_id,
+    outer: at_present_size(db, job.outer),
+    inner: at_present_size(db, job.inner),
+    ball: at_present_size(db, job.ball),
+    recipe: access.model(db, job.model_id).recipe,
+    bearings: outcome.good,
+    note: outcome.note,
+    recorded: stock.stamp(tx),
+    job: number,
+    scrap: outcome.scrap,
+  }
+
+  batch_number = db.batches.size() + 1
+  db.batches.insert(batch_number, batch)
+  batch_number
+}
+
+fn at_present_size(db: State, draw: Draw) -> Draw {
+  Draw { ..draw, size: access.bin(db, draw.bin).size }
+}
+
+// A recount doesn't cover what's at the bench, so even a bin that has had one gets its pieces.
+fn give_back(edit db: State, edit tx: Tx, number: Int, draw: Draw, count: Amount) {
+  is_redated = access.bin(db, draw.bin).redated_after_job >= number
+  stock.put_back(edit db, edit tx, draw, :returned(number), count, is_redated)
 }

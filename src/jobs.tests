@@ -1,12 +1,16 @@
 import calls { ExportCall }
 import tasks
+import extra/data_table { Query }
 import server/scenarios { TestClient }
 import ./account { joined }
-import ./batches { assemble, untouched }
-import ./bins { counts, recount_to, three_bins }
+import ./batches { assemble, first_bin, untouched }
+import ./bins { add_to, counts, day, recount_to, redate, resize, three_bins }
 import ./main { play }
 import ./models { set_recipe, usual }
 import ./plans { stocked_shelf }
+import ./batch_log
+import ./overview
+import ./batch_range
 
 // Takes from the bins of `three_bins`, unless it's given others.
 pub fn to_bench(
@@ -16,6 +20,10 @@ pub fn to_bench(
   ball: Int = 3,
 ) -> ExportCall<Int> {
   Server.jobs.take_to_bench(1, Seen.of(usual.recipe), Work { outer, inner, ball, bearings })
+}
+
+pub fn finishing(good: GoodBearings, scrap: Pieces = Pieces {}, job: Int = 1) -> ExportCall<Int?> {
+  Server.jobs.finish(job, Outcome { good, scrap })
 }
 
 // Returns the message that the call is refused with, or "".
@@ -84,5 +92,155 @@ test "a job is saved whole and once, even if the server crashes or its disk fail
     _ = simulate(() => same_call.post_call(to_bench(5)))
     expect counts(lea) == [30, 30, 800] or counts(lea) == [25, 25, 760]
     expect same_call.send(to_bench(5)) == 1 and counts(lea) == [25, 25, 760]
+  })
+}
+
+// ## Finishing
+
+fn batch_count(member: TestClient) -> Int { member.send(Server.batch_log.list(1, Query {})).total }
+
+test "a finish gives back all that isn't in a good bearing or scrapped" with scenarios {
+  play(() => {
+    (lea, ann) = (three_bins(), joined("ann"))
+    _ = ann.send(to_bench(20))
+    expect ann.send(finishing(15, Pieces { outer: 2, inner: 1, ball: 11 })) == 1
+    expect counts(lea) == [13, 14, 669] and lea.send(Server.overview.figures()).rescued == 15
+    history = lea.send(Server.bins.sheet(1)).history.reversed()
+    expect history.map(line => line.change) == [30, -20, 3]
+    expect history.map(line => line.event) == [:counted, :taken(1), :returned(1)]
+  })
+}
+
+test "a job is finished once, by its taker or a leader, with no more than it took" with scenarios {
+  play(() => {
+    (lea, ann, bo) = (three_bins(), joined("ann"), joined("bo"))
+    _ = ann.send(to_bench(20))
+    expect ann.send(finishing(21)) fails e
+      and e.message == "This job took the pieces for only 20 bearings."
+    expect ann.send(finishing(15, Pieces { outer: 6 })) fails e
+      and e.message == "The good bearings leave only 5 outer rings."
+    expect ann.send(finishing(15, Pieces { inner: 6 })) fails e
+      and e.message == "The good bearings leave only 5 inner rings."
+    expect ann.send(finishing(15, Pieces { ball: 41 })) fails e
+      and e.message == "The good bearings leave only 40 balls."
+    expect ann.send(finishing(20, Pieces { ball: Int.max_value() })) fails e and e.kind is :invalid
+    expect bo.send(finishing(0)) fails e
+      and e.message == "Only a leader can finish someone else's job."
+    expect lea.send(finishing(0, job: 2)) fails e and e.kind is :not_found
+    expect counts(lea) == [10, 10, 640]
+
+    expect lea.send(finishing(0)) is none
+    expect ann.send(finishing(20)) fails e and e.message == "That job has already been finished."
+    expect counts(lea) == [30, 30, 800] and batch_count(lea) == 0
+  })
+}
+
+test "of a taker and a leader who finish at the same moment, just one succeeds" with scenarios {
+  play(() => {
+    members = [three_bins(), joined("ann")]
+    _ = members[1].send(to_bench(20))
+    simulate(only: [], () => {
+      replies = tasks.map_index(2, i => members[i].post_call(finishing(15 * i)))
+      is_anns = replies[1].status() == 200
+      expect replies[Int(is_anns)].status() == 200
+        and replies[Int(not is_anns)].contains("already been finished")
+      expect counts(members[0]) == (if is_anns { [15, 15, 680] } else { [30, 30, 800] })
+      expect batch_count(members[0]) == Int(is_anns)
+    })
+  })
+}
+
+test "a finish is saved whole and once, even if the server crashes or its disk fails"
+    with scenarios {
+  play(() => {
+    lea = three_bins()
+    _ = lea.send(to_bench(20))
+    same_call = lea.with_header("idempotency-key", "first-finish")
+    _ = simulate(() => same_call.post_call(finishing(15)))
+    expect counts(lea) == (if batch_count(lea) == 0 { [10, 10, 640] } else { [15, 15, 680] })
+    expect same_call.send(finishing(15)) == 1 and counts(lea) == [15, 15, 680]
+  })
+}
+
+test "pieces go back to a bin that has been recounted or given another size" with scenarios {
+  play(() => {
+    lea = three_bins()
+    _ = lea.send(to_bench(20))
+    recount_to(lea, 1, 9)
+    resize(lea, 2, 25.985)
+    _ = lea.send(finishing(15))
+    expect counts(lea) == [14, 15, 680]
+    expect lea.send(Server.batch_log.list(1, Query {})).rows[0].looseness == 15
+  })
+}
+
+test "a finish stops a late recount, unless it gives that bin nothing" with scenarios {
+  play(() => {
+    lea = three_bins()
+    _ = lea.send(to_bench(20))
+    seen = [1, 2].map(number => Seen.of(lea.send(Server.bins.sheet(number)).tally))
+    _ = lea.send(finishing(15, Pieces { inner: 5 }))
+    expect lea.send(Server.bins.recount(seen[0], 9)) fails e
+      and e.message.contains("while you were counting")
+    lea.send(Server.bins.recount(seen[1], 9))
+    expect counts(lea) == [15, 9, 680]
+  })
+}
+
+test "a stopped job makes no good bearing, and gives back the balls that it took" with scenarios {
+  play(() => {
+    lea = three_bins()
+    _ = lea.send(to_bench(20))
+    match each(0..3) {
+      0 => resize(lea, 1, 42.02)
+      1 => set_recipe(lea, Recipe { ..usual.recipe, tightest: 10.1 })
+      else => set_recipe(lea, Recipe { ..usual.recipe, balls: each(7, 9) })
+    }
+
+    expect lea.send(finishing(1)) fails e and e.message.starts_with("Job 1 is stopped")
+    expect lea.send(finishing(0, Pieces { outer: 4, ball: 150 })) == 1
+    expect counts(lea) == [26, 30, 650]
+    expect lea.send(Server.batch_range.of_bin(1)).batches.is_empty()
+  })
+}
+
+// ## Dates
+
+// Job 1 has emptied OR-1 of January's rings, and two of December's have been added.
+fn refilled_bin() -> TestClient {
+  lea = three_bins(outers: 10)
+  _ = lea.send(to_bench(10))
+  lea.send(add_to(1, 42, 2, day("2026-12-01")))
+  lea
+}
+
+test "rings that come back from a job bring their date" with scenarios {
+  play(() => {
+    lea = refilled_bin()
+    (good, held): (GoodBearings, Str) = each((6, "6 since 2026-01-05"), (10, "2 since 2026-12-01"))
+    _ = lea.send(finishing(good))
+    expect first_bin(lea) == held
+  })
+}
+
+test "a finish leaves a date that has been corrected since the job was taken" with scenarios {
+  play(() => {
+    lea = refilled_bin()
+    redate(lea, 1, "2026-11-01")
+    _ = lea.send(finishing(6))
+    expect first_bin(lea) == "6 since 2026-11-01"
+  })
+}
+
+test "an empty bin takes the job's date, even a later one, and an earlier correction doesn't stop it"
+    with scenarios {
+  play(() => {
+    lea = refilled_bin()
+    redate(lea, 1, "2026-11-01")
+    _ = lea.send(to_bench(2))
+    lea.send(add_to(1, 42, 1, day("2026-02-01")))
+    _ = lea.send(assemble(1, 2, 3, 1))
+    _ = lea.send(finishing(0, job: 2))
+    expect first_bin(lea) == "2 since 2026-11-01"
   })
 }

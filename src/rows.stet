@@ -2,6 +2,7 @@
 import time
 import server/store
 import ../share/fit { Bin, Part, PartSize, Quantity, Recipe }
+import ../share/pieces { Pieces }
 
 // A form shows the message that follows each `where`.
 pub type UserName = Text
@@ -12,6 +13,9 @@ pub type ModelName = Text
 
 pub type Place = Text where it.char_count() <= 40, "Keep the place to 40 characters."
 pub type Note = Text where it.char_count() <= 200, "Keep the note to 200 characters."
+
+pub type GoodBearings = Int
+  where 0 <= it <= 10_000_000, "Enter a whole number from 0 to 10,000,000."
 
 // A kind of bearing, such as a 6204. Rings and balls only combine within one model.
 pub data Model { name: ModelName, recipe: Recipe, is_archived: Bool = false }
@@ -26,8 +30,9 @@ pub data SavedBin {
   count: Size,
   since: time.Date,
   place: Place,
-  recounted_after: Int = 0,  // the newest batch's number, when this was last recounted
-  redated_after: Int = 0,    // likewise, when its date was last corrected
+  recounted_after: Int = 0,    // the newest batch's number, when this was last recounted
+  redated_after: Int = 0,      // likewise, when its date was last corrected
+  redated_after_job: Int = 0,  // and the newest job's number at that time
 }
 
 pub fn SavedBin.shown(self, number: Int) -> Bin {
@@ -49,6 +54,7 @@ pub type Event =
   | undone(batch: Int)
   | redated(old_since: time.Date, new_since: time.Date)
   | taken(job: Int)
+  | returned(job: Int)
 
 // One line of a bin's history. `change` is what it added to the count, and may be negative.
 pub data Entry { bin: Int, event: Event, change: Int, stamp: Stamp }
@@ -57,19 +63,22 @@ pub data Entry { bin: Int, event: Event, change: Int, stamp: Stamp }
 // kept no date.
 pub data Draw { bin: Int, size: PartSize, since: time.Date? = none }
 
-// A batch keeps the sizes and the recipe that it was made to, since those can be changed later.
+// A batch keeps the sizes and the recipe that it was made to, since those can be changed later. A
+// job's batch has the dates from when the job was taken, and may be scrap alone.
 pub data Batch {
   model_id: Int,
   outer: Draw,
   inner: Draw,
   ball: Draw,
   recipe: Recipe,
-  bearings: Quantity,
+  bearings: GoodBearings,
   note: Note,
   recorded: Stamp,
   undone: Stamp? = none,
+  job: Int? = none,
+  scrap: Pieces = Pieces {},
 }
-  where recipe.accepts(fit.looseness(outer.size, inner.size, ball.size)),
+  where bearings == 0 or recipe.accepts(fit.looseness(outer.size, inner.size, ball.size)),
     outer.bin != inner.bin and outer.bin != ball.bin and inner.bin != ball.bin
 
 pub fn Batch.balls(self) -> Int { @bearings * @recipe.balls }
@@ -85,6 +94,10 @@ pub BatchIndexes is store.Indexes<Int, Batch> {
   }
 }
 
+// How a job ended. Its batch has the good bearings and the scrap, and there's none if it had
+// neither.
+pub data Finish { stamp: Stamp, batch: Int?, note: Note }
+
 // Work that a member has taken to the bench, with the sizes and the recipe as they were then.
 pub data Job {
   model_id: Int,
@@ -94,6 +107,7 @@ pub data Job {
   recipe: Recipe,
   bearings: Quantity,
   taken: Stamp,
+  finished: Finish? = none,
 }
   where recipe.accepts(fit.looseness(outer.size, inner.size, ball.size)),
     outer.bin != inner.bin and outer.bin != ball.bin and inner.bin != ball.bin

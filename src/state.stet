@@ -131,14 +131,26 @@ pub State is saved_state.Stored {
     )
     proved require kept_jobs_are_sound
 
+    kept_only_finished = tx.keeps_rule(
+      "a job only changes by being finished, once, by its taker or a leader",
+      job_rules.old_ones_are_only_finished(before, after, tx, is_leader),
+    )
+    proved require kept_only_finished
+
+    kept_every_piece = tx.keeps_rule(
+      "each piece of a finished job is in a good bearing, scrapped, or back in its bin",
+      job_rules.finishes_account_for_every_piece(before, after, tx),
+    )
+    proved require kept_every_piece
+
     kept_jobs_touch_nothing_else = tx.keeps_rule(
-      "a job changes its three bins' counts, and nothing else",
+      "a job changes its three bins' counts, its finish their dates too, and nothing else",
       job_rules.touch_nothing_else(before, after),
     )
     proved require kept_jobs_touch_nothing_else
 
     kept_lines_have_jobs = tx.keeps_rule(
-      "pieces only go to the bench with a new job",
+      "pieces only go to the bench with a new job, and only come back by finishing it",
       job_rules.lines_have_jobs(before, after),
     )
     proved require kept_lines_have_jobs

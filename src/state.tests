@@ -2,7 +2,8 @@
 // rule were weakened or removed.
 import time
 import ../share/fit { Part, PartSize, Recipe }
-import ./rows { Draw, Event, Stamp }
+import ../share/pieces { Pieces }
+import ./rows { Draw, Event, Finish, Stamp }
 
 const model = Model { name: "6204", recipe: Recipe { tightest: 5, loosest: 20, balls: 8 } }
 
@@ -189,10 +190,15 @@ fn set_date_mark(edit db: State, number: Int, mark: Int) {
   _ = db.bins.update(number, bin => { bin.redated_after = mark })
 }
 
+fn set_job_mark(edit db: State, number: Int, mark: Int) {
+  _ = db.bins.update(number, bin => { bin.redated_after_job = mark })
+}
+
 fn force_redate(edit db: State, number: Int, age: Int) {
   was = db.bins.get(number) else panic("there's such a bin")
   set_date(edit db, number, age)
   set_date_mark(edit db, number, db.batches.size())
+  set_job_mark(edit db, number, db.jobs.size())
   force_entry(edit db, "ann", number, :redated(was.since, days_ago(age)), 0)
 }
 
@@ -291,6 +297,8 @@ test "a batch has its model's recipe and bins, and its recorder's name" {
     Batch { ..batch, recorded: stamp_of("bo") },
     Batch { ..batch, recorded: Stamp { user_id: "ann", at: Moment.epoch() + 1h } },
     Batch { ..batch, undone: stamp_of("ann") },
+    Batch { ..batch, scrap: Pieces { outer: 1 } },
+    Batch { ..batch, job: 1 },
   )
   expect broken_by("ann", db => force_batch(edit db, "ann", forged)).contains("a batch is in range")
 }
@@ -465,6 +473,7 @@ test "a job has its model's recipe and bins, and its taker's name" {
     Job { ..job, outer: Draw { ..job.outer, since: days_ago(1) } },
     Job { ..job, ball: Draw { ..job.ball, bin: 4 } },
     Job { ..job, taken: stamp_of("bo") },
+    Job { ..job, finished: Finish { stamp: stamp_of("ann"), batch: none, note: "" } },
   )
   expect broken_by("ann", db => force_job(edit db, forged)).contains("a job is in range")
 }
@@ -488,10 +497,118 @@ test "a job and a batch can't both claim the same pieces" {
   }).contains("a job changes its three bins")
 }
 
-test "pieces only go to the bench with a new job" {
-  var before = sample_state()
-  force_job(edit before, job)
+fn with_job() -> State {
+  var db = sample_state()
+  force_job(edit db, job)
+  db
+}
+
+test "pieces only go to the bench with a new job, and only come back by finishing it" {
   number = each(1, 9)
-  expect broken_from(before, "ann", db => force_entry(edit db, "ann", 1, :taken(number), -2))
+  (event, change) = each((Event.taken(number), -2), (:returned(number), 2))
+  expect broken_from(with_job(), "ann", db => force_entry(edit db, "ann", 1, event, change))
     .contains("only go to the bench")
+}
+
+// Two good bearings and some scrap, which leave 2, 3 and 20 of the job's pieces.
+const outcome = Batch { ..batch, job: 1, scrap: Pieces { outer: 1, ball: 4 } }
+
+fn force_finish(edit db: State, user_id: Str, made: Batch?, back: [Int] = [2, 3, 20]) {
+  stamp = stamp_of(user_id)
+  if made is some(it_made) { db.batches.put(2, Batch { ..it_made, recorded: stamp }) }
+  finish = Finish { stamp, batch: made.map(_ => 2), note: "" }
+  _ = db.jobs.update(1, saved => { saved.finished = finish })
+  for i, count in back {
+    if count != 0 { force_entry(edit db, user_id, i + 1, :returned(1), count) }
+  }
+}
+
+test "a job only changes by being finished, once, by its taker or a leader" {
+  allowed = each("ann", "lea")
+  expect broken_from(with_job(), allowed, db => force_finish(edit db, allowed, outcome)) == ""
+  rule = "only changes by being finished"
+  expect broken_from(with_job(), "bo", db => force_finish(edit db, "bo", outcome)).contains(rule)
+  expect broken_from(with_job(), "lea", db => db.jobs.put(1, Job { ..job, bearings: 1 }))
+    .contains(rule)
+  expect broken_from(with_job(), "lea", db => db.jobs.remove(1)).contains(rule)
+
+  var finished = with_job()
+  force_finish(edit finished, "ann", none, [5, 5, 40])
+  expect broken_from(finished, "lea", db => force_finish(edit db, "lea", none, [5, 5, 40]))
+    .contains(rule)
+  expect broken_from(finished, "lea", db => db.jobs.put(1, job)).contains(rule)
+}
+
+test "a finish accounts for each piece exactly once" {
+  expect broken_from(with_job(), "ann", db => force_finish(edit db, "ann", none, [5, 5, 40])) == ""
+  (made, back): (Batch?, List<Int>) = each(
+    (none, [5, 5, 39]),
+    (outcome, [3, 3, 20]),
+    (outcome, [2, 0, 20]),
+    (outcome, [2, 3, 24]),
+    (Batch { ..outcome, scrap: Pieces { outer: 4 } }, [-1, 3, 24]),
+    (Batch { ..outcome, bearings: 6, scrap: Pieces {} }, [-1, -1, -8]),
+    (Batch { ..outcome, bearings: 0, scrap: Pieces {} }, [5, 5, 40]),
+  )
+  expect broken_from(with_job(), "ann", db => force_finish(edit db, "ann", made, back))
+    .contains("each piece of a finished job")
+}
+
+test "a job's batch has the present sizes and settings, and good bearings the job's balls" {
+  var (changed, nine) = (with_job(), Recipe { ..model.recipe, balls: 9 })
+  var made = outcome
+  match each(0..4) {
+    0 => set_size(edit changed, 1, 42.02)
+    1 => changed.models.put(1, Model { ..model, recipe: Recipe { ..model.recipe, tightest: 12 } })
+    2 => {
+      changed.models.put(1, Model { ..model, recipe: nine })
+      made = Batch { ..made, recipe: nine }
+    }
+    else => made = Batch { ..made, ball: Draw { ..made.ball, bin: 4 } }
+  }
+
+  expect broken_from(changed, "ann", db => force_finish(edit db, "ann", made))
+    .contains("each piece of a finished job")
+}
+
+test "a job has no batch but the one that finishes it" {
+  var before = with_job()
+  if each(false, true) { force_finish(edit before, "ann", outcome) }
+  expect broken_from(before, "ann", db => db.batches.insert(db.batches.size() + 1, outcome))
+    .contains("a batch is in range")
+}
+
+test "a finish gives nothing to a fourth bin" {
+  expect broken_from(with_job(), "ann", db => force_finish(edit db, "ann", outcome, [2, 3, 20, 7]))
+    .contains("a job changes its three bins")
+}
+
+test "a corrected date marks its bin with the newest job, and nothing else marks it" {
+  expect broken_from(with_job(), "ann", db => force_redate(edit db, 1, 9)) == ""
+  mark = each(0, 2)
+  expect broken_from(with_job(), "ann", db => {
+    force_redate(edit db, 1, 9)
+    set_job_mark(edit db, 1, mark)
+  }).contains("does what it says")
+
+  expect broken_from(with_job(), "ann", db => set_job_mark(edit db, 1, 1))
+    .contains("only a corrected date marks")
+}
+
+test "a finish leaves its bin with just the one date that's right" {
+  since = each(Since.nothing, :emptied, :redated, :clock_set_back)
+  (age, tried, back) = (each(1, 9), each(0, 1, 5, 9), each(0, 2))
+  var before = with_job()
+  outer = Draw { ..job.outer, since: days_ago(if since is :clock_set_back { -3 } else { 5 }) }
+  before.jobs.put(1, Job { ..job, outer })
+  set_date(edit before, 1, age)
+  if since is :emptied | :clock_set_back { force_entry(edit before, "ann", 1, :used(1), -93) }
+  if since is :redated { set_job_mark(edit before, 1, 1) }
+  made = Batch { ..outcome, outer, scrap: Pieces { outer: 3 - back, ball: 4 } }
+  broken = broken_from(before, "ann", db => {
+    force_finish(edit db, "ann", made, [back, 3, 20])
+    set_date(edit db, 1, tried)
+  })
+
+  expect (broken == "") == (tried == if back == 0 { age } else { age_after_undo(since, age) })
 }

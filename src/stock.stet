@@ -2,7 +2,7 @@
 import time
 import server/saved_state { Tx }
 import ./access
-import ./rows { Entry, Event, Stamp }
+import ./rows { Draw, Entry, Event, Stamp }
 import ./state { State }
 
 pub fn stamp(tx: Tx) -> Stamp { Stamp { user_id: tx.user_id, at: tx.now } }
@@ -20,6 +20,24 @@ pub fn take_date(edit db: State, number: Int, since: time.Date) {
   var bin = access.bin(db, number)
   if bin.count == 0 or since < bin.since { bin.since = since }
   db.bins.put(number, bin)
+}
+
+// Puts back pieces that were drawn from a bin. They bring their date, unless someone has corrected
+// the bin's since. Theirs is only in the future if the server's clock has been set back.
+pub fn put_back(
+  edit db: State,
+  edit tx: Tx,
+  draw: Draw,
+  event: Event,
+  pieces: Int,
+  is_redated: Bool,
+) {
+  if pieces == 0 { return }
+  if draw.since is some(since) and not is_redated and not is_future(since, tx.now) {
+    take_date(edit db, draw.bin, since)
+  }
+
+  move_pieces(edit db, edit tx, draw.bin, event, pieces)
 }
 
 // The server doesn't know the plant's time zone, so it allows for the one that's furthest ahead.

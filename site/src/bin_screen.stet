@@ -64,6 +64,7 @@ fn describe(event: Event) -> Text {
     :used(batch) => "Used in batch {batch}"
     :undone(batch) => "Batch {batch} undone"
     :taken(job) => "Taken for job {job}"
+    :returned(job) => "Back from job {job}"
   }
 }
 
