@@ -19,6 +19,10 @@ pub fn Pieces.of_part(self, part: Part) -> Amount {
 
 pub fn Pieces.is_empty(self) -> Bool { self == Pieces {} }
 
+pub fn Pieces.plus(self, other: Pieces) -> Pieces {
+  Pieces { outer: @outer + other.outer, inner: @inner + other.inner, ball: @ball + other.ball }
+}
+
 // Returns none if that's more of some part than there is.
 pub fn Pieces.without(self, other: Pieces) -> Pieces? {
   Pieces {

@@ -79,9 +79,18 @@ pub fn old_ones_are_only_undone(before: State, after: State, tx: Tx, is_leader: 
 }
 
 fn gives_its_parts_back(before: State, after: State, tx: Tx, number: Int, batch: Batch) -> Bool {
-  is_given_back(before, after, tx, number, batch.outer, batch.bearings)
-    and is_given_back(before, after, tx, number, batch.inner, batch.bearings)
-    and is_given_back(before, after, tx, number, batch.ball, batch.bearings * batch.recipe.balls)
+  Batch { job, bearings, recipe, scrap, .. } = batch
+  is_given_back(before, after, tx, number, job, batch.outer, bearings + scrap.outer)
+    and is_given_back(before, after, tx, number, job, batch.inner, bearings + scrap.inner)
+    and is_given_back(
+      before,
+      after,
+      tx,
+      number,
+      job,
+      batch.ball,
+      bearings * recipe.balls + scrap.ball,
+    )
 }
 
 // A bin that has been recounted since the batch gets nothing back.
@@ -90,18 +99,20 @@ fn is_given_back(
   after: State,
   tx: Tx,
   number: Int,
+  job: Int?,
   draw: Draw,
   pieces: Int,
 ) -> Bool {
   bin = before.bins.get(draw.bin) else return false
-  is_owed = bin.recounted_after < number
-  moved(before, after, draw.bin) == some(if is_owed { pieces } else { 0 })
+  back = if bin.recounted_after < number { pieces } else { 0 }
+  is_corrected = match job {
+    some(taken) => bin.redated_after_job >= taken
+    none => bin.redated_after >= number
+  }
+
+  moved(before, after, draw.bin) == back
     and after.bins.get(draw.bin)?.since
-      == (if is_owed {
-        date_with(bin, tx, draw, is_corrected: bin.redated_after >= number)
-      } else {
-        bin.since
-      })
+      == (if back > 0 { date_with(bin, tx, draw, is_corrected) } else { bin.since })
 }
 
 // The date of a bin's oldest pieces, once it has these back. Someone's correction outranks theirs.

@@ -130,7 +130,7 @@ export query left_out_of_undo(_: User, db: State, number: Int) -> List<Text> {
   left_out(db, number, access.batch(db, number))
 }
 
-// Returns the labels of the bins whose counts stayed as they were.
+// Returns the labels of the bins that a recount kept from getting their pieces.
 export mutation undo(_: User, edit db: State, edit tx: Tx, number: Int) -> List<Text> {
   claim succeeds == may_be_undone(old db, old tx.user_id, old tx.role, number)
   claim if succeeds {
@@ -140,9 +140,10 @@ export mutation undo(_: User, edit db: State, edit tx: Tx, number: Int) -> List<
   batch = access.batch_to_undo(db, tx, number)
   labels = left_out(db, number, batch)
   db.batches.put(number, Batch { ..batch, undone: stock.stamp(tx) })
-  give_back(edit db, edit tx, number, batch.outer, batch.bearings)
-  give_back(edit db, edit tx, number, batch.inner, batch.bearings)
-  give_back(edit db, edit tx, number, batch.ball, batch.balls())
+  used = batch.used()
+  give_back(edit db, edit tx, number, batch.job, batch.outer, used.outer)
+  give_back(edit db, edit tx, number, batch.job, batch.inner, used.inner)
+  give_back(edit db, edit tx, number, batch.job, batch.ball, used.ball)
   labels
 }
 
@@ -160,29 +161,37 @@ spec fn may_be_undone(db: State, user_id: Str, rank: Int, number: Int) -> Bool {
 // some that aren't there.
 fn gets_nothing(bin: SavedBin, number: Int) -> Bool { bin.recounted_after >= number }
 
+// A batch of scrap alone may have nothing from a bin, which then isn't named.
 fn left_out(db: State, number: Int, batch: Batch) -> List<Text> {
+  used = batch.used()
   labels = [
-    label_if_left_out(db, number, batch.outer),
-    label_if_left_out(db, number, batch.inner),
-    label_if_left_out(db, number, batch.ball),
+    label_if_left_out(db, number, batch.outer, used.outer),
+    label_if_left_out(db, number, batch.inner, used.inner),
+    label_if_left_out(db, number, batch.ball, used.ball),
   ]
   labels.filter_map(label => label)
 }
 
-fn label_if_left_out(db: State, number: Int, draw: Draw) -> Text? {
+fn label_if_left_out(db: State, number: Int, draw: Draw, pieces: Int) -> Text? {
   bin = access.bin(db, draw.bin)
-  if gets_nothing(bin, number) { fit.bin_label(bin.part, draw.bin) } else { none }
+  if pieces > 0 and gets_nothing(bin, number) { fit.bin_label(bin.part, draw.bin) } else { none }
 }
 
-fn give_back(edit db: State, edit tx: Tx, number: Int, draw: Draw, pieces: Int) {
+fn give_back(edit db: State, edit tx: Tx, number: Int, job: Int?, draw: Draw, pieces: Int) {
   claim succeeds == (old db.bins.row(draw.bin) is not none)
 
   bin = access.bin(db, draw.bin)
-  if gets_nothing(bin, number) {
+  if pieces > 0 and gets_nothing(bin, number) {
     stock.move_pieces(edit db, edit tx, draw.bin, :undone(number), 0)
     return
   }
 
-  is_redated = bin.redated_after >= number
+  // A job's pieces left their bin when it was taken, which was before its batch.
+  is_redated = if job is some(taken) {
+    bin.redated_after_job >= taken
+  } else {
+    bin.redated_after >= number
+  }
+
   stock.put_back(edit db, edit tx, draw, :undone(number), pieces, is_redated)
 }

@@ -204,6 +204,43 @@ test "a stopped job makes no good bearing, and gives back the balls that it took
   })
 }
 
+// ## Undoing a job's batch
+
+test "an undo gives back the good bearings' pieces and the scrap, and the job stays finished"
+    with scenarios {
+  play(() => {
+    (lea, ann) = (three_bins(), joined("ann"))
+    _ = (ann.send(to_bench(20)), ann.send(finishing(15, Pieces { outer: 2, inner: 1, ball: 11 })))
+    expect ann.send(Server.batches.undo(1)).is_empty() and counts(lea) == [30, 30, 800]
+    expect ann.send(finishing(15)) fails e and e.message == "That job has already been finished."
+  })
+}
+
+test "a bin gets nothing from an undo only if it was recounted after the finish" with scenarios {
+  play(() => {
+    (lea, ann, bo) = (three_bins(), joined("ann"), joined("bo"))
+    _ = ann.send(to_bench(20))
+    recount_to(bo, 1, 9)
+    _ = lea.send(finishing(15))
+    recount_to(bo, 2, 13)
+    expect ann.send(Server.batches.undo(1)) fails e and e.kind is :forbidden
+    expect lea.send(Server.batches.left_out_of_undo(1)) == ["IR-2"]
+    expect lea.send(Server.batches.undo(1)) == ["IR-2"] and counts(lea) == [29, 13, 800]
+  })
+}
+
+test "an undo of scrap alone leaves the other bins alone, and doesn't name them" with scenarios {
+  play(() => {
+    lea = refilled_bin()
+    _ = lea.send(finishing(0, Pieces { inner: 4 }))
+    _ = lea.send(assemble(1, 2, 3, 12))
+    lea.send(add_to(1, 42, 3, day("2027-01-01")))
+    recount_to(lea, 3, 700)
+    expect lea.send(Server.batches.undo(1)).is_empty() and counts(lea) == [3, 18, 700]
+    expect first_bin(lea) == "3 since 2027-01-01"
+  })
+}
+
 // ## Dates
 
 // Job 1 has emptied OR-1 of January's rings, and two of December's have been added.
@@ -220,15 +257,21 @@ test "rings that come back from a job bring their date" with scenarios {
     (good, held): (GoodBearings, Str) = each((6, "6 since 2026-01-05"), (10, "2 since 2026-12-01"))
     _ = lea.send(finishing(good))
     expect first_bin(lea) == held
+    _ = lea.send(Server.batches.undo(1))
+    expect first_bin(lea) == "12 since 2026-01-05"
   })
 }
 
-test "a finish leaves a date that has been corrected since the job was taken" with scenarios {
+test "a finish and its undo leave a date that has been corrected since the job was taken"
+    with scenarios {
   play(() => {
     lea = refilled_bin()
     redate(lea, 1, "2026-11-01")
-    _ = lea.send(finishing(6))
-    expect first_bin(lea) == "6 since 2026-11-01"
+    good: GoodBearings = each(6, 10)
+    _ = lea.send(finishing(good))
+    expect first_bin(lea) == "{12 - good} since 2026-11-01"
+    _ = lea.send(Server.batches.undo(1))
+    expect first_bin(lea) == "12 since 2026-11-01"
   })
 }
 

@@ -83,6 +83,9 @@ pub data Batch {
 
 pub fn Batch.balls(self) -> Int { @bearings * @recipe.balls }
 
+// All that it used, in good bearings or as scrap.
+pub fn Batch.used(self) -> Pieces { pieces.in_bearings(@bearings, @recipe.balls).plus(@scrap) }
+
 pub data BatchIndexes { model: store.Index<Int>, bin: store.Index<Int> }
 
 pub BatchIndexes is store.Indexes<Int, Batch> {

@@ -309,9 +309,11 @@ test "pieces are only used by a batch that's recorded" {
     .contains("only used")
 }
 
-fn force_undo(edit db: State, user_id: Str, given: [Int] = [2, 2, 16]) {
-  _ = db.batches.update(1, saved => { saved.undone = stamp_of(user_id) })
-  for i, pieces in given { force_entry(edit db, user_id, i + 1, :undone(1), pieces) }
+fn force_undo(edit db: State, user_id: Str, given: [Int] = [2, 2, 16], number: Int = 1) {
+  _ = db.batches.update(number, saved => { saved.undone = stamp_of(user_id) })
+  for i, pieces in given {
+    force_entry(edit db, user_id, i + 1, :undone(number), pieces)
+  }
 }
 
 test "a batch only changes by being undone, by its recorder or a leader" {
@@ -611,4 +613,23 @@ test "a finish leaves its bin with just the one date that's right" {
   })
 
   expect (broken == "") == (tried == if back == 0 { age } else { age_after_undo(since, age) })
+}
+
+test "undoing a job's batch gives back its scrap too" {
+  var finished = with_job()
+  force_finish(edit finished, "ann", outcome)
+  back = each([3, 2, 20], [2, 2, 20], [3, 2, 16], [5, 5, 40])
+  broken = broken_from(finished, "ann", db => force_undo(edit db, "ann", back, number: 2))
+  expect if back == [3, 2, 20] { broken == "" } else { broken.contains("being undone") }
+}
+
+test "undoing a job's batch leaves a date that was corrected before the finish" {
+  var finished = with_job()
+  force_redate(edit finished, 1, -9)
+  force_finish(edit finished, "ann", outcome)
+  expect broken_from(finished, "ann", db => force_undo(edit db, "ann", [3, 2, 20], number: 2)) == ""
+  expect broken_from(finished, "ann", db => {
+    force_undo(edit db, "ann", [3, 2, 20], number: 2)
+    set_date(edit db, 1, 0)
+  }).contains("being undone")
 }
