@@ -62,6 +62,7 @@ a.tag:hover { text-decoration: underline }
 .unpaired > li { display: grid; grid-template-columns: 1fr auto; gap: .25rem 1rem; align-items: start; break-inside: avoid }
 .unpaired p { grid-column: 1 / -1; font-size: .9em }
 
+.line-buttons { display: flex; justify-content: end; gap: .4rem }
 dialog.record { width: 32rem }
 .verdict { display: flex; flex-wrap: wrap; align-items: center; gap: .25rem 1rem; padding: .75rem 1rem; border-radius: var(--radius); background: var(--muted) }
 

@@ -3,6 +3,7 @@ import server/scenarios { Reply, TestClient, anonymous, checkpoint }
 import server/two_worlds
 import ./account { joined, mailed_code, signed_in }
 import ./batches { assemble }
+import ./jobs { finishing, to_bench }
 import ./main { play }
 import ./people { invited }
 import ./plans { stocked_shelf }
@@ -18,6 +19,7 @@ test "each route keeps users apart" with scenarios {
     :shared("/_calls/batch_log/*"),
     :shared("/_calls/batch_range/*"),
     :shared("/_calls/batches/*"),
+    :shared("/_calls/bench/*"),
     :shared("/_calls/bins/*"),
     :shared("/_calls/jobs/*"),
     :shared("/_calls/models/*"),
@@ -41,7 +43,7 @@ test "only a leader can tell what a member's email address is" with scenarios {
   })
 }
 
-// The histories and the list of batches say who did what, so this member is in both.
+// The histories and the lists of jobs and batches say who did what, so this member is in them all.
 test "a member's work doesn't give away their email address" with scenarios {
   set_time_limit(5m)
 
@@ -67,6 +69,8 @@ fn work_as_ann(leader: TestClient, mailbox: Str) -> Reply {
   leader.send(Server.people.invite("Ann", "{mailbox}@example.com", :member))
   anonymous().send(Server.reset.set_password(mailed_code(mailbox, since), "a-password"))
   ann = signed_in(mailbox)
+  _ = (ann.send(to_bench(2, inner: 3, ball: 4)), ann.send(to_bench(2, inner: 3, ball: 4)))
+  _ = ann.send(finishing(1))
   ann.post_call(Server.batches.undo(ann.send(assemble(1, 3, 4, 5))))
 }
 

@@ -1,9 +1,53 @@
 // What's at the bench: the jobs that are open.
-import ../share/fit
+import server/backend { User }
+import ../share/fit { BallCount, Quantity }
 import ../share/wording
 import ./access
+import ./account
 import ./rows { Job }
 import ./state { State }
+
+pub data OpenJob {
+  key number: Int,
+  model_id: Int,
+  model_name: Text,
+  outer: Int,
+  inner: Int,
+  ball: Int,
+  bearings: Quantity,
+  balls_each: BallCount,
+  who: Text,
+  at: Moment,
+  why_stopped: Text?,
+  may_finish: Bool,
+}
+
+// Gives the oldest first, of one model or else of them all.
+export query list(user: User, db: State, model_id: Int?) -> List<OpenJob> {
+  found = match model_id {
+    some(id) => db.jobs.all_with_key(it => it.open_model, id).to_list()
+    none => db.jobs.all_by(it => it.open_model).to_list()
+  }
+
+  found.map(((number, job)) => listed(db, user, number, job)).sorted_by(job => job.number)
+}
+
+fn listed(db: State, user: User, number: Int, job: Job) -> OpenJob {
+  OpenJob {
+    number,
+    model_id: job.model_id,
+    model_name: access.model(db, job.model_id).name,
+    outer: job.outer.bin,
+    inner: job.inner.bin,
+    ball: job.ball.bin,
+    bearings: job.bearings,
+    balls_each: job.recipe.balls,
+    who: account.name_of(db, job.taken.user_id),
+    at: job.taken.at,
+    why_stopped: why_stopped(db, job),
+    may_finish: access.finish_refusal(user.id, user.role, job) is none,
+  }
+}
 
 // Returns none unless the job is stopped. That's worked out afresh each time, so it passes once the
 // sizes or the settings allow.

@@ -6,6 +6,7 @@ import ./account_mail
 import ./batch_log
 import ./batch_range
 import ./batches
+import ./bench
 import ./bins
 import ./jobs
 import ./models
@@ -29,6 +30,7 @@ pub fn add(edit router: backend.Router) {
   batch_log.add_routes(edit router)
   batch_range.add_routes(edit router)
   batches.add_routes(edit router)
+  bench.add_routes(edit router)
   bins.add_routes(edit router)
   jobs.add_routes(edit router)
   models.add_routes(edit router)

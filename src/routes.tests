@@ -261,16 +261,17 @@ table Form | path: Str   | opener: Str                 | field: Str           | 
   top_up   | "/bins/1"   | "Add pieces"                | "How many more"      | "Add to the bin"
   recount  | "/bins/1"   | "Recount"                   | "How many are there" | "Save count"
   batch    | "/models/1" | "Record OR-1, IR-3 and B-4" | "Bearings assembled" | "Record batch"
+  job      | "/models/1" | "Take OR-1, IR-3 and B-4"   | "Bearings to take"   | "Take to the bench"
 }
 
 type Interruption = pieces_added | pieces_used | new_size | new_date | new_range | more_balls
 type Timing = before_the_form | in_the_form | after_the_press
 
 table depends_on(form: Form, change: Interruption) -> Bool {
-  :top_up  | :new_size                 => true
-  :recount | :pieces_added or :pieces_used or :new_size => true
-  :batch   | :new_range or :more_balls => true
-  _        | _                         => false
+  :top_up        | :new_size                 => true
+  :recount       | :pieces_added or :pieces_used or :new_size => true
+  :batch or :job | :new_range or :more_balls => true
+  _              | _                         => false
 }
 
 fn interrupt(lea: TestClient, change: Interruption) {

@@ -117,12 +117,22 @@ pub data Job {
 
 pub fn Job.balls(self) -> Int { @bearings * @recipe.balls }
 
-pub data JobIndexes { bin: store.Index<Int> }
+// `open_model` and `open_bin` have only the jobs that aren't finished.
+pub data JobIndexes {
+  bin: store.Index<Int>,
+  open_model: store.Index<Int>,
+  open_bin: store.Index<Int>,
+}
 
 pub JobIndexes is store.Indexes<Int, Job> {
   fn add_keys(edit self, _number: Int, job: Job) {
     @bin.add(job.outer.bin)
     @bin.add(job.inner.bin)
     @bin.add(job.ball.bin)
+    if job.finished is not none { return }
+    @open_model.add(job.model_id)
+    @open_bin.add(job.outer.bin)
+    @open_bin.add(job.inner.bin)
+    @open_bin.add(job.ball.bin)
   }
 }

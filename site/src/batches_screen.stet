@@ -9,7 +9,7 @@ import ../../src/batch_log { ListedBatch }
 import ../../src/batches
 import ./gauge { Gauge }
 import ./model_frame { ModelFrame }
-import ./parts { BinTag }
+import ./parts { BinTags }
 
 data BatchRow { batch: ListedBatch }
 
@@ -61,13 +61,7 @@ view BatchCell(batch: ListedBatch, field: Str) {
         if not batch.note.is_blank() { <small class="muted">{batch.note}</small> }
       </div>
     }
-    "bins" => {
-      <span class="tags">
-        <BinTag part={:outer} number={batch.outer}/>
-        <BinTag part={:inner} number={batch.inner}/>
-        <BinTag part={:ball} number={batch.ball}/>
-      </span>
-    }
+    "bins" => <BinTags outer={batch.outer} inner={batch.inner} ball={batch.ball}/>
     "looseness" => {
       if batch.out_of_range_at is some(present) {
         <div class="two-lines looseness">

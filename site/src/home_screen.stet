@@ -4,13 +4,16 @@ import locale
 import router
 import ../../share/wording
 import ../../src/account
+import ../../src/bench { OpenJob }
 import ../../src/overview { ModelCard, Overview, Week }
+import ./job_list { JobList }
 import ./layout { Logo, Shell }
 import ./parts { Stat }
 import ../../src/sample
 
 view HomeScreen() at "/" in Shell {
   live figures = await Server.overview.figures()
+  live jobs = await Server.bench.list(none)
   live is_leader = await Server.account.is_leader()
 
   <header>
@@ -25,7 +28,7 @@ view HomeScreen() at "/" in Shell {
   if @figures.models.is_empty() and @figures.archived.is_empty() {
     <FirstSteps is_leader={@is_leader}/>
   } else {
-    <Figures figures={@figures}/>
+    <Figures figures={@figures} jobs={@jobs}/>
   }
 }
 
@@ -49,7 +52,7 @@ view FirstSteps(is_leader: Bool) {
   </div>
 }
 
-view Figures(figures: Overview) {
+view Figures(figures: Overview, jobs: List<OpenJob>) {
   <dl class="stats">
     <Stat label="Bearings to rescue" figure={figures.models.sum(it => it.to_rescue).with_commas()}/>
     <Stat
@@ -58,6 +61,7 @@ view Figures(figures: Overview) {
     />
     <Stat label="Bearings rescued so far" figure={figures.rescued.with_commas()}/>
   </dl>
+  <JobList jobs={jobs} names_models/>
   <section>
     <h2>"Models"</h2>
     if figures.models.is_empty() { <p class="empty">"Every model has been archived."</p> }

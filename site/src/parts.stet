@@ -15,6 +15,14 @@ pub view BinTag(part: Part, number: Int, ...a) {
   <a class="tag part-{part.name}" href="/bins/{number}" ...>{fit.bin_label(part, number)}</a>
 }
 
+pub view BinTags(outer: Int, inner: Int, ball: Int) {
+  <span class="tags">
+    <BinTag part={:outer} number={outer}/>
+    <BinTag part={:inner} number={inner}/>
+    <BinTag part={:ball} number={ball}/>
+  </span>
+}
+
 // All that someone needs to fetch a bin from the shelf.
 pub view BinSummary(bin: Bin) {
   <div class="two-lines">

@@ -4,21 +4,25 @@ import fields
 import icons { Icon }
 import extra/data_table
 import ../../share/fit { Combination, Recipe }
+import ../../src/bench
 import ../../src/plans { Line, PlanSheet }
 import ./gauge { Gauge }
+import ./job_list { JobList }
 import ./model_frame { ModelFrame }
 import ./pairing_map { PairingMap }
 import ./parts { BinSummary, Stat }
-import ./record_dialog { RecordDialog }
+import ./record_dialog { Purpose, RecordDialog }
 import ./unpaired_list { BallAdvice, UnpairedList }
 
 view PlanScreen(id: Int) at "/models/{id}" in ModelFrame {
   live plan = await Server.plans.sheet(id)
-  var recording: Line? = none
+  live jobs = await Server.bench.list(id)
+  var chosen: (Purpose, Line)? = none
 
   // People assemble before they open the form, so this has to notice a change from before then too.
   live decision = calls.deciding_on(@plan.recipe)
 
+  <JobList jobs={@jobs}/>
   if @plan.stock.is_empty() {
     <div class="empty">
       <p>"There's nothing to pair. Count the leftover rings and the stocked balls into bins."</p>
@@ -39,11 +43,12 @@ view PlanScreen(id: Int) at "/models/{id}" in ModelFrame {
             <Icon name={icons.printer}/>"Print"
           </button>
           if any_line(@plan) is some(line) {
-            <button on.click={@recording = line}>"Record another combination"</button>
+            <button on.click={@chosen = (:job, line)}>"Take another combination"</button>
+            <button on.click={@chosen = (:batch, line)}>"Record another combination"</button>
           }
         </div>
       </header>
-      <LineTable recipe={@plan.recipe} lines={@plan.lines} on.record={@recording = value}/>
+      <LineTable recipe={@plan.recipe} lines={@plan.lines} on.choose={@chosen = value}/>
     </section>
     <div class="columns leftovers">
       <section>
@@ -62,13 +67,14 @@ view PlanScreen(id: Int) at "/models/{id}" in ModelFrame {
       }
     </div>
   }
-  if @recording is some(line) {
+  if @chosen is some((purpose, line)) {
     <RecordDialog
+      purpose={purpose}
       model_id={id}
       plan={@plan}
       seen={@decision.seen}
       start={line}
-      on.close={@recording = none}
+      on.close={@chosen = none}
     />
   }
 }
@@ -116,7 +122,7 @@ fn id_of(line: Line) -> Text {
   "{line.bins.outer.label()}, {line.bins.inner.label()} and {line.bins.ball.label()}"
 }
 
-view LineTable(recipe: Recipe, lines: List<Line>, on.record: Line) {
+view LineTable(recipe: Recipe, lines: List<Line>, on.choose: (Purpose, Line)) {
   live rows = lines.map(line => LineRow { id: id_of(line), line })
   live columns = [
     data_table.column("outer", "Outer rings", cell_class: "wrap", has_data: false),
@@ -124,7 +130,7 @@ view LineTable(recipe: Recipe, lines: List<Line>, on.record: Line) {
     data_table.column("ball", "Balls", cell_class: "wrap", has_data: false),
     data_table.column("looseness", "Looseness", has_data: false),
     data_table.column("bearings", "Bearings", numeric: true, has_data: false),
-    data_table.actions_column("Record", width: 96),
+    data_table.actions_column("Take or record", width: 176),
   ]
   var query = data_table.Query { page_size: 100 }
   live table = data_table.table(@rows, row => row.id, @columns, @query, on.query: @query = value)
@@ -142,9 +148,14 @@ view LineTable(recipe: Recipe, lines: List<Line>, on.record: Line) {
         "ball" => <BinSummary bin={bins.ball}/>
         "looseness" => <Gauge recipe={recipe} looseness={bins.looseness()}/>
         "actions" => {
-          <button class="screen-only" aria-label="Record {row.id}" on.click={on.record(row.line)}>
-            "Record"
-          </button>
+          <div class="line-buttons screen-only">
+            <button aria-label="Take {row.id}" on.click={on.choose((:job, row.line))}>
+              "Take"
+            </button>
+            <button aria-label="Record {row.id}" on.click={on.choose((:batch, row.line))}>
+              "Record"
+            </button>
+          </div>
         }
         else => {
           <div class="two-lines">

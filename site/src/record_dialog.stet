@@ -1,17 +1,31 @@
-// Where a member records a batch. It opens on a line of the plan, but any bins can be chosen.
+// Where a member takes work to the bench, or records a batch directly. It opens on a line of the
+// plan, but any bins can be chosen.
 import calls { Seen }
 import widgets/dialog { Dialog }
 import widgets/toasts
 import ../../share/fit { Bin, Combination, Quantity, Recipe }
 import ../../share/wording { mm }
 import ../../src/batches
+import ../../src/jobs
 import ../../src/plans { Line, PlanSheet }
 import ./gauge { Gauge }
 import ./layout { Field }
 import ./parts { Buttons }
 
+pub table Purpose | title: Str               | bearings_label: Str  | accept: Str {
+  job             | "Take work to the bench" | "Bearings to take"   | "Take to the bench"
+  batch           | "Record a batch"         | "Bearings assembled" | "Record batch"
+}
+
 // The bins stay as they were chosen while the plan moves on, since they're on the member's bench.
-pub view RecordDialog(model_id: Int, plan: PlanSheet, seen: Seen<Recipe>, start: Line, on.close) {
+pub view RecordDialog(
+  purpose: Purpose,
+  model_id: Int,
+  plan: PlanSheet,
+  seen: Seen<Recipe>,
+  start: Line,
+  on.close,
+) {
   var chosen = start.bins
   var bearings: Quantity? = Quantity.of(start.bearings)
   live bins = Combination {
@@ -20,36 +34,44 @@ pub view RecordDialog(model_id: Int, plan: PlanSheet, seen: Seen<Recipe>, start:
     ball: latest(plan.stock, @chosen.ball),
   }
 
-  <Dialog aria-label="Record a batch" class="record" on.close={on.close()}>
+  <Dialog aria-label={purpose.title} class="record" on.close={on.close()}>
     <form
       on.submit={
-        number = await Server.batches.record(model_id, seen, form)
-        toasts.show("Batch {number} is recorded.", kind: :success)
+        if purpose is :job {
+          number = await Server.jobs.take_to_bench(model_id, seen, form)
+          toasts.show("Job {number} is at the bench.", kind: :success)
+        } else {
+          number = await Server.batches.record(model_id, seen, form)
+          toasts.show("Batch {number} is recorded.", kind: :success)
+        }
+
         await on.close()
       }
     >
-      <h2>"Record a batch"</h2>
+      <h2>{purpose.title}</h2>
       <BinSelect stock={plan.stock} bin={@bins.outer} on.choose={@chosen.outer = value}/>
       <BinSelect stock={plan.stock} bin={@bins.inner} on.choose={@chosen.inner = value}/>
       <BinSelect stock={plan.stock} bin={@bins.ball} on.choose={@chosen.ball = value}/>
       <Verdict recipe={plan.recipe} bins={@bins}/>
       <div class="field-row">
         <Field
-          label="Bearings assembled"
+          label={purpose.bearings_label}
           name="bearings"
           value={edit @bearings}
           inputmode="numeric"
           required
           autofocus
         />
-        <Field label="Note (optional)" name="note" placeholder="Lot or work order"/>
+        if purpose is :batch {
+          <Field label="Note (optional)" name="note" placeholder="Lot or work order"/>
+        }
       </div>
       if @bearings is some(count) {
         <p class="muted takes">
           "This takes {count.with_noun("ring", "rings")} from each bin of rings, and {(count * plan.recipe.balls).with_noun("ball", "balls")}."
         </p>
       }
-      <Buttons accept="Record batch" on.cancel={on.close()}/>
+      <Buttons accept={purpose.accept} on.cancel={on.close()}/>
     </form>
   </Dialog>
 }

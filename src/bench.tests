@@ -1,0 +1,122 @@
+import calls { Edit, Seen }
+import test_tabs { BrowserTab, css }
+import server/scenarios { TestClient, becomes_true, kill, start, wait }
+import ../share/fit { Part, PartSize, Recipe }
+import ./account { joined }
+import ./bins { NewBin, counts, day, recount_to, resize, three_bins }
+import ./jobs { Work, finishing, to_bench }
+import ./main { play }
+import ./models { Settings, set_recipe, usual }
+import ./plans { stocked_shelf }
+
+// The text of one column of the list of jobs, counting from 1.
+fn job_column(tab: BrowserTab, position: Int) -> List<Text> {
+  tab.texts(css(".jobs tbody td:nth-child({position})"))
+}
+
+// Adds model 2, with bins 4, 5 and 6, and takes that many bearings from them.
+pub fn job_of_second_model(lea: TestClient, bearings: Quantity) -> Int {
+  id = lea.send(Server.models.add(Settings { ..usual, name: "6205" }))
+  sizes: List<PartSize> = [42, 25.99, 8]
+  for i, part in Part.all {
+    _ = lea.send(Server.bins.add(id, NewBin {
+      part,
+      size: sizes[i],
+      count: 99,
+      since: day("2026-01-05"),
+    }))
+  }
+
+  lea.send(Server.jobs.take_to_bench(id, Seen.of(usual.recipe), Work {
+    outer: 4,
+    inner: 5,
+    ball: 6,
+    bearings,
+  }))
+}
+
+test "jobs are listed oldest first, even with every bin empty, and after a restart"
+    with scenarios, test_tabs {
+  play(() => {
+    (lea, ann, bo) = (three_bins(), joined("ann"), joined("bo"))
+    recount_to(lea, 3, 240)
+    tab = ann.open_tab("/models/1")
+    expect not tab.is_visible("At the bench")
+    tab.click("Take OR-1, IR-2 and B-3")
+    expect tab.value("Bearings to take") == "30"
+    tab.type("Bearings to take", "20")
+    tab.click("Take to the bench")
+    expect tab.is_visible("Job 1 is at the bench.") and counts(lea) == [10, 10, 80]
+    expect tab.texts(css(".plan-lines tbody strong")) == ["10"]
+
+    wait(1h)
+    _ = bo.send(to_bench(10))
+    if each(false, true) {
+      kill()
+      start([])
+    }
+
+    tab.reload()
+    expect tab.has_text(css("main"), "There's nothing to pair.")
+    expect job_column(tab, 1) == ["Job 1", "Job 2"] and job_column(tab, 4) == ["20", "10"]
+    expect tab.texts(css(".jobs td:nth-child(2) span")) == ["ann", "bo"]
+    expect job_column(tab, 2)[0].contains("9:00") and job_column(tab, 2)[1].contains("10:00")
+    expect tab.texts(css(".jobs tr:first-child .tag")) == ["OR-1", "IR-2", "B-3"]
+  })
+}
+
+test "a member takes a combination that isn't the plan's, once, whatever the network does"
+    with scenarios, test_tabs {
+  play(() => {
+    lea = stocked_shelf()
+    tab = lea.open_tab("/models/1")
+    tab.click("Take another combination")
+    tab.type("Bearings to take", "25")
+    tab.set_network(each(:ok, :lost_reply(1), :repeat(5s)))
+    tab.click("Take to the bench")
+    wait(45s)
+    expect counts(lea)[..4] == [0, 12, 5, 800] and job_column(tab, 1) == ["Job 1"]
+  })
+}
+
+test "a plan lists its own model's open jobs, and the overview every model's"
+    with scenarios, test_tabs {
+  play(() => {
+    lea = three_bins()
+    _ = (lea.send(to_bench(1)), job_of_second_model(lea, 2), lea.send(to_bench(3)))
+    _ = lea.send(finishing(1))
+    was = lea.send(Server.models.settings(2))
+    _ = lea.send(Server.models.change(2, Edit.of(was, Settings { ..was, is_archived: true })))
+    expect job_column(lea.open_tab("/models/1"), 1) == ["Job 3"]
+    tab = lea.open_tab("/")
+    expect tab.texts(css(".jobs td:first-child .two-lines > *"))
+      == ["Job 2", "6205", "Job 3", "6204"]
+  })
+}
+
+fn marks(tab: BrowserTab) -> List<Text> {
+  wait(5s)
+  tab.texts(css(".jobs .danger"))
+}
+
+test "a stopped job is marked with each reason, until it has none" with scenarios, test_tabs {
+  play(() => {
+    lea = three_bins()
+    _ = lea.send(to_bench(20))
+    tab = lea.open_tab(each("/", "/models/1"))
+    expect marks(tab).is_empty()
+    set_recipe(lea, Recipe { ..usual.recipe, balls: 9 })
+    expect marks(tab) == ["Stopped. It took 8 balls per bearing, and the model now needs 9."]
+    resize(lea, 1, 42.02)
+    expect marks(tab) == [
+      "Stopped. Its bins give a looseness of 30 µm, and it has to be 5 to 20 µm. It took 8 balls per bearing, and the model now needs 9.",
+    ]
+
+    resize(lea, 1, 42)
+    set_recipe(lea, Recipe { tightest: 12, loosest: 20, balls: 8 })
+    expect marks(tab)
+      == ["Stopped. Its bins give a looseness of 10 µm, and it has to be 12 to 20 µm."]
+    set_recipe(lea, Recipe { tightest: 8, loosest: 12, balls: 8 })
+    expect marks(tab).is_empty()
+  })
+}
