@@ -66,6 +66,10 @@ a.tag:hover { text-decoration: underline }
 dialog.record { width: 32rem }
 .verdict { display: flex; flex-wrap: wrap; align-items: center; gap: .25rem 1rem; padding: .75rem 1rem; border-radius: var(--radius); background: var(--muted) }
 
+.field-row.scrap { grid-template-columns: repeat(3, minmax(0, 1fr)); gap: .75rem }
+.goes-back { display: block }
+.goes-back ul { padding: 0; list-style: none }
+
 @media print { .screen-only, .sections { display: none } }
 
 .tags { display: inline-flex; gap: .3rem }

@@ -1,5 +1,6 @@
 import calls { Edit, Seen }
 import test_tabs { BrowserTab, css }
+import extra/data_table { Query }
 import server/scenarios { TestClient, becomes_true, kill, start, wait }
 import ../share/fit { Part, PartSize, Recipe }
 import ./account { joined }
@@ -8,6 +9,8 @@ import ./jobs { Work, finishing, to_bench }
 import ./main { play }
 import ./models { Settings, set_recipe, usual }
 import ./plans { stocked_shelf }
+import ./overview
+import ./batch_log
 
 // The text of one column of the list of jobs, counting from 1.
 fn job_column(tab: BrowserTab, position: Int) -> List<Text> {
@@ -118,5 +121,106 @@ test "a stopped job is marked with each reason, until it has none" with scenario
       == ["Stopped. Its bins give a looseness of 10 µm, and it has to be 12 to 20 µm."]
     set_recipe(lea, Recipe { tightest: 8, loosest: 12, balls: 8 })
     expect marks(tab).is_empty()
+  })
+}
+
+// ## Finishing
+
+fn fill_in(tab: BrowserTab, good: Str, scrap: [Str] = ["0", "0", "0"]) {
+  tab.type("Good bearings", good)
+  for i, part in ["Outer rings", "Inner rings", "Balls"] { tab.type("{part} scrapped", scrap[i]) }
+}
+
+test "the form shows what will go back, and then that goes back" with scenarios, test_tabs {
+  play(() => {
+    (lea, ann) = (three_bins(), joined("ann"))
+    _ = ann.send(to_bench(20))
+    tab = ann.open_tab(each("/", "/models/1"))
+    tab.click("Finish job 1")
+    expect tab.value("Good bearings") == "20"
+    fill_in(tab, "15", ["2", "1", "11"])
+    expect tab.texts(css(".goes-back li"))
+      == ["3 outer rings to OR-1", "4 inner rings to IR-2", "29 balls to B-3"]
+    tab.set_network(each(:ok, :lost_reply(1)))
+    tab.click("Finish job")
+    expect becomes_true(45s, () => tab.is_visible("Job 1 is finished, as batch 1."))
+    expect counts(lea) == [13, 14, 669] and tab.count(css(".jobs, dialog")) == 0
+  })
+}
+
+test "the form explains a finish that's more than the job took" with scenarios, test_tabs {
+  play(() => {
+    lea = three_bins()
+    _ = lea.send(to_bench(20))
+    tab = lea.open_tab("/models/1")
+    tab.click("Finish job 1")
+    (good, scrap, why) = each(
+      ("21", ["0", "0", "0"], "This job took the pieces for only 20 bearings."),
+      ("15", ["6", "0", "0"], "The good bearings leave only 5 outer rings."),
+      ("15", ["0", "0", "41"], "The good bearings leave only 40 balls."),
+    )
+    fill_in(tab, good, scrap)
+    expect tab.texts(css(".goes-back")) == ["That's more than this job took."]
+    tab.click("Finish job")
+    expect tab.texts(css(".field-error")) == [why] and counts(lea) == [10, 10, 640]
+
+    fill_in(tab, "15", ["-1", "0", "0"])
+    tab.click("Finish job")
+    expect tab.is_visible("Enter a whole number, or 0.") and counts(lea) == [10, 10, 640]
+  })
+}
+
+test "only a job's taker and a leader are offered its form, and the second to finish is told"
+    with scenarios, test_tabs {
+  play(() => {
+    (lea, ann) = (three_bins(), joined("ann"))
+    _ = ann.send(to_bench(20))
+    expect not joined("bo").open_tab("/models/1").is_visible("Finish job 1")
+    (anns, leas) = (ann.open_tab("/models/1"), lea.open_tab("/"))
+    for tab in [anns, leas] { tab.click("Finish job 1") }
+    fill_in(leas, "0")
+    leas.click("Finish job")
+    expect leas.is_visible("Job 1 is finished, with no batch.")
+    expect becomes_true(15s, () => anns.count(css(".jobs")) == 0)
+    anns.click("Finish job")
+    expect anns.has_text(css("dialog"), "That job has already been finished.")
+    expect counts(lea) == [30, 30, 800]
+  })
+}
+
+test "an open form follows whether its job is stopped" with scenarios, test_tabs {
+  play(() => {
+    (lea, ann) = (three_bins(), joined("ann"))
+    _ = ann.send(to_bench(20))
+    tab = ann.open_tab("/models/1")
+    tab.click("Finish job 1")
+    set_recipe(lea, Recipe { ..usual.recipe, balls: 9 })
+    expect becomes_true(15s, () => tab.has_text(css("dialog"), "This job is stopped"))
+    tab.click("Finish job")
+    expect tab.has_text(css(".form-error"), "Job 1 is stopped")
+
+    set_recipe(lea, Recipe { tightest: 8, loosest: 12, balls: 8 })
+    expect becomes_true(15s, () => not tab.has_text(css("dialog"), "This job is stopped"))
+    tab.click("Finish job")
+    expect counts(lea) == [10, 10, 640] and lea.send(Server.overview.figures()).rescued == 20
+    batch = lea.send(Server.batch_log.list(1, Query {})).rows[0]
+    expect batch.recipe == Recipe { tightest: 8, loosest: 12, balls: 8 }
+  })
+}
+
+test "one job's numbers aren't carried to another's form, and a stopped job's starts at none good"
+    with scenarios, test_tabs {
+  play(() => {
+    lea = three_bins()
+    _ = (lea.send(to_bench(20)), job_of_second_model(lea, 7))
+    resize(lea, 4, 42.02)
+    tab = lea.open_tab("/")
+    tab.click("Finish job 1")
+    fill_in(tab, "15", ["2", "1", "11"])
+    if each(false, true) { tab.click("Cancel") } else { tab.press("escape") }
+    tab.click("Finish job 2")
+    expect tab.value("Good bearings") == "0"
+    expect tab.texts(css(".goes-back li"))
+      == ["7 outer rings to OR-4", "7 inner rings to IR-5", "56 balls to B-6"]
   })
 }
