@@ -49,6 +49,12 @@ fn listed(db: State, user: User, number: Int, job: Job) -> OpenJob {
   }
 }
 
+// How many of a bin's pieces the open jobs have.
+pub fn pieces_from(db: State, bin: Int) -> Int {
+  jobs = db.jobs.all_with_key(it => it.open_bin, bin).values()
+  jobs.sum(job => if job.ball.bin == bin { job.balls() } else { Int(job.bearings) })
+}
+
 // Returns none unless the job is stopped. That's worked out afresh each time, so it passes once the
 // sizes or the settings allow.
 pub fn why_stopped(db: State, job: Job) -> Text? {

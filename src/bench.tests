@@ -3,14 +3,16 @@ import test_tabs { BrowserTab, css }
 import extra/data_table { Query }
 import server/scenarios { TestClient, becomes_true, kill, start, wait }
 import ../share/fit { Part, PartSize, Recipe }
+import ../share/pieces { Pieces }
 import ./account { joined }
-import ./bins { NewBin, counts, day, recount_to, resize, three_bins }
-import ./jobs { Work, finishing, to_bench }
+import ./bins { NewBin, column, counts, day, recount_to, resize, three_bins }
+import ./jobs { Outcome, Work, finishing, to_bench }
 import ./main { play }
 import ./models { Settings, set_recipe, usual }
 import ./plans { stocked_shelf }
 import ./overview
 import ./batch_log
+import ./batches
 
 // The text of one column of the list of jobs, counting from 1.
 fn job_column(tab: BrowserTab, position: Int) -> List<Text> {
@@ -222,5 +224,54 @@ test "one job's numbers aren't carried to another's form, and a stopped job's st
     expect tab.value("Good bearings") == "0"
     expect tab.texts(css(".goes-back li"))
       == ["7 outer rings to OR-4", "7 inner rings to IR-5", "56 balls to B-6"]
+  })
+}
+
+// ## A bin's screen
+
+test "a bin's screen and its recount form say how many of its pieces are at the bench"
+    with scenarios, test_tabs {
+  play(() => {
+    (lea, ann) = (three_bins(), joined("ann"))
+    _ = (lea.send(to_bench(3)), lea.send(finishing(0)), job_of_second_model(lea, 7))
+    _ = (ann.send(to_bench(18)), lea.send(to_bench(2)))
+    set_recipe(lea, Recipe { ..usual.recipe, balls: 9 })
+    (bin, holds, at_bench) = each((1, "10", "20"), (2, "10", "20"), (3, "640", "160"))
+    tab = joined("bo").open_tab("/bins/{bin}")
+    expect tab.texts(css(".stats dd"))[..2] == [holds, at_bench]
+    tab.click("Recount")
+    expect tab.is_visible(
+      "{at_bench} of its pieces are at the bench. A recount covers only what's in the bin."
+    )
+    tab.type("How many are there", "9")
+    tab.click("Save count")
+    expect tab.texts(css(".stats dd"))[..2] == ["9", at_bench]
+  })
+}
+
+test "a bin's history shows what left and what came back, by the job's number"
+    with scenarios, test_tabs {
+  play(() => {
+    lea = three_bins()
+    _ = lea.send(to_bench(4))
+    _ = lea.send(Server.jobs.finish(1, Outcome { good: 0, scrap: Pieces {}, note: "Press broke" }))
+    _ = lea.send(to_bench(20))
+    _ = lea.send(Server.jobs.finish(2, Outcome {
+      good: 15,
+      scrap: Pieces { outer: 2 },
+      note: "Lot 8",
+    }))
+
+    _ = lea.send(Server.batches.undo(1))
+    tab = lea.open_tab("/bins/1")
+    expect column(tab, 1) == [
+      "Batch 1 undone From job 2",
+      "Back from job 2",
+      "Taken for job 2",
+      "Back from job 1 Press broke",
+      "Taken for job 1",
+      "Counted in",
+    ]
+    expect column(tab, 4) == ["+17", "+3", "-20", "+4", "-4", "+30"]
   })
 }

@@ -5,6 +5,7 @@ import server/backend { Tx, User }
 import ../share/fit { Bin, Part, PartSize, Quantity }
 import ./access
 import ./account
+import ./bench
 import ./rows { SavedBin }
 import ./state { State }
 import ./stock
@@ -24,13 +25,21 @@ pub data Tally { number: Int, revision: Int }
 // The size that a member measures pieces against, before adding them to a bin.
 pub data Marking { number: Int, size: PartSize }
 
-// `held` is the count after the change.
-pub data HistoryLine { key id: Text, at: Moment, who: Text, event: Event, change: Int, held: Int }
+pub data HistoryLine {
+  key id: Text,
+  at: Moment,
+  who: Text,
+  event: Event,
+  remark: Text,
+  change: Int,
+  held: Int,  // the count after the change
+}
 
 pub data BinSheet {
   model_id: Int,
   model_name: Text,
   bin: Bin,
+  at_bench: Int,
   details: Details,
   tally: Tally,
   history: List<HistoryLine>,  // newest first
@@ -44,6 +53,7 @@ export query sheet(_: User, db: State, number: Int) -> BinSheet {
     model_id: saved.model_id,
     model_name: access.model(db, saved.model_id).name,
     bin: saved.shown(number),
+    at_bench: bench.pieces_from(db, number),
     details: details_of(saved),
     tally: tally_of(db, number),
     history: history_of(db, number),
@@ -66,10 +76,22 @@ fn history_of(db: State, number: Int) -> List<HistoryLine> {
     rows.Entry { event, change, stamp, .. } = row.value()
     held += change
     who = account.name_of(db, stamp.user_id)
-    lines.push(HistoryLine { id: row.key().1, at: stamp.at, who, event, change, held })
+    remark = remark_on(db, event)
+    lines.push(HistoryLine { id: row.key().1, at: stamp.at, who, event, remark, change, held })
   }
 
   lines.reversed()
+}
+
+// A job's batch has no line until it's undone, so that one names the job. And a job with no batch
+// has nowhere else to show its note.
+fn remark_on(db: State, event: Event) -> Text {
+  match event {
+    :undone(batch) if db.batches.get(batch)?.job is some(job) => "From job {job}"
+    :returned(job) if db.jobs.get(job)?.finished is some(finish) and finish.batch is none =>
+      finish.note
+    else => ""
+  }
 }
 
 // Returns the new bin, whose label the member then writes on it.

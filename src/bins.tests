@@ -242,7 +242,7 @@ test "a member tops up, corrects and empties a bin" with scenarios, test_tabs {
     tab.click("Correct details")
     tab.type("Size (mm)", "42.002")
     tab.click("Save details")
-    expect tab.texts(css(".stats dd")) == ["35", "42.002 mm", "Feb 1, 2027"]
+    expect tab.texts(css(".stats dd")) == ["35", "0", "42.002 mm", "Feb 1, 2027"]
 
     tab.click("Recount")
     tab.type("How many are there", "0")

@@ -41,7 +41,10 @@ pub view RecountDialog(sheet: BinSheet, seen: Seen<Tally>, on.close) {
     >
       <h2>"Recount {sheet.bin.label()}"</h2>
       <p class="muted">
-        "The records say {sheet.bin.count.with_commas()}. If anyone is assembling from this bin, let them record their batch first. Enter 0 for a bin that was scrapped, or added by mistake."
+        "The records say {sheet.bin.count.with_commas()}. If anyone is assembling from this bin without a job, let them record their batch first. Enter 0 for a bin that was scrapped, or added by mistake."
+      </p>
+      <p>
+        "{sheet.at_bench.with_commas()} of its pieces {if sheet.at_bench == 1 { "is" } else { "are" }} at the bench. A recount covers only what's in the bin."
       </p>
       <Field label="How many are there" name="count" inputmode="numeric" required autofocus/>
       <Buttons accept="Save count" on.cancel={on.close()}/>

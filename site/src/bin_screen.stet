@@ -35,6 +35,7 @@ view BinScreen(number: Int) at "/bins/{number}" in Shell {
   </header>
   <dl class="stats">
     <Stat label="Holds" figure={@bin.count.with_commas()}/>
+    <Stat label="At the bench" figure={@sheet.at_bench.with_commas()}/>
     <Stat label="Size" figure="{mm(@bin.size)} mm"/>
     <Stat label="Left over since" figure={locale.date(@bin.since)}/>
     if not @bin.place.is_blank() { <Stat label="Place" figure={@bin.place}/> }
@@ -68,18 +69,26 @@ fn describe(event: Event) -> Text {
   }
 }
 
-data HistoryRow { id: Text, what: Text, who: Text, at: Moment, change: Int, held: Int }
+data HistoryRow {
+  id: Text,
+  what: Text,
+  remark: Text,
+  who: Text,
+  at: Moment,
+  change: Int,
+  held: Int,
+}
 
 HistoryRow is fields.Fields
 
 view HistoryTable(lines: List<HistoryLine>) {
   live rows = lines.map(line => {
-    HistoryLine { id, at, who, event, change, held } = line
-    HistoryRow { id, what: describe(event), who, at, change, held }
+    HistoryLine { id, at, who, event, remark, change, held } = line
+    HistoryRow { id, what: describe(event), remark, who, at, change, held }
   })
 
   live columns = [
-    data_table.column("what", "What", sortable: false),
+    data_table.column("what", "What", sortable: false, cell_class: "wrap"),
     data_table.column("who", "Who", sortable: false),
     data_table.column("at", "When", sortable: false),
     data_table.column("change", "Change", sortable: false),
@@ -90,6 +99,11 @@ view HistoryTable(lines: List<HistoryLine>) {
   <data_table.Table table={@table} label="History">
     view cell(row, field) {
       match field {
+        "what" if not row.remark.is_blank() => {
+          <div class="two-lines">
+            <span>{row.what}</span><small class="muted">{row.remark}</small>
+          </div>
+        }
         "change" if row.change > 0 => "+{row.change.with_commas()}"
         "change" => "{row.change.with_commas()}"
         "at" => "{locale.date_time(row.at)}"
