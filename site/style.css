@@ -74,6 +74,7 @@ dialog.record { width: 32rem }
 
 .tags { display: inline-flex; gap: .3rem }
 .looseness > span { display: flex; align-items: center; gap: .3em }
+.scrap.undone > :not(.muted) { text-decoration: line-through }
 
 /* A warning may name hundreds of batches. */
 .toast > :not(button) { max-height: 30vh; overflow-y: auto }

@@ -3,11 +3,14 @@ import text_search
 import extra/data_table { Query, ServerPage }
 import server/backend { User }
 import ../share/fit { Microns, Part, Recipe, bin_label }
+import ../share/pieces { Pieces }
 import ./access
 import ./account
 import ./batch_range
 import ./rows { Batch }
 import ./state { State }
+
+pub data FromJob { number: Int, taker: Text }
 
 pub data ListedBatch {
   key number: Int,
@@ -18,6 +21,8 @@ pub data ListedBatch {
   out_of_range_at: Microns?,  // as it is now, if that puts it out of range
   recipe: Recipe,
   bearings: Int,
+  scrap: Pieces,
+  job: FromJob?,
   note: Text,
   who: Text,
   at: Moment,
@@ -44,12 +49,19 @@ fn listed(db: State, user: User, number: Int, batch: Batch) -> ListedBatch {
     out_of_range_at: batch_range.out_of_range_at(db, batch),
     recipe: batch.recipe,
     bearings: batch.bearings,
+    scrap: batch.scrap,
+    job: batch.job.map(job => from_job(db, job)),
     note: batch.note,
     who: account.name_of(db, batch.recorded.user_id),
     at: batch.recorded.at,
     undone_by: batch.undone.map(stamp => account.name_of(db, stamp.user_id)),
     may_undo: access.undo_refusal(user.id, user.role, batch) is none,
   }
+}
+
+fn from_job(db: State, number: Int) -> FromJob {
+  job = db.jobs.get(number) else panic("no job is ever removed")
+  FromJob { number, taker: account.name_of(db, job.taken.user_id) }
 }
 
 // A whole label only matches that bin, so OR-1 doesn't find OR-12.
@@ -65,7 +77,9 @@ fn has_word(batch: ListedBatch, word: Str) -> Bool {
     text_search.contains(bins.join(" "), word)
   }
 
-  is_in_bins or text_search.contains("Batch {batch.number} {batch.who} {batch.note}", word)
+  is_in_bins
+    or text_search.contains("Batch {batch.number} {batch.who} {batch.note}", word)
+    or (batch.job is some(job) and text_search.contains("Job {job.number} {job.taker}", word))
 }
 
 fn is_label(word: Str) -> Bool {

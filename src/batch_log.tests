@@ -5,6 +5,7 @@ import server/scenarios { TestClient, wait }
 import ./account { joined }
 import ./batches { Assembly, assemble }
 import ./bins { Details, column, count_in, counts, recount_to, redate, resize, three_bins }
+import ./jobs { finishing, to_bench }
 import ./main { play }
 import ./models { leader_with_model, set_recipe, usual }
 import ./plans { stocked_shelf }
@@ -342,5 +343,70 @@ test "a member is told if their size was saved but its batches couldn't be check
     save_size(tab, "42.020")
     wait(2m)
     expect warnings(tab).size == 1 and warnings(tab)[0].contains("couldn't be checked")
+  })
+}
+
+// ## Jobs' batches
+
+test "a job's batch is in its finisher's name, and shows its job, its taker and its scrap"
+    with scenarios, test_tabs {
+  play(() => {
+    (lea, ann) = (three_bins(), joined("ann"))
+    _ = (lea.send(assemble(1, 2, 3, 1)), ann.send(to_bench(20)))
+    _ = lea.send(finishing(15, Pieces { outer: 2, inner: 1, ball: 11 }))
+    tab = lea.open_tab("/models/1/batches")
+    expect column(tab, 1) == ["Batch 2 Job 1, taken by ann", "Batch 1"]
+    expect tab.texts(css("td:nth-child(4) .two-lines span")) == ["lea", "lea"]
+    expect column(tab, 5) == ["15", "1"]
+    expect column(tab, 6) == ["2 outer rings 1 inner ring 11 balls", "None"]
+    expect found_by(lea, "ann") == [2] and found_by(lea, "job 1") == [2]
+  })
+}
+
+test "a batch of scrap alone is never marked as out of range" with scenarios, test_tabs {
+  play(() => {
+    (lea, ann) = (three_bins(), joined("ann"))
+    _ = ann.send(to_bench(20))
+    resize(joined("bo"), 1, 42.02)
+    _ = ann.send(finishing(0, Pieces { outer: 4 }))
+    tab = ann.open_tab("/models/1/batches")
+    expect counts(lea) == [26, 30, 800] and column(tab, 3) == ["30 µm"] and column(tab, 5) == ["0"]
+    expect tab.count(css("tbody .danger, tbody .outside")) == 0
+
+    tab.visit("/bins/1")
+    save_size(tab, "42.030")
+    expect warnings(tab).is_empty()
+  })
+}
+
+const recount_first = "Nothing will be added to OR-1, because of a later recount. Recount it after recording any replacement batch."
+
+test "the question before undoing a job's batch says what goes back" with scenarios, test_tabs {
+  play(() => {
+    lea = three_bins()
+    (good, inner, is_recounted, expected): (rows.GoodBearings, pieces.Amount, Bool, Text) = each(
+      (
+        15,
+        0,
+        false,
+        "The rings and balls for 15 bearings go back to their bins, and so does the scrap.",
+      ),
+      (0, 0, false, "The scrap goes back to its bins."),
+      (0, 0, true, recount_first),
+      (
+        0,
+        1,
+        true,
+        "{recount_first} The rest of the pieces go back, including any that were scrapped.",
+      ),
+    )
+    _ = (lea.send(to_bench(20)), lea.send(finishing(good, Pieces { outer: 2, inner })))
+    if is_recounted { recount_to(lea, 1, 9) }
+    tab = lea.open_tab("/models/1/batches")
+    tab.click("Undo batch 1")
+    expect tab.texts(css("dialog p"))
+      == ["This is for a batch that was recorded by mistake. {expected} Job 1 stays finished."]
+    tab.click("Undo batch")
+    expect counts(lea) == [if is_recounted { 9 } else { 30 }, 30, 800]
   })
 }

@@ -4,6 +4,7 @@ import locale
 import extra/data_table { Query }
 import widgets/dialog
 import widgets/toasts
+import ../../share/fit { Part }
 import ../../share/wording { microns }
 import ../../src/batch_log { ListedBatch }
 import ../../src/batches
@@ -30,6 +31,7 @@ view BatchesScreen(
     data_table.column("looseness", "Looseness", has_data: false),
     data_table.column("who", "Recorded by", cell_class: "wrap", has_data: false),
     data_table.column("bearings", "Bearings", numeric: true, has_data: false),
+    data_table.column("scrap", "Scrap", has_data: false),
     data_table.actions_column("Undo", width: 96),
   ]
   live table = data_table.table(
@@ -54,6 +56,9 @@ view BatchCell(batch: ListedBatch, field: Str) {
     "batch" => {
       <div class="two-lines">
         <strong>"Batch {batch.number}"</strong>
+        if batch.job is some(job) {
+          <small class="job muted">"Job {job.number}, taken by {job.taker}"</small>
+        }
         if batch.undone_by is some(name) {
           <small class="undone warning">"Undone by {name}"</small>
         }
@@ -68,6 +73,9 @@ view BatchCell(batch: ListedBatch, field: Str) {
           <span class="danger"><Gauge recipe={batch.recipe} looseness={present}/>" now"</span>
           <small class="muted">"{microns(batch.looseness)} µm recorded"</small>
         </div>
+      } else if batch.bearings == 0 {
+        // Scrap alone needn't be in range, so it gets no gauge to judge it by.
+        <span class="muted">"{microns(batch.looseness)} µm"</span>
       } else {
         <Gauge recipe={batch.recipe} looseness={batch.looseness}/>
       }
@@ -76,6 +84,14 @@ view BatchCell(batch: ListedBatch, field: Str) {
       <div class="two-lines">
         <span>{batch.who}</span>
         <small class="muted">{locale.date_time(batch.at)}</small>
+      </div>
+    }
+    "scrap" => {
+      <div class="two-lines scrap" class.undone={batch.undone_by is not none}>
+        for part in Part.all if batch.scrap.of_part(part) > 0 {
+          <span>{batch.scrap.of_part(part).with_noun(part.noun, part.plural)}</span>
+        }
+        if batch.scrap.is_empty() { <span class="muted">"None"</span> }
       </div>
     }
     "actions" => {
@@ -88,11 +104,12 @@ view BatchCell(batch: ListedBatch, field: Str) {
 
 view UndoButton(batch: ListedBatch) {
   fn undo() {
-    (number, bearings) = (batch.number, batch.bearings)
+    number = batch.number
     left_out = await Server.batches.left_out_of_undo(number)
+    job_stays = if batch.job is some(job) { " Job {job.number} stays finished." } else { "" }
     is_sure = await dialog.confirm(
       "Undo batch {number}?",
-      detail: "This is for a batch that was recorded by mistake. {what_goes_back(bearings, left_out)}",
+      detail: "This is for a batch that was recorded by mistake. {what_goes_back(batch, left_out)}{job_stays}",
       accept: "Undo batch",
       is_destructive: true,
     )
@@ -114,14 +131,23 @@ view UndoButton(batch: ListedBatch) {
   </button>
 }
 
-fn what_goes_back(bearings: Int, left_out: [Text]) -> Text {
-  made = bearings.with_noun("bearing", "bearings")
+fn what_goes_back(batch: ListedBatch, left_out: [Text]) -> Text {
+  made = batch.bearings.with_noun("bearing", "bearings")
+  has_scrap = not batch.scrap.is_empty()
   if left_out.is_empty() {
-    return "The rings and balls for {made} go back to their bins."
+    if batch.bearings == 0 { return "The scrap goes back to its bins." }
+    scrap = if has_scrap { ", and so does the scrap" } else { "" }
+    return "The rings and balls for {made} go back to their bins{scrap}."
   }
 
   warning = "Nothing will be added to {bins_to_recount(left_out)}"
-  if left_out.size == 3 { warning } else { "{warning} The rest of the pieces for {made} go back." }
+  drawn_on = Part.all.count(part => batch.bearings > 0 or batch.scrap.of_part(part) > 0)
+  if left_out.size == drawn_on { return warning }
+  if has_scrap {
+    return "{warning} The rest of the pieces go back, including any that were scrapped."
+  }
+
+  "{warning} The rest of the pieces for {made} go back."
 }
 
 // A replacement takes its pieces from these bins again, which leaves their counts short.
