@@ -5,7 +5,7 @@ import ../share/fit { Recipe }
 import ./access
 import ./batch_range
 import ./planner
-import ./rows { Batch, Model }
+import ./rows { Batch, Job, Model }
 import ./state { State }
 
 pub data ModelCard {
@@ -14,17 +14,21 @@ pub data ModelCard {
   recipe: Recipe,
   to_rescue: Int,
   unpaired: Int,  // rings
+  at_bench: Int,  // bearings
   rescued: Int,
+  scrapped: Int,  // rings
 }
 
 pub data ArchivedModel { key id: Int, name: Text }
 pub data Week { key monday: time.Date, rescued: Int }
 
-// What has been rescued includes the archived models' bearings.
+// The three totals include the archived models.
 pub data Overview {
   models: List<ModelCard> = [],
   archived: List<ArchivedModel> = [],
+  at_bench: Int,
   rescued: Int,
+  scrapped: Int,
   weeks: List<Week>,  // oldest first, and ending with this one
 }
 
@@ -38,9 +42,19 @@ export query figures(_: User, db: State, now: Now) -> Overview {
       and (every week in result.weeks { week.rescued == good_in_week(db, week.monday) })
   }
 
-  good = db.batches.all().values().filter(batch => is_rescued(db, batch))
-  var overview = Overview { rescued: bearings_in(good), weeks: by_week(good, time.date(now)) }
-  rescued = by_model(good)
+  batches = db.batches.all().values()
+  good = batches.filter(batch => is_rescued(db, batch))
+  jobs = db.jobs.all().values()
+  var overview = Overview {
+    at_bench: jobs.sum(job => bearings_out(job)),
+    rescued: bearings_in(good),
+    scrapped: batches.sum(batch => rings_scrapped(batch)),
+    weeks: by_week(good, time.date(now)),
+  }
+
+  at_bench = by_model(jobs.map(job => (job.model_id, bearings_out(job))))
+  rescued = by_model(good.map(batch => (batch.model_id, Int(batch.bearings))))
+  scrapped = by_model(batches.map(batch => (batch.model_id, rings_scrapped(batch))))
   prove every id: Int { (rescued.get(id) else 0) == good_for_model(db, id) }
   for row in db.models.all() {
     invariant every card in overview.models { card.rescued == good_for_model(db, card.id) }
@@ -49,14 +63,30 @@ export query figures(_: User, db: State, now: Now) -> Overview {
     if model.is_archived {
       overview.archived.push(ArchivedModel { id, name: model.name })
     } else {
-      overview.models.push(card_for(db, id, model, rescued.get(id) else 0))
+      overview.models.push(
+        card_for(
+          db,
+          id,
+          model,
+          at_bench: at_bench.get(id) else 0,
+          rescued: rescued.get(id) else 0,
+          scrapped: scrapped.get(id) else 0,
+        )
+      )
     }
   }
 
   overview
 }
 
-fn card_for(db: State, id: Int, model: Model, rescued: Int) -> ModelCard {
+fn card_for(
+  db: State,
+  id: Int,
+  model: Model,
+  at_bench: Int,
+  rescued: Int,
+  scrapped: Int,
+) -> ModelCard {
   stock = access.stock_of(db, id)
   plan = planner.make(model.recipe, stock)
   ModelCard {
@@ -65,7 +95,9 @@ fn card_for(db: State, id: Int, model: Model, rescued: Int) -> ModelCard {
     recipe: model.recipe,
     to_rescue: plan.bearings(),
     unpaired: stock.filter(bin => bin.part is not :ball).sum(bin => Int(plan.spare(bin))),
+    at_bench,
     rescued,
+    scrapped,
   }
 }
 
@@ -75,14 +107,23 @@ fn is_rescued(db: State, batch: Batch) -> Bool {
 
 fn bearings_in(batches: [Batch]) -> Int { batches.sum(batch => Int(batch.bearings)) }
 
-fn by_model(batches: [Batch]) -> Map<Int, Int> {
+fn bearings_out(job: Job) -> Int {
+  if job.finished is none { job.bearings } else { 0 }
+}
+
+fn rings_scrapped(batch: Batch) -> Int {
+  if batch.undone is none { batch.scrap.outer + batch.scrap.inner } else { 0 }
+}
+
+// Adds up amounts, each of which comes with its model's id.
+fn by_model(amounts: [(Int, Int)]) -> Map<Int, Int> {
   claim every id: Int {
     (result.get(id) else 0)
-      == batches.sum(it => if it.model_id == id { Int(it.bearings) } else { 0 })
+      == amounts.sum(((model_id, amount)) => if model_id == id { amount } else { 0 })
   }
 
   var totals = Map<Int, Int>()
-  for batch in batches { totals.get_or_insert(batch.model_id, 0) += batch.bearings }
+  for (model_id, amount) in amounts { totals.get_or_insert(model_id, 0) += amount }
   totals
 }
 

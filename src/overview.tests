@@ -1,9 +1,12 @@
-import calls { Edit }
+import calls { Edit, Seen }
 import test_tabs { css }
-import server/scenarios { wait }
+import server/scenarios { TestClient, wait }
+import ../share/pieces { Pieces }
 import ./account { joined, signed_in }
 import ./batches { assemble }
-import ./bins { NewBin, day }
+import ./bench { job_of_second_model }
+import ./bins { NewBin, day, recount_to, resize, three_bins }
+import ./jobs { Work, finishing, to_bench }
 import ./main { play }
 import ./models { Settings, usual }
 import ./plans { stocked_shelf }
@@ -18,10 +21,18 @@ test "the overview adds up the models, and leaves out an undone batch" with scen
     _ = lea.send(Server.bins.add(other, lonely))
 
     tab = joined("ann").open_tab("/")
-    expect tab.texts(css(".stats dd")) == ["21", "20", "12"]
+    expect tab.texts(css(".stats dd")) == ["21", "20", "0", "12", "0"]
     expect tab.texts(css(".figure")) == ["21 to rescue", "0 to rescue"]
-    expect tab.texts(css(".card-notes span"))
-      == ["42 of 58 rings paired", "12 rescued", "0 of 4 rings paired", "0 rescued"]
+    expect tab.texts(css(".card-notes span")) == [
+      "42 of 58 rings paired",
+      "12 rescued",
+      "0 at the bench",
+      "0 rings scrapped",
+      "0 of 4 rings paired",
+      "0 rescued",
+      "0 at the bench",
+      "0 rings scrapped",
+    ]
     expect (tab.attribute(css(".model-card:first-child .share span"), "style") else "").contains(
       "72%"
     )
@@ -34,7 +45,8 @@ test "an archived model's plan is left out, but what it rescued counts" with sce
     _ = lea.send(assemble(2, 3, 4, 12))
     _ = lea.send(Server.models.change(1, Edit.of(usual, Settings { ..usual, is_archived: true })))
     tab = lea.open_tab("/")
-    expect tab.texts(css(".stats dd")) == ["0", "0", "12"] and tab.count(css(".model-card")) == 0
+    expect tab.texts(css(".stats dd")) == ["0", "0", "0", "12", "0"]
+      and tab.count(css(".model-card")) == 0
     tab.click("6204")
     expect tab.is_visible("Archived")
   })
@@ -58,5 +70,71 @@ test "each batch is charted in its own week" with scenarios, test_tabs {
 test "a new server tells a member what to wait for" with scenarios, test_tabs {
   play(() => {
     expect joined("ann").open_tab("/").has_text(css("main"), "Once your leader has added one")
+  })
+}
+
+// ## Jobs
+
+// The bearings to rescue, at the bench and rescued, and the rings scrapped.
+fn totals(member: TestClient) -> List<Text> {
+  var shown = member.open_tab("/").texts(css(".stats dd"))
+  _ = shown.remove(1)
+  shown
+}
+
+test "a job moves its bearings from the plan to the bench" with scenarios, test_tabs {
+  play(() => {
+    lea = three_bins()
+    recount_to(lea, 3, 240)
+    _ = joined("ann").send(to_bench(20))
+    expect totals(lea) == ["10", "20", "0", "0"]
+  })
+}
+
+test "a finish counts its good bearings and its scrapped rings, until it's undone"
+    with scenarios, test_tabs {
+  play(() => {
+    (_, ann) = (three_bins(), joined("ann"))
+    _ = (ann.send(to_bench(20)), ann.send(finishing(15, Pieces { outer: 2, inner: 1, ball: 11 })))
+    expect totals(ann) == ["13", "0", "15", "3"]
+    resize(ann, 1, 42.02)
+    expect totals(ann) == ["0", "0", "0", "3"]
+    resize(ann, 1, 42)
+    _ = ann.send(Server.batches.undo(1))
+    expect totals(ann) == ["30", "0", "0", "0"] and ann.send(Server.bench.list(none)).is_empty()
+  })
+}
+
+test "each model has its own bench and scrap, and an archived one's count in the totals"
+    with scenarios, test_tabs {
+  play(() => {
+    lea = three_bins()
+    _ = lea.send(to_bench(20))
+    resize(lea, 1, 42.02)
+    _ = lea.send(finishing(0, Pieces { outer: 4 }))
+    _ = lea.send(finishing(5, Pieces { inner: 1 }, job: job_of_second_model(lea, 7)))
+    _ = lea.send(Server.jobs.take_to_bench(2, Seen.of(usual.recipe), Work {
+      outer: 4,
+      inner: 5,
+      ball: 6,
+      bearings: 3,
+    }))
+
+    expect lea.open_tab("/").texts(css(".card-notes:last-child span"))
+      == ["0 at the bench", "4 rings scrapped", "3 at the bench", "1 ring scrapped"]
+
+    was = lea.send(Server.models.settings(2))
+    _ = lea.send(Server.models.change(2, Edit.of(was, Settings { ..was, is_archived: true })))
+    expect totals(lea) == ["0", "3", "5", "5"]
+  })
+}
+
+test "a job's bearings are charted in the week of its finish" with scenarios {
+  play(() => {
+    _ = three_bins().send(to_bench(20))
+    wait(168h)
+    lea = signed_in("lea")
+    _ = lea.send(finishing(15))
+    expect lea.send(Server.overview.figures()).weeks[6..].map(week => week.rescued) == [0, 15]
   })
 }

@@ -59,7 +59,9 @@ view Figures(figures: Overview, jobs: List<OpenJob>) {
       label="Rings with no partner"
       figure={figures.models.sum(it => it.unpaired).with_commas()}
     />
+    <Stat label="Bearings at the bench" figure={figures.at_bench.with_commas()}/>
     <Stat label="Bearings rescued so far" figure={figures.rescued.with_commas()}/>
+    <Stat label="Rings scrapped" figure={figures.scrapped.with_commas()}/>
   </dl>
   <JobList jobs={jobs} names_models/>
   <section>
@@ -99,6 +101,10 @@ view Card(model: ModelCard) {
     <p class="muted card-notes">
       <span>"{@paired.with_commas()} of {@rings.with_noun("ring", "rings")} paired"</span>
       <span>"{model.rescued.with_commas()} rescued"</span>
+    </p>
+    <p class="muted card-notes">
+      <span>"{model.at_bench.with_commas()} at the bench"</span>
+      <span>"{model.scrapped.with_noun("ring", "rings")} scrapped"</span>
     </p>
   </a>
 }
