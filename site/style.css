@@ -36,7 +36,8 @@ fieldset[name=code] { display: contents }
 .model-header { align-items: end; border-bottom: 1px solid var(--border) }
 .model-header hgroup { padding-bottom: .75rem }
 .model-header .badge { margin-inline-start: .75rem; vertical-align: middle }
-.model-header + .stats > div { border-top: 0; padding-top: 0 }
+.model-header + .stats > div, .jobs + .stats > div { border-top: 0; padding-top: 0 }
+.model-header + .jobs { margin-block: 0 1rem; border-top: 0; padding-top: 0 }
 .sections { display: flex; gap: .25rem }
 .sections a { padding: .7rem .9rem; margin-bottom: -1px; border-bottom: 2px solid transparent; color: var(--muted-foreground); font-weight: 550; text-decoration: none }
 .sections a:hover { color: var(--foreground) }
@@ -62,7 +63,7 @@ a.tag:hover { text-decoration: underline }
 .unpaired > li { display: grid; grid-template-columns: 1fr auto; gap: .25rem 1rem; align-items: start; break-inside: avoid }
 .unpaired p { grid-column: 1 / -1; font-size: .9em }
 
-.line-buttons { display: flex; justify-content: end; gap: .4rem }
+.line-buttons { display: grid; gap: .3rem; padding-block: .5rem }
 dialog.record { width: 32rem }
 .verdict { display: flex; flex-wrap: wrap; align-items: center; gap: .25rem 1rem; padding: .75rem 1rem; border-radius: var(--radius); background: var(--muted) }
 
@@ -73,8 +74,8 @@ dialog.record { width: 32rem }
 @media print { .screen-only, .sections { display: none } }
 
 .tags { display: inline-flex; gap: .3rem }
+.jobs .tags { flex-wrap: wrap }
 .looseness > span { display: flex; align-items: center; gap: .3em }
-.scrap.undone > :not(.muted) { text-decoration: line-through }
 
 /* A warning may name hundreds of batches. */
 .toast > :not(button) { max-height: 30vh; overflow-y: auto }

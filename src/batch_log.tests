@@ -355,10 +355,12 @@ test "a job's batch is in its finisher's name, and shows its job, its taker and 
     _ = (lea.send(assemble(1, 2, 3, 1)), ann.send(to_bench(20)))
     _ = lea.send(finishing(15, Pieces { outer: 2, inner: 1, ball: 11 }))
     tab = lea.open_tab("/models/1/batches")
-    expect column(tab, 1) == ["Batch 2 Job 1, taken by ann", "Batch 1"]
+    expect column(tab, 1) == [
+      "Batch 2 Job 1, taken by ann Scrapped 2 outer rings, 1 inner ring, and 11 balls",
+      "Batch 1",
+    ]
     expect tab.texts(css("td:nth-child(4) .two-lines span")) == ["lea", "lea"]
     expect column(tab, 5) == ["15", "1"]
-    expect column(tab, 6) == ["2 outer rings 1 inner ring 11 balls", "None"]
     expect found_by(lea, "ann") == [2] and found_by(lea, "job 1") == [2]
   })
 }

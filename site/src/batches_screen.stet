@@ -5,6 +5,7 @@ import extra/data_table { Query }
 import widgets/dialog
 import widgets/toasts
 import ../../share/fit { Part }
+import ../../share/pieces { Pieces }
 import ../../share/wording { microns }
 import ../../src/batch_log { ListedBatch }
 import ../../src/batches
@@ -31,7 +32,6 @@ view BatchesScreen(
     data_table.column("looseness", "Looseness", has_data: false),
     data_table.column("who", "Recorded by", cell_class: "wrap", has_data: false),
     data_table.column("bearings", "Bearings", numeric: true, has_data: false),
-    data_table.column("scrap", "Scrap", has_data: false),
     data_table.actions_column("Undo", width: 96),
   ]
   live table = data_table.table(
@@ -57,8 +57,9 @@ view BatchCell(batch: ListedBatch, field: Str) {
       <div class="two-lines">
         <strong>"Batch {batch.number}"</strong>
         if batch.job is some(job) {
-          <small class="job muted">"Job {job.number}, taken by {job.taker}"</small>
+          <small class="muted">"Job {job.number}, taken by {job.taker}"</small>
         }
+        if not batch.scrap.is_empty() { <small>"Scrapped {in_words(batch.scrap)}"</small> }
         if batch.undone_by is some(name) {
           <small class="undone warning">"Undone by {name}"</small>
         }
@@ -86,20 +87,17 @@ view BatchCell(batch: ListedBatch, field: Str) {
         <small class="muted">{locale.date_time(batch.at)}</small>
       </div>
     }
-    "scrap" => {
-      <div class="two-lines scrap" class.undone={batch.undone_by is not none}>
-        for part in Part.all if batch.scrap.of_part(part) > 0 {
-          <span>{batch.scrap.of_part(part).with_noun(part.noun, part.plural)}</span>
-        }
-        if batch.scrap.is_empty() { <span class="muted">"None"</span> }
-      </div>
-    }
     "actions" => {
       if batch.may_undo { <UndoButton batch={batch}/> }
     }
     _ if batch.undone_by is not none => <del>{batch.bearings.with_commas()}</del>
     else => "{batch.bearings.with_commas()}"
   }
+}
+
+fn in_words(scrap: Pieces) -> Text {
+  parts = Part.all.filter(part => scrap.of_part(part) > 0)
+  locale.list(parts.map(part => scrap.of_part(part).with_noun(part.noun, part.plural)))
 }
 
 view UndoButton(batch: ListedBatch) {

@@ -130,7 +130,7 @@ view LineTable(recipe: Recipe, lines: List<Line>, on.choose: (Purpose, Line)) {
     data_table.column("ball", "Balls", cell_class: "wrap", has_data: false),
     data_table.column("looseness", "Looseness", has_data: false),
     data_table.column("bearings", "Bearings", numeric: true, has_data: false),
-    data_table.actions_column("Take or record", width: 176),
+    data_table.actions_column("Take or record", width: 96),
   ]
   var query = data_table.Query { page_size: 100 }
   live table = data_table.table(@rows, row => row.id, @columns, @query, on.query: @query = value)
