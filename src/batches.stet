@@ -181,10 +181,8 @@ fn give_back(edit db: State, edit tx: Tx, number: Int, job: Int?, draw: Draw, pi
   claim succeeds == (old db.bins.row(draw.bin) is not none)
 
   bin = access.bin(db, draw.bin)
-  if pieces > 0 and gets_nothing(bin, number) {
-    stock.move_pieces(edit db, edit tx, draw.bin, :undone(number), 0)
-    return
-  }
+  if pieces == 0 { return }
+  back = if gets_nothing(bin, number) { 0 } else { pieces }
 
   // A job's pieces left their bin when it was taken, which was before its batch.
   is_redated = if job is some(taken) {
@@ -193,5 +191,5 @@ fn give_back(edit db: State, edit tx: Tx, number: Int, job: Int?, draw: Draw, pi
     bin.redated_after >= number
   }
 
-  stock.put_back(edit db, edit tx, draw, :undone(number), pieces, is_redated)
+  stock.put_back(edit db, edit tx, draw, :undone(number), back, is_redated)
 }

@@ -58,6 +58,9 @@ pub fn pieces_from(db: State, bin: Int) -> Int {
 // Returns none unless the job is stopped. That's worked out afresh each time, so it passes once the
 // sizes or the settings allow.
 pub fn why_stopped(db: State, job: Job) -> Text? {
+  claim succeeds == has_its_rows(db, job)
+  claim if succeeds { (result is not none) == is_stopped(db, job) }
+
   recipe = access.model(db, job.model_id).recipe
   looseness = fit.looseness(
     access.bin(db, job.outer.bin).size,
@@ -79,4 +82,23 @@ pub fn why_stopped(db: State, job: Job) -> Text? {
   }
 
   if reasons.is_empty() { none } else { reasons.join(" ") }
+}
+
+// ## What the claims mean
+
+// This is always so, since no model or bin is ever removed.
+pub spec fn has_its_rows(db: State, job: Job) -> Bool {
+  db.models.row(job.model_id) is not none
+    and db.bins.row(job.outer.bin) is not none
+    and db.bins.row(job.inner.bin) is not none
+    and db.bins.row(job.ball.bin) is not none
+}
+
+pub spec fn is_stopped(db: State, job: Job) -> Bool {
+  not (db.models.row(job.model_id) is some(model)
+    and db.bins.row(job.outer.bin) is some(outer)
+    and db.bins.row(job.inner.bin) is some(inner)
+    and db.bins.row(job.ball.bin) is some(ball)
+    and fit.is_in_range(model.recipe, outer.size, inner.size, ball.size)
+    and model.recipe.balls == job.recipe.balls)
 }

@@ -5,7 +5,7 @@ import ../share/fit { Recipe }
 import ./access
 import ./batch_range
 import ./planner
-import ./rows { Batch, Job, Model }
+import ./rows { Batch, Model }
 import ./state { State }
 
 pub data ModelCard {
@@ -42,21 +42,25 @@ export query figures(_: User, db: State, now: Now) -> Overview {
       and (every week in result.weeks { week.rescued == good_in_week(db, week.monday) })
   }
 
-  batches = db.batches.all().values()
-  good = batches.filter(batch => is_rescued(db, batch))
-  jobs = db.jobs.all().values()
+  claim if succeeds {
+    result.at_bench == at_bench_in_all(db)
+      and result.scrapped == scrapped_in_all(db)
+      and (every card in result.models { has_its_work(db, card) })
+  }
+
+  good = db.batches.all().values().filter(batch => is_rescued(db, batch))
+  (at_bench, scrapped) = (bearings_at_bench(db), rings_scrapped(db))
   var overview = Overview {
-    at_bench: jobs.sum(job => bearings_out(job)),
+    at_bench: at_bench.in_all,
     rescued: bearings_in(good),
-    scrapped: batches.sum(batch => rings_scrapped(batch)),
+    scrapped: scrapped.in_all,
     weeks: by_week(good, time.date(now)),
   }
 
-  at_bench = by_model(jobs.map(job => (job.model_id, bearings_out(job))))
-  rescued = by_model(good.map(batch => (batch.model_id, Int(batch.bearings))))
-  scrapped = by_model(batches.map(batch => (batch.model_id, rings_scrapped(batch))))
+  rescued = by_model(good)
   prove every id: Int { (rescued.get(id) else 0) == good_for_model(db, id) }
   for row in db.models.all() {
+    invariant every card in overview.models { has_its_work(db, card) }
     invariant every card in overview.models { card.rescued == good_for_model(db, card.id) }
 
     (id, model) = (row.key(), row.value())
@@ -68,9 +72,9 @@ export query figures(_: User, db: State, now: Now) -> Overview {
           db,
           id,
           model,
-          at_bench: at_bench.get(id) else 0,
+          at_bench: at_bench.of_model(id),
           rescued: rescued.get(id) else 0,
-          scrapped: scrapped.get(id) else 0,
+          scrapped: scrapped.of_model(id),
         )
       )
     }
@@ -107,23 +111,14 @@ fn is_rescued(db: State, batch: Batch) -> Bool {
 
 fn bearings_in(batches: [Batch]) -> Int { batches.sum(batch => Int(batch.bearings)) }
 
-fn bearings_out(job: Job) -> Int {
-  if job.finished is none { job.bearings } else { 0 }
-}
-
-fn rings_scrapped(batch: Batch) -> Int {
-  if batch.undone is none { batch.scrap.outer + batch.scrap.inner } else { 0 }
-}
-
-// Adds up amounts, each of which comes with its model's id.
-fn by_model(amounts: [(Int, Int)]) -> Map<Int, Int> {
+fn by_model(batches: [Batch]) -> Map<Int, Int> {
   claim every id: Int {
     (result.get(id) else 0)
-      == amounts.sum(((model_id, amount)) => if model_id == id { amount } else { 0 })
+      == batches.sum(it => if it.model_id == id { Int(it.bearings) } else { 0 })
   }
 
   var totals = Map<Int, Int>()
-  for (model_id, amount) in amounts { totals.get_or_insert(model_id, 0) += amount }
+  for batch in batches { totals.get_or_insert(batch.model_id, 0) += batch.bearings }
   totals
 }
 
@@ -141,6 +136,49 @@ fn by_week(batches: [Batch], today: time.Date) -> List<Week> {
     made = batches.filter(batch => time.date(batch.recorded.at).monday() == monday)
     Week { monday, rescued: bearings_in(made) }
   })
+}
+
+data Totals { in_all: Int, by_model: Map<Int, Int> }
+
+fn Totals.of_model(self, id: Int) -> Int { @by_model.get(id) else 0 }
+
+fn bearings_at_bench(db: State) -> Totals {
+  claim result.in_all == at_bench_in_all(db)
+  claim every id: Int { result.of_model(id) == at_bench_for_model(db, id) }
+
+  open = db.jobs.all().values().filter(job => job.finished is none)
+  var totals = Map<Int, Int>()
+  for at, job in open {
+    invariant every id: Int {
+      (totals.get(id) else 0)
+        == open[..at].sum(it => if it.model_id == id { Int(it.bearings) } else { 0 })
+    }
+
+    totals.get_or_insert(job.model_id, 0) += job.bearings
+  }
+
+  Totals { in_all: open.sum(job => Int(job.bearings)), by_model: totals }
+}
+
+fn rings_scrapped(db: State) -> Totals {
+  claim result.in_all == scrapped_in_all(db)
+  claim every id: Int { result.of_model(id) == scrapped_for_model(db, id) }
+
+  standing = db.batches.all().values().filter(batch => batch.undone is none)
+  var totals = Map<Int, Int>()
+  for at, batch in standing {
+    invariant every id: Int {
+      (totals.get(id) else 0) == standing[..at].sum(it => if it.model_id == id {
+        it.scrap.outer + it.scrap.inner
+      } else {
+        0
+      })
+    }
+
+    totals.get_or_insert(batch.model_id, 0) += batch.scrap.outer + batch.scrap.inner
+  }
+
+  Totals { in_all: standing.sum(batch => batch.scrap.outer + batch.scrap.inner), by_model: totals }
 }
 
 // ## What the claims mean
@@ -161,6 +199,39 @@ spec fn good_for_model(db: State, id: Int) -> Int {
 spec fn good_in_week(db: State, monday: time.Date) -> Int {
   db.batches.entries().sum(((_, batch)) => if time.date(batch.recorded.at).monday() == monday {
     good_bearings(db, batch)
+  } else {
+    0
+  })
+}
+
+spec fn has_its_work(db: State, card: ModelCard) -> Bool {
+  card.at_bench == at_bench_for_model(db, card.id)
+    and card.scrapped == scrapped_for_model(db, card.id)
+}
+
+spec fn at_bench_for_model(db: State, id: Int) -> Int {
+  db.jobs.entries().sum(((_, job)) => if job.model_id == id and job.finished is none {
+    Int(job.bearings)
+  } else {
+    0
+  })
+}
+
+spec fn scrapped_for_model(db: State, id: Int) -> Int {
+  db.batches.entries().sum(((_, batch)) => if batch.model_id == id and batch.undone is none {
+    batch.scrap.outer + batch.scrap.inner
+  } else {
+    0
+  })
+}
+
+spec fn at_bench_in_all(db: State) -> Int {
+  db.jobs.entries().sum(((_, job)) => if job.finished is none { Int(job.bearings) } else { 0 })
+}
+
+spec fn scrapped_in_all(db: State) -> Int {
+  db.batches.entries().sum(((_, batch)) => if batch.undone is none {
+    batch.scrap.outer + batch.scrap.inner
   } else {
     0
   })

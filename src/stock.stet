@@ -32,8 +32,7 @@ pub fn put_back(
   pieces: Int,
   is_redated: Bool,
 ) {
-  if pieces == 0 { return }
-  if draw.since is some(since) and not is_redated and not is_future(since, tx.now) {
+  if draw.since is some(since) and pieces > 0 and not is_redated and not is_future(since, tx.now) {
     take_date(edit db, draw.bin, since)
   }
 
