@@ -2,6 +2,7 @@
 """Runs the built server with 1,040 bins in one model, and checks its plan by separate arithmetic.
 
 Eight clients then race to record each of the first lines, and only what the bins hold may be taken.
+They race for the next lines as jobs, and to finish those, and then take the largest job there can be.
 Last, each kind of shelf of 4,200 bins has to be planned well within the server's limit of 30 seconds.
 """
 import collections
@@ -117,6 +118,40 @@ def race_for(line, pool):
     assert counts() == expected
 
 
+def race_for_job(line, pool):
+    expected, needed = counts(), pieces(line)
+    work = {part: line["bins"][part]["number"] for part in PARTS} | {"bearings": line["bearings"]}
+    replies = pool.map(
+        lambda _: post("jobs/take_to_bench", model_id=1, seen=RECIPE, work=work), range(8))
+    jobs = [body for status, body in replies if status == 200]
+    assert len(jobs) == min(8, *(expected[number] // needed[number] for number in needed)), jobs
+    assert [job["number"] for job in call("bench/list", model_id=1)] == sorted(jobs)
+    outcome = {"good": 0, "scrap": {"outer": 1, "inner": 0, "ball": 0}, "note": ""}
+    for job in jobs:
+        replies = pool.map(lambda _: post("jobs/finish", number=job, outcome=outcome), range(8))
+        assert sorted(status for status, _ in replies) == [200] + [403] * 7
+    expected[work["outer"]] -= len(jobs)
+    assert counts() == expected
+
+
+def finish_largest_job():
+    most, recipe = 10_000_000, {**RECIPE, "balls": 999}
+    model_id = call("models/add", settings={"name": "Most", "recipe": recipe, "is_archived": False})
+    work = {"bearings": most}
+    for part, size in zip(PARTS, (42, 25.99, 8)):
+        new = {"part": part, "size": size, "count": most, "since": "2020-01-01", "place": ""}
+        work[part] = call("bins/add", model_id=model_id, new=new)["number"]
+    for _ in range(998):
+        call("bins/top_up", seen={"number": work["ball"], "size": 8}, count=most, since="2020-01-01")
+    full = counts(model_id)
+    job = call("jobs/take_to_bench", model_id=model_id, seen=recipe, work=work)
+    assert call("bins/sheet", number=work["ball"])["at_bench"] == most * 999
+    scrap = {"outer": most - 1, "inner": 0, "ball": (most - 1) * 999}
+    batch = call("jobs/finish", number=job, outcome={"good": 1, "scrap": scrap, "note": "x" * 200})
+    assert list(counts(model_id).values()) == [0, most - 1, 0]
+    assert call("batches/undo", number=batch) == [] and counts(model_id) == full
+
+
 settings = {"ADMIN_EMAIL": "admin@example.com", "ADMIN_PASSWORD": "a-password"}
 with open("server.log", "w") as log:
     server = subprocess.Popen([os.environ["PROGRAM"]], env={**os.environ, **settings}, stderr=log)
@@ -129,6 +164,9 @@ try:
     with concurrent.futures.ThreadPoolExecutor(8) as pool:
         for line in lines[:10]:
             race_for(line, pool)
+        for line in call("plans/sheet", model_id=1)["lines"][:10]:
+            race_for_job(line, pool)
+    finish_largest_job()
     for name, shelves in HUGE.items():
         model_id = fill_shelf(name, shelves, per_micron=10)
         check_plan(model_id, in_time(name, "plans/sheet", model_id=model_id)["lines"])
