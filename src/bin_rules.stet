@@ -2,15 +2,15 @@
 // that a slip in one of them is caught here.
 import time
 import server/saved_state { Tx }
-import ./rows { Event, Stamp }
+import ./rows { Event, SavedBin, Stamp }
 import ./state { State }
 
-// A new bin belongs to a model that exists, and stays there.
-pub fn keep_model_and_part(before: State, after: State) -> Bool {
+// A bin is never removed either.
+pub fn have_a_model_and_keep_their_part(before: State, after: State) -> Bool {
   after.bins.all_changes(before.bins, (_, old_bin, new_bin) => {
     bin = new_bin else return false
     was = old_bin else return after.models.has(bin.model_id)
-    bin.model_id == was.model_id and bin.part == was.part
+    bin.part == was.part and (bin.model_id == was.model_id or after.models.has(bin.model_id))
   })
 }
 
@@ -49,6 +49,10 @@ pub fn lines_are_true(before: State, after: State) -> Bool {
         and new_since != old_since
         and bin.redated_after == after.batches.size()
         and bin.redated_after_job == after.jobs.size()
+      :moved(old_model, new_model) => entry.change == 0
+        and before.bins.get(entry.bin)?.model_id == old_model
+        and bin.model_id == new_model
+        and new_model != old_model
       :used(_) | :undone(_) | :taken(_) | :returned(_) => true
     }
   })
@@ -89,6 +93,31 @@ pub fn are_redated_only_with_a_line(before: State, after: State) -> Bool {
       or has_new_return(before, after, number)
       or (has_new_line(before, after, number, :counted)
         and (was.count == 0 or bin.since < was.since))
+  })
+}
+
+pub fn are_moved_only_with_a_line(before: State, after: State) -> Bool {
+  after.bins.all_changes(before.bins, (number, old_bin, new_bin) => {
+    (some(was), some(bin)) = (old_bin, new_bin) else return true
+    bin.model_id == was.model_id
+      or has_new_line(before, after, number, :moved(was.model_id, bin.model_id))
+  })
+}
+
+// A job or a batch can't share a change with a move, since their own rules allow no such line.
+pub fn moves_touch_nothing_else(before: State, after: State) -> Bool {
+  after.history.all_changes(before.history, (key, _, line) => {
+    entry = line else return true
+    entry.event is not :moved(_, _)
+      or (changes_only_its_model(before, after, entry.bin)
+        and after.history.all_changes(before.history, (other, _, _) => other == key))
+  })
+}
+
+fn changes_only_its_model(before: State, after: State, moved: Int) -> Bool {
+  after.bins.all_changes(before.bins, (number, old_bin, new_bin) => {
+    (some(was), some(bin)) = (old_bin, new_bin) else return false
+    number == moved and bin == SavedBin { ..was, model_id: bin.model_id }
   })
 }
 

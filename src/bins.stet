@@ -1,4 +1,4 @@
-// Counting rings and balls into bins, and correcting them.
+// Counting rings and balls into bins, and correcting and moving them.
 import calls { Edit, Seen }
 import time
 import server/backend { Tx, User }
@@ -64,10 +64,11 @@ fn details_of(bin: SavedBin) -> Details {
   Details { size: bin.size, since: bin.since, place: bin.place }
 }
 
-// A corrected date is left out, since it makes no difference to someone who is counting.
+// A corrected date and a move are left out, since they make no difference to someone who is
+// counting.
 fn tally_of(db: State, number: Int) -> Tally {
   lines = db.history.all().under(number).values()
-  Tally { number, revision: lines.count(entry => entry.event is not :redated(_, _)) }
+  Tally { number, revision: lines.count(entry => entry.event is not :redated(_, _) | :moved(_, _)) }
 }
 
 fn history_of(db: State, number: Int) -> List<HistoryLine> {
@@ -84,12 +85,14 @@ fn history_of(db: State, number: Int) -> List<HistoryLine> {
 }
 
 // A job's batch has no line until it's undone, so that one names the job. And a job with no batch
-// has nowhere else to show its note.
+// has nowhere else to show its note. A move's models go by their present names.
 fn remark_on(db: State, event: Event) -> Text {
   match event {
     :undone(batch) if db.batches.get(batch)?.job is some(job) => "From job {job}"
     :returned(job) if db.jobs.get(job)?.finished is some(finish) and finish.batch is none =>
       finish.note
+    :moved(old_model, new_model) =>
+      "From {access.model(db, old_model).name} to {access.model(db, new_model).name}"
     else => ""
   }
 }
@@ -198,6 +201,18 @@ export mutation correct(
   }
 
   Details { size, since, place }
+}
+
+// The bin's batches and jobs stay with the model that they were made for.
+export mutation move_to(_: User, edit db: State, edit tx: Tx, number: Int, model_id: Int) {
+  bin = access.bin(db, number)
+  model = access.model(db, model_id)
+  if bin.model_id == model_id {
+    fail calls.invalid("{fit.bin_label(bin.part, number)} is already in {model.name}.")
+  }
+
+  db.bins.put(number, SavedBin { ..bin, model_id })
+  stock.move_pieces(edit db, edit tx, number, :moved(bin.model_id, model_id), 0)
 }
 
 fn check_not_future(since: time.Date, now: Moment) {

@@ -1,10 +1,17 @@
 import calls { ExportCall }
 import tasks
 import test_tabs { BrowserTab, css, role }
+import extra/data_table { Query }
 import server/scenarios { TestClient, anonymous, becomes_true, kill, start, wait }
+import ../share/fit { Recipe }
 import ./account { joined }
+import ./batch_log
+import ./batch_range
 import ./main { play }
-import ./models { leader_with_model }
+import ./batches { assemble }
+import ./models { Settings, leader_with_model }
+import ./overview
+import ./plans
 
 // Scenes start on 2027-03-01.
 pub fn day(text: Str) -> time.Date { time.Date.parse(text) else panic("that isn't a date") }
@@ -126,6 +133,192 @@ test "a visitor can't count, and a bin needs a model" with scenarios {
     expect count_in(joined("ann"), :outer, 42, 30) fails e and e.kind is :not_found
     _ = leader_with_model()
     expect count_in(anonymous(), :outer, 42, 30) fails e and e.kind is :signed_out
+  })
+}
+
+// ## Moving a bin
+
+pub const looser = Settings {
+  name: "6204 C3",
+  recipe: Recipe { tightest: 13, loosest: 28, balls: 8 },
+}
+
+// Adds model 2 to `three_bins`, with the younger IR-4, B-5 and OR-6, which fit at 26 µm.
+pub fn two_models() -> TestClient {
+  lea = three_bins()
+  id = lea.send(Server.models.add(looser))
+  trays: List<(Part, PartSize, Quantity)> = [
+    (:inner, 25.975, 20), (:ball, 8, 400), (:outer, 42.001, 20),
+  ]
+  for (part, size, count) in trays {
+    _ = lea.send(Server.bins.add(id, NewBin { part, size, count, since: day("2026-06-01") }))
+  }
+
+  lea
+}
+
+fn labels(member: TestClient, model_id: Int) -> List<Text> {
+  member.send(Server.bins.list(model_id)).map(bin => bin.label())
+}
+
+fn planned(member: TestClient, model_id: Int) -> List<Text> {
+  member.send(Server.plans.sheet(model_id)).lines.map(line => {
+    fit.Combination { outer, inner, ball } = line.bins
+    "{line.bearings} from {outer.label()} {inner.label()} {ball.label()} at {line.bins.looseness()}"
+  })
+}
+
+// OR-1's history, oldest first.
+fn story(member: TestClient) -> List<Text> {
+  lines = member.send(Server.bins.sheet(1)).history.reversed()
+  lines.map(line => Text("{line.who} {line.change} {line.remark}".trim()))
+}
+
+fn rescued_by_model(member: TestClient) -> List<Int> {
+  member.send(Server.overview.figures()).models.map(card => card.rescued)
+}
+
+test "a moved bin is in its new model's plan at its own age, even after a restart" with scenarios {
+  play(() => {
+    (_, ann) = (two_models(), joined("ann"))
+    was = ann.send(Server.bins.sheet(1)).bin
+    ann.send(Server.bins.move_to(1, 2))
+    if each(false, true) {
+      kill()
+      start([])
+    }
+
+    expect planned(ann, 2) == ["20 from OR-1 IR-4 B-5 at 25.0"]
+    expect ann.send(Server.plans.sheet(2)).unpaired.map(it => "{it.rings} of {it.bin.label()}")
+      == ["10 of OR-1", "20 of OR-6"]
+    expect labels(ann, 1) == ["IR-2", "B-3"] and ann.send(Server.plans.sheet(1)).bearings == 0
+    bin = ann.send(Server.bins.sheet(1)).bin
+    expect bin == was and bin.count == 30 and bin.since == day("2026-01-05")
+    expect story(ann) == ["lea 30", "ann 0 From 6204 to 6204 C3"]
+  })
+}
+
+test "a batch stays with its model, and its undo finds the bin that has moved" with scenarios {
+  play(() => {
+    (_, ann) = (two_models(), joined("ann"))
+    _ = ann.send(assemble(1, 2, 3, 10))
+    ann.send(Server.bins.move_to(1, 2))
+    listed = ann.send(Server.batch_log.list(1, Query {})).rows
+    expect listed.map(row => row.number) == [1] and listed[0].out_of_range_at is none
+    expect ann.send(Server.batch_log.list(2, Query {})).total == 0
+    expect rescued_by_model(ann) == [10, 0]
+
+    expect ann.send(Server.batches.undo(1)).is_empty()
+    expect [1, 2, 3].map(number => Int(ann.send(Server.bins.sheet(number)).bin.count))
+      == [30, 30, 800]
+    expect labels(ann, 2) == ["OR-1", "IR-4", "B-5", "OR-6"]
+  })
+}
+
+test "a corrected size checks a moved bin's batches in each model, by their own ranges"
+    with scenarios, test_tabs {
+  play(() => {
+    (_, ann, bo) = (two_models(), joined("ann"), joined("bo"))
+    _ = ann.send(assemble(1, 2, 3, 10))
+    ann.send(Server.bins.move_to(1, 2))
+    assembly = batches.Assembly { outer: 1, inner: 4, ball: 5, bearings: 5 }
+    _ = bo.send(Server.batches.record(2, Seen.of(looser.recipe), assembly))
+    resize(bo, 1, 42.005)
+    expect bo.send(Server.batch_range.of_bin(1)).batches == [2]
+    expect bo.send(Server.batch_log.list(2, Query {})).rows[0].out_of_range_at == 30
+    expect rescued_by_model(bo) == [10, 0]
+
+    tab = bo.open_tab("/bins/1")
+    tab.click("Correct details")
+    tab.type("Size (mm)", "42.011")
+    tab.click("Save details")
+    expect tab.is_visible(
+      "OR-1 at 42.011 mm leaves 15 bearings out of range, and not counted as rescued: batches 1 and 2."
+    )
+  })
+}
+
+test "a move doesn't stop a recount, and its line follows the models' names"
+    with scenarios, test_tabs {
+  play(() => {
+    (lea, ann) = (two_models(), joined("ann"))
+    tab = joined("bo").open_tab("/bins/1")
+    tab.click("Recount")
+    tab.type("How many are there", "28")
+    ann.send(Server.bins.move_to(1, 2))
+    wait(each(0s, 5s))
+    tab.click("Save count")
+    expect not tab.is_visible("Save count")
+    ann.send(Server.bins.move_to(1, 1))
+    expect ann.send(Server.plans.sheet(1)).bearings == 28
+
+    _ = lea.send(Server.models.change(2, Edit.of(looser, Settings {
+      ..looser,
+      name: "6204 Loose",
+    })))
+
+    wait(5s)
+    expect tab.texts(css("td:first-child small"))
+      == ["From 6204 Loose to 6204", "From 6204 to 6204 Loose"]
+    expect column(tab, 2) == ["ann", "bo", "ann", "lea"]
+      and column(tab, 4) == ["0", "-2", "0", "+30"]
+  })
+}
+
+fn archive_looser(lea: TestClient) {
+  _ = lea.send(Server.models.change(2, Edit.of(looser, Settings { ..looser, is_archived: true })))
+}
+
+test "balls take their age and their advice with them, even to an archived model" with scenarios {
+  play(() => {
+    (lea, ann) = (two_models(), joined("ann"))
+    archive_looser(lea)
+    ann.send(Server.bins.move_to(3, 2))
+    expect planned(ann, 2) == ["20 from OR-6 IR-4 B-3 at 26.0"]
+    left = ann.send(Server.plans.sheet(1))
+    expect left.bearings == 0 and left.unpaired.sum(it => it.rings) == 60 and left.advice is none
+
+    // An empty bin can be moved too, and out of an archived model.
+    recount_to(ann, 5, 0)
+    ann.send(Server.bins.move_to(5, 1))
+    expect ann.send(Server.plans.sheet(1)).advice
+      == plans.Advice { size: 8, balls: 240, bearings: 30 }
+  })
+}
+
+test "a move needs a member, a bin and another model, or else adds no line" with scenarios {
+  play(() => {
+    (_, ann) = (two_models(), joined("ann"))
+    expect ann.send(Server.bins.move_to(1, 1)) fails e and e.message == "OR-1 is already in 6204."
+    expect ann.send(Server.bins.move_to(1, 3)) fails e
+      and e.message == "There's no such bearing model."
+    expect ann.send(Server.bins.move_to(7, 2)) fails e and e.message == "There's no such bin."
+    expect anonymous().send(Server.bins.move_to(1, 2)) fails e and e.kind is :signed_out
+    expect story(ann) == ["lea 30"] and labels(ann, 1) == ["OR-1", "IR-2", "B-3"]
+  })
+}
+
+test "of two members who make the same move at the same moment, just one succeeds" with scenarios {
+  play(() => {
+    (lea, members) = (two_models(), [joined("ann"), joined("bo")])
+    simulate(only: [], () => {
+      replies = tasks.map_index(2, i => members[i].post_call(Server.bins.move_to(1, 2)))
+      is_bos = replies[1].status() == 200
+      expect replies[Int(is_bos)].status() == 200
+        and replies[Int(not is_bos)].contains("OR-1 is already in 6204 C3.")
+      expect story(lea) == ["lea 30", "{if is_bos { "bo" } else { "ann" }} 0 From 6204 to 6204 C3"]
+    })
+  })
+}
+
+test "a move is saved whole and once, even if the server crashes or its disk fails" with scenarios {
+  play(() => {
+    lea = two_models()
+    same_call = lea.with_header("idempotency-key", "first-move")
+    _ = simulate(() => same_call.post_call(Server.bins.move_to(1, 2)))
+    expect (labels(lea, 1).size, labels(lea, 2).size, story(lea).size) is (3, 3, 1) | (2, 4, 2)
+    same_call.send(Server.bins.move_to(1, 2))
+    expect story(lea) == ["lea 30", "lea 0 From 6204 to 6204 C3"]
   })
 }
 

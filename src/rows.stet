@@ -55,6 +55,7 @@ pub type Event =
   | redated(old_since: time.Date, new_since: time.Date)
   | taken(job: Int)
   | returned(job: Int)
+  | moved(old_model: Int, new_model: Int)
 
 // One line of a bin's history. `change` is what it added to the count, and may be negative.
 pub data Entry { bin: Int, event: Event, change: Int, stamp: Stamp }

@@ -56,8 +56,8 @@ pub State is saved_state.Stored {
     proved require kept_leader_sets_models
 
     kept_bins_stay = tx.keeps_rule(
-      "a bin keeps its model and its part",
-      bin_rules.keep_model_and_part(before, after),
+      "a bin keeps its part, and its model is one that exists",
+      bin_rules.have_a_model_and_keep_their_part(before, after),
     )
     proved require kept_bins_stay
 
@@ -100,6 +100,18 @@ pub State is saved_state.Stored {
       bin_rules.are_redated_only_with_a_line(before, after),
     )
     proved require kept_ages
+
+    kept_models = tx.keeps_rule(
+      "a bin's model only changes with a line in its history",
+      bin_rules.are_moved_only_with_a_line(before, after),
+    )
+    proved require kept_models
+
+    kept_only_moved = tx.keeps_rule(
+      "a move changes one bin's model, and nothing else",
+      bin_rules.moves_touch_nothing_else(before, after),
+    )
+    proved require kept_only_moved
 
     kept_batches_are_sound = tx.keeps_rule(
       "a batch is in range, in one's own name, and takes its rings and balls together",

@@ -61,7 +61,7 @@ test "only a leader sets a model, and none is removed" {
   expect broken_by("lea", db => db.models.remove(1)).contains("none is removed")
 }
 
-test "a bin keeps its model and its part" {
+test "a bin keeps its part, and is never removed" {
   expect broken_by("ann", db => {
     _ = db.bins.update(1, bin => { bin.place = "A" })
   }) == ""
@@ -69,10 +69,6 @@ test "a bin keeps its model and its part" {
   rule = "a bin keeps"
   expect broken_by("lea", db => {
     _ = db.bins.update(1, bin => { bin.part = :inner })
-  }).contains(rule)
-
-  expect broken_by("lea", db => {
-    _ = db.bins.update(1, bin => { bin.model_id = 2 })
   }).contains(rule)
 
   expect broken_by("lea", db => db.bins.remove(1)).contains(rule)
@@ -435,6 +431,55 @@ test "recording a batch changes no date, and undoing it no other bin's" {
     set_date(edit db, 4, 9)
     force_entry(edit db, "ann", 4, :undone(1), 0)
   }).contains("and nothing else")
+}
+
+// ## Moves
+
+fn set_model(edit db: State, number: Int, model_id: Int) {
+  _ = db.bins.update(number, bin => { bin.model_id = model_id })
+}
+
+// Moves one of model 1's bins.
+fn force_move(edit db: State, number: Int, model_id: Int = 2) {
+  set_model(edit db, number, model_id)
+  force_entry(edit db, "ann", number, :moved(1, model_id), 0)
+}
+
+test "a bin's model only changes with a line in its own history, and to one that exists" {
+  expect broken_by("ann", db => force_move(edit db, 1)) == ""
+  expect broken_by("ann", db => force_move(edit db, 1, model_id: 3)).contains("one that exists")
+  rule = "model only changes with a line"
+  expect broken_by("lea", db => set_model(edit db, 1, 2)).contains(rule)
+  expect broken_by("ann", db => {
+    set_model(edit db, 1, 2)
+    force_entry(edit db, "ann", 1, :counted, 5)
+    force_move(edit db, 2)
+  }).contains(rule)
+}
+
+test "a line for a move has the old model and the new, and moves no pieces" {
+  (model_id, old_model, new_model, change) =
+    each((2, 3, 2, 0), (2, 1, 3, 0), (2, 1, 2, -5), (1, 1, 1, 0), (1, 1, 2, 0))
+  expect broken_by("ann", db => {
+    set_model(edit db, 1, model_id)
+    force_entry(edit db, "ann", 1, :moved(old_model, new_model), change)
+  }).contains("does what it says")
+}
+
+test "a move changes nothing else about its bin or any other, and has one line" {
+  (number, extra) = (each(1, 2), each(0..7))
+  expect broken_by("ann", db => {
+    force_move(edit db, 1)
+    match extra {
+      0 => _ = db.bins.update(number, bin => { bin.place = "A" })
+      1 => force_entry(edit db, "ann", number, :counted, 5)
+      2 => force_recount(edit db, number, 0, mark: 1)
+      3 => force_redate(edit db, number, 9)
+      4 => force_move(edit db, number)
+      5 => add_bin(edit db, :ball, 8)
+      else => force_undo(edit db, "ann")
+    }
+  }).contains("a move changes one bin's model")
 }
 
 // ## Jobs

@@ -66,6 +66,7 @@ fn describe(event: Event) -> Text {
     :undone(batch) => "Batch {batch} undone"
     :taken(job) => "Taken for job {job}"
     :returned(job) => "Back from job {job}"
+    :moved(_, _) => "Moved to another model"
   }
 }
 
