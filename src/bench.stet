@@ -4,7 +4,7 @@ import ../share/fit { BallCount, Quantity }
 import ../share/wording
 import ./access
 import ./account
-import ./rows { Job }
+import ./rows { Job, Model, SavedBin }
 import ./state { State }
 
 pub data OpenJob {
@@ -56,17 +56,16 @@ pub fn pieces_from(db: State, bin: Int) -> Int {
 }
 
 // Returns none unless the job is stopped. That's worked out afresh each time, so it passes once the
-// sizes or the settings allow.
+// sizes or the settings allow, and its bins are back in its model.
 pub fn why_stopped(db: State, job: Job) -> Text? {
   claim succeeds == has_its_rows(db, job)
   claim if succeeds { (result is not none) == is_stopped(db, job) }
 
-  recipe = access.model(db, job.model_id).recipe
-  looseness = fit.looseness(
-    access.bin(db, job.outer.bin).size,
-    access.bin(db, job.inner.bin).size,
-    access.bin(db, job.ball.bin).size,
-  )
+  Model { name, recipe, .. } = access.model(db, job.model_id)
+  outer = access.bin(db, job.outer.bin)
+  inner = access.bin(db, job.inner.bin)
+  ball = access.bin(db, job.ball.bin)
+  looseness = fit.looseness(outer.size, inner.size, ball.size)
 
   var reasons = List<Text>()
   if not recipe.accepts(looseness) {
@@ -81,7 +80,14 @@ pub fn why_stopped(db: State, job: Job) -> Text? {
     )
   }
 
+  if outer.model_id != job.model_id { reasons.push(moved_away(outer, job.outer.bin, name)) }
+  if inner.model_id != job.model_id { reasons.push(moved_away(inner, job.inner.bin, name)) }
+  if ball.model_id != job.model_id { reasons.push(moved_away(ball, job.ball.bin, name)) }
   if reasons.is_empty() { none } else { reasons.join(" ") }
+}
+
+fn moved_away(bin: SavedBin, number: Int, model_name: Str) -> Text {
+  "{fit.bin_label(bin.part, number)} has been moved to another model, and has to be in {model_name}."
 }
 
 // ## What the claims mean
@@ -99,6 +105,8 @@ pub spec fn is_stopped(db: State, job: Job) -> Bool {
     and db.bins.row(job.outer.bin) is some(outer)
     and db.bins.row(job.inner.bin) is some(inner)
     and db.bins.row(job.ball.bin) is some(ball)
+    and (outer.model_id, inner.model_id, ball.model_id)
+      == (job.model_id, job.model_id, job.model_id)
     and fit.is_in_range(model.recipe, outer.size, inner.size, ball.size)
     and model.recipe.balls == job.recipe.balls)
 }

@@ -5,7 +5,7 @@ import server/scenarios { TestClient, becomes_true, kill, start, wait }
 import ../share/fit { Part, PartSize, Recipe }
 import ../share/pieces { Pieces }
 import ./account { joined }
-import ./bins { NewBin, column, counts, day, recount_to, resize, three_bins }
+import ./bins { NewBin, column, counts, day, recount_to, resize, three_bins, two_models }
 import ./jobs { Outcome, Work, finishing, to_bench }
 import ./main { play }
 import ./models { Settings, set_recipe, usual }
@@ -123,6 +123,24 @@ test "a stopped job is marked with each reason, until it has none" with scenario
       == ["Stopped. Its bins give a looseness of 10 µm, and it has to be 12 to 20 µm."]
     set_recipe(lea, Recipe { tightest: 8, loosest: 12, balls: 8 })
     expect marks(tab).is_empty()
+  })
+}
+
+test "a job stays with its model, and is stopped until each of its bins is moved back"
+    with scenarios, test_tabs {
+  play(() => {
+    lea = two_models()
+    _ = lea.send(to_bench(20))
+    tab = lea.open_tab("/models/1")
+    for number in [1, 3] { lea.send(Server.bins.move_to(number, 2)) }
+    expect marks(tab) == [
+      "Stopped. OR-1 has been moved to another model, and has to be in 6204. B-3 has been moved to another model, and has to be in 6204.",
+    ]
+    expect lea.send(Server.bench.list(2)).is_empty()
+
+    for number in [1, 3] { lea.send(Server.bins.move_to(number, 1)) }
+    expect marks(tab).is_empty()
+    expect lea.send(finishing(15)) == 1 and counts(lea) == [15, 15, 680]
   })
 }
 

@@ -68,10 +68,17 @@ fn is_batch_of(db: State, number: Int, job: Job, batch: Batch) -> Bool {
     and is_at_present_size(db, job.inner, batch.inner)
     and is_at_present_size(db, job.ball, batch.ball)
     and if batch.bearings > 0 {
-      batch.recipe.balls == job.recipe.balls
+      batch.recipe.balls == job.recipe.balls and has_its_bins(db, job)
     } else {
       batch.scrap != Pieces {}
     }
+}
+
+// No good bearing is recorded from another model's bins, so a move stops a job.
+fn has_its_bins(db: State, job: Job) -> Bool {
+  db.bins.get(job.outer.bin)?.model_id == job.model_id
+    and db.bins.get(job.inner.bin)?.model_id == job.model_id
+    and db.bins.get(job.ball.bin)?.model_id == job.model_id
 }
 
 fn is_at_present_size(db: State, taken: Draw, made: Draw) -> Bool {

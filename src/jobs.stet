@@ -194,6 +194,9 @@ spec fn is_finished_as_asked(db: State, number: Int, outcome: Outcome, made: Int
 spec fn is_good_now(db: State, batch: Batch) -> Bool {
   db.models.row(batch.model_id)?.recipe == batch.recipe
     and batch_range.fits_as_measured_now(db, batch)
+    and db.bins.row(batch.outer.bin)?.model_id == batch.model_id
+    and db.bins.row(batch.inner.bin)?.model_id == batch.model_id
+    and db.bins.row(batch.ball.bin)?.model_id == batch.model_id
 }
 
 // Whether each bin's pieces come to the same, counting those in it, at the bench and in batches.

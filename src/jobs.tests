@@ -4,7 +4,7 @@ import extra/data_table { Query }
 import server/scenarios { TestClient }
 import ./account { joined }
 import ./batches { assemble, first_bin, untouched }
-import ./bins { add_to, counts, day, recount_to, redate, resize, three_bins }
+import ./bins { add_to, counts, day, recount_to, redate, resize, three_bins, two_models }
 import ./main { play }
 import ./models { set_recipe, usual }
 import ./plans { stocked_shelf }
@@ -204,7 +204,50 @@ test "a stopped job makes no good bearing, and gives back the balls that it took
   })
 }
 
+test "a job whose bin has been moved makes no good bearing, and its scrap stays with its model"
+    with scenarios {
+  play(() => {
+    lea = two_models()
+    _ = lea.send(to_bench(20))
+    lea.send(Server.bins.move_to(each(1, 2, 3), 2))
+    expect lea.send(finishing(1)) fails e and e.message.starts_with("Job 1 is stopped")
+    expect lea.send(finishing(0, Pieces { outer: 4 })) == 1
+    expect [1, 2, 3].map(number => Int(lea.send(Server.bins.sheet(number)).bin.count))
+      == [26, 30, 800]
+    expect lea.send(Server.overview.figures()).models.map(card => card.scrapped) == [4, 0]
+  })
+}
+
+test "of a move and a finish at the same moment, the finish only succeeds if it's first"
+    with scenarios {
+  play(() => {
+    (lea, ann) = (two_models(), joined("ann"))
+    _ = ann.send(to_bench(20))
+    simulate(only: [], () => {
+      replies = tasks.map_index(2, i => {
+        if i == 0 { lea.post_call(Server.bins.move_to(1, 2)) } else { ann.post_call(finishing(15)) }
+      })
+
+      events = lea.send(Server.bins.sheet(1)).history.reversed().map(line => line.event)
+      if replies[1].status() == 200 {
+        expect events == [:counted, :taken(1), :returned(1), :moved(1, 2)]
+      } else {
+        expect events == [:counted, :taken(1), :moved(1, 2)] and replies[1].contains("is stopped")
+      }
+    })
+  })
+}
+
 // ## Undoing a job's batch
+
+test "only a leader undoes the batch that a leader finished for someone else" with scenarios {
+  play(() => {
+    (lea, ann) = (two_models(), joined("ann"))
+    _ = (ann.send(to_bench(20)), lea.send(finishing(15)))
+    expect ann.send(Server.batches.undo(1)) fails e and e.kind is :forbidden
+    expect lea.send(Server.batches.undo(1)).is_empty() and counts(lea) == [30, 30, 800]
+  })
+}
 
 test "an undo gives back the good bearings' pieces and the scrap, and the job stays finished"
     with scenarios {

@@ -618,6 +618,16 @@ test "a job's batch has the present sizes and settings, and good bearings the jo
     .contains("each piece of a finished job")
 }
 
+test "a job with a bin in another model makes scrap, but no good bearing" {
+  var before = with_job()
+  force_move(edit before, each(1, 2, 3))
+  scrap_alone = Batch { ..outcome, bearings: 0 }
+  expect broken_from(before, "ann", db => force_finish(edit db, "ann", scrap_alone, [4, 5, 36]))
+    == ""
+  expect broken_from(before, "ann", db => force_finish(edit db, "ann", outcome))
+    .contains("each piece of a finished job")
+}
+
 test "a job has no batch but the one that finishes it" {
   var before = with_job()
   if each(false, true) { force_finish(edit before, "ann", outcome) }
