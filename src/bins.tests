@@ -7,6 +7,7 @@ import ../share/fit { Recipe }
 import ./account { joined }
 import ./batch_log
 import ./batch_range
+import ./jobs { to_bench }
 import ./main { play }
 import ./batches { assemble }
 import ./models { Settings, leader_with_model }
@@ -265,6 +266,19 @@ test "a move doesn't stop a recount, and its line follows the models' names"
   })
 }
 
+test "a move doesn't stop a top-up" with scenarios, test_tabs {
+  play(() => {
+    lea = two_models()
+    tab = joined("bo").open_tab("/bins/1")
+    tab.click("Add pieces")
+    tab.type("How many more", "5")
+    lea.send(Server.bins.move_to(1, 2))
+    wait(each(0s, 5s))
+    tab.click("Add to the bin")
+    expect story(lea) == ["lea 30", "lea 0 From 6204 to 6204 C3", "bo 5"]
+  })
+}
+
 fn archive_looser(lea: TestClient) {
   _ = lea.send(Server.models.change(2, Edit.of(looser, Settings { ..looser, is_archived: true })))
 }
@@ -472,5 +486,88 @@ test "a corrected date has a line in the history, even beside a corrected size"
     ]
     expect column(tab, 2) == ["ann", "ann", "lea"] and column(tab, 3)[0].contains("10:00")
     expect column(tab, 4) == ["0", "0", "+30"] and column(tab, 5) == ["30", "30", "30"]
+  })
+}
+
+fn move_by_form(tab: BrowserTab, model_name: Str) {
+  tab.click("Move to another model")
+  tab.type("Move to", model_name)
+  tab.click("Move bin")
+}
+
+test "a member moves a bin once, whatever the network does, and open screens follow"
+    with scenarios, test_tabs {
+  play(() => {
+    lea = two_models()
+    (old_list, new_plan) = (lea.open_tab("/models/1/bins"), lea.open_tab("/models/2"))
+    tab = joined("ann").open_tab("/bins/1")
+    wait(1h)
+    tab.set_network(each(:ok, :lost_reply(1), :repeat(5s)))
+    move_by_form(tab, "6204 C3")
+    wait(45s)
+    expect tab.is_visible("Bins of 6204 C3") and not tab.is_visible("Move bin")
+    expect tab.texts(css(".stats dd")) == ["30", "0", "42.000 mm", "Jan 5, 2026"]
+    expect tab.texts(css("td:first-child .two-lines > *"))
+      == ["Moved to another model", "From 6204 to 6204 C3"]
+    expect column(tab, 2) == ["ann", "lea"] and column(tab, 3)[0].contains("10:00")
+    expect column(tab, 4) == ["0", "+30"] and column(tab, 5) == ["30", "30"]
+    expect column(old_list, 1) == ["IR-2", "B-3"]
+    expect new_plan.texts(css("tbody .tag")) == ["OR-1", "IR-4", "B-5"]
+  })
+}
+
+test "a move is offered once there's another model, and one has to be chosen"
+    with scenarios, test_tabs {
+  play(() => {
+    lea = three_bins()
+    tab = joined("ann").open_tab("/bins/1")
+    expect not tab.is_visible("Move to another model")
+    _ = lea.send(Server.models.add(looser))
+    expect becomes_true(15s, () => tab.is_visible("Move to another model"))
+    _ = lea.send(Server.models.add(Settings { ..looser, name: "6004" }))
+    archive_looser(lea)
+    wait(5s)
+    tab.click("Move to another model")
+    expect tab.texts(css("dialog option")) == ["Choose a model", "6004", "6204 C3 (archived)"]
+    tab.click("Move bin")
+    expect tab.count(css(".field-error")) == 1 and story(lea) == ["lea 30"]
+
+    expect not tab.has_text(css("dialog"), "at the bench")
+    _ = lea.send(to_bench(20))
+    wait(5s)
+    expect tab.has_text(css("dialog"), "20 of its pieces are at the bench. A job is stopped")
+  })
+}
+
+test "a member whose move someone else has just made is told so, and doesn't move it back"
+    with scenarios, test_tabs {
+  play(() => {
+    lea = two_models()
+    tab = joined("ann").open_tab("/bins/1")
+    tab.click("Move to another model")
+    tab.type("Move to", "6204 C3")
+    lea.send(Server.bins.move_to(1, 2))
+    wait(5s)
+    tab.click("Move bin")
+    expect tab.has_text(css("dialog"), "OR-1 is already in 6204 C3.")
+    expect story(lea) == ["lea 30", "lea 0 From 6204 to 6204 C3"]
+  })
+}
+
+test "an open form for a job or a batch says that its bin has been moved, and takes nothing"
+    with scenarios, test_tabs {
+  play(() => {
+    lea = two_models()
+    tab = joined("ann").open_tab("/models/1")
+    (opener, saver) = each(("Take", "Take to the bench"), ("Record", "Record batch"))
+    tab.click("{opener} OR-1, IR-2 and B-3")
+    lea.send(Server.bins.move_to(1, 2))
+    recount_to(lea, 3, 0)
+    wait(5s)
+    expect tab.texts(css("dialog .alert"))
+      == ["OR-1 has been moved to 6204 C3, so it holds nothing for this model."]
+    tab.click(saver)
+    expect tab.has_text(css("dialog"), "Bin 1 doesn't hold this model's outer rings.")
+    expect counts(lea) == [30, 0] and story(lea).size == 2
   })
 }

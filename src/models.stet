@@ -17,6 +17,16 @@ fn Settings.new(model: Model) -> Settings {
 
 export query settings(_: User, db: State, id: Int) -> Settings { Settings(access.model(db, id)) }
 
+pub data ListedModel { key id: Int, name: Text, is_archived: Bool }
+
+// Gives them in order of name.
+export query list(_: User, db: State) -> List<ListedModel> {
+  found = db.models.all().to_list()
+  found
+    .map(((id, model)) => ListedModel { id, name: model.name, is_archived: model.is_archived })
+    .sorted_by(model => name_key(model.name))
+}
+
 export mutation add(_: Staff, edit db: State, settings: Settings) -> Int {
   insert(edit db, settings)
 }

@@ -1,4 +1,4 @@
-// The three ways to change a bin by hand.
+// The four ways to change a bin by hand.
 import calls { Seen }
 import editing { Draft }
 import locale
@@ -8,6 +8,7 @@ import ../../share/fit { Bin }
 import ../../share/wording { mm }
 import ../../src/batch_range
 import ../../src/bins { BinSheet, Marking, Tally }
+import ../../src/models { ListedModel }
 import ./layout { Field }
 import ./parts { Buttons, today }
 
@@ -96,3 +97,43 @@ fn warn_of_bad_batches(bin: Bin) {
 }
 
 fn warn(message: Str) { toasts.show(message, kind: :warning, duration: 0s) }
+
+pub view MoveDialog(sheet: BinSheet, models: List<ListedModel>, on.close) {
+  var chosen: Int? = none
+
+  // The choice stays if someone else moves the bin there first, so that its member is told.
+  live choices = models.filter(model => model.id != sheet.model_id or model.id == @chosen)
+
+  <Dialog aria-label="Move {sheet.bin.label()}" on.close={on.close()}>
+    <form
+      on.submit={
+        await Server.bins.move_to(sheet.bin.number, form)
+        await on.close()
+      }
+    >
+      <h2>"Move {sheet.bin.label()}"</h2>
+      <p class="muted">
+        "It's in {sheet.model_name}. It keeps its label, count, date and history, and the batches that were made from it stay with their model."
+      </p>
+      if sheet.at_bench > 0 {
+        <p class="alert warning">
+          "{sheet.at_bench.with_commas()} of its pieces {if sheet.at_bench == 1 { "is" } else { "are" }} at the bench. A job is stopped while one of its bins is in another model, and can then make no good bearings."
+        </p>
+      }
+      <div>
+        <label>
+          "Move to"
+          <select name="model_id" value={edit @chosen} required autofocus>
+            <option value="">"Choose a model"</option>
+            for model in @choices {
+              <option value={model.id}>
+                "{model.name}{if model.is_archived { " (archived)" } else { "" }}"
+              </option>
+            }
+          </select>
+        </label>
+      </div>
+      <Buttons accept="Move bin" on.cancel={on.close()}/>
+    </form>
+  </Dialog>
+}

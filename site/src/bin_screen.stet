@@ -6,14 +6,16 @@ import locale
 import extra/data_table
 import ../../share/wording { mm }
 import ../../src/bins { Event, HistoryLine, Marking }
-import ./bin_dialogs { CorrectDialog, RecountDialog, TopUpDialog }
+import ../../src/models
+import ./bin_dialogs { CorrectDialog, MoveDialog, RecountDialog, TopUpDialog }
 import ./layout { Shell }
 import ./parts { Stat }
 
-type Task = top_up | recount | correct
+type Task = top_up | recount | correct | move
 
 view BinScreen(number: Int) at "/bins/{number}" in Shell {
   live sheet = await Server.bins.sheet(number)
+  live all_models = await Server.models.list()
   live bin = @sheet.bin
   var open: Task? = none
 
@@ -28,6 +30,9 @@ view BinScreen(number: Int) at "/bins/{number}" in Shell {
   <header>
     <h1><span class="tag part-{@bin.part.name}">{@bin.label()}</span>" {@bin.part.title}s"</h1>
     <div class="row">
+      if @all_models.size > 1 {
+        <button on.click={@open = :move}>"Move to another model"</button>
+      }
       <button on.click={@open = :correct}>"Correct details"</button>
       <button on.click={@open = :recount}>"Recount"</button>
       <button class="primary" on.click={@open = :top_up}>"Add pieces"</button>
@@ -52,6 +57,7 @@ view BinScreen(number: Int) at "/bins/{number}" in Shell {
       on.close={@open = none}
     />
     some(:correct) => <CorrectDialog sheet={@sheet} on.close={@open = none}/>
+    some(:move) => <MoveDialog sheet={@sheet} models={@all_models} on.close={@open = none}/>
     none => {}
   }
 }

@@ -6,6 +6,7 @@ import widgets/toasts
 import ../../share/fit { Bin, Combination, Quantity, Recipe }
 import ../../share/wording { mm }
 import ../../src/batches
+import ../../src/bins
 import ../../src/jobs
 import ../../src/plans { Line, PlanSheet }
 import ./gauge { Gauge }
@@ -52,6 +53,9 @@ pub view RecordDialog(
       <BinSelect stock={plan.stock} bin={@bins.outer} on.choose={@chosen.outer = value}/>
       <BinSelect stock={plan.stock} bin={@bins.inner} on.choose={@chosen.inner = value}/>
       <BinSelect stock={plan.stock} bin={@bins.ball} on.choose={@chosen.ball = value}/>
+      for bin in [@bins.outer, @bins.inner, @bins.ball] if bin.count == 0 {
+        <MovedAway model_id={model_id} number={bin.number}/>
+      }
       <Verdict recipe={plan.recipe} bins={@bins}/>
       <div class="field-row">
         <Field
@@ -76,9 +80,19 @@ pub view RecordDialog(
   </Dialog>
 }
 
-// A bin that's no longer in stock has been emptied.
+// A bin that's no longer in stock has been emptied or moved, so it holds nothing for this model.
 fn latest(stock: [Bin], bin: Bin) -> Bin {
   stock.first_where(it => it.number == bin.number) else Bin { ..bin, count: 0 }
+}
+
+view MovedAway(model_id: Int, number: Int) {
+  live sheet = Server.bins.sheet(number)
+
+  if @sheet is some(sheet) and sheet.model_id != model_id {
+    <p class="alert warning">
+      "{sheet.bin.label()} has been moved to {sheet.model_name}, so it holds nothing for this model."
+    </p>
+  }
 }
 
 view BinSelect(stock: List<Bin>, bin: Bin, on.choose: Bin) {
