@@ -9,10 +9,11 @@ import ../share/fit { Bin, Millimeters, Part, PartSize, Recipe }
 import ../share/pieces { Pieces }
 import ./account { joined }
 import ./batches { Assembly, assemble }
-import ./bins { Details, NewBin, add_to, counts, day, recount_to, redate, resize }
+import ./bins { Details, Event, NewBin, add_to, counts, day, recount_to, redate, resize }
 import ./jobs { Outcome, Work }
 import ./main { play }
 import ./models { Settings, leader_with_model, set_recipe, usual }
+import ./overview { ModelCard }
 import ./planner { Dials, Few, each_bearing, one_at_a_time }
 import ./plans { stocked_shelf }
 
@@ -26,16 +27,19 @@ type Action =
   | take_job(is_leader: Bool, outer: Few, inner: Few, ball: Few, bearings: Few)
   | finish(is_leader: Bool, pick: Few, good: Few, outer: Few, inner: Few, ball: Few)
   | undo(is_leader: Bool, pick: Few)
+  | move(pick: Few, is_second_model: Bool)
+  | work_on_second_model(is_job: Bool, outer: Few, inner: Few, ball: Few, bearings: Few)
   | set_recipe(dials: Dials)
   | crash
 
 type Actions = List<Action> where it.size <= 20
 
-data LedgerBin { model_id: Int, bin: Bin }
+data LedgerBin { model_id: Int, bin: Bin, moves: List<Event> = [] }
 
 // A recount crosses its bin off `owed`, which has each bin as it was, and the pieces that it gave.
 // `redated` has the bins whose dates have been corrected since.
 data LedgerBatch {
+  model_id: Int,
   bins: List<Int>,
   recipe: Recipe,
   bearings: Int,
@@ -49,6 +53,7 @@ data LedgerBatch {
 
 // `held` has each bin as it was, and the pieces that it gave.
 data LedgerJob {
+  model_id: Int,
   bearings: Int,
   balls_each: Int,
   is_leaders: Bool,
@@ -60,8 +65,8 @@ data LedgerJob {
 type Ledger {
   recipes: List<Recipe> = [usual.recipe, Recipe { tightest: 0, loosest: 15, balls: 3 }],
   bins: List<LedgerBin> = [],
-  batches: List<LedgerBatch> = [],  // all of model 1
-  jobs: List<LedgerJob> = [],       // likewise
+  batches: List<LedgerBatch> = [],
+  jobs: List<LedgerJob> = [],
 }
 
 fn Ledger.bins_of(self, model_id: Int) -> List<Bin> {
@@ -98,25 +103,27 @@ fn Ledger.draw(
   picks: [Few],
   bearings: Int,
   is_job: Bool,
+  model_id: Int = 1,
 ) {
   chosen = Part.all.map(part => {
     like = @bins.filter(it => it.bin.part == part)
     copy like[picks[Int(part)] % like.size]
   })
 
-  (outer, inner, ball, recipe) = (chosen[0].bin, chosen[1].bin, chosen[2].bin, @recipes[0])
+  (outer, inner, ball, recipe) =
+    (chosen[0].bin, chosen[1].bin, chosen[2].bin, @recipes[model_id - 1])
   owed: List<(Bin, Int)> = [(outer, bearings), (inner, bearings), (ball, bearings * recipe.balls)]
   gap = outer.size.units - inner.size.units - 2 * ball.size.units
-  is_good = chosen.all(it => it.model_id == 1)
+  is_good = chosen.all(it => it.model_id == model_id)
     and recipe.tightest.units <= gap <= recipe.loosest.units
     and owed.all(((bin, pieces)) => pieces <= bin.count)
 
   assembly = Assembly { outer: outer.number, inner: inner.number, ball: ball.number, bearings }
   work = Work { outer: outer.number, inner: inner.number, ball: ball.number, bearings }
   call = if is_job {
-    Server.jobs.take_to_bench(1, Seen.of(recipe), work)
+    Server.jobs.take_to_bench(model_id, Seen.of(recipe), work)
   } else {
-    Server.batches.record(1, Seen.of(recipe), assembly)
+    Server.batches.record(model_id, Seen.of(recipe), assembly)
   }
 
   if not is_good {
@@ -127,17 +134,20 @@ fn Ledger.draw(
   expect member.send(call) == (if is_job { @jobs.size } else { @batches.size }) + 1
   for (bin, pieces) in owed { @bins[bin.number - 1].bin.count -= pieces }
   if is_job {
-    @jobs.push(LedgerJob { bearings, balls_each: recipe.balls, is_leaders, held: owed })
+    @jobs.push(LedgerJob { model_id, bearings, balls_each: recipe.balls, is_leaders, held: owed })
     return
   }
 
   bins = chosen.map(it => it.bin.number)
-  @batches.push(LedgerBatch { bins, recipe, bearings, is_leaders, owed })
+  @batches.push(LedgerBatch { model_id, bins, recipe, bearings, is_leaders, owed })
 }
 
 fn Ledger.is_stopped(self, job: LedgerJob) -> Bool {
   bins = job.held.map(((bin, _)) => bin.number)
-  not @fit_now(bins, @recipes[0]) or job.balls_each != @recipes[0].balls
+  recipe = @recipes[job.model_id - 1]
+  not @fit_now(bins, recipe)
+    or job.balls_each != recipe.balls
+    or bins.any(number => @bins[number - 1].model_id != job.model_id)
 }
 
 fn Ledger.finish(
@@ -174,8 +184,9 @@ fn Ledger.finish(
 
   expect member.send(call) == @batches.size + 1
   @batches.push(LedgerBatch {
+    model_id: job.model_id,
     bins: job.held.map(((bin, _)) => bin.number),
-    recipe: @recipes[0],
+    recipe: @recipes[job.model_id - 1],
     bearings: good,
     rings_scrapped: scrap[0] + scrap[1],
     is_leaders: is_leader,
@@ -204,6 +215,18 @@ fn Ledger.undo(edit self, member: TestClient, is_leader: Bool, number: Int) {
   @batches[number - 1].is_undone = true
   for (was, count) in batch.owed { @put_back(was, count, batch.redated) }
   expect member.send(Server.batches.undo(number)).size == batch.used_bins - batch.owed.size
+}
+
+fn Ledger.move(edit self, member: TestClient, number: Int, model_id: Int) {
+  edit moved = @bins[number - 1]
+  if moved.model_id == model_id {
+    expect member.send(Server.bins.move_to(number, model_id)) fails e and e.kind is :invalid
+    return
+  }
+
+  member.send(Server.bins.move_to(number, model_id))
+  moved.moves.push(:moved(moved.model_id, model_id))
+  moved.model_id = model_id
 }
 
 fn Ledger.act(edit self, lea: TestClient, ann: TestClient, action: Action) {
@@ -268,6 +291,10 @@ fn Ledger.act(edit self, lea: TestClient, ann: TestClient, action: Action) {
     )
     :undo(is_leader, pick) =>
       @undo(if is_leader { lea } else { ann }, is_leader, pick % @batches.size + 1)
+    :move(pick, is_second_model) =>
+      @move(ann, pick % @bins.size + 1, if is_second_model { 2 } else { 1 })
+    :work_on_second_model(is_job, outer, inner, ball, bearings) =>
+      @draw(ann, false, [outer, inner, ball], bearings % 3 + 1, is_job, model_id: 2)
     :set_recipe(dials) => {
       @recipes[0] = dials.recipe()
       set_recipe(lea, dials.recipe())
@@ -299,23 +326,28 @@ fn Ledger.compare(self, member: TestClient) {
     expect each_bearing(sheet.lines) == made and sheet.bearings == made.size
     expect sheet.unpaired.sum(item => item.rings) == left_over
     expect (cards[i].to_rescue, cards[i].unpaired) == (made.size, left_over)
+    @compare_work(member, i + 1, cards[i])
   }
 
-  rescued =
-    @batches.filter(batch => not batch.is_undone and @fits_now(batch)).sum(batch => batch.bearings)
-  expect cards.map(card => card.rescued) == [rescued, 0]
+  rescued = cards.sum(card => card.rescued)
   expect figures.rescued == rescued and figures.weeks.sum(week => week.rescued) == rescued
+  expect figures.at_bench == cards.sum(card => card.at_bench)
+  expect figures.scrapped == cards.sum(card => card.scrapped)
+}
 
-  listed = member.send(Server.batch_log.list(1, Query {})).rows.reversed()
+fn Ledger.compare_work(self, member: TestClient, model_id: Int, card: ModelCard) {
+  made = @batches.filter(batch => batch.model_id == model_id)
+  standing = made.filter(batch => not batch.is_undone)
+  expect card.rescued == standing.filter(batch => @fits_now(batch)).sum(batch => batch.bearings)
+  expect card.scrapped == standing.sum(batch => batch.rings_scrapped)
+
+  listed = member.send(Server.batch_log.list(model_id, Query {})).rows.reversed()
   expect listed.map(row => row.out_of_range_at is not none)
-    == @batches.map(batch => not batch.is_undone and batch.bearings > 0 and not @fits_now(batch))
+    == made.map(batch => not batch.is_undone and batch.bearings > 0 and not @fits_now(batch))
 
-  open = @jobs.filter(job => job.is_open)
-  at_bench = open.sum(job => job.bearings)
-  scrapped = @batches.filter(batch => not batch.is_undone).sum(batch => batch.rings_scrapped)
-  expect cards.map(card => (card.at_bench, card.scrapped)) == [(at_bench, scrapped), (0, 0)]
-  expect (figures.at_bench, figures.scrapped) == (at_bench, scrapped)
-  expect member.send(Server.bench.list(1))
+  open = @jobs.filter(job => job.model_id == model_id and job.is_open)
+  expect card.at_bench == open.sum(job => job.bearings)
+  expect member.send(Server.bench.list(model_id))
       .map(job => (Int(job.bearings), job.why_stopped is not none))
     == open.map(job => (job.bearings, @is_stopped(job)))
 }
@@ -346,9 +378,11 @@ fn play_on_both(actions: [Action]) {
     }
 
     held = ledger.jobs.filter(job => job.is_open).flat_map(job => copy job.held)
-    for LedgerBin { bin, .. } in ledger.bins {
+    for LedgerBin { bin, moves, .. } in ledger.bins {
       sheet = ann.send(Server.bins.sheet(bin.number))
       expect sheet.history[0].held == bin.count
+      expect sheet.history.reversed().map(line => line.event).filter(it => it is :moved(_, _))
+        == moves
       expect sheet.at_bench
         == held.filter(((was, _)) => was.number == bin.number).sum(((_, count)) => count)
     }
@@ -394,6 +428,44 @@ test "the server agrees with the ledger on a bin that keeps running out" (chores
   play_on_both(
     actions + [:undo(true, 0), :undo(true, 1), :finish(true, 0, 0, 1, 0, 0), :undo(true, 2)]
   )
+}
+
+// Nor does it often bring three bins to the second model, so here they go to and fro, singly or
+// together, between jobs and batches in each.
+type Errand =
+  | move_one(pick: Few, is_second_model: Bool)
+  | move_all(is_second_model: Bool)
+  | work(is_job: Bool)
+  | finish(pick: Few, good: Few, scrapped: Few)
+  | resize(pick: Few, step: Few)
+  | undo(pick: Few)
+
+type Errands = List<Errand> where it.size <= 8
+
+test "the server agrees with the ledger on bins that keep moving" (errands: Errands)
+    with scenarios {
+  set_time_limit(2m)
+
+  var actions = move_all(true) + [:work_on_second_model(false, 0, 0, 0, 0)]
+  for errand in errands {
+    actions.append(match errand {
+      :move_one(pick, is_second_model) => [:move(pick, is_second_model)]
+      :move_all(is_second_model) => move_all(is_second_model)
+      :work(is_job) => [
+        if is_job { :take_job(false, 0, 0, 0, 0) } else { :record(false, 0, 0, 0, 0) },
+        :work_on_second_model(is_job, 0, 0, 0, 0),
+      ]
+      :finish(pick, good, scrapped) => [:finish(true, pick, good % 2, scrapped, 0, 0)]
+      :resize(pick, step) => [:correct(pick, step, 3)]
+      :undo(pick) => [:undo(true, pick)]
+    })
+  }
+
+  play_on_both(actions)
+}
+
+fn move_all(is_second_model: Bool) -> List<Action> {
+  [:move(0, is_second_model), :move(1, is_second_model), :move(2, is_second_model)]
 }
 
 // ## Screens that change under a member
