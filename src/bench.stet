@@ -101,6 +101,8 @@ pub spec fn has_its_rows(db: State, job: Job) -> Bool {
 }
 
 pub spec fn is_stopped(db: State, job: Job) -> Bool {
+  opaque  // Otherwise it slows the proofs about a finish too much.
+
   not (db.models.row(job.model_id) is some(model)
     and db.bins.row(job.outer.bin) is some(outer)
     and db.bins.row(job.inner.bin) is some(inner)

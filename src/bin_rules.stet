@@ -106,11 +106,11 @@ pub fn are_moved_only_with_a_line(before: State, after: State) -> Bool {
 
 // A job or a batch can't share a change with a move, since their own rules allow no such line.
 pub fn moves_touch_nothing_else(before: State, after: State) -> Bool {
-  after.history.all_changes(before.history, (key, _, line) => {
-    entry = line else return true
-    entry.event is not :moved(_, _)
-      or (changes_only_its_model(before, after, entry.bin)
-        and after.history.all_changes(before.history, (other, _, _) => other == key))
+  after.bins.all_changes(before.bins, (number, old_bin, new_bin) => {
+    (some(was), some(bin)) = (old_bin, new_bin) else return true
+    bin.model_id == was.model_id
+      or (changes_only_its_model(before, after, number)
+        and after.history.total_change(before.history, _ => 1) == 1)
   })
 }
 

@@ -6,6 +6,7 @@ import ../share/fit { Bin, Part, PartSize, Quantity }
 import ./access
 import ./account
 import ./bench
+import ./overview { good_for_model, scrapped_for_model }
 import ./rows { SavedBin }
 import ./state { State }
 import ./stock
@@ -205,6 +206,17 @@ export mutation correct(
 
 // The bin's batches and jobs stay with the model that they were made for.
 export mutation move_to(_: User, edit db: State, edit tx: Tx, number: Int, model_id: Int) {
+  // The rules would hold if every move were refused, or if it went somewhere else.
+  claim succeeds
+    == (old db.bins.row(number) is some(was)
+      and was.model_id != model_id
+      and old db.models.row(model_id) is not none)
+  claim if succeeds { db.bins.row(number)?.model_id == model_id }
+
+  // No model gains or loses the credit for work that has been done.
+  claim every id: Int { good_for_model(db, id) == good_for_model(old db, id) }
+  claim every id: Int { scrapped_for_model(db, id) == scrapped_for_model(old db, id) }
+
   bin = access.bin(db, number)
   model = access.model(db, model_id)
   if bin.model_id == model_id {

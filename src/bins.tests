@@ -11,7 +11,6 @@ import ./jobs { to_bench }
 import ./main { play }
 import ./batches { assemble }
 import ./models { Settings, leader_with_model }
-import ./overview
 import ./plans
 
 // Scenes start on 2027-03-01.

@@ -191,7 +191,7 @@ spec fn good_bearings(db: State, batch: Batch) -> Int {
   }
 }
 
-spec fn good_for_model(db: State, id: Int) -> Int {
+pub spec fn good_for_model(db: State, id: Int) -> Int {
   db.batches.entries()
     .sum(((_, batch)) => if batch.model_id == id { good_bearings(db, batch) } else { 0 })
 }
@@ -217,7 +217,7 @@ spec fn at_bench_for_model(db: State, id: Int) -> Int {
   })
 }
 
-spec fn scrapped_for_model(db: State, id: Int) -> Int {
+pub spec fn scrapped_for_model(db: State, id: Int) -> Int {
   db.batches.entries().sum(((_, batch)) => if batch.model_id == id and batch.undone is none {
     batch.scrap.outer + batch.scrap.inner
   } else {

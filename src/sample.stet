@@ -30,6 +30,10 @@ export mutation load(_: Staff, edit db: State, edit tx: Tx) -> Int {
   recipe = Recipe { tightest: 8, loosest: 16, balls: 8 }
   id = models.insert(edit db, Settings { name: "Example 6204", recipe })
   for (part, size, count, age, place) in trays {
+    invariant every number: Int {
+      if old db.bins.row(number) is some(was) { db.bins.row(number)?.model_id == was.model_id }
+    }
+
     since = time.date(tx.now).plus_days(-age) else panic("that's a recent date")
     _ = bins.open(edit db, edit tx, id, NewBin { part, size, count, since, place })
   }
