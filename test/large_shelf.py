@@ -3,6 +3,7 @@
 
 Eight clients then race to record each of the first lines, and only what the bins hold may be taken.
 They race for the next lines as jobs, and to finish those, and then take the largest job there can be.
+They also race to move bins to another model, which ends up with the same plan as the first had.
 Last, each kind of shelf of 4,200 bins has to be planned well within the server's limit of 30 seconds.
 """
 import collections
@@ -152,6 +153,17 @@ def finish_largest_job():
     assert call("batches/undo", number=batch) == [] and counts(model_id) == full
 
 
+def move_whole_shelf(pool):
+    model_id = call("models/add", settings={"name": "Heir", "recipe": RECIPE, "is_archived": False})
+    shelf, plan = call("bins/list", model_id=1), call("plans/sheet", model_id=1)
+    for bin in shelf:
+        replies = pool.map(
+            lambda _: post("bins/move_to", number=bin["number"], model_id=model_id), range(8))
+        assert sorted(status for status, _ in replies) == [200] + [400] * 7
+    assert call("bins/list", model_id=model_id) == shelf and call("bins/list", model_id=1) == []
+    assert call("plans/sheet", model_id=model_id) == plan
+
+
 settings = {"ADMIN_EMAIL": "admin@example.com", "ADMIN_PASSWORD": "a-password"}
 with open("server.log", "w") as log:
     server = subprocess.Popen([os.environ["PROGRAM"]], env={**os.environ, **settings}, stderr=log)
@@ -166,6 +178,7 @@ try:
             race_for(line, pool)
         for line in call("plans/sheet", model_id=1)["lines"][:10]:
             race_for_job(line, pool)
+        move_whole_shelf(pool)
     finish_largest_job()
     for name, shelves in HUGE.items():
         model_id = fill_shelf(name, shelves, per_micron=10)
