@@ -10,6 +10,8 @@ Press Take on a line of the plan to open a job. Its pieces leave their bins at o
 
 A change of a bin's size always means that the bin was mismeasured, and pieces of another size get a new bin. So the batches that were made from it are checked again. Any that are now out of range are marked, and don't count as rescued unless later corrections bring them back. An open job is stopped while it's out of range, or the balls per bearing have changed, and can then only be finished with no good bearings.
 
+Any member can move a bin to another model, from the bin's screen. It keeps its label, its age and its history, and its batches stay with the model that they were made for. So does an open job, which is stopped until the bin is moved back. Finish a bin's jobs before moving it.
+
 A mistaken batch is undone, and then recorded again. A job stays finished when its batch is undone, so a replacement with scrap takes a new job. The app can't know that one batch replaces another. A bin that was recounted after the mistaken batch gets nothing back, but the replacement still takes from it, so its count is left short. Recount it after recording the replacement. The undo names each such bin.
 
 An admin can do all that a leader can, and can demote or disable any other admin. [NOTES.md](NOTES.md) has the rules, and the questions that the brief left open.
@@ -27,23 +29,26 @@ It shows these of the work that has been done:
 - Each figure of rescued bearings, in all, for a model and for a week, counts just the batches that aren't undone, and that their bins' present sizes put within the range that they were made to.
 - The bearings at the bench, in all and for a model, are just those of the open jobs. The rings scrapped are just those of the batches that aren't undone.
 - When the page asks which of a bin's batches are out of range, it gets just those, and the sum of their bearings. Scrap alone is never among them.
+- A move changes no model's bearings rescued or rings scrapped.
 - Taking or finishing a job loses no piece and counts none twice: each bin's pieces come to the same, counting those in it, at the bench, in good bearings and scrapped.
 
 It shows these of every change that the server can save, and they're checked again as each is saved:
 - A new job, or a batch that's recorded directly, takes exactly its outer rings, inner rings and balls from three of its model's bins, in the same change. That change does nothing else to any bin.
 - A job is never removed, and only changes by being finished, once, by its taker or a leader. Each of its pieces is then in a good bearing or the scrap of its one batch, or back in its bin. Those that go back bring their date, on the terms in NOTES.md, and the finish does nothing else to any bin.
-- A good bearing is only recorded within its model's present range, at its bins' present sizes, and with the model's present number of balls.
+- A good bearing is only recorded from bins that are then in its model, within that model's present range, at its bins' present sizes, and with the model's present number of balls.
 - A batch is never removed, and only changes by being undone, once, by its recorder or a leader. That gives its pieces back, scrap included, apart from those of a bin that's marked as recounted since. They come with the date that their bin had when they left it, on the terms in NOTES.md, and the undo does nothing else to any bin.
 - Every recount and every corrected date marks its bin, each in its own way, and nothing else does. A bin's size only changes with a line in its history, and its date only by a top-up, by a finish, by an undo, or with a line that has the old and new dates.
 - A bin's count is the sum of its history. That's only ever added to, in one's own name.
-- A line of history only takes pieces or gives them back as its job is taken or finished, or its batch is recorded or undone. One that counts pieces in adds some, and one that corrects a size or a date moves none.
-- A bin keeps its model and its part, and is never given a date in the future.
+- A line of history only takes pieces or gives them back as its job is taken or finished, or its batch is recorded or undone. One that counts pieces in adds some, and one that corrects a size or a date, or moves the bin, changes no count.
+- A bin is in one model, which exists. That only changes with a line in its history that has the old model and the new, and such a change does nothing else to any bin.
+- A bin keeps its part, and is never given a date in the future.
 - Only a leader or an admin adds or changes a model.
 
 Refusing everything would keep those rules, so these are proved too:
 - A job or a direct batch is accepted exactly when its member saw the current settings, and its bins are the model's, are in range and hold enough. It's saved with the bins and the number of bearings that were asked for.
 - A finish is accepted exactly when the job is open, it comes from its taker or a leader, the good bearings and the scrap are no more than was taken, and the job isn't stopped or has no good bearings. Its batch has the good bearings, the scrap and the note that were entered.
 - An undo is accepted from the batch's recorder or a leader, unless it has been undone already.
+- A move is accepted exactly when the bin and the model exist, and the bin isn't in that model already. The bin is then in the model that was asked for.
 - A new bin gets a number that no other has, and its member is told that number.
 - A new bin, a top-up and a recount leave the count that was asked for, and a top-up only goes into a bin of the size that its member saw. When they're accepted is only tested.
 - A top-up gives an empty bin the new pieces' date, and any other the earlier of the two.
@@ -57,11 +62,12 @@ The proofs say nothing of a call that panics or runs out of time, which saves no
 ## What's only tested
 - All that the page does with a plan: its words, its totals and its drawings. Also the overview's other figures, which weeks it shows, the list of batches with its marks and its search, the warning after a new size, and which bins an undo names.
 - The lists of open jobs, with their order and their marks, how many of a bin's pieces are at the bench, and what the form for finishing says will go back.
+- The models that a move offers, their names in its line of history, and that it doesn't stop a recount or a top-up.
 - Which bin of balls the advice takes for the middle one, that no other grade within reach would rescue more than the advised one, and which wins a tie. Also the order of the rings with no partner, and which bin of balls is named beside them.
 - That assembling one line leaves the others alone.
 - That a correction saves the details that were asked for, that a late recount is refused but not for a corrected date, and that models' names differ. src/routes.tests runs generated work on the server and on a plain ledger, and compares their bins, plans, jobs and figures.
 - That the page tells the server what its member really saw, so that a change while they were at the bench stops their top-up, recount, new job or batch.
-- Members racing for one bin or to finish one job, lost replies, crashes and failing disks.
+- Members racing for one bin, to move one or to finish one job, lost replies, crashes and failing disks.
 - That visitors see and change nothing, that nobody joins without an invitation, who may invite, disable and give roles, and that members can't see email addresses. The circle shares every other row, so no table is private.
 - Speed, on the built server. It plans a model of 1,040 bins in about 0.03 s, and the hardest shelves of 4,200 in about 2 s. The time grows with the square of the bins of rings, and with the sizes of ball that the advice tries.
 
@@ -75,7 +81,7 @@ The proofs say nothing of a call that panics or runs out of time, which saves no
 - src/rows.stet and src/state.stet have the saved data and its rules, which src/bin_rules.stet, src/batch_rules.stet and src/job_rules.stet spell out. src/access.stet says who may do what. Run `stet accept` after changing a saved type.
 - The files that src/routes.stet lists export what the screens in site/src/ call. Each one's scenes are in the .tests file beside it.
 
-The page uses Stet's look, data tables, dialogs, toasts and icons. It leaves widgets/tabs, since a model's sections are links with addresses of their own, and widgets/range_slider, since limits are typed to a tenth of a micron. It leaves widgets/combobox for plain selects, which suit a phone at the bench, and usually open on the right bins. The rings with no partner are a list and not a table, since each has a sentence of advice.
+The page uses Stet's look, data tables, dialogs, toasts and icons. It leaves widgets/tabs, since a model's sections are links with addresses of their own, and widgets/range_slider, since limits are typed to a tenth of a micron. It leaves widgets/combobox for plain selects, which suit a phone at the bench, and usually open on the right bins or have only a few models. The rings with no partner are a list and not a table, since each has a sentence of advice.
 
 ## Putting it online
 Stet's pages are experimental, and `stet doc KNOWN.pages` lists their known bugs.
