@@ -1,0 +1,34 @@
+# Reviews
+
+## 2027-01-09, at ed86df1
+I found three bugs, each in a scene with the real page. All start from TICKET.md's shelf, where OR-1 holds 30 rings of 42.000 mm.
+
+### Bugs, worst first
+**1. A late recount isn't stopped if its member has just added pieces, so used rings come back.**
+- Input: Ann opens OR-1's screen and counts its 30 rings. Bo records a batch of 10 from OR-1, IR-2 and B-3. Eleven minutes later, on the same screen, Ann adds 5 with Add pieces, and then saves a recount of 35.
+- Right answer: the recount is stopped once, and the bin stays at 25. NOTES.md says so of any change to its pieces since she opened the screen. It is stopped after nine minutes, or with no top-up.
+- What it did: it saved 35 at the first press, with a line of +10. The form showed "The records say 25", but no warning. The records now have 10 rings that are already in Bo's bearings.
+
+**2. Whoever saves a size isn't told of the bad batches, if the save's reply is lost for long.**
+- Input: Bo records 10 from OR-1, IR-2 and B-3. Ann corrects OR-1 to 42.020. The server saves it, but its replies to saves are lost for a minute, by `tab.set_network(:lost_reply(100))`. With the network back, she presses Save details until the form closes, which takes three presses.
+- Right answer: she's told that batch 1's 10 bearings are out of range, as NOTES.md promises, or at least that the batches couldn't be checked.
+- What it did: it said "This may or may not have been saved", then "That wasn't saved", then "Your earlier try was saved", and closed. Nothing mentioned a batch, though the rescued bearings fell from 10 to 0. Reloading while the reply is awaited loses the warning too. It does come after a minute wholly offline, and after a restart.
+
+**3. A former leader can undo a batch that they finished for someone else.**
+- Input: Ann takes 20 from OR-1, IR-2 and B-3. Cy, a leader, finishes her job with 15 good. An admin makes Cy a member. Cy opens Batches and undoes batch 1.
+- Right answer: no Undo is offered, and the call is refused. TICKET.md and NOTES.md both say that only a leader can undo that batch.
+- What it did: it offered the undo and accepted it, and the bins went from 15, 15 and 680 to 30, 30 and 800.
+
+### For the owner to decide
+README.md or NOTES.md allows each of these. I tried them, and they could hurt.
+- **Should a move be able to stop someone else's job?** This is NOTES.md's open question. Ann takes 20, and Bo moves OR-1 to 6204 C3. Her form then starts at 0 good, and one press puts all 20 rings back, for the other model to plan on, even if she has assembled them. The form gives the reason, but doesn't say that she can move the bin back herself.
+- **Should a corrected date keep old rings from getting their age back?** A job takes all 30 of OR-1, its date is corrected to 2025-11-01, and one ring of 2027-03-01 is added. When the job gives the 30 back, all 31 are dated 2027-03-01, so the oldest rings go last.
+- **Should one bin of far larger balls hide the advice?** With inner rings of 25.975 mm in place of IR-2, 6204 is advised 240 balls of 8.003 mm, for 30 bearings. Count a bin of 12 mm balls under it by mistake, and there's no advice, and no reason why, until that bin is moved out.
+- **Should the warning after a new size name each batch's model?** Once OR-1 is in 6204 C3, that model's Batches says that none has been recorded, while its bad batch is listed under 6204.
+- **A replacement batch still leaves a recounted bin short,** as the owner has accepted. Record 10, recount OR-1 to 17, undo, and record 8: it holds 9.
+
+### What else I tried, and found sound
+- On the built server, eight callers at once made some 3,900 moves, top-ups, recounts, corrections, jobs, finishes, batches, undos and changes of settings, on 45 bins in three models. Every plan matched a separate planner, and the histories and the pieces at the bench added up. All was the same after `kill -9`.
+- Visitors, a post from another site, numbers up to 2^63 - 1, and a leader inviting a taken address or withdrawing an active member.
+- On the page: commas, wide digits and extra places in numbers, two-digit years, bad addresses and page numbers, searching the bins, two people correcting one bin, a hidden tab, a move under an open finish, and pressing again after a lost reply to a new bin, a top-up or a batch.
+- 4,200 bins with 200 different sizes of ball took 4 to 6 s to plan, where README.md's hardest shelves take 2 s. Print gives only the shown 100 lines of a longer plan. A model's name with 40 wide letters and no break overflows a bin's screen on a phone.
