@@ -28,7 +28,7 @@ An admin can do all that a leader can, and can demote or disable any other admin
 It shows these of the work that has been done:
 - Each figure of rescued bearings, in all, for a model and for a week, counts just the batches that aren't undone, and that their bins' present sizes put within the range that they were made to.
 - The bearings at the bench, in all and for a model, are just those of the open jobs. The rings scrapped are just those of the batches that aren't undone.
-- When the page asks which of a bin's batches are out of range, it gets just those, and the sum of their bearings. Scrap alone is never among them.
+- When the page asks which of a bin's batches are out of range, it gets just those, and the sum of their bearings. Scrap alone is never among them. That none is listed twice is only tested.
 - A move changes no model's bearings rescued or rings scrapped.
 - Taking or finishing a job loses no piece and counts none twice: each bin's pieces come to the same, counting those in it, at the bench, in good bearings and scrapped.
 
@@ -36,16 +36,17 @@ It shows these of every change that the server can save, and they're checked aga
 - A new job, or a batch that's recorded directly, takes exactly its outer rings, inner rings and balls from three of its model's bins, in the same change. That change does nothing else to any bin.
 - A job is never removed, and only changes by being finished, once, by its taker or a leader. Each of its pieces is then in a good bearing or the scrap of its one batch, or back in its bin. Those that go back bring their date, on the terms in NOTES.md, and the finish does nothing else to any bin.
 - A good bearing is only recorded from bins that are then in its model, within that model's present range, at its bins' present sizes, and with the model's present number of balls.
-- A batch is never removed, and only changes by being undone, once, by its recorder or a leader. That gives its pieces back, scrap included, apart from those of a bin that's marked as recounted since. They come with the date that their bin had when they left it, on the terms in NOTES.md, and the undo does nothing else to any bin.
-- Every recount and every corrected date marks its bin, each in its own way, and nothing else does. A bin's size only changes with a line in its history, and its date only by a top-up, by a finish, by an undo, or with a line that has the old and new dates.
-- A bin's count is the sum of its history. That's only ever added to, in one's own name.
-- A line of history only takes pieces or gives them back as its job is taken or finished, or its batch is recorded or undone. One that counts pieces in adds some, and one that corrects a size or a date, or moves the bin, changes no count.
+- A batch is never removed, and only changes by being undone, once, by its recorder or a leader. A job's batch is recorded by whoever finished it, so a leader who is later demoted can still undo one that they finished for someone else.
+- An undo gives the batch's pieces back, scrap included, except to a bin whose history has a later recount. They bring their date, on the terms in NOTES.md, and the undo does nothing else to any bin. That every recount is written in the history as one, even if it only confirms the count, is only tested.
+- A bin's size only changes with a line in its history. Its date only changes by a top-up, by a finish, by an undo, or with a line that has the old and new dates.
+- A bin's count is the sum of its history. Lines are never changed or removed, and nobody adds one in someone else's name.
+- A line of history that names a job or a batch is only written as that job is taken or finished, or that batch is recorded or undone. A line for pieces counted in adds some. One for a corrected size or date, or for a move, changes no count.
 - A bin is in one model, which exists. That only changes with a line in its history that has the old model and the new, and such a change does nothing else to any bin.
-- A bin keeps its part, and is never given a date in the future.
+- A bin is never removed, and always holds the same kind of part. It's never dated later than today, in the time zone that's furthest ahead.
 - Only a leader or an admin adds or changes a model.
 
 Refusing everything would keep those rules, so these are proved too:
-- A job or a direct batch is accepted exactly when its member saw the current settings, and its bins are the model's, are in range and hold enough. It's saved with the bins and the number of bearings that were asked for.
+- A job or a direct batch is accepted exactly when its member saw the current range and balls per bearing, and its bins are the model's, are in range and hold enough. It's saved with the bins and the number of bearings that were asked for.
 - A finish is accepted exactly when the job is open, it comes from its taker or a leader, the good bearings and the scrap are no more than was taken, and the job isn't stopped or has no good bearings. Its batch has the good bearings, the scrap and the note that were entered.
 - An undo is accepted from the batch's recorder or a leader, unless it has been undone already.
 - A move is accepted exactly when the bin and the model exist, and the bin isn't in that model already. The bin is then in the model that was asked for.
@@ -53,7 +54,9 @@ Refusing everything would keep those rules, so these are proved too:
 - A new bin, a top-up and a recount leave the count that was asked for, and a top-up only goes into a bin of the size that its member saw. When they're accepted is only tested.
 - A top-up gives an empty bin the new pieces' date, and any other the earlier of the two.
 
-The proofs say nothing of a call that panics or runs out of time, which saves nothing. They take it on trust that Stet's store finds the rows that it's asked for, and saves each change whole, one at a time. The rules are about this release's changes, so of rows that another release saved, only the bins' sums are checked. Batches from the first release kept no dates, so undoing one changes none.
+What a member "saw" is whatever their page tells the server, and nothing about the page is proved. Nor is it proved that a recount is stopped when the bin changed during the count.
+
+The proofs say nothing of a call that panics or runs out of time, which saves nothing. They take it on trust that Stet's store finds the rows that it's asked for, and saves each change whole, one at a time. They cover the changes that this release makes. Data that an earlier release saved is only checked for each bin's count being the sum of its history. Batches from the first release kept no dates, so undoing one changes none.
 
 ## What's checked on every call
 - No count is below zero, and no job or good bearing is outside the range that's saved with it, whichever code saves it.
