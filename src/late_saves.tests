@@ -1,11 +1,13 @@
 // A member reads a screen, works at the bench, and only then saves. These scenes put a wait, an
 // outage or a new sign-in in between.
+import calls { Edit, Seen }
+import test_server
 import test_tabs { BrowserTab, css }
-import server/scenarios { TestClient, wait }
-import ../share/fit { Recipe }
+import server/scenarios { TestClient, kill, start, wait }
+import ../share/fit { PartSize, Recipe }
 import ./account { joined, sign_in_by_form, signed_in }
-import ./batches { assemble }
-import ./bins { counts, redate, resize, three_bins }
+import ./batches { Assembly, assemble }
+import ./bins { add_to, counts, redate, resize, three_bins }
 import ./jobs { to_bench }
 import ./main { play }
 import ./models { set_recipe, usual }
@@ -169,4 +171,175 @@ test "a reload, or leaving and coming back, opens a screen afresh" with scenario
     save(tab, :recount, "19")
     expect changes(bo) == [30, -10, -1]
   })
+}
+
+// ## Generated shifts
+// Ann keeps OR-1's screen and the plan open, in two tabs. In each round something is changed
+// elsewhere, and she then saves one form.
+
+type Change = nothing | pieces_added | pieces_used | size | date | range | balls | name
+
+// What the page goes through around that change.
+type Trouble =
+  | calm
+  | long_wait
+  | outage
+  | press_in_outage
+  | lost_replies
+  | new_session
+  | hidden
+  | restart
+
+data Round {
+  change: Change,
+  is_changed_back: Bool = false,
+  is_by_ann: Bool = false,  // on another device
+  trouble: Trouble,
+  form: Form,
+  gives_up: Bool = false,  // if she's stopped
+}
+
+type Rounds = List<Round> where it.size <= 4
+
+// A job and a batch share one stop, which is listed as the job's.
+table stop_for(change: Change) -> List<Form> {
+  :size                         => [:top_up, :recount]
+  :pieces_added or :pieces_used => [:recount]
+  :range or :balls              => [:job]
+  _                             => []
+}
+
+// Doing this twice puts a size, a date or a setting back as it was.
+fn make_change(member: TestClient, lea: TestClient, change: Change) {
+  (bin, was) = (lea.send(Server.bins.sheet(1)).bin, lea.send(Server.models.settings(1)))
+  var settings = copy was
+  match change {
+    :nothing => {}
+    :pieces_added => member.send(add_to(1, bin.size, 1, bin.since))
+    :pieces_used => {
+      assembly = Assembly { outer: 1, inner: 2, ball: 3, bearings: 1 }
+      _ = member.send(Server.batches.record(1, Seen.of(was.recipe), assembly))
+    }
+    :size => resize(member, 1, if bin.size == 42 { 42.001 } else { 42 })
+    :date => redate(member, 1, if bin.since.day == 5 { "2026-01-06" } else { "2026-01-05" })
+    :range => settings.recipe = Recipe { ..was.recipe, loosest: 45 - was.recipe.loosest }
+    :balls => settings.recipe = Recipe { ..was.recipe, balls: 17 - was.recipe.balls }
+    :name => settings.name = if was.name == "6204" { "6204 ZZ" } else { "6204" }
+  }
+
+  if settings != was {
+    _ = lea.send(Server.models.change(1, Edit.of(was, settings)))
+  }
+}
+
+// Makes the round's change in the midst of its trouble, which may go on through Ann's press.
+fn disturb(tab: BrowserTab, lea: TestClient, round: Round) {
+  match round.trouble {
+    :outage | :press_in_outage => tab.set_network(:offline)
+    :new_session => end_session()
+    :hidden => tab.hide()
+    :restart => {
+      kill()
+      start([])
+    }
+    :calm | :long_wait | :lost_replies => {}
+  }
+
+  member = if round.is_by_ann { signed_in("ann") } else { copy lea }
+  for _ in 0..=Int(round.is_changed_back) {
+    make_change(member, lea, round.change)
+    wait(2s)
+  }
+
+  match round.trouble {
+    :long_wait => wait(11m)
+    :outage => {
+      wait(1m)
+      tab.set_network(:ok)
+    }
+    :lost_replies => tab.set_network(:lost_reply(test_server.every_time), optional: true)
+    :new_session => sign_in_again(tab)
+    :hidden => tab.show()
+    :calm | :press_in_outage | :restart => {}
+  }
+
+  wait(5s)
+}
+
+// Presses, and lets the network recover. Returns whether OR-1 has a new line of history.
+fn press_saves(tab: BrowserTab, lea: TestClient, form: Form, trouble: Trouble = :calm) -> Bool {
+  before = changes(lea)
+  tab.click(form.saver)
+  wait(if trouble is :lost_replies { 1m } else { 3s })
+  tab.set_network(:ok)
+  wait(10s)
+  changes(lea) != before
+}
+
+// Returns whether the save went through in the end.
+fn try_to_save(tab: BrowserTab, lea: TestClient, round: Round, is_late: Bool) -> Bool {
+  form = round.form
+  fill_in(tab, form, match form {
+    :recount => "28"
+    :size => "42.002"
+    :finish => "0"
+    else => "1"
+  })
+
+  var is_saved = press_saves(tab, lea, form, round.trouble)
+  if form is :top_up | :recount | :batch | :job { expect is_saved == not is_late }
+  if is_late {
+    // She hasn't been stopped until she has heard so.
+    if round.trouble is :lost_replies and not is_stopped(tab) {
+      expect not press_saves(tab, lea, form)
+    }
+
+    expect is_stopped(tab)
+    is_saved = not round.gives_up
+    if is_saved { expect press_saves(tab, lea, form) }
+  }
+
+  if tab.is_visible("Cancel") { tab.click("Cancel") }
+  is_saved
+}
+
+fn work_a_shift(rounds: [Round]) {
+  play(() => {
+    (lea, ann) = (three_bins(), joined("ann"))
+    _ = ann.send(to_bench(2))
+    (bin_tab, plan_tab) = (ann.open_tab("/bins/1"), ann.open_tab("/models/1"))
+    var due = List<Form>()
+    for round in rounds {
+      is_on_plan = round.form is :batch | :job | :finish
+      tab = if is_on_plan { plan_tab } else { bin_tab }
+      disturb(tab, lea, round)
+      due += stop_for(round.change)
+      if round.form is :finish and not tab.is_visible("Finish job 1") {
+        tab.set_network(:ok)
+        continue
+      }
+
+      stop: Form = if round.form is :batch { :job } else { round.form }
+      is_saved = try_to_save(tab, lea, round, is_late: due.has(stop))
+      due.retain(form => form != stop)
+
+      // To the bin's screen, her work on the plan is anyone else's.
+      if is_saved and is_on_plan { due.push(:recount) }
+    }
+  })
+}
+
+fn calm_save(form: Form) -> Round { Round { change: :nothing, trouble: :calm, form } }
+
+test "a save is stopped once by each change from elsewhere, whatever its screen has been through" (
+  rounds: Rounds,
+) with scenarios, test_tabs {
+  set_time_limit(5m)
+  work_a_shift(rounds + [calm_save(:top_up), calm_save(:recount), calm_save(:batch)])
+}
+
+test "no trouble hides a change, even one that has been changed back" with scenarios, test_tabs {
+  set_time_limit(3m)
+  (change, form) = each((Change.size, Form.top_up), (:pieces_used, :recount), (:balls, :batch))
+  work_a_shift([Round { change, is_changed_back: true, trouble: each(Trouble.all), form }])
 }
