@@ -26,6 +26,7 @@ The records:
 - No bearing counts as rescued while its bins' present sizes put it outside the range that it was made to.
 - A recorded batch is never rewritten or removed. It can be undone, once.
 - Pieces are only added to a bin at the size that their member saw.
+- No recount, top-up, new job or direct batch is saved at the first press over a change that should stop it, while its screen stays open.
 - A bin's count is the sum of its history, which is never rewritten. Each line does what it says, and every recount and change of size has one.
 - A bin's date changes only by a top-up, by a finish, by an undo, or with a line in its history.
 - A move changes that one bin's model, and nothing else about any bin.
@@ -44,6 +45,8 @@ The records:
 - The line for a corrected date has who, when, and the old and new dates. It moves no pieces, and doesn't stop anyone's recount.
 - Bins and models are never removed. A bin that was added by mistake is recounted to zero, and empty bins are hidden unless someone asks for them.
 - A recount is stopped once if the bin's pieces or size have changed since its member opened the bin's screen, and a top-up if its size has. So is a new job or a direct batch, if the acceptable looseness or the balls per bearing have changed since they opened the plan. A finish isn't, since it goes by the present settings.
+- That holds however long the screen has been open, whatever else its member has saved there, and across an outage or a new sign-in. A change counts even if it has been changed back, or was their own in another tab. Their own saves on that screen never count.
+- The next press is accepted, unless another such change has reached the server or the page. A new size stops both a top-up and a recount, once each. A job and a direct batch share one stop.
 - A batch keeps the sizes and the settings that it was made to. Unless it's undone or is scrap alone, it's out of range whenever its three bins' present sizes give a looseness outside that range. The list then marks it, and shows its recorded and its present looseness. No pieces move.
 - Whoever saves a new size is told which of that bin's batches, in any model, are now out of range, if any, and how many bearings that is. The message stays until it's dismissed.
 - An undo gives back the good bearings' pieces and the scrap, even to a bin whose size has been corrected, or that's now in another model. Only a bin that has been recounted since the batch was recorded gets nothing. The question before it names each such bin that the batch has pieces from, as they stand when Undo is pressed, and says to recount it after recording any replacement. The message afterwards says the same of each bin that got nothing.

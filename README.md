@@ -8,6 +8,8 @@ Open http://127.0.0.1:8081, sign in, and add a model or press "Load an example".
 
 Press Take on a line of the plan to open a job. Its pieces leave their bins at once, so nobody else is offered them, and a recount covers only what's still in the bin. Its taker or a leader then presses Finish, and enters the good bearings and the scrap. That records a batch, and the rest goes back. To put everything back, finish with nothing good and nothing scrapped.
 
+A recount, a top-up, a new job or a direct batch is stopped once if what it depends on has changed since its screen was opened. A reload, or leaving and coming back, opens the screen afresh, and earlier changes then stop nothing. So open a bin's screen before counting, and count again if it has reloaded.
+
 A change of a bin's size always means that the bin was mismeasured, and pieces of another size get a new bin. So the batches that were made from it are checked again. Any that are now out of range are marked, and don't count as rescued unless later corrections bring them back. An open job is stopped while it's out of range, or the balls per bearing have changed, and can then only be finished with no good bearings.
 
 Any member can move a bin to another model, from the bin's screen. It keeps its label, its age and its history, and its batches stay with the model that they were made for. So does an open job, which is stopped until the bin is moved back. Finish a bin's jobs before moving it.
@@ -43,10 +45,10 @@ It shows these of every change that the server can save, and they're checked aga
 - A line of history that names a job or a batch is only written as that job is taken or finished, or that batch is recorded or undone. A line for pieces counted in adds some. One for a corrected size or date, or for a move, changes no count.
 - A bin is in one model, which exists. That only changes with a line in its history that has the old model and the new, and such a change does nothing else to any bin.
 - A bin is never removed, and always holds the same kind of part. It's never dated later than today, in the time zone that's furthest ahead.
-- Only a leader or an admin adds or changes a model.
+- Only a leader or an admin adds or changes a model. Its revision goes up just when its range or its balls per bearing change.
 
 Refusing everything would keep those rules, so these are proved too:
-- A job or a direct batch is accepted exactly when its member saw the current range and balls per bearing, and its bins are the model's, are in range and hold enough. It's saved with the bins and the number of bearings that were asked for.
+- A job or a direct batch is accepted exactly when its member saw the current range, balls per bearing and revision, and its bins are the model's, are in range and hold enough. It's saved with the bins and the number of bearings that were asked for.
 - A finish is accepted exactly when the job is open, it comes from its taker or a leader, the good bearings and the scrap are no more than was taken, and the job isn't stopped or has no good bearings. Its batch has the good bearings, the scrap and the note that were entered.
 - An undo is accepted from the batch's recorder or a leader, unless it has been undone already.
 - A move is accepted exactly when the bin and the model exist, and the bin isn't in that model already. The bin is then in the model that was asked for.
@@ -54,7 +56,7 @@ Refusing everything would keep those rules, so these are proved too:
 - A new bin, a top-up and a recount leave the count that was asked for, and a top-up only goes into a bin of the size that its member saw. When they're accepted is only tested.
 - A top-up gives an empty bin the new pieces' date, and any other the earlier of the two.
 
-What a member "saw" is whatever their page tells the server, and nothing about the page is proved. Nor is it proved that a recount is stopped when the bin changed during the count.
+What a member "saw" is whatever their page tells the server, and nothing about the page is proved. Nor is it proved that a recount is stopped when the bin changed during the count, or a top-up when its size was changed and changed back.
 
 The proofs say nothing of a call that panics or runs out of time, which saves nothing. They take it on trust that Stet's store finds the rows that it's asked for, and saves each change whole, one at a time. They cover the changes that this release makes. Data that an earlier release saved is only checked for each bin's count being the sum of its history. Batches from the first release kept no dates, so undoing one changes none.
 
@@ -69,7 +71,7 @@ The proofs say nothing of a call that panics or runs out of time, which saves no
 - Which bin of balls the advice takes for the middle one, that no other grade within reach would rescue more than the advised one, and which wins a tie. Also the order of the rings with no partner, and which bin of balls is named beside them.
 - That assembling one line leaves the others alone.
 - That a correction saves the details that were asked for, that a late recount is refused but not for a corrected date, and that models' names differ. src/routes.tests runs generated work on the server and on a plain ledger, and compares their bins, plans, jobs and figures.
-- That the page tells the server what its member really saw, so that a change while they were at the bench stops their top-up, recount, new job or batch.
+- That the page tells the server what its member really saw, so that a change while they were at the bench stops their top-up, recount, new job or batch, just once. src/late_saves.tests generates shifts with long waits, outages, lost replies, restarts and new sign-ins.
 - Members racing for one bin, to move one or to finish one job, lost replies, crashes and failing disks.
 - That visitors see and change nothing, that nobody joins without an invitation, who may invite, disable and give roles, and that members can't see email addresses. The circle shares every other row, so no table is private.
 - Speed, on the built server. It plans a model of 1,040 bins in about 0.03 s, and the hardest shelves of 4,200 in about 2 s. The time grows with the square of the bins of rings, and with the sizes of ball that the advice tries.
@@ -79,6 +81,7 @@ The proofs say nothing of a call that panics or runs out of time, which saves no
 ## Finding your way
 - share/fit.stet says what a good bearing is, and src/planner.stet pairs the bins.
 - src/jobs.stet takes and finishes jobs, and src/bench.stet lists the open ones and says which are stopped.
+- site/src/stopping.stet stops a late save.
 - src/batch_range.stet says whether a recorded batch is still in range.
 - A file whose name ends in _proof.stet says what the claims in the file beside it mean.
 - src/rows.stet and src/state.stet have the saved data and its rules, which src/bin_rules.stet, src/batch_rules.stet and src/job_rules.stet spell out. src/access.stet says who may do what. Run `stet accept` after changing a saved type.

@@ -1,9 +1,9 @@
-import calls { Edit, Seen }
+import calls { Edit }
 import test_server
 import test_tabs { BrowserTab, css }
 import server/scenarios { TestClient, wait }
 import ./account { joined }
-import ./batches { Assembly, assemble }
+import ./batches { Assembly, as_first_set, as_now_set, assemble }
 import ./bins { Details, column, count_in, counts, recount_to, redate, resize, three_bins }
 import ./jobs { finishing, to_bench }
 import ./main { play }
@@ -18,7 +18,7 @@ test "the batches are listed newest first, and can be searched" with scenarios, 
     expect tab.is_visible("No batch has been recorded yet.")
     _ = lea.send(assemble(2, 3, 4, 12))
     noted = Assembly { outer: 5, inner: 6, ball: 7, bearings: 3, note: "Lot 88" }
-    _ = ann.send(Server.batches.record(1, Seen.of(usual.recipe), noted))
+    _ = ann.send(Server.batches.record(1, as_first_set(usual.recipe), noted))
     tab.reload()
     expect tab.texts(css("tbody strong")) == ["Batch 2", "Batch 1"]
     expect tab.texts(css("tbody .tag")) == ["OR-5", "IR-6", "B-7", "OR-2", "IR-3", "B-4"]
@@ -46,7 +46,7 @@ test "a search for OR-1 doesn't find OR-12's batches, unless a note has it" with
 
     // Part of a label, and any part of a name or a note, still matches.
     noted = Assembly { outer: 4, inner: 2, ball: 3, bearings: 1, note: "Was in OR-11" }
-    _ = lea.send(Server.batches.record(1, Seen.of(usual.recipe), noted))
+    _ = lea.send(Server.batches.record(1, as_first_set(usual.recipe), noted))
     _ = joined("bob-30").send(assemble(5, 2, 3, 1))
     expect found_by(lea, "OR-1") == [3, 1] and found_by(lea, "was OR-1") == [3]
     expect found_by(lea, "B-30") == [4] and found_by(lea, "r-1") == [3, 2, 1]
@@ -296,7 +296,7 @@ test "the warning has just this bin's bad batches, each judged by its own range"
     resize(lea, 5, 43)
     wide = Recipe { ..usual.recipe, loosest: 40 }
     set_recipe(lea, wide)
-    _ = lea.send(Server.batches.record(1, Seen.of(wide), Assembly {
+    _ = lea.send(Server.batches.record(1, as_now_set(lea), Assembly {
       outer: 2,
       inner: 3,
       ball: 4,

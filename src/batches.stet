@@ -5,36 +5,38 @@ import ../share/fit { Bin, Combination, Part, Quantity, Recipe }
 import ../share/wording
 import ./access
 import ./roles { Role }
-import ./rows { Batch, Draw, SavedBin }
+import ./rows { Batch, Draw, Model, SavedBin }
 import ./state { State }
 import ./stock
 
 pub type Note = rows.Note
 
+// The recipe that a member worked to. Its `revision` tells if it has been changed and changed back.
+pub data Terms { recipe: Recipe, revision: Int }
+
 // The numbers of the three bins, and how many bearings were made from them.
 pub data Assembly { outer: Int, inner: Int, ball: Int, bearings: Quantity, note: Note = "" }
 
 // Any combination that's in range is accepted, since the plan may have moved on while the member
-// was at the bench. `seen` is the recipe that they worked to. Returns the batch's number.
+// was at the bench. Returns the batch's number.
 export mutation record(
   _: User,
   edit db: State,
   edit tx: Tx,
   model_id: Int,
-  seen: Seen<Recipe>,
+  seen: Seen<Terms>,
   assembly: Assembly,
 ) -> Int {
   // The rules would hold if every batch were refused, or if some other batch were saved.
   claim succeeds
-    == (old db.models.row(model_id)?.recipe == seen.value
-      and can_be_made(old db, model_id, assembly))
+    == (are_current(old db, model_id, seen.value) and can_be_made(old db, model_id, assembly))
   claim if succeeds {
     db.batches.row(result) is some(batch) and is_as_asked(batch, model_id, assembly)
   }
 
-  recipe = access.model(db, model_id).recipe
+  Model { recipe, revision, .. } = access.model(db, model_id)
   seen.check_unchanged(
-    recipe,
+    Terms { recipe, revision },
     message: "The leader has changed the looseness or the balls per bearing. Check them, and record again.",
   )
   (outer, inner, ball) = draws_for(db, model_id, recipe, assembly)
@@ -56,6 +58,12 @@ export mutation record(
   stock.move_pieces(edit db, edit tx, batch.ball.bin, :used(number), -batch.balls())
   db.batches.insert(number, batch)
   number
+}
+
+pub spec fn are_current(db: State, model_id: Int, terms: Terms) -> Bool {
+  db.models.row(model_id) is some(model)
+    and model.recipe == terms.recipe
+    and model.revision == terms.revision
 }
 
 // Whether the model's saved bins fit, and hold enough.

@@ -3,7 +3,9 @@ import tasks
 import test_tabs { css }
 import server/scenarios { TestClient, anonymous, becomes_true, wait }
 import ./account { joined }
-import ./bins { Details, add_to, count_in, counts, day, recount_to, redate, resize, three_bins }
+import ./bins {
+  Details, add_to, count_in, counts, day, new_visit, recount_to, redate, resize, three_bins,
+}
 import ./main { play }
 import ./models { Settings, set_recipe, usual }
 import ./plans { stocked_shelf }
@@ -11,8 +13,17 @@ import ./plans { stocked_shelf }
 // What the bins of `stocked_shelf` hold.
 pub const untouched: List<Int> = [25, 12, 30, 1_000, 9, 4, 30, 2]
 
+// What a member has seen of a model whose recipe has never been changed.
+pub fn as_first_set(recipe: Recipe) -> Seen<Terms> { Seen.of(Terms { recipe, revision: 0 }) }
+
+// What they'd see of model 1 now.
+pub fn as_now_set(member: TestClient) -> Seen<Terms> {
+  plan = member.send(Server.plans.sheet(1))
+  Seen.of(Terms { recipe: plan.recipe, revision: plan.revision })
+}
+
 pub fn assemble(outer: Int, inner: Int, ball: Int, bearings: Quantity) -> ExportCall<Int> {
-  Server.batches.record(1, Seen.of(usual.recipe), Assembly { outer, inner, ball, bearings })
+  Server.batches.record(1, as_first_set(usual.recipe), Assembly { outer, inner, ball, bearings })
 }
 
 test "a batch takes its rings and balls, even if it isn't the plan's" with scenarios {
@@ -47,7 +58,7 @@ test "a batch is refused if it's out of range, or from the wrong bins" with scen
 
     other = lea.send(Server.models.add(Settings { ..usual, name: "6205" }))
     assembly = Assembly { outer: 1, inner: 3, ball: 4, bearings: 1 }
-    expect lea.send(Server.batches.record(other, Seen.of(usual.recipe), assembly)) fails e
+    expect lea.send(Server.batches.record(other, as_first_set(usual.recipe), assembly)) fails e
       and e.message == "Bin 1 doesn't hold this model's outer rings."
     expect counts(lea) == untouched
   })
@@ -121,7 +132,7 @@ test "an undo that races a recount never adds its pieces to those that were coun
   play(() => {
     (lea, ann) = (stocked_shelf(), joined("ann"))
     number = lea.send(assemble(1, 3, 4, 5))
-    seen = Seen.of(ann.send(Server.bins.sheet(1)).tally)
+    seen = new_visit(ann, 1)
     simulate(only: [], () => {
       replies = tasks.map_index(2, i => {
         if i == 0 {

@@ -32,7 +32,7 @@ pub fn job_of_second_model(lea: TestClient, bearings: Quantity) -> Int {
     }))
   }
 
-  lea.send(Server.jobs.take_to_bench(id, Seen.of(usual.recipe), Work {
+  lea.send(Server.jobs.take_to_bench(id, batches.as_first_set(usual.recipe), Work {
     outer: 4,
     inner: 5,
     ball: 6,

@@ -1,5 +1,5 @@
 // Counting rings and balls into bins, and correcting and moving them.
-import calls { Edit, Seen }
+import calls { CallError, Edit }
 import time
 import server/backend { Tx, User }
 import ../share/fit { Bin, Part, PartSize, Quantity }
@@ -13,6 +13,7 @@ import ./stock
 
 pub type Place = rows.Place
 pub type Event = rows.Event
+pub type ScreenId = rows.ScreenId
 pub type Recount = Int where 0 <= it <= 10_000_000, "Enter a whole number from 0 to 10,000,000."
 
 pub data NewBin { part: Part, size: PartSize, count: Quantity, since: time.Date, place: Place = "" }
@@ -20,11 +21,9 @@ pub data NewBin { part: Part, size: PartSize, count: Quantity, since: time.Date,
 // What can be corrected about a bin, apart from its count.
 pub data Details { size: PartSize, since: time.Date, place: Place }
 
-// `revision` changes whenever pieces go in or out, even if the count comes back to what it was.
-pub data Tally { number: Int, revision: Int }
-
-// The size that a member measures pieces against, before adding them to a bin.
-pub data Marking { number: Int, size: PartSize }
+// What a member knows of a bin: its history as far as `last_line`, and whatever they've saved since
+// on this `screen`.
+pub data Visit { number: Int, last_line: Text, screen: ScreenId }
 
 pub data HistoryLine {
   key id: Text,
@@ -34,6 +33,7 @@ pub data HistoryLine {
   remark: Text,
   change: Int,
   held: Int,  // the count after the change
+  screen: ScreenId?,
 }
 
 pub data BinSheet {
@@ -42,8 +42,7 @@ pub data BinSheet {
   bin: Bin,
   at_bench: Int,
   details: Details,
-  tally: Tally,
-  history: List<HistoryLine>,  // newest first
+  history: List<HistoryLine>,  // newest first, and never empty
 }
 
 export query list(_: User, db: State, model_id: Int) -> List<Bin> { access.bins_of(db, model_id) }
@@ -56,7 +55,6 @@ export query sheet(_: User, db: State, number: Int) -> BinSheet {
     bin: saved.shown(number),
     at_bench: bench.pieces_from(db, number),
     details: details_of(saved),
-    tally: tally_of(db, number),
     history: history_of(db, number),
   }
 }
@@ -65,21 +63,23 @@ fn details_of(bin: SavedBin) -> Details {
   Details { size: bin.size, since: bin.since, place: bin.place }
 }
 
-// A corrected date and a move are left out, since they make no difference to someone who is
-// counting.
-fn tally_of(db: State, number: Int) -> Tally {
-  lines = db.history.all().under(number).values()
-  Tally { number, revision: lines.count(entry => entry.event is not :redated(_, _) | :moved(_, _)) }
-}
-
 fn history_of(db: State, number: Int) -> List<HistoryLine> {
   var lines = List<HistoryLine>(), held = 0
   for row in db.history.all().under(number) {
-    rows.Entry { event, change, stamp, .. } = row.value()
+    rows.Entry { event, change, stamp, screen, .. } = row.value()
     held += change
     who = account.name_of(db, stamp.user_id)
     remark = remark_on(db, event)
-    lines.push(HistoryLine { id: row.key().1, at: stamp.at, who, event, remark, change, held })
+    lines.push(HistoryLine {
+      id: row.key().1,
+      at: stamp.at,
+      who,
+      event,
+      remark,
+      change,
+      held,
+      screen,
+    })
   }
 
   lines.reversed()
@@ -129,52 +129,68 @@ pub fn open(edit db: State, edit tx: Tx, model_id: Int, new: NewBin) -> Int {
   number
 }
 
-// This adds to whatever is there by now, so two people can fill one bin at once.
+// This adds to whatever is there by now, so two people can fill one bin at once. `size` is what the
+// member measured their pieces against.
 export mutation top_up(
   _: User,
   edit db: State,
   edit tx: Tx,
-  seen: Seen<Marking>,
+  visit: Visit,
+  size: PartSize,
   count: Quantity,
   since: time.Date,
 ) {
   claim if succeeds {
-    count_of(db, seen.value.number) == count_of(old db, seen.value.number) + count
+    count_of(db, visit.number) == count_of(old db, visit.number) + count
   }
 
   // Pieces that went on record at some other size would be planned into bad bearings.
-  claim if succeeds { db.bins.row(seen.value.number)?.size == seen.value.size }
+  claim if succeeds { db.bins.row(visit.number)?.size == size }
 
   // A bin is as old as its oldest pieces.
-  claim if succeeds and old db.bins.row(seen.value.number) is some(was) {
-    db.bins.row(seen.value.number)?.since
+  claim if succeeds and old db.bins.row(visit.number) is some(was) {
+    db.bins.row(visit.number)?.since
       == (if was.count > 0 and was.since < since { was.since } else { since })
   }
 
-  number = seen.value.number
+  number = visit.number
   bin = access.bin(db, number)
-  seen.check_unchanged(
-    Marking { number, size: bin.size },
-    message: "Someone has changed this bin's size. Check that yours match, and add them again.",
-  )
+  if bin.size != size or missed_by(db, visit).any(event => event is :remeasured(_)) {
+    fail too_late(
+      "Someone has changed this bin's size. Check that yours match, and add them again."
+    )
+  }
+
   check_not_future(since, tx.now)
   stock.take_date(edit db, number, since)
-  stock.move_pieces(edit db, edit tx, number, :counted, count)
+  stock.move_pieces(edit db, edit tx, number, :counted, count, screen: visit.screen)
 }
 
-// A recount replaces the count, so it's refused if pieces have gone in or out meanwhile.
-export mutation recount(_: User, edit db: State, edit tx: Tx, seen: Seen<Tally>, count: Recount) {
-  claim if succeeds { count_of(db, seen.value.number) == count }
+// A recount replaces the count, so it's refused if pieces have gone in or out meanwhile, even if it
+// has come back to what it was. A corrected date or a move makes no difference to a count.
+export mutation recount(_: User, edit db: State, edit tx: Tx, visit: Visit, count: Recount) {
+  claim if succeeds { count_of(db, visit.number) == count }
 
-  number = seen.value.number
+  number = visit.number
   bin = access.bin(db, number)
-  seen.check_unchanged(
-    tally_of(db, number),
-    message: "Someone changed this bin while you were counting. Check your count, and save again.",
-  )
+  if missed_by(db, visit).any(event => event is not :redated(_, _) | :moved(_, _)) {
+    fail too_late(
+      "Someone changed this bin while you were counting. Check your count, and save again."
+    )
+  }
+
   db.bins.put(number, SavedBin { ..bin, recounted_after: db.batches.size() })
-  stock.move_pieces(edit db, edit tx, number, :recounted, count - bin.count)
+  stock.move_pieces(edit db, edit tx, number, :recounted, count - bin.count, screen: visit.screen)
 }
+
+// What has happened to the bin that this member doesn't know of.
+fn missed_by(db: State, visit: Visit) -> List<Event> {
+  later = db.history.all().under(visit.number).after((visit.number, visit.last_line)).values()
+  later.filter(entry => entry.screen != visit.screen).map(entry => entry.event)
+}
+
+// This has the code that Seen.check_unchanged gives, by which the page knows a stop.
+fn too_late(message: Str) -> CallError { calls.invalid(message).with_code("changed_elsewhere") }
 
 export mutation correct(
   _: User,
@@ -182,6 +198,7 @@ export mutation correct(
   edit tx: Tx,
   number: Int,
   change: Edit<Details>,
+  screen: ScreenId? = none,
 ) -> Details {
   saved = access.bin(db, number)
   Details { size, since, place } = change.over(details_of(saved))
@@ -194,7 +211,7 @@ export mutation correct(
 
   db.bins.put(number, SavedBin { ..saved, size, since, place, redated_after, redated_after_job })
   if size != saved.size {
-    stock.move_pieces(edit db, edit tx, number, :remeasured(saved.size), 0)
+    stock.move_pieces(edit db, edit tx, number, :remeasured(saved.size), 0, screen: screen)
   }
 
   if since != saved.since {

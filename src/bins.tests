@@ -1,4 +1,4 @@
-import calls { ExportCall }
+import calls { ExportCall, Seen }
 import tasks
 import test_tabs { BrowserTab, css, role }
 import extra/data_table { Query }
@@ -9,7 +9,7 @@ import ./batch_log
 import ./batch_range
 import ./jobs { to_bench }
 import ./main { play }
-import ./batches { assemble }
+import ./batches { as_first_set, assemble }
 import ./models { Settings, leader_with_model }
 import ./plans
 
@@ -41,12 +41,22 @@ pub fn counts(member: TestClient) -> List<Int> {
   member.send(Server.bins.list(1)).map(bin => Int(bin.count))
 }
 
-pub fn recount_to(member: TestClient, number: Int, count: Recount) {
-  member.send(Server.bins.recount(Seen.of(member.send(Server.bins.sheet(number)).tally), count))
+// As from a screen that has just been opened on the bin.
+pub fn new_visit(member: TestClient, number: Int) -> Visit {
+  Visit {
+    number,
+    last_line: member.send(Server.bins.sheet(number)).history[0].id,
+    screen: Random.below(1 << 50),
+  }
 }
 
+pub fn recount_to(member: TestClient, number: Int, count: Recount) {
+  member.send(Server.bins.recount(new_visit(member, number), count))
+}
+
+// "z" sorts after every line's id, so this has missed nothing in the bin's history.
 pub fn add_to(number: Int, size: PartSize, count: Quantity, since: time.Date) -> ExportCall<()> {
-  Server.bins.top_up(Seen.of(Marking { number, size }), count, since)
+  Server.bins.top_up(Visit { number, last_line: "z", screen: 0 }, size, count, since)
 }
 
 pub fn resize(member: TestClient, number: Int, size: PartSize) {
@@ -107,7 +117,7 @@ test "a late recount is refused, even if the count has come back to what it was"
   play(() => {
     (lea, ann) = (leader_with_model(), joined("ann"))
     number = count_in(ann, :outer, 42, 30)
-    seen = Seen.of(ann.send(Server.bins.sheet(number)).tally)
+    seen = new_visit(ann, number)
     recount_to(lea, number, 25)
     lea.send(add_to(number, 42, 5, day("2027-03-01")))
     expect ann.send(Server.bins.recount(seen, 29)) fails e
@@ -222,7 +232,7 @@ test "a corrected size checks a moved bin's batches in each model, by their own 
     _ = ann.send(assemble(1, 2, 3, 10))
     ann.send(Server.bins.move_to(1, 2))
     assembly = batches.Assembly { outer: 1, inner: 4, ball: 5, bearings: 5 }
-    _ = bo.send(Server.batches.record(2, Seen.of(looser.recipe), assembly))
+    _ = bo.send(Server.batches.record(2, as_first_set(looser.recipe), assembly))
     resize(bo, 1, 42.005)
     expect bo.send(Server.batch_range.of_bin(1)).batches == [2]
     expect bo.send(Server.batch_log.list(2, Query {})).rows[0].out_of_range_at == 30

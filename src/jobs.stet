@@ -1,14 +1,14 @@
 // Taking work to the bench, and recording how it turned out.
 import calls { Seen }
 import server/backend { Tx, User }
-import ../share/fit { Part, Quantity, Recipe }
+import ../share/fit { Part, Quantity }
 import ../share/pieces { Amount, Pieces }
 import ./access
 import ./batch_range
-import ./batches { Assembly }
+import ./batches { Assembly, Terms }
 import ./bench
 import ./roles { Role }
-import ./rows { Batch, Draw, Finish, Job }
+import ./rows { Batch, Draw, Finish, Job, Model }
 import ./state { State }
 import ./stock
 
@@ -30,12 +30,12 @@ export mutation take_to_bench(
   edit db: State,
   edit tx: Tx,
   model_id: Int,
-  seen: Seen<Recipe>,
+  seen: Seen<Terms>,
   work: Work,
 ) -> Int {
   // This is just when batches.record succeeds.
   claim succeeds
-    == (old db.models.row(model_id)?.recipe == seen.value
+    == (batches.are_current(old db, model_id, seen.value)
       and batches.can_be_made(old db, model_id, work.as_batch()))
   claim if succeeds {
     db.jobs.row(result) is some(job)
@@ -47,9 +47,9 @@ export mutation take_to_bench(
 
   claim if succeeds { loses_no_piece(old db, db) }
 
-  recipe = access.model(db, model_id).recipe
+  Model { recipe, revision, .. } = access.model(db, model_id)
   seen.check_unchanged(
-    recipe,
+    Terms { recipe, revision },
     message: "The leader has changed the looseness or the balls per bearing. Check them, and take the work again.",
   )
   (outer, inner, ball) = batches.draws_for(db, model_id, recipe, work.as_batch())

@@ -2,9 +2,10 @@ import calls { ExportCall }
 import tasks
 import extra/data_table { Query }
 import server/scenarios { TestClient }
+import ../share/fit { Recipe }
 import ./account { joined }
-import ./batches { assemble, first_bin, untouched }
-import ./bins { add_to, counts, day, recount_to, redate, resize, three_bins, two_models }
+import ./batches { as_first_set, assemble, first_bin, untouched }
+import ./bins { add_to, counts, day, new_visit, recount_to, redate, resize, three_bins, two_models }
 import ./main { play }
 import ./models { set_recipe, usual }
 import ./plans { stocked_shelf }
@@ -19,7 +20,7 @@ pub fn to_bench(
   inner: Int = 2,
   ball: Int = 3,
 ) -> ExportCall<Int> {
-  Server.jobs.take_to_bench(1, Seen.of(usual.recipe), Work { outer, inner, ball, bearings })
+  Server.jobs.take_to_bench(1, as_first_set(usual.recipe), Work { outer, inner, ball, bearings })
 }
 
 pub fn finishing(good: GoodBearings, scrap: Pieces = Pieces {}, job: Int = 1) -> ExportCall<Int?> {
@@ -178,7 +179,7 @@ test "a finish stops a late recount, unless it gives that bin nothing" with scen
   play(() => {
     lea = three_bins()
     _ = lea.send(to_bench(20))
-    seen = [1, 2].map(number => Seen.of(lea.send(Server.bins.sheet(number)).tally))
+    seen = [1, 2].map(number => new_visit(lea, number))
     _ = lea.send(finishing(15, Pieces { inner: 5 }))
     expect lea.send(Server.bins.recount(seen[0], 9)) fails e
       and e.message.contains("while you were counting")

@@ -1,12 +1,12 @@
 // A member reads a screen, works at the bench, and only then saves. These scenes put a wait, an
 // outage or a new sign-in in between.
-import calls { Edit, Seen }
+import calls { Edit }
 import test_server
 import test_tabs { BrowserTab, css }
 import server/scenarios { TestClient, kill, start, wait }
 import ../share/fit { PartSize, Recipe }
 import ./account { joined, sign_in_by_form, signed_in }
-import ./batches { Assembly, assemble }
+import ./batches { Assembly, as_now_set, assemble }
 import ./bins { add_to, counts, redate, resize, three_bins }
 import ./jobs { to_bench }
 import ./main { play }
@@ -156,6 +156,50 @@ test "a member's own saves on a screen never stop them" with scenarios, test_tab
   })
 }
 
+test "nor does a save of theirs whose reply was lost" with scenarios, test_tabs {
+  play(() => {
+    (lea, tab) = (three_bins(), joined("ann").open_tab("/bins/1"))
+    tab.set_network(:lost_reply(test_server.every_time))
+    save(tab, :size, "42.002")
+    wait(1m)
+    tab.click("Cancel")
+    tab.set_network(:ok)
+    save(tab, :top_up, "5")
+    save(tab, :recount, "34")
+    expect changes(lea) == [30, 0, 5, -1]
+  })
+}
+
+test "a member's save in another tab stops them like anyone else's" with scenarios, test_tabs {
+  play(() => {
+    (lea, ann) = (three_bins(), joined("ann"))
+    (tab, other) = (ann.open_tab("/bins/1"), ann.open_tab("/bins/1"))
+    save(other, :top_up, "5")
+    save(tab, :recount, "30")
+    expect changes(lea) == [30, 5] and is_stopped(tab)
+  })
+}
+
+test "a second change stops the second press" with scenarios, test_tabs {
+  play(() => {
+    (lea, tab) = (three_bins(), joined("ann").open_tab("/bins/1"))
+    is_offline = each(false, true)
+    fill_in(tab, :recount, "27")
+    for held in [29, 28] {
+      if is_offline { tab.set_network(:offline) }
+      _ = lea.send(assemble(1, 2, 3, 1))
+      wait(2s)
+      tab.click("Save count")
+      tab.set_network(:ok)
+      wait(10s)
+      expect counts(lea)[0] == held and is_stopped(tab)
+    }
+
+    tab.click("Save count")
+    expect counts(lea)[0] == 27
+  })
+}
+
 test "a reload, or leaving and coming back, opens a screen afresh" with scenarios, test_tabs {
   play(() => {
     (_, bo, tab) = (three_bins(), joined("bo"), joined("ann").open_tab("/bins/1"))
@@ -218,7 +262,7 @@ fn make_change(member: TestClient, lea: TestClient, change: Change) {
     :pieces_added => member.send(add_to(1, bin.size, 1, bin.since))
     :pieces_used => {
       assembly = Assembly { outer: 1, inner: 2, ball: 3, bearings: 1 }
-      _ = member.send(Server.batches.record(1, Seen.of(was.recipe), assembly))
+      _ = member.send(Server.batches.record(1, as_now_set(member), assembly))
     }
     :size => resize(member, 1, if bin.size == 42 { 42.001 } else { 42 })
     :date => redate(member, 1, if bin.since.day == 5 { "2026-01-06" } else { "2026-01-05" })
@@ -287,16 +331,15 @@ fn try_to_save(tab: BrowserTab, lea: TestClient, round: Round, is_late: Bool) ->
   })
 
   var is_saved = press_saves(tab, lea, form, round.trouble)
-  if form is :top_up | :recount | :batch | :job { expect is_saved == not is_late }
+  is_guarded = form is :top_up | :recount | :batch | :job
+  if is_guarded { expect is_saved == not is_late }
   if is_late {
-    // She hasn't been stopped until she has heard so.
-    if round.trouble is :lost_replies and not is_stopped(tab) {
-      expect not press_saves(tab, lea, form)
-    }
-
     expect is_stopped(tab)
     is_saved = not round.gives_up
     if is_saved { expect press_saves(tab, lea, form) }
+  } else if is_guarded and round.trouble is :lost_replies {
+    // Until she learns that it was saved, the page takes her next save for a second try at it.
+    expect not press_saves(tab, lea, form) and not tab.is_visible(form.saver)
   }
 
   if tab.is_visible("Cancel") { tab.click("Cancel") }
@@ -312,16 +355,17 @@ fn work_a_shift(rounds: [Round]) {
     for round in rounds {
       is_on_plan = round.form is :batch | :job | :finish
       tab = if is_on_plan { plan_tab } else { bin_tab }
+      if round.form is :finish and not tab.is_visible("Finish job 1") { continue }
+      stop: Form = if round.form is :batch { :job } else { round.form }
+
+      // An offline page stops her for an earlier change, so this one is still news afterwards.
+      stays_due =
+        due.has(stop) and round.trouble is :press_in_outage and stop_for(round.change).has(stop)
       disturb(tab, lea, round)
       due += stop_for(round.change)
-      if round.form is :finish and not tab.is_visible("Finish job 1") {
-        tab.set_network(:ok)
-        continue
-      }
-
-      stop: Form = if round.form is :batch { :job } else { round.form }
-      is_saved = try_to_save(tab, lea, round, is_late: due.has(stop))
-      due.retain(form => form != stop)
+      attempt = Round { ..round, gives_up: round.gives_up or stays_due }
+      is_saved = try_to_save(tab, lea, attempt, is_late: due.has(stop))
+      if not stays_due { due.retain(form => form != stop) }
 
       // To the bin's screen, her work on the plan is anyone else's.
       if is_saved and is_on_plan { due.push(:recount) }
@@ -334,7 +378,7 @@ fn calm_save(form: Form) -> Round { Round { change: :nothing, trouble: :calm, fo
 test "a save is stopped once by each change from elsewhere, whatever its screen has been through" (
   rounds: Rounds,
 ) with scenarios, test_tabs {
-  set_time_limit(5m)
+  set_time_limit(2m)
   work_a_shift(rounds + [calm_save(:top_up), calm_save(:recount), calm_save(:batch)])
 }
 

@@ -56,7 +56,13 @@ fn save(edit db: State, id: Int, settings: Settings) {
     }
   }
 
-  db.models.put(id, Model { name, recipe, is_archived })
+  revision = if db.models.get(id) is some(was) {
+    was.revision + Int(was.recipe != recipe)
+  } else {
+    0
+  }
+
+  db.models.put(id, Model { name, recipe, is_archived, revision })
 }
 
 // unicode.name_key only ignores the spaces at either end, and keeps what can't be seen.

@@ -113,7 +113,7 @@ test "each model has its own bench and scrap, and an archived one's count in the
     resize(lea, 1, 42.02)
     _ = lea.send(finishing(0, Pieces { outer: 4 }))
     _ = lea.send(finishing(5, Pieces { inner: 1 }, job: job_of_second_model(lea, 7)))
-    _ = lea.send(Server.jobs.take_to_bench(2, Seen.of(usual.recipe), Work {
+    _ = lea.send(Server.jobs.take_to_bench(2, batches.as_first_set(usual.recipe), Work {
       outer: 4,
       inner: 5,
       ball: 6,

@@ -7,6 +7,7 @@ import ./access
 import ./ball_advice
 import ./leftovers
 import ./planner
+import ./rows { Model }
 import ./state { State }
 
 pub type Advice = ball_advice.Advice
@@ -15,6 +16,7 @@ pub type Unpaired = leftovers.Unpaired
 
 pub data PlanSheet {
   recipe: Recipe,
+  revision: Int,  // the recipe's
   stock: List<Bin>,
   lines: List<Line>,
   bearings: Int,
@@ -63,7 +65,7 @@ export query sheet(_: User, db: State, model_id: Int) -> PlanSheet {
     }
   }
 
-  recipe = access.model(db, model_id).recipe
+  Model { recipe, revision, .. } = access.model(db, model_id)
   stock = access.stock_of(db, model_id)
   plan = planner.make(recipe, stock)
   prove every number: Int {
@@ -75,6 +77,7 @@ export query sheet(_: User, db: State, model_id: Int) -> PlanSheet {
   bins = access.bins_of(db, model_id)
   PlanSheet {
     recipe,
+    revision,
     stock,
     lines: plan.lines,
     bearings: plan.bearings(),

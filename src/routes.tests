@@ -8,7 +8,7 @@ import server/scenarios { TestClient, kill, start, wait }
 import ../share/fit { Bin, Millimeters, Part, PartSize, Recipe }
 import ../share/pieces { Pieces }
 import ./account { joined }
-import ./batches { Assembly, assemble }
+import ./batches { Assembly, Terms, assemble }
 import ./bins { Details, Event, NewBin, add_to, counts, day, recount_to, redate, resize }
 import ./jobs { Outcome, Work }
 import ./main { play }
@@ -64,6 +64,7 @@ data LedgerJob {
 
 type Ledger {
   recipes: List<Recipe> = [usual.recipe, Recipe { tightest: 0, loosest: 15, balls: 3 }],
+  revisions: List<Int> = [0, 0],
   bins: List<LedgerBin> = [],
   batches: List<LedgerBatch> = [],
   jobs: List<LedgerJob> = [],
@@ -120,10 +121,11 @@ fn Ledger.draw(
 
   assembly = Assembly { outer: outer.number, inner: inner.number, ball: ball.number, bearings }
   work = Work { outer: outer.number, inner: inner.number, ball: ball.number, bearings }
+  seen = Seen.of(Terms { recipe, revision: @revisions[model_id - 1] })
   call = if is_job {
-    Server.jobs.take_to_bench(model_id, Seen.of(recipe), work)
+    Server.jobs.take_to_bench(model_id, seen, work)
   } else {
-    Server.batches.record(model_id, Seen.of(recipe), assembly)
+    Server.batches.record(model_id, seen, assembly)
   }
 
   if not is_good {
@@ -296,6 +298,7 @@ fn Ledger.act(edit self, lea: TestClient, ann: TestClient, action: Action) {
     :work_on_second_model(is_job, outer, inner, ball, bearings) =>
       @draw(ann, false, [outer, inner, ball], bearings % 3 + 1, is_job, model_id: 2)
     :set_recipe(dials) => {
+      if @recipes[0] != dials.recipe() { @revisions[0] += 1 }
       @recipes[0] = dials.recipe()
       set_recipe(lea, dials.recipe())
     }

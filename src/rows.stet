@@ -18,7 +18,12 @@ pub type GoodBearings = Int
   where 0 <= it <= 10_000_000, "Enter a whole number from 0 to 10,000,000."
 
 // A kind of bearing, such as a 6204. Rings and balls only combine within one model.
-pub data Model { name: ModelName, recipe: Recipe, is_archived: Bool = false }
+pub data Model {
+  name: ModelName,
+  recipe: Recipe,
+  is_archived: Bool = false,
+  revision: Int = 0,  // goes up with each change of the recipe
+}
 
 // Who did something, and when.
 pub data Stamp { user_id: Text, at: Moment }
@@ -57,8 +62,12 @@ pub type Event =
   | returned(job: Int)
   | moved(old_model: Int, new_model: Int)
 
-// One line of a bin's history. `change` is what it added to the count, and may be negative.
-pub data Entry { bin: Int, event: Event, change: Int, stamp: Stamp }
+// A bin's screen draws one of these at random each time that it's opened.
+pub type ScreenId = Int
+
+// One line of a bin's history. `change` is what it added to the count, and may be negative. A
+// top-up, a recount or a new size has the `screen` that saved it.
+pub data Entry { bin: Int, event: Event, change: Int, stamp: Stamp, screen: ScreenId? = none }
 
 // A bin that a job or a batch drew on, with its size and its date at the time. The first release
 // kept no date.

@@ -55,6 +55,20 @@ pub State is saved_state.Stored {
       tx.keeps_rule("only a leader sets a model, and none is removed", leader_sets_models)
     proved require kept_leader_sets_models
 
+    // An open plan goes by the revision, to stop a late job or batch.
+    counts_recipes = models.all_changes(before.models, (_, old_model, new_model) => {
+      (some(was), some(model)) = (old_model, new_model) else return true
+      if model.recipe == was.recipe {
+        model.revision == was.revision
+      } else {
+        model.revision > was.revision
+      }
+    })
+
+    kept_counts_recipes =
+      tx.keeps_rule("a model's revision goes up just when its recipe changes", counts_recipes)
+    proved require kept_counts_recipes
+
     kept_bins_stay = tx.keeps_rule(
       "a bin keeps its part, and its model is one that exists",
       bin_rules.have_a_model_and_keep_their_part(before, after),

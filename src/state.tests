@@ -61,6 +61,13 @@ test "only a leader sets a model, and none is removed" {
   expect broken_by("lea", db => db.models.remove(1)).contains("none is removed")
 }
 
+test "a model's revision goes up just when its recipe changes" {
+  (balls, revision) = (each(8, 9), each(0, 1))
+  changed = Model { ..model, recipe: Recipe { ..model.recipe, balls }, revision }
+  broken = broken_by("lea", db => db.models.put(1, changed))
+  expect if balls - 8 == revision { broken == "" } else { broken.contains("revision goes up") }
+}
+
 test "a bin keeps its part, and is never removed" {
   expect broken_by("ann", db => {
     _ = db.bins.update(1, bin => { bin.place = "A" })

@@ -2,17 +2,25 @@
 import time
 import server/saved_state { Tx }
 import ./access
-import ./rows { Draw, Entry, Event, Stamp }
+import ./rows { Draw, Entry, Event, ScreenId, Stamp }
 import ./state { State }
 
 pub fn stamp(tx: Tx) -> Stamp { Stamp { user_id: tx.user_id, at: tx.now } }
 
 // Adds `change` to the bin's count. The caller has checked that it holds enough.
-pub fn move_pieces(edit db: State, edit tx: Tx, number: Int, event: Event, change: Int) {
+pub fn move_pieces(
+  edit db: State,
+  edit tx: Tx,
+  number: Int,
+  event: Event,
+  change: Int,
+  screen: ScreenId? = none,
+) {
   var bin = access.bin(db, number)
   bin.count += change
   db.bins.put(number, bin)
-  db.history.insert((number, tx.new_id()), Entry { bin: number, event, change, stamp: stamp(tx) })
+  entry = Entry { bin: number, event, change, stamp: stamp(tx), screen }
+  db.history.insert((number, tx.new_id()), entry)
 }
 
 // A bin is as old as its oldest pieces, so call this before adding some from that day.

@@ -19,6 +19,7 @@ from decimal import Decimal
 
 PORT = int(os.environ["PORT"])
 RECIPE = {"tightest": 8, "loosest": 16, "balls": 8}
+TERMS = {"recipe": RECIPE, "revision": 0}
 PARTS = ("outer", "inner", "ball")
 headers = {"content-type": "application/json", "origin": os.environ["URL"]}
 
@@ -109,7 +110,7 @@ def race_for(line, pool):
     assembly = {part: line["bins"][part]["number"] for part in PARTS}
     assembly.update(bearings=line["bearings"], note="")
     replies = list(pool.map(
-        lambda _: post("batches/record", model_id=1, seen=RECIPE, assembly=assembly), range(8)))
+        lambda _: post("batches/record", model_id=1, seen=TERMS, assembly=assembly), range(8)))
     winners = min(8, *(expected[number] // needed for number, needed in pieces(line).items()))
     refusals = [body for status, body in replies if status != 200]
     assert len(refusals) == 8 - winners, replies
@@ -123,7 +124,7 @@ def race_for_job(line, pool):
     expected, needed = counts(), pieces(line)
     work = {part: line["bins"][part]["number"] for part in PARTS} | {"bearings": line["bearings"]}
     replies = pool.map(
-        lambda _: post("jobs/take_to_bench", model_id=1, seen=RECIPE, work=work), range(8))
+        lambda _: post("jobs/take_to_bench", model_id=1, seen=TERMS, work=work), range(8))
     jobs = [body for status, body in replies if status == 200]
     assert len(jobs) == min(8, *(expected[number] // needed[number] for number in needed)), jobs
     assert [job["number"] for job in call("bench/list", model_id=1)] == sorted(jobs)
@@ -142,10 +143,12 @@ def finish_largest_job():
     for part, size in zip(PARTS, (42, 25.99, 8)):
         new = {"part": part, "size": size, "count": most, "since": "2020-01-01", "place": ""}
         work[part] = call("bins/add", model_id=model_id, new=new)["number"]
+    last_line = call("bins/sheet", number=work["ball"])["history"][0]["id"]
+    visit = {"number": work["ball"], "last_line": last_line, "screen": 1}
     for _ in range(998):
-        call("bins/top_up", seen={"number": work["ball"], "size": 8}, count=most, since="2020-01-01")
+        call("bins/top_up", visit=visit, size=8, count=most, since="2020-01-01")
     full = counts(model_id)
-    job = call("jobs/take_to_bench", model_id=model_id, seen=recipe, work=work)
+    job = call("jobs/take_to_bench", model_id=model_id, seen={**TERMS, "recipe": recipe}, work=work)
     assert call("bins/sheet", number=work["ball"])["at_bench"] == most * 999
     scrap = {"outer": most - 1, "inner": 0, "ball": (most - 1) * 999}
     batch = call("jobs/finish", number=job, outcome={"good": 1, "scrap": scrap, "note": "x" * 200})

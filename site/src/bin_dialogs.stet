@@ -1,28 +1,31 @@
 // The four ways to change a bin by hand.
-import calls { Seen }
+import calls { Edit }
 import editing { Draft }
 import locale
+import time
 import widgets/dialog { Dialog }
 import widgets/toasts
-import ../../share/fit { Bin }
+import ../../share/fit { Bin, Quantity }
 import ../../share/wording { mm }
 import ../../src/batch_range
-import ../../src/bins { BinSheet, Marking, Tally }
+import ../../src/bins { BinSheet, Details, Recount, ScreenId, Visit }
 import ../../src/models { ListedModel }
 import ./layout { Field }
 import ./parts { Buttons, today }
+import ./stopping { stop_once }
 
-pub view TopUpDialog(bin: Bin, seen: Seen<Marking>, on.close) {
+pub view TopUpDialog(bin: Bin, screen: ScreenId, last_line: stop_once<Text>, on.close) {
   var first_shown = today()
+
+  fn save(count: Quantity, since: time.Date) {
+    visit = Visit { number: bin.number, last_line: last_line.check(), screen }
+    await Server.bins.top_up(visit, bin.size, count, since) catch e { fail last_line.noted(e) }
+    await on.close()
+  }
 
   <Dialog aria-label="Add to {bin.label()}" on.close={on.close()}>
     // allow(unchecked-edit): It adds to the bin, and only suggests today's date.
-    <form
-      on.submit={
-        await Server.bins.top_up(seen, form)
-        await on.close()
-      }
-    >
+    <form on.submit={await save(form)}>
       <h2>"Add to {bin.label()}"</h2>
       <p class="muted">"This is for more {bin.part.plural} that measure {mm(bin.size)} mm."</p>
       <Field label="How many more" name="count" inputmode="numeric" required autofocus/>
@@ -32,14 +35,15 @@ pub view TopUpDialog(bin: Bin, seen: Seen<Marking>, on.close) {
   </Dialog>
 }
 
-pub view RecountDialog(sheet: BinSheet, seen: Seen<Tally>, on.close) {
+pub view RecountDialog(sheet: BinSheet, screen: ScreenId, last_line: stop_once<Text>, on.close) {
+  fn save(count: Recount) {
+    visit = Visit { number: sheet.bin.number, last_line: last_line.check(), screen }
+    await Server.bins.recount(visit, count) catch e { fail last_line.noted(e) }
+    await on.close()
+  }
+
   <Dialog aria-label="Recount {sheet.bin.label()}" on.close={on.close()}>
-    <form
-      on.submit={
-        await Server.bins.recount(seen, form)
-        await on.close()
-      }
-    >
+    <form on.submit={await save(form)}>
       <h2>"Recount {sheet.bin.label()}"</h2>
       <p class="muted">
         "The records say {sheet.bin.count.with_commas()}. If anyone is assembling from this bin without a job, let them record their batch first. Enter 0 for a bin that was scrapped, or added by mistake."
@@ -53,20 +57,18 @@ pub view RecountDialog(sheet: BinSheet, seen: Seen<Tally>, on.close) {
   </Dialog>
 }
 
-pub view CorrectDialog(sheet: BinSheet, on.close) {
+pub view CorrectDialog(sheet: BinSheet, screen: ScreenId, on.close) {
   var draft = Draft.of(sheet.details)
 
+  fn save(change: Edit<Details>) {
+    (bin, is_new_size) = (sheet.bin, @draft.size.value() != sheet.bin.size)
+    await Server.bins.correct(bin.number, change, screen: screen)
+    if is_new_size { await warn_of_bad_batches(bin) }
+    await on.close()
+  }
+
   <Dialog aria-label="Correct {sheet.bin.label()}" on.close={on.close()}>
-    <form
-      edits={edit @draft}
-      key={sheet.bin.number}
-      on.submit={
-        (bin, is_new_size) = (sheet.bin, @draft.size.value() != sheet.bin.size)
-        await Server.bins.correct(bin.number, form)
-        if is_new_size { await warn_of_bad_batches(bin) }
-        await on.close()
-      }
-    >
+    <form edits={edit @draft} key={sheet.bin.number} on.submit={await save(form)}>
       <h2>"Correct {sheet.bin.label()}"</h2>
       <p class="muted">
         "A change of size always means that this bin was mismeasured, so its batches are checked again. Pieces of another size get a new bin."

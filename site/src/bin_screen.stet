@@ -1,15 +1,15 @@
 // One bin: what it holds, and everything that has happened to it.
-import calls
 import fields
 import icons { Icon }
 import locale
 import extra/data_table
 import ../../share/wording { mm }
-import ../../src/bins { Event, HistoryLine, Marking }
+import ../../src/bins { Event, HistoryLine, ScreenId }
 import ../../src/models
 import ./bin_dialogs { CorrectDialog, MoveDialog, RecountDialog, TopUpDialog }
 import ./layout { Shell }
 import ./parts { Stat }
+import ./stopping { stop_once }
 
 type Task = top_up | recount | correct | move
 
@@ -19,9 +19,19 @@ view BinScreen(number: Int) at "/bins/{number}" in Shell {
   live bin = @sheet.bin
   var open: Task? = none
 
-  // People count before they open a form, so these have to notice a change from before then too.
-  live adding = calls.deciding_on(Marking { number, size: @bin.size })
-  live recounting = calls.deciding_on(@sheet.tally)
+  // This is drawn in a task, since the server can't render a screen whose vars start at random.
+  var screen: ScreenId = 0
+  task draw_id { @screen = Random.below(1 << 50) }
+
+  // Each of these follows the newest line from elsewhere that would have the server refuse its
+  // save.
+  var opened_at = @sheet.history[0].id
+  live news = @sheet.history.filter(line => line.id > @opened_at and line.screen != @screen)
+  live adding =
+    stop_once(@news.first_where(line => line.event is :remeasured(_))?.id else @opened_at)
+  live recounting = stop_once(
+    @news.first_where(line => line.event is not :redated(_, _) | :moved(_, _))?.id else @opened_at
+  )
 
   <title>"Bin {@bin.label()}"</title>
   <a class="back" href="/models/{@sheet.model_id}/bins">
@@ -50,13 +60,19 @@ view BinScreen(number: Int) at "/bins/{number}" in Shell {
     <HistoryTable lines={@sheet.history}/>
   </section>
   match @open {
-    some(:top_up) => <TopUpDialog bin={@bin} seen={@adding.seen} on.close={@open = none}/>
-    some(:recount) => <RecountDialog
-      sheet={@sheet}
-      seen={@recounting.seen}
+    some(:top_up) => <TopUpDialog
+      bin={@bin}
+      screen={@screen}
+      last_line={@adding}
       on.close={@open = none}
     />
-    some(:correct) => <CorrectDialog sheet={@sheet} on.close={@open = none}/>
+    some(:recount) => <RecountDialog
+      sheet={@sheet}
+      screen={@screen}
+      last_line={@recounting}
+      on.close={@open = none}
+    />
+    some(:correct) => <CorrectDialog sheet={@sheet} screen={@screen} on.close={@open = none}/>
     some(:move) => <MoveDialog sheet={@sheet} models={@all_models} on.close={@open = none}/>
     none => {}
   }
@@ -90,7 +106,7 @@ HistoryRow is fields.Fields
 
 view HistoryTable(lines: List<HistoryLine>) {
   live rows = lines.map(line => {
-    HistoryLine { id, at, who, event, remark, change, held } = line
+    HistoryLine { id, at, who, event, remark, change, held, .. } = line
     HistoryRow { id, what: describe(event), remark, who, at, change, held }
   })
 

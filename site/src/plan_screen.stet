@@ -1,9 +1,9 @@
 // A model's plan: what to assemble, and which rings have no partner.
-import calls
 import fields
 import icons { Icon }
 import extra/data_table
 import ../../share/fit { Combination, Recipe }
+import ../../src/batches { Terms }
 import ../../src/bench
 import ../../src/plans { Line, PlanSheet }
 import ./gauge { Gauge }
@@ -12,15 +12,14 @@ import ./model_frame { ModelFrame }
 import ./pairing_map { PairingMap }
 import ./parts { BinSummary, Stat }
 import ./record_dialog { Purpose, RecordDialog }
+import ./stopping { stop_once }
 import ./unpaired_list { BallAdvice, UnpairedList }
 
 view PlanScreen(id: Int) at "/models/{id}" in ModelFrame {
   live plan = await Server.plans.sheet(id)
   live jobs = await Server.bench.list(id)
   var chosen: (Purpose, Line)? = none
-
-  // People assemble before they open the form, so this has to notice a change from before then too.
-  live decision = calls.deciding_on(@plan.recipe)
+  live terms = stop_once(Terms { recipe: @plan.recipe, revision: @plan.revision })
 
   <JobList jobs={@jobs}/>
   if @plan.stock.is_empty() {
@@ -72,7 +71,7 @@ view PlanScreen(id: Int) at "/models/{id}" in ModelFrame {
       purpose={purpose}
       model_id={id}
       plan={@plan}
-      seen={@decision.seen}
+      terms={@terms}
       start={line}
       on.close={@chosen = none}
     />

@@ -5,13 +5,14 @@ import widgets/dialog { Dialog }
 import widgets/toasts
 import ../../share/fit { Bin, Combination, Quantity, Recipe }
 import ../../share/wording { mm }
-import ../../src/batches
+import ../../src/batches { Assembly, Terms }
 import ../../src/bins
-import ../../src/jobs
+import ../../src/jobs { Work }
 import ../../src/plans { Line, PlanSheet }
 import ./gauge { Gauge }
 import ./layout { Field }
 import ./parts { Buttons }
+import ./stopping { stop_once }
 
 pub table Purpose | title: Str               | bearings_label: Str  | accept: Str {
   job             | "Take work to the bench" | "Bearings to take"   | "Take to the bench"
@@ -23,7 +24,7 @@ pub view RecordDialog(
   purpose: Purpose,
   model_id: Int,
   plan: PlanSheet,
-  seen: Seen<Recipe>,
+  terms: stop_once<Terms>,
   start: Line,
   on.close,
 ) {
@@ -35,17 +36,22 @@ pub view RecordDialog(
     ball: latest(plan.stock, @chosen.ball),
   }
 
+  fn take_to_bench(work: Work) {
+    seen = Seen.of(terms.check())
+    number = await Server.jobs.take_to_bench(model_id, seen, work) catch e { fail terms.noted(e) }
+    toasts.show("Job {number} is at the bench.", kind: :success)
+  }
+
+  fn record(assembly: Assembly) {
+    seen = Seen.of(terms.check())
+    number = await Server.batches.record(model_id, seen, assembly) catch e { fail terms.noted(e) }
+    toasts.show("Batch {number} is recorded.", kind: :success)
+  }
+
   <Dialog aria-label={purpose.title} class="record" on.close={on.close()}>
     <form
       on.submit={
-        if purpose is :job {
-          number = await Server.jobs.take_to_bench(model_id, seen, form)
-          toasts.show("Job {number} is at the bench.", kind: :success)
-        } else {
-          number = await Server.batches.record(model_id, seen, form)
-          toasts.show("Batch {number} is recorded.", kind: :success)
-        }
-
+        if purpose is :job { await take_to_bench(form) } else { await record(form) }
         await on.close()
       }
     >
