@@ -346,6 +346,49 @@ test "a member is told if their size was saved but its batches couldn't be check
   })
 }
 
+const bad_batch =
+  "OR-1 at 42.020 mm leaves 10 bearings out of range, and not counted as rescued: batch 1."
+
+// Bo records 10, and Ann then opens OR-1's screen.
+fn screen_after_a_batch() -> (TestClient, BrowserTab) {
+  (lea, ann) = (three_bins(), joined("ann"))
+  _ = joined("bo").send(assemble(1, 2, 3, 10))
+  (lea, ann.open_tab("/bins/1"))
+}
+
+fn resizes(member: TestClient) -> Int {
+  member.send(Server.bins.sheet(1)).history.count(line => line.event is :remeasured(_))
+}
+
+fn press_until_closed(tab: BrowserTab) {
+  for _ in 0..4 {
+    if tab.is_visible("Save details") { tab.click("Save details") }
+    wait(2s)
+  }
+
+  expect not tab.is_visible("Save details")
+}
+
+test "whoever saves a size is warned, even if its replies are lost for a minute"
+    with scenarios, test_tabs {
+  play(() => {
+    (lea, tab) = screen_after_a_batch()
+    tab.set_network(:lost_reply(test_server.every_time))
+    save_size(tab, "42.020")
+    wait(1m)
+    if each(false, true) {
+      tab.click("Cancel")
+    } else {
+      tab.set_network(:ok)
+      press_until_closed(tab)
+    }
+
+    wait(10m)
+    expect warnings(tab) == [bad_batch]
+    expect resizes(lea) == 1 and rescued(lea) == [0, 0, 0]
+  })
+}
+
 // ## Jobs' batches
 
 test "a job's batch is in its finisher's name, and shows its job, its taker and its scrap"
