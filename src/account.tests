@@ -57,6 +57,16 @@ pub fn sign_in_by_form(tab: BrowserTab, name: Str, password: Str) {
   tab.click("Sign in")
 }
 
+// Ann sets her password on another device, which ends her other sessions.
+pub fn end_session() {
+  signed_in("ann").send(Server.account.change_password("a-password", "a-password"))
+}
+
+pub fn sign_in_again(tab: BrowserTab) {
+  expect becomes_true(1m, () => tab.is_visible("Your session has ended."))
+  sign_in_by_form(tab, "ann", "a-password")
+}
+
 test "signing in takes the right password, which its owner can change" with scenarios, test_tabs {
   play(() => {
     (_, tab) = (joined("ann"), open_tab("/"))

@@ -2,7 +2,8 @@ import calls { Edit }
 import test_server
 import test_tabs { BrowserTab, css }
 import server/scenarios { TestClient, wait }
-import ./account { joined }
+import ../share/wording
+import ./account { end_session, joined, sign_in_again }
 import ./batches { Assembly, as_first_set, as_now_set, assemble }
 import ./bins { Details, column, count_in, counts, recount_to, redate, resize, three_bins }
 import ./jobs { finishing, to_bench }
@@ -353,7 +354,9 @@ const bad_batch =
 fn screen_after_a_batch() -> (TestClient, BrowserTab) {
   (lea, ann) = (three_bins(), joined("ann"))
   _ = joined("bo").send(assemble(1, 2, 3, 10))
-  (lea, ann.open_tab("/bins/1"))
+  tab = ann.open_tab("/models/1/bins")
+  tab.click("OR-1")
+  (lea, tab)
 }
 
 fn resizes(member: TestClient) -> Int {
@@ -362,6 +365,7 @@ fn resizes(member: TestClient) -> Int {
 
 fn press_until_closed(tab: BrowserTab) {
   for _ in 0..4 {
+    if tab.is_visible("Keep mine") { tab.click("Keep mine") }
     if tab.is_visible("Save details") { tab.click("Save details") }
     wait(2s)
   }
@@ -386,6 +390,82 @@ test "whoever saves a size is warned, even if its replies are lost for a minute"
     wait(10m)
     expect warnings(tab) == [bad_batch]
     expect resizes(lea) == 1 and rescued(lea) == [0, 0, 0]
+  })
+}
+
+// The last three come on top of losing the saves' replies.
+type Fault =
+  | lost_saves
+  | lost_replies
+  | no_reply_at_all
+  | offline
+  | new_session
+  | restart
+  | resized_again
+
+type Response = waits | presses | changes_place | changes_size | cancels | goes_back
+
+fn save_size_through(tab: BrowserTab, lea: TestClient, fault: Fault) {
+  match fault {
+    :lost_saves => tab.set_network(:lost_request(test_server.every_time))
+    :no_reply_at_all => tab.set_network(:lost_reply(test_server.every_time), only: "/_calls/")
+    :offline => tab.set_network(:offline)
+    else => tab.set_network(:lost_reply(test_server.every_time))
+  }
+
+  save_size(tab, "42.020")
+  match fault {
+    :new_session => {
+      end_session()
+      sign_in_again(tab)
+    }
+    :restart => {
+      scenarios.kill()
+      scenarios.start([])
+    }
+    :resized_again => resize(lea, 1, 42.025)
+    else => {}
+  }
+}
+
+test "whatever becomes of a new size and its form, bad batches are never left unmentioned"
+    with scenarios, test_tabs {
+  set_time_limit(3m)
+  play(() => {
+    (lea, tab) = screen_after_a_batch()
+    (fault, response) = (each(Fault.all), each(Response.all))
+    save_size_through(tab, lea, fault)
+
+    // With lost replies, the page is still asking after 35 seconds, and has given up after 60.
+    wait(each(35s, 60s))
+    if response is :cancels {
+      tab.click("Cancel")
+      wait(5s)
+      expect resizes(lea) == 0 or not warnings(tab).is_empty()
+    }
+
+    if response is :goes_back { tab.back() }
+    tab.set_network(:ok)
+    wait(30s)
+    if response is :presses | :changes_place | :changes_size and tab.is_visible("Save details") {
+      if response is :changes_place { tab.type("Place (optional)", "Rack B") }
+      if response is :changes_size { tab.type("Size (mm)", "42.030") }
+      press_until_closed(tab)
+    }
+
+    // If Lea's size has replaced hers, the form stays in doubt until she closes it.
+    if fault is :resized_again and tab.is_visible("Cancel") { tab.click("Cancel") }
+    wait(20s)
+    (told, size) = (warnings(tab), lea.send(Server.bins.sheet(1)).bin.size)
+    usual_warning = bad_batch.replace("42.020", wording.mm(size))
+    expect Set.of(told).size == told.size
+    if size == 42 {
+      expect told.all(text => text.contains("may have been saved"))
+    } else if response is :cancels | :goes_back or fault is :resized_again {
+      expect told.has(usual_warning) or told.any(text => text.contains("Look under Batches"))
+    } else {
+      expect told.has(usual_warning)
+    }
   })
 }
 

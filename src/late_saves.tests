@@ -5,7 +5,7 @@ import test_server
 import test_tabs { BrowserTab, css }
 import server/scenarios { TestClient, kill, start, wait }
 import ../share/fit { PartSize, Recipe }
-import ./account { joined, sign_in_by_form, signed_in }
+import ./account { end_session, joined, sign_in_again, signed_in }
 import ./batches { Assembly, as_now_set, assemble }
 import ./bins { add_to, counts, redate, resize, three_bins }
 import ./jobs { to_bench }
@@ -43,16 +43,6 @@ fn save_in_outage(tab: BrowserTab, form: Form, text: Str) {
 }
 
 fn is_stopped(tab: BrowserTab) -> Bool { tab.has_text(css("dialog .form-error"), "changed") }
-
-// Ann sets her password on another device, which ends her other sessions.
-fn end_session() {
-  signed_in("ann").send(Server.account.change_password("a-password", "a-password"))
-}
-
-fn sign_in_again(tab: BrowserTab) {
-  expect scenarios.becomes_true(1m, () => tab.is_visible("Your session has ended."))
-  sign_in_by_form(tab, "ann", "a-password")
-}
 
 // What each line of OR-1's history added, oldest first.
 fn changes(member: TestClient) -> List<Int> {
