@@ -26,6 +26,7 @@ The records:
 - No bearing counts as rescued while its bins' present sizes put it outside the range that it was made to.
 - A recorded batch is never rewritten or removed. It can be undone, once.
 - Pieces are only added to a bin at the size that their member saw.
+- Whoever saves a size that puts batches out of range, and stays on the page, is told which, or that they couldn't be checked.
 - No recount, top-up, new job or direct batch is saved at the first press over a change that should stop it, while its screen stays open.
 - A bin's count is the sum of its history, which is never rewritten. Each line does what it says, and every recount and change of size has one.
 - A bin's date changes only by a top-up, by a finish, by an undo, or with a line in its history.
@@ -48,7 +49,7 @@ The records:
 - That holds however long the screen has been open, whatever else its member has saved there, and across an outage or a new sign-in. A change counts even if it has been changed back, or was their own in another tab. Their own saves on that screen never count.
 - The next press is accepted, unless another such change has reached the server or the page. A new size stops both a top-up and a recount, once each. A job and a direct batch share one stop.
 - A batch keeps the sizes and the settings that it was made to. Unless it's undone or is scrap alone, it's out of range whenever its three bins' present sizes give a looseness outside that range. The list then marks it, and shows its recorded and its present looseness. No pieces move.
-- Whoever saves a new size is told which of that bin's batches, in any model, are now out of range, if any, and how many bearings that is. The message stays until it's dismissed.
+- Whoever saves a new size is told which of that bin's batches, in any model, are now out of range, if any, and how many bearings that is. That's as soon as the page knows of the size, even if the save's reply was lost. If they close the form while it's in doubt, they're told that the batches couldn't be checked, and where to look. Either message stays until it's dismissed.
 - An undo gives back the good bearings' pieces and the scrap, even to a bin whose size has been corrected, or that's now in another model. Only a bin that has been recounted since the batch was recorded gets nothing. The question before it names each such bin that the batch has pieces from, as they stand when Undo is pressed, and says to recount it after recording any replacement. The message afterwards says the same of each bin that got nothing.
 - A search of the batches matches parts of words, including those of a batch's job and its taker. But among a batch's bins, a word that's written as a whole label, in either case, matches only that bin, even if there's no such bin.
 - The advice on balls tries each size that the model has stocked, and each whole micron up to 10 either side of its middle bin of balls, by size. That's chosen from the bins that hold balls or that any job or batch has drawn on, even a finished or an undone one or another model's, and from them all only if there are none. Of two middle bins, it's the larger. A tie goes to a stocked size, then to the nearest to that middle bin's, and then to the smaller. It counts on the plan being assembled first, since new balls can change the plan.

@@ -10,7 +10,7 @@ Press Take on a line of the plan to open a job. Its pieces leave their bins at o
 
 A recount, a top-up, a new job or a direct batch is stopped once if what it depends on has changed since its screen was opened. A reload, or leaving and coming back, opens the screen afresh, and earlier changes then stop nothing. So open a bin's screen before counting, and count again if it has reloaded.
 
-A change of a bin's size always means that the bin was mismeasured, and pieces of another size get a new bin. So the batches that were made from it are checked again. Any that are now out of range are marked, and don't count as rescued unless later corrections bring them back. An open job is stopped while it's out of range, or the balls per bearing have changed, and can then only be finished with no good bearings.
+A change of a bin's size always means that the bin was mismeasured, and pieces of another size get a new bin. So the batches that were made from it are checked again. Any that are now out of range are marked, and don't count as rescued unless later corrections bring them back. Whoever saves the size is told which they are, or that they couldn't be checked. A reload may lose that message, so look under Batches after one. An open job is stopped while it's out of range, or the balls per bearing have changed, and can then only be finished with no good bearings.
 
 Any member can move a bin to another model, from the bin's screen. It keeps its label, its age and its history, and its batches stay with the model that they were made for. So does an open job, which is stopped until the bin is moved back. Finish a bin's jobs before moving it.
 
@@ -65,7 +65,7 @@ The proofs say nothing of a call that panics or runs out of time, which saves no
 - Only a leader or an admin can set someone else's name.
 
 ## What's only tested
-- All that the page does with a plan: its words, its totals and its drawings. Also the overview's other figures, which weeks it shows, the list of batches with its marks and its search, the warning after a new size, and which bins an undo names.
+- All that the page does with a plan: its words, its totals and its drawings. Also the overview's other figures, which weeks it shows, the list of batches with its marks and its search, the warning after a new size, even with lost replies, and which bins an undo names.
 - The lists of open jobs, with their order and their marks, how many of a bin's pieces are at the bench, and what the form for finishing says will go back.
 - The models that a move offers, their names in its line of history, and that it doesn't stop a recount or a top-up.
 - Which bin of balls the advice takes for the middle one, that no other grade within reach would rescue more than the advised one, and which wins a tie. Also the order of the rings with no partner, and which bin of balls is named beside them.

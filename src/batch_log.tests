@@ -1,6 +1,6 @@
 import calls { Edit }
 import test_server
-import test_tabs { BrowserTab, css }
+import test_tabs { BrowserTab, css, role }
 import server/scenarios { TestClient, wait }
 import ../share/wording
 import ./account { end_session, joined, sign_in_again }
@@ -393,6 +393,42 @@ test "whoever saves a size is warned, even if its replies are lost for a minute"
   })
 }
 
+test "a form that's closed while its size is in doubt says where to look, until that's dismissed"
+    with scenarios, test_tabs {
+  play(() => {
+    (_, tab) = screen_after_a_batch()
+    tab.set_network(:lost_reply(test_server.every_time), only: "/_calls/")
+    save_size(tab, "42.020")
+    wait(1m)
+    if each(false, true) { tab.press("escape") } else { tab.click("Cancel") }
+    wait(2m)
+    expect warnings(tab) == [
+      "OR-1's size may have been saved, but its batches couldn't be checked. Look under Batches for any that are out of range.",
+    ]
+  })
+}
+
+test "a size that's refused leaves no doubt" with scenarios, test_tabs {
+  play(() => {
+    (lea, tab) = screen_after_a_batch()
+    tab.click("Correct details")
+    tab.type("Size (mm)", "42.020")
+    match each(0..4) {
+      0 => tab.type(role(:field, "Left over since"), "2028-01-01")
+      1 => tab.type("Place (optional)", "x".repeat(41))
+      2 => redate(lea, 1, "2026-02-01")
+      else => tab.set_network(:offline)
+    }
+
+    wait(2s)
+    tab.click("Save details")
+    wait(1m)
+    tab.click("Cancel")
+    wait(5s)
+    expect resizes(lea) == 0 and warnings(tab).is_empty()
+  })
+}
+
 // The last three come on top of losing the saves' replies.
 type Fault =
   | lost_saves
@@ -410,7 +446,7 @@ fn save_size_through(tab: BrowserTab, lea: TestClient, fault: Fault) {
     :lost_saves => tab.set_network(:lost_request(test_server.every_time))
     :no_reply_at_all => tab.set_network(:lost_reply(test_server.every_time), only: "/_calls/")
     :offline => tab.set_network(:offline)
-    else => tab.set_network(:lost_reply(test_server.every_time))
+    else => tab.set_network(:lost_reply(test_server.every_time), only: "/_calls/bins/correct")
   }
 
   save_size(tab, "42.020")
