@@ -1,13 +1,15 @@
 import calls { ExportCall }
 import tasks
+import test_tabs
 import extra/data_table { Query }
-import server/scenarios { TestClient }
+import server/scenarios { TestClient, wait }
 import ../share/fit { Recipe }
-import ./account { joined }
+import ./account { joined, signed_in }
 import ./batches { as_first_set, assemble, first_bin, untouched }
 import ./bins { add_to, counts, day, new_visit, recount_to, redate, resize, three_bins, two_models }
 import ./main { play }
 import ./models { set_recipe, usual }
+import ./people { invited }
 import ./plans { stocked_shelf }
 import ./batch_log
 import ./overview
@@ -246,6 +248,29 @@ test "only a leader undoes the batch that a leader finished for someone else" wi
     (lea, ann) = (two_models(), joined("ann"))
     _ = (ann.send(to_bench(20)), lea.send(finishing(15)))
     expect ann.send(Server.batches.undo(1)) fails e and e.kind is :forbidden
+    expect lea.send(Server.batches.undo(1)).is_empty() and counts(lea) == [30, 30, 800]
+  })
+}
+
+test "a former leader can't undo the batch that they finished for someone else"
+    with scenarios, test_tabs {
+  play(() => {
+    (lea, ann, (cy, id)) = (three_bins(), joined("ann"), invited("cy", :leader))
+    _ = (ann.send(to_bench(20)), cy.send(finishing(15)))
+    _ = (cy.send(to_bench(5)), cy.send(finishing(5, job: 2)))
+    tab = cy.open_tab("/models/1/batches")
+    expect counts(lea) == [10, 10, 640] and tab.is_visible("Undo batch 1")
+
+    signed_in("admin").send(Server.people.set_role(id, :member))
+    wait(5s)
+    expect tab.is_visible("Undo batch 2") and not tab.is_visible("Undo batch 1")
+    for member in [cy, ann] {
+      expect member.send(Server.batches.undo(1)) fails e and e.kind is :forbidden
+    }
+
+    tab.click("Undo batch 2")
+    tab.click("Undo batch")
+    expect counts(lea) == [15, 15, 680]
     expect lea.send(Server.batches.undo(1)).is_empty() and counts(lea) == [30, 30, 800]
   })
 }
