@@ -72,10 +72,18 @@ pub fn old_ones_are_only_undone(before: State, after: State, tx: Tx, is_leader: 
   after.batches.all_changes(before.batches, (number, old_batch, new_batch) => {
     was = old_batch else return true
     was.undone is none
-      and (is_leader or was.recorded.user_id == tx.user_id)
+      and (is_leader or is_all_their_work(before, was, tx.user_id))
       and new_batch == Batch { ..was, undone: Stamp { user_id: tx.user_id, at: tx.now } }
       and gives_its_parts_back(before, after, tx, number, was)
   })
+}
+
+// Nobody else had a hand in it, either by recording it or by taking its job.
+fn is_all_their_work(db: State, batch: Batch, user_id: Str) -> Bool {
+  batch.recorded.user_id == user_id and match batch.job {
+    some(number) => db.jobs.get(number) is some(job) and job.taken.user_id == user_id
+    none => true
+  }
 }
 
 fn gives_its_parts_back(before: State, after: State, tx: Tx, number: Int, batch: Batch) -> Bool {

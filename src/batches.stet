@@ -159,7 +159,9 @@ export mutation undo(_: User, edit db: State, edit tx: Tx, number: Int) -> List<
 spec fn may_be_undone(db: State, user_id: Str, rank: Int, number: Int) -> Bool {
   db.batches.row(number) is some(batch)
     and batch.undone is none
-    and (batch.recorded.user_id == user_id or rank >= Role.leader.rank())
+    and (rank >= Role.leader.rank()
+      or (batch.recorded.user_id == user_id
+        and if batch.job is some(job) { db.jobs.row(job)?.taken.user_id == user_id }))
     and db.bins.row(batch.outer.bin) is not none
     and db.bins.row(batch.inner.bin) is not none
     and db.bins.row(batch.ball.bin) is not none

@@ -134,7 +134,7 @@ pub State is saved_state.Stored {
     proved require kept_batches_are_sound
 
     kept_only_undone = tx.keeps_rule(
-      "a batch only changes by being undone, once, by its recorder or a leader",
+      "a batch only changes by being undone, once, by a leader or the one whose work it all is",
       batch_rules.old_ones_are_only_undone(before, after, tx, is_leader),
     )
     proved require kept_only_undone

@@ -677,6 +677,16 @@ test "a finish leaves its bin with just the one date that's right" {
   expect (broken == "") == (tried == if back == 0 { age } else { age_after_undo(since, age) })
 }
 
+// Bo was a leader when he finished Ann's job.
+test "a job's batch is only undone by a leader, or by one who both took and finished it" {
+  (finisher, undoer) = (each("ann", "bo", "lea"), each("ann", "bo", "lea"))
+  var finished = with_job()
+  force_finish(edit finished, finisher, outcome)
+  broken = broken_from(finished, undoer, db => force_undo(edit db, undoer, [3, 2, 20], number: 2))
+  is_allowed = undoer == "lea" or (finisher == "ann" and undoer == "ann")
+  expect if is_allowed { broken == "" } else { broken.contains("being undone") }
+}
+
 test "undoing a job's batch gives back its scrap too" {
   var finished = with_job()
   force_finish(edit finished, "ann", outcome)
