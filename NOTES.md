@@ -1,13 +1,14 @@
 # Notes
 
 ## Open questions
-- **Should an open job still make good bearings after one of its bins is moved to another model?** Its pieces left the bin before the move, but no good bearing may be recorded from another model's bins. So for now the move is accepted, and the job is stopped until the bin is moved back.
+None.
 
 ## Rules that always hold
 Who may do what:
 - A visitor sees nothing, and nobody joins without an invitation.
 - A member sees all of the circle's models, bins, plans, jobs and batches. They count pieces into bins, correct and move bins, take work to the bench, record batches, finish their own jobs and undo their own batches.
 - Only a leader or an admin adds or changes a model, with its acceptable looseness and its balls per bearing, finishes someone else's job, or undoes someone else's batch.
+- Only someone who is a leader or an admin now can undo a batch that was finished for someone else, even if they finished it themselves.
 - Only leaders and admins see email addresses, or invite and disable members. Only an admin gives out roles.
 
 The plan:
@@ -73,5 +74,5 @@ Jobs:
 - A bin's history has a line for what a job took, and one for what came back, if anything did. So a finish that gives a bin nothing doesn't stop its recount.
 - A finish records one batch, in the finisher's name, at the present sizes and settings, and that takes nothing more. With nothing good and nothing scrapped there's no batch, and any note is shown in the bins' histories.
 - A job is stopped while its bins' present sizes are outside the model's present range, the balls per bearing differ from when it was taken, or one of its bins is in another model. It's marked with each reason, and can only be finished with no good bearings.
-- A job stays finished when its batch is undone. If a leader finished it for someone else, only a leader can undo that batch.
+- A job stays finished when its batch is undone.
 - Only good bearings count as rescued, in the week of the finish. The rings scrapped are the outer and inner rings of every batch that isn't undone, even one that's out of range.

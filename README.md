@@ -38,7 +38,7 @@ It shows these of every change that the server can save, and they're checked aga
 - A new job, or a batch that's recorded directly, takes exactly its outer rings, inner rings and balls from three of its model's bins, in the same change. That change does nothing else to any bin.
 - A job is never removed, and only changes by being finished, once, by its taker or a leader. Each of its pieces is then in a good bearing or the scrap of its one batch, or back in its bin. Those that go back bring their date, on the terms in NOTES.md, and the finish does nothing else to any bin.
 - A good bearing is only recorded from bins that are then in its model, within that model's present range, at its bins' present sizes, and with the model's present number of balls.
-- A batch is never removed, and only changes by being undone, once, by its recorder or a leader. A job's batch is recorded by whoever finished it, so a leader who is later demoted can still undo one that they finished for someone else.
+- A batch is never removed, and only changes by being undone, once. That's by someone who is then a leader or an admin, or by its recorder, who for a job's batch has to have both taken and finished the job.
 - An undo gives the batch's pieces back, scrap included, except to a bin whose history has a later recount. They bring their date, on the terms in NOTES.md, and the undo does nothing else to any bin. That every recount is written in the history as one, even if it only confirms the count, is only tested.
 - A bin's size only changes with a line in its history. Its date only changes by a top-up, by a finish, by an undo, or with a line that has the old and new dates.
 - A bin's count is the sum of its history. Lines are never changed or removed, and nobody adds one in someone else's name.
@@ -50,7 +50,7 @@ It shows these of every change that the server can save, and they're checked aga
 Refusing everything would keep those rules, so these are proved too:
 - A job or a direct batch is accepted exactly when its member saw the current range, balls per bearing and revision, and its bins are the model's, are in range and hold enough. It's saved with the bins and the number of bearings that were asked for.
 - A finish is accepted exactly when the job is open, it comes from its taker or a leader, the good bearings and the scrap are no more than was taken, and the job isn't stopped or has no good bearings. Its batch has the good bearings, the scrap and the note that were entered.
-- An undo is accepted from the batch's recorder or a leader, unless it has been undone already.
+- An undo is accepted from a leader or an admin, from whoever recorded a direct batch, and from whoever both took and finished its job, unless it has been undone already.
 - A move is accepted exactly when the bin and the model exist, and the bin isn't in that model already. The bin is then in the model that was asked for.
 - A new bin gets a number that no other has, and its member is told that number.
 - A new bin, a top-up and a recount leave the count that was asked for, and a top-up only goes into a bin of the size that its member saw. When they're accepted is only tested.
@@ -65,7 +65,7 @@ The proofs say nothing of a call that panics or runs out of time, which saves no
 - Only a leader or an admin can set someone else's name.
 
 ## What's only tested
-- All that the page does with a plan: its words, its totals and its drawings. Also the overview's other figures, which weeks it shows, the list of batches with its marks and its search, the warning after a new size, even with lost replies, and which bins an undo names.
+- All that the page does with a plan: its words, its totals and its drawings. Also the overview's other figures, which weeks it shows, the list of batches with its marks and its search, the warning after a new size, even with lost replies, who is offered an undo, and which bins it names.
 - The lists of open jobs, with their order and their marks, how many of a bin's pieces are at the bench, and what the form for finishing says will go back.
 - The models that a move offers, their names in its line of history, and that it doesn't stop a recount or a top-up.
 - Which bin of balls the advice takes for the middle one, that no other grade within reach would rescue more than the advised one, and which wins a tie. Also the order of the rings with no partner, and which bin of balls is named beside them.

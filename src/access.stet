@@ -89,15 +89,20 @@ pub fn drawn_on(db: State, bins: [Bin]) -> Set<Int> {
 
 // Returns why this person may not undo the batch, or none if they may. The list asks this too, so
 // the page offers only what the server would allow.
-pub fn undo_refusal(user_id: Str, rank: Int, batch: Batch) -> Str? {
+pub fn undo_refusal(db: State, user_id: Str, rank: Int, batch: Batch) -> Str? {
   if batch.undone is not none { return "That batch has already been undone." }
-  if batch.recorded.user_id == user_id or rank >= Role.leader.rank() { return none }
-  "Only a leader can undo someone else's batch."
+  if rank >= Role.leader.rank() { return none }
+  if batch.recorded.user_id != user_id { return "Only a leader can undo someone else's batch." }
+  if batch.job is some(number) and db.jobs.get(number)?.taken.user_id != user_id {
+    return "Only a leader can undo a batch that was finished for someone else."
+  }
+
+  none
 }
 
 pub fn batch_to_undo(db: State, tx: Tx, number: Int) -> Batch {
   saved = batch(db, number)
-  if undo_refusal(tx.user_id, tx.role, saved) is some(reason) { fail calls.forbidden(reason) }
+  if undo_refusal(db, tx.user_id, tx.role, saved) is some(reason) { fail calls.forbidden(reason) }
   saved
 }
 

@@ -55,7 +55,7 @@ fn listed(db: State, user: User, number: Int, batch: Batch) -> ListedBatch {
     who: account.name_of(db, batch.recorded.user_id),
     at: batch.recorded.at,
     undone_by: batch.undone.map(stamp => account.name_of(db, stamp.user_id)),
-    may_undo: access.undo_refusal(user.id, user.role, batch) is none,
+    may_undo: access.undo_refusal(db, user.id, user.role, batch) is none,
   }
 }
 
