@@ -9,7 +9,7 @@ import ../../src/models
 import ./bin_dialogs { CorrectDialog, MoveDialog, RecountDialog, TopUpDialog }
 import ./layout { Shell }
 import ./parts { Stat }
-import ./stopping { stop_once }
+import ./stopping
 
 type Task = top_up | recount | correct | move
 
@@ -28,8 +28,8 @@ view BinScreen(number: Int) at "/bins/{number}" in Shell {
   var opened_at = @sheet.history[0].id
   live news = @sheet.history.filter(line => line.id > @opened_at and line.screen != @screen)
   live adding =
-    stop_once(@news.first_where(line => line.event is :remeasured(_))?.id else @opened_at)
-  live recounting = stop_once(
+    stopping.stop_once(@news.first_where(line => line.event is :remeasured(_))?.id else @opened_at)
+  live recounting = stopping.stop_once(
     @news.first_where(line => line.event is not :redated(_, _) | :moved(_, _))?.id else @opened_at
   )
 

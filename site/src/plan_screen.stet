@@ -12,14 +12,14 @@ import ./model_frame { ModelFrame }
 import ./pairing_map { PairingMap }
 import ./parts { BinSummary, Stat }
 import ./record_dialog { Purpose, RecordDialog }
-import ./stopping { stop_once }
+import ./stopping
 import ./unpaired_list { BallAdvice, UnpairedList }
 
 view PlanScreen(id: Int) at "/models/{id}" in ModelFrame {
   live plan = await Server.plans.sheet(id)
   live jobs = await Server.bench.list(id)
   var chosen: (Purpose, Line)? = none
-  live terms = stop_once(Terms { recipe: @plan.recipe, revision: @plan.revision })
+  live terms = stopping.stop_once(Terms { recipe: @plan.recipe, revision: @plan.revision })
 
   <JobList jobs={@jobs}/>
   if @plan.stock.is_empty() {

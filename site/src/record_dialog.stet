@@ -36,19 +36,21 @@ pub view RecordDialog(
     ball: latest(plan.stock, @chosen.ball),
   }
 
+  // allow(unchecked-edit): `check` stops the save if a refresh has changed the terms.
+  fn seen() -> Seen<Terms> { Seen.of(terms.check()) }
+
   fn take_to_bench(work: Work) {
-    seen = Seen.of(terms.check())
-    number = await Server.jobs.take_to_bench(model_id, seen, work) catch e { fail terms.noted(e) }
+    number = await Server.jobs.take_to_bench(model_id, seen(), work) catch e { fail terms.noted(e) }
     toasts.show("Job {number} is at the bench.", kind: :success)
   }
 
   fn record(assembly: Assembly) {
-    seen = Seen.of(terms.check())
-    number = await Server.batches.record(model_id, seen, assembly) catch e { fail terms.noted(e) }
+    number = await Server.batches.record(model_id, seen(), assembly) catch e { fail terms.noted(e) }
     toasts.show("Batch {number} is recorded.", kind: :success)
   }
 
   <Dialog aria-label={purpose.title} class="record" on.close={on.close()}>
+    // allow(unchecked-edit): It adds a job or a batch, and only suggests the plan's line.
     <form
       on.submit={
         if purpose is :job { await take_to_bench(form) } else { await record(form) }
