@@ -19,8 +19,13 @@ pub fn move_pieces(
   var bin = access.bin(db, number)
   bin.count += change
   db.bins.put(number, bin)
-  entry = Entry { bin: number, event, change, stamp: stamp(tx), screen }
-  db.history.insert((number, tx.new_id()), entry)
+  db.history.insert((number, tx.new_id()), Entry {
+    bin: number,
+    event,
+    change,
+    stamp: stamp(tx),
+    screen,
+  })
 }
 
 // A bin is as old as its oldest pieces, so call this before adding some from that day.
