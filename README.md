@@ -76,7 +76,7 @@ The proofs say nothing of a call that panics or runs out of time, which saves no
 - That visitors see and change nothing, that nobody joins without an invitation, who may invite, disable and give roles, and that members can't see email addresses. The circle shares every other row, so no table is private.
 - Speed, on the built server. It plans a model of 1,040 bins in about 0.03 s, and the hardest shelves of 4,200 in about 2 s. The time grows with the square of the bins of rings, and with the sizes of ball that the advice tries.
 
-`stet test --thorough --scripts` runs them all.
+`stet test --thorough --scripts` runs them all, apart from one thing. That a screen which the server drew stays open through a new sign-in is only tested by `stet test src/late_saves.tests --browser`.
 
 ## Finding your way
 - share/fit.stet says what a good bearing is, and src/planner.stet pairs the bins.

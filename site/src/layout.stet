@@ -42,6 +42,10 @@ pub view Shell(children: view()) in Layout {
   // Several people draw on the same bins, so every screen follows what the others do.
   task live { await Server.follow_changes() }
 
+  // A page that the server drew, and that has asked for nothing since, reloads when its session
+  // ends. That would open its screen afresh, and let a late save through.
+  task stay_through_sign_in { Server.refresh() }
+
   <div class="shell">
     <header>
       <a class="brand" href="/"><Logo/>"Rings That Fit"</a>
