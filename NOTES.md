@@ -49,6 +49,7 @@ The records:
 - A recount is stopped once if the bin's pieces or size have changed since its member opened the bin's screen, and a top-up if its size has. So is a new job or a direct batch, if the acceptable looseness or the balls per bearing have changed since they opened the plan. A finish isn't, since it goes by the present settings.
 - That holds however long the screen has been open, whatever else its member has saved there, and across an outage or a new sign-in. A change counts even if it has been changed back, or was their own in another tab. Their own saves on that screen never count.
 - The next press is accepted, unless another such change has reached the server or the page. A new size stops both a top-up and a recount, once each. A job and a direct batch share one stop.
+- After "This may or may not have been saved", that form's next press is taken for a second try, so that nothing is saved twice. A different entry may then need another press.
 - A batch keeps the sizes and the settings that it was made to. Unless it's undone or is scrap alone, it's out of range whenever its three bins' present sizes give a looseness outside that range. The list then marks it, and shows its recorded and its present looseness. No pieces move.
 - Whoever saves a new size is told which of that bin's batches, in any model, are now out of range, if any, and how many bearings that is. That's as soon as the page knows of the size, even if the save's reply was lost. If they close the form while it's in doubt, they're told that the batches couldn't be checked, and where to look. Either message stays until it's dismissed.
 - An undo gives back the good bearings' pieces and the scrap, even to a bin whose size has been corrected, or that's now in another model. Only a bin that has been recounted since the batch was recorded gets nothing. The question before it names each such bin that the batch has pieces from, as they stand when Undo is pressed, and says to recount it after recording any replacement. The message afterwards says the same of each bin that got nothing.

@@ -45,7 +45,7 @@ It shows these of every change that the server can save, and they're checked aga
 - A line of history that names a job or a batch is only written as that job is taken or finished, or that batch is recorded or undone. A line for pieces counted in adds some. One for a corrected size or date, or for a move, changes no count.
 - A bin is in one model, which exists. That only changes with a line in its history that has the old model and the new, and such a change does nothing else to any bin.
 - A bin is never removed, and always holds the same kind of part. It's never dated later than today, in the time zone that's furthest ahead.
-- Only a leader or an admin adds or changes a model. Its revision goes up just when its range or its balls per bearing change.
+- Only a leader or an admin adds or changes a model. Each change of its range or its balls per bearing raises its revision, by which a late job or batch is known, and nothing else does.
 
 Refusing everything would keep those rules, so these are proved too:
 - A job or a direct batch is accepted exactly when its member saw the current range, balls per bearing and revision, and its bins are the model's, are in range and hold enough. It's saved with the bins and the number of bearings that were asked for.
