@@ -1,13 +1,13 @@
 import server/access_test { Customer }
 import server/scenarios { Reply, TestClient, anonymous, checkpoint }
 import server/two_worlds
-import ./account { joined, mailed_code, signed_in }
-import ./batches { assemble }
-import ./jobs { finishing, to_bench }
+import ./batches
 import ./main { play }
-import ./people { invited }
-import ./plans { stocked_shelf }
+import ./people
 import ./reset
+import ./helpers/shelves { stocked_shelf }
+import ./helpers/users { invited, joined, mailed_code, signed_in }
+import ./helpers/work { assemble, finishing, to_bench }
 
 // This fails if a user can see or change what's another's, or use what's only for leaders. It
 // finds each export by itself. The circle shares its models, bins and work, so those are listed.

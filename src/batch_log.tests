@@ -1,16 +1,18 @@
-import calls { Edit }
 import test_server
 import test_tabs { BrowserTab, css, role }
 import server/scenarios { TestClient, wait }
 import ../share/wording
-import ./account { end_session, joined, sign_in_again }
-import ./batches { Assembly, as_first_set, as_now_set, assemble }
-import ./bins { Details, column, count_in, counts, recount_to, redate, resize, three_bins }
-import ./jobs { finishing, to_bench }
+import ./batches { Assembly }
+import ./bins
 import ./main { play }
-import ./models { leader_with_model, set_recipe, usual }
-import ./plans { stocked_shelf }
 import ./overview
+import ./helpers/screens { column, save_size, warnings }
+import ./helpers/shelves { count_in, leader_with_model, stocked_shelf, three_bins, usual }
+import ./helpers/users { end_session, joined, sign_in_again }
+import ./helpers/work {
+  as_first_set, as_now_set, assemble, counts, finishing, recount_to, redate, resize, set_recipe,
+  to_bench,
+}
 
 test "the batches are listed newest first, and can be searched" with scenarios, test_tabs {
   play(() => {
@@ -84,8 +86,7 @@ test "a batch keeps the looseness that it was made to" with scenarios {
   play(() => {
     lea = stocked_shelf()
     _ = lea.send(assemble(1, 3, 4, 1))
-    was = lea.send(Server.bins.sheet(1)).details
-    _ = lea.send(Server.bins.correct(1, Edit.of(was, Details { ..was, size: 42.5 })))
+    resize(lea, 1, 42.5)
     expect lea.send(Server.batch_log.list(1, Query {})).rows[0].looseness == 10
   })
 }
@@ -220,17 +221,6 @@ test "a member undoes their own batch, and isn't offered anyone else's" with sce
 fn rescued(member: TestClient) -> List<Int> {
   figures = member.send(Server.overview.figures())
   [figures.models[0].rescued, figures.rescued, figures.weeks[7].rescued]
-}
-
-fn save_size(tab: BrowserTab, size: Str) {
-  tab.click("Correct details")
-  tab.type("Size (mm)", size)
-  tab.click("Save details")
-}
-
-// The text of each warning, without its button.
-fn warnings(tab: BrowserTab) -> List<Text> {
-  tab.texts(css("[data-kind=warning]")).map(text => text.replace(" ×", ""))
 }
 
 test "a batch isn't rescued while a corrected size has it outside its own range"

@@ -1,29 +1,15 @@
-import calls { Edit, ExportCall }
+import calls { Edit }
 import tasks
 import test_tabs { css }
 import server/scenarios { TestClient, anonymous, becomes_true, wait }
-import ./account { joined }
-import ./bins {
-  Details, add_to, count_in, counts, day, new_visit, recount_to, redate, resize, three_bins,
-}
+import ./bins { Details }
 import ./main { play }
-import ./models { Settings, set_recipe, usual }
-import ./plans { stocked_shelf }
-
-// What the bins of `stocked_shelf` hold.
-pub const untouched: List<Int> = [25, 12, 30, 1_000, 9, 4, 30, 2]
-
-// What a member has seen of a model whose recipe has never been changed.
-pub fn as_first_set(recipe: Recipe) -> Seen<Terms> { Seen.of(Terms { recipe, revision: 0 }) }
-
-// What they'd see of model 1 now.
-pub fn as_now_set(member: TestClient) -> Seen<Terms> {
-  plan = member.send(Server.plans.sheet(1))
-  Seen.of(Terms { recipe: plan.recipe, revision: plan.revision })
-}
-
-pub fn assemble(outer: Int, inner: Int, ball: Int, bearings: Quantity) -> ExportCall<Int> {
-  Server.batches.record(1, as_first_set(usual.recipe), Assembly { outer, inner, ball, bearings })
+import ./models { Settings }
+import ./helpers/shelves { count_in, day, stocked_shelf, three_bins, untouched, usual }
+import ./helpers/users { joined }
+import ./helpers/work {
+  add_to, as_first_set, assemble, counts, first_bin, new_visit, planned, recount_to, redate, resize,
+  set_recipe,
 }
 
 test "a batch takes its rings and balls, even if it isn't the plan's" with scenarios {
@@ -154,23 +140,9 @@ test "an undo gives pieces back to a bin whose size has been corrected" with sce
   play(() => {
     lea = stocked_shelf()
     number = lea.send(assemble(2, 3, 4, 12))
-    was = lea.send(Server.bins.sheet(2)).details
-    _ = lea.send(Server.bins.correct(2, Edit.of(was, Details { ..was, size: 42.05 })))
+    resize(lea, 2, 42.05)
     expect lea.send(Server.batches.undo(number)) == []
     expect counts(lea) == untouched
-  })
-}
-
-// What OR-1 holds, and since when.
-pub fn first_bin(member: TestClient) -> Text {
-  bin = member.send(Server.bins.sheet(1)).bin
-  "{bin.count} since {bin.since}"
-}
-
-fn planned(member: TestClient) -> List<Text> {
-  member.send(Server.plans.sheet(1)).lines.map(line => {
-    Combination { outer, inner, ball } = line.bins
-    "{line.bearings} from {outer.label()} {inner.label()} {ball.label()}"
   })
 }
 
@@ -187,9 +159,12 @@ fn refilled_shelf() -> TestClient {
 test "an undo gives rings their age back" with scenarios {
   play(() => {
     lea = refilled_shelf()
-    if each(false, true) { resize(lea, 1, 42.001) }
+    is_resized = each(false, true)
+    if is_resized { resize(lea, 1, 42.001) }
     _ = lea.send(Server.batches.undo(1))
-    expect first_bin(lea) == "12 since 2026-01-05" and planned(lea) == ["10 from OR-1 IR-2 B-3"]
+    looseness = if is_resized { "11.0" } else { "10.0" }
+    expect first_bin(lea) == "12 since 2026-01-05"
+      and planned(lea) == ["10 from OR-1 IR-2 B-3 at {looseness}"]
   })
 }
 
@@ -201,7 +176,8 @@ test "an undo leaves a date that has been corrected since the batch" with scenar
     expect line.event == :redated(day("2026-12-01"), day("2026-11-01"))
     expect (line.who, line.change, line.held) == ("ann", 0, 2)
     _ = lea.send(Server.batches.undo(1))
-    expect first_bin(lea) == "12 since 2026-11-01" and planned(lea) == ["10 from OR-4 IR-2 B-3"]
+    expect first_bin(lea) == "12 since 2026-11-01"
+      and planned(lea) == ["10 from OR-4 IR-2 B-3 at 11.0"]
   })
 }
 

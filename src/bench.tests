@@ -1,43 +1,26 @@
-import calls { Edit, Seen }
+import calls { Edit }
 import test_tabs { BrowserTab, css }
 import extra/data_table { Query }
-import server/scenarios { TestClient, becomes_true, kill, start, wait }
-import ../share/fit { Part, PartSize, Recipe }
+import server/scenarios { becomes_true, kill, start, wait }
+import ../share/fit { Recipe }
 import ../share/pieces { Pieces }
-import ./account { joined }
-import ./bins { NewBin, column, counts, day, recount_to, resize, three_bins, two_models }
-import ./jobs { Outcome, Work, finishing, to_bench }
-import ./main { play }
-import ./models { Settings, set_recipe, usual }
-import ./plans { stocked_shelf }
-import ./overview
 import ./batch_log
 import ./batches
+import ./bins
+import ./jobs { Outcome }
+import ./main { play }
+import ./models { Settings }
+import ./overview
+import ./helpers/screens { column }
+import ./helpers/shelves { stocked_shelf, three_bins, two_models, usual }
+import ./helpers/users { joined }
+import ./helpers/work {
+  counts, finishing, job_of_second_model, recount_to, resize, set_recipe, to_bench,
+}
 
 // The text of one column of the list of jobs, counting from 1.
 fn job_column(tab: BrowserTab, position: Int) -> List<Text> {
   tab.texts(css(".jobs tbody td:nth-child({position})"))
-}
-
-// Adds model 2, with bins 4, 5 and 6, and takes that many bearings from them.
-pub fn job_of_second_model(lea: TestClient, bearings: Quantity) -> Int {
-  id = lea.send(Server.models.add(Settings { ..usual, name: "6205" }))
-  sizes: List<PartSize> = [42, 25.99, 8]
-  for i, part in Part.all {
-    _ = lea.send(Server.bins.add(id, NewBin {
-      part,
-      size: sizes[i],
-      count: 99,
-      since: day("2026-01-05"),
-    }))
-  }
-
-  lea.send(Server.jobs.take_to_bench(id, batches.as_first_set(usual.recipe), Work {
-    outer: 4,
-    inner: 5,
-    ball: 6,
-    bearings,
-  }))
 }
 
 test "jobs are listed oldest first, even with every bin empty, and after a restart"

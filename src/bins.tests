@@ -1,72 +1,19 @@
-import calls { ExportCall, Seen }
 import tasks
 import test_tabs { BrowserTab, css, role }
 import extra/data_table { Query }
 import server/scenarios { TestClient, anonymous, becomes_true, kill, start, wait }
-import ../share/fit { Recipe }
-import ./account { joined }
 import ./batch_log
 import ./batch_range
-import ./jobs { to_bench }
+import ./batches
 import ./main { play }
-import ./batches { as_first_set, assemble }
-import ./models { Settings, leader_with_model }
+import ./models { Settings }
+import ./overview
 import ./plans
-
-// Scenes start on 2027-03-01.
-pub fn day(text: Str) -> time.Date { time.Date.parse(text) else panic("that isn't a date") }
-
-// Counts a new bin of model 1, and returns its number.
-pub fn count_in(
-  member: TestClient,
-  part: Part,
-  size: PartSize,
-  count: Quantity,
-  since: Str = "2027-02-01",
-) -> Int {
-  member.send(Server.bins.add(1, NewBin { part, size, count, since: day(since) })).number
-}
-
-// Returns the leader, once she has counted OR-1, IR-2 and B-3, which fit at 10 µm.
-pub fn three_bins(outers: Quantity = 30, inners: Quantity = 30) -> TestClient {
-  (lea, since) = (leader_with_model(), "2026-01-05")
-  _ = count_in(lea, :outer, 42, outers, since: since)
-  _ = count_in(lea, :inner, 25.99, inners, since: since)
-  _ = count_in(lea, :ball, 8, 800, since: since)
-  lea
-}
-
-// The counts of model 1's bins, in the order that they were added.
-pub fn counts(member: TestClient) -> List<Int> {
-  member.send(Server.bins.list(1)).map(bin => Int(bin.count))
-}
-
-// As from a screen that has just been opened on the bin.
-pub fn new_visit(member: TestClient, number: Int) -> Visit {
-  Visit {
-    number,
-    last_line: member.send(Server.bins.sheet(number)).history[0].id,
-    screen: Random.below(1 << 50),
-  }
-}
-
-pub fn recount_to(member: TestClient, number: Int, count: Recount) {
-  member.send(Server.bins.recount(new_visit(member, number), count))
-}
-
-// "z" sorts after every line's id, so this has missed nothing in the bin's history.
-pub fn add_to(number: Int, size: PartSize, count: Quantity, since: time.Date) -> ExportCall<()> {
-  Server.bins.top_up(Visit { number, last_line: "z", screen: 0 }, size, count, since)
-}
-
-pub fn resize(member: TestClient, number: Int, size: PartSize) {
-  was = member.send(Server.bins.sheet(number)).details
-  _ = member.send(Server.bins.correct(number, Edit.of(was, Details { ..was, size })))
-}
-
-pub fn redate(member: TestClient, number: Int, since: Str) {
-  was = member.send(Server.bins.sheet(number)).details
-  _ = member.send(Server.bins.correct(number, Edit.of(was, Details { ..was, since: day(since) })))
+import ./helpers/screens { column, save_size }
+import ./helpers/shelves { count_in, day, leader_with_model, looser, three_bins, two_models }
+import ./helpers/users { joined }
+import ./helpers/work {
+  add_to, as_first_set, assemble, counts, new_visit, planned, recount_to, resize, to_bench,
 }
 
 test "a bin's history says who changed it, and adds up to its count" with scenarios {
@@ -148,34 +95,8 @@ test "a visitor can't count, and a bin needs a model" with scenarios {
 
 // ## Moving a bin
 
-pub const looser = Settings {
-  name: "6204 C3",
-  recipe: Recipe { tightest: 13, loosest: 28, balls: 8 },
-}
-
-// Adds model 2 to `three_bins`, with the younger IR-4, B-5 and OR-6, which fit at 26 µm.
-pub fn two_models() -> TestClient {
-  lea = three_bins()
-  id = lea.send(Server.models.add(looser))
-  trays: List<(Part, PartSize, Quantity)> = [
-    (:inner, 25.975, 20), (:ball, 8, 400), (:outer, 42.001, 20),
-  ]
-  for (part, size, count) in trays {
-    _ = lea.send(Server.bins.add(id, NewBin { part, size, count, since: day("2026-06-01") }))
-  }
-
-  lea
-}
-
 fn labels(member: TestClient, model_id: Int) -> List<Text> {
   member.send(Server.bins.list(model_id)).map(bin => bin.label())
-}
-
-fn planned(member: TestClient, model_id: Int) -> List<Text> {
-  member.send(Server.plans.sheet(model_id)).lines.map(line => {
-    fit.Combination { outer, inner, ball } = line.bins
-    "{line.bearings} from {outer.label()} {inner.label()} {ball.label()} at {line.bins.looseness()}"
-  })
 }
 
 // OR-1's history, oldest first.
@@ -198,7 +119,7 @@ test "a moved bin is in its new model's plan at its own age, even after a restar
       start([])
     }
 
-    expect planned(ann, 2) == ["20 from OR-1 IR-4 B-5 at 25.0"]
+    expect planned(ann, model_id: 2) == ["20 from OR-1 IR-4 B-5 at 25.0"]
     expect ann.send(Server.plans.sheet(2)).unpaired.map(it => "{it.rings} of {it.bin.label()}")
       == ["10 of OR-1", "20 of OR-6"]
     expect labels(ann, 1) == ["IR-2", "B-3"] and ann.send(Server.plans.sheet(1)).bearings == 0
@@ -239,9 +160,7 @@ test "a corrected size checks a moved bin's batches in each model, by their own 
     expect rescued_by_model(bo) == [10, 0]
 
     tab = bo.open_tab("/bins/1")
-    tab.click("Correct details")
-    tab.type("Size (mm)", "42.011")
-    tab.click("Save details")
+    save_size(tab, "42.011")
     expect tab.is_visible(
       "OR-1 at 42.011 mm leaves 15 bearings out of range, and not counted as rescued: batches 1 and 2."
     )
@@ -297,7 +216,7 @@ test "balls take their age and their advice with them, even to an archived model
     (lea, ann) = (two_models(), joined("ann"))
     archive_looser(lea)
     ann.send(Server.bins.move_to(3, 2))
-    expect planned(ann, 2) == ["20 from OR-6 IR-4 B-3 at 26.0"]
+    expect planned(ann, model_id: 2) == ["20 from OR-6 IR-4 B-3 at 26.0"]
     left = ann.send(Server.plans.sheet(1))
     expect left.bearings == 0 and left.unpaired.sum(it => it.rings) == 60 and left.advice is none
 
@@ -346,11 +265,6 @@ test "a move is saved whole and once, even if the server crashes or its disk fai
 }
 
 // ## Through the page
-
-// The text of the cells in one column of the screen's table, counting from 1.
-pub fn column(tab: BrowserTab, position: Int) -> List<Text> {
-  tab.texts(css("tbody td:nth-child({position})"))
-}
 
 test "a member counts one tray after another, and is told what to write on each"
     with scenarios, test_tabs {
@@ -438,9 +352,7 @@ test "a member isn't stopped by a size that they corrected themselves" with scen
   play(() => {
     lea = leader_with_model()
     tab = lea.open_tab("/bins/{count_in(lea, :outer, 42, 30)}")
-    tab.click("Correct details")
-    tab.type("Size (mm)", "42.002")
-    tab.click("Save details")
+    save_size(tab, "42.002")
     tab.click("Add pieces")
     tab.type("How many more", "5")
     tab.click("Add to the bin")
@@ -455,9 +367,7 @@ test "a member tops up, corrects and empties a bin" with scenarios, test_tabs {
     tab.click("Add pieces")
     tab.type("How many more", "5")
     tab.click("Add to the bin")
-    tab.click("Correct details")
-    tab.type("Size (mm)", "42.002")
-    tab.click("Save details")
+    save_size(tab, "42.002")
     expect tab.texts(css(".stats dd")) == ["35", "0", "42.002 mm", "Feb 1, 2027"]
 
     tab.click("Recount")

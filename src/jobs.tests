@@ -4,29 +4,19 @@ import test_tabs
 import extra/data_table { Query }
 import server/scenarios { TestClient, wait }
 import ../share/fit { Recipe }
-import ./account { joined, signed_in }
-import ./batches { as_first_set, assemble, first_bin, untouched }
-import ./bins { add_to, counts, day, new_visit, recount_to, redate, resize, three_bins, two_models }
-import ./main { play }
-import ./models { set_recipe, usual }
-import ./people { invited }
-import ./plans { stocked_shelf }
 import ./batch_log
-import ./overview
 import ./batch_range
-
-// Takes from the bins of `three_bins`, unless it's given others.
-pub fn to_bench(
-  bearings: Quantity,
-  outer: Int = 1,
-  inner: Int = 2,
-  ball: Int = 3,
-) -> ExportCall<Int> {
-  Server.jobs.take_to_bench(1, as_first_set(usual.recipe), Work { outer, inner, ball, bearings })
-}
-
-pub fn finishing(good: GoodBearings, scrap: Pieces = Pieces {}, job: Int = 1) -> ExportCall<Int?> {
-  Server.jobs.finish(job, Outcome { good, scrap })
+import ./batches
+import ./bins
+import ./main { play }
+import ./overview
+import ./people
+import ./plans
+import ./helpers/shelves { day, stocked_shelf, three_bins, two_models, untouched, usual }
+import ./helpers/users { invited, joined, signed_in }
+import ./helpers/work {
+  add_to, assemble, counts, finishing, first_bin, new_visit, recount_to, redate, resize, set_recipe,
+  to_bench,
 }
 
 // Returns the message that the call is refused with, or "".

@@ -4,13 +4,14 @@ import calls { Edit }
 import test_server
 import test_tabs { BrowserTab, css }
 import server/scenarios { TestClient, kill, start, wait }
-import ../share/fit { PartSize, Recipe }
-import ./account { end_session, joined, sign_in_again, signed_in }
-import ./batches { Assembly, as_now_set, assemble }
-import ./bins { add_to, counts, redate, resize, three_bins }
-import ./jobs { to_bench }
+import ../share/fit { Recipe }
+import ./batches { Assembly }
+import ./bins
 import ./main { play }
-import ./models { set_recipe, usual }
+import ./models
+import ./helpers/shelves { three_bins, usual }
+import ./helpers/users { end_session, joined, sign_in_again, signed_in }
+import ./helpers/work { add_to, as_now_set, assemble, counts, redate, resize, set_recipe, to_bench }
 
 table Form | opener: Str                 | field: Str           | saver: Str {
   top_up   | "Add pieces"                | "How many more"      | "Add to the bin"

@@ -1,23 +1,8 @@
 import test_tabs { css, open_tab }
-import server/scenarios { TestClient, anonymous }
-import ./account { joined }
+import server/scenarios { anonymous }
 import ./main { play }
-import ./people { invited }
-
-// Most scenes use this model, which accepts 5 to 20 µm and takes 8 balls.
-pub const usual = Settings { name: "6204", recipe: Recipe { tightest: 5, loosest: 20, balls: 8 } }
-
-// Returns Lea, the leader, once she has added the usual model as number 1.
-pub fn leader_with_model() -> TestClient {
-  (lea, _) = invited("lea", :leader)
-  expect lea.send(Server.models.add(usual)) == 1
-  lea
-}
-
-pub fn set_recipe(leader: TestClient, recipe: Recipe) {
-  was = leader.send(Server.models.settings(1))
-  _ = leader.send(Server.models.change(1, Edit.of(was, Settings { ..was, recipe })))
-}
+import ./helpers/shelves { leader_with_model, usual }
+import ./helpers/users { invited, joined }
 
 test "a leader adds a model, and is told about a range that's backward" with scenarios, test_tabs {
   play(() => {

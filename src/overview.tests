@@ -1,15 +1,18 @@
-import calls { Edit, Seen }
+import calls { Edit }
 import test_tabs { css }
 import server/scenarios { TestClient, wait }
 import ../share/pieces { Pieces }
-import ./account { joined, signed_in }
-import ./batches { assemble }
-import ./bench { job_of_second_model }
-import ./bins { NewBin, day, recount_to, resize, three_bins }
-import ./jobs { Work, finishing, to_bench }
+import ./batches
+import ./bench
+import ./bins { NewBin }
+import ./jobs { Work }
 import ./main { play }
-import ./models { Settings, usual }
-import ./plans { stocked_shelf }
+import ./models { Settings }
+import ./helpers/shelves { day, stocked_shelf, three_bins, usual }
+import ./helpers/users { joined, signed_in }
+import ./helpers/work {
+  as_first_set, assemble, finishing, job_of_second_model, recount_to, resize, to_bench,
+}
 
 test "the overview adds up the models, and leaves out an undone batch" with scenarios, test_tabs {
   play(() => {
@@ -113,7 +116,7 @@ test "each model has its own bench and scrap, and an archived one's count in the
     resize(lea, 1, 42.02)
     _ = lea.send(finishing(0, Pieces { outer: 4 }))
     _ = lea.send(finishing(5, Pieces { inner: 1 }, job: job_of_second_model(lea, 7)))
-    _ = lea.send(Server.jobs.take_to_bench(2, batches.as_first_set(usual.recipe), Work {
+    _ = lea.send(Server.jobs.take_to_bench(2, as_first_set(usual.recipe), Work {
       outer: 4,
       inner: 5,
       ball: 6,

@@ -1,27 +1,14 @@
 import tasks
-import test_tabs { open_tab }
-import server/scenarios { TestClient, anonymous, checkpoint, wait }
-import ./account { mailed_code, signed_in }
-import ./batches { assemble }
-import ./bins { count_in, counts }
+import test_tabs
+import server/scenarios { anonymous, checkpoint, wait }
+import ./batches
 import ./main { play }
 import ./people
-import ./plans { stocked_shelf }
+import ./plans
 import ./reset
-import ./roles { Role }
-
-// Returns someone whom the admin has invited, and their account's id.
-pub fn invited(name: Str, role: Role = :member) -> (TestClient, Text) {
-  (admin, since) = (signed_in("admin"), checkpoint())
-  admin.send(Server.people.invite(name, "{name}@example.com", role))
-  anonymous().send(Server.reset.set_password(mailed_code(name, since), "a-password"))
-  (signed_in(name), id_of(admin, name))
-}
-
-fn id_of(staff: TestClient, name: Str) -> Text {
-  everyone = staff.send(Server.people.list())
-  copy (everyone.first_where(it => it.email == "{name}@example.com") else panic("not listed")).id
-}
+import ./helpers/shelves { count_in, stocked_shelf }
+import ./helpers/users { id_of, invited, mailed_code, signed_in }
+import ./helpers/work { assemble, counts }
 
 test "an admin invites someone as a leader, demotes them, and disables them"
     with scenarios, test_tabs {

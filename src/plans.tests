@@ -1,29 +1,12 @@
 import test_tabs { BrowserTab, css }
-import server/scenarios { TestClient, becomes_true }
-import ./account { joined }
-import ./batches { assemble }
-import ./bins { column, count_in, recount_to }
-import ./jobs { to_bench }
+import server/scenarios { becomes_true }
+import ./batches
 import ./main { play }
-import ./models { leader_with_model, set_recipe }
-
-// Returns the leader, once she has counted these bins. Worked by hand, the plan is:
-// - 12 from OR-2, the oldest, with IR-3 and B-4, at 20 µm.
-// - 18 from OR-1 with the rest of IR-3 and B-4, at 10 µm.
-// - 3 from OR-5 with IR-6 and B-7, at 14 µm, which leaves 6 of those balls.
-// IR-8 fits nothing.
-pub fn stocked_shelf() -> TestClient {
-  lea = leader_with_model()
-  _ = count_in(lea, :outer, 42, 25, since: "2027-02-10")
-  _ = count_in(lea, :outer, 42.01, 12, since: "2027-01-05")
-  _ = count_in(lea, :inner, 25.99, 30)
-  _ = count_in(lea, :ball, 8, 1_000)
-  _ = count_in(lea, :outer, 42.1, 9, since: "2027-02-15")
-  _ = count_in(lea, :inner, 26.066, 4, since: "2027-02-16")
-  _ = count_in(lea, :ball, 8.01, 30)
-  _ = count_in(lea, :inner, 25.9, 2, since: "2027-02-20")
-  lea
-}
+import ./models { Settings }
+import ./helpers/screens { column }
+import ./helpers/shelves { count_in, leader_with_model, stocked_shelf, usual }
+import ./helpers/users { joined }
+import ./helpers/work { assemble, recount_to, set_recipe, to_bench }
 
 test "the plan shows what to assemble, oldest first" with scenarios, test_tabs {
   play(() => {
@@ -172,7 +155,7 @@ test "a plan has only its own model's bins, and says when there are none"
     with scenarios, test_tabs {
   play(() => {
     lea = stocked_shelf()
-    id = lea.send(Server.models.add(models.Settings { ..models.usual, name: "6205" }))
+    id = lea.send(Server.models.add(Settings { ..usual, name: "6205" }))
     expect lea.open_tab("/models/{id}").has_text(css("main"), "There's nothing to pair.")
     expect lea.open_tab("/models/9").is_visible("There's no such bearing model.")
   })

@@ -7,15 +7,19 @@ import extra/data_table { Query }
 import server/scenarios { TestClient, kill, start, wait }
 import ../share/fit { Bin, Millimeters, Part, PartSize, Recipe }
 import ../share/pieces { Pieces }
-import ./account { joined }
-import ./batches { Assembly, Terms, assemble }
-import ./bins { Details, Event, NewBin, add_to, counts, day, recount_to, redate, resize }
+import ./batch_log
+import ./batches { Assembly, Terms }
+import ./bench
+import ./bins { Details, Event, NewBin }
 import ./jobs { Outcome, Work }
 import ./main { play }
-import ./models { Settings, leader_with_model, set_recipe, usual }
+import ./models { Settings }
 import ./overview { ModelCard }
 import ./planner { Dials, Few, each_bearing, one_at_a_time }
-import ./plans { stocked_shelf }
+import ./plans
+import ./helpers/shelves { day, leader_with_model, stocked_shelf, usual }
+import ./helpers/users { joined }
+import ./helpers/work { add_to, assemble, counts, recount_to, redate, resize, set_recipe }
 
 // A `pick` chooses among whatever bins, jobs or batches there are by then.
 type Action =

@@ -1,8 +1,8 @@
 import test_tabs { css }
 import server/scenarios
-import ./account { joined }
+import ./bins
 import ./main { play }
-import ./people { invited }
+import ./helpers/users { invited, joined }
 
 test "a leader loads the example, once, and a member can't" with scenarios, test_tabs {
   play(() => {
