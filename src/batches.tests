@@ -9,7 +9,6 @@ import ./helpers/shelves { count_in, day, stocked_shelf, three_bins, untouched, 
 import ./helpers/users { joined }
 import ./helpers/work {
   add_to, as_first_set, assemble, counts, first_bin, new_visit, planned, recount_to, redate, resize,
-  set_recipe,
 }
 
 test "a batch takes its rings and balls, even if it isn't the plan's" with scenarios {
@@ -47,15 +46,6 @@ test "a batch is refused if it's out of range, or from the wrong bins" with scen
     expect lea.send(Server.batches.record(other, as_first_set(usual.recipe), assembly)) fails e
       and e.message == "Bin 1 doesn't hold this model's outer rings."
     expect counts(lea) == untouched
-  })
-}
-
-test "a batch doesn't take a number of balls that its member never saw" with scenarios {
-  play(() => {
-    (lea, ann) = (stocked_shelf(), joined("ann"))
-    set_recipe(lea, Recipe { ..usual.recipe, balls: 9 })
-    expect ann.send(assemble(1, 3, 4, 1)) fails e and e.message.contains("The leader has changed")
-    expect counts(ann) == untouched
   })
 }
 
@@ -302,19 +292,5 @@ test "a batch is recorded once, whatever the network does" with scenarios, test_
     wait(45s)
     expect counts(lea) == [20, 12, 25, 960, 9, 4, 30, 2]
     expect not tab.is_visible("Record batch")
-  })
-}
-
-test "a member is stopped once if the recipe changes under their form" with scenarios, test_tabs {
-  play(() => {
-    lea = stocked_shelf()
-    tab = joined("ann").open_tab("/models/1")
-    tab.click("Record OR-2, IR-3 and B-4")
-    set_recipe(lea, Recipe { ..usual.recipe, balls: 10 })
-    expect becomes_true(15s, () => tab.has_text(css("dialog"), "and 120 balls"))
-    tab.click("Record batch")
-    expect counts(lea) == untouched
-    tab.click("Record batch")
-    expect counts(lea)[3] == 880
   })
 }

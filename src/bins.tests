@@ -13,7 +13,7 @@ import ./helpers/screens { column, save_size }
 import ./helpers/shelves { count_in, day, leader_with_model, looser, three_bins, two_models }
 import ./helpers/users { joined }
 import ./helpers/work {
-  add_to, as_first_set, assemble, counts, new_visit, planned, recount_to, resize, to_bench,
+  add_to, as_first_set, assemble, counts, planned, recount_to, resize, story, to_bench,
 }
 
 test "a bin's history says who changed it, and adds up to its count" with scenarios {
@@ -60,19 +60,6 @@ test "no bin is dated in the future" with scenarios {
   })
 }
 
-test "a late recount is refused, even if the count has come back to what it was" with scenarios {
-  play(() => {
-    (lea, ann) = (leader_with_model(), joined("ann"))
-    number = count_in(ann, :outer, 42, 30)
-    seen = new_visit(ann, number)
-    recount_to(lea, number, 25)
-    lea.send(add_to(number, 42, 5, day("2027-03-01")))
-    expect ann.send(Server.bins.recount(seen, 29)) fails e
-      and e.message.contains("while you were counting")
-    expect counts(ann) == [30]
-  })
-}
-
 test "pieces that several people add at once are all counted" with scenarios {
   play(() => {
     members = [leader_with_model(), joined("ann"), joined("bo")]
@@ -97,12 +84,6 @@ test "a visitor can't count, and a bin needs a model" with scenarios {
 
 fn labels(member: TestClient, model_id: Int) -> List<Text> {
   member.send(Server.bins.list(model_id)).map(bin => bin.label())
-}
-
-// OR-1's history, oldest first.
-fn story(member: TestClient) -> List<Text> {
-  lines = member.send(Server.bins.sheet(1)).history.reversed()
-  lines.map(line => Text("{line.who} {line.change} {line.remark}".trim()))
 }
 
 fn rescued_by_model(member: TestClient) -> List<Int> {
@@ -164,46 +145,6 @@ test "a corrected size checks a moved bin's batches in each model, by their own 
     expect tab.is_visible(
       "OR-1 at 42.011 mm leaves 15 bearings out of range, and not counted as rescued: batches 1 and 2."
     )
-  })
-}
-
-test "a move doesn't stop a recount, and its line follows the models' names"
-    with scenarios, test_tabs {
-  play(() => {
-    (lea, ann) = (two_models(), joined("ann"))
-    tab = joined("bo").open_tab("/bins/1")
-    tab.click("Recount")
-    tab.type("How many are there", "28")
-    ann.send(Server.bins.move_to(1, 2))
-    wait(each(0s, 5s))
-    tab.click("Save count")
-    expect not tab.is_visible("Save count")
-    ann.send(Server.bins.move_to(1, 1))
-    expect ann.send(Server.plans.sheet(1)).bearings == 28
-
-    _ = lea.send(Server.models.change(2, Edit.of(looser, Settings {
-      ..looser,
-      name: "6204 Loose",
-    })))
-
-    wait(5s)
-    expect tab.texts(css("td:first-child small"))
-      == ["From 6204 Loose to 6204", "From 6204 to 6204 Loose"]
-    expect column(tab, 2) == ["ann", "bo", "ann", "lea"]
-      and column(tab, 4) == ["0", "-2", "0", "+30"]
-  })
-}
-
-test "a move doesn't stop a top-up" with scenarios, test_tabs {
-  play(() => {
-    lea = two_models()
-    tab = joined("bo").open_tab("/bins/1")
-    tab.click("Add pieces")
-    tab.type("How many more", "5")
-    lea.send(Server.bins.move_to(1, 2))
-    wait(each(0s, 5s))
-    tab.click("Add to the bin")
-    expect story(lea) == ["lea 30", "lea 0 From 6204 to 6204 C3", "bo 5"]
   })
 }
 
@@ -300,63 +241,6 @@ test "a mistake in a new bin is explained" with scenarios, test_tabs {
     expect tab.is_visible("Enter a size above 0, up to 9,999 mm.")
     expect tab.is_visible("Enter a whole number from 1 to 10,000,000.")
     expect counts(lea).is_empty()
-  })
-}
-
-test "a recount is stopped once if the bin changes while its form is open"
-    with scenarios, test_tabs {
-  play(() => {
-    lea = leader_with_model()
-    tab = joined("ann").open_tab("/bins/{count_in(lea, :outer, 42, 30)}")
-    tab.click("Recount")
-    tab.type("How many are there", "28")
-    lea.send(add_to(1, 42, 5, day("2027-03-01")))
-    expect becomes_true(15s, () => tab.has_text(css("dialog"), "The records say 35."))
-    tab.click("Save count")
-    expect counts(lea) == [35] and tab.has_text(css("dialog"), "has changed")
-    tab.type("How many are there", "33")
-    tab.click("Save count")
-    expect counts(lea) == [33]
-  })
-}
-
-test "a recount is stopped if the bin changed while its member was counting, with no form open"
-    with scenarios, test_tabs {
-  play(() => {
-    lea = leader_with_model()
-    tab = joined("ann").open_tab("/bins/{count_in(lea, :outer, 42, 30)}")
-    recount_to(lea, 1, 20)
-    wait(5s)
-    tab.click("Recount")
-    tab.type("How many are there", "28")
-    tab.click("Save count")
-    expect counts(lea) == [20] and tab.has_text(css("dialog"), "has changed")
-  })
-}
-
-test "rings aren't added to a bin that has just been given another size" with scenarios, test_tabs {
-  play(() => {
-    lea = leader_with_model()
-    tab = joined("ann").open_tab("/bins/{count_in(lea, :outer, 42, 30)}")
-    tab.click("Add pieces")
-    tab.type("How many more", "5")
-    tab.set_network(:late_request(2s))
-    tab.click("Add to the bin")
-    resize(lea, 1, 42.1)
-    wait(5s)
-    expect counts(lea) == [30] and tab.has_text(css("dialog"), "changed this bin's size")
-  })
-}
-
-test "a member isn't stopped by a size that they corrected themselves" with scenarios, test_tabs {
-  play(() => {
-    lea = leader_with_model()
-    tab = lea.open_tab("/bins/{count_in(lea, :outer, 42, 30)}")
-    save_size(tab, "42.002")
-    tab.click("Add pieces")
-    tab.type("How many more", "5")
-    tab.click("Add to the bin")
-    expect counts(lea) == [35]
   })
 }
 

@@ -15,8 +15,7 @@ import ./plans
 import ./helpers/shelves { day, stocked_shelf, three_bins, two_models, untouched, usual }
 import ./helpers/users { invited, joined, signed_in }
 import ./helpers/work {
-  add_to, assemble, counts, finishing, first_bin, new_visit, recount_to, redate, resize, set_recipe,
-  to_bench,
+  add_to, assemble, counts, finishing, first_bin, recount_to, redate, resize, set_recipe, to_bench,
 }
 
 // Returns the message that the call is refused with, or "".
@@ -52,15 +51,6 @@ test "a job is refused as its batch would be, and takes nothing" with scenarios 
     why = refusal_of(lea, to_bench(bearings, outer, inner, ball))
     expect why != "" and why == refusal_of(lea, assemble(outer, inner, ball, bearings))
     expect counts(lea) == untouched
-  })
-}
-
-test "a job doesn't take a number of balls that its member never saw" with scenarios {
-  play(() => {
-    lea = three_bins()
-    set_recipe(lea, Recipe { ..usual.recipe, balls: 9 })
-    expect lea.send(to_bench(1)) fails e and e.message.contains("The leader has changed")
-    expect counts(lea) == [30, 30, 800]
   })
 }
 
@@ -164,19 +154,6 @@ test "pieces go back to a bin that has been recounted or given another size" wit
     _ = lea.send(finishing(15))
     expect counts(lea) == [14, 15, 680]
     expect lea.send(Server.batch_log.list(1, Query {})).rows[0].looseness == 15
-  })
-}
-
-test "a finish stops a late recount, unless it gives that bin nothing" with scenarios {
-  play(() => {
-    lea = three_bins()
-    _ = lea.send(to_bench(20))
-    seen = [1, 2].map(number => new_visit(lea, number))
-    _ = lea.send(finishing(15, Pieces { inner: 5 }))
-    expect lea.send(Server.bins.recount(seen[0], 9)) fails e
-      and e.message.contains("while you were counting")
-    lea.send(Server.bins.recount(seen[1], 9))
-    expect counts(lea) == [15, 9, 680]
   })
 }
 

@@ -1,17 +1,27 @@
-// A member reads a screen, works at the bench, and only then saves. These scenes put a wait, an
-// outage or a new sign-in in between.
+// A member reads a screen, works at the bench, and only then saves. Something else may have changed
+// in between.
 import calls { Edit }
 import test_server
 import test_tabs { BrowserTab, css }
-import server/scenarios { TestClient, kill, start, wait }
+import server/scenarios { TestClient, becomes_true, kill, start, wait }
 import ../share/fit { Recipe }
 import ./batches { Assembly }
 import ./bins
 import ./main { play }
-import ./models
-import ./helpers/shelves { three_bins, usual }
+import ./models { Settings }
+import ./plans
+import ./helpers/screens { column }
+import ./helpers/shelves {
+  count_in, day, leader_with_model, looser, stocked_shelf, three_bins, two_models, untouched, usual,
+}
 import ./helpers/users { end_session, joined, sign_in_again, signed_in }
-import ./helpers/work { add_to, as_now_set, assemble, counts, redate, resize, set_recipe, to_bench }
+import ./helpers/work {
+  add_to, as_now_set, assemble, counts, finishing, new_visit, recount_to, redate, resize,
+  set_recipe, story, to_bench,
+}
+import ../share/pieces { Pieces }
+
+// ## The forms, and the changes that stop them
 
 table Form | opener: Str                 | field: Str           | saver: Str {
   top_up   | "Add pieces"                | "How many more"      | "Add to the bin"
@@ -21,6 +31,13 @@ table Form | opener: Str                 | field: Str           | saver: Str {
   batch    | "Record OR-1, IR-2 and B-3" | "Bearings assembled" | "Record batch"
   job      | "Take OR-1, IR-2 and B-3"   | "Bearings to take"   | "Take to the bench"
   finish   | "Finish job 1"              | "Good bearings"      | "Finish job"
+}
+
+fn Form.is_on_plan(self) -> Bool { self is :batch | :job | :finish }
+
+// A job and a batch share one stop, which is listed as the job's.
+fn Form.stop(self) -> Form {
+  if self is :batch { :job } else { self }
 }
 
 fn fill_in(tab: BrowserTab, form: Form, text: Str) {
@@ -49,6 +66,303 @@ fn is_stopped(tab: BrowserTab) -> Bool { tab.has_text(css("dialog .form-error"),
 fn changes(member: TestClient) -> List<Int> {
   member.send(Server.bins.sheet(1)).history.reversed().map(line => line.change)
 }
+
+type Change = nothing | pieces_added | pieces_used | size | date | range | balls | name
+
+// This follows NOTES.md, and is kept apart from the rule that the server and the page go by.
+table stop_for(change: Change) -> List<Form> {
+  :size                         => [:top_up, :recount]
+  :pieces_added or :pieces_used => [:recount]
+  :range or :balls              => [:job]
+  _                             => []
+}
+
+// Doing this twice puts a size, a date or a setting back as it was.
+fn make_change(member: TestClient, lea: TestClient, change: Change) {
+  (bin, was) = (lea.send(Server.bins.sheet(1)).bin, lea.send(Server.models.settings(1)))
+  var settings = copy was
+  match change {
+    :nothing => {}
+    :pieces_added => member.send(add_to(1, bin.size, 1, bin.since))
+    :pieces_used => {
+      assembly = Assembly { outer: 1, inner: 2, ball: 3, bearings: 1 }
+      _ = member.send(Server.batches.record(1, as_now_set(member), assembly))
+    }
+    :size => resize(member, 1, if bin.size == 42 { 42.001 } else { 42 })
+    :date => redate(member, 1, if bin.since.day == 5 { "2026-01-06" } else { "2026-01-05" })
+    :range => settings.recipe = Recipe { ..was.recipe, loosest: 45 - was.recipe.loosest }
+    :balls => settings.recipe = Recipe { ..was.recipe, balls: 17 - was.recipe.balls }
+    :name => settings.name = if was.name == "6204" { "6204 ZZ" } else { "6204" }
+  }
+
+  if settings != was {
+    _ = lea.send(Server.models.change(1, Edit.of(was, settings)))
+  }
+}
+
+// ## On the server
+
+test "a late recount is refused, even if the count has come back to what it was" with scenarios {
+  play(() => {
+    (lea, ann) = (leader_with_model(), joined("ann"))
+    number = count_in(ann, :outer, 42, 30)
+    seen = new_visit(ann, number)
+    recount_to(lea, number, 25)
+    lea.send(add_to(number, 42, 5, day("2027-03-01")))
+    expect ann.send(Server.bins.recount(seen, 29)) fails e
+      and e.message.contains("while you were counting")
+    expect counts(ann) == [30]
+  })
+}
+
+test "a finish stops a late recount, unless it gives that bin nothing" with scenarios {
+  play(() => {
+    lea = three_bins()
+    _ = lea.send(to_bench(20))
+    seen = [1, 2].map(number => new_visit(lea, number))
+    _ = lea.send(finishing(15, Pieces { inner: 5 }))
+    expect lea.send(Server.bins.recount(seen[0], 9)) fails e
+      and e.message.contains("while you were counting")
+    lea.send(Server.bins.recount(seen[1], 9))
+    expect counts(lea) == [15, 9, 680]
+  })
+}
+
+test "a batch doesn't take a number of balls that its member never saw" with scenarios {
+  play(() => {
+    (lea, ann) = (stocked_shelf(), joined("ann"))
+    set_recipe(lea, Recipe { ..usual.recipe, balls: 9 })
+    expect ann.send(assemble(1, 3, 4, 1)) fails e and e.message.contains("The leader has changed")
+    expect counts(ann) == untouched
+  })
+}
+
+test "a job doesn't take a number of balls that its member never saw" with scenarios {
+  play(() => {
+    lea = three_bins()
+    set_recipe(lea, Recipe { ..usual.recipe, balls: 9 })
+    expect lea.send(to_bench(1)) fails e and e.message.contains("The leader has changed")
+    expect counts(lea) == [30, 30, 800]
+  })
+}
+
+// ## Through the page
+
+type Timing = before_the_form | in_the_form | after_the_press
+
+test "a save is stopped once, just if what it depends on has changed since its screen opened"
+    with scenarios, test_tabs {
+  set_time_limit(3m)
+  play(() => {
+    (lea, form) = (three_bins(), each(Form.top_up, :recount, :batch, :job))
+    tab = joined("ann").open_tab(if form.is_on_plan() { "/models/1" } else { "/bins/1" })
+    (change, timing) = (each(Change.all), each(Timing.all))
+    if timing is :before_the_form { make_change(lea, lea, change) }
+    wait(3s)
+    fill_in(tab, form, "3")
+    if timing is :in_the_form { make_change(lea, lea, change) }
+    wait(3s)
+    if timing is :after_the_press {
+      tab.set_network(:late_request(2s))
+      tab.click(form.saver)
+      make_change(lea, lea, change)
+    }
+
+    before = counts(lea)
+    if timing is not :after_the_press { tab.click(form.saver) }
+    wait(10s)
+    tab.set_network(:ok)
+
+    if stop_for(change).has(form.stop()) {
+      expect counts(lea) == before and is_stopped(tab)
+      tab.click(form.saver)
+    }
+
+    expect counts(lea) != before and not tab.is_visible(form.saver)
+  })
+}
+
+test "a recount is stopped once if the bin changes while its form is open"
+    with scenarios, test_tabs {
+  play(() => {
+    lea = leader_with_model()
+    tab = joined("ann").open_tab("/bins/{count_in(lea, :outer, 42, 30)}")
+    fill_in(tab, :recount, "28")
+    lea.send(add_to(1, 42, 5, day("2027-03-01")))
+    expect becomes_true(15s, () => tab.has_text(css("dialog"), "The records say 35."))
+    tab.click("Save count")
+    expect counts(lea) == [35] and tab.has_text(css("dialog"), "has changed")
+    tab.type("How many are there", "33")
+    tab.click("Save count")
+    expect counts(lea) == [33]
+  })
+}
+
+test "a recount is stopped if the bin changed while its member was counting, with no form open"
+    with scenarios, test_tabs {
+  play(() => {
+    lea = leader_with_model()
+    tab = joined("ann").open_tab("/bins/{count_in(lea, :outer, 42, 30)}")
+    recount_to(lea, 1, 20)
+    wait(5s)
+    save(tab, :recount, "28")
+    expect counts(lea) == [20] and tab.has_text(css("dialog"), "has changed")
+  })
+}
+
+test "rings aren't added to a bin that has just been given another size" with scenarios, test_tabs {
+  play(() => {
+    lea = leader_with_model()
+    tab = joined("ann").open_tab("/bins/{count_in(lea, :outer, 42, 30)}")
+    fill_in(tab, :top_up, "5")
+    tab.set_network(:late_request(2s))
+    tab.click("Add to the bin")
+    resize(lea, 1, 42.1)
+    wait(5s)
+    expect counts(lea) == [30] and tab.has_text(css("dialog"), "changed this bin's size")
+  })
+}
+
+test "a member isn't stopped by a size that they corrected themselves" with scenarios, test_tabs {
+  play(() => {
+    lea = leader_with_model()
+    tab = lea.open_tab("/bins/{count_in(lea, :outer, 42, 30)}")
+    save(tab, :size, "42.002")
+    save(tab, :top_up, "5")
+    expect counts(lea) == [35]
+  })
+}
+
+test "a member is stopped once if the recipe changes under their form" with scenarios, test_tabs {
+  play(() => {
+    lea = stocked_shelf()
+    tab = joined("ann").open_tab("/models/1")
+    tab.click("Record OR-2, IR-3 and B-4")
+    set_recipe(lea, Recipe { ..usual.recipe, balls: 10 })
+    expect becomes_true(15s, () => tab.has_text(css("dialog"), "and 120 balls"))
+    tab.click("Record batch")
+    expect counts(lea) == untouched
+    tab.click("Record batch")
+    expect counts(lea)[3] == 880
+  })
+}
+
+test "a move doesn't stop a recount, and its line follows the models' names"
+    with scenarios, test_tabs {
+  play(() => {
+    (lea, ann) = (two_models(), joined("ann"))
+    tab = joined("bo").open_tab("/bins/1")
+    fill_in(tab, :recount, "28")
+    ann.send(Server.bins.move_to(1, 2))
+    wait(each(0s, 5s))
+    tab.click("Save count")
+    expect not tab.is_visible("Save count")
+    ann.send(Server.bins.move_to(1, 1))
+    expect ann.send(Server.plans.sheet(1)).bearings == 28
+
+    _ = lea.send(Server.models.change(2, Edit.of(looser, Settings {
+      ..looser,
+      name: "6204 Loose",
+    })))
+
+    wait(5s)
+    expect tab.texts(css("td:first-child small"))
+      == ["From 6204 Loose to 6204", "From 6204 to 6204 Loose"]
+    expect column(tab, 2) == ["ann", "bo", "ann", "lea"]
+      and column(tab, 4) == ["0", "-2", "0", "+30"]
+  })
+}
+
+test "a move doesn't stop a top-up" with scenarios, test_tabs {
+  play(() => {
+    lea = two_models()
+    tab = joined("bo").open_tab("/bins/1")
+    fill_in(tab, :top_up, "5")
+    lea.send(Server.bins.move_to(1, 2))
+    wait(each(0s, 5s))
+    tab.click("Add to the bin")
+    expect story(lea) == ["lea 30", "lea 0 From 6204 to 6204 C3", "bo 5"]
+  })
+}
+
+test "a member's own saves on a screen never stop them" with scenarios, test_tabs {
+  play(() => {
+    (_, bo, tab) = (three_bins(), joined("bo"), joined("ann").open_tab("/bins/1"))
+    end_session()
+    sign_in_again(tab)
+    tab.set_network(:offline)
+    save_in_outage(tab, :top_up, "5")
+    save(tab, :size, "42.002")
+    redate(bo, 1, "2026-01-02")
+    wait(11m)
+    save(tab, :top_up, "1")
+    save(tab, :recount, "34")
+    expect changes(bo) == [30, 5, 0, 0, 1, -2] and counts(bo)[0] == 34
+  })
+}
+
+test "nor does a save of theirs whose reply was lost" with scenarios, test_tabs {
+  play(() => {
+    (lea, tab) = (three_bins(), joined("ann").open_tab("/bins/1"))
+    tab.set_network(:lost_reply(test_server.every_time))
+    save(tab, :size, "42.002")
+    wait(1m)
+    tab.click("Cancel")
+    tab.set_network(:ok)
+    save(tab, :top_up, "5")
+    save(tab, :recount, "34")
+    expect changes(lea) == [30, 0, 5, -1]
+  })
+}
+
+test "a member's save in another tab stops them like anyone else's" with scenarios, test_tabs {
+  play(() => {
+    (lea, ann) = (three_bins(), joined("ann"))
+    (tab, other) = (ann.open_tab("/bins/1"), ann.open_tab("/bins/1"))
+    save(other, :top_up, "5")
+    save(tab, :recount, "30")
+    expect changes(lea) == [30, 5] and is_stopped(tab)
+  })
+}
+
+test "a second change stops the second press" with scenarios, test_tabs {
+  play(() => {
+    (lea, tab) = (three_bins(), joined("ann").open_tab("/bins/1"))
+    is_offline = each(false, true)
+    fill_in(tab, :recount, "27")
+    for held in [29, 28] {
+      if is_offline { tab.set_network(:offline) }
+      _ = lea.send(assemble(1, 2, 3, 1))
+      wait(2s)
+      tab.click("Save count")
+      tab.set_network(:ok)
+      wait(10s)
+      expect counts(lea)[0] == held and is_stopped(tab)
+    }
+
+    tab.click("Save count")
+    expect counts(lea)[0] == 27
+  })
+}
+
+test "a reload, or leaving and coming back, opens a screen afresh" with scenarios, test_tabs {
+  play(() => {
+    (_, bo, tab) = (three_bins(), joined("bo"), joined("ann").open_tab("/bins/1"))
+    _ = bo.send(assemble(1, 2, 3, 10))
+    wait(5s)
+    if each(false, true) {
+      tab.reload()
+    } else {
+      tab.click("Bins of 6204")
+      tab.back()
+    }
+
+    save(tab, :recount, "19")
+    expect changes(bo) == [30, -10, -1]
+  })
+}
+
+// ## After a wait, an outage or a new sign-in
 
 test "a late recount is stopped after a new sign-in" with scenarios, test_tabs {
   play(() => {
@@ -131,88 +445,9 @@ test "a late batch is stopped after a finish has waited out an outage" with scen
   })
 }
 
-test "a member's own saves on a screen never stop them" with scenarios, test_tabs {
-  play(() => {
-    (_, bo, tab) = (three_bins(), joined("bo"), joined("ann").open_tab("/bins/1"))
-    end_session()
-    sign_in_again(tab)
-    tab.set_network(:offline)
-    save_in_outage(tab, :top_up, "5")
-    save(tab, :size, "42.002")
-    redate(bo, 1, "2026-01-02")
-    wait(11m)
-    save(tab, :top_up, "1")
-    save(tab, :recount, "34")
-    expect changes(bo) == [30, 5, 0, 0, 1, -2] and counts(bo)[0] == 34
-  })
-}
-
-test "nor does a save of theirs whose reply was lost" with scenarios, test_tabs {
-  play(() => {
-    (lea, tab) = (three_bins(), joined("ann").open_tab("/bins/1"))
-    tab.set_network(:lost_reply(test_server.every_time))
-    save(tab, :size, "42.002")
-    wait(1m)
-    tab.click("Cancel")
-    tab.set_network(:ok)
-    save(tab, :top_up, "5")
-    save(tab, :recount, "34")
-    expect changes(lea) == [30, 0, 5, -1]
-  })
-}
-
-test "a member's save in another tab stops them like anyone else's" with scenarios, test_tabs {
-  play(() => {
-    (lea, ann) = (three_bins(), joined("ann"))
-    (tab, other) = (ann.open_tab("/bins/1"), ann.open_tab("/bins/1"))
-    save(other, :top_up, "5")
-    save(tab, :recount, "30")
-    expect changes(lea) == [30, 5] and is_stopped(tab)
-  })
-}
-
-test "a second change stops the second press" with scenarios, test_tabs {
-  play(() => {
-    (lea, tab) = (three_bins(), joined("ann").open_tab("/bins/1"))
-    is_offline = each(false, true)
-    fill_in(tab, :recount, "27")
-    for held in [29, 28] {
-      if is_offline { tab.set_network(:offline) }
-      _ = lea.send(assemble(1, 2, 3, 1))
-      wait(2s)
-      tab.click("Save count")
-      tab.set_network(:ok)
-      wait(10s)
-      expect counts(lea)[0] == held and is_stopped(tab)
-    }
-
-    tab.click("Save count")
-    expect counts(lea)[0] == 27
-  })
-}
-
-test "a reload, or leaving and coming back, opens a screen afresh" with scenarios, test_tabs {
-  play(() => {
-    (_, bo, tab) = (three_bins(), joined("bo"), joined("ann").open_tab("/bins/1"))
-    _ = bo.send(assemble(1, 2, 3, 10))
-    wait(5s)
-    if each(false, true) {
-      tab.reload()
-    } else {
-      tab.click("Bins of 6204")
-      tab.back()
-    }
-
-    save(tab, :recount, "19")
-    expect changes(bo) == [30, -10, -1]
-  })
-}
-
 // ## Generated shifts
 // Ann keeps OR-1's screen and the plan open, in two tabs. In each round something is changed
 // elsewhere, and she then saves one form.
-
-type Change = nothing | pieces_added | pieces_used | size | date | range | balls | name
 
 // What the page goes through around that change.
 type Trouble =
@@ -235,37 +470,6 @@ data Round {
 }
 
 type Rounds = List<Round> where it.size <= 4
-
-// A job and a batch share one stop, which is listed as the job's.
-table stop_for(change: Change) -> List<Form> {
-  :size                         => [:top_up, :recount]
-  :pieces_added or :pieces_used => [:recount]
-  :range or :balls              => [:job]
-  _                             => []
-}
-
-// Doing this twice puts a size, a date or a setting back as it was.
-fn make_change(member: TestClient, lea: TestClient, change: Change) {
-  (bin, was) = (lea.send(Server.bins.sheet(1)).bin, lea.send(Server.models.settings(1)))
-  var settings = copy was
-  match change {
-    :nothing => {}
-    :pieces_added => member.send(add_to(1, bin.size, 1, bin.since))
-    :pieces_used => {
-      assembly = Assembly { outer: 1, inner: 2, ball: 3, bearings: 1 }
-      _ = member.send(Server.batches.record(1, as_now_set(member), assembly))
-    }
-    :size => resize(member, 1, if bin.size == 42 { 42.001 } else { 42 })
-    :date => redate(member, 1, if bin.since.day == 5 { "2026-01-06" } else { "2026-01-05" })
-    :range => settings.recipe = Recipe { ..was.recipe, loosest: 45 - was.recipe.loosest }
-    :balls => settings.recipe = Recipe { ..was.recipe, balls: 17 - was.recipe.balls }
-    :name => settings.name = if was.name == "6204" { "6204 ZZ" } else { "6204" }
-  }
-
-  if settings != was {
-    _ = lea.send(Server.models.change(1, Edit.of(was, settings)))
-  }
-}
 
 // Makes the round's change in the midst of its trouble, which may go on through Ann's press.
 fn disturb(tab: BrowserTab, lea: TestClient, round: Round) {
@@ -344,10 +548,9 @@ fn work_a_shift(rounds: [Round]) {
     (bin_tab, plan_tab) = (ann.open_tab("/bins/1"), ann.open_tab("/models/1"))
     var due = List<Form>()
     for round in rounds {
-      is_on_plan = round.form is :batch | :job | :finish
-      tab = if is_on_plan { plan_tab } else { bin_tab }
+      tab = if round.form.is_on_plan() { plan_tab } else { bin_tab }
       if round.form is :finish and not tab.is_visible("Finish job 1") { continue }
-      stop: Form = if round.form is :batch { :job } else { round.form }
+      stop = round.form.stop()
 
       // An offline page stops her for an earlier change, so this one is still news afterwards.
       stays_due =
@@ -359,7 +562,7 @@ fn work_a_shift(rounds: [Round]) {
       if not stays_due { due.retain(form => form != stop) }
 
       // To the bin's screen, her work on the plan is anyone else's.
-      if is_saved and is_on_plan { due.push(:recount) }
+      if is_saved and round.form.is_on_plan() { due.push(:recount) }
     }
   })
 }

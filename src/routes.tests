@@ -1,10 +1,9 @@
-// Tests that cut across the routes. The first runs generated days of work on both the server and a
-// plain ledger, which follows NOTES.md and calls none of the server's code.
+// These run generated days of work on both the server and a plain ledger, which follows NOTES.md
+// and calls none of the server's code.
 import calls { Edit, Seen }
-import test_tabs { css }
 import time
 import extra/data_table { Query }
-import server/scenarios { TestClient, kill, start, wait }
+import server/scenarios { TestClient, kill, start }
 import ../share/fit { Bin, Millimeters, Part, PartSize, Recipe }
 import ../share/pieces { Pieces }
 import ./batch_log
@@ -17,9 +16,9 @@ import ./models { Settings }
 import ./overview { ModelCard }
 import ./planner { Dials, Few, each_bearing, one_at_a_time }
 import ./plans
-import ./helpers/shelves { day, leader_with_model, stocked_shelf, usual }
+import ./helpers/shelves { day, leader_with_model, usual }
 import ./helpers/users { joined }
-import ./helpers/work { add_to, assemble, counts, recount_to, redate, resize, set_recipe }
+import ./helpers/work { add_to, recount_to, redate, resize, set_recipe }
 
 // A `pick` chooses among whatever bins, jobs or batches there are by then.
 type Action =
@@ -473,69 +472,4 @@ test "the server agrees with the ledger on bins that keep moving" (errands: Erra
 
 fn move_all(is_second_model: Bool) -> List<Action> {
   [:move(0, is_second_model), :move(1, is_second_model), :move(2, is_second_model)]
-}
-
-// ## Screens that change under a member
-// Members read a screen, work at the bench, and only then open a form.
-
-table Form | path: Str   | opener: Str                 | field: Str           | saver: Str {
-  top_up   | "/bins/1"   | "Add pieces"                | "How many more"      | "Add to the bin"
-  recount  | "/bins/1"   | "Recount"                   | "How many are there" | "Save count"
-  batch    | "/models/1" | "Record OR-1, IR-3 and B-4" | "Bearings assembled" | "Record batch"
-  job      | "/models/1" | "Take OR-1, IR-3 and B-4"   | "Bearings to take"   | "Take to the bench"
-}
-
-type Interruption = pieces_added | pieces_used | new_size | new_date | new_range | more_balls
-type Timing = before_the_form | in_the_form | after_the_press
-
-table depends_on(form: Form, change: Interruption) -> Bool {
-  :top_up        | :new_size                 => true
-  :recount       | :pieces_added or :pieces_used or :new_size => true
-  :batch or :job | :new_range or :more_balls => true
-  _              | _                         => false
-}
-
-fn interrupt(lea: TestClient, change: Interruption) {
-  match change {
-    :pieces_added => lea.send(add_to(1, 42, 5, day("2027-03-01")))
-    :pieces_used => _ = lea.send(assemble(1, 3, 4, 2))
-    :new_size => resize(lea, 1, 42.001)
-    :new_date => redate(lea, 1, "2027-02-09")
-    :new_range => set_recipe(lea, Recipe { ..usual.recipe, loosest: 25 })
-    :more_balls => set_recipe(lea, Recipe { ..usual.recipe, balls: 9 })
-  }
-}
-
-test "a save is stopped once, just if what it depends on has changed since its screen opened"
-    with scenarios, test_tabs {
-  set_time_limit(3m)
-  play(() => {
-    lea = stocked_shelf()
-    form = each(Form.all)
-    tab = joined("ann").open_tab(form.path)
-    (change, timing) = (each(Interruption.all), each(Timing.all))
-    if timing is :before_the_form { interrupt(lea, change) }
-    wait(3s)
-    tab.click(form.opener)
-    tab.type(form.field, "3")
-    if timing is :in_the_form { interrupt(lea, change) }
-    wait(3s)
-    if timing is :after_the_press {
-      tab.set_network(:late_request(2s))
-      tab.click(form.saver)
-      interrupt(lea, change)
-    }
-
-    before = counts(lea)
-    if timing is not :after_the_press { tab.click(form.saver) }
-    wait(10s)
-    tab.set_network(:ok)
-
-    if depends_on(form, change) {
-      expect counts(lea) == before and tab.has_text(css("dialog"), "changed")
-      tab.click(form.saver)
-    }
-
-    expect counts(lea) != before and not tab.is_visible(form.saver)
-  })
 }

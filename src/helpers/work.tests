@@ -117,3 +117,9 @@ pub fn planned(member: TestClient, model_id: Int = 1) -> List<Text> {
     "{line.bearings} from {outer.label()} {inner.label()} {ball.label()} at {line.bins.looseness()}"
   })
 }
+
+// OR-1's history, oldest first.
+pub fn story(member: TestClient) -> List<Text> {
+  lines = member.send(Server.bins.sheet(1)).history.reversed()
+  lines.map(line => Text("{line.who} {line.change} {line.remark}".trim()))
+}
