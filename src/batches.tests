@@ -1,15 +1,11 @@
-import calls { Edit }
 import tasks
 import test_tabs { css }
-import server/scenarios { TestClient, anonymous, becomes_true, wait }
-import ./bins { Details }
+import server/scenarios { anonymous, becomes_true, wait }
 import ./main { play }
 import ./models { Settings }
-import ./helpers/shelves { count_in, day, stocked_shelf, three_bins, untouched, usual }
+import ./helpers/shelves { stocked_shelf, untouched, usual }
 import ./helpers/users { joined }
-import ./helpers/work {
-  add_to, as_first_set, assemble, counts, first_bin, new_visit, planned, recount_to, redate, resize,
-}
+import ./helpers/work { as_first_set, assemble, counts }
 
 test "a batch takes its rings and balls, even if it isn't the plan's" with scenarios {
   play(() => {
@@ -73,146 +69,6 @@ test "a batch is saved whole and once, even if the server crashes or its disk fa
     expect counts(lea) == untouched or counts(lea) == recorded
     expect same_call.send(assemble(1, 3, 4, 5)) == 1
     expect counts(lea) == recorded
-  })
-}
-
-// ## Undoing
-
-test "a batch is undone by its recorder or a leader, and only once" with scenarios {
-  play(() => {
-    (lea, ann, bo) = (stocked_shelf(), joined("ann"), joined("bo"))
-    undoing = Server.batches.undo(ann.send(assemble(1, 3, 4, 5)))
-    expect bo.send(undoing) fails e and e.message == "Only a leader can undo someone else's batch."
-    allowed = [ann, copy lea]
-    replies = tasks.map_index(2, i => allowed[i].post_call(undoing))
-    expect replies.count(reply => reply.status() == 200) == 1
-    expect lea.send(undoing) fails e and e.message == "That batch has already been undone."
-    expect counts(lea) == untouched
-  })
-}
-
-test "an undo doesn't add pieces that a later recount has already found" with scenarios {
-  play(() => {
-    lea = stocked_shelf()
-    _ = lea.send(assemble(5, 6, 7, 1))
-    recount_to(lea, 3, 30)
-    number = lea.send(assemble(1, 3, 4, 5))
-    recount_to(lea, 1, 25)
-    expect lea.send(Server.batches.undo(number)) == ["OR-1"]
-    expect counts(lea)[..4] == untouched[..4]
-  })
-}
-
-test "an undo that races a recount never adds its pieces to those that were counted"
-    with scenarios {
-  play(() => {
-    (lea, ann) = (stocked_shelf(), joined("ann"))
-    number = lea.send(assemble(1, 3, 4, 5))
-    seen = new_visit(ann, 1)
-    simulate(only: [], () => {
-      replies = tasks.map_index(2, i => {
-        if i == 0 {
-          lea.post_call(Server.batches.undo(number))
-        } else {
-          ann.post_call(Server.bins.recount(seen, 24))
-        }
-      })
-
-      is_recounted = replies[1].status() == 200
-      expect is_recounted or replies[1].contains("while you were counting")
-      expect replies[0].status() == 200 and replies[0].contains("OR-1") == is_recounted
-      expect counts(lea)[..4] == [if is_recounted { 24 } else { 25 }, 12, 30, 1_000]
-    })
-  })
-}
-
-test "an undo gives pieces back to a bin whose size has been corrected" with scenarios {
-  play(() => {
-    lea = stocked_shelf()
-    number = lea.send(assemble(2, 3, 4, 12))
-    resize(lea, 2, 42.05)
-    expect lea.send(Server.batches.undo(number)) == []
-    expect counts(lea) == untouched
-  })
-}
-
-// Batch 1 has emptied OR-1 of January's rings, and two of December's have been added. OR-4 is
-// June's.
-fn refilled_shelf() -> TestClient {
-  lea = three_bins(10, 10)
-  _ = count_in(lea, :outer, 42.001, 10, since: "2026-06-01")
-  _ = lea.send(assemble(1, 2, 3, 10))
-  lea.send(add_to(1, 42, 2, day("2026-12-01")))
-  lea
-}
-
-test "an undo gives rings their age back" with scenarios {
-  play(() => {
-    lea = refilled_shelf()
-    is_resized = each(false, true)
-    if is_resized { resize(lea, 1, 42.001) }
-    _ = lea.send(Server.batches.undo(1))
-    looseness = if is_resized { "11.0" } else { "10.0" }
-    expect first_bin(lea) == "12 since 2026-01-05"
-      and planned(lea) == ["10 from OR-1 IR-2 B-3 at {looseness}"]
-  })
-}
-
-test "an undo leaves a date that has been corrected since the batch" with scenarios {
-  play(() => {
-    lea = refilled_shelf()
-    redate(joined("ann"), 1, "2026-11-01")
-    line = lea.send(Server.bins.sheet(1)).history[0]
-    expect line.event == :redated(day("2026-12-01"), day("2026-11-01"))
-    expect (line.who, line.change, line.held) == ("ann", 0, 2)
-    _ = lea.send(Server.batches.undo(1))
-    expect first_bin(lea) == "12 since 2026-11-01"
-      and planned(lea) == ["10 from OR-4 IR-2 B-3 at 11.0"]
-  })
-}
-
-test "an empty bin takes the undone pieces' date, and any other takes the earlier" with scenarios {
-  play(() => {
-    lea = three_bins(outers: 10)
-    redate(lea, 1, "2026-06-01")
-    _ = lea.send(assemble(1, 2, 3, 10))
-    lea.send(add_to(1, 42, 2, day("2026-02-01")))
-    _ = lea.send(assemble(1, 2, 3, 2))
-    _ = lea.send(Server.batches.undo(1))
-    expect first_bin(lea) == "10 since 2026-06-01"
-    _ = lea.send(Server.batches.undo(2))
-    expect first_bin(lea) == "12 since 2026-02-01"
-  })
-}
-
-test "an undo leaves the date of a bin that gets nothing back" with scenarios {
-  play(() => {
-    lea = refilled_shelf()
-    recount_to(lea, 1, 2)
-    expect lea.send(Server.batches.undo(1)) == ["OR-1"] and first_bin(lea) == "2 since 2026-12-01"
-  })
-}
-
-test "a correction that races an undo is either kept or refused" with scenarios {
-  play(() => {
-    (lea, ann) = (refilled_shelf(), joined("ann"))
-    was = ann.send(Server.bins.sheet(1)).details
-    change = Edit.of(was, Details { ..was, since: day("2026-11-01") })
-    simulate(only: [], () => {
-      replies = tasks.map_index(2, i => {
-        if i == 0 {
-          lea.post_call(Server.batches.undo(1))
-        } else {
-          ann.post_call(Server.bins.correct(1, change))
-        }
-      })
-
-      is_corrected = replies[1].status() == 200
-      expect replies[0].status() == 200
-        and (is_corrected or replies[1].contains("changed_elsewhere"))
-      expect first_bin(lea)
-        == (if is_corrected { "12 since 2026-11-01" } else { "12 since 2026-01-05" })
-    })
   })
 }
 

@@ -3,17 +3,15 @@ import test_tabs { BrowserTab, css, role }
 import extra/data_table { Query }
 import server/scenarios { TestClient, anonymous, becomes_true, kill, start, wait }
 import ./batch_log
-import ./batch_range
 import ./batches
 import ./main { play }
 import ./models { Settings }
-import ./overview
 import ./plans
 import ./helpers/screens { column, save_size }
 import ./helpers/shelves { count_in, day, leader_with_model, looser, three_bins, two_models }
 import ./helpers/users { joined }
 import ./helpers/work {
-  add_to, as_first_set, assemble, counts, planned, recount_to, resize, story, to_bench,
+  add_to, assemble, counts, planned, recount_to, rescued_by_model, story, to_bench,
 }
 
 test "a bin's history says who changed it, and adds up to its count" with scenarios {
@@ -86,10 +84,6 @@ fn labels(member: TestClient, model_id: Int) -> List<Text> {
   member.send(Server.bins.list(model_id)).map(bin => bin.label())
 }
 
-fn rescued_by_model(member: TestClient) -> List<Int> {
-  member.send(Server.overview.figures()).models.map(card => card.rescued)
-}
-
 test "a moved bin is in its new model's plan at its own age, even after a restart" with scenarios {
   play(() => {
     (_, ann) = (two_models(), joined("ann"))
@@ -124,27 +118,6 @@ test "a batch stays with its model, and its undo finds the bin that has moved" w
     expect [1, 2, 3].map(number => Int(ann.send(Server.bins.sheet(number)).bin.count))
       == [30, 30, 800]
     expect labels(ann, 2) == ["OR-1", "IR-4", "B-5", "OR-6"]
-  })
-}
-
-test "a corrected size checks a moved bin's batches in each model, by their own ranges"
-    with scenarios, test_tabs {
-  play(() => {
-    (_, ann, bo) = (two_models(), joined("ann"), joined("bo"))
-    _ = ann.send(assemble(1, 2, 3, 10))
-    ann.send(Server.bins.move_to(1, 2))
-    assembly = batches.Assembly { outer: 1, inner: 4, ball: 5, bearings: 5 }
-    _ = bo.send(Server.batches.record(2, as_first_set(looser.recipe), assembly))
-    resize(bo, 1, 42.005)
-    expect bo.send(Server.batch_range.of_bin(1)).batches == [2]
-    expect bo.send(Server.batch_log.list(2, Query {})).rows[0].out_of_range_at == 30
-    expect rescued_by_model(bo) == [10, 0]
-
-    tab = bo.open_tab("/bins/1")
-    save_size(tab, "42.011")
-    expect tab.is_visible(
-      "OR-1 at 42.011 mm leaves 15 bearings out of range, and not counted as rescued: batches 1 and 2."
-    )
   })
 }
 

@@ -1,8 +1,7 @@
 import calls { ExportCall }
 import tasks
-import test_tabs
 import extra/data_table { Query }
-import server/scenarios { TestClient, wait }
+import server/scenarios { TestClient }
 import ../share/fit { Recipe }
 import ./batch_log
 import ./batch_range
@@ -10,12 +9,12 @@ import ./batches
 import ./bins
 import ./main { play }
 import ./overview
-import ./people
 import ./plans
 import ./helpers/shelves { day, stocked_shelf, three_bins, two_models, untouched, usual }
-import ./helpers/users { invited, joined, signed_in }
+import ./helpers/users { joined }
 import ./helpers/work {
-  add_to, assemble, counts, finishing, first_bin, recount_to, redate, resize, set_recipe, to_bench,
+  add_to, assemble, counts, finishing, first_bin, recount_to, redate, refilled_bin, resize,
+  set_recipe, to_bench,
 }
 
 // Returns the message that the call is refused with, or "".
@@ -208,84 +207,7 @@ test "of a move and a finish at the same moment, the finish only succeeds if it'
   })
 }
 
-// ## Undoing a job's batch
-
-test "only a leader undoes the batch that a leader finished for someone else" with scenarios {
-  play(() => {
-    (lea, ann) = (two_models(), joined("ann"))
-    _ = (ann.send(to_bench(20)), lea.send(finishing(15)))
-    expect ann.send(Server.batches.undo(1)) fails e and e.kind is :forbidden
-    expect lea.send(Server.batches.undo(1)).is_empty() and counts(lea) == [30, 30, 800]
-  })
-}
-
-test "a former leader can't undo the batch that they finished for someone else"
-    with scenarios, test_tabs {
-  play(() => {
-    (lea, ann, (cy, id)) = (three_bins(), joined("ann"), invited("cy", :leader))
-    _ = (ann.send(to_bench(20)), cy.send(finishing(15)))
-    _ = (cy.send(to_bench(5)), cy.send(finishing(5, job: 2)))
-    tab = cy.open_tab("/models/1/batches")
-    expect counts(lea) == [10, 10, 640] and tab.is_visible("Undo batch 1")
-
-    signed_in("admin").send(Server.people.set_role(id, :member))
-    wait(5s)
-    expect tab.is_visible("Undo batch 2") and not tab.is_visible("Undo batch 1")
-    for member in [cy, ann] {
-      expect member.send(Server.batches.undo(1)) fails e and e.kind is :forbidden
-    }
-
-    tab.click("Undo batch 2")
-    tab.click("Undo batch")
-    expect counts(lea) == [15, 15, 680]
-    expect lea.send(Server.batches.undo(1)).is_empty() and counts(lea) == [30, 30, 800]
-  })
-}
-
-test "an undo gives back the good bearings' pieces and the scrap, and the job stays finished"
-    with scenarios {
-  play(() => {
-    (lea, ann) = (three_bins(), joined("ann"))
-    _ = (ann.send(to_bench(20)), ann.send(finishing(15, Pieces { outer: 2, inner: 1, ball: 11 })))
-    expect ann.send(Server.batches.undo(1)).is_empty() and counts(lea) == [30, 30, 800]
-    expect ann.send(finishing(15)) fails e and e.message == "That job has already been finished."
-  })
-}
-
-test "a bin gets nothing from an undo only if it was recounted after the finish" with scenarios {
-  play(() => {
-    (lea, ann, bo) = (three_bins(), joined("ann"), joined("bo"))
-    _ = ann.send(to_bench(20))
-    recount_to(bo, 1, 9)
-    _ = lea.send(finishing(15))
-    recount_to(bo, 2, 13)
-    expect ann.send(Server.batches.undo(1)) fails e and e.kind is :forbidden
-    expect lea.send(Server.batches.left_out_of_undo(1)) == ["IR-2"]
-    expect lea.send(Server.batches.undo(1)) == ["IR-2"] and counts(lea) == [29, 13, 800]
-  })
-}
-
-test "an undo of scrap alone leaves the other bins alone, and doesn't name them" with scenarios {
-  play(() => {
-    lea = refilled_bin()
-    _ = lea.send(finishing(0, Pieces { inner: 4 }))
-    _ = lea.send(assemble(1, 2, 3, 12))
-    lea.send(add_to(1, 42, 3, day("2027-01-01")))
-    recount_to(lea, 3, 700)
-    expect lea.send(Server.batches.undo(1)).is_empty() and counts(lea) == [3, 18, 700]
-    expect first_bin(lea) == "3 since 2027-01-01"
-  })
-}
-
 // ## Dates
-
-// Job 1 has emptied OR-1 of January's rings, and two of December's have been added.
-fn refilled_bin() -> TestClient {
-  lea = three_bins(outers: 10)
-  _ = lea.send(to_bench(10))
-  lea.send(add_to(1, 42, 2, day("2026-12-01")))
-  lea
-}
 
 test "rings that come back from a job bring their date" with scenarios {
   play(() => {

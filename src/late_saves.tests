@@ -5,6 +5,7 @@ import test_server
 import test_tabs { BrowserTab, css }
 import server/scenarios { TestClient, becomes_true, kill, start, wait }
 import ../share/fit { Recipe }
+import ../share/pieces { Pieces }
 import ./batches { Assembly }
 import ./bins
 import ./main { play }
@@ -19,7 +20,6 @@ import ./helpers/work {
   add_to, as_now_set, assemble, counts, finishing, new_visit, recount_to, redate, resize,
   set_recipe, story, to_bench,
 }
-import ../share/pieces { Pieces }
 
 // ## The forms, and the changes that stop them
 

@@ -9,8 +9,9 @@ import ../batches { Assembly, Terms }
 import ../bins { Details, NewBin, Recount, Visit }
 import ../jobs { GoodBearings, Outcome, Work }
 import ../models { Settings }
+import ../overview
 import ../plans
-import ./shelves { day, usual }
+import ./shelves { day, three_bins, usual }
 
 // ## Models and bins
 
@@ -97,6 +98,14 @@ pub fn job_of_second_model(lea: TestClient, bearings: Quantity) -> Int {
   }))
 }
 
+// Job 1 has emptied OR-1 of January's rings, and two of December's have been added.
+pub fn refilled_bin() -> TestClient {
+  lea = three_bins(outers: 10)
+  _ = lea.send(to_bench(10))
+  lea.send(add_to(1, 42, 2, day("2026-12-01")))
+  lea
+}
+
 // ## Reading back
 
 // The counts of model 1's bins, in the order that they were added.
@@ -122,4 +131,8 @@ pub fn planned(member: TestClient, model_id: Int = 1) -> List<Text> {
 pub fn story(member: TestClient) -> List<Text> {
   lines = member.send(Server.bins.sheet(1)).history.reversed()
   lines.map(line => Text("{line.who} {line.change} {line.remark}".trim()))
+}
+
+pub fn rescued_by_model(member: TestClient) -> List<Int> {
+  member.send(Server.overview.figures()).models.map(card => card.rescued)
 }
