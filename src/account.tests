@@ -1,4 +1,4 @@
-import test_tabs { open_tab }
+import test_tabs { css, open_tab }
 import server/scenarios { Reply, anonymous, checkpoint }
 import ./main { play }
 import ./people
@@ -7,6 +7,15 @@ import ./helpers/users { joined, mailed_code, sign_in_by_form, signed_in }
 
 fn post_join(name: Str, code: Text?) -> Reply {
   anonymous().post_call(Server.account.join(name, "{name}@example.com", "a-password", code))
+}
+
+test "a visitor is told to ask for an invitation, and can only sign in" with scenarios, test_tabs {
+  play(() => {
+    tab = open_tab("/")
+    expect tab.is_visible("New here? Ask your circle's leader to invite you.")
+    expect tab.texts(css("label")) == ["Email", "Password"] and tab.count(css("input")) == 2
+    expect tab.texts(css("button, a")) == ["Sign in", "Forgot your password?"]
+  })
 }
 
 test "signing in takes the right password, which its owner can change" with scenarios, test_tabs {

@@ -91,6 +91,15 @@ test "a batch of scrap alone is never marked as out of range" with scenarios, te
 
 // ## The warning after a new size
 
+// Bo records 10, and Ann then opens OR-1's screen.
+fn screen_after_a_batch() -> (TestClient, BrowserTab) {
+  (lea, ann) = (three_bins(), joined("ann"))
+  _ = joined("bo").send(assemble(1, 2, 3, 10))
+  tab = ann.open_tab("/models/1/bins")
+  tab.click("OR-1")
+  (lea, tab)
+}
+
 test "the warning has just this bin's bad batches, each judged by its own range"
     with scenarios, test_tabs {
   play(() => {
@@ -168,13 +177,14 @@ test "whoever saves a size is warned, whatever the network does" with scenarios,
 test "a member is told if their size was saved but its batches couldn't be checked"
     with scenarios, test_tabs {
   play(() => {
-    lea = three_bins()
-    _ = lea.send(assemble(1, 2, 3, 10))
-    tab = lea.open_tab("/bins/1")
+    (_, tab) = screen_after_a_batch()
     tab.set_network(:lost_request(test_server.every_time), only: "/_calls/batch_range/")
     save_size(tab, "42.020")
     wait(2m)
-    expect warnings(tab).size == 1 and warnings(tab)[0].contains("couldn't be checked")
+    expect tab.count(css(".toast")) == 1
+      and warnings(tab) == [
+        "OR-1's size is saved, but its batches couldn't be checked. Look under Batches for any that are out of range.",
+      ]
   })
 }
 
@@ -182,15 +192,6 @@ test "a member is told if their size was saved but its batches couldn't be check
 
 const bad_batch =
   "OR-1 at 42.020 mm leaves 10 bearings out of range, and not counted as rescued: batch 1."
-
-// Bo records 10, and Ann then opens OR-1's screen.
-fn screen_after_a_batch() -> (TestClient, BrowserTab) {
-  (lea, ann) = (three_bins(), joined("ann"))
-  _ = joined("bo").send(assemble(1, 2, 3, 10))
-  tab = ann.open_tab("/models/1/bins")
-  tab.click("OR-1")
-  (lea, tab)
-}
 
 fn resizes(member: TestClient) -> Int {
   member.send(Server.bins.sheet(1)).history.count(line => line.event is :remeasured(_))

@@ -12,10 +12,10 @@ import ./main { play }
 import ./models { Settings }
 import ./overview
 import ./helpers/screens { column }
-import ./helpers/shelves { stocked_shelf, three_bins, two_models, usual }
+import ./helpers/shelves { looser, stocked_shelf, three_bins, two_models, usual }
 import ./helpers/users { joined }
 import ./helpers/work {
-  counts, finishing, job_of_second_model, recount_to, resize, set_recipe, to_bench,
+  counts, finishing, job_of_second_model, recount_to, resize, set_recipe, story, to_bench,
 }
 
 // The text of one column of the list of jobs, counting from 1.
@@ -173,6 +173,27 @@ test "the form explains a finish that's more than the job took" with scenarios, 
   })
 }
 
+test "a finish is refused for one part at a time, and may scrap all that's left"
+    with scenarios, test_tabs {
+  play(() => {
+    (lea, ann) = (three_bins(), joined("ann"))
+    _ = ann.send(to_bench(20))
+    tab = ann.open_tab("/models/1")
+    tab.click("Finish job 1")
+    for (outers, too_many) in [("6", "outer"), ("5", "inner")] {
+      fill_in(tab, "15", [outers, "6", "41"])
+      tab.click("Finish job")
+      expect tab.texts(css(".field-error, .form-error"))
+        == ["The good bearings leave only 5 {too_many} rings."]
+    }
+
+    fill_in(tab, "15", ["5", "5", "40"])
+    tab.click("Finish job")
+    expect tab.is_visible("Job 1 is finished, as batch 1.")
+    expect counts(lea) == [10, 10, 640] and story(lea) == ["lea 30", "ann -20"]
+  })
+}
+
 test "only a job's taker and a leader are offered its form, and the second to finish is told"
     with scenarios, test_tabs {
   play(() => {
@@ -247,6 +268,17 @@ test "a bin's screen and its recount form say how many of its pieces are at the 
     tab.type("How many are there", "9")
     tab.click("Save count")
     expect tab.texts(css(".stats dd"))[..2] == ["9", at_bench]
+  })
+}
+
+test "the forms for a recount and a move both say that one piece is at the bench"
+    with scenarios, test_tabs {
+  play(() => {
+    (lea, ann) = (three_bins(), joined("ann"))
+    _ = (lea.send(Server.models.add(looser)), ann.send(to_bench(1)))
+    tab = ann.open_tab("/bins/1")
+    tab.click(each("Recount", "Move to another model"))
+    expect tab.has_text(css("dialog"), "1 of its pieces is at the bench.")
   })
 }
 

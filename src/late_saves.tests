@@ -182,6 +182,48 @@ test "a save is stopped once, just if what it depends on has changed since its s
   })
 }
 
+test "a job and a direct batch share one stop" with scenarios, test_tabs {
+  play(() => {
+    (lea, tab) = (three_bins(), joined("ann").open_tab("/models/1"))
+    set_recipe(lea, Recipe { ..usual.recipe, balls: 9 })
+    wait(each(0s, 5s))
+    save(tab, :job, "10")
+    expect counts(lea) == [30, 30, 800] and is_stopped(tab)
+    tab.click("Cancel")
+    save(tab, :batch, "10")
+    expect counts(lea) == [20, 20, 710]
+  })
+}
+
+test "a new size stops a top-up and a recount, once each" with scenarios, test_tabs {
+  play(() => {
+    (_, bo, tab) = (three_bins(), joined("bo"), joined("ann").open_tab("/bins/1"))
+    resize(bo, 1, 42.002)
+    for (form, text, held, then_held) in [(Form.top_up, "5", 30, 35), (:recount, "34", 35, 34)] {
+      save(tab, form, text)
+      expect counts(bo)[0] == held and is_stopped(tab)
+      tab.click(form.saver)
+      expect counts(bo)[0] == then_held
+    }
+  })
+}
+
+test "the server's stop says whether to take the work or to record again"
+    with scenarios, test_tabs {
+  play(() => {
+    (lea, tab) = (three_bins(), joined("ann").open_tab("/models/1"))
+    (form, again) = each((Form.job, "take the work again"), (:batch, "record again"))
+    fill_in(tab, form, "10")
+    tab.set_network(:late_request(2s))
+    tab.click(form.saver)
+    set_recipe(lea, Recipe { ..usual.recipe, balls: 9 })
+    wait(10s)
+    expect counts(lea) == [30, 30, 800]
+    expect tab.texts(css("dialog .form-error"))
+      == ["The leader has changed the looseness or the balls per bearing. Check them, and {again}."]
+  })
+}
+
 test "a recount is stopped once if the bin changes while its form is open"
     with scenarios, test_tabs {
   play(() => {

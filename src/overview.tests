@@ -132,6 +132,29 @@ test "each model has its own bench and scrap, and an archived one's count in the
   })
 }
 
+test "all five figures follow batches, jobs, a corrected size and an undo"
+    with scenarios, test_tabs {
+  play(() => {
+    (_, ann, bo) = (three_bins(), joined("ann"), joined("bo"))
+    _ = (ann.send(assemble(1, 2, 3, 4)), ann.send(to_bench(10)))
+    expect ann.send(finishing(6, Pieces { outer: 2, inner: 1 })) == 2
+    _ = ann.send(to_bench(3))
+    tab = ann.open_tab("/")
+    expect tab.texts(css(".stats dd")) == ["15", "1", "3", "10", "3"]
+
+    resize(bo, 1, 42.02)
+    wait(5s)
+    expect tab.texts(css(".stats dd")) == ["0", "31", "3", "0", "3"]
+
+    _ = ann.send(Server.batches.undo(2))
+    resize(bo, 1, 42)
+    wait(5s)
+    expect tab.texts(css(".stats dd")) == ["23", "0", "3", "4", "0"]
+    expect tab.texts(css(".card-notes span"))
+      == ["46 of 46 rings paired", "4 rescued", "3 at the bench", "0 rings scrapped"]
+  })
+}
+
 test "a job's bearings are charted in the week of its finish" with scenarios {
   play(() => {
     _ = three_bins().send(to_bench(20))
