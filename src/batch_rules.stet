@@ -3,8 +3,9 @@
 import time
 import server/saved_state { Tx }
 import ../share/fit { Part }
+import ../share/history { Event }
 import ./bin_rules
-import ./rows { Batch, Draw, Event, SavedBin, Stamp }
+import ./rows { Batch, Draw, SavedBin, Stamp }
 import ./state { State }
 
 // ## Recording

@@ -2,17 +2,15 @@
 import calls { Seen }
 import server/backend { Tx, User }
 import ../share/fit { Bin, Combination, Part, Quantity, Recipe }
+import ../share/late_saves { Terms }
 import ../share/wording
 import ./access
 import ./roles { Role }
-import ./rows { Batch, Draw, Model, SavedBin }
+import ./rows { Batch, Draw, SavedBin }
 import ./state { State }
 import ./stock
 
 pub type Note = rows.Note
-
-// The recipe that a member worked to. Its `revision` tells if it has been changed and changed back.
-pub data Terms { recipe: Recipe, revision: Int }
 
 // The numbers of the three bins, and how many bearings were made from them.
 pub data Assembly { outer: Int, inner: Int, ball: Int, bearings: Quantity, note: Note = "" }
@@ -34,9 +32,10 @@ export mutation record(
     db.batches.row(result) is some(batch) and is_as_asked(batch, model_id, assembly)
   }
 
-  Model { recipe, revision, .. } = access.model(db, model_id)
+  terms = access.model(db, model_id).terms()
+  recipe = terms.recipe
   seen.check_unchanged(
-    Terms { recipe, revision },
+    terms,
     message: "The leader has changed the looseness or the balls per bearing. Check them, and record again.",
   )
   (outer, inner, ball) = draws_for(db, model_id, recipe, assembly)

@@ -2,7 +2,8 @@
 // that a slip in one of them is caught here.
 import time
 import server/saved_state { Tx }
-import ./rows { Event, SavedBin, Stamp }
+import ../share/history { Event }
+import ./rows { SavedBin, Stamp }
 import ./state { State }
 
 // A bin is never removed either.

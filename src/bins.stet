@@ -1,8 +1,10 @@
 // Counting rings and balls into bins, and correcting and moving them.
-import calls { CallError, Edit }
+import calls { Edit }
 import time
 import server/backend { Tx, User }
 import ../share/fit { Bin, Part, PartSize, Quantity }
+import ../share/history { Event, ScreenId }
+import ../share/late_saves { BinSave, Visit }
 import ./access
 import ./account
 import ./bench
@@ -12,18 +14,12 @@ import ./state { State }
 import ./stock
 
 pub type Place = rows.Place
-pub type Event = rows.Event
-pub type ScreenId = rows.ScreenId
 pub type Recount = Int where 0 <= it <= 10_000_000, "Enter a whole number from 0 to 10,000,000."
 
 pub data NewBin { part: Part, size: PartSize, count: Quantity, since: time.Date, place: Place = "" }
 
 // What can be corrected about a bin, apart from its count.
 pub data Details { size: PartSize, since: time.Date, place: Place }
-
-// What a member knows of a bin: its history as far as `last_line`, and whatever they've saved since
-// on this `screen`.
-pub data Visit { number: Int, last_line: Text, screen: ScreenId }
 
 pub data HistoryLine {
   key id: Text,
@@ -155,8 +151,8 @@ export mutation top_up(
 
   number = visit.number
   bin = access.bin(db, number)
-  if bin.size != size or missed_by(db, visit).any(event => event is :remeasured(_)) {
-    fail too_late(
+  if bin.size != size or is_late(db, visit, :top_up) {
+    fail late_saves.stop(
       "Someone has changed this bin's size. Check that yours match, and add them again."
     )
   }
@@ -166,15 +162,13 @@ export mutation top_up(
   stock.move_pieces(edit db, edit tx, number, :counted, count, screen: visit.screen)
 }
 
-// A recount replaces the count, so it's refused if pieces have gone in or out meanwhile, even if it
-// has come back to what it was. A corrected date or a move makes no difference to a count.
 export mutation recount(_: User, edit db: State, edit tx: Tx, visit: Visit, count: Recount) {
   claim if succeeds { count_of(db, visit.number) == count }
 
   number = visit.number
   bin = access.bin(db, number)
-  if missed_by(db, visit).any(event => event is not :redated(_, _) | :moved(_, _)) {
-    fail too_late(
+  if is_late(db, visit, :recount) {
+    fail late_saves.stop(
       "Someone changed this bin while you were counting. Check your count, and save again."
     )
   }
@@ -183,14 +177,11 @@ export mutation recount(_: User, edit db: State, edit tx: Tx, visit: Visit, coun
   stock.move_pieces(edit db, edit tx, number, :recounted, count - bin.count, screen: visit.screen)
 }
 
-// What has happened to the bin that this member doesn't know of.
-fn missed_by(db: State, visit: Visit) -> List<Event> {
+// Whether something that this member doesn't know of stops their save.
+fn is_late(db: State, visit: Visit, save: BinSave) -> Bool {
   later = db.history.all().under(visit.number).after((visit.number, visit.last_line)).values()
-  later.filter(entry => entry.screen != visit.screen).map(entry => entry.event)
+  later.any(entry => visit.is_stopped_by(save, entry.event, entry.screen))
 }
-
-// This has the code that Seen.check_unchanged gives, by which the page knows a stop.
-fn too_late(message: Str) -> CallError { calls.invalid(message).with_code("changed_elsewhere") }
 
 export mutation correct(
   _: User,

@@ -1,9 +1,10 @@
 // What State.rules asks of a change to a job. The mutations don't call these, so that a slip in one
 // of them is caught here.
 import server/saved_state { Tx }
+import ../share/history { Event }
 import ../share/pieces { Pieces }
 import ./batch_rules { date_with, is_from, moved, touches_only }
-import ./rows { Batch, Draw, Event, Job, Stamp }
+import ./rows { Batch, Draw, Job, Stamp }
 import ./state { State }
 
 // ## Taking

@@ -2,13 +2,14 @@
 import calls { Seen }
 import server/backend { Tx, User }
 import ../share/fit { Part, Quantity }
+import ../share/late_saves { Terms }
 import ../share/pieces { Amount, Pieces }
 import ./access
 import ./batch_range
-import ./batches { Assembly, Terms }
+import ./batches { Assembly }
 import ./bench
 import ./roles { Role }
-import ./rows { Batch, Draw, Finish, Job, Model }
+import ./rows { Batch, Draw, Finish, Job }
 import ./state { State }
 import ./stock
 
@@ -24,7 +25,7 @@ fn Work.as_batch(self) -> Assembly {
   Assembly { outer: @outer, inner: @inner, ball: @ball, bearings: @bearings }
 }
 
-// `seen` is the recipe that the member chose the bins by. Returns the job's number.
+// `seen` has the terms that the member chose the bins by. Returns the job's number.
 export mutation take_to_bench(
   _: User,
   edit db: State,
@@ -47,9 +48,10 @@ export mutation take_to_bench(
 
   claim if succeeds { loses_no_piece(old db, db) }
 
-  Model { recipe, revision, .. } = access.model(db, model_id)
+  terms = access.model(db, model_id).terms()
+  recipe = terms.recipe
   seen.check_unchanged(
-    Terms { recipe, revision },
+    terms,
     message: "The leader has changed the looseness or the balls per bearing. Check them, and take the work again.",
   )
   (outer, inner, ball) = batches.draws_for(db, model_id, recipe, work.as_batch())

@@ -5,11 +5,13 @@ import time
 import extra/data_table { Query }
 import server/scenarios { TestClient, kill, start }
 import ../share/fit { Bin, Millimeters, Part, PartSize, Recipe }
+import ../share/history { Event }
+import ../share/late_saves { Terms }
 import ../share/pieces { Pieces }
 import ./batch_log
-import ./batches { Assembly, Terms }
+import ./batches { Assembly }
 import ./bench
-import ./bins { Details, Event, NewBin }
+import ./bins { Details, NewBin }
 import ./jobs { Outcome, Work }
 import ./main { play }
 import ./models { Settings }

@@ -2,6 +2,8 @@
 import time
 import server/store
 import ../share/fit { Bin, Part, PartSize, Quantity, Recipe }
+import ../share/history { Event, ScreenId }
+import ../share/late_saves { Terms }
 import ../share/pieces { Pieces }
 
 // A form shows the message that follows each `where`.
@@ -24,6 +26,8 @@ pub data Model {
   is_archived: Bool = false,
   revision: Int = 0,  // goes up with each change of the recipe
 }
+
+pub fn Model.terms(self) -> Terms { Terms { recipe: @recipe, revision: @revision } }
 
 // Who did something, and when.
 pub data Stamp { user_id: Text, at: Moment }
@@ -49,21 +53,6 @@ pub data BinIndexes { model: store.Index<Int> }
 pub BinIndexes is store.Indexes<Int, SavedBin> {
   fn add_keys(edit self, _number: Int, bin: SavedBin) { @model.add(bin.model_id) }
 }
-
-// What happened to a bin.
-pub type Event =
-  | counted
-  | recounted
-  | remeasured(old_size: PartSize)
-  | used(batch: Int)
-  | undone(batch: Int)
-  | redated(old_since: time.Date, new_since: time.Date)
-  | taken(job: Int)
-  | returned(job: Int)
-  | moved(old_model: Int, new_model: Int)
-
-// A bin's screen draws one of these at random each time that it's opened.
-pub type ScreenId = Int
 
 // One line of a bin's history. `change` is what it added to the count, and may be negative. A
 // top-up, a recount or a new size has the `screen` that saved it.

@@ -2,8 +2,9 @@
 // rule were weakened or removed.
 import time
 import ../share/fit { Part, PartSize, Recipe }
+import ../share/history { Event }
 import ../share/pieces { Pieces }
-import ./rows { Draw, Event, Finish, Stamp }
+import ./rows { Draw, Finish, Stamp }
 
 const model = Model { name: "6204", recipe: Recipe { tightest: 5, loosest: 20, balls: 8 } }
 

@@ -1,8 +1,9 @@
 // The one way to change what a bin holds, which also writes its history.
 import time
 import server/saved_state { Tx }
+import ../share/history { Event, ScreenId }
 import ./access
-import ./rows { Draw, Entry, Event, ScreenId, Stamp }
+import ./rows { Draw, Entry, Stamp }
 import ./state { State }
 
 pub fn stamp(tx: Tx) -> Stamp { Stamp { user_id: tx.user_id, at: tx.now } }

@@ -7,20 +7,22 @@ import time
 import widgets/dialog { Dialog }
 import widgets/toasts
 import ../../share/fit { Bin, PartSize, Quantity }
+import ../../share/history { ScreenId }
+import ../../share/late_saves { Visit }
 import ../../share/wording { mm }
 import ../../src/batch_range
-import ../../src/bins { BinSheet, Details, Recount, ScreenId, Visit }
+import ../../src/bins { BinSheet, Details, Recount }
 import ../../src/models { ListedModel }
 import ./layout { Field }
 import ./parts { Buttons, today }
 import ./stopping { stop_once }
 
-pub view TopUpDialog(bin: Bin, screen: ScreenId, last_line: stop_once<Text>, on.close) {
+pub view TopUpDialog(bin: Bin, screen: ScreenId, stop: stop_once<Text>, on.close) {
   var first_shown = today()
 
   fn save(count: Quantity, since: time.Date) {
-    visit = Visit { number: bin.number, last_line: last_line.check(), screen }
-    await Server.bins.top_up(visit, bin.size, count, since) catch e { fail last_line.noted(e) }
+    visit = Visit { number: bin.number, last_line: stop.check(), screen }
+    await Server.bins.top_up(visit, bin.size, count, since) catch e { fail stop.noted(e) }
     await on.close()
   }
 
@@ -36,10 +38,10 @@ pub view TopUpDialog(bin: Bin, screen: ScreenId, last_line: stop_once<Text>, on.
   </Dialog>
 }
 
-pub view RecountDialog(sheet: BinSheet, screen: ScreenId, last_line: stop_once<Text>, on.close) {
+pub view RecountDialog(sheet: BinSheet, screen: ScreenId, stop: stop_once<Text>, on.close) {
   fn save(count: Recount) {
-    visit = Visit { number: sheet.bin.number, last_line: last_line.check(), screen }
-    await Server.bins.recount(visit, count) catch e { fail last_line.noted(e) }
+    visit = Visit { number: sheet.bin.number, last_line: stop.check(), screen }
+    await Server.bins.recount(visit, count) catch e { fail stop.noted(e) }
     await on.close()
   }
 

@@ -3,13 +3,15 @@ import fields
 import icons { Icon }
 import locale
 import extra/data_table
+import ../../share/history { Event, ScreenId }
+import ../../share/late_saves { Visit }
 import ../../share/wording { mm }
-import ../../src/bins { Event, HistoryLine, ScreenId }
+import ../../src/bins { HistoryLine }
 import ../../src/models
 import ./bin_dialogs { CorrectDialog, MoveDialog, RecountDialog, TopUpDialog }
 import ./layout { Shell }
 import ./parts { Stat }
-import ./stopping
+import ./stopping { line_to_know, stop_once }
 
 type Task = top_up | recount | correct | move
 
@@ -23,15 +25,11 @@ view BinScreen(number: Int) at "/bins/{number}" in Shell {
   var screen: ScreenId = 0
   task draw_id { @screen = Random.below(1 << 50) }
 
-  // Each of these follows the newest line from elsewhere that would have the server refuse its
-  // save.
   var opened_at = @sheet.history[0].id
-  live news = @sheet.history.filter(line => line.id > @opened_at and line.screen != @screen)
-  live adding =
-    stopping.stop_once(@news.first_where(line => line.event is :remeasured(_))?.id else @opened_at)
-  live recounting = stopping.stop_once(
-    @news.first_where(line => line.event is not :redated(_, _) | :moved(_, _))?.id else @opened_at
-  )
+  live opened = Visit { number, last_line: @opened_at, screen: @screen }
+  live later = @sheet.history.filter(line => line.id > @opened_at)
+  live top_up_stop = stop_once(line_to_know(@opened, @later, :top_up))
+  live recount_stop = stop_once(line_to_know(@opened, @later, :recount))
 
   <title>"Bin {@bin.label()}"</title>
   <a class="back" href="/models/{@sheet.model_id}/bins">
@@ -63,13 +61,13 @@ view BinScreen(number: Int) at "/bins/{number}" in Shell {
     some(:top_up) => <TopUpDialog
       bin={@bin}
       screen={@screen}
-      last_line={@adding}
+      stop={@top_up_stop}
       on.close={@open = none}
     />
     some(:recount) => <RecountDialog
       sheet={@sheet}
       screen={@screen}
-      last_line={@recounting}
+      stop={@recount_stop}
       on.close={@open = none}
     />
     some(:correct) => <CorrectDialog sheet={@sheet} screen={@screen} on.close={@open = none}/>

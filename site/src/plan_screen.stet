@@ -3,7 +3,6 @@ import fields
 import icons { Icon }
 import extra/data_table
 import ../../share/fit { Combination, Recipe }
-import ../../src/batches { Terms }
 import ../../src/bench
 import ../../src/plans { Line, PlanSheet }
 import ./gauge { Gauge }
@@ -12,14 +11,14 @@ import ./model_frame { ModelFrame }
 import ./pairing_map { PairingMap }
 import ./parts { BinSummary, Stat }
 import ./record_dialog { Purpose, RecordDialog }
-import ./stopping
+import ./stopping { stop_once, terms_of }
 import ./unpaired_list { BallAdvice, UnpairedList }
 
 view PlanScreen(id: Int) at "/models/{id}" in ModelFrame {
   live plan = await Server.plans.sheet(id)
   live jobs = await Server.bench.list(id)
   var chosen: (Purpose, Line)? = none
-  live terms = stopping.stop_once(Terms { recipe: @plan.recipe, revision: @plan.revision })
+  live stop = stop_once(terms_of(@plan))
 
   <JobList jobs={@jobs}/>
   if @plan.stock.is_empty() {
@@ -71,7 +70,7 @@ view PlanScreen(id: Int) at "/models/{id}" in ModelFrame {
       purpose={purpose}
       model_id={id}
       plan={@plan}
-      terms={@terms}
+      stop={@stop}
       start={line}
       on.close={@chosen = none}
     />

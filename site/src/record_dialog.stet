@@ -4,8 +4,9 @@ import calls { Seen }
 import widgets/dialog { Dialog }
 import widgets/toasts
 import ../../share/fit { Bin, Combination, Quantity, Recipe }
+import ../../share/late_saves { Terms }
 import ../../share/wording { mm }
-import ../../src/batches { Assembly, Terms }
+import ../../src/batches { Assembly }
 import ../../src/bins
 import ../../src/jobs { Work }
 import ../../src/plans { Line, PlanSheet }
@@ -24,7 +25,7 @@ pub view RecordDialog(
   purpose: Purpose,
   model_id: Int,
   plan: PlanSheet,
-  terms: stop_once<Terms>,
+  stop: stop_once<Terms>,
   start: Line,
   on.close,
 ) {
@@ -37,15 +38,15 @@ pub view RecordDialog(
   }
 
   // allow(unchecked-edit): `check` stops the save if a refresh has changed the terms.
-  fn seen() -> Seen<Terms> { Seen.of(terms.check()) }
+  fn seen() -> Seen<Terms> { Seen.of(stop.check()) }
 
   fn take_to_bench(work: Work) {
-    number = await Server.jobs.take_to_bench(model_id, seen(), work) catch e { fail terms.noted(e) }
+    number = await Server.jobs.take_to_bench(model_id, seen(), work) catch e { fail stop.noted(e) }
     toasts.show("Job {number} is at the bench.", kind: :success)
   }
 
   fn record(assembly: Assembly) {
-    number = await Server.batches.record(model_id, seen(), assembly) catch e { fail terms.noted(e) }
+    number = await Server.batches.record(model_id, seen(), assembly) catch e { fail stop.noted(e) }
     toasts.show("Batch {number} is recorded.", kind: :success)
   }
 

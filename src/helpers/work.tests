@@ -4,9 +4,10 @@ import calls { Edit, ExportCall, Seen }
 import time
 import server/scenarios { TestClient }
 import ../../share/fit { Combination, Part, PartSize, Quantity, Recipe }
+import ../../share/late_saves { Terms, Visit }
 import ../../share/pieces { Pieces }
-import ../batches { Assembly, Terms }
-import ../bins { Details, NewBin, Recount, Visit }
+import ../batches { Assembly }
+import ../bins { Details, NewBin, Recount }
 import ../jobs { GoodBearings, Outcome, Work }
 import ../models { Settings }
 import ../overview
