@@ -1,11 +1,10 @@
 import test_tabs { css }
 import server/scenarios { TestClient, wait }
-import ./batches { Assembly }
 import ./main { play }
 import ./helpers/screens { column }
-import ./helpers/shelves { count_in, leader_with_model, stocked_shelf, three_bins, usual }
+import ./helpers/shelves { count_in, leader_with_model, stocked_shelf, three_bins }
 import ./helpers/users { joined }
-import ./helpers/work { as_first_set, assemble, finishing, resize, to_bench }
+import ./helpers/work { assemble, finishing, resize, to_bench }
 
 test "the batches are listed newest first, and can be searched" with scenarios, test_tabs {
   play(() => {
@@ -13,8 +12,7 @@ test "the batches are listed newest first, and can be searched" with scenarios, 
     tab = lea.open_tab("/models/1/batches")
     expect tab.is_visible("No batch has been recorded yet.")
     _ = lea.send(assemble(2, 3, 4, 12))
-    noted = Assembly { outer: 5, inner: 6, ball: 7, bearings: 3, note: "Lot 88" }
-    _ = ann.send(Server.batches.record(1, as_first_set(usual.recipe), noted))
+    _ = ann.send(assemble(5, 6, 7, 3, note: "Lot 88"))
     tab.reload()
     expect tab.texts(css("tbody strong")) == ["Batch 2", "Batch 1"]
     expect tab.texts(css("tbody .tag")) == ["OR-5", "IR-6", "B-7", "OR-2", "IR-3", "B-4"]
@@ -41,8 +39,7 @@ test "a search for OR-1 doesn't find OR-12's batches, unless a note has it" with
     expect found_by(lea, "OR-12") == [2]
 
     // Part of a label, and any part of a name or a note, still matches.
-    noted = Assembly { outer: 4, inner: 2, ball: 3, bearings: 1, note: "Was in OR-11" }
-    _ = lea.send(Server.batches.record(1, as_first_set(usual.recipe), noted))
+    _ = lea.send(assemble(4, 2, 3, 1, note: "Was in OR-11"))
     _ = joined("bob-30").send(assemble(5, 2, 3, 1))
     expect found_by(lea, "OR-1") == [3, 1] and found_by(lea, "was OR-1") == [3]
     expect found_by(lea, "B-30") == [4] and found_by(lea, "r-1") == [3, 2, 1]

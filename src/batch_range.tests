@@ -7,7 +7,7 @@ import ../share/fit { Recipe }
 import ../share/pieces { Pieces }
 import ../share/wording
 import ./batch_log
-import ./batches { Assembly }
+import ./batches
 import ./bins
 import ./main { play }
 import ./overview
@@ -116,12 +116,7 @@ test "the warning has just this bin's bad batches, each judged by its own range"
     resize(lea, 5, 43)
     wide = Recipe { ..usual.recipe, loosest: 40 }
     set_recipe(lea, wide)
-    _ = lea.send(Server.batches.record(1, as_now_set(lea), Assembly {
-      outer: 2,
-      inner: 3,
-      ball: 4,
-      bearings: 1,
-    }))
+    _ = lea.send(assemble(2, 3, 4, 1, seen: as_now_set(lea)))
 
     // OR-1's batch goes to 10.1 µm, and OR-2's to 20.1.
     tab = lea.open_tab("/bins/3")
@@ -146,8 +141,7 @@ test "a corrected size checks a moved bin's batches in each model, by their own 
     (_, ann, bo) = (two_models(), joined("ann"), joined("bo"))
     _ = ann.send(assemble(1, 2, 3, 10))
     ann.send(Server.bins.move_to(1, 2))
-    assembly = Assembly { outer: 1, inner: 4, ball: 5, bearings: 5 }
-    _ = bo.send(Server.batches.record(2, as_first_set(looser.recipe), assembly))
+    _ = bo.send(assemble(1, 4, 5, 5, model_id: 2, seen: as_first_set(looser.recipe)))
     resize(bo, 1, 42.005)
     expect bo.send(Server.batch_range.of_bin(1)).batches == [2]
     expect bo.send(Server.batch_log.list(2, Query {})).rows[0].out_of_range_at == 30

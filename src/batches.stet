@@ -1,10 +1,11 @@
 // Recording the batches that members assemble, and undoing one that was recorded by mistake.
 import calls { Seen }
+import format { Flat }
 import server/backend { Tx, User }
-import ../share/fit { Bin, Combination, Part, Quantity, Recipe }
+import ../share/fit
 import ../share/late_saves { Terms }
-import ../share/wording
 import ./access
+import ./draws { Drawn, Work }
 import ./roles { Role }
 import ./rows { Batch, Draw, SavedBin }
 import ./state { State }
@@ -12,11 +13,10 @@ import ./stock
 
 pub type Note = rows.Note
 
-// The numbers of the three bins, and how many bearings were made from them.
-pub data Assembly { outer: Int, inner: Int, ball: Int, bearings: Quantity, note: Note = "" }
+// Work that's recorded directly has a note, which is sent beside the work's own fields.
+pub data Assembly { work: Flat<Work>, note: Note = "" }
 
-// Any combination that's in range is accepted, since the plan may have moved on while the member
-// was at the bench. Returns the batch's number.
+// Returns the batch's number.
 export mutation record(
   _: User,
   edit db: State,
@@ -27,109 +27,33 @@ export mutation record(
 ) -> Int {
   // The rules would hold if every batch were refused, or if some other batch were saved.
   claim succeeds
-    == (are_current(old db, model_id, seen.value) and can_be_made(old db, model_id, assembly))
+    == (draws.are_current(old db, model_id, seen.value)
+      and draws.can_be_made(old db, model_id, assembly.work.value))
   claim if succeeds {
-    db.batches.row(result) is some(batch) and is_as_asked(batch, model_id, assembly)
+    db.batches.row(result) is some(batch) and is_as_asked(batch, model_id, assembly.work.value)
   }
 
-  terms = access.model(db, model_id).terms()
-  recipe = terms.recipe
-  seen.check_unchanged(
-    terms,
-    message: "The leader has changed the looseness or the balls per bearing. Check them, and record again.",
-  )
-  (outer, inner, ball) = draws_for(db, model_id, recipe, assembly)
-
-  number = db.batches.size() + 1
-  batch = Batch {
+  (work, number) = (assembly.work.value, db.batches.size() + 1)
+  Drawn { recipe, outer, inner, ball } =
+    draws.take_pieces(edit db, edit tx, model_id, seen, work, :used(number), "record again")
+  db.batches.insert(number, Batch {
     model_id,
     outer,
     inner,
     ball,
     recipe,
-    bearings: assembly.bearings,
+    bearings: work.bearings,
     note: assembly.note,
     recorded: stock.stamp(tx),
-  }
+  })
 
-  stock.move_pieces(edit db, edit tx, batch.outer.bin, :used(number), -batch.bearings)
-  stock.move_pieces(edit db, edit tx, batch.inner.bin, :used(number), -batch.bearings)
-  stock.move_pieces(edit db, edit tx, batch.ball.bin, :used(number), -batch.balls())
-  db.batches.insert(number, batch)
   number
 }
 
-pub spec fn are_current(db: State, model_id: Int, terms: Terms) -> Bool {
-  db.models.row(model_id) is some(model)
-    and model.recipe == terms.recipe
-    and model.revision == terms.revision
-}
-
-// Whether the model's saved bins fit, and hold enough.
-pub spec fn can_be_made(db: State, model_id: Int, assembly: Assembly) -> Bool {
-  db.models.row(model_id) is some(model)
-    and db.bins.row(assembly.outer) is some(outer)
-    and db.bins.row(assembly.inner) is some(inner)
-    and db.bins.row(assembly.ball) is some(ball)
-    and (outer.model_id, inner.model_id, ball.model_id) == (model_id, model_id, model_id)
-    and outer.part is :outer
-    and inner.part is :inner
-    and ball.part is :ball
-    and fit.is_in_range(model.recipe, outer.size, inner.size, ball.size)
-    and assembly.bearings <= outer.count
-    and assembly.bearings <= inner.count
-    and assembly.bearings * model.recipe.balls <= ball.count
-}
-
-spec fn is_as_asked(batch: Batch, model_id: Int, assembly: Assembly) -> Bool {
+spec fn is_as_asked(batch: Batch, model_id: Int, work: Work) -> Bool {
   batch.model_id == model_id
-    and (batch.outer.bin, batch.inner.bin, batch.ball.bin)
-      == (assembly.outer, assembly.inner, assembly.ball)
-    and batch.bearings == assembly.bearings
-}
-
-// Returns the outer, inner and ball bins as they are now, if the bearings can be made from them.
-pub fn draws_for(
-  db: State,
-  model_id: Int,
-  recipe: Recipe,
-  assembly: Assembly,
-) -> (Draw, Draw, Draw) {
-  bins = Combination {
-    outer: access.bin_to_draw_on(db, model_id, :outer, assembly.outer),
-    inner: access.bin_to_draw_on(db, model_id, :inner, assembly.inner),
-    ball: access.bin_to_draw_on(db, model_id, :ball, assembly.ball),
-  }
-
-  check_can_make(recipe, bins, assembly.bearings)
-  (draw_on(bins.outer), draw_on(bins.inner), draw_on(bins.ball))
-}
-
-fn draw_on(bin: Bin) -> Draw { Draw { bin: bin.number, size: bin.size, since: bin.since } }
-
-fn check_can_make(recipe: Recipe, bins: Combination, bearings: Quantity) {
-  claim succeeds
-    == (fit.is_in_range(recipe, bins.outer.size, bins.inner.size, bins.ball.size)
-      and bearings <= bins.outer.count
-      and bearings <= bins.inner.count
-      and bearings * recipe.balls <= bins.ball.count)
-
-  if not recipe.accepts(bins.looseness()) {
-    fail calls.invalid(
-      "Those bins give a looseness of {wording.microns(bins.looseness())} µm, and it has to be {wording.range(recipe)}."
-    )
-  }
-
-  check_holds(bins.outer, bearings)
-  check_holds(bins.inner, bearings)
-  check_holds(bins.ball, bearings * recipe.balls)
-}
-
-fn check_holds(bin: Bin, needed: Int) {
-  if bin.count >= needed { return }
-  fail calls.invalid(
-    "This needs {needed.with_noun(bin.part.noun, bin.part.plural)}, but {bin.label()} now holds {bin.count.with_commas()}. Nothing was taken."
-  )
+    and (batch.outer.bin, batch.inner.bin, batch.ball.bin) == (work.outer, work.inner, work.ball)
+    and batch.bearings == work.bearings
 }
 
 // The labels of the bins that would get nothing back, for the question before an undo.

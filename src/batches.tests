@@ -3,9 +3,10 @@ import test_tabs { css }
 import server/scenarios { anonymous, becomes_true, wait }
 import ./main { play }
 import ./models { Settings }
+import ./helpers/screens { column }
 import ./helpers/shelves { stocked_shelf, untouched, usual }
 import ./helpers/users { joined }
-import ./helpers/work { as_first_set, assemble, counts }
+import ./helpers/work { assemble, counts }
 
 test "a batch takes its rings and balls, even if it isn't the plan's" with scenarios {
   play(() => {
@@ -38,8 +39,7 @@ test "a batch is refused if it's out of range, or from the wrong bins" with scen
     expect anonymous().send(assemble(1, 3, 4, 1)) fails e and e.kind is :signed_out
 
     other = lea.send(Server.models.add(Settings { ..usual, name: "6205" }))
-    assembly = Assembly { outer: 1, inner: 3, ball: 4, bearings: 1 }
-    expect lea.send(Server.batches.record(other, as_first_set(usual.recipe), assembly)) fails e
+    expect lea.send(assemble(1, 3, 4, 1, model_id: other)) fails e
       and e.message == "Bin 1 doesn't hold this model's outer rings."
     expect counts(lea) == untouched
   })
@@ -87,6 +87,20 @@ test "a member records part of a line, and the plan shows the rest" with scenari
     expect tab.is_visible("Batch 1 is recorded.")
     expect tab.texts(css("tbody strong")) == ["12", "8", "3"]
     expect counts(lea) == [15, 12, 20, 920, 9, 4, 30, 2]
+  })
+}
+
+test "a batch keeps the note that's typed on its form" with scenarios, test_tabs {
+  play(() => {
+    tab = stocked_shelf().open_tab("/models/1")
+    tab.click("Record OR-1, IR-3 and B-4")
+    tab.type("Note (optional)", "x".repeat(201))
+    tab.click("Record batch")
+    expect tab.texts(css(".field-error")) == ["Keep the note to 200 characters."]
+    tab.type("Note (optional)", "Lot 88")
+    tab.click("Record batch")
+    tab.visit("/models/1/batches")
+    expect column(tab, 1) == ["Batch 1 Lot 88"] and column(tab, 5) == ["18"]
   })
 }
 

@@ -1,13 +1,13 @@
 // Taking work to the bench, and recording how it turned out.
 import calls { Seen }
 import server/backend { Tx, User }
-import ../share/fit { Part, Quantity }
+import ../share/fit { Part }
 import ../share/late_saves { Terms }
 import ../share/pieces { Amount, Pieces }
 import ./access
 import ./batch_range
-import ./batches { Assembly }
 import ./bench
+import ./draws { Drawn, Work }
 import ./roles { Role }
 import ./rows { Batch, Draw, Finish, Job }
 import ./state { State }
@@ -18,14 +18,7 @@ pub type Note = rows.Note
 
 // ## Taking
 
-// The numbers of the three bins, and how many bearings are to be made from them.
-pub data Work { outer: Int, inner: Int, ball: Int, bearings: Quantity }
-
-fn Work.as_batch(self) -> Assembly {
-  Assembly { outer: @outer, inner: @inner, ball: @ball, bearings: @bearings }
-}
-
-// `seen` has the terms that the member chose the bins by. Returns the job's number.
+// Returns the job's number.
 export mutation take_to_bench(
   _: User,
   edit db: State,
@@ -36,8 +29,8 @@ export mutation take_to_bench(
 ) -> Int {
   // This is just when batches.record succeeds.
   claim succeeds
-    == (batches.are_current(old db, model_id, seen.value)
-      and batches.can_be_made(old db, model_id, work.as_batch()))
+    == (draws.are_current(old db, model_id, seen.value)
+      and draws.can_be_made(old db, model_id, work))
   claim if succeeds {
     db.jobs.row(result) is some(job)
       and old db.jobs.row(result) is none
@@ -48,16 +41,10 @@ export mutation take_to_bench(
 
   claim if succeeds { loses_no_piece(old db, db) }
 
-  terms = access.model(db, model_id).terms()
-  recipe = terms.recipe
-  seen.check_unchanged(
-    terms,
-    message: "The leader has changed the looseness or the balls per bearing. Check them, and take the work again.",
-  )
-  (outer, inner, ball) = batches.draws_for(db, model_id, recipe, work.as_batch())
-
   number = db.jobs.size() + 1
-  job = Job {
+  Drawn { recipe, outer, inner, ball } =
+    draws.take_pieces(edit db, edit tx, model_id, seen, work, :taken(number), "take the work again")
+  db.jobs.insert(number, Job {
     model_id,
     outer,
     inner,
@@ -65,12 +52,8 @@ export mutation take_to_bench(
     recipe,
     bearings: work.bearings,
     taken: stock.stamp(tx),
-  }
+  })
 
-  stock.move_pieces(edit db, edit tx, job.outer.bin, :taken(number), -job.bearings)
-  stock.move_pieces(edit db, edit tx, job.inner.bin, :taken(number), -job.bearings)
-  stock.move_pieces(edit db, edit tx, job.ball.bin, :taken(number), -job.balls())
-  db.jobs.insert(number, job)
   number
 }
 

@@ -2,7 +2,7 @@ import calls { ExportCall }
 import tasks
 import extra/data_table { Query }
 import server/scenarios { TestClient }
-import ../share/fit { Recipe }
+import ../share/fit { Quantity, Recipe }
 import ./batch_log
 import ./batch_range
 import ./batches

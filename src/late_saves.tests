@@ -6,7 +6,6 @@ import test_tabs { BrowserTab, css }
 import server/scenarios { TestClient, becomes_true, kill, start, wait }
 import ../share/fit { Recipe }
 import ../share/pieces { Pieces }
-import ./batches { Assembly }
 import ./bins
 import ./main { play }
 import ./models { Settings }
@@ -84,10 +83,7 @@ fn make_change(member: TestClient, lea: TestClient, change: Change) {
   match change {
     :nothing => {}
     :pieces_added => member.send(add_to(1, bin.size, 1, bin.since))
-    :pieces_used => {
-      assembly = Assembly { outer: 1, inner: 2, ball: 3, bearings: 1 }
-      _ = member.send(Server.batches.record(1, as_now_set(member), assembly))
-    }
+    :pieces_used => _ = member.send(assemble(1, 2, 3, 1, seen: as_now_set(member)))
     :size => resize(member, 1, if bin.size == 42 { 42.001 } else { 42 })
     :date => redate(member, 1, if bin.since.day == 5 { "2026-01-06" } else { "2026-01-05" })
     :range => settings.recipe = Recipe { ..was.recipe, loosest: 45 - was.recipe.loosest }

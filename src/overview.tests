@@ -5,7 +5,8 @@ import ../share/pieces { Pieces }
 import ./batches
 import ./bench
 import ./bins { NewBin }
-import ./jobs { Work }
+import ./draws { Work }
+import ./jobs
 import ./main { play }
 import ./models { Settings }
 import ./helpers/shelves { day, stocked_shelf, three_bins, usual }

@@ -1,6 +1,7 @@
 // These run generated days of work on both the server and a plain ledger, which follows NOTES.md
 // and calls none of the server's code.
 import calls { Edit, Seen }
+import format { Flat }
 import time
 import extra/data_table { Query }
 import server/scenarios { TestClient, kill, start }
@@ -12,7 +13,8 @@ import ./batch_log
 import ./batches { Assembly }
 import ./bench
 import ./bins { Details, NewBin }
-import ./jobs { Outcome, Work }
+import ./draws { Work }
+import ./jobs { Outcome }
 import ./main { play }
 import ./models { Settings }
 import ./overview { ModelCard }
@@ -124,13 +126,12 @@ fn Ledger.draw(
     and recipe.tightest.units <= gap <= recipe.loosest.units
     and owed.all(((bin, pieces)) => pieces <= bin.count)
 
-  assembly = Assembly { outer: outer.number, inner: inner.number, ball: ball.number, bearings }
   work = Work { outer: outer.number, inner: inner.number, ball: ball.number, bearings }
   seen = Seen.of(Terms { recipe, revision: @revisions[model_id - 1] })
   call = if is_job {
     Server.jobs.take_to_bench(model_id, seen, work)
   } else {
-    Server.batches.record(model_id, seen, assembly)
+    Server.batches.record(model_id, seen, Assembly { work: Flat(work) })
   }
 
   if not is_good {

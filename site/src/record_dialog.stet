@@ -1,14 +1,16 @@
 // Where a member takes work to the bench, or records a batch directly. It opens on a line of the
 // plan, but any bins can be chosen.
 import calls { Seen }
+import format { Flat }
 import widgets/dialog { Dialog }
 import widgets/toasts
 import ../../share/fit { Bin, Combination, Quantity, Recipe }
 import ../../share/late_saves { Terms }
 import ../../share/wording { mm }
-import ../../src/batches { Assembly }
+import ../../src/batches { Assembly, Note }
 import ../../src/bins
-import ../../src/jobs { Work }
+import ../../src/draws { Work }
+import ../../src/jobs
 import ../../src/plans { Line, PlanSheet }
 import ./gauge { Gauge }
 import ./layout { Field }
@@ -45,7 +47,8 @@ pub view RecordDialog(
     toasts.show("Job {number} is at the bench.", kind: :success)
   }
 
-  fn record(assembly: Assembly) {
+  fn record(work: Work, note: Note) {
+    assembly = Assembly { work: Flat(work), note }
     number = await Server.batches.record(model_id, seen(), assembly) catch e { fail stop.noted(e) }
     toasts.show("Batch {number} is recorded.", kind: :success)
   }

@@ -1,14 +1,16 @@
 // What members do in a scene, and what they read back, by calling the server as the page would.
 // Those that return an ExportCall leave it to the scene to send.
 import calls { Edit, ExportCall, Seen }
+import format { Flat }
 import time
 import server/scenarios { TestClient }
 import ../../share/fit { Combination, Part, PartSize, Quantity, Recipe }
 import ../../share/late_saves { Terms, Visit }
 import ../../share/pieces { Pieces }
-import ../batches { Assembly }
+import ../batches { Assembly, Note }
 import ../bins { Details, NewBin, Recount }
-import ../jobs { GoodBearings, Outcome, Work }
+import ../draws { Work }
+import ../jobs { GoodBearings, Outcome }
 import ../models { Settings }
 import ../overview
 import ../plans
@@ -60,8 +62,17 @@ pub fn as_now_set(member: TestClient) -> Seen<Terms> {
   Seen.of(Terms { recipe: plan.recipe, revision: plan.revision })
 }
 
-pub fn assemble(outer: Int, inner: Int, ball: Int, bearings: Quantity) -> ExportCall<Int> {
-  Server.batches.record(1, as_first_set(usual.recipe), Assembly { outer, inner, ball, bearings })
+pub fn assemble(
+  outer: Int,
+  inner: Int,
+  ball: Int,
+  bearings: Quantity,
+  note: Note = "",
+  model_id: Int = 1,
+  seen: Seen<Terms> = as_first_set(usual.recipe),
+) -> ExportCall<Int> {
+  work = Work { outer, inner, ball, bearings }
+  Server.batches.record(model_id, seen, Assembly { work: Flat(work), note })
 }
 
 // Takes from the bins of `three_bins`, unless it's given others.
