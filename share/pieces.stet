@@ -22,17 +22,3 @@ pub fn Pieces.is_empty(self) -> Bool { self == Pieces {} }
 pub fn Pieces.plus(self, other: Pieces) -> Pieces {
   Pieces { outer: @outer + other.outer, inner: @inner + other.inner, ball: @ball + other.ball }
 }
-
-// Returns none if that's more of some part than there is.
-pub fn Pieces.without(self, other: Pieces) -> Pieces? {
-  Pieces {
-    outer: try Amount.of(@outer - other.outer),
-    inner: try Amount.of(@inner - other.inner),
-    ball: try Amount.of(@ball - other.ball),
-  }
-}
-
-expect in_bearings(5, 8).without(Pieces { outer: 2, inner: 1, ball: 11 })
-  == Pieces { outer: 3, inner: 4, ball: 29 }
-
-expect in_bearings(5, 8).without(Pieces { ball: 41 }) is none

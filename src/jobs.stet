@@ -1,7 +1,7 @@
 // Taking work to the bench, and recording how it turned out.
 import calls { Seen }
 import server/backend { Tx, User }
-import ../share/fit { Part }
+import ../share/finishing { what_goes_back }
 import ../share/late_saves { Terms }
 import ../share/pieces { Amount, Pieces }
 import ./access
@@ -86,7 +86,7 @@ export mutation finish(
     )
   }
 
-  back = what_goes_back(job, outcome)
+  back = what_goes_back(job.bearings, job.recipe.balls, outcome.good, outcome.scrap)
   batch = record_outcome(edit db, tx, number, job, outcome)
   db.jobs.put(number, Job {
     ..job,
@@ -97,27 +97,6 @@ export mutation finish(
   give_back(edit db, edit tx, number, job.inner, back.inner)
   give_back(edit db, edit tx, number, job.ball, back.ball)
   batch
-}
-
-fn what_goes_back(job: Job, outcome: Outcome) -> Pieces {
-  unmade = Amount.of(job.bearings - outcome.good) else fail calls.invalid(
-    "This job took the pieces for only {job.bearings.with_noun("bearing", "bearings")}.",
-    field: "good",
-  )
-
-  left = pieces.in_bearings(unmade, job.recipe.balls)
-  Pieces {
-    outer: less_scrap(:outer, left.outer, outcome.scrap.outer),
-    inner: less_scrap(:inner, left.inner, outcome.scrap.inner),
-    ball: less_scrap(:ball, left.ball, outcome.scrap.ball),
-  }
-}
-
-fn less_scrap(part: Part, left: Amount, scrapped: Amount) -> Amount {
-  Amount.of(left - scrapped) else fail calls.invalid(
-    "The good bearings leave only {left.with_noun(part.noun, part.plural)}.",
-    field: "scrap.{part.name}",
-  )
 }
 
 // The job already has its pieces, so this takes none.

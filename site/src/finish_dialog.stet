@@ -1,6 +1,7 @@
 // Where a job's taker, or a leader, says how it turned out.
 import widgets/dialog { Dialog }
 import widgets/toasts
+import ../../share/finishing { what_goes_back }
 import ../../share/fit { Part, bin_label }
 import ../../share/pieces { Amount, Pieces }
 import ../../src/bench { OpenJob }
@@ -83,8 +84,7 @@ fn pieces_from(outer: Amount?, inner: Amount?, ball: Amount?) -> Pieces? {
 }
 
 view GoesBack(job: OpenJob, good: GoodBearings, scrap: Pieces) {
-  live taken = pieces.in_bearings(job.bearings, job.balls_each)
-  live back = @taken.without(pieces.in_bearings(good, job.balls_each))?.without(scrap)
+  live back: Pieces? = what_goes_back(job.bearings, job.balls_each, good, scrap) catch _ { none }
 
   if @back is some(back) {
     <strong>"What goes back"</strong>
