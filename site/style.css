@@ -64,7 +64,7 @@ a.tag:hover { text-decoration: underline }
 .unpaired p { grid-column: 1 / -1; font-size: .9em }
 
 .line-buttons { display: grid; gap: .3rem; padding-block: .5rem }
-dialog.record { width: 32rem }
+dialog.work { width: 32rem }
 .verdict { display: flex; flex-wrap: wrap; align-items: center; gap: .25rem 1rem; padding: .75rem 1rem; border-radius: var(--radius); background: var(--muted) }
 
 .field-row.scrap { grid-template-columns: repeat(3, minmax(0, 1fr)); gap: .75rem }

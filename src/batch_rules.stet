@@ -1,11 +1,9 @@
 // What State.rules asks of a change to a batch. The mutations don't call these, so that a slip in
 // one of them is caught here.
-import time
 import server/saved_state { Tx }
-import ../share/fit { Part }
 import ../share/history { Event }
-import ./bin_rules
-import ./rows { Batch, Draw, SavedBin, Stamp }
+import ./draw_rules { count_change, date_with, is_from, touches_only }
+import ./rows { Batch, Draw, Stamp }
 import ./state { State }
 
 // ## Recording
@@ -48,23 +46,10 @@ fn follows_recipe(db: State, batch: Batch) -> Bool {
     and is_from(db, batch.model_id, :ball, batch.ball)
 }
 
-pub fn is_from(db: State, model_id: Int, part: Part, draw: Draw) -> Bool {
-  db.bins.get(draw.bin) is some(bin)
-    and bin.model_id == model_id
-    and bin.part == part
-    and bin.size == draw.size
-    and draw.since == bin.since
-}
-
 fn takes_its_parts(before: State, after: State, batch: Batch) -> Bool {
-  moved(before, after, batch.outer.bin) == some(-batch.bearings)
-    and moved(before, after, batch.inner.bin) == some(-batch.bearings)
-    and moved(before, after, batch.ball.bin) == some(-batch.bearings * batch.recipe.balls)
-}
-
-// How much a change has added to a bin.
-pub fn moved(before: State, after: State, bin: Int) -> Int? {
-  Int((try after.bins.get(bin)).count) - (try before.bins.get(bin)).count
+  count_change(before, after, batch.outer.bin) == some(-batch.bearings)
+    and count_change(before, after, batch.inner.bin) == some(-batch.bearings)
+    and count_change(before, after, batch.ball.bin) == some(-batch.bearings * batch.recipe.balls)
 }
 
 // ## Undoing
@@ -119,16 +104,9 @@ fn is_given_back(
     none => bin.redated_after >= number
   }
 
-  moved(before, after, draw.bin) == back
+  count_change(before, after, draw.bin) == back
     and after.bins.get(draw.bin)?.since
       == (if back > 0 { date_with(bin, tx, draw, is_corrected) } else { bin.since })
-}
-
-// The date of a bin's oldest pieces, once it has these back. Someone's correction outranks theirs.
-pub fn date_with(bin: SavedBin, tx: Tx, draw: Draw, is_corrected: Bool) -> time.Date {
-  theirs = draw.since else return bin.since
-  if is_corrected or theirs > bin_rules.latest_date(tx) { return bin.since }
-  if bin.count == 0 { theirs } else { min(theirs, bin.since) }
 }
 
 // ## The other bins, and the history
@@ -144,40 +122,6 @@ pub fn touch_nothing_else(before: State, after: State) -> Bool {
     touches_only(before, after, bins, event, may_redate: batch.undone is not none)
   })
 }
-
-// The numbers of a batch's or a job's bins.
-type Bins = (Int, Int, Int)
-
-// Whether only these bins' counts change, and perhaps their dates. Each new line has to be of this
-// event, and say how much its bin's count moved.
-pub fn touches_only(
-  before: State,
-  after: State,
-  bins: Bins,
-  event: Event,
-  may_redate: Bool,
-) -> Bool {
-  changes_only(before, after, bins, may_redate) and writes_only(before, after, bins, event)
-}
-
-fn changes_only(before: State, after: State, bins: Bins, may_redate: Bool) -> Bool {
-  after.bins.all_changes(before.bins, (number, old_bin, new_bin) => {
-    (some(was), some(bin)) = (old_bin, new_bin) else return false
-    since = if may_redate { bin.since } else { was.since }
-    is_among(bins, number) and bin == SavedBin { ..was, count: bin.count, since }
-  })
-}
-
-fn writes_only(before: State, after: State, bins: Bins, event: Event) -> Bool {
-  after.history.all_changes(before.history, (_, _, line) => {
-    line is some(entry)
-      and entry.event == event
-      and is_among(bins, entry.bin)
-      and moved(before, after, entry.bin) == entry.change
-  })
-}
-
-fn is_among(bins: Bins, bin: Int) -> Bool { bin == bins.0 or bin == bins.1 or bin == bins.2 }
 
 // Whether each new line that names a batch comes with the change to that batch.
 pub fn lines_have_batches(before: State, after: State) -> Bool {

@@ -85,7 +85,7 @@ pub fn are_resized_only_with_a_line(before: State, after: State) -> Bool {
 }
 
 // A bin's date decides its place in the plan. A top-up only makes it later if the bin was empty,
-// and batch_rules.stet says which date is left by pieces that come back.
+// and draw_rules.stet says which date is left by pieces that come back.
 pub fn are_redated_only_with_a_line(before: State, after: State) -> Bool {
   after.bins.all_changes(before.bins, (number, old_bin, new_bin) => {
     (some(was), some(bin)) = (old_bin, new_bin) else return true

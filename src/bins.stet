@@ -121,7 +121,7 @@ pub fn open(edit db: State, edit tx: Tx, model_id: Int, new: NewBin) -> Int {
   check_not_future(since, tx.now)
   number = db.bins.size() + 1
   db.bins.insert(number, SavedBin { model_id, part, size, count: 0, since, place })
-  stock.move_pieces(edit db, edit tx, number, :counted, count)
+  stock.write_line(edit db, edit tx, number, :counted, count)
   number
 }
 
@@ -159,7 +159,7 @@ export mutation top_up(
 
   check_not_future(since, tx.now)
   stock.take_date(edit db, number, since)
-  stock.move_pieces(edit db, edit tx, number, :counted, count, screen: visit.screen)
+  stock.write_line(edit db, edit tx, number, :counted, count, screen: visit.screen)
 }
 
 export mutation recount(_: User, edit db: State, edit tx: Tx, visit: Visit, count: Recount) {
@@ -174,7 +174,7 @@ export mutation recount(_: User, edit db: State, edit tx: Tx, visit: Visit, coun
   }
 
   db.bins.put(number, SavedBin { ..bin, recounted_after: db.batches.size() })
-  stock.move_pieces(edit db, edit tx, number, :recounted, count - bin.count, screen: visit.screen)
+  stock.write_line(edit db, edit tx, number, :recounted, count - bin.count, screen: visit.screen)
 }
 
 // Whether something that this member doesn't know of stops their save.
@@ -202,11 +202,11 @@ export mutation correct(
 
   db.bins.put(number, SavedBin { ..saved, size, since, place, redated_after, redated_after_job })
   if size != saved.size {
-    stock.move_pieces(edit db, edit tx, number, :remeasured(saved.size), 0, screen: screen)
+    stock.write_line(edit db, edit tx, number, :remeasured(saved.size), 0, screen: screen)
   }
 
   if since != saved.since {
-    stock.move_pieces(edit db, edit tx, number, :redated(saved.since, since), 0)
+    stock.write_line(edit db, edit tx, number, :redated(saved.since, since), 0)
   }
 
   Details { size, since, place }
@@ -232,7 +232,7 @@ export mutation move_to(_: User, edit db: State, edit tx: Tx, number: Int, model
   }
 
   db.bins.put(number, SavedBin { ..bin, model_id })
-  stock.move_pieces(edit db, edit tx, number, :moved(bin.model_id, model_id), 0)
+  stock.write_line(edit db, edit tx, number, :moved(bin.model_id, model_id), 0)
 }
 
 fn check_not_future(since: time.Date, now: Moment) {

@@ -42,9 +42,9 @@ pub fn take_pieces(
 
   recipe = terms.recipe
   check_can_make(recipe, bins, work.bearings)
-  stock.move_pieces(edit db, edit tx, work.outer, event, -work.bearings)
-  stock.move_pieces(edit db, edit tx, work.inner, event, -work.bearings)
-  stock.move_pieces(edit db, edit tx, work.ball, event, -work.bearings * recipe.balls)
+  stock.write_line(edit db, edit tx, work.outer, event, -work.bearings)
+  stock.write_line(edit db, edit tx, work.inner, event, -work.bearings)
+  stock.write_line(edit db, edit tx, work.ball, event, -work.bearings * recipe.balls)
   Drawn { recipe, outer: draw_on(bins.outer), inner: draw_on(bins.inner), ball: draw_on(bins.ball) }
 }
 

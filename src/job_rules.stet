@@ -3,7 +3,7 @@
 import server/saved_state { Tx }
 import ../share/history { Event }
 import ../share/pieces { Pieces }
-import ./batch_rules { date_with, is_from, moved, touches_only }
+import ./draw_rules { count_change, date_with, is_from, touches_only }
 import ./rows { Batch, Draw, Job, Stamp }
 import ./state { State }
 
@@ -30,9 +30,9 @@ fn follows_recipe(db: State, job: Job) -> Bool {
 }
 
 fn takes_its_parts(before: State, after: State, job: Job) -> Bool {
-  moved(before, after, job.outer.bin) == some(-job.bearings)
-    and moved(before, after, job.inner.bin) == some(-job.bearings)
-    and moved(before, after, job.ball.bin) == some(-job.bearings * job.recipe.balls)
+  count_change(before, after, job.outer.bin) == some(-job.bearings)
+    and count_change(before, after, job.inner.bin) == some(-job.bearings)
+    and count_change(before, after, job.ball.bin) == some(-job.bearings * job.recipe.balls)
 }
 
 // ## Finishing
@@ -105,7 +105,7 @@ fn is_given_back(before: State, after: State, tx: Tx, number: Int, draw: Draw, r
   bin = before.bins.get(draw.bin) else return false
   is_corrected = bin.redated_after_job >= number
   rest >= 0
-    and moved(before, after, draw.bin) == rest
+    and count_change(before, after, draw.bin) == rest
     and after.bins.get(draw.bin)?.since
       == (if rest > 0 { date_with(bin, tx, draw, is_corrected) } else { bin.since })
 }

@@ -8,8 +8,9 @@ import ./state { State }
 
 pub fn stamp(tx: Tx) -> Stamp { Stamp { user_id: tx.user_id, at: tx.now } }
 
-// Adds `change` to the bin's count. The caller has checked that it holds enough.
-pub fn move_pieces(
+// Writes a line in the bin's history, and adds its `change`, which may be 0, to the count. The
+// caller has checked that it holds enough.
+pub fn write_line(
   edit db: State,
   edit tx: Tx,
   number: Int,
@@ -20,6 +21,8 @@ pub fn move_pieces(
   var bin = access.bin(db, number)
   bin.count += change
   db.bins.put(number, bin)
+
+  // The Entry stays inline. Two proofs about a finish only just pass, and naming it has lost them.
   db.history.insert((number, tx.new_id()), Entry {
     bin: number,
     event,
@@ -50,7 +53,7 @@ pub fn put_back(
     take_date(edit db, draw.bin, since)
   }
 
-  move_pieces(edit db, edit tx, draw.bin, event, pieces)
+  write_line(edit db, edit tx, draw.bin, event, pieces)
 }
 
 // The server doesn't know the plant's time zone, so it allows for the one that's furthest ahead.

@@ -16,7 +16,7 @@ pub view FinishDialog(job: OpenJob, on.close) {
   var ball: Amount? = 0
   live scrap = pieces_from(@outer, @inner, @ball)
 
-  <Dialog aria-label="Finish job {job.number}" class="record" on.close={on.close()}>
+  <Dialog aria-label="Finish job {job.number}" class="work" on.close={on.close()}>
     <form
       on.submit={
         number = job.number

@@ -10,9 +10,9 @@ import ./job_list { JobList }
 import ./model_frame { ModelFrame }
 import ./pairing_map { PairingMap }
 import ./parts { BinSummary, Stat }
-import ./record_dialog { Purpose, RecordDialog }
 import ./stopping { stop_once, terms_of }
 import ./unpaired_list { BallAdvice, UnpairedList }
+import ./work_dialog { Purpose, WorkDialog }
 
 view PlanScreen(id: Int) at "/models/{id}" in ModelFrame {
   live plan = await Server.plans.sheet(id)
@@ -66,7 +66,7 @@ view PlanScreen(id: Int) at "/models/{id}" in ModelFrame {
     </div>
   }
   if @chosen is some((purpose, line)) {
-    <RecordDialog
+    <WorkDialog
       purpose={purpose}
       model_id={id}
       plan={@plan}

@@ -23,7 +23,7 @@ pub table Purpose | title: Str               | bearings_label: Str  | accept: St
 }
 
 // The bins stay as they were chosen while the plan moves on, since they're on the member's bench.
-pub view RecordDialog(
+pub view WorkDialog(
   purpose: Purpose,
   model_id: Int,
   plan: PlanSheet,
@@ -53,7 +53,7 @@ pub view RecordDialog(
     toasts.show("Batch {number} is recorded.", kind: :success)
   }
 
-  <Dialog aria-label={purpose.title} class="record" on.close={on.close()}>
+  <Dialog aria-label={purpose.title} class="work" on.close={on.close()}>
     // allow(unchecked-edit): It adds a job or a batch, and only suggests the plan's line.
     <form
       on.submit={
