@@ -11,6 +11,17 @@ pub fn what_goes_back(
   good: Amount,
   scrap: Pieces,
 ) -> Pieces {
+  // Without these, small edits elsewhere lose two proofs of State.rules for a finish.
+  claim succeeds
+    == (good + scrap.outer <= taken
+      and good + scrap.inner <= taken
+      and scrap.ball <= (taken - good) * balls_each)
+  claim if succeeds {
+    result.outer == taken - good - scrap.outer
+      and result.inner == taken - good - scrap.inner
+      and result.ball == (taken - good) * balls_each - scrap.ball
+  }
+
   unmade = Amount.of(taken - good) else fail calls.invalid(
     "This job took the pieces for only {taken.with_noun("bearing", "bearings")}.",
     field: "good",
