@@ -49,16 +49,20 @@ export query figures(_: User, db: State, now: Now) -> Overview {
   }
 
   good = db.batches.all().values().filter(batch => is_rescued(db, batch))
-  (at_bench, scrapped) = (bearings_at_bench(db), rings_scrapped(db))
+  tally = Tally {
+    at_bench: bearings_at_bench(db),
+    rescued: totals_of(good, batch => batch.model_id, batch => batch.bearings),
+    scrapped: rings_scrapped(db),
+  }
+
   var overview = Overview {
-    at_bench: at_bench.in_all,
-    rescued: bearings_in(good),
-    scrapped: scrapped.in_all,
+    at_bench: tally.at_bench.in_all,
+    rescued: tally.rescued.in_all,
+    scrapped: tally.scrapped.in_all,
     weeks: by_week(good, time.date(now)),
   }
 
-  rescued = by_model(good)
-  prove every id: Int { (rescued.get(id) else 0) == good_for_model(db, id) }
+  prove every id: Int { tally.rescued.of_model(id) == good_for_model(db, id) }
   for row in db.models.all() {
     invariant every card in overview.models { has_its_work(db, card) }
     invariant every card in overview.models { card.rescued == good_for_model(db, card.id) }
@@ -67,30 +71,14 @@ export query figures(_: User, db: State, now: Now) -> Overview {
     if model.is_archived {
       overview.archived.push(ArchivedModel { id, name: model.name })
     } else {
-      overview.models.push(
-        card_for(
-          db,
-          id,
-          model,
-          at_bench: at_bench.of_model(id),
-          rescued: rescued.get(id) else 0,
-          scrapped: scrapped.of_model(id),
-        )
-      )
+      overview.models.push(card_for(db, id, model, tally))
     }
   }
 
   overview
 }
 
-fn card_for(
-  db: State,
-  id: Int,
-  model: Model,
-  at_bench: Int,
-  rescued: Int,
-  scrapped: Int,
-) -> ModelCard {
+fn card_for(db: State, id: Int, model: Model, tally: Tally) -> ModelCard {
   stock = access.stock_of(db, id)
   plan = planner.make(model.recipe, stock)
   ModelCard {
@@ -99,27 +87,14 @@ fn card_for(
     recipe: model.recipe,
     to_rescue: plan.bearings(),
     unpaired: stock.filter(bin => bin.part is not :ball).sum(bin => Int(plan.spare(bin))),
-    at_bench,
-    rescued,
-    scrapped,
+    at_bench: tally.at_bench.of_model(id),
+    rescued: tally.rescued.of_model(id),
+    scrapped: tally.scrapped.of_model(id),
   }
 }
 
 fn is_rescued(db: State, batch: Batch) -> Bool {
   batch.undone is none and batch_range.out_of_range_at(db, batch) is none
-}
-
-fn bearings_in(batches: [Batch]) -> Int { batches.sum(batch => Int(batch.bearings)) }
-
-fn by_model(batches: [Batch]) -> Map<Int, Int> {
-  claim every id: Int {
-    (result.get(id) else 0)
-      == batches.sum(it => if it.model_id == id { Int(it.bearings) } else { 0 })
-  }
-
-  var totals = Map<Int, Int>()
-  for batch in batches { totals.get_or_insert(batch.model_id, 0) += batch.bearings }
-  totals
 }
 
 fn by_week(batches: [Batch], today: time.Date) -> List<Week> {
@@ -134,30 +109,34 @@ fn by_week(batches: [Batch], today: time.Date) -> List<Week> {
   List.filled_by(weeks_shown, i => {
     monday = today.monday().plus_days(7 * (i + 1 - weeks_shown)) else panic("that's a recent date")
     made = batches.filter(batch => time.date(batch.recorded.at).monday() == monday)
-    Week { monday, rescued: bearings_in(made) }
+    Week { monday, rescued: made.sum(batch => Int(batch.bearings)) }
   })
 }
 
+// ## Totals, in all and by model
+
+data Tally { at_bench: Totals, rescued: Totals, scrapped: Totals }
 data Totals { in_all: Int, by_model: Map<Int, Int> }
 
 fn Totals.of_model(self, id: Int) -> Int { @by_model.get(id) else 0 }
+
+fn totals_of<T>(items: [T], model_of: fn(T) -> Int, amount: fn(T) -> Int) -> Totals {
+  claim result.in_all == items.sum(item => amount(item))
+  claim every id: Int {
+    result.of_model(id) == items.sum(item => if model_of(item) == id { amount(item) } else { 0 })
+  }
+
+  var by_model = Map<Int, Int>()
+  for item in items { by_model.get_or_insert(model_of(item), 0) += amount(item) }
+  Totals { in_all: items.sum(item => amount(item)), by_model }
+}
 
 fn bearings_at_bench(db: State) -> Totals {
   claim result.in_all == at_bench_in_all(db)
   claim every id: Int { result.of_model(id) == at_bench_for_model(db, id) }
 
   open = db.jobs.all().values().filter(job => job.finished is none)
-  var totals = Map<Int, Int>()
-  for at, job in open {
-    invariant every id: Int {
-      (totals.get(id) else 0)
-        == open[..at].sum(it => if it.model_id == id { Int(it.bearings) } else { 0 })
-    }
-
-    totals.get_or_insert(job.model_id, 0) += job.bearings
-  }
-
-  Totals { in_all: open.sum(job => Int(job.bearings)), by_model: totals }
+  totals_of(open, job => job.model_id, job => job.bearings)
 }
 
 fn rings_scrapped(db: State) -> Totals {
@@ -165,20 +144,7 @@ fn rings_scrapped(db: State) -> Totals {
   claim every id: Int { result.of_model(id) == scrapped_for_model(db, id) }
 
   standing = db.batches.all().values().filter(batch => batch.undone is none)
-  var totals = Map<Int, Int>()
-  for at, batch in standing {
-    invariant every id: Int {
-      (totals.get(id) else 0) == standing[..at].sum(it => if it.model_id == id {
-        it.scrap.outer + it.scrap.inner
-      } else {
-        0
-      })
-    }
-
-    totals.get_or_insert(batch.model_id, 0) += batch.scrap.outer + batch.scrap.inner
-  }
-
-  Totals { in_all: standing.sum(batch => batch.scrap.outer + batch.scrap.inner), by_model: totals }
+  totals_of(standing, batch => batch.model_id, batch => batch.scrap.outer + batch.scrap.inner)
 }
 
 // ## What the claims mean
