@@ -1,20 +1,17 @@
 // The four ways to change a bin by hand.
 import calls { Edit }
 import editing { Draft }
-import form_state
-import locale
 import time
 import widgets/dialog { Dialog }
-import widgets/toasts
-import ../../share/fit { Bin, PartSize, Quantity }
+import ../../share/fit { Bin, Quantity }
 import ../../share/history { ScreenId }
 import ../../share/late_saves { Visit }
 import ../../share/wording { mm }
-import ../../src/batch_range
 import ../../src/bins { BinSheet, Details, Recount }
 import ../../src/models { ListedModel }
 import ./layout { Field }
 import ./parts { Buttons, today }
+import ./size_warning { details_saver }
 import ./stopping { stop_once }
 
 pub view TopUpDialog(bin: Bin, screen: ScreenId, stop: stop_once<Text>, on.close) {
@@ -62,42 +59,11 @@ pub view RecountDialog(sheet: BinSheet, screen: ScreenId, stop: stop_once<Text>,
 
 pub view CorrectDialog(sheet: BinSheet, screen: ScreenId, on.close) {
   var draft = Draft.of(sheet.details)
-
-  // The new sizes that may have been saved, and whose batches haven't been checked. A save's reply
-  // can be lost, so the warning mustn't wait for one.
-  var unchecked: List<PartSize> = []
+  live saver = details_saver(sheet.bin, screen)
 
   fn save(change: Edit<Details>) {
-    size = form_state.typed(change).size
-    is_new_size = size != sheet.bin.size and not @unchecked.has(size)
-    if is_new_size { @unchecked.push(size) }
-    await Server.bins.correct(sheet.bin.number, change, screen: screen) catch e {
-      if is_new_size and e.kind is not :uncertain | :failed { @unchecked.retain(it => it != size) }
-      fail e
-    }
-
-    if not @unchecked.is_empty() {
-      @unchecked.clear()
-      warn_of_bad_batches(sheet.bin)
-    }
-
+    await @saver.save(change)
     await on.close()
-  }
-
-  task check_once_shown {
-    run while @unchecked.has(sheet.bin.size)
-
-    @unchecked.retain(size => size != sheet.bin.size)
-    warn_of_bad_batches(sheet.bin)
-  }
-
-  // This covers every way of closing the form, including Back.
-  task warn_if_closed_in_doubt {
-    on_exit(() => {
-      if not @unchecked.is_empty() { warn_unchecked(sheet.bin, "may have been saved") }
-    })
-
-    await sleep(forever)
   }
 
   <Dialog aria-label="Correct {sheet.bin.label()}" on.close={on.close()}>
@@ -113,31 +79,6 @@ pub view CorrectDialog(sheet: BinSheet, screen: ScreenId, on.close) {
     </form>
   </Dialog>
 }
-
-// The size has been saved by now, so a lost answer mustn't pass for good news.
-action warn_of_bad_batches(bin: Bin) {
-  overlap if running
-
-  found = await Server.batch_range.of_bin(bin.number) catch _ {
-    warn_unchecked(bin, "is saved")
-    return
-  }
-
-  if found.batches.is_empty() { return }
-  numbers = locale.list(found.batches.map(number => "{number}"))
-  noun = if found.batches.size == 1 { "batch" } else { "batches" }
-  warn(
-    "{bin.label()} at {mm(found.size)} mm leaves {found.bearings.with_noun("bearing", "bearings")} out of range, and not counted as rescued: {noun} {numbers}."
-  )
-}
-
-fn warn_unchecked(bin: Bin, fate: Str) {
-  warn(
-    "{bin.label()}'s size {fate}, but its batches couldn't be checked. Look under Batches for any that are out of range."
-  )
-}
-
-fn warn(message: Str) { toasts.show(message, kind: :warning, duration: 0s) }
 
 pub view MoveDialog(sheet: BinSheet, models: List<ListedModel>, on.close) {
   var chosen: Int? = none
