@@ -56,11 +56,6 @@ pub fn Recipe.most_bearings(self, outers: Size, inners: Size, balls: Size) -> Si
   min(min(outers, inners), balls / @balls)
 }
 
-// How many pieces of a part go into one bearing.
-pub fn Recipe.needs(self, part: Part) -> Int {
-  if part is :ball { @balls } else { 1 }
-}
-
 // The brief's rule, written apart from the code above so that claims can check that code.
 pub spec fn is_in_range(recipe: Recipe, outer: PartSize, inner: PartSize, ball: PartSize) -> Bool {
   gap = outer.units - inner.units - ball.units - ball.units

@@ -1,13 +1,9 @@
 import test_tabs { css, open_tab }
-import server/scenarios { Reply, anonymous, checkpoint }
+import server/scenarios { anonymous, checkpoint }
 import ./main { play }
 import ./people
 import ./reset
-import ./helpers/users { joined, mailed_code, sign_in_by_form, signed_in }
-
-fn post_join(name: Str, code: Text?) -> Reply {
-  anonymous().post_call(Server.account.join(name, "{name}@example.com", "a-password", code))
-}
+import ./helpers/users { joined, sign_in_by_form, signed_in }
 
 test "a visitor is told to ask for an invitation, and can only sign in" with scenarios, test_tabs {
   play(() => {
@@ -32,22 +28,15 @@ test "signing in takes the right password, which its owner can change" with scen
   })
 }
 
-test "nobody joins without the code that was mailed to their address" with scenarios {
-  play(() => {
-    since = checkpoint()
-    _ = post_join("ann", none)
-    code = if anyone_may_join { mailed_code("ann", since) } else { "" }
-    refusal = if anyone_may_join { "That code is wrong" } else { "You need an invitation" }
-    expect post_join("bo", code).contains(refusal)
-    expect anonymous().send(Server.account.sign_in("bo@example.com", "a-password")) fails _
-  })
-}
-
-// The helpers and the test above follow `anyone_may_join`, so they wouldn't notice if it changed.
 test "nobody joins without an invitation" with scenarios {
   play(() => {
     since = checkpoint()
-    expect post_join("ann", each(none, some("123456"))).contains("You need an invitation")
+    code: Text? = each(none, some(""), some("123456"))
+    expect anonymous()
+        .send(Server.account.join("ann", "ann@example.com", "a-password", code)) fails e
+      and e.kind is :forbidden
+      and e.message == "You need an invitation to join."
+    expect anonymous().send(Server.account.sign_in("ann@example.com", "a-password")) fails _
     anonymous().send(Server.reset.send_link("ann@example.com"))
     scenarios.wait(1m)
     expect since.outgoing_calls("MAIL ann@example.com").is_empty()
