@@ -55,7 +55,7 @@ pub fn make(recipe: Recipe, stock: [Bin]) -> Plan {
   var plan = Plan { recipe }
   var usable = plan.usable(balls)
   for i, ring in rings {
-    invariant plan.has_tried(rings, balls, i, 0, 0) and every bin in stock { plan.is_fair_to(bin) }
+    invariant plan.has_tried(rings, balls, i, 0, 0)
     invariant is_in_order(recipe, stock, plan.lines) and plan.can_only_use(usable, balls)
 
     proof older_had_their_turn(plan, rings, balls, i)
@@ -63,7 +63,6 @@ pub fn make(recipe: Recipe, stock: [Bin]) -> Plan {
     // The older rings have had their turn.
     for j in i + 1..rings.size {
       invariant plan.has_tried(rings, balls, i, j, 0)
-        and every bin in stock { plan.is_fair_to(bin) }
       invariant is_in_order(recipe, stock, plan.lines) and plan.can_only_use(usable, balls)
 
       partner = rings[j]
@@ -74,14 +73,9 @@ pub fn make(recipe: Recipe, stock: [Bin]) -> Plan {
       if plan.spare(partner) == 0 { continue }
       for k, ball in balls {
         invariant plan.has_tried(rings, balls, i, j, k)
-          and every bin in stock { plan.is_fair_to(bin) }
         invariant is_in_order(recipe, stock, plan.lines)
 
         bins = combine(ring, partner, ball)
-        prove every bin in stock { not (plan.can_make(bins) and plan.passes_over(bins, bin)) } by {
-          older_was_tried(plan, rings, balls, i, j, k, bin)
-        }
-
         proof better_were_tried(plan, stock, rings, balls, i, j, k)
         spec earlier = plan.lines
         plan.add_most(bins)
@@ -92,6 +86,7 @@ pub fn make(recipe: Recipe, stock: [Bin]) -> Plan {
     }
   }
 
+  prove every bin in stock { plan.is_fair_to(bin) } by { order_is_fair(plan, stock, bin) }
   plan
 }
 
@@ -132,12 +127,6 @@ fn Plan.add_most(edit self, bins: Combination) {
 
   claim every line in @lines { line.bins == bins or (old @lines).has(line) }
   claim @lines == old @lines or ((old self).can_make(bins) and adds_line(old @lines, @lines, bins))
-  claim every bin: Bin {
-    was = old self
-    if was.is_fair_to(bin) and not (was.can_make(bins) and was.passes_over(bins, bin)) {
-      @is_fair_to(bin)
-    }
-  }
 
   if not @recipe.accepts(bins.looseness()) { return }
   (outers, inners, balls) = (@spare(bins.outer), @spare(bins.inner), @spare(bins.ball))

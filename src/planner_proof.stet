@@ -144,18 +144,7 @@ spec fn is_oldest_first(bins: [Bin]) -> Bool {
   }
 }
 
-// Putting an older bin in a combination gives a choice that has already been tried.
-proof fn older_was_tried(plan: Plan, rings: [Bin], balls: [Bin], i: Int, j: Int, k: Int, bin: Bin) {
-  require 0 <= i < rings.size and 0 <= j < rings.size and 0 <= k < balls.size
-  require is_oldest_first(rings) and is_oldest_first(balls)
-  require if bin.part is :ball { balls.has(bin) } else { rings.has(bin) }
-  require plan.has_tried(rings, balls, i, j, k)
-
-  spec bins = combine(rings[i], rings[j], balls[k])
-  claim not (plan.can_make(bins) and plan.passes_over(bins, bin))
-}
-
-// So has every combination with a better right.
+// Every combination with a better right than this one has already been tried.
 proof fn better_were_tried(
   plan: Plan,
   stock: [Bin],
@@ -188,4 +177,12 @@ proof fn stays_in_order(
   require lines == earlier
     or (is_next(recipe, stock, earlier, bins) and adds_line(earlier, lines, bins))
   claim is_in_order(recipe, stock, lines)
+}
+
+// Putting an older bin in a line gives a combination with a better right. If that bin has pieces to
+// spare at the end, then that combination could have been made in the line's place.
+proof fn order_is_fair(plan: Plan, stock: [Bin], bin: Bin) {
+  require stock.has(bin) and every line in plan.lines { is_from(stock, line.bins) }
+  require is_in_order(plan.recipe, stock, plan.lines)
+  claim plan.is_fair_to(bin)
 }
