@@ -43,9 +43,6 @@ pub fn make(recipe: Recipe, stock: [Bin]) -> Plan {
     }
   }
 
-  // No bin is used while an older one that would fit in its place has pieces to spare.
-  claim every bin in stock { result.is_fair_to(bin) }
-
   // No line takes anything while a combination with a better right could still be made.
   claim is_in_order(recipe, stock, result.lines)
   claim is_plan_for(recipe, stock, result.lines)
@@ -86,8 +83,16 @@ pub fn make(recipe: Recipe, stock: [Bin]) -> Plan {
     }
   }
 
-  prove every bin in stock { plan.is_fair_to(bin) } by { order_is_fair(plan, stock, bin) }
+  prove every bins: Combination { not (is_from(stock, bins) and plan.can_make(bins)) }
   plan
+}
+
+// No bin is used while an older one that would fit in its place has pieces to spare.
+pub proof fn every_plan_is_fair(recipe: Recipe, stock: [Bin]) {
+  spec plan = make(recipe, stock)
+  claim every bin in stock { plan.is_fair_to(bin) }
+
+  prove every bin in stock { plan.is_fair_to(bin) } by { order_is_fair(plan, stock, bin) }
 }
 
 // Of two bins from the same day, the one that was counted first is older.
