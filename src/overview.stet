@@ -51,7 +51,7 @@ export query figures(_: User, db: State, now: Now) -> Overview {
   good = db.batches.all().values().filter(batch => is_rescued(db, batch))
   tally = Tally {
     at_bench: bearings_at_bench(db),
-    rescued: totals_of(good, batch => batch.model_id, batch => batch.bearings),
+    rescued: totals_of(good.map(it => Share { model_id: it.model_id, amount: it.bearings })),
     scrapped: rings_scrapped(db),
   }
 
@@ -120,15 +120,18 @@ data Totals { in_all: Int, by_model: Map<Int, Int> }
 
 fn Totals.of_model(self, id: Int) -> Int { @by_model.get(id) else 0 }
 
-fn totals_of<T>(items: [T], model_of: fn(T) -> Int, amount: fn(T) -> Int) -> Totals {
-  claim result.in_all == items.sum(item => amount(item))
+// What one job or batch adds to a figure.
+data Share { model_id: Int, amount: Int }
+
+fn totals_of(shares: [Share]) -> Totals {
+  claim result.in_all == shares.sum(it => it.amount)
   claim every id: Int {
-    result.of_model(id) == items.sum(item => if model_of(item) == id { amount(item) } else { 0 })
+    result.of_model(id) == shares.sum(it => if it.model_id == id { it.amount } else { 0 })
   }
 
   var by_model = Map<Int, Int>()
-  for item in items { by_model.get_or_insert(model_of(item), 0) += amount(item) }
-  Totals { in_all: items.sum(item => amount(item)), by_model }
+  for share in shares { by_model.get_or_insert(share.model_id, 0) += share.amount }
+  Totals { in_all: shares.sum(it => it.amount), by_model }
 }
 
 fn bearings_at_bench(db: State) -> Totals {
@@ -136,7 +139,12 @@ fn bearings_at_bench(db: State) -> Totals {
   claim every id: Int { result.of_model(id) == at_bench_for_model(db, id) }
 
   open = db.jobs.all().values().filter(job => job.finished is none)
-  totals_of(open, job => job.model_id, job => job.bearings)
+  prove every id: Int {
+    open.sum(it => if it.model_id == id { Int(it.bearings) } else { 0 })
+      == at_bench_for_model(db, id)
+  }
+
+  totals_of(open.map(it => Share { model_id: it.model_id, amount: it.bearings }))
 }
 
 fn rings_scrapped(db: State) -> Totals {
@@ -144,7 +152,10 @@ fn rings_scrapped(db: State) -> Totals {
   claim every id: Int { result.of_model(id) == scrapped_for_model(db, id) }
 
   standing = db.batches.all().values().filter(batch => batch.undone is none)
-  totals_of(standing, batch => batch.model_id, batch => batch.scrap.outer + batch.scrap.inner)
+  totals_of(standing.map(it => Share {
+    model_id: it.model_id,
+    amount: it.scrap.outer + it.scrap.inner,
+  }))
 }
 
 // ## What the claims mean
