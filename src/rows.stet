@@ -80,8 +80,6 @@ pub data Batch {
   where bearings == 0 or recipe.accepts(fit.looseness(outer.size, inner.size, ball.size)),
     outer.bin != inner.bin and outer.bin != ball.bin and inner.bin != ball.bin
 
-pub fn Batch.balls(self) -> Int { @bearings * @recipe.balls }
-
 // All that it used, in good bearings or as scrap.
 pub fn Batch.used(self) -> Pieces { pieces.in_bearings(@bearings, @recipe.balls).plus(@scrap) }
 
