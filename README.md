@@ -45,7 +45,7 @@ You're the admin, who can do all that a leader can, and can demote or disable an
 ## What's proved, and what's only tested
 `stet prove` shows these of the plan that the server sends, for any bins and settings:
 - Every combination is in range, no bin gives more than it holds, and the oldest rings come first.
-- Not one more bearing could be made from what's left over, and the reason that's given for each bin with no partner is true.
+- Not one more bearing could be made from what's left over, and each bin with no partner is listed with a true kind of reason.
 - The advised balls would make the bearings that are promised.
 
 It shows these of the changes that the server saves:
@@ -58,13 +58,14 @@ It shows these of the changes that the server saves:
 
 It also shows that the overview's bearings rescued, bearings at the bench and rings scrapped add up the right batches and jobs. That no count is below zero is checked on every call.
 
-These are only tested:
-- Everything that the page shows and does is only tested, including the warning after a new size.
-- So is stopping a late save, and that each recount is written in the history as one.
-- So is the choice of the best size of ball to advise.
-- So are signing in, invitations, roles, and what visitors and members may see.
-- So are races between members, lost replies, crashes and failing disks.
-- So is speed. A model of 1,040 bins is planned in about 0.03 s, and the hardest shelves that we test, of 4,200, in about 2 s. The time grows with the square of the bins of rings, and with the sizes of ball.
+Take anything else to be only tested. That includes:
+- All that the page shows and does, such as the warning after a new size.
+- That a late save is stopped, and that each recount is written in the history as one.
+- That the advised size of ball is the best one.
+- Signing in, invitations, roles, and what visitors and members may see.
+- Races between members, lost replies, crashes and failing disks.
+
+Speed is measured on the built server. A model of 1,040 bins is planned in about 0.03 s, and the hardest shelves that we test, of 4,200, in about 2 s. The time grows with the square of the bins of rings, and with the sizes of ball.
 
 The proofs trust Stet's store to find rows, and to save each change whole, one at a time. They say nothing of a call that panics or runs out of time, which saves nothing. Data from an earlier release is only checked for each count being the sum of its history.
 
